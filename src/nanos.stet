@@ -1,0 +1,22 @@
+// Times, in nanoseconds. A Duration counts microseconds, which is too coarse for a trace.
+
+// A time on the trace's clock, or the length between two of them.
+pub type Nanos = Int where 0 <= it
+
+const per_second = 1_000_000_000
+
+// Reads seconds with up to nine decimal places, as in "12.000345678".
+pub fn parse(text: [u8]) -> Nanos? {
+  (whole, some(fraction)) = text.cut('.') else return none
+  if fraction.size > 9 { return none }
+
+  seconds = try Nanos.of(try whole.parse_digits(10))
+  part = try Nanos.of(try fraction.parse_digits(10))
+  whole_nanos = try seconds.checked_mul(per_second)
+  Nanos.of(try whole_nanos.checked_add(part * 10.pow(9 - fraction.size)))
+}
+
+expect parse("12.000345678") == 12_000_345_678
+expect parse("0.5") == 500_000_000
+expect parse("9223372036.854775807") == Int.max_value()
+expect parse(each("9223372036.854775808", "1", "1.", ".5", "-1.0", "1.0000000001")) is none

@@ -1,0 +1,85 @@
+fn action_of(text: Str) -> Action? {
+  :event(event) = parse_line("8,0 1 2 0.5 77 {text}") else return none
+  event.action
+}
+
+fn kind_of(flags: Str) -> Kind? {
+  :event(event) = parse_line("8,0 1 2 0.5 77 D {flags} 0 + 8 [fio]") else return none
+  event.kind
+}
+
+const eight = Blocks { start: 100, end: 108 }
+
+test "a whole line" {
+  expect parse_line("259,1    3       17     2.000024062   697  D  WS 100 + 8 [fio]")
+    == :event(Event {
+      device: DeviceId { major: 259, minor: 1 },
+      time: 2_000_024_062,
+      pid: 697,
+      kind: :write,
+      action: :send(eight),
+    })
+}
+
+test "each action" {
+  expect action_of("Q R 100 + 8 [Web [1] Content]") == :queue(eight, "Web [1] Content")
+  expect action_of("X R 100 / 108 [fio]") == :split(eight)
+  expect action_of("R R 100 + 8 [0]") == :requeue(eight)
+  expect action_of("C R 100 + 8 [-5]") == :complete(eight, -5)
+  expect action_of("C R 100 + 8 (   12345) [0]") == :complete(eight, 0)  // From blkparse -t.
+}
+
+test "each kind" {
+  expect kind_of(each("R", "RA", "RM")) == :read
+  expect kind_of(each("W", "WS", "FWFSM")) == :write
+  expect kind_of(each("D", "DS")) == :discard
+  expect kind_of("N") == :other
+}
+
+test "a split beyond 2 TiB, whose cut has lost its high bits" {
+  expect action_of("X R 4294967396 / 108 [fio]")
+    == :split(Blocks { start: 4294967396, end: 4294967404 })
+  expect action_of("X R 4294967290 / 2 [fio]")
+    == :split(Blocks { start: 4294967290, end: 4294967298 })
+}
+
+test "steps that move no blocks" {
+  text = each(
+    "G R 100 + 8 [fio]",
+    "M R 100 + 8 [fio]",
+    "A W 100 + 8 <- (8,1) 50",
+    "P N [fio]",
+    "UT N [fio] 1",
+    "D R 512 (85 08 0e ..) [smartd]",
+    "C R (85 08 0e ..) [0]",
+  )
+  expect action_of(text) == :other
+}
+
+test "blkparse's remarks" {
+  line = each(
+    "",
+    "CPU0 (sda):",
+    " Reads Queued:  1,  4KiB\t Writes Queued:  0,  0KiB",
+    "Input file sda.blktrace.0 added",
+    "8,0 1 0 0.5 0 m N cfq77 insert_request",
+  )
+  expect parse_line(line) == :remark
+}
+
+test "damaged lines" {
+  text = each(
+    "Q R 100 + 8",
+    "Q R 100 + 8 [fi",
+    "Q R 100 + -8 [fio]",
+    "Q R 100 8 [fio]",
+    "Q R 9223372036854775807 + 8 [fio]",
+    "Q ? 100 + 8 [fio]",
+    "C R 100 + 8 [fio]",
+    "X R 100 / 100 [fio]",
+    "X R 100 / 92 [fio]",
+    "? R 100 + 8 [fio]",
+    "",
+  )
+  expect parse_line("8,0 1 2 0.5 77 {text}") == :unreadable
+}
