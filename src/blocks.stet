@@ -9,5 +9,7 @@ pub fn Blocks.count(self) -> Int { @end - @start }
 
 pub fn Blocks.has(self, block: Int) -> Bool { @start <= block < @end }
 
+pub fn Blocks.overlaps(self, other: Blocks) -> Bool { @start < other.end and other.start < @end }
+
 // Written as a trace writes it, so that it can be searched for there.
 pub fn Blocks.label(self) -> Text { "{@start} + {@count()}" }

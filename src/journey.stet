@@ -1,0 +1,80 @@
+// One piece of work's way from the queue to its completion, and whose time each part of it was.
+import ./nanos { Nanos }
+
+// Where the time of something that completed went.
+pub data Timing {
+  queued: Nanos,
+  sent: Nanos,  // The send that completed, which is the last one.
+  completed: Nanos,
+  requeued: Nanos,  // The time from each earlier send to its requeue.
+} where queued <= sent <= completed, requeued <= sent - queued
+
+pub fn Timing.total(self) -> Nanos { @completed - @queued }
+
+pub fn Timing.drive(self) -> Nanos { @completed - @sent }
+
+pub fn Timing.host(self) -> Nanos {
+  // No time is lost or counted twice.
+  claim result + @requeued + @drive() == @total()
+
+  @sent - @queued - @requeued
+}
+
+pub type Stage = waiting | in_drive | completed
+
+pub type Journey {
+  pub readonly stage: Stage,
+  pub readonly queued: Nanos,
+  pub readonly sent: Nanos,    // The latest send, or `queued` before the first.
+  pub readonly latest: Nanos,  // When it entered its stage.
+  pub readonly requeued: Nanos,
+}
+  claim @queued <= @sent <= @latest
+  claim @requeued <= (if @stage is :waiting { @latest } else { @sent }) - @queued
+
+pub fn Journey.new(queued: Nanos) -> Journey {
+  Journey { stage: :waiting, queued, sent: queued, latest: queued, requeued: 0 }
+}
+
+// What can happen to a piece, and the stage that it has to be in for that.
+pub table Step | before: Stage | after: Stage {
+  send         | :waiting      | :in_drive
+  requeue      | :in_drive     | :waiting
+  complete     | :in_drive     | :completed
+}
+
+pub fn Journey.advance(edit self, step: Step, now: Nanos) {
+  require @stage == step.before, @latest <= now
+  claim @stage == step.after and @latest == now and @queued == old @queued
+  claim @sent == if step is :send { now } else { old @sent }
+  claim @requeued == old @requeued + if step is :requeue { now - @sent } else { 0 }
+
+  match step {
+    :send => @sent = now
+    :requeue => @requeued += now - @sent
+    :complete => {}
+  }
+
+  @stage = step.after
+  @latest = now
+}
+
+pub fn Journey.timing(self) -> Timing {
+  require @stage is :completed
+  claim result.total() == @latest - @queued and result.requeued == @requeued
+
+  // The drive is blamed for the time since the last send, and for none before it.
+  claim result.drive() == @latest - @sent
+
+  Timing { queued: @queued, sent: @sent, completed: @latest, requeued: @requeued }
+}
+
+test "a requeued send is neither the drive's time nor the host's" {
+  var journey = Journey.new(100)
+  journey.advance(:send, 110)
+  journey.advance(:requeue, 310)
+  journey.advance(:send, 330)
+  journey.advance(:complete, 335)
+  timing = journey.timing()
+  expect (timing.host(), timing.requeued, timing.drive(), timing.total()) == (30, 200, 5, 235)
+}

@@ -1,0 +1,116 @@
+// An original request, and the pieces that it has been cut into.
+import ./blocks { Block, Blocks }
+import ./journey { Journey, Step }
+import ./nanos { Nanos }
+
+pub data Piece { blocks: Blocks, journey: Journey }
+
+// Pieces are only ever added at the end, so that a piece's index goes on naming it.
+pub type Request {
+  pub readonly blocks: Blocks,
+  pub readonly pieces: List<Piece>,
+  open_pieces: Size,
+}
+  // No block is lost, invented or held twice.
+  claim every block in @blocks.start..@blocks.end {
+    any piece in @pieces { piece.blocks.has(block) }
+  }
+  claim every piece in @pieces {
+    @blocks.start <= piece.blocks.start and piece.blocks.end <= @blocks.end
+  }
+  claim every i in 0..@pieces.size {
+    every j in 0..i { not @pieces[i].blocks.overlaps(@pieces[j].blocks) }
+  }
+  claim @open_pieces == @pieces.count(piece => piece.journey.stage is not :completed)
+
+pub fn Request.new(blocks: Blocks, queued: Nanos) -> Request {
+  claim result.blocks == blocks
+  claim result.pieces == [Piece { blocks, journey: Journey.new(queued) }]
+
+  Request { blocks, pieces: [Piece { blocks, journey: Journey.new(queued) }], open_pieces: 1 }
+}
+
+// Leaves the blocks ahead of `at` in the piece, and returns the index of a new piece with the rest.
+pub fn Request.cut(edit self, index: Size, at: Block) -> Size {
+  require index < @pieces.size
+  require @pieces[index].blocks.start < at < @pieces[index].blocks.end
+  require @pieces[index].journey.stage is not :completed
+  claim @blocks == old @blocks and result == (old @pieces).size and @pieces.size == result + 1
+  claim @pieces[index].blocks.end == at and @pieces[result].blocks.start == at
+
+  // Both halves keep their history, and no other piece changes.
+  claim @pieces[index].journey == (old @pieces)[index].journey
+  claim @pieces[result].journey == (old @pieces)[index].journey
+  claim every other in 0..result { other == index or @pieces[other] == (old @pieces)[other] }
+
+  Piece { blocks, journey } = @pieces[index]
+  @pieces[index] = Piece { blocks: Blocks { start: blocks.start, end: at }, journey }
+  @pieces.push(Piece { blocks: Blocks { start: at, end: blocks.end }, journey })
+  @open_pieces += 1
+  @pieces.size - 1
+}
+
+pub fn Request.advance(edit self, index: Size, step: Step, now: Nanos) {
+  require index < @pieces.size
+  require @pieces[index].journey.stage == step.before, @pieces[index].journey.latest <= now
+  claim @blocks == old @blocks and @pieces.size == (old @pieces).size
+  claim @pieces[index].journey.stage == step.after
+  claim every other in 0..@pieces.size { other == index or @pieces[other] == (old @pieces)[other] }
+
+  var piece = @pieces[index]
+  piece.journey.advance(step, now)
+  @pieces[index] = piece
+  if step is :complete { @open_pieces -= 1 }
+}
+
+spec fn Request.has_completed(self, block: Int) -> Bool {
+  any piece in @pieces {
+    piece.blocks.has(block) and piece.journey.stage is :completed
+  }
+}
+
+// Returns the piece that the request was waiting for last, or none while it's unfinished. Of pieces
+// that completed together, that's the one that was sent last, so that the drive isn't blamed for
+// time that any of them spent in the host.
+pub fn Request.last_piece(self) -> Piece? {
+  // A request finishes when every one of its blocks has completed, and no sooner.
+  claim (result is not none) == every block in @blocks.start..@blocks.end { @has_completed(block) }
+  claim if result is some(last) {
+    @pieces.has(last) and every piece in @pieces {
+      piece.journey.latest < last.journey.latest
+        or (piece.journey.latest == last.journey.latest and piece.journey.sent <= last.journey.sent)
+    }
+  }
+
+  if @open_pieces > 0 {
+    // The first block of an open piece is in no other piece, so it hasn't completed.
+    spec open = @pieces.first_where(piece => piece.journey.stage is not :completed) else @pieces[0]
+    spec block = open.blocks.start
+    prove @blocks.has(block) and not @has_completed(block)
+    return none
+  }
+
+  @pieces.max_by(piece => (piece.journey.latest, piece.journey.sent))
+}
+
+test "a request waits for its last block" {
+  var request = Request.new(Blocks { start: 0, end: 16 }, 0)
+  back = request.cut(0, 15)
+  request.advance(0, :send, 1)
+  request.advance(0, :complete, 50)
+  request.advance(back, :send, 60)
+  expect request.last_piece() is none
+
+  request.advance(back, :complete, 61)
+  expect request.last_piece() is some(last) and last.blocks == Blocks { start: 15, end: 16 }
+}
+
+test "of pieces that complete together, the one that was sent last speaks for the request" {
+  var request = Request.new(Blocks { start: 0, end: 16 }, 0)
+  _ = request.cut(0, 8)
+  early = each(0, 1)
+  request.advance(early, :send, 1)
+  request.advance(1 - early, :send, 40)
+  for index in 0..2 { request.advance(index, :complete, 50) }
+  expect request.last_piece() is some(last) and last.journey.timing().drive() == 10
+}
