@@ -11,5 +11,7 @@ pub fn Blocks.has(self, block: Int) -> Bool { @start <= block < @end }
 
 pub fn Blocks.overlaps(self, other: Blocks) -> Bool { @start < other.end and other.start < @end }
 
+pub fn Blocks.contains(self, other: Blocks) -> Bool { @start <= other.start and other.end <= @end }
+
 // Written as a trace writes it, so that it can be searched for there.
 pub fn Blocks.label(self) -> Text { "{@start} + {@count()}" }

@@ -15,9 +15,7 @@ pub type Request {
   claim every block in @blocks.start..@blocks.end {
     any piece in @pieces { piece.blocks.has(block) }
   }
-  claim every piece in @pieces {
-    @blocks.start <= piece.blocks.start and piece.blocks.end <= @blocks.end
-  }
+  claim every piece in @pieces { @blocks.contains(piece.blocks) }
   claim every i in 0..@pieces.size {
     every j in 0..i { not @pieces[i].blocks.overlaps(@pieces[j].blocks) }
   }
