@@ -1,0 +1,40 @@
+// What is known of a request once it has finished, or once the trace has ended.
+import ./blocks { Blocks }
+import ./journey { Timing }
+import ./nanos { Nanos }
+import ./trace { Kind }
+
+// Why a request's times are a guess.
+pub type Ambiguity =
+  | same_blocks(rival_line: Int?)  // Other work had some of its blocks, in the same place at once.
+  | completed_unsent(line: Int)    // Some of its blocks completed while it was still in the host.
+
+pub data Facts {
+  line: Int,  // The line that queued it.
+  kind: Kind,
+  blocks: Blocks,
+  process: Text,
+  is_merged: Bool = false,
+  requeues: Int = 0,
+  error: Int? = none,
+  ambiguity: Ambiguity? = none,
+}
+
+// Keeps the first reason, since later ones often just follow from it.
+pub fn Facts.flag(edit self, ambiguity: Ambiguity) {
+  if @ambiguity is none { @ambiguity = ambiguity }
+}
+
+// The timing is that of the piece that completed last.
+pub data Finished { facts: Facts, pieces: Size, last_piece: Blocks, timing: Timing }
+
+// The counts are of its blocks that haven't completed.
+pub data Unfinished { facts: Facts, queued: Nanos, in_host: Int, in_drive: Int }
+
+// The lines that something is true of.
+pub data Tally { count: Int = 0, first_line: Int? = none }
+
+pub fn Tally.add(edit self, line: Int) {
+  @count += 1
+  @first_line = min(@first_line else line, line)
+}

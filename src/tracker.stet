@@ -1,0 +1,245 @@
+// Rebuilds one device's requests from events that name only blocks.
+//
+// Each piece that hasn't completed is in the host's pool or the drive's. An event takes its blocks
+// from one pool and puts them in the other. That's a guess only if two pieces in one pool have a
+// block in common, so both are flagged as soon as they do.
+import ./blocks { Block, Blocks }
+import ./journey { Stage, Step }
+import ./nanos { Nanos }
+import ./outcome { Ambiguity, Facts, Finished, Tally, Unfinished }
+import ./pool { Entry, PieceId, Pool, Share }
+import ./request { Request }
+import ./trace { Event, Kind }
+
+type Tracked { facts: Facts, request: Request }
+
+data PoolId { kind: Kind, stage: Stage }
+
+// An event's place in the trace.
+data Instant { line: Int, time: Nanos }
+
+pub type Tracker {
+  requests: Map<Int, Tracked>,  // The unfinished ones, by line.
+  pools: Map<PoolId, Pool>,
+  pub readonly unmatched: Tally,  // Events with blocks that belong to no request.
+}
+
+pub fn Tracker.new() -> Tracker {
+  Tracker { requests: Map(), pools: Map(), unmatched: Tally {} }
+}
+
+// Returns the requests that the event finishes. Events have to come in the order of their times.
+pub fn Tracker.apply(edit self, line: Int, event: Event) -> List<Finished> {
+  now = Instant { line, time: event.time }
+  match event.action {
+    :queue(range, process) => @queue(Facts { line, kind: event.kind, blocks: range, process }, now)
+    :split(front) => @split(event.kind, front, now)
+    :send(range) => @send(event.kind, range, now)
+    :requeue(range) => @requeue(event.kind, range, now)
+    :complete(range, error) => return @complete(event.kind, range, error, now)
+    :other => {}
+  }
+
+  []
+}
+
+pub fn Tracker.unfinished(self) -> List<Unfinished> {
+  @requests.map((_, tracked) => Unfinished {
+    facts: tracked.facts,
+    queued: tracked.request.pieces[0].journey.queued,
+    in_host: blocks_in(tracked.request, :waiting),
+    in_drive: blocks_in(tracked.request, :in_drive),
+  })
+}
+
+fn blocks_in(request: Request, stage: Stage) -> Int {
+  request.pieces.sum(piece => if piece.journey.stage == stage { piece.blocks.count() } else { 0 })
+}
+
+fn Tracker.queue(edit self, facts: Facts, now: Instant) {
+  @requests[now.line] = Tracked { facts, request: Request.new(facts.blocks, now.time) }
+  owner = PieceId { request: now.line, index: 0 }
+  @enter(
+    PoolId { kind: facts.kind, stage: :waiting },
+    Entry { blocks: facts.blocks, owner, line: now.line },
+  )
+}
+
+fn Tracker.split(edit self, kind: Kind, front: Blocks, now: Instant) {
+  host = PoolId { kind, stage: :waiting }
+  candidates = @overlapping(host, front)
+    .filter(entry => entry.blocks.start <= front.start and front.end < entry.blocks.end)
+  entry = candidates.min_by(each => (each.is_doubted, each.blocks.start != front.start, each.line))
+    else return @unmatched.add(now.line)
+  owner = @take_out(host, entry, front)
+  @enter(host, Entry { ..entry, blocks: front, owner })
+}
+
+fn Tracker.send(edit self, kind: Kind, range: Blocks, now: Instant) {
+  moves = @advance(kind, range, :send, now)
+  for move in moves {
+    @enter(
+      PoolId { kind, stage: :in_drive },
+      Entry { blocks: move.blocks, owner: move.owner, line: now.line },
+    )
+  }
+
+  lines = @requests_of(moves.map(move => move.owner), now)
+  if lines.size > 1 {
+    for line in lines { @requests[line].facts.is_merged = true }
+  }
+}
+
+fn Tracker.requeue(edit self, kind: Kind, range: Blocks, now: Instant) {
+  host = PoolId { kind, stage: :waiting }
+  var requeued = List<PieceId?>()
+  for move in @advance(kind, range, :requeue, now) {
+    if move.was_found {
+      requeued.push(move.owner)
+      line = move.owner?.request else now.line
+      @enter(host, Entry { blocks: move.blocks, owner: move.owner, line })
+      continue
+    }
+
+    // A busy driver can hand work back before it's sent, and that's in the host already. Anything
+    // else was sent before the trace began.
+    for share in @share_out(host, move.blocks) {
+      if share.entry is none {
+        @enter(host, Entry { blocks: share.blocks, owner: none, line: now.line })
+      }
+
+      requeued.push(share.entry?.owner)
+    }
+  }
+
+  for line in @requests_of(requeued, now) { @requests[line].facts.requeues += 1 }
+}
+
+fn Tracker.complete(
+  edit self,
+  kind: Kind,
+  range: Blocks,
+  error: Int,
+  now: Instant,
+) -> List<Finished> {
+  moves = @advance(kind, range, :complete, now)
+  for move in moves {
+    if not move.was_found { @doubt_waiting(kind, move.blocks, now) }
+  }
+
+  var finished = List<Finished>()
+  for line in @requests_of(moves.map(move => move.owner), now) {
+    edit tracked = @requests[line]
+    if error != 0 { tracked.facts.error = error }
+    last = tracked.request.last_piece() else continue
+    finished.push(Finished {
+      facts: tracked.facts,
+      pieces: tracked.request.pieces.size,
+      last_piece: last.blocks,
+      timing: last.journey.timing(),
+    })
+
+    @requests.swap_remove(line)
+  }
+
+  finished
+}
+
+// Blocks completed that weren't in the drive. If they're waiting in the host, then either their
+// send is missing from the trace, or the completion is for work from before it began. They go on
+// waiting.
+fn Tracker.doubt_waiting(edit self, kind: Kind, range: Blocks, now: Instant) {
+  host = PoolId { kind, stage: :waiting }
+  for share in @share_out(host, range) {
+    entry = share.entry else continue
+    @flag(entry.owner, :completed_unsent(now.line))
+    @pools[host].remove(entry)
+    @pools[host].add(Entry { ..entry, is_doubted: true })
+  }
+}
+
+// Blocks that an event has moved, which are in no pool yet.
+data Move { blocks: Blocks, owner: PieceId?, was_found: Bool }
+
+// Returns the requests that an event's pieces belong to, and counts the event if any has none.
+fn Tracker.requests_of(edit self, owners: [PieceId?], now: Instant) -> List<Int> {
+  if owners.any(owner => owner is none) { @unmatched.add(now.line) }
+
+  var lines = owners.filter_map(owner => owner?.request)
+  lines.sort()
+  lines.dedup()
+  lines
+}
+
+// Takes a step with each piece that `range` covers, and takes it out of the pool that it was in.
+fn Tracker.advance(edit self, kind: Kind, range: Blocks, step: Step, now: Instant) -> List<Move> {
+  from = PoolId { kind, stage: step.before }
+  var moves = List<Move>()
+  for share in @share_out(from, range) {
+    if share.entry is some(entry) {
+      owner = @take_out(from, entry, share.blocks)
+      if owner is some(id) {
+        @requests[id.request].request.advance(id.index, step, now.time)
+      }
+
+      moves.push(Move { blocks: share.blocks, owner, was_found: true })
+    } else {
+      moves.push(Move { blocks: share.blocks, owner: none, was_found: false })
+    }
+  }
+
+  moves
+}
+
+// Takes `wanted` out of an entry, and returns the piece that has just those blocks. The blocks on
+// either side stay in the pool.
+fn Tracker.take_out(edit self, from: PoolId, entry: Entry, wanted: Blocks) -> PieceId? {
+  require entry.blocks.contains(wanted)
+
+  @pools[from].remove(entry)
+  var owner = entry.owner
+  if entry.blocks.start < wanted.start {
+    @pools[from].add(Entry {
+      ..entry,
+      blocks: Blocks { start: entry.blocks.start, end: wanted.start },
+    })
+
+    owner = @cut(owner, wanted.start)
+  }
+
+  if wanted.end < entry.blocks.end {
+    back = Blocks { start: wanted.end, end: entry.blocks.end }
+    back_owner = @cut(owner, wanted.end)
+    @pools[from].add(Entry { ..entry, blocks: back, owner: back_owner })
+  }
+
+  owner
+}
+
+// Returns the piece that begins at `at`.
+fn Tracker.cut(edit self, piece: PieceId?, at: Block) -> PieceId? {
+  id = try piece
+  PieceId { ..id, index: @requests[id.request].request.cut(id.index, at) }
+}
+
+fn Tracker.enter(edit self, into: PoolId, entry: Entry) {
+  // Pieces that are hidden behind a rival with the same blocks were flagged when they joined it.
+  for rival in @overlapping(into, entry.blocks) {
+    @flag(entry.owner, :same_blocks(rival.owner?.request))
+    @flag(rival.owner, :same_blocks(entry.owner?.request))
+  }
+
+  @pools.get_or_insert_by(into, () => Pool.new()).add(entry)
+}
+
+fn Tracker.flag(edit self, piece: PieceId?, ambiguity: Ambiguity) {
+  if piece is some(id) { @requests[id.request].facts.flag(ambiguity) }
+}
+
+fn Tracker.overlapping(self, place: PoolId, range: Blocks) -> List<Entry> {
+  if @pools.get(place) is some(entries) { entries.overlapping(range) } else { [] }
+}
+
+fn Tracker.share_out(self, place: PoolId, range: Blocks) -> List<Share> {
+  pool.share_out(range, @overlapping(place, range))
+}

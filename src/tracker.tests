@@ -1,0 +1,79 @@
+import ./journey { Timing }
+
+data Run { finished: List<Finished>, unfinished: List<Unfinished>, unmatched: Int }
+
+// Follows events such as "Q R 0 + 8". Each one's time, in nanoseconds, is its line's number.
+fn follow(events: [Str]) -> Run {
+  var tracker = Tracker.new(), finished = List<Finished>()
+  for index, text in events {
+    note = if text.ends_with("]") { "" } else { " [0]" }
+    :event(event) = trace.parse_line("8,0 0 0 0.{(index + 1).zero_pad(9)} 1 {text}{note}")
+      else panic("the test's line is readable")
+    finished.append(tracker.apply(index + 1, event))
+  }
+
+  Run { finished, unfinished: tracker.unfinished(), unmatched: tracker.unmatched.count }
+}
+
+// Returns the lines on which each finished request was queued, sent and completed.
+fn Run.times(self) -> List<(Int, Int, Int)> {
+  @finished.map(each => (each.facts.line, Int(each.timing.sent), Int(each.timing.completed)))
+}
+
+fn Run.flags(self) -> List<Ambiguity?> { @finished.map(each => each.facts.ambiguity) }
+
+test "one half of a split merges with another request" {
+  run = follow([
+    "Q R 0 + 16", "X R 0 / 8", "Q R 16 + 8", "M R 16 + 8",
+    "D R 0 + 8", "D R 8 + 16", "C R 8 + 16", "C R 0 + 8",
+  ])
+  expect run.times() == [(3, 6, 7), (1, 5, 8)] and run.flags() == [none, none]
+  expect run.finished.map(each => (Int(each.pieces), each.facts.is_merged))
+    == [(1, true), (2, true)]
+}
+
+test "a partial completion, and a requeue of the rest" {
+  run = follow(["Q W 0 + 16", "D W 0 + 16", "C W 0 + 4", "R W 4 + 12", "D W 4 + 12", "C W 4 + 12"])
+  expect run.finished.map(each => each.timing)
+    == [Timing { queued: 1, sent: 5, completed: 6, requeued: 2 }]
+  expect run.finished[0].facts.requeues == 1
+}
+
+test "a requeue before any send invents no blocks" {
+  run = follow(["Q W 0 + 8", "R W 0 + 8", "D W 0 + 8", "C W 0 + 8"])
+  expect run.times() == [(1, 3, 4)] and run.flags() == [none] and run.unmatched == 0
+  expect run.finished[0].facts.requeues == 1
+}
+
+test "a block that completes twice doesn't stand in for another" {
+  run = follow(["Q R 0 + 24", "D R 0 + 16", "C R 0 + 8", "C R 0 + 8", "C R 0 + 8"])
+  expect run.finished == [] and run.unmatched == 2
+  expect run.unfinished.map(each => (each.in_host, each.in_drive)) == [(8, 8)]
+}
+
+test "a read and a write of the same blocks are told apart" {
+  run = follow(["Q R 0 + 8", "Q W 0 + 8", "D W 0 + 8", "D R 0 + 8", "C W 0 + 8", "C R 0 + 8 [-5]"])
+  expect run.times() == [(2, 3, 5), (1, 4, 6)] and run.flags() == [none, none]
+  expect run.finished.map(each => each.facts.error) == [none, -5]
+}
+
+test "two reads of the same blocks are both flagged" {
+  run = follow(["Q R 0 + 8", "D R 0 + 8", "Q R 0 + 8", "D R 0 + 8", "C R 0 + 8", "C R 0 + 8"])
+  expect run.times() == [(1, 2, 5), (3, 4, 6)]
+  expect run.flags() == [:same_blocks(3), :same_blocks(1)]
+}
+
+test "work from before the trace is a rival too" {
+  run = follow(["D R 0 + 8", "Q R 0 + 8", "D R 0 + 8", "C R 0 + 8", "C R 0 + 8"])
+  expect run.times() == [(2, 3, 5)] and run.flags() == [:same_blocks(none)] and run.unmatched == 2
+}
+
+test "a completion doesn't finish blocks that were never sent" {
+  run = follow(["Q R 0 + 8", "C R 0 + 8", "D R 0 + 8", "C R 0 + 8"])
+  expect run.times() == [(1, 3, 4)] and run.flags() == [:completed_unsent(2)]
+}
+
+test "a missing send doesn't shift the times of later requests" {
+  run = follow(["Q R 0 + 8", "C R 0 + 8", "Q R 0 + 8", "D R 0 + 8", "C R 0 + 8"])
+  expect run.times() == [(3, 4, 5)] and run.unfinished.map(each => each.facts.line) == [1]
+}
