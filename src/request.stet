@@ -69,7 +69,7 @@ spec fn Request.has_completed(self, block: Int) -> Bool {
 
 // Returns the piece that the request was waiting for last, or none while it's unfinished. Of pieces
 // that completed together, that's the one that was sent last, so that the drive isn't blamed for
-// time that any of them spent in the host.
+// time that any of them spent in the host. After that it's the one that was requeued for longest.
 pub fn Request.last_piece(self) -> Piece? {
   // A request finishes when every one of its blocks has completed, and no sooner.
   claim (result is not none) == every block in @blocks.start..@blocks.end { @has_completed(block) }
@@ -88,7 +88,7 @@ pub fn Request.last_piece(self) -> Piece? {
     return none
   }
 
-  @pieces.max_by(piece => (piece.journey.latest, piece.journey.sent))
+  @pieces.max_by(piece => (piece.journey.latest, piece.journey.sent, piece.journey.requeued))
 }
 
 test "a request waits for its last block" {
@@ -111,4 +111,15 @@ test "of pieces that complete together, the one that was sent last speaks for th
   request.advance(1 - early, :send, 40)
   for index in 0..2 { request.advance(index, :complete, 50) }
   expect request.last_piece() is some(last) and last.journey.timing().drive() == 10
+}
+
+test "of pieces that were sent together, the one that was requeued speaks for the request" {
+  var request = Request.new(Blocks { start: 0, end: 16 }, 0)
+  _ = request.cut(0, 8)
+  bounced = each(0, 1)
+  request.advance(bounced, :send, 1)
+  request.advance(bounced, :requeue, 31)
+  for index in 0..2 { request.advance(index, :send, 40) }
+  for index in 0..2 { request.advance(index, :complete, 50) }
+  expect request.last_piece() is some(last) and last.journey.requeued == 30
 }
