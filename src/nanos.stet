@@ -16,6 +16,14 @@ pub fn parse(text: [u8]) -> Nanos? {
   Nanos.of(try whole_nanos.checked_add(part * 10.pow(9 - fraction.size)))
 }
 
+// Written as a trace writes it, so that it can be searched for there.
+pub fn as_seconds(time: Nanos) -> Text { "{time / per_second}.{(time % per_second).zero_pad(9)}" }
+
+// Drops what's less than a microsecond.
+pub fn as_millis(time: Nanos) -> Text { "{time / 1_000_000}.{(time / 1000 % 1000).zero_pad(3)}" }
+
+expect as_seconds(12_000_345_678) == "12.000345678"
+expect as_millis(12_045_999) == "12.045"
 expect parse("12.000345678") == 12_000_345_678
 expect parse("0.5") == 500_000_000
 expect parse("9223372036.854775807") == Int.max_value()

@@ -1,0 +1,70 @@
+// Takes a trace a line at a time. Of the requests that have finished it keeps only the slow ones,
+// so a trace can be far larger than memory.
+import ./journey { Timing }
+import ./nanos { Nanos }
+import ./outcome { Finished, Tally }
+import ./trace { DeviceId, Event }
+import ./tracker { Tracker }
+
+pub fn is_slow(time: Nanos, threshold: Duration) -> Bool {
+  claim result == (time >= threshold.micros() * 1000)
+
+  time / 1000 >= threshold.micros()
+}
+
+// The times of several requests, added up.
+pub data Totals {
+  count: Int = 0,
+  host: i128 = 0,
+  requeued: i128 = 0,
+  drive: i128 = 0,
+  longest: Nanos = 0,
+}
+
+pub fn Totals.add(edit self, timing: Timing) {
+  @count += 1
+  @host += timing.host()
+  @requeued += timing.requeued
+  @drive += timing.drive()
+  @longest = max(@longest, timing.total())
+}
+
+pub data Device {
+  tracker: Tracker = Tracker.new(),
+  finished: Totals = Totals {},
+  ambiguous: Tally = Tally {},  // Of the finished requests.
+  slow: List<Finished> = [],
+}
+
+fn Device.apply(edit self, line: Int, event: Event, threshold: Duration) {
+  for request in @tracker.apply(line, event) {
+    @finished.add(request.timing)
+    if request.facts.ambiguity is not none { @ambiguous.add(request.facts.line) }
+    if is_slow(request.timing.total(), threshold) { @slow.push(request) }
+  }
+}
+
+pub type Analysis {
+  pub readonly threshold: Duration,
+  pub readonly devices: Map<DeviceId, Device> = Map(),
+  pub readonly end: Nanos = 0,  // The time of the latest event.
+  pub readonly unreadable: Tally = Tally {},
+  line: Int = 0,
+}
+
+pub data OutOfOrder { line: Int }
+
+pub fn Analysis.new(threshold: Duration) -> Analysis { Analysis { threshold } }
+
+pub fn Analysis.add_line(edit self, text: [u8]) {
+  @line += 1
+  match trace.parse_line(text) {
+    :event(event) => {
+      if event.time < @end { fail OutOfOrder { line: @line } }
+      @end = event.time
+      @devices.get_or_insert_by(event.device, () => Device {}).apply(@line, event, @threshold)
+    }
+    :unreadable => @unreadable.add(@line)
+    :remark => {}
+  }
+}

@@ -1,0 +1,122 @@
+// Words an analysis for a person to read.
+import arrays
+import unicode
+import ./analysis { Analysis, Device, Totals }
+import ./nanos { Nanos, as_millis, as_seconds }
+import ./outcome { Facts, Finished, Tally, Unfinished }
+import ./trace { DeviceId }
+
+// How much of a long list is shown.
+pub data Limits { requests: Size }
+
+pub fn render(trace_analysis: Analysis, limits: Limits) -> Text {
+  var sections = List<Text>()
+  for id, device in trace_analysis.devices {
+    unfinished = device.tracker.unfinished().sorted_by(request => request.facts.line)
+    sections.push(summary(id, device, unfinished.size, trace_analysis.threshold))
+    if not device.slow.is_empty() { sections.push(request_table(device.slow, limits)) }
+    if not unfinished.is_empty() {
+      sections.push(unfinished_section(unfinished, trace_analysis.end, limits))
+    }
+  }
+
+  sections.join("\n")
+}
+
+fn requests(count: Int) -> Text { count.with_noun("request", "requests") }
+
+fn summary(id: DeviceId, device: Device, unfinished: Int, threshold: Duration) -> Text {
+  var text = "Device {id.label()}: {requests(device.finished.count)} finished, "
+  text += "{device.slow.size.with_commas()} slow ({threshold} or more), {unfinished.with_commas()} unfinished\n"
+  if device.finished.count > 0 {
+    text += "  Mean: {means(device.finished)}\n"
+    text += "  Slowest: {as_millis(device.finished.longest)} ms\n"
+  }
+
+  text += warning(device.ambiguous, "Finished requests whose match is ambiguous")
+  text + warning(device.tracker.unmatched, "Events that match no request")
+}
+
+fn means(totals: Totals) -> Text {
+  require totals.count > 0
+
+  [host, requeued, drive] = arrays.map(
+    [totals.host, totals.requeued, totals.drive],
+    sum => as_millis(Int(sum / totals.count)),
+  )
+  "{host} ms in the host, {requeued} ms requeued, {drive} ms in the drive"
+}
+
+fn warning(tally: Tally, subject: Str) -> Text {
+  first = tally.first_line else return ""
+  "  {subject}: {tally.count.with_commas()}, the first on line {first}\n"
+}
+
+fn request_table(slow: [Finished], limits: Limits) -> Text {
+  slowest_first = slow.sorted_by(request => (-request.timing.total(), request.facts.line))
+  rows = slowest_first.first_items(limits.requests).map(request => {
+    timing = request.timing
+    times =
+      [timing.total(), timing.host(), timing.requeued, timing.drive()].map(time => as_millis(time))
+    identity(request.facts) + times + [(piece_notes(request) + notes(request.facts)).join("; ")]
+  })
+
+  request_rows(["total ms", "host", "requeued", "drive"], rows, slow.size)
+}
+
+fn unfinished_section(oldest_first: [Unfinished], end: Nanos, limits: Limits) -> Text {
+  rows = oldest_first.first_items(limits.requests).map(request => {
+    figures = [as_millis(end - request.queued), "{request.in_host}", "{request.in_drive}"]
+    identity(request.facts) + figures + [notes(request.facts).join("; ")]
+  })
+
+  "Unfinished when the trace ended at {as_seconds(end)} s\n"
+    + request_rows(["age ms", "blocks in host", "in drive"], rows, oldest_first.size)
+}
+
+// Lays out rows that have an identity, then `figures`, and then notes. They're the first of
+// `count`.
+fn request_rows(figures: List<Text>, rows: List<List<Text>>, count: Size) -> Text {
+  var heading: List<Text> = ["line", "request", "process"]
+  heading += figures
+  heading.push("notes")
+  var alignments: List<unicode.Align> = [:right, :left, :left]
+  alignments.grow_by(figures.size, :right)
+
+  var text = ""
+  for line in unicode.format_table([heading] + rows, alignments).lines() {
+    text += "  {line.trim_end()}\n"
+  }
+
+  if count > rows.size {
+    text += "  and {(count - rows.size).with_commas()} more (see --requests)\n"
+  }
+
+  text
+}
+
+fn identity(facts: Facts) -> List<Text> {
+  ["{facts.line}", "{facts.kind.name} {facts.blocks.label()}", facts.process]
+}
+
+fn piece_notes(request: Finished) -> List<Text> {
+  if request.pieces == 1 { return [] }
+
+  ["{request.pieces} pieces, last {request.last_piece.label()}"]
+}
+
+fn notes(facts: Facts) -> List<Text> {
+  var all = List<Text>()
+  if facts.is_merged { all.push("merged") }
+  if facts.requeues > 0 { all.push(facts.requeues.with_noun("requeue", "requeues")) }
+  if facts.error is some(error) { all.push("FAILED with error {error}") }
+  if facts.ambiguity is some(ambiguity) {
+    all.push(match ambiguity {
+      :same_blocks(some(line)) => "AMBIGUOUS: shares blocks with line {line}"
+      :same_blocks(none) => "AMBIGUOUS: shares blocks with work that has no request"
+      :completed_unsent(line) => "AMBIGUOUS: line {line} completes blocks that weren't sent"
+    })
+  }
+
+  all
+}
