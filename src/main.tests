@@ -39,8 +39,48 @@ test "the time before the last piece was sent is the host's" with scenarios {
         Mean: 40.000 ms in the host, 0.000 ms requeued, 2.000 ms in the drive
         Slowest: 42.000 ms
 
+      Stall 1 of 1: 42.000 ms from 1.000000000 s, 1 request
+        Cause: the host (1 request)
+        Mean: 40.000 ms in the host, 0.000 ms requeued, 2.000 ms in the drive
         line  request      process  total ms    host  requeued  drive  notes
            1  read 0 + 16  fio        42.000  40.000     0.000  2.000  2 pieces, last 8 + 8
+
+      """
+  })
+}
+
+test "the worst stall comes first, and a guess makes its cause uncertain" with scenarios {
+  events = split_read + [
+    "2.000 Q W 0 + 8 [dd]",
+    "2.000 D W 0 + 8 [dd]",
+    "2.010 Q W 0 + 8 [dd]",
+    "2.100 C W 0 + 8 [-5]",
+    "2.101 D W 0 + 8 [dd]",
+    "2.102 C W 0 + 8 [0]",
+    "3.000 Q W 0 + 8 [dd]",
+    "3.000 Q W 0 + 8 [dd]",
+    "3.000 D W 0 + 8 [dd]",
+    "3.000 D W 0 + 8 [dd]",
+    "3.001 C W 0 + 8 [0]",
+    "3.080 C W 0 + 8 [0]",
+  ]
+  with_tool(() => {
+    expect report_of("--stalls 2", events).cut_text("\n\n").1 == """
+      Stall 1 of 3: 102.000 ms from 2.000000000 s, 2 requests
+        Cause: the drive (1 request), with 1 more waiting in the host meanwhile
+        Mean: 45.500 ms in the host, 0.000 ms requeued, 50.500 ms in the drive
+        line  request      process  total ms    host  requeued    drive  notes
+           7  write 0 + 8  dd        100.000   0.000     0.000  100.000  FAILED with error -5
+           9  write 0 + 8  dd         92.000  91.000     0.000    1.000
+
+      Stall 2 of 3: 80.000 ms from 3.000000000 s, 1 request
+        Cause: the drive (1 request)
+        UNCERTAIN: the match is ambiguous for 1 request
+        Mean: 0.000 ms in the host, 0.000 ms requeued, 80.000 ms in the drive
+        line  request      process  total ms   host  requeued   drive  notes
+          14  write 0 + 8  dd         80.000  0.000     0.000  80.000  AMBIGUOUS: shares blocks with line 13
+
+      and 1 more stall (see --stalls)
 
       """
   })

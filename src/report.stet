@@ -4,17 +4,18 @@ import unicode
 import ./analysis { Analysis, Device, Totals }
 import ./nanos { Nanos, as_millis, as_seconds }
 import ./outcome { Facts, Finished, Tally, Unfinished }
+import ./stalls { Cause, Stall, Verdict }
 import ./trace { DeviceId }
 
 // How much of a long list is shown.
-pub data Limits { requests: Size }
+pub data Limits { stalls: Size, requests: Size }
 
 pub fn render(trace_analysis: Analysis, limits: Limits) -> Text {
   var sections = List<Text>()
   for id, device in trace_analysis.devices {
     unfinished = device.tracker.unfinished().sorted_by(request => request.facts.line)
     sections.push(summary(id, device, unfinished.size, trace_analysis.threshold))
-    if not device.slow.is_empty() { sections.push(request_table(device.slow, limits)) }
+    sections.append(stall_sections(device, limits))
     if not unfinished.is_empty() {
       sections.push(unfinished_section(unfinished, trace_analysis.end, limits))
     }
@@ -50,6 +51,57 @@ fn means(totals: Totals) -> Text {
 fn warning(tally: Tally, subject: Str) -> Text {
   first = tally.first_line else return ""
   "  {subject}: {tally.count.with_commas()}, the first on line {first}\n"
+}
+
+// The stall with the slowest request comes first.
+fn stall_sections(device: Device, limits: Limits) -> List<Text> {
+  var all = stalls.group(device.slow)
+  all.sort_by_int(stall => -totals_of(stall).longest)
+  var sections = List<Text>()
+  for index, stall in all.first_items(limits.stalls) {
+    sections.push("Stall {index + 1} of {all.size.with_commas()}: {stall_text(stall, limits)}")
+  }
+
+  if all.size > limits.stalls {
+    sections.push(
+      "and {(all.size - limits.stalls).with_noun("more stall", "more stalls")} (see --stalls)\n"
+    )
+  }
+
+  sections
+}
+
+fn totals_of(stall: Stall) -> Totals {
+  var totals = Totals {}
+  for request in stall.requests { totals.add(request.timing) }
+  totals
+}
+
+fn stall_text(stall: Stall, limits: Limits) -> Text {
+  "{as_millis(stall.span.length())} ms from {as_seconds(stall.span.start)} s, {requests(stall.requests.size)}\n"
+    + verdict_text(stall.verdict())
+    + "  Mean: {means(totals_of(stall))}\n"
+    + request_table(stall.requests, limits)
+}
+
+table cause_name(cause: Cause) -> Str {
+  :drive   => "the drive"
+  :requeue => "sends that were requeued"
+  :host    => "the host"
+}
+
+fn verdict_text(verdict: Verdict) -> Text {
+  causes = verdict.causes.map((cause, count) => "{cause_name(cause)} ({requests(count)})")
+  var text = "  Cause: {causes.join(", then ")}"
+  if verdict.backed_up > 0 {
+    text += ", with {verdict.backed_up.with_commas()} more waiting in the host meanwhile"
+  }
+
+  if verdict.ambiguous > 0 {
+    text += "\n  UNCERTAIN: the match is ambiguous for {requests(verdict.ambiguous)}"
+  }
+
+  text + "\n"
 }
 
 fn request_table(slow: [Finished], limits: Limits) -> Text {

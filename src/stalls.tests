@@ -1,0 +1,60 @@
+import ./blocks { Blocks }
+import ./outcome { Facts }
+
+fn request_at(queued: Int, sent: Int, completed: Int, requeued: Int = 0) -> Finished {
+  blocks = Blocks { start: 0, end: 8 }
+  Finished {
+    facts: Facts { line: 1, kind: :read, blocks, process: "fio" },
+    pieces: 1,
+    last_piece: blocks,
+    timing: Timing { queued, sent, completed, requeued },
+  }
+}
+
+test "a long request joins two that don't meet" {
+  stalls = group([
+    request_at(30, 30, 40),
+    request_at(51, 51, 60),
+    request_at(10, 10, 20),
+    request_at(0, 0, 50),
+  ])
+  expect stalls.map(stall => (stall.span, Int(stall.requests.size)))
+    == [(Span { start: 0, end: 50 }, 3), (Span { start: 51, end: 60 }, 1)]
+}
+
+type Small = Int where 0 <= it <= 60
+
+test "a stall is a stretch in which some slow request was always waiting" (
+  lives: List<(Small, Small)>,
+) {
+  stalls = group(lives.map(((start, size)) => request_at(start, start, start + size / 6)))
+  for index in 1..stalls.size { expect stalls[index - 1].span.end < stalls[index].span.start }
+  for stall in stalls {
+    expect stall.requests.all(
+      each => stall.span.start <= each.timing.queued and each.timing.completed <= stall.span.end
+    )
+    for moment in stall.span.start..stall.span.end {
+      expect stall.requests.any(each => each.timing.queued <= moment < each.timing.completed)
+    }
+  }
+}
+
+test "each cause" {
+  expect cause_of(request_at(0, 49, 100).timing) == :drive
+  expect cause_of(request_at(0, 50, 100).timing) == :host
+  expect cause_of(request_at(0, 90, 100, requeued: 80).timing) == :requeue
+}
+
+test "a wait behind a slow drive isn't a second cause, but a wait after it is" {
+  verdict =
+    group([request_at(0, 1, 100), request_at(10, 101, 102), request_at(90, 200, 201)])[0].verdict()
+  expect verdict.causes.entry_list().map(each => (each.key, each.value))
+    == [(Cause.drive, 1), (Cause.host, 1)]
+  expect verdict.backed_up == 1
+}
+
+test "a backlog that a quick drive is working through is the host's" {
+  backlog = List.filled_by(50, i => request_at(i, i + 100, i + 101))
+  expect group(backlog)[0].verdict()
+    == Verdict { causes: Map.of_pairs([(Cause.host, 50)]), backed_up: 0, ambiguous: 0 }
+}
