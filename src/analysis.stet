@@ -1,8 +1,9 @@
 // Takes a trace a line at a time. Of the requests that have finished it keeps only the slow ones,
 // so a trace can be far larger than memory.
+import ./flushes { Flushes }
 import ./journey { Timing }
 import ./nanos { Nanos }
-import ./outcome { Finished, Tally }
+import ./outcome { Finished, Tally, Unfinished }
 import ./trace { DeviceId, Event }
 import ./tracker { Tracker }
 
@@ -31,18 +32,26 @@ pub fn Totals.add(edit self, timing: Timing) {
 
 pub data Device {
   tracker: Tracker = Tracker.new(),
+  flushes: Flushes = Flushes.new(),
   finished: Totals = Totals {},
   ambiguous: Tally = Tally {},  // Of the finished requests.
   slow: List<Finished> = [],
 }
 
 fn Device.apply(edit self, line: Int, event: Event, threshold: Duration) {
-  for request in @tracker.apply(line, event) {
+  for request in @tracker.apply(line, event) + @flushes.apply(line, event) {
     @finished.add(request.timing)
     if request.facts.ambiguity is not none { @ambiguous.add(request.facts.line) }
     if is_slow(request.timing.total(), threshold) { @slow.push(request) }
   }
 }
+
+// The oldest comes first.
+pub fn Device.unfinished(self) -> List<Unfinished> {
+  (@tracker.unfinished() + @flushes.unfinished()).sorted_by(request => request.facts.line)
+}
+
+pub fn Device.unmatched(self) -> Tally { @tracker.unmatched.plus(@flushes.unmatched) }
 
 pub type Analysis {
   pub readonly threshold: Duration,

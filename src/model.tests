@@ -44,7 +44,7 @@ fn World.emit(edit self, take action: Action) {
 fn World.check(edit self, finished: Finished) {
   truth = @truths[finished.facts.line]
   expect not @reported.has(finished.facts.line)
-  expect finished.facts.blocks == truth.blocks
+  expect finished.facts.work == :blocks(:read, truth.blocks)
   if finished.facts.ambiguity is none {
     expect truth.timing == finished.timing
   } else {

@@ -8,11 +8,13 @@ import ./trace { Kind }
 pub type Ambiguity =
   | same_blocks(rival_line: Int?)  // Other work had some of its blocks, in the same place at once.
   | completed_unsent(line: Int)    // Some of its blocks completed while it was still in the host.
+  | which_flush                    // It asked for a flush, and more than one could have served it.
+
+pub type Work = blocks(Kind, Blocks) | flush
 
 pub data Facts {
   line: Int,  // The line that queued it.
-  kind: Kind,
-  blocks: Blocks,
+  work: Work,
   process: Text,
   is_merged: Bool = false,
   requeues: Int = 0,
@@ -26,13 +28,21 @@ pub fn Facts.flag(edit self, ambiguity: Ambiguity) {
 }
 
 // The timing is that of the piece that completed last.
-pub data Finished { facts: Facts, pieces: Size, last_piece: Blocks, timing: Timing }
+pub data Finished { facts: Facts, timing: Timing, pieces: Pieces? = none }
+
+// For a request that ended up in more than one piece.
+pub data Pieces { count: Size, last: Blocks }
 
 // The counts are of its blocks that haven't completed.
 pub data Unfinished { facts: Facts, queued: Nanos, in_host: Int, in_drive: Int }
 
 // The lines that something is true of.
 pub data Tally { count: Int = 0, first_line: Int? = none }
+
+pub fn Tally.plus(self, other: Tally) -> Tally {
+  firsts = [@first_line, other.first_line].filter_map(line => line)
+  Tally { count: @count + other.count, first_line: firsts.min() }
+}
 
 pub fn Tally.add(edit self, line: Int) {
   @count += 1

@@ -13,7 +13,7 @@ pub data Limits { stalls: Size, requests: Size }
 pub fn render(trace_analysis: Analysis, limits: Limits) -> Text {
   var sections = List<Text>()
   for id, device in trace_analysis.devices {
-    unfinished = device.tracker.unfinished().sorted_by(request => request.facts.line)
+    unfinished = device.unfinished()
     sections.push(summary(id, device, unfinished.size, trace_analysis.threshold))
     sections.append(stall_sections(device, limits))
     if not unfinished.is_empty() {
@@ -35,7 +35,8 @@ fn summary(id: DeviceId, device: Device, unfinished: Int, threshold: Duration) -
   }
 
   text += warning(device.ambiguous, "Finished requests whose match is ambiguous")
-  text + warning(device.tracker.unmatched, "Events that match no request")
+  text += warning(device.unmatched(), "Events that match no request")
+  text + warning(device.flushes.outstanding(), "Flushes that were sent and never completed")
 }
 
 fn means(totals: Totals) -> Text {
@@ -148,13 +149,17 @@ fn request_rows(figures: List<Text>, rows: List<List<Text>>, count: Size) -> Tex
 }
 
 fn identity(facts: Facts) -> List<Text> {
-  ["{facts.line}", "{facts.kind.name} {facts.blocks.label()}", facts.process]
+  work: Text = match facts.work {
+    :blocks(kind, range) => "{kind.name} {range.label()}"
+    :flush => "flush"
+  }
+
+  ["{facts.line}", work, facts.process]
 }
 
 fn piece_notes(request: Finished) -> List<Text> {
-  if request.pieces == 1 { return [] }
-
-  ["{request.pieces} pieces, last {request.last_piece.label()}"]
+  pieces = request.pieces else return []
+  ["{pieces.count} pieces, last {pieces.last.label()}"]
 }
 
 fn notes(facts: Facts) -> List<Text> {
@@ -167,6 +172,7 @@ fn notes(facts: Facts) -> List<Text> {
       :same_blocks(some(line)) => "AMBIGUOUS: shares blocks with line {line}"
       :same_blocks(none) => "AMBIGUOUS: shares blocks with work that has no request"
       :completed_unsent(line) => "AMBIGUOUS: line {line} completes blocks that weren't sent"
+      :which_flush => "AMBIGUOUS: another flush may have served it"
     })
   }
 

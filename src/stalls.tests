@@ -1,12 +1,8 @@
-import ./blocks { Blocks }
 import ./outcome { Facts }
 
 fn request_at(queued: Int, sent: Int, completed: Int, requeued: Int = 0) -> Finished {
-  blocks = Blocks { start: 0, end: 8 }
   Finished {
-    facts: Facts { line: 1, kind: :read, blocks, process: "fio" },
-    pieces: 1,
-    last_piece: blocks,
+    facts: Facts { line: 1, work: :flush, process: "fio" },
     timing: Timing { queued, sent, completed, requeued },
   }
 }

@@ -19,11 +19,22 @@ pub type Action =
   | send(Blocks)
   | requeue(Blocks)
   | complete(Blocks, error: Int)
+  | queue_flush(process: Text)
+  | send_flush
+  | requeue_flush
+  | complete_flush(error: Int)
   // A step that moves no block between the host and the drive. A merge is one of these: what was
   // merged shows in the range that's sent.
   | other
 
-pub data Event { device: DeviceId, time: Nanos, pid: u32, kind: Kind, action: Action }
+pub data Event {
+  device: DeviceId,
+  time: Nanos,
+  pid: u32,
+  kind: Kind,
+  flushes_first: Bool = false,  // The drive's cache has to be flushed before this is written.
+  action: Action,
+}
 
 pub type Line = event(Event) | remark | unreadable
 
@@ -64,9 +75,11 @@ fn parse_event(text: [u8]) -> Line? {
   letter = words.next()
   if letter == "m" { return :remark }  // A scheduler's message, in free text.
 
-  kind = try parse_kind(words.next())
-  action = try parse_action(letter, words.rest)
-  :event(Event { device, time, pid, kind, action })
+  flags = words.next()
+  kind = try parse_kind(flags)
+  flushes_first = flags.starts_with("F")
+  action = try parse_action(letter, flushes_first, words.rest)
+  :event(Event { device, time, pid, kind, flushes_first, action })
 }
 
 fn parse_u32(word: [u8]) -> u32? { u32.of(try word.parse_digits(10)) }
@@ -91,9 +104,9 @@ fn parse_kind(flags: [u8]) -> Kind? {
   }
 }
 
-fn parse_action(letter: [u8], details: [u8]) -> Action? {
+fn parse_action(letter: [u8], has_flush: Bool, details: [u8]) -> Action? {
   match letter {
-    ['Q'] | ['D'] | ['R'] | ['C'] => parse_move(letter[0], details)
+    ['Q'] | ['D'] | ['R'] | ['C'] => parse_move(letter[0], has_flush, details)
     ['X'] => :split(try parse_split(details))
     ['A' | 'B' | 'F' | 'G' | 'I' | 'M' | 'P' | 'S' | 'T' | 'U'] | ['U', 'T'] => :other
     else => none
@@ -107,30 +120,40 @@ fn cut_note(details: [u8]) -> ([u8], [u8])? {
   (before, try (try rest).strip_suffix("]"))
 }
 
-fn parse_move(letter: u8, details: [u8]) -> Action? {
+fn parse_move(letter: u8, has_flush: Bool, details: [u8]) -> Action? {
   (place, note) = try cut_note(details)
-  var words = Words { rest: place }
-  first = words.next()
-  sign = words.next()
-
-  // A command without blocks has at most a number, and then its bytes in parentheses.
-  if sign != "+" {
-    if first.is_empty() or first.starts_with("(") { return :other }
-    _ = try first.parse_digits(10)
-    return if sign.is_empty() or sign.starts_with("(") { :other } else { none }
+  match (try parse_place(place), letter) {
+    (:blocks(range), 'Q') => :queue(range, note.utf8_lossy())
+    (:blocks(range), 'D') => :send(range)
+    (:blocks(range), 'R') => :requeue(range)
+    (:blocks(range), _) => :complete(range, try note.to_int())
+    (:no_blocks, 'Q') if has_flush => :queue_flush(note.utf8_lossy())
+    (:no_blocks, 'D') if has_flush => :send_flush
+    (:no_blocks, 'R') if has_flush => :requeue_flush
+    (:no_blocks, _) if has_flush => :complete_flush(try note.to_int())
+    (:no_blocks, _) => :other
   }
+}
+
+type Place = blocks(Blocks) | no_blocks
+
+fn parse_place(text: [u8]) -> Place? {
+  var words = Words { rest: text }
+  first = words.next()
+  if first.is_empty() or first.starts_with("(") { return :no_blocks }
+
+  // A command without blocks has at most a number, and then its bytes in parentheses. That number
+  // can be too large for a block's.
+  if not first.all(byte => byte.is_digit()) { return none }
+  sign = words.next()
+  if sign.is_empty() or sign.starts_with("(") { return :no_blocks }
+  if sign != "+" { return none }
 
   count = try parse_block(words.next())
-  if count == 0 { return :other }
+  if count == 0 { return :no_blocks }
 
   start = try parse_block(first)
-  range = Blocks { start, end: try start.checked_add(count) }
-  match letter {
-    'Q' => :queue(range, note.utf8_lossy())
-    'D' => :send(range)
-    'R' => :requeue(range)
-    else => :complete(range, try note.to_int())
-  }
+  :blocks(Blocks { start, end: try start.checked_add(count) })
 }
 
 // Reads "START / CUT", and returns the blocks ahead of the cut.

@@ -29,6 +29,13 @@ test "each action" {
   expect action_of("C R 100 + 8 (   12345) [0]") == :complete(eight, 0)  // From blkparse -t.
 }
 
+test "a flush" {
+  expect action_of(each("Q FWS [sync]", "Q FWS 0 + 0 [sync]")) == :queue_flush("sync")
+  expect action_of(each("D FN [kworker]", "D FF [kworker]", "D FWS (  120) [sync]")) == :send_flush
+  expect action_of("R FN 0 [0]") == :requeue_flush
+  expect action_of(each("C FN 0 [0]", "C FN 18446744073709551615 [0]")) == :complete_flush(0)
+}
+
 test "each kind" {
   expect kind_of(each("R", "RA", "RM")) == :read
   expect kind_of(each("W", "WS", "FWFSM")) == :write

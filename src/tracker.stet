@@ -6,7 +6,7 @@
 import ./blocks { Block, Blocks }
 import ./journey { Stage, Step }
 import ./nanos { Nanos }
-import ./outcome { Ambiguity, Facts, Finished, Tally, Unfinished }
+import ./outcome { Ambiguity, Facts, Finished, Pieces, Tally, Unfinished }
 import ./pool { Entry, PieceId, Pool, Share }
 import ./request { Request }
 import ./trace { Event, Kind }
@@ -32,12 +32,12 @@ pub fn Tracker.new() -> Tracker {
 pub fn Tracker.apply(edit self, line: Int, event: Event) -> List<Finished> {
   now = Instant { line, time: event.time }
   match event.action {
-    :queue(range, process) => @queue(Facts { line, kind: event.kind, blocks: range, process }, now)
+    :queue(range, process) => @queue(event.kind, range, process, now)
     :split(front) => @split(event.kind, front, now)
     :send(range) => @send(event.kind, range, now)
     :requeue(range) => @requeue(event.kind, range, now)
     :complete(range, error) => return @complete(event.kind, range, error, now)
-    :other => {}
+    :queue_flush(_) | :send_flush | :requeue_flush | :complete_flush(_) | :other => {}
   }
 
   []
@@ -56,13 +56,11 @@ fn blocks_in(request: Request, stage: Stage) -> Int {
   request.pieces.sum(piece => if piece.journey.stage == stage { piece.blocks.count() } else { 0 })
 }
 
-fn Tracker.queue(edit self, facts: Facts, now: Instant) {
-  @requests[now.line] = Tracked { facts, request: Request.new(facts.blocks, now.time) }
+fn Tracker.queue(edit self, kind: Kind, range: Blocks, process: Str, now: Instant) {
+  facts = Facts { line: now.line, work: :blocks(kind, range), process }
+  @requests[now.line] = Tracked { facts, request: Request.new(range, now.time) }
   owner = PieceId { request: now.line, index: 0 }
-  @enter(
-    PoolId { kind: facts.kind, stage: :waiting },
-    Entry { blocks: facts.blocks, owner, line: now.line },
-  )
+  @enter(PoolId { kind, stage: :waiting }, Entry { blocks: range, owner, line: now.line })
 }
 
 fn Tracker.split(edit self, kind: Kind, front: Blocks, now: Instant) {
@@ -132,12 +130,9 @@ fn Tracker.complete(
     edit tracked = @requests[line]
     if error != 0 { tracked.facts.error = error }
     last = tracked.request.last_piece() else continue
-    finished.push(Finished {
-      facts: tracked.facts,
-      pieces: tracked.request.pieces.size,
-      last_piece: last.blocks,
-      timing: last.journey.timing(),
-    })
+    count = tracked.request.pieces.size
+    pieces: Pieces? = if count > 1 { Pieces { count, last: last.blocks } } else { none }
+    finished.push(Finished { facts: tracked.facts, timing: last.journey.timing(), pieces })
 
     @requests.swap_remove(line)
   }

@@ -28,7 +28,7 @@ test "one half of a split merges with another request" {
     "D R 0 + 8", "D R 8 + 16", "C R 8 + 16", "C R 0 + 8",
   ])
   expect run.times() == [(3, 6, 7), (1, 5, 8)] and run.flags() == [none, none]
-  expect run.finished.map(each => (Int(each.pieces), each.facts.is_merged))
+  expect run.finished.map(each => (Int(each.pieces?.count else 1), each.facts.is_merged))
     == [(1, true), (2, true)]
 }
 

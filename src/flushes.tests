@@ -1,0 +1,57 @@
+import ./outcome { Ambiguity }
+
+data Run { flushes: Flushes, finished: List<Finished> }
+
+// Follows events such as "D FN". Each one's time, in nanoseconds, is its line's number.
+fn follow(events: [Str]) -> Run {
+  var flushes = Flushes.new(), finished = List<Finished>()
+  for index, text in events {
+    :event(event) = trace.parse_line("8,0 0 0 0.{(index + 1).zero_pad(9)} 1 {text} [0]")
+      else panic("the test's line is readable")
+    finished.append(flushes.apply(index + 1, event))
+  }
+
+  Run { flushes, finished }
+}
+
+// Returns the lines on which each finished request was queued, sent and completed, and its flag.
+fn Run.results(self) -> List<(Int, Int, Int, Ambiguity?)> {
+  @finished.map(
+    each => (
+      each.facts.line,
+      Int(each.timing.sent),
+      Int(each.timing.completed),
+      each.facts.ambiguity,
+    )
+  )
+}
+
+test "a flush doesn't serve a request that came after it was sent" {
+  run = follow(["Q FWS", "D FN", "Q FWS", "C FN 0", "C WS 0", "D FN", "C FN 0", "C WS 0"])
+  expect run.results() == [(1, 2, 4, none), (3, 6, 7, none)]
+  expect run.flushes.completed.map(flush => flush.span)
+    == [Span { start: 2, end: 4 }, Span { start: 6, end: 7 }]
+}
+
+test "nor does it when it's requeued and sent again" {
+  run = follow(["Q FWS", "D FN", "R FN 0", "Q FWS", "D FN", "C FN 0"])
+  expect run.results() == [(1, 5, 6, none)] and run.finished[0].timing.requeued == 1
+  expect run.flushes.unfinished().map(each => each.facts.line) == [4]
+}
+
+test "a flush that may be for someone else is a guess" {
+  run = follow([each("Q FWS", "Q FWS 8 + 8"), "Q FWS", "D FN", "C FN 0"])
+  expect run.results().last() == (2, 3, 4, :which_flush)
+}
+
+test "two flushes in the drive can't be told apart" {
+  run = follow(["Q FWS", "D FN", "Q FWS", "D FN", "C FN 0", "C FN 0"])
+  expect run.results() == [(1, 2, 5, :which_flush), (3, 4, 6, :which_flush)]
+  expect run.flushes.completed.all(flush => flush.is_ambiguous)
+}
+
+test "a flush from before the trace, and one that outlasts it" {
+  run = follow(["Q FWS", "C FN 0", "D FN"])
+  expect run.finished == [] and run.flushes.unfinished().size == 1
+  expect run.flushes.unmatched.first_line == 2 and run.flushes.outstanding().first_line == 3
+}
