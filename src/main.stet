@@ -14,7 +14,7 @@ data Options {
   file: cli.FileOrDash?,   // the trace, or else standard input
   slow: Threshold = 10ms,  // a request is slow if it takes this long
   stalls: Size = 10,       // show this many of each device's stalls
-  requests: Size = 10,     // list this many requests in each table
+  rows: Size = 10,         // show this many requests or flushes in each list
 }
 
 Options is cli.Cli { file as "FILE" }
@@ -51,7 +51,7 @@ fn main() -> u8 {
     return complain(bad_trace, "no events; expected the text that blkparse prints")
   }
 
-  text = report.render(found, report.Limits { stalls: options.stalls, requests: options.requests })
+  text = report.render(found, report.Limits { stalls: options.stalls, rows: options.rows })
   io.with_stdout(add => add(text)) catch e {
     return complain(write_failed, "the report is incomplete: {e}")
   }

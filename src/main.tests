@@ -42,8 +42,8 @@ test "the time before the last piece was sent is the host's" with scenarios {
       Stall 1 of 1: 42.000 ms from 1.000000000 s, 1 request
         Cause: the host (1 request)
         Mean: 40.000 ms in the host, 0.000 ms requeued, 2.000 ms in the drive
-        line  request      process  total ms    host  requeued  drive  notes
-           1  read 0 + 16  fio        42.000  40.000     0.000  2.000  2 pieces, last 8 + 8
+        line  request      process  total ms    host  requeued  drive  held by flush  notes
+           1  read 0 + 16  fio        42.000  40.000     0.000  2.000          0.000  2 pieces, last 8 + 8
 
       """
   })
@@ -69,20 +69,46 @@ test "the worst stall comes first, and a guess makes its cause uncertain" with s
       Stall 1 of 3: 102.000 ms from 2.000000000 s, 2 requests
         Cause: the drive (1 request), with 1 more waiting in the host meanwhile
         Mean: 45.500 ms in the host, 0.000 ms requeued, 50.500 ms in the drive
-        line  request      process  total ms    host  requeued    drive  notes
-           7  write 0 + 8  dd        100.000   0.000     0.000  100.000  FAILED with error -5
-           9  write 0 + 8  dd         92.000  91.000     0.000    1.000
+        line  request      process  total ms    host  requeued    drive  held by flush  notes
+           7  write 0 + 8  dd        100.000   0.000     0.000  100.000          0.000  FAILED with error -5
+           9  write 0 + 8  dd         92.000  91.000     0.000    1.000          0.000
 
       Stall 2 of 3: 80.000 ms from 3.000000000 s, 1 request
         Cause: the drive (1 request)
         UNCERTAIN: the match is ambiguous for 1 request
         Mean: 0.000 ms in the host, 0.000 ms requeued, 80.000 ms in the drive
-        line  request      process  total ms   host  requeued   drive  notes
-          14  write 0 + 8  dd         80.000  0.000     0.000  80.000  AMBIGUOUS: shares blocks with line 13
+        line  request      process  total ms   host  requeued   drive  held by flush  notes
+          14  write 0 + 8  dd         80.000  0.000     0.000  80.000          0.000  AMBIGUOUS: shares blocks with line 13
 
       and 1 more stall (see --stalls)
 
       """
+  })
+}
+
+test "a wait behind a flush names the flush, and is still the host's time" with scenarios {
+  events: List<Str> = [
+    "1.000 Q FWS [sync]",
+    "1.001 D FN [sync]",
+    "1.002 Q R 0 + 8 [fio]",
+    "1.081 C FN 0 [0]",
+    "1.081 C WS 0 [0]",
+    "1.082 D R 0 + 8 [fio]",
+    "1.085 C R 0 + 8 [0]",
+  ]
+  with_tool(() => {
+    expect report_of("", events).cut_text("\n\n").1 == """
+      Stall 1 of 1: 85.000 ms from 1.000000000 s, 2 requests
+        Cause: a flush (2 requests)
+        Mean: 40.500 ms in the host, 0.000 ms requeued, 41.500 ms in the drive
+        Flush on line 2: 80.000 ms in the drive, held 2 requests
+        line  request     process  total ms    host  requeued   drive  held by flush  notes
+           3  read 0 + 8  fio        83.000  80.000     0.000   3.000         79.000
+           1  flush       sync       81.000   1.000     0.000  80.000         80.000
+
+      """
+    expect report_of("", events[..3])
+      .contains("Flushes that were sent and never completed: 1, the first on line 2")
   })
 }
 
@@ -105,7 +131,7 @@ test "unfinished requests, guesses and unmatched events are all reported" with s
     "3.000 U N [dd] 1",
   ]
   with_tool(() => {
-    expect report_of("--requests 1", events) == """
+    expect report_of("--rows 1", events) == """
       Device 8,0: 1 request finished, 0 slow (10ms or more), 2 unfinished
         Mean: 1.000 ms in the host, 0.000 ms requeued, 1.000 ms in the drive
         Slowest: 2.000 ms
@@ -115,7 +141,7 @@ test "unfinished requests, guesses and unmatched events are all reported" with s
       Unfinished when the trace ended at 3.000000000 s
         line  request      process    age ms  blocks in host  in drive  notes
            3  read 0 + 16  dd       2000.000              12         4  AMBIGUOUS: shares blocks with line 2
-        and 1 more (see --requests)
+        and 1 more (see --rows)
 
       """
   })
@@ -155,6 +181,6 @@ test "what is refused" with scenarios {
 
     expect run_command("x")
       == CommandResult { exit_code: 2, stderr: "blkstall: \"x\": no such file or folder\n" }
-    expect run_command(each("in --slow=-1ms", "in --slow soon", "in --requests=-1")).exit_code == 2
+    expect run_command(each("in --slow=-1ms", "in --slow soon", "in --rows=-1")).exit_code == 2
   })
 }

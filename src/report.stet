@@ -2,13 +2,15 @@
 import arrays
 import unicode
 import ./analysis { Analysis, Device, Totals }
+import ./flushes { Flush }
+import ./holds { hold_on }
 import ./nanos { Nanos, as_millis, as_seconds }
 import ./outcome { Facts, Finished, Tally, Unfinished }
 import ./stalls { Cause, Stall, Verdict }
 import ./trace { DeviceId }
 
 // How much of a long list is shown.
-pub data Limits { stalls: Size, requests: Size }
+pub data Limits { stalls: Size, rows: Size }
 
 pub fn render(trace_analysis: Analysis, limits: Limits) -> Text {
   var sections = List<Text>()
@@ -60,7 +62,8 @@ fn stall_sections(device: Device, limits: Limits) -> List<Text> {
   all.sort_by_int(stall => -totals_of(stall).longest)
   var sections = List<Text>()
   for index, stall in all.first_items(limits.stalls) {
-    sections.push("Stall {index + 1} of {all.size.with_commas()}: {stall_text(stall, limits)}")
+    text = stall_text(stall, device.flushes.completed, limits)
+    sections.push("Stall {index + 1} of {all.size.with_commas()}: {text}")
   }
 
   if all.size > limits.stalls {
@@ -78,15 +81,37 @@ fn totals_of(stall: Stall) -> Totals {
   totals
 }
 
-fn stall_text(stall: Stall, limits: Limits) -> Text {
-  "{as_millis(stall.span.length())} ms from {as_seconds(stall.span.start)} s, {requests(stall.requests.size)}\n"
-    + verdict_text(stall.verdict())
+fn stall_text(stall: Stall, flushes: [Flush], limits: Limits) -> Text {
+  verdict = stall.verdict(flushes)
+  length = as_millis(stall.span.length())
+  "{length} ms from {as_seconds(stall.span.start)} s, {requests(stall.requests.size)}\n"
+    + verdict_text(verdict)
     + "  Mean: {means(totals_of(stall))}\n"
-    + request_table(stall.requests, limits)
+    + flush_lines(verdict.held, limits)
+    + request_table(stall.requests, flushes, limits)
+}
+
+// The longest flush comes first.
+fn flush_lines(held: Map<Flush, Int>, limits: Limits) -> Text {
+  var text = ""
+  for flush in held.keys().sorted_by(each => -each.span.length()).first_items(limits.rows) {
+    text += "  Flush on line {flush.line}: {as_millis(flush.span.length())} ms in the drive, "
+    text += "held {requests(held[flush])}"
+    text += if flush.is_ambiguous { " (AMBIGUOUS: overlaps another flush)\n" } else { "\n" }
+  }
+
+  text + left_out(held.size, limits)
+}
+
+fn left_out(count: Size, limits: Limits) -> Text {
+  if count <= limits.rows { return "" }
+
+  "  and {(count - limits.rows).with_commas()} more (see --rows)\n"
 }
 
 table cause_name(cause: Cause) -> Str {
   :drive   => "the drive"
+  :flush   => "a flush"
   :requeue => "sends that were requeued"
   :host    => "the host"
 }
@@ -105,47 +130,41 @@ fn verdict_text(verdict: Verdict) -> Text {
   text + "\n"
 }
 
-fn request_table(slow: [Finished], limits: Limits) -> Text {
+fn request_table(slow: [Finished], flushes: [Flush], limits: Limits) -> Text {
   slowest_first = slow.sorted_by(request => (-request.timing.total(), request.facts.line))
-  rows = slowest_first.first_items(limits.requests).map(request => {
+  rows = slowest_first.first_items(limits.rows).map(request => {
     timing = request.timing
-    times =
-      [timing.total(), timing.host(), timing.requeued, timing.drive()].map(time => as_millis(time))
-    identity(request.facts) + times + [(piece_notes(request) + notes(request.facts)).join("; ")]
+    held = hold_on(timing, flushes).total()
+    times = [timing.total(), timing.host(), timing.requeued, timing.drive(), held]
+    remarks = piece_notes(request) + notes(request.facts)
+    identity(request.facts) + times.map(time => as_millis(time)) + [remarks.join("; ")]
   })
 
-  request_rows(["total ms", "host", "requeued", "drive"], rows, slow.size)
+  request_rows(["total ms", "host", "requeued", "drive", "held by flush"], rows)
+    + left_out(slow.size, limits)
 }
 
 fn unfinished_section(oldest_first: [Unfinished], end: Nanos, limits: Limits) -> Text {
-  rows = oldest_first.first_items(limits.requests).map(request => {
+  rows = oldest_first.first_items(limits.rows).map(request => {
     figures = [as_millis(end - request.queued), "{request.in_host}", "{request.in_drive}"]
     identity(request.facts) + figures + [notes(request.facts).join("; ")]
   })
 
   "Unfinished when the trace ended at {as_seconds(end)} s\n"
-    + request_rows(["age ms", "blocks in host", "in drive"], rows, oldest_first.size)
+    + request_rows(["age ms", "blocks in host", "in drive"], rows)
+    + left_out(oldest_first.size, limits)
 }
 
-// Lays out rows that have an identity, then `figures`, and then notes. They're the first of
-// `count`.
-fn request_rows(figures: List<Text>, rows: List<List<Text>>, count: Size) -> Text {
+// Lays out rows that have an identity, then `figures`, and then notes.
+fn request_rows(figures: List<Text>, rows: List<List<Text>>) -> Text {
   var heading: List<Text> = ["line", "request", "process"]
   heading += figures
   heading.push("notes")
   var alignments: List<unicode.Align> = [:right, :left, :left]
   alignments.grow_by(figures.size, :right)
 
-  var text = ""
-  for line in unicode.format_table([heading] + rows, alignments).lines() {
-    text += "  {line.trim_end()}\n"
-  }
-
-  if count > rows.size {
-    text += "  and {(count - rows.size).with_commas()} more (see --requests)\n"
-  }
-
-  text
+  laid_out = unicode.format_table([heading] + rows, alignments)
+  laid_out.lines().map(line => "  {line.trim_end()}\n").join("")
 }
 
 fn identity(facts: Facts) -> List<Text> {

@@ -1,4 +1,6 @@
 // Groups slow requests into stalls, and says what caused each.
+import ./flushes { Flush }
+import ./holds { Hold, hold_on }
 import ./journey { Timing }
 import ./outcome { Finished }
 import ./spans { Cover, Span }
@@ -32,51 +34,59 @@ pub fn group(slow: [Finished]) -> List<Stall> {
   stalls
 }
 
-pub type Cause = drive | requeue | host
+pub type Cause = drive | flush | requeue | host
 
-// Where most of a request's time went.
-pub fn cause_of(timing: Timing) -> Cause {
+// Where most of a request's time went, or the flush if one held it for most of the time there.
+pub fn cause_of(timing: Timing, hold: Hold) -> Cause {
   // The drive is never blamed for a request that spent half its time or more before it was sent.
-  claim (result is :drive) == (timing.completed - timing.sent > timing.sent - timing.queued)
+  claim if result is :drive { timing.completed - timing.sent > timing.sent - timing.queued }
+  claim if result is :host | :requeue { timing.drive() <= timing.total() - timing.drive() }
+  claim if result is :flush { hold.in_drive + hold.outside_drive > 0 }
 
-  if timing.drive() > timing.host() + timing.requeued { return :drive }
+  outside_drive = timing.host() + timing.requeued
+  if timing.drive() > outside_drive {
+    return if hold.in_drive > timing.drive() / 2 { :flush } else { :drive }
+  }
+
+  if hold.outside_drive > outside_drive / 2 { return :flush }
 
   if timing.requeued > timing.host() { :requeue } else { :host }
 }
 
-// How many of a stall's requests had each cause.
 pub data Verdict {
-  causes: Map<Cause, Int>,  // In the order in which they first appear.
+  causes: Map<Cause, Int> = Map(),  // How many requests had each, in the order they first appear.
   // Requests that spent most of their wait in the host while the drive was holding a slow one. The
   // time is still the host's, but it's no sign of a fault there, so they aren't among the causes.
-  backed_up: Int,
-  ambiguous: Int,
+  backed_up: Int = 0,
+  ambiguous: Int = 0,  // Requests whose own match is a guess, or that of the flush that's blamed.
+  held: Map<Flush, Int> = Map(),  // How many requests each flush held.
 }
 
-pub fn Stall.verdict(self) -> Verdict {
-  drive_was_slow = Cover.of(@requests.filter_map(request => {
-    timing = request.timing
-    if cause_of(timing) is :drive {
-      Span { start: timing.sent, end: timing.completed }
-    } else {
-      none
-    }
-  }))
-
-  var causes = Map<Cause, Int>(), backed_up = 0
+// `flushes` are in the order of their ends.
+pub fn Stall.verdict(self, flushes: [Flush]) -> Verdict {
+  var verdict = Verdict {}, causes = List<Cause>(), slow_in_drive = List<Span>()
   for request in @requests {
-    cause = cause_of(request.timing)
+    hold = hold_on(request.timing, flushes)
+    cause = cause_of(request.timing, hold)
+    causes.push(cause)
+    for flush in hold.flushes { verdict.held.increment(flush) }
+    if cause is :drive {
+      slow_in_drive.push(Span { start: request.timing.sent, end: request.timing.completed })
+    }
+
+    is_flush_guessed = cause is :flush and hold.flushes.any(flush => flush.is_ambiguous)
+    if is_flush_guessed or request.facts.ambiguity is not none { verdict.ambiguous += 1 }
+  }
+
+  drive_was_slow = Cover.of(slow_in_drive)
+  for index, request in @requests {
     wait = Span { start: request.timing.queued, end: request.timing.sent }
-    if cause is :host and drive_was_slow.within(wait) > wait.length() / 2 {
-      backed_up += 1
+    if causes[index] is :host and drive_was_slow.within(wait) > wait.length() / 2 {
+      verdict.backed_up += 1
     } else {
-      causes.increment(cause)
+      verdict.causes.increment(causes[index])
     }
   }
 
-  Verdict {
-    causes,
-    backed_up,
-    ambiguous: @requests.count(request => request.facts.ambiguity is not none),
-  }
+  verdict
 }

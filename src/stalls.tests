@@ -35,15 +35,24 @@ test "a stall is a stretch in which some slow request was always waiting" (
   }
 }
 
+fn held(outside_drive: Int, in_drive: Int) -> Hold { Hold { flushes: [], in_drive, outside_drive } }
+
 test "each cause" {
-  expect cause_of(request_at(0, 49, 100).timing) == :drive
-  expect cause_of(request_at(0, 50, 100).timing) == :host
-  expect cause_of(request_at(0, 90, 100, requeued: 80).timing) == :requeue
+  expect cause_of(request_at(0, 49, 100).timing, held(49, 25)) == :drive
+  expect cause_of(request_at(0, 49, 100).timing, held(0, 26)) == :flush
+  expect cause_of(request_at(0, 50, 100).timing, held(25, 50)) == :host
+  expect cause_of(request_at(0, 50, 100).timing, held(26, 0)) == :flush
+  expect cause_of(request_at(0, 90, 100, requeued: 80).timing, held(0, 0)) == :requeue
+}
+
+test "blaming a flush whose match is a guess is a guess too" {
+  flush = Flush { line: 1, span: Span { start: 0, end: 90 }, is_ambiguous: true }
+  expect group([request_at(0, 91, 100)])[0].verdict([flush]).ambiguous == 1
 }
 
 test "a wait behind a slow drive isn't a second cause, but a wait after it is" {
-  verdict =
-    group([request_at(0, 1, 100), request_at(10, 101, 102), request_at(90, 200, 201)])[0].verdict()
+  verdict = group([request_at(0, 1, 100), request_at(10, 101, 102), request_at(90, 200, 201)])[0]
+    .verdict([])
   expect verdict.causes.entry_list().map(each => (each.key, each.value))
     == [(Cause.drive, 1), (Cause.host, 1)]
   expect verdict.backed_up == 1
@@ -51,6 +60,6 @@ test "a wait behind a slow drive isn't a second cause, but a wait after it is" {
 
 test "a backlog that a quick drive is working through is the host's" {
   backlog = List.filled_by(50, i => request_at(i, i + 100, i + 101))
-  expect group(backlog)[0].verdict()
+  expect group(backlog)[0].verdict([])
     == Verdict { causes: Map.of_pairs([(Cause.host, 50)]), backed_up: 0, ambiguous: 0 }
 }
