@@ -39,11 +39,21 @@ pub data Device {
 }
 
 fn Device.apply(edit self, line: Int, event: Event, threshold: Duration) {
-  for request in @tracker.apply(line, event) + @flushes.apply(line, event) {
-    @finished.add(request.timing)
-    if request.facts.ambiguity is not none { @ambiguous.add(request.facts.line) }
-    if is_slow(request.timing.total(), threshold) { @slow.push(request) }
+  for request in @tracker.apply(line, event) {
+    if request.facts.is_forced and not event.is_forced and event.action is :complete(range, _) {
+      @flushes.hold_back(range.start, request)
+    } else {
+      @record(request, threshold)
+    }
   }
+
+  for request in @flushes.apply(line, event) { @record(request, threshold) }
+}
+
+fn Device.record(edit self, request: Finished, threshold: Duration) {
+  @finished.add(request.timing)
+  if request.facts.ambiguity is not none { @ambiguous.add(request.facts.line) }
+  if is_slow(request.timing.total(), threshold) { @slow.push(request) }
 }
 
 // The oldest comes first.
@@ -75,5 +85,12 @@ pub fn Analysis.add_line(edit self, text: [u8]) {
     }
     :unreadable => @unreadable.add(@line)
     :remark => {}
+  }
+}
+
+// Call this after the last line.
+pub fn Analysis.finish(edit self) {
+  for _, edit device in @devices {
+    for request in device.flushes.release_writes() { device.record(request, @threshold) }
   }
 }

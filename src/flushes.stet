@@ -2,7 +2,8 @@
 //
 // A flush has no blocks to be known by, so they're matched in order. One that's sent serves all the
 // requests that are waiting for one, as it does in the kernel.
-import ./journey { Journey, Step }
+import ./blocks { Block }
+import ./journey { Journey, Step, Timing }
 import ./nanos { Nanos }
 import ./outcome { Facts, Finished, Tally, Unfinished }
 import ./spans { Span }
@@ -21,7 +22,8 @@ fn Command.advance(edit self, step: Step, now: Nanos) {
 
 pub type Flushes {
   waiters: List<Waiter> = [],
-  is_write_waiting: Bool = false,  // A write is waiting for the next flush too.
+  is_write_waiting: Bool = false,                      // A write is waiting for the next flush too.
+  forced_writes: Map<Block, Deque<Finished>> = Map(),  // See `hold_back`.
   in_drive: Deque<Command> = Deque(),
   requeued: Deque<Command> = Deque(),
   pub readonly completed: List<Flush> = [],  // In the order of their ends.
@@ -41,6 +43,7 @@ pub fn Flushes.apply(edit self, line: Int, event: Event) -> List<Finished> {
     :send_flush => @send(line, event.time)
     :requeue_flush => @requeue(event.time)
     :complete_flush(error) => return @complete(line, error, event.time)
+    :end_write(start, error) => return @end_write(start, error, event.time)
     :split(_) | :send(_) | :requeue(_) | :complete(_, _) | :other => {}
   }
 
@@ -94,6 +97,41 @@ fn Flushes.complete(edit self, line: Int, error: Int, now: Nanos) -> List<Finish
   }
 
   command.waiters.map(waiter => Finished { facts: waiter.facts, timing: waiter.journey.timing() })
+}
+
+// Where a drive can't force a write to the medium, the host sends a plain write and then a flush.
+// So the request isn't over when its blocks complete, but at a later event that names only `start`.
+pub fn Flushes.hold_back(edit self, start: Block, take write: Finished) {
+  @is_write_waiting = true
+  edit writes = @forced_writes.get_or_insert(start, Deque())
+  if writes.size > 0 {
+    writes[writes.size - 1].facts.flag(:which_flush)
+    write.facts.flag(:which_flush)
+  }
+
+  writes.push_back(write)
+}
+
+fn Flushes.end_write(edit self, start: Block, error: Int, now: Nanos) -> List<Finished> {
+  // Every request that involved a flush ends with such an event, and most have finished already.
+  edit writes = @forced_writes.get(start) else return []
+  var write = writes.pop_front() else panic("an empty queue is removed")
+  if writes.size == 0 { @forced_writes.swap_remove(start) }
+  write.timing = Timing { ..write.timing, finished: now }
+  if error != 0 { write.facts.error = error }
+
+  [write]
+}
+
+// Gives up on the writes whose end isn't in the trace. They finished when their blocks completed.
+pub fn Flushes.release_writes(edit self) -> List<Finished> {
+  var released = List<Finished>()
+  for _, writes in @forced_writes {
+    for write in writes { released.push(write) }
+  }
+
+  @forced_writes.clear()
+  released
 }
 
 pub fn Flushes.unfinished(self) -> List<Unfinished> {

@@ -2,7 +2,8 @@
 fn held_by(spans: [(Int, Int)]) -> (Int, Int) {
   flushes =
     spans.map(((start, end)) => Flush { line: 1, span: Span { start, end }, is_ambiguous: false })
-  hold = hold_on(Timing { queued: 100, sent: 200, completed: 300, requeued: 0 }, flushes)
+  hold =
+    hold_on(Timing { queued: 100, sent: 200, completed: 300, finished: 300, requeued: 0 }, flushes)
   (hold.outside_drive, hold.in_drive)
 }
 

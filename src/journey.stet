@@ -6,10 +6,11 @@ pub data Timing {
   queued: Nanos,
   sent: Nanos,  // The send that completed, which is the last one.
   completed: Nanos,
+  finished: Nanos,  // Later than `completed` only for a write that then waited for a flush.
   requeued: Nanos,  // The time from each earlier send to its requeue.
-} where queued <= sent <= completed, requeued <= sent - queued
+} where queued <= sent <= completed <= finished, requeued <= sent - queued
 
-pub fn Timing.total(self) -> Nanos { @completed - @queued }
+pub fn Timing.total(self) -> Nanos { @finished - @queued }
 
 pub fn Timing.drive(self) -> Nanos { @completed - @sent }
 
@@ -17,7 +18,7 @@ pub fn Timing.host(self) -> Nanos {
   // No time is lost or counted twice.
   claim result + @requeued + @drive() == @total()
 
-  @sent - @queued - @requeued
+  (@sent - @queued - @requeued) + (@finished - @completed)
 }
 
 pub type Stage = waiting | in_drive | completed
@@ -66,7 +67,13 @@ pub fn Journey.timing(self) -> Timing {
   // The drive is blamed for the time since the last send, and for none before it.
   claim result.drive() == @latest - @sent
 
-  Timing { queued: @queued, sent: @sent, completed: @latest, requeued: @requeued }
+  Timing {
+    queued: @queued,
+    sent: @sent,
+    completed: @latest,
+    finished: @latest,
+    requeued: @requeued,
+  }
 }
 
 test "a requeued send is neither the drive's time nor the host's" {

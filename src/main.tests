@@ -112,6 +112,42 @@ test "a wait behind a flush names the flush, and is still the host's time" with 
   })
 }
 
+// A flush, the write, another flush, and the end of the request.
+const journal_commit: List<Str> = [
+  "1.000 Q FWFS 64 + 8 [jbd2]",
+  "1.001 D FN [kworker]",
+  "1.003 C FN 0 [0]",
+  "1.004 D WS 64 + 8 [kworker]",
+  "1.005 C WS 64 + 8 [0]",
+  "1.006 D FN [kworker]",
+  "1.056 C FN 0 [0]",
+  "1.057 C WS 64 [0]",
+]
+
+test "a forced write waits for the flush that follows it" with scenarios {
+  with_tool(() => {
+    expect report_of("", journal_commit).cut_text("\n\n").1 == """
+      Stall 1 of 1: 57.000 ms from 1.000000000 s, 1 request
+        Cause: a flush (1 request)
+        Mean: 56.000 ms in the host, 0.000 ms requeued, 1.000 ms in the drive
+        Flush on line 6: 50.000 ms in the drive, held 1 request
+        Flush on line 2: 2.000 ms in the drive, held 1 request
+        line  request       process  total ms    host  requeued  drive  held by flush  notes
+           1  write 64 + 8  jbd2       57.000  56.000     0.000  1.000         52.000
+
+      """
+  })
+}
+
+test "it finishes with its blocks if the drive forced it, or if its end isn't traced"
+    with scenarios {
+  by_drive = journal_commit.map(event => event.replace(" WS 64 + 8", " WFS 64 + 8"))
+  with_tool(() => {
+    expect report_of("", by_drive.map(event => event[..])).contains("Slowest: 5.000 ms")
+    expect report_of("", journal_commit[..5]).contains("Slowest: 5.000 ms")
+  })
+}
+
 test "a request that takes exactly --slow is slow" with scenarios {
   with_tool(() => {
     expect report_of("--slow 42ms", split_read).contains(" 1 slow ")

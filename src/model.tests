@@ -119,6 +119,7 @@ fn World.complete(edit self, index: Int, count: Int) {
         queued: truth.queued,
         sent: cell.sent,
         completed: @now,
+        finished: @now,
         requeued: cell.requeued,
       }
     }

@@ -8,7 +8,7 @@ import ./trace { Kind }
 pub type Ambiguity =
   | same_blocks(rival_line: Int?)  // Other work had some of its blocks, in the same place at once.
   | completed_unsent(line: Int)    // Some of its blocks completed while it was still in the host.
-  | which_flush                    // It asked for a flush, and more than one could have served it.
+  | which_flush                    // It needed a flush, and more than one could have served it.
 
 pub type Work = blocks(Kind, Blocks) | flush
 
@@ -16,6 +16,7 @@ pub data Facts {
   line: Int,  // The line that queued it.
   work: Work,
   process: Text,
+  is_forced: Bool = false,
   is_merged: Bool = false,
   requeues: Int = 0,
   error: Int? = none,

@@ -20,12 +20,12 @@ pub fn group(slow: [Finished]) -> List<Stall> {
     timing = request.timing
     if stalls.last() is some(last) and timing.queued <= last.span.end {
       var stall = stalls.pop() else panic("it has a last")
-      stall.span = Span { start: stall.span.start, end: max(stall.span.end, timing.completed) }
+      stall.span = Span { start: stall.span.start, end: max(stall.span.end, timing.finished) }
       stall.requests.push(request)
       stalls.push(stall)
     } else {
       stalls.push(Stall {
-        span: Span { start: timing.queued, end: timing.completed },
+        span: Span { start: timing.queued, end: timing.finished },
         requests: [request],
       })
     }

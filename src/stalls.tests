@@ -3,7 +3,7 @@ import ./outcome { Facts }
 fn request_at(queued: Int, sent: Int, completed: Int, requeued: Int = 0) -> Finished {
   Finished {
     facts: Facts { line: 1, work: :flush, process: "fio" },
-    timing: Timing { queued, sent, completed, requeued },
+    timing: Timing { queued, sent, completed, finished: completed, requeued },
   }
 }
 

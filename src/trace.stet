@@ -23,6 +23,7 @@ pub type Action =
   | send_flush
   | requeue_flush
   | complete_flush(error: Int)
+  | end_write(start: Block, error: Int)  // A write is over, along with the flushes around it.
   // A step that moves no block between the host and the drive. A merge is one of these: what was
   // merged shows in the range that's sent.
   | other
@@ -33,6 +34,7 @@ pub data Event {
   pid: u32,
   kind: Kind,
   flushes_first: Bool = false,  // The drive's cache has to be flushed before this is written.
+  is_forced: Bool = false,      // It has to reach the medium, and not just the cache (FUA).
   action: Action,
 }
 
@@ -78,8 +80,9 @@ fn parse_event(text: [u8]) -> Line? {
   flags = words.next()
   kind = try parse_kind(flags)
   flushes_first = flags.starts_with("F")
-  action = try parse_action(letter, flushes_first, words.rest)
-  :event(Event { device, time, pid, kind, flushes_first, action })
+  is_forced = flags[1..].has('F')
+  action = try parse_action(letter, kind, flushes_first, words.rest)
+  :event(Event { device, time, pid, kind, flushes_first, is_forced, action })
 }
 
 fn parse_u32(word: [u8]) -> u32? { u32.of(try word.parse_digits(10)) }
@@ -104,9 +107,9 @@ fn parse_kind(flags: [u8]) -> Kind? {
   }
 }
 
-fn parse_action(letter: [u8], has_flush: Bool, details: [u8]) -> Action? {
+fn parse_action(letter: [u8], kind: Kind, has_flush: Bool, details: [u8]) -> Action? {
   match letter {
-    ['Q'] | ['D'] | ['R'] | ['C'] => parse_move(letter[0], has_flush, details)
+    ['Q'] | ['D'] | ['R'] | ['C'] => parse_move(letter[0], kind, has_flush, details)
     ['X'] => :split(try parse_split(details))
     ['A' | 'B' | 'F' | 'G' | 'I' | 'M' | 'P' | 'S' | 'T' | 'U'] | ['U', 'T'] => :other
     else => none
@@ -120,37 +123,38 @@ fn cut_note(details: [u8]) -> ([u8], [u8])? {
   (before, try (try rest).strip_suffix("]"))
 }
 
-fn parse_move(letter: u8, has_flush: Bool, details: [u8]) -> Action? {
+fn parse_move(letter: u8, kind: Kind, has_flush: Bool, details: [u8]) -> Action? {
   (place, note) = try cut_note(details)
   match (try parse_place(place), letter) {
     (:blocks(range), 'Q') => :queue(range, note.utf8_lossy())
     (:blocks(range), 'D') => :send(range)
     (:blocks(range), 'R') => :requeue(range)
     (:blocks(range), _) => :complete(range, try note.to_int())
-    (:no_blocks, 'Q') if has_flush => :queue_flush(note.utf8_lossy())
-    (:no_blocks, 'D') if has_flush => :send_flush
-    (:no_blocks, 'R') if has_flush => :requeue_flush
-    (:no_blocks, _) if has_flush => :complete_flush(try note.to_int())
-    (:no_blocks, _) => :other
+    (:no_blocks(_), 'Q') if has_flush => :queue_flush(note.utf8_lossy())
+    (:no_blocks(_), 'D') if has_flush => :send_flush
+    (:no_blocks(_), 'R') if has_flush => :requeue_flush
+    (:no_blocks(_), _) if has_flush => :complete_flush(try note.to_int())
+    (:no_blocks(some(start)), 'C') if kind is :write => :end_write(start, try note.to_int())
+    (:no_blocks(_), _) => :other
   }
 }
 
-type Place = blocks(Blocks) | no_blocks
+type Place = blocks(Blocks) | no_blocks(start: Block?)
 
 fn parse_place(text: [u8]) -> Place? {
   var words = Words { rest: text }
   first = words.next()
-  if first.is_empty() or first.starts_with("(") { return :no_blocks }
+  if first.is_empty() or first.starts_with("(") { return :no_blocks(none) }
 
   // A command without blocks has at most a number, and then its bytes in parentheses. That number
   // can be too large for a block's.
   if not first.all(byte => byte.is_digit()) { return none }
   sign = words.next()
-  if sign.is_empty() or sign.starts_with("(") { return :no_blocks }
+  if sign.is_empty() or sign.starts_with("(") { return :no_blocks(parse_block(first)) }
   if sign != "+" { return none }
 
   count = try parse_block(words.next())
-  if count == 0 { return :no_blocks }
+  if count == 0 { return :no_blocks(parse_block(first)) }
 
   start = try parse_block(first)
   :blocks(Blocks { start, end: try start.checked_add(count) })

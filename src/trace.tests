@@ -32,6 +32,7 @@ test "each action" {
 test "a flush" {
   expect action_of(each("Q FWS [sync]", "Q FWS 0 + 0 [sync]")) == :queue_flush("sync")
   expect action_of(each("D FN [kworker]", "D FF [kworker]", "D FWS (  120) [sync]")) == :send_flush
+  expect action_of("C WS 100 [0]") == :end_write(100, 0)
   expect action_of("R FN 0 [0]") == :requeue_flush
   expect action_of(each("C FN 0 [0]", "C FN 18446744073709551615 [0]")) == :complete_flush(0)
 }

@@ -32,12 +32,13 @@ pub fn Tracker.new() -> Tracker {
 pub fn Tracker.apply(edit self, line: Int, event: Event) -> List<Finished> {
   now = Instant { line, time: event.time }
   match event.action {
-    :queue(range, process) => @queue(event.kind, range, process, now)
+    :queue(range, process) => @queue(event, range, process, now)
     :split(front) => @split(event.kind, front, now)
     :send(range) => @send(event.kind, range, now)
     :requeue(range) => @requeue(event.kind, range, now)
     :complete(range, error) => return @complete(event.kind, range, error, now)
-    :queue_flush(_) | :send_flush | :requeue_flush | :complete_flush(_) | :other => {}
+    :queue_flush(_) | :send_flush | :requeue_flush | :complete_flush(_) | :end_write(_, _) => {}
+    :other => {}
   }
 
   []
@@ -56,8 +57,9 @@ fn blocks_in(request: Request, stage: Stage) -> Int {
   request.pieces.sum(piece => if piece.journey.stage == stage { piece.blocks.count() } else { 0 })
 }
 
-fn Tracker.queue(edit self, kind: Kind, range: Blocks, process: Str, now: Instant) {
-  facts = Facts { line: now.line, work: :blocks(kind, range), process }
+fn Tracker.queue(edit self, event: Event, range: Blocks, process: Str, now: Instant) {
+  kind = event.kind
+  facts = Facts { line: now.line, work: :blocks(kind, range), process, is_forced: event.is_forced }
   @requests[now.line] = Tracked { facts, request: Request.new(range, now.time) }
   owner = PieceId { request: now.line, index: 0 }
   @enter(PoolId { kind, stage: :waiting }, Entry { blocks: range, owner, line: now.line })

@@ -35,7 +35,7 @@ test "one half of a split merges with another request" {
 test "a partial completion, and a requeue of the rest" {
   run = follow(["Q W 0 + 16", "D W 0 + 16", "C W 0 + 4", "R W 4 + 12", "D W 4 + 12", "C W 4 + 12"])
   expect run.finished.map(each => each.timing)
-    == [Timing { queued: 1, sent: 5, completed: 6, requeued: 2 }]
+    == [Timing { queued: 1, sent: 5, completed: 6, finished: 6, requeued: 2 }]
   expect run.finished[0].facts.requeues == 1
 }
 
