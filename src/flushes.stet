@@ -44,7 +44,7 @@ pub fn Flushes.apply(edit self, line: Int, event: Event) -> List<Finished> {
     :requeue_flush => @requeue(event.time)
     :complete_flush(error) => return @complete(line, error, event.time)
     :end_write(start, error) => return @end_write(start, error, event.time)
-    :split(_) | :send(_) | :requeue(_) | :complete(_, _) | :other => {}
+    :split(_) | :send(_) | :requeue(_) | :complete(_, _) | :set_up | :other => {}
   }
 
   []

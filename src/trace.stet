@@ -24,8 +24,9 @@ pub type Action =
   | requeue_flush
   | complete_flush(error: Int)
   | end_write(start: Block, error: Int)  // A write is over, along with the flushes around it.
-  // A step that moves no block between the host and the drive. A merge is one of these: what was
-  // merged shows in the range that's sent.
+  | set_up                               // The host has got a structure ready to carry the work.
+  // Any other step that moves no block between the host and the drive. A merge is one of these:
+  // what was merged shows in the range that's sent.
   | other
 
 pub data Event {
@@ -111,7 +112,8 @@ fn parse_action(letter: [u8], kind: Kind, has_flush: Bool, details: [u8]) -> Act
   match letter {
     ['Q'] | ['D'] | ['R'] | ['C'] => parse_move(letter[0], kind, has_flush, details)
     ['X'] => :split(try parse_split(details))
-    ['A' | 'B' | 'F' | 'G' | 'I' | 'M' | 'P' | 'S' | 'T' | 'U'] | ['U', 'T'] => :other
+    ['G'] => :set_up
+    ['A' | 'B' | 'F' | 'I' | 'M' | 'P' | 'S' | 'T' | 'U'] | ['U', 'T'] => :other
     else => none
   }
 }

@@ -8,6 +8,7 @@ import ./journey { Stage, Step }
 import ./nanos { Nanos }
 import ./outcome { Ambiguity, Facts, Finished, Pieces, Tally, Unfinished }
 import ./pool { Entry, PieceId, Pool, Share }
+import ./repeats { Repeats }
 import ./request { Request }
 import ./trace { Event, Kind }
 
@@ -21,30 +22,45 @@ data Instant { line: Int, time: Nanos }
 pub type Tracker {
   requests: Map<Int, Tracked>,  // The unfinished ones, by line.
   pools: Map<PoolId, Pool>,
+  repeats: Repeats,
   pub readonly unmatched: Tally,  // Events with blocks that belong to no request.
 }
 
 pub fn Tracker.new() -> Tracker {
-  Tracker { requests: Map(), pools: Map(), unmatched: Tally {} }
+  Tracker { requests: Map(), pools: Map(), repeats: Repeats.new(), unmatched: Tally {} }
 }
 
 // Returns the requests that the event finishes. Events have to come in the order of their times.
 pub fn Tracker.apply(edit self, line: Int, event: Event) -> List<Finished> {
+  if @repeats.settle(event) is some(earlier) { _ = @follow(earlier.line, earlier.event) }
+  if @repeats.swallows(line, event) { return [] }
+
+  @follow(line, event)
+}
+
+fn Tracker.follow(edit self, line: Int, event: Event) -> List<Finished> {
   now = Instant { line, time: event.time }
   match event.action {
     :queue(range, process) => @queue(event, range, process, now)
-    :split(front) => @split(event.kind, front, now)
+    :split(front) => @split(event.kind, front, event.pid, now)
     :send(range) => @send(event.kind, range, now)
     :requeue(range) => @requeue(event.kind, range, now)
     :complete(range, error) => return @complete(event.kind, range, error, now)
     :queue_flush(_) | :send_flush | :requeue_flush | :complete_flush(_) | :end_write(_, _) => {}
-    :other => {}
+    :set_up | :other => {}
   }
 
   []
 }
 
 pub fn Tracker.unfinished(self) -> List<Unfinished> {
+  if @repeats.undecided is some(last) {
+    // No line has come to show that it's a repeat, so it's a request.
+    var settled = Tracker { ..self, repeats: Repeats.new() }
+    _ = settled.follow(last.line, last.event)
+    return settled.unfinished()
+  }
+
   @requests.map((_, tracked) => Unfinished {
     facts: tracked.facts,
     queued: tracked.request.pieces[0].journey.queued,
@@ -65,12 +81,13 @@ fn Tracker.queue(edit self, event: Event, range: Blocks, process: Str, now: Inst
   @enter(PoolId { kind, stage: :waiting }, Entry { blocks: range, owner, line: now.line })
 }
 
-fn Tracker.split(edit self, kind: Kind, front: Blocks, now: Instant) {
+fn Tracker.split(edit self, kind: Kind, front: Blocks, pid: u32, now: Instant) {
   host = PoolId { kind, stage: :waiting }
   candidates = @overlapping(host, front)
     .filter(entry => entry.blocks.start <= front.start and front.end < entry.blocks.end)
   entry = candidates.min_by(each => (each.is_doubted, each.blocks.start != front.start, each.line))
     else return @unmatched.add(now.line)
+  @repeats.note_split(pid, Blocks { start: front.end, end: entry.blocks.end })
   owner = @take_out(host, entry, front)
   @enter(host, Entry { ..entry, blocks: front, owner })
 }

@@ -77,3 +77,22 @@ test "a missing send doesn't shift the times of later requests" {
   run = follow(["Q R 0 + 8", "C R 0 + 8", "Q R 0 + 8", "D R 0 + 8", "C R 0 + 8"])
   expect run.times() == [(3, 4, 5)] and run.unfinished.map(each => each.facts.line) == [1]
 }
+
+test "a split's remainder that is queued again is still the same request" {
+  run = follow([
+    "Q R 0 + 24", "X R 0 / 8", "Q R 8 + 16", "G R 0 + 8", "X R 8 / 16", "Q R 16 + 8",
+    "D R 0 + 24", "C R 0 + 24",
+  ])
+  expect run.times() == [(1, 7, 8)] and run.flags() == [none] and run.unfinished == []
+}
+
+test "the same blocks are a new request once the process has moved on" {
+  run = follow(["Q R 0 + 16", "X R 0 / 8", "G R 0 + 8", "Q R 8 + 8"])
+  expect run.unfinished.map(each => each.facts.line) == [1, 4]
+}
+
+test "and they're a new request, and flagged, in a trace that can't show whether it has" {
+  events: List<Str> = ["Q R 0 + 16", "X R 0 / 8", "Q R 8 + 8", "D R 0 + 8"]
+  run = follow(events[..each(3, 4)])
+  expect run.unfinished.map(each => each.facts.ambiguity) == [:same_blocks(3), :same_blocks(1)]
+}

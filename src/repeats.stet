@@ -1,0 +1,42 @@
+// Drops the queue events that only repeat what a split left.
+//
+// After a split, a process sets up the front part (a G line) or merges it before it does anything
+// else. Some kernels first queue the remainder again, and that's no new request. But in a trace
+// without G lines a new request for those blocks looks just the same, so there it's taken as new.
+import ./blocks { Blocks }
+import ./trace { Event }
+
+pub data Numbered { line: Int, event: Event }
+
+pub type Repeats {
+  remainders: Map<u32, Blocks> = Map(),  // For a process whose latest step was a split.
+  has_setups: Bool = false,
+  pub readonly undecided: Numbered? = none,  // A repeat, if the device's first G line comes next.
+}
+
+pub fn Repeats.new() -> Repeats { Repeats {} }
+
+pub fn Repeats.note_split(edit self, pid: u32, remainder: Blocks) { @remainders[pid] = remainder }
+
+// Returns the earlier event that this one shows to be a new request after all, if there is one.
+pub fn Repeats.settle(edit self, next: Event) -> Numbered? {
+  earlier = @undecided.take()
+  if next.action is not :set_up { return earlier }
+
+  @has_setups = true
+  none
+}
+
+// Returns true if the event is a repeat, or can't be told from one until the next.
+pub fn Repeats.swallows(edit self, line: Int, event: Event) -> Bool {
+  // These come from interrupts, and bear the id of whichever process was running.
+  if event.action is :complete(_, _) | :complete_flush(_) | :end_write(_, _) { return false }
+
+  remainder = @remainders.swap_remove(event.pid) else return false
+  :queue(range, _) = event.action else return false
+  if range != remainder { return false }
+
+  if not @has_setups { @undecided = Numbered { line, event } }
+
+  true
+}
