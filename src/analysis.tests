@@ -1,0 +1,95 @@
+import random
+import ./report
+
+fn analysis_of(lines: [Text], threshold: Duration) -> Analysis {
+  var found = Analysis.new(threshold)
+  for line in lines { found.add_line(line) }
+  found.finish()
+  found
+}
+
+const limits = report.Limits { stalls: 1000, rows: 1000 }
+
+// Any event at all on a few blocks, whether or not it makes sense after the others.
+fn any_event(edit rng: random.Rng) -> Text {
+  start = rng.below(6)
+  size = 1 + rng.below(4)
+  letter = ["Q", "D", "D", "C", "C", "R", "G"][rng.below(7)]
+  match rng.below(8) {
+    0 => "X W {start} / {start + size} [fio]"
+    1 => "{letter} FN [0]"
+    2 => "C W {start} [0]"
+    3 => "{letter} FWF {start} + {size} [0]"
+    else => "{letter} W {start} + {size} [0]"
+  }
+}
+
+test "however little sense a trace makes, each request is reported once" (seed: u32, size: u8) {
+  var rng = random.new(seed), lines = List<Text>(), queued = List<Int>(), now = 0
+  for line in 1..=Int(size) {
+    event = any_event(edit rng)
+    now += rng.below(3) * 1000
+
+    // Each has a process of its own, so none repeats a split's remainder.
+    lines.push("8,0 0 {line} {nanos.as_seconds(now)} {line} {event}")
+    if event.starts_with("Q") { queued.push(line) }
+  }
+
+  found = analysis_of(lines, 0s)
+  var reported = List<Int>()
+  for _, device in found.devices {
+    reported.append(device.slow.map(request => request.facts.line))
+    reported.append(device.unfinished().map(request => request.facts.line))
+
+    // The drive's time begins at a line that sends something, after the request was queued.
+    for request in device.slow {
+      sent = nanos.as_seconds(request.timing.sent)
+      expect lines[request.facts.line..].any(
+        line => line.contains(" {sent} ") and line.contains(" D ")
+      )
+    }
+  }
+
+  expect reported.sorted() == queued and found.unreadable.count == 0
+  _ = report.render(found, limits)
+}
+
+test "the largest times and blocks" {
+  events = [
+    "0.0 1 Q W 0 + 9223372036854775807 [a]",
+    "0.0 1 Q R 9223372036854775806 + 1 [a]",
+    "0.0 1 D W 0 + 9223372036854775807 [a]",
+    "0.0 1 D R 9223372036854775806 + 1 [a]",
+    "9223372036.854775807 1 C W 0 + 9223372036854775807 [0]",
+    "9223372036.854775807 1 C R 9223372036854775806 + 1 [0]",
+  ]
+  found = analysis_of(events.map(event => "8,0 0 0 {event}"), 10ms)
+  expect report.render(found, limits).contains("9223372036854.775 ms in the drive")
+}
+
+test "a process's name can't take over the terminal" {
+  found = analysis_of(["8,0 0 0 0.0 1 Q W 0 + 8 [\u{1b}[2J]"], 10ms)
+  expect not report.render(found, limits).contains("\u{1b}")
+}
+
+test "a damaged line never panics" (position: u16, new_byte: u8?) {
+  var input = copy """
+    8,0 0 1 0.1 7 Q FWFS 10 + 16 [a]
+    8,0 0 2 0.2 7 X WS 10 / 18 [a]
+    8,0 0 3 0.3 7 D FN [a]
+    8,0 0 4 0.4 7 C FN 0 [0]
+    8,0 0 5 0.5 7 D WS 10 + 16 [a]
+    8,0 0 6 0.6 7 C WS 10 + 16 [0]
+    8,0 0 7 0.7 7 C WS 10 [0]
+    """.bytes
+  index = Int(position) % input.size
+  if new_byte is some(byte) { input[index] = byte } else { input.truncate(index) }
+
+  var found = Analysis.new(0s)
+  for line in input.split('\n') {
+    found.add_line(line) catch OutOfOrder(_) { return }
+  }
+
+  found.finish()
+  _ = report.render(found, limits)
+}

@@ -1,0 +1,47 @@
+#!/bin/sh
+# Runs long traces through the built program, $PROGRAM, in the shapes that could make it slow.
+set -eu
+
+# Pipes what an awk program prints into the tool. `event` prints a line at `now`, in microseconds.
+analyze() {
+  awk 'function event(text) {
+    printf "8,0 0 0 %d.%06d000 7 %s [0]\n", now / 1000000, now % 1000000, text
+  }
+  BEGIN { '"$1"' }' | timeout 60 "$PROGRAM" > out
+}
+
+expect_text() {
+  grep -qF -- "$1" out || { echo "expected '$1', but got: $(cat out)"; exit 1; }
+}
+
+# A long test of split reads, in which the drive holds one of them.
+analyze 'for (i = 0; i < 300000; i++) {
+  at = i * 7919 % 1000003 * 16
+  event("Q R " at " + 16"); event("X R " at " / " at + 8); event("G R " at " + 8")
+  now += 5; event("D R " at " + 8"); event("D R " at + 8 " + 8")
+  now += 20; event("C R " at + 8 " + 8")
+  now += i == 123456 ? 70000 : 1; event("C R " at " + 8")
+}'
+expect_text '300,000 requests finished, 1 slow (10ms or more), 0 unfinished'
+expect_text 'Cause: the drive (1 request)'
+
+# The same blocks again and again, with no sends, so that they pile up.
+analyze 'for (i = 0; i < 100000; i++) { now++; event("Q W 0 + 8"); event("C W 0 + 8") }'
+expect_text '0 requests finished, 0 slow (10ms or more), 100,000 unfinished'
+
+# One request in very many pieces.
+analyze 'event("Q W 0 + 800000")
+  for (i = 1; i < 100000; i++) event("X W " (i - 1) * 8 " / " i * 8)
+  for (i = 0; i < 100000; i++) { now++; event("D W " i * 8 " + 8"); event("C W " i * 8 " + 8") }'
+expect_text '100000 pieces, last 799992 + 8'
+
+# Very many requests in one send.
+analyze 'for (i = 0; i < 100000; i++) event("Q W " i * 8 " + 8")
+  event("D W 0 + 800000"); now = 50000; event("C W 0 + 800000")'
+expect_text 'Cause: the drive (100,000 requests)'
+
+# Very many stalls, each behind a flush.
+analyze 'for (i = 0; i < 50000; i++) {
+  now += 100; event("Q FWS"); event("D FN"); now += 11000; event("C FN 0")
+}'
+expect_text 'and 49,990 more stalls'
