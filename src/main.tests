@@ -43,7 +43,7 @@ test "the time before the last piece was sent is the host's" with scenarios {
         Cause: the host (1 request)
         Mean: 40.000 ms in the host, 0.000 ms requeued, 2.000 ms in the drive
         line  request      process  total ms    host  requeued  drive  held by flush  notes
-           1  read 0 + 16  fio        42.000  40.000     0.000  2.000          0.000  2 pieces, last 8 + 8
+           1  read 0 + 16  fio        42.000  40.000     0.000  2.000          0.000  2 pieces, last 8 + 8; 0 + 8 was 30.000 ms in the drive
 
       """
   })

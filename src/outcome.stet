@@ -32,7 +32,12 @@ pub fn Facts.flag(edit self, ambiguity: Ambiguity) {
 pub data Finished { facts: Facts, timing: Timing, pieces: Pieces? = none }
 
 // For a request that ended up in more than one piece.
-pub data Pieces { count: Size, last: Blocks }
+pub data Pieces {
+  count: Size,
+  last: Blocks,
+  slowest: Blocks,  // The one that was in the drive for longest, which needn't be the last.
+  slowest_in_drive: Nanos,
+}
 
 // The counts are of its blocks that haven't completed.
 pub data Unfinished { facts: Facts, queued: Nanos, in_host: Int, in_drive: Int }

@@ -178,7 +178,12 @@ fn identity(facts: Facts) -> List<Text> {
 
 fn piece_notes(request: Finished) -> List<Text> {
   pieces = request.pieces else return []
-  ["{pieces.count} pieces, last {pieces.last.label()}"]
+  var all: List<Text> = ["{pieces.count} pieces, last {pieces.last.label()}"]
+  if pieces.slowest_in_drive > request.timing.drive() {
+    all.push("{pieces.slowest.label()} was {as_millis(pieces.slowest_in_drive)} ms in the drive")
+  }
+
+  all
 }
 
 fn notes(facts: Facts) -> List<Text> {

@@ -9,7 +9,7 @@ import ./nanos { Nanos }
 import ./outcome { Ambiguity, Facts, Finished, Pieces, Tally, Unfinished }
 import ./pool { Entry, PieceId, Pool, Share }
 import ./repeats { Repeats }
-import ./request { Request }
+import ./request { Piece, Request }
 import ./trace { Event, Kind }
 
 type Tracked { facts: Facts, request: Request }
@@ -149,14 +149,26 @@ fn Tracker.complete(
     edit tracked = @requests[line]
     if error != 0 { tracked.facts.error = error }
     last = tracked.request.last_piece() else continue
-    count = tracked.request.pieces.size
-    pieces: Pieces? = if count > 1 { Pieces { count, last: last.blocks } } else { none }
+    pieces = pieces_of(tracked.request, last)
     finished.push(Finished { facts: tracked.facts, timing: last.journey.timing(), pieces })
 
     @requests.swap_remove(line)
   }
 
   finished
+}
+
+fn pieces_of(finished: Request, last: Piece) -> Pieces? {
+  if finished.pieces.size == 1 { return none }
+
+  slowest = finished.pieces.max_by(piece => piece.journey.timing().drive())
+    else panic("a request has pieces")
+  Pieces {
+    count: finished.pieces.size,
+    last: last.blocks,
+    slowest: slowest.blocks,
+    slowest_in_drive: slowest.journey.timing().drive(),
+  }
 }
 
 // Blocks completed that weren't in the drive. If they're waiting in the host, then either their
