@@ -46,6 +46,11 @@ pub table Step | before: Stage | after: Stage {
 
 pub fn Journey.advance(edit self, step: Step, now: Nanos) {
   require @stage == step.before, @latest <= now
+
+  // Only what is in the drive can complete, and only a send puts it there.
+  claim if @stage is :completed { old @stage is :in_drive and step is :complete }
+  claim (@stage is :in_drive) == (step is :send)
+
   claim @stage == step.after and @latest == now and @queued == old @queued
   claim @sent == if step is :send { now } else { old @sent }
   claim @requeued == old @requeued + if step is :requeue { now - @sent } else { 0 }

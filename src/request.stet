@@ -52,7 +52,10 @@ pub fn Request.advance(edit self, index: Size, step: Step, now: Nanos) {
   require index < @pieces.size
   require @pieces[index].journey.stage == step.before, @pieces[index].journey.latest <= now
   claim @blocks == old @blocks and @pieces.size == (old @pieces).size
-  claim @pieces[index].journey.stage == step.after
+  claim @pieces[index].blocks == (old @pieces)[index].blocks
+  claim @pieces[index].journey.stage == step.after and @pieces[index].journey.latest == now
+  claim @pieces[index].journey.sent
+    == if step is :send { now } else { (old @pieces)[index].journey.sent }
   claim every other in 0..@pieces.size { other == index or @pieces[other] == (old @pieces)[other] }
 
   var piece = @pieces[index]
