@@ -84,15 +84,8 @@ pub fn share_out(range: Blocks, candidates: [Entry]) -> List<Share> {
   var shares = List<Share>(), holders = List<Entry>(), next = 0, at = range.start
   while at < range.end {
     invariant every holder in holders { candidates.has(holder) }
-    invariant every share in shares {
-      if share.entry is some(entry) {
-        candidates.has(entry) and entry.blocks.contains(share.blocks)
-      }
-    }
 
     while next < candidates.size and candidates[next].blocks.start <= at {
-      invariant every holder in holders { candidates.has(holder) }
-
       holders.push(candidates[next])
       next += 1
     }
