@@ -1,5 +1,4 @@
 // Words an analysis for a person to read.
-import arrays
 import unicode
 import ./analysis { Analysis, Device, Totals }
 import ./flushes { Flush }
@@ -44,10 +43,9 @@ fn summary(id: DeviceId, device: Device, unfinished: Int, threshold: Duration) -
 fn means(totals: Totals) -> Text {
   require totals.count > 0
 
-  [host, requeued, drive] = arrays.map(
-    [totals.host, totals.requeued, totals.drive],
-    sum => as_millis(Int(sum / totals.count)),
-  )
+  host = as_millis(Int(totals.host / totals.count))
+  requeued = as_millis(Int(totals.requeued / totals.count))
+  drive = as_millis(Int(totals.drive / totals.count))
   "{host} ms in the host, {requeued} ms requeued, {drive} ms in the drive"
 }
 
