@@ -19,3 +19,32 @@
 6. Every slow request that finished is in exactly one stall.
 7. Nothing is dropped silently: unfinished requests, unmatched events and unreadable lines are
    all reported.
+
+## Other rules that a user would notice
+- Blocks are the trace's 512-byte sectors. Devices are followed apart, and so are reads, writes and
+  discards. Remaps and commands without blocks, such as SMART queries, are passed over.
+- A request is noted as merged if it shared a send with another. M and F lines aren't needed.
+- Two requests that have a block in common, and are in the host or in the drive at once, are both
+  flagged. The guess is an exact fit, then a piece that needn't be cut, then the oldest.
+- Rule 4 supposes that the trace has every event. A lost completion leaves a request unfinished, or
+  makes later ones for those blocks look slow, and they're flagged. A request that shares blocks with
+  work from before the trace can get that work's times with no flag. The events that are then left
+  over are counted as unmatched.
+- A completion for blocks that are still in the host doesn't finish them, and flags their request.
+- A completion with an error counts as a completion, and the request is noted as failed.
+- A Q line for just what a split left, as that process's next step, is the same request, as some
+  kernels trace it. If the device has had no G line, and none comes next, it's a new request.
+- A flush that's sent serves all the flush requests that are waiting. They're flagged if it had more
+  than one to serve, or a write too, or if another flush was in the drive with it.
+- A forced (FUA) write that the drive doesn't force itself finishes after the flush that follows it.
+  That wait is host time, held by the flush. If its end isn't traced, it finishes with its blocks.
+- A flush held a request if it completed in the request's life, and was either sent no later than the
+  request or completed after its blocks did.
+- A stall is a device's slow requests whose lives overlap or touch. The one with the slowest request
+  is shown first. Unfinished requests are listed apart, oldest first, and are in no stall.
+- A request's cause is the drive if most of its time was there, and otherwise the larger of host and
+  requeued time. It's a flush instead if one held it for most of its time in the drive, or in the
+  second case outside it.
+- A request that spent most of its wait in the host while the drive held a slow one is counted as
+  "waiting in the host meanwhile", and not as a cause. Its time is still the host's.
+- A trace whose time goes backward is refused, with a command that sorts it.
