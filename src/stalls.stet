@@ -41,7 +41,24 @@ pub fn cause_of(timing: Timing, hold: Hold) -> Cause {
   // The drive is never blamed for a request that spent half its time or more before it was sent.
   claim if result is :drive { timing.completed - timing.sent > timing.sent - timing.queued }
   claim if result is :host | :requeue { timing.drive() <= timing.total() - timing.drive() }
-  claim if result is :flush { hold.in_drive + hold.outside_drive > 0 }
+
+  // Whatever else is blamed had a real part of the time.
+  claim if result is :flush { 4 * (hold.in_drive + hold.outside_drive) > timing.total() }
+  claim if result is :host { 4 * timing.host() >= timing.total() }
+  claim if result is :requeue { 4 * timing.requeued > timing.total() }
+
+  // These leave only one answer.
+  spec is_mostly_in_drive = 2 * timing.drive() > timing.total()
+  claim (result is :flush)
+    == if is_mostly_in_drive {
+      2 * hold.in_drive > timing.drive()
+    } else {
+      2 * hold.outside_drive > timing.total() - timing.drive()
+    }
+
+  claim if result is :drive { is_mostly_in_drive }
+  claim if result is :host { timing.host() >= timing.requeued }
+  claim if result is :requeue { timing.requeued > timing.host() }
 
   outside_drive = timing.host() + timing.requeued
   if timing.drive() > outside_drive {
