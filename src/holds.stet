@@ -16,8 +16,38 @@ fn did_hold(flush: Span, timing: Timing) -> Bool {
   flush.start <= timing.sent or flush.end > timing.completed
 }
 
+// The nanoseconds from `start` to `end` in which any of the flushes was in the drive.
+spec fn time_under(flushes: [Flush], start: Int, end: Int) -> Int {
+  range_list(start, end).count(moment => flushes.any(flush => flush.span.has(moment)))
+}
+
+spec fn is_in_order(flushes: [Flush]) -> Bool {
+  every j in 0..flushes.size {
+    every i in 0..j { flushes[i].span.end <= flushes[j].span.end }
+  }
+}
+
 // `flushes` are in the order of their ends.
 pub fn hold_on(timing: Timing, flushes: [Flush]) -> Hold {
+  // A request is never held for longer than it took, in the drive or outside it.
+  claim result.in_drive <= timing.drive()
+  claim result.outside_drive <= timing.host() + timing.requeued
+
+  // It's held for just the time that it shared with those flushes, and no moment counts twice.
+  claim result.in_drive == time_under(result.flushes, timing.sent, timing.completed)
+  claim result.outside_drive
+    == time_under(result.flushes, timing.queued, timing.sent)
+      + time_under(result.flushes, timing.completed, timing.finished)
+
+  claim if is_in_order(flushes) {
+    every flush: Flush {
+      result.flushes.has(flush)
+        == (flushes.has(flush)
+          and timing.queued < flush.span.end <= timing.finished
+          and not (timing.sent < flush.span.start and flush.span.end <= timing.completed))
+    }
+  }
+
   first = flushes.partition_point(flush => flush.span.end <= timing.queued)
   last = flushes.partition_point(flush => flush.span.end <= timing.finished)
   holders = flushes[first..last].filter(flush => did_hold(flush.span, timing))

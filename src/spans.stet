@@ -5,12 +5,41 @@ pub data Span { start: Nanos, end: Nanos } where start <= end
 
 pub fn Span.length(self) -> Nanos { @end - @start }
 
+pub spec fn Span.has(self, moment: Int) -> Bool { @start <= moment < @end }
+
+pub spec fn covers(spans: [Span], moment: Int) -> Bool {
+  any span in spans { span.has(moment) }
+}
+
 // The time that some spans cover, in which a moment counts once however many of them have it.
 pub type Cover { apart: List<Span> }
+  claim every j in 0..@apart.size {
+    every i in 0..j { @apart[i].end < @apart[j].start }
+  }
+
+pub spec fn Cover.has(self, moment: Int) -> Bool { covers(@apart, moment) }
+
+// Counts the covered nanoseconds one by one.
+pub spec fn Cover.moments(self, start: Int, end: Int) -> Int {
+  range_list(start, end).count(moment => @has(moment))
+}
 
 pub fn Cover.of(spans: [Span]) -> Cover {
+  claim every moment: Int { result.has(moment) == covers(spans, moment) }
+
+  in_order = spans.sorted_by(each => each.start)
   var apart = List<Span>()
-  for span in spans.sorted_by(each => each.start) {
+  for index, span in in_order {
+    invariant every j in 0..apart.size {
+      every i in 0..j { apart[i].end < apart[j].start }
+    }
+
+    invariant every kept in apart {
+      every i in index..in_order.size { kept.start <= in_order[i].start }
+    }
+
+    invariant every moment: Int { covers(apart, moment) == covers(in_order[..index], moment) }
+
     if apart.last() is some(last) and span.start <= last.end {
       apart[apart.size - 1] = Span { start: last.start, end: max(last.end, span.end) }
     } else {
@@ -23,11 +52,31 @@ pub fn Cover.of(spans: [Span]) -> Cover {
 
 // Returns how much of `window` is covered.
 pub fn Cover.within(self, window: Span) -> Nanos {
+  claim result == @moments(window.start, window.end)
+
+  first = @apart.partition_point(each => each.end <= window.start)
   var covered = 0
-  for span in @apart[@apart.partition_point(each => each.end <= window.start)..] {
+  spec var counted_to: Int = window.start
+  for index in first..@apart.size {
+    invariant window.start <= counted_to <= window.end
+    invariant covered == @moments(window.start, counted_to)
+    invariant every i in 0..index { min(@apart[i].end, window.end) <= counted_to }
+    invariant every i in index..@apart.size { counted_to <= max(@apart[i].start, window.start) }
+
+    span = @apart[index]
     if span.start >= window.end { break }
-    covered += min(span.end, window.end) - max(span.start, window.start)
+    start = max(span.start, window.start)
+    end = min(span.end, window.end)
+    prove every moment in counted_to..start { not @has(moment) }
+    prove @moments(counted_to, start) == 0
+    prove every moment in start..end { @has(moment) }
+    prove @moments(start, end) == end - start
+    covered += end - start
+    spec counted_to = end
   }
+
+  prove every moment in counted_to..window.end { not @has(moment) }
+  prove @moments(counted_to, window.end) == 0
 
   covered
 }
