@@ -24,10 +24,24 @@ fn Entry.place(self) -> Place {
 }
 
 pub type Pool { entries: SortedMap<Place, Entry>, longest_by_class: Map<Int, Int> }
+  claim @entries.is_valid()
+  claim every row in @entries.entries() {
+    row.key == row.value.place()
+      and @longest_by_class.get(row.key.size_class) is some(longest)
+      and row.value.blocks.count() <= longest
+  }
 
-pub fn Pool.new() -> Pool { Pool { entries: SortedMap.new(), longest_by_class: Map() } }
+pub spec fn Pool.has(self, entry: Entry) -> Bool { @entries.get(entry.place()) == entry }
+
+pub fn Pool.new() -> Pool {
+  claim every entry: Entry { not result.has(entry) }
+
+  Pool { entries: SortedMap.new(), longest_by_class: Map() }
+}
 
 pub fn Pool.add(edit self, entry: Entry) {
+  claim every other: Entry { @has(other) == ((old self).has(other) or other == entry) }
+
   place = entry.place()
   edit longest = @longest_by_class.get_or_insert(place.size_class, 0)
   longest = max(longest, entry.blocks.count())
@@ -35,33 +49,77 @@ pub fn Pool.add(edit self, entry: Entry) {
 }
 
 pub fn Pool.remove(edit self, entry: Entry) {
-  _ = @entries.remove(entry.place()) else panic("only an entry that was found is removed")
+  claim (old self).has(entry)
+  claim every other: Entry { @has(other) == ((old self).has(other) and other != entry) }
+
+  if @entries.remove(entry.place()) != entry { panic("only an entry that was found is removed") }
 }
 
 // Returns the entries that overlap `range`, in the order of their starts. Of entries with the very
 // same blocks, it returns just the one whose turn it is, so a pile of them costs no more than one.
 pub fn Pool.overlapping(self, range: Blocks) -> List<Entry> {
-  claim every entry in result { entry.blocks.overlaps(range) }
+  claim every entry in result { @has(entry) and entry.blocks.overlaps(range) }
+  claim is_by_start(result)
+
+  // No rival is missed.
+  claim every entry: Entry {
+    if @has(entry) and entry.blocks.overlaps(range) { has_blocks(result, entry.blocks) }
+  }
 
   var found = List<Entry>()
   for size_class, longest in @longest_by_class {
-    var after = Place {
-      size_class,
-      start: range.start - longest,
-      end: 0,
-      is_doubted: false,
-      line: 0,
+    invariant every entry in found { @has(entry) and entry.blocks.overlaps(range) }
+    invariant every row in @entries.entries() {
+      if not _rest.has(row.key.size_class) and row.value.blocks.overlaps(range) {
+        has_blocks(found, row.value.blocks)
+      }
     }
 
-    while @entries.iter().greater_than(after).first() is some(next) {
-      if next.key.size_class != size_class or next.key.start >= range.end { break }
-      if next.value.blocks.overlaps(range) { found.push(next.value) }
-      after = Place { ..next.key, is_doubted: true, line: Int.max_value() }
-    }
+    @search(size_class, longest, range, edit found)
   }
 
   found.sort_by_int(entry => entry.blocks.start)
   found
+}
+
+pub spec fn has_blocks(entries: [Entry], wanted: Blocks) -> Bool {
+  any entry in entries { entry.blocks == wanted }
+}
+
+pub spec fn is_by_start(entries: [Entry]) -> Bool {
+  every j in 0..entries.size {
+    every i in 0..j { entries[i].blocks.start <= entries[j].blocks.start }
+  }
+}
+
+// Adds one size class's entries that overlap `range`.
+fn Pool.search(self, size_class: Int, longest: Int, range: Blocks, edit found: List<Entry>) {
+  proved require @longest_by_class.get(size_class) == longest
+  claim (old found).is_prefix_of(found)
+  claim every entry in found[(old found).size..] { @has(entry) and entry.blocks.overlaps(range) }
+  claim every row in @entries.entries() {
+    if row.key.size_class == size_class and row.value.blocks.overlaps(range) {
+      has_blocks(found, row.value.blocks)
+    }
+  }
+
+  var after = Place { size_class, start: range.start - longest, end: 0, is_doubted: false, line: 0 }
+  while @entries.iter().greater_than(after).first() is some(next) {
+    invariant after.size_class == size_class and (old found).is_prefix_of(found)
+    invariant every entry in found[(old found).size..] {
+      @has(entry) and entry.blocks.overlaps(range)
+    }
+
+    invariant every row in @entries.entries() {
+      if row.key.size_class == size_class and row.value.blocks.overlaps(range) {
+        after < row.key or has_blocks(found, row.value.blocks)
+      }
+    }
+
+    if next.key.size_class != size_class or next.key.start >= range.end { break }
+    if next.value.blocks.overlaps(range) { found.push(next.value) }
+    after = Place { ..next.key, is_doubted: true, line: Int.max_value() }
+  }
 }
 
 // A part of an event's range, and the entry that it's taken to mean, if any has those blocks.
@@ -81,11 +139,32 @@ pub fn share_out(range: Blocks, candidates: [Entry]) -> List<Share> {
     }
   }
 
+  // Blocks go to nobody only if nobody has them.
+  claim if is_by_start(candidates) {
+    every share in result {
+      if share.entry is none {
+        every entry in candidates { not entry.blocks.overlaps(share.blocks) }
+      }
+    }
+  }
+
   var shares = List<Share>(), holders = List<Entry>(), next = 0, at = range.start
   while at < range.end {
     invariant every holder in holders { candidates.has(holder) }
+    invariant every i in 0..next { candidates[i].blocks.start <= at }
+    invariant every i in 0..next { candidates[i].blocks.end <= at or holders.has(candidates[i]) }
+    invariant if is_by_start(candidates) {
+      every share in shares {
+        if share.entry is none {
+          every entry in candidates { not entry.blocks.overlaps(share.blocks) }
+        }
+      }
+    }
 
     while next < candidates.size and candidates[next].blocks.start <= at {
+      invariant every i in 0..next { candidates[i].blocks.start <= at }
+      invariant every i in 0..next { candidates[i].blocks.end <= at or holders.has(candidates[i]) }
+
       holders.push(candidates[next])
       next += 1
     }
