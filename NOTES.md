@@ -37,7 +37,12 @@
 - A flush that's sent serves all the flush requests that are waiting. They're flagged if it had more
   than one to serve, or a write too, or if another flush was in the drive with it.
 - A forced (FUA) write that the drive doesn't force itself finishes after the flush that follows it.
-  That wait is host time, held by the flush. If its end isn't traced, it finishes with its blocks.
+  That wait is host time, held by the flush. Each of its sends has one end, a C line that names just
+  the start of the send or of a part of it that completed, and the write finishes at the last end.
+  If an end isn't traced, it finishes at the last that is, or with its blocks if that's later.
+- A forced write is flagged if other work is waiting for an end that names the same block: another
+  forced write, a write with a flush before it, or at block 0 a flush request. The guess is that other
+  work, and then the oldest send.
 - A flush held a request if it completed in the request's life, and was either sent no later than the
   request or completed after its blocks did.
 - A stall is a device's slow requests whose lives overlap or touch. The one with the slowest request

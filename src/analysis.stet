@@ -39,12 +39,10 @@ pub data Device {
 }
 
 fn Device.apply(edit self, line: Int, event: Event, threshold: Duration) {
-  for request in @tracker.apply(line, event) {
-    if request.facts.is_forced and not event.is_forced and event.action is :complete(range, _) {
-      @flushes.hold_back(range.start, request)
-    } else {
-      @record(request, threshold)
-    }
+  progress = @tracker.apply(line, event)
+  @flushes.follow_up(line, event, progress.flushed)
+  for completed in take progress.finished {
+    if @flushes.hold_back(completed) is some(request) { @record(request, threshold) }
   }
 
   for request in @flushes.apply(line, event) { @record(request, threshold) }

@@ -2,10 +2,10 @@
 //
 // A flush has no blocks to be known by, so they're matched in order. One that's sent serves all the
 // requests that are waiting for one, as it does in the kernel.
-import ./blocks { Block }
+import ./ends { Ends }
 import ./journey { Journey, Step, Timing }
 import ./nanos { Nanos }
-import ./outcome { Facts, Finished, Tally, Unfinished }
+import ./outcome { Facts, Finished, Part, Tally, Unfinished }
 import ./spans { Span }
 import ./trace { Event }
 
@@ -22,8 +22,8 @@ fn Command.advance(edit self, step: Step, now: Nanos) {
 
 pub type Flushes {
   waiters: List<Waiter> = [],
-  is_write_waiting: Bool = false,                      // A write is waiting for the next flush too.
-  forced_writes: Map<Block, Deque<Finished>> = Map(),  // See `hold_back`.
+  is_write_waiting: Bool = false,  // A write is waiting for the next flush too.
+  ends: Ends = Ends.new(),
   in_drive: Deque<Command> = Deque(),
   requeued: Deque<Command> = Deque(),
   pub readonly completed: List<Flush> = [],  // In the order of their ends.
@@ -43,7 +43,7 @@ pub fn Flushes.apply(edit self, line: Int, event: Event) -> List<Finished> {
     :send_flush => @send(line, event.time)
     :requeue_flush => @requeue(event.time)
     :complete_flush(error) => return @complete(line, error, event.time)
-    :end_write(start, error) => return @end_write(start, error, event.time)
+    :end_write(start, error) => return @ends.end(start, error, event.time)
     :split(_) | :send(_) | :requeue(_) | :complete(_, _) | :set_up | :other => {}
   }
 
@@ -91,7 +91,9 @@ fn Flushes.complete(edit self, line: Int, error: Int, now: Nanos) -> List<Finish
   command.advance(:complete, now)
   span = Span { start: command.sent, end: now }
   @completed.push(Flush { line: command.line, span, is_ambiguous: command.is_ambiguous })
+  @ends.note_flush(command.line)
   for edit waiter in command.waiters {
+    @ends.expect_at_once(0, line)  // It has no blocks, so its end names block 0.
     if command.is_ambiguous { waiter.facts.flag(:which_flush) }
     if error != 0 { waiter.facts.error = error }
   }
@@ -99,40 +101,29 @@ fn Flushes.complete(edit self, line: Int, error: Int, now: Nanos) -> List<Finish
   command.waiters.map(waiter => Finished { facts: waiter.facts, timing: waiter.journey.timing() })
 }
 
-// Where a drive can't force a write to the medium, the host sends a plain write and then a flush.
-// So the request isn't over when its blocks complete, but at a later event that names only `start`.
-pub fn Flushes.hold_back(edit self, start: Block, take write: Finished) {
-  @is_write_waiting = true
-  edit writes = @forced_writes.get_or_insert(start, Deque())
-  if writes.size > 0 {
-    writes[writes.size - 1].facts.flag(:which_flush)
-    write.facts.flag(:which_flush)
+// Notes what's still to come after a completion for writes that involve a flush.
+pub fn Flushes.follow_up(edit self, line: Int, event: Event, parts: [Part]) {
+  :complete(range, _) = event.action else return
+  var has_other_work = false
+  for part in parts {
+    if part.is_forced and not event.is_forced {
+      @is_write_waiting = true
+      @ends.expect_after_flush(range.start, part.send, part.request)
+    } else {
+      has_other_work = true
+    }
   }
 
-  writes.push_back(write)
+  if has_other_work { @ends.expect_at_once(range.start, line) }
 }
 
-fn Flushes.end_write(edit self, start: Block, error: Int, now: Nanos) -> List<Finished> {
-  // Every request that involved a flush ends with such an event, and most have finished already.
-  edit writes = @forced_writes.get(start) else return []
-  var write = writes.pop_front() else panic("an empty queue is removed")
-  if writes.size == 0 { @forced_writes.swap_remove(start) }
-  write.timing = Timing { ..write.timing, finished: now }
-  if error != 0 { write.facts.error = error }
-
-  [write]
+// Takes a request whose blocks have all completed, and returns it unless it waits for a flush.
+pub fn Flushes.hold_back(edit self, take request: Finished) -> Finished? {
+  @ends.hold_back(request)
 }
 
-// Gives up on the writes whose end isn't in the trace. They finished when their blocks completed.
-pub fn Flushes.release_writes(edit self) -> List<Finished> {
-  var released = List<Finished>()
-  for _, writes in @forced_writes {
-    for write in writes { released.push(write) }
-  }
-
-  @forced_writes.clear()
-  released
-}
+// Returns the writes with an end that isn't in the trace.
+pub fn Flushes.release_writes(edit self) -> List<Finished> { @ends.give_up() }
 
 pub fn Flushes.unfinished(self) -> List<Unfinished> {
   var waiters = copy @waiters

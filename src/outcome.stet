@@ -16,6 +16,7 @@ pub data Facts {
   line: Int,  // The line that queued it.
   work: Work,
   process: Text,
+  flushes_first: Bool = false,
   is_forced: Bool = false,
   is_merged: Bool = false,
   requeues: Int = 0,
@@ -37,6 +38,15 @@ pub data Pieces {
   last: Blocks,
   slowest: Blocks,  // The one that was in the drive for longest, which needn't be the last.
   slowest_in_drive: Nanos,
+}
+
+// Some blocks that have completed, by the lines that queued and sent them.
+pub data Part { request: Int, send: Int, is_forced: Bool }
+
+// What one event has completed.
+pub data Progress {
+  finished: List<Finished> = [],
+  flushed: List<Part> = [],  // Of the requests that need a flush before them, or are forced.
 }
 
 // The counts are of its blocks that haven't completed.

@@ -6,7 +6,7 @@
 import ./blocks { Block, Blocks }
 import ./journey { Stage, Step }
 import ./nanos { Nanos }
-import ./outcome { Ambiguity, Facts, Finished, Pieces, Tally, Unfinished }
+import ./outcome { Ambiguity, Facts, Finished, Part, Pieces, Progress, Tally, Unfinished }
 import ./pool { Entry, PieceId, Pool, Share }
 import ./repeats { Repeats }
 import ./request { Piece, Request }
@@ -30,15 +30,15 @@ pub fn Tracker.new() -> Tracker {
   Tracker { requests: Map(), pools: Map(), repeats: Repeats.new(), unmatched: Tally {} }
 }
 
-// Returns the requests that the event finishes. Events have to come in the order of their times.
-pub fn Tracker.apply(edit self, line: Int, event: Event) -> List<Finished> {
+// Events have to come in the order of their times.
+pub fn Tracker.apply(edit self, line: Int, event: Event) -> Progress {
   if @repeats.settle(event) is some(earlier) { _ = @follow(earlier.line, earlier.event) }
-  if @repeats.swallows(line, event) { return [] }
+  if @repeats.swallows(line, event) { return Progress {} }
 
   @follow(line, event)
 }
 
-fn Tracker.follow(edit self, line: Int, event: Event) -> List<Finished> {
+fn Tracker.follow(edit self, line: Int, event: Event) -> Progress {
   now = Instant { line, time: event.time }
   match event.action {
     :queue(range, process) => @queue(event, range, process, now)
@@ -50,7 +50,7 @@ fn Tracker.follow(edit self, line: Int, event: Event) -> List<Finished> {
     :set_up | :other => {}
   }
 
-  []
+  Progress {}
 }
 
 pub fn Tracker.unfinished(self) -> List<Unfinished> {
@@ -75,7 +75,14 @@ fn blocks_in(request: Request, stage: Stage) -> Int {
 
 fn Tracker.queue(edit self, event: Event, range: Blocks, process: Str, now: Instant) {
   kind = event.kind
-  facts = Facts { line: now.line, work: :blocks(kind, range), process, is_forced: event.is_forced }
+  facts = Facts {
+    line: now.line,
+    work: :blocks(kind, range),
+    process,
+    flushes_first: event.flushes_first,
+    is_forced: event.is_forced,
+  }
+
   @requests[now.line] = Tracked { facts, request: Request.new(range, now.time) }
   owner = PieceId { request: now.line, index: 0 }
   @enter(PoolId { kind, stage: :waiting }, Entry { blocks: range, owner, line: now.line })
@@ -111,7 +118,7 @@ fn Tracker.requeue(edit self, kind: Kind, range: Blocks, now: Instant) {
   host = PoolId { kind, stage: :waiting }
   var requeued = List<PieceId?>()
   for move in @advance(kind, range, :requeue, now) {
-    if move.was_found {
+    if move.entry_line is not none {
       requeued.push(move.owner)
       line = move.owner?.request else now.line
       @enter(host, Entry { blocks: move.blocks, owner: move.owner, line })
@@ -132,16 +139,20 @@ fn Tracker.requeue(edit self, kind: Kind, range: Blocks, now: Instant) {
   for line in @requests_of(requeued, now) { @requests[line].facts.requeues += 1 }
 }
 
-fn Tracker.complete(
-  edit self,
-  kind: Kind,
-  range: Blocks,
-  error: Int,
-  now: Instant,
-) -> List<Finished> {
+fn Tracker.complete(edit self, kind: Kind, range: Blocks, error: Int, now: Instant) -> Progress {
   moves = @advance(kind, range, :complete, now)
+  var flushed = List<Part>()
   for move in moves {
-    if not move.was_found { @doubt_waiting(kind, move.blocks, now) }
+    send = move.entry_line else {
+      @doubt_waiting(kind, move.blocks, now)
+      continue
+    }
+
+    id = move.owner else continue
+    facts = @requests[id.request].facts
+    if facts.flushes_first or facts.is_forced {
+      flushed.push(Part { request: id.request, send, is_forced: facts.is_forced })
+    }
   }
 
   var finished = List<Finished>()
@@ -155,7 +166,7 @@ fn Tracker.complete(
     @requests.swap_remove(line)
   }
 
-  finished
+  Progress { finished, flushed }
 }
 
 fn pieces_of(finished: Request, last: Piece) -> Pieces? {
@@ -185,7 +196,7 @@ fn Tracker.doubt_waiting(edit self, kind: Kind, range: Blocks, now: Instant) {
 }
 
 // Blocks that an event has moved, which are in no pool yet.
-data Move { blocks: Blocks, owner: PieceId?, was_found: Bool }
+data Move { blocks: Blocks, owner: PieceId?, entry_line: Int? }
 
 // Returns the requests that an event's pieces belong to, and counts the event if any has none.
 fn Tracker.requests_of(edit self, owners: [PieceId?], now: Instant) -> List<Int> {
@@ -208,9 +219,9 @@ fn Tracker.advance(edit self, kind: Kind, range: Blocks, step: Step, now: Instan
         @requests[id.request].request.advance(id.index, step, now.time)
       }
 
-      moves.push(Move { blocks: share.blocks, owner, was_found: true })
+      moves.push(Move { blocks: share.blocks, owner, entry_line: entry.line })
     } else {
-      moves.push(Move { blocks: share.blocks, owner: none, was_found: false })
+      moves.push(Move { blocks: share.blocks, owner: none, entry_line: none })
     }
   }
 

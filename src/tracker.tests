@@ -9,7 +9,7 @@ fn follow(events: [Str]) -> Run {
     note = if text.ends_with("]") { "" } else { " [0]" }
     :event(event) = trace.parse_line("8,0 0 0 0.{(index + 1).zero_pad(9)} 1 {text}{note}")
       else panic("the test's line is readable")
-    finished.append(tracker.apply(index + 1, event))
+    finished.append(tracker.apply(index + 1, event).finished)
   }
 
   Run { finished, unfinished: tracker.unfinished(), unmatched: tracker.unmatched.count }

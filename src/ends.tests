@@ -1,0 +1,134 @@
+import ./analysis { Analysis }
+import ./outcome { Ambiguity }
+
+// Follows events such as "D FN", and returns the writes in the order that they were queued. Each
+// event's time, in nanoseconds, is its line's number.
+fn writes_of(events: [Str]) -> List<Finished> {
+  var found = Analysis.new(0s)
+  for index, text in events {
+    note = if text.ends_with("]") { "" } else { " [0]" }
+    found.add_line("8,0 0 0 0.{(index + 1).zero_pad(9)} 1 {text}{note}")
+  }
+
+  found.finish()
+  expect found.unreadable.count == 0
+  found.devices.values()[0].slow
+    .filter(request => request.facts.work is not :flush)
+    .sorted_by(request => request.facts.line)
+}
+
+// Returns the lines on which each write was sent, completed and finished, and its flag.
+fn times_of(events: [Str]) -> List<(Int, Int, Int, Ambiguity?)> {
+  writes_of(events).map(write => {
+    Timing { sent, completed, finished, .. } = write.timing
+    (Int(sent), Int(completed), Int(finished), write.facts.ambiguity)
+  })
+}
+
+test "a split forced write waits for the flush after each piece" {
+  expect times_of([
+    "Q WF 64 + 16", "X WF 64 / 72", "D W 64 + 8", "D W 72 + 8", "C W 64 + 8", "D FN",
+    "C W 72 + 8", "C FN 0", "C W 64", "D FN", "C FN 0", "C W 72",
+  ]) == [(4, 7, 12, none)]
+}
+
+test "it finishes at its last end, whichever piece that's for" {
+  (first, second) = each((64, 72), (72, 64))
+  expect times_of([
+    "Q WF 64 + 16",
+    "X WF 64 / 72",
+    "D W 64 + 8",
+    "D W 72 + 8",
+    "C W 72 + 8",
+    "C W 64 + 8",
+    "D FN",
+    "C FN 0",
+    "C W {first}",
+    "C W {second}",
+  ]) == [(3, 6, 10, none)]
+}
+
+test "or at the last that's traced" {
+  expect times_of([
+    "Q WF 64 + 16",
+    "X WF 64 / 72",
+    "D W 64 + 8",
+    "D W 72 + 8",
+    "C W 64 + 8",
+    "C W 72 + 8",
+    "D FN",
+    "C FN 0",
+    each("C W 64", "C W 72"),
+  ]) == [(4, 6, 9, none)]
+}
+
+test "one piece's end doesn't finish the others, and its error is kept" {
+  events: List<Str> = [
+    "Q WF 64 + 16", "D W 64 + 8", "C W 64 + 8", "D FN", "C FN 0 [-5]", "C W 64 [-5]",
+    "D W 72 + 8", "C W 72 + 8", "D FN", "C FN 0", "C W 72",
+  ]
+  expect times_of(events[..7]) == []
+  expect times_of(events[..10]) == [(7, 8, 8, none)]
+  expect times_of(events) == [(7, 8, 11, none)] and writes_of(events)[0].facts.error == -5
+}
+
+test "a forced write that completes in parts has one end, which may name any of them" {
+  (named, other) = each((64, 68), (68, 64))
+  expect times_of([
+    "Q WF 64 + 8",
+    "D W 64 + 8",
+    "C W 64 + 4",
+    "C W 68 + 4",
+    "D FN",
+    "C FN 0",
+    "C W {named}",
+    "Q WF {other} + 4",
+    "D W {other} + 4",
+    "C W {other} + 4",
+    "D FN",
+    "C FN 0",
+    "C W {other}",
+  ]) == [(2, 4, 7, none), (9, 10, 13, none)]
+}
+
+test "forced writes that were sent together end together" {
+  expect times_of([
+    "Q WF 64 + 8", "Q WF 72 + 8", "D W 64 + 16", "C W 64 + 16", "D FN", "C FN 0", "C W 64",
+  ]) == [(3, 4, 7, none), (3, 4, 7, none)]
+}
+
+test "two that wait for the same end are both flagged" {
+  expect times_of([
+    "Q WF 64 + 8", "D W 64 + 8", "C W 64 + 8", "Q WF 64 + 8", "D W 64 + 8", "C W 64 + 8",
+    "D FN", "C FN 0", "C W 64", "C W 64",
+  ]) == [(2, 3, 9, :which_flush), (5, 6, 10, :which_flush)]
+}
+
+test "after a guess, an end for another part may still come" {
+  times = times_of([
+    "Q WF 64 + 8", "D W 64 + 8", "C W 64 + 4", "Q WF 64 + 4", "D W 64 + 4", "C W 64 + 4",
+    "D FN", "C W 68 + 4", "C FN 0", "C W 64", "D FN",
+    "Q WF 68 + 4", "D W 68 + 4", "C W 68 + 4", "C FN 0", "C W 68",
+  ])
+  expect times.map(each => each.3) == [:which_flush, :which_flush, :which_flush]
+}
+
+test "the end of a flush request doesn't finish a forced write of block 0" {
+  expect times_of([
+    "Q FWS", "D FN", "Q WF 0 + 8", "D W 0 + 8", "C W 0 + 8", "C FN 0", "C WS 0",
+    "D FN", "C FN 0", "C W 0",
+  ]) == [(4, 5, 10, :which_flush)]
+}
+
+test "nor does that of a write that only had a flush before it" {
+  expect times_of([
+    "Q WF 64 + 8", "D W 64 + 8", "Q FW 64 + 8", "D FN", "C FN 0", "C W 64 + 8",
+    "D W 64 + 8", "C W 64 + 8", "C W 64", "D FN", "C FN 0", "C W 64",
+  ]) == [(2, 6, 12, :which_flush), (7, 8, 8, none)]
+}
+
+test "a flush request whose end isn't traced doesn't take a later write's" {
+  expect times_of([
+    "Q FWS", "D FN", "C FN 0", "Q WF 0 + 8", "D W 0 + 8", "C W 0 + 8", "D FN", "C FN 0", "C W 0",
+  ]) == [(5, 6, 9, none)]
+}
