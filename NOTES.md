@@ -31,9 +31,12 @@
   work from before the trace can get that work's times with no flag. The events that are then left
   over are counted as unmatched.
 - A completion for blocks that are still in the host doesn't finish them, and flags their request.
+- A requeue means blocks in the drive if it can, and otherwise blocks that a busy driver handed back
+  unsent. If both are there they're flagged, and a wrong guess leaves blocks waiting in the host.
 - A completion with an error counts as a completion, and the request is noted as failed.
 - A Q line for just what a split left, as that process's next step, is the same request, as some
   kernels trace it. If the device has had no G line, and none comes next, it's a new request.
+  If the split has a block of a flagged request, what it left is any range that starts at the cut.
 - A flush that's sent serves all the flush requests that are waiting. They're flagged if it had more
   than one to serve, or a write too, or if another flush was in the drive with it.
 - A forced (FUA) write that the drive doesn't force itself finishes after the flush that follows it.

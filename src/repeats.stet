@@ -3,20 +3,25 @@
 // After a split, a process sets up the front part (a G line) or merges it before it does anything
 // else. Some kernels first queue the remainder again, and that's no new request. But in a trace
 // without G lines a new request for those blocks looks just the same, so there it's taken as new.
-import ./blocks { Blocks }
-import ./trace { Event }
+import ./blocks { Block }
+import ./trace { Event, Kind }
 
 pub data Numbered { line: Int, event: Event }
 
+// Its end isn't known if the split may have been of more than one request.
+pub data Remainder { kind: Kind, start: Block, end: Block? }
+
 pub type Repeats {
-  remainders: Map<u32, Blocks> = Map(),  // For a process whose latest step was a split.
+  remainders: Map<u32, Remainder> = Map(),  // For a process whose latest step was a split.
   has_setups: Bool = false,
   pub readonly undecided: Numbered? = none,  // A repeat, if the device's first G line comes next.
 }
 
 pub fn Repeats.new() -> Repeats { Repeats {} }
 
-pub fn Repeats.note_split(edit self, pid: u32, remainder: Blocks) { @remainders[pid] = remainder }
+pub fn Repeats.note_split(edit self, pid: u32, remainder: Remainder) {
+  @remainders[pid] = remainder
+}
 
 // Returns the earlier event that this one shows to be a new request after all, if there is one.
 pub fn Repeats.settle(edit self, next: Event) -> Numbered? {
@@ -34,7 +39,8 @@ pub fn Repeats.swallows(edit self, line: Int, event: Event) -> Bool {
 
   remainder = @remainders.swap_remove(event.pid) else return false
   :queue(range, _) = event.action else return false
-  if range != remainder { return false }
+  if event.kind != remainder.kind or range.start != remainder.start { return false }
+  if remainder.end is some(end) and range.end != end { return false }
 
   if not @has_setups { @undecided = Numbered { line, event } }
 

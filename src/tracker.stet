@@ -8,7 +8,7 @@ import ./journey { Stage, Step }
 import ./nanos { Nanos }
 import ./outcome { Ambiguity, Facts, Finished, Part, Pieces, Progress, Tally, Unfinished }
 import ./pool { Entry, PieceId, Pool, Share }
-import ./repeats { Repeats }
+import ./repeats { Remainder, Repeats }
 import ./request { Piece, Request }
 import ./trace { Event, Kind }
 
@@ -90,11 +90,22 @@ fn Tracker.queue(edit self, event: Event, range: Blocks, process: Str, now: Inst
 
 fn Tracker.split(edit self, kind: Kind, front: Blocks, pid: u32, now: Instant) {
   host = PoolId { kind, stage: :waiting }
-  candidates = @overlapping(host, front)
-    .filter(entry => entry.blocks.start <= front.start and front.end < entry.blocks.end)
+  nearby = @overlapping(host, front)
+  is_guess = nearby.any(
+    entry => entry.owner is some(id) and @requests[id.request].facts.ambiguity is not none
+  )
+  if is_guess {
+    @repeats.note_split(pid, Remainder { kind, start: front.end, end: none })
+  }
+
+  candidates =
+    nearby.filter(entry => entry.blocks.start <= front.start and front.end < entry.blocks.end)
   entry = candidates.min_by(each => (each.is_doubted, each.blocks.start != front.start, each.line))
     else return @unmatched.add(now.line)
-  @repeats.note_split(pid, Blocks { start: front.end, end: entry.blocks.end })
+  if not is_guess {
+    @repeats.note_split(pid, Remainder { kind, start: front.end, end: entry.blocks.end })
+  }
+
   owner = @take_out(host, entry, front)
   @enter(host, Entry { ..entry, blocks: front, owner })
 }

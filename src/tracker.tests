@@ -96,3 +96,14 @@ test "and they're a new request, and flagged, in a trace that can't show whether
   run = follow(events[..each(3, 4)])
   expect run.unfinished.map(each => each.facts.ambiguity) == [:same_blocks(3), :same_blocks(1)]
 }
+
+test "a split that's a guess invents no request, if its remainder is another's" {
+  run = follow(["Q R 0 + 16", "Q R 0 + 24", "X R 0 / 8", "Q R 8 + 16", "G R 0 + 8"])
+  expect run.unfinished.map(each => (each.facts.line, each.in_host)) == [(1, 16), (2, 24)]
+}
+
+test "other work that follows a split isn't taken for its remainder" {
+  other = each("Q W 8 + 8", "Q R 8 + 4", "Q R 12 + 4")
+  run = follow(["Q R 0 + 16", "X R 0 / 8", other, "G R 0 + 8"])
+  expect run.unfinished.map(each => each.facts.line) == [1, 3]
+}

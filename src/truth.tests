@@ -1,0 +1,103 @@
+// Compares what the command makes of the pretend machine's traces with what really happened.
+import ./analysis { Analysis, Device }
+import ./blocks { Blocks }
+import ./machine { Cell, Kernel, Machine, Setup, Truth, drive_ids }
+import ./outcome { Finished, Unfinished }
+
+// Keeps every request, however quick.
+fn analysis_of(lines: [Text]) -> Analysis {
+  var found = Analysis.new(0s)
+  for line in lines { found.add_line(line) }
+  found.finish()
+  expect found.unreadable.count == 0
+  found
+}
+
+// Returns each of a finished request's pieces, and its first block.
+fn pieces_of(truth: Truth) -> Map<Blocks, Cell> {
+  runs = truth.completed
+    .sorted_by(cell => cell.block)
+    .group_by(cell => truth.cuts.count(cut => cut <= cell.block))
+  Map.of(
+    runs.values(),
+    run => (Blocks { start: run[0].block, end: run[0].block + run.size }, run[0]),
+  )
+}
+
+fn check_finished(request: Finished, truth: Truth) {
+  timing = request.timing
+  expect request.facts == truth.facts
+  expect truth.timing() == timing
+
+  true_pieces = pieces_of(truth)
+  expect (request.pieces?.count else 1) == true_pieces.size
+  pieces = request.pieces else return
+  last = true_pieces[pieces.last]
+  expect last.sent == timing.sent and last.completed == timing.completed and pieces.count > 1
+
+  slowest = true_pieces[pieces.slowest]
+  expect pieces.slowest_in_drive == slowest.completed - slowest.sent
+  expect truth.completed.all(cell => cell.completed - cell.sent <= pieces.slowest_in_drive)
+}
+
+fn check_unfinished(request: Unfinished, world: Machine) {
+  truth = world.truths[request.facts.line]
+  var in_host = 0, in_drive = 0
+  for command in world.commands {
+    count = command.cells.count(cell => cell.request == request.facts.line)
+    if command.is_sent { in_drive += count } else { in_host += count }
+  }
+
+  expect truth.timing() is none
+  expect request == Unfinished { facts: truth.facts, queued: truth.queued, in_host, in_drive }
+}
+
+fn check_device(device: Device, world: Machine, drive: Size) {
+  truths = world.truths.values().filter(truth => truth.drive == drive)
+  unfinished = device.unfinished()
+
+  // No request is lost or invented, and none is flagged without a reason.
+  reported = device.slow.map(request => request.facts) + unfinished.map(request => request.facts)
+  expect reported.sorted_by(facts => facts.line).map(facts => (facts.line, facts.work))
+    == truths.map(truth => (truth.facts.line, truth.facts.work))
+  for facts in reported {
+    expect facts.ambiguity is none or world.truths[facts.line].has_had_rival
+  }
+
+  // One that isn't flagged is right in every detail.
+  for request in device.slow {
+    if request.facts.ambiguity is none { check_finished(request, world.truths[request.facts.line]) }
+  }
+
+  for request in unfinished {
+    if request.facts.ambiguity is none { check_unfinished(request, world) }
+  }
+
+  if reported.all(facts => facts.ambiguity is none) { expect device.unmatched().count == 0 }
+}
+
+fn checked_analysis(world: Machine) -> Analysis {
+  found = analysis_of(world.lines)
+  for drive, id in drive_ids {
+    check_device(found.devices.get(id) else Device {}, world, drive)
+  }
+
+  found
+}
+
+test "each request is rebuilt from the trace's text as it happened, or is flagged" (setup: Setup) {
+  _ = checked_analysis(machine.run(setup))
+}
+
+// Some faults take a coincidence that only one trace in hundreds has.
+test "so it is in many more traces" {
+  set_time_limit(120s)
+  for seed in 0..1500 {
+    _ = checked_analysis(machine.run(Setup {
+      seed: u32(seed),
+      disk_size: [1, 8, 30, 200][seed % 4],
+      kernel: Kernel.all[seed % 3],
+      is_cut_short: seed % 5 == 0,
+    }))
+  }
+}
