@@ -9,10 +9,11 @@ import ./journey { Timing }
 import ./nanos { Nanos }
 import ./outcome { Finished }
 
-data Send { starts: Set<Block> = Set(), writes: Set<Int> = Set(), is_guessed: Bool = false }
+// A write is listed once for each of its parts.
+data Send { starts: List<Block> = [], writes: List<Int> = [], is_guessed: Bool = false }
 
 data Write {
-  open_sends: Size = 0,
+  open_parts: Size = 0,
   ended: Nanos = 0,  // The time of its latest end.
   error: Int? = none,
   is_guessed: Bool = false,
@@ -46,17 +47,15 @@ pub fn Ends.new() -> Ends { Ends {} }
 
 // Notes that a part of a send, which begins at `start`, has completed some of a forced write.
 pub fn Ends.expect_after_flush(edit self, start: Block, send: Int, write: Int) {
-  is_new_part = not @sends.get_or_insert(send, Send {}).starts.has(start)
-  if is_new_part {
+  is_new_start = @sends.get_or_insert(send, Send {}).starts.last() != start
+  if is_new_start {
     if @guess_at(start) or @doubted.has(start) { @sends[send].is_guessed = true }
-    @sends[send].starts.add(start)
+    @sends[send].starts.push(start)
     _ = @by_start.put((start, send), ())
   }
 
-  if not @sends[send].writes.has(write) {
-    @sends[send].writes.add(write)
-    @writes.get_or_insert(write, Write {}).open_sends += 1
-  }
+  @sends[send].writes.push(write)
+  @writes.get_or_insert(write, Write {}).open_parts += 1
 }
 
 // Other work that involved a flush has an end too, though it has finished already.
@@ -112,7 +111,7 @@ pub fn Ends.give_up(edit self) -> List<Finished> {
 fn Ends.close(edit self, send: Send) -> List<Finished> {
   var released = List<Finished>()
   for line in send.writes {
-    @writes[line].open_sends -= 1
+    @writes[line].open_parts -= 1
     if send.is_guessed { @writes[line].is_guessed = true }
     if @release_if_over(line) is some(request) { released.push(request) }
   }
@@ -122,7 +121,7 @@ fn Ends.close(edit self, send: Send) -> List<Finished> {
 
 fn Ends.release_if_over(edit self, line: Int) -> Finished? {
   edit write = @writes[line]
-  if write.open_sends > 0 { return none }
+  if write.open_parts > 0 { return none }
 
   held = try write.held.take()
   request = write.finish(held)

@@ -132,3 +132,10 @@ test "a flush request whose end isn't traced doesn't take a later write's" {
     "Q FWS", "D FN", "C FN 0", "Q WF 0 + 8", "D W 0 + 8", "C W 0 + 8", "D FN", "C FN 0", "C W 0",
   ]) == [(5, 6, 9, none)]
 }
+
+test "a write that the drive forced has no end to come" {
+  expect times_of([
+    "Q WF 64 + 8", "D W 64 + 8", "C W 64 + 8", "D FN",
+    "Q WF 64 + 8", "D WF 64 + 8", "C WF 64 + 8", "C FN 0", "C W 64",
+  ]) == [(2, 3, 9, none), (6, 7, 7, none)]
+}

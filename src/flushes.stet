@@ -109,7 +109,7 @@ pub fn Flushes.follow_up(edit self, line: Int, event: Event, parts: [Part]) {
     if part.is_forced and not event.is_forced {
       @is_write_waiting = true
       @ends.expect_after_flush(range.start, part.send, part.request)
-    } else {
+    } else if part.flushes_first {
       has_other_work = true
     }
   }

@@ -41,7 +41,7 @@ pub data Pieces {
 }
 
 // Some blocks that have completed, by the lines that queued and sent them.
-pub data Part { request: Int, send: Int, is_forced: Bool }
+pub data Part { request: Int, send: Int, flushes_first: Bool, is_forced: Bool }
 
 // What one event has completed.
 pub data Progress {

@@ -160,9 +160,9 @@ fn Tracker.complete(edit self, kind: Kind, range: Blocks, error: Int, now: Insta
     }
 
     id = move.owner else continue
-    facts = @requests[id.request].facts
-    if facts.flushes_first or facts.is_forced {
-      flushed.push(Part { request: id.request, send, is_forced: facts.is_forced })
+    Facts { flushes_first, is_forced, .. } = @requests[id.request].facts
+    if flushes_first or is_forced {
+      flushed.push(Part { request: id.request, send, flushes_first, is_forced })
     }
   }
 
