@@ -9,6 +9,11 @@
   last speaks for the request, since that's the one that the caller was waiting for.
 - **Whose time is a send that was requeued?** It may be a driver that was busy, or a drive that hung
   until it was reset. The trace can't tell, so that time is shown apart and blamed on neither.
+- **Which flush does a line mean?** Flushes have no blocks, so rule 4 supposes that a requeued flush
+  is sent again before a new one, and that an end that's due is traced before the next flush is sent.
+  It also supposes that once a driver has handed a flush back unsent while another was in the drive,
+  no later flush overlaps those. That looks just like a requeue, so only those two are flagged.
+- **What does a forced write's end name, if it completed in parts?** Any part's start is accepted.
 
 ## Rules that must always hold
 1. A request finishes only when every one of its blocks has completed.
@@ -38,14 +43,16 @@
   kernels trace it. If the device has had no G line, and none comes next, it's a new request.
   If the split has a block of a flagged request, what it left is any range that starts at the cut.
 - A flush that's sent serves all the flush requests that are waiting. They're flagged if it had more
-  than one to serve, or a write too, or if another flush was in the drive with it.
+  than one to serve, or a write too, or if another flush was in the drive with it. A requeue
+  while another flush is waiting to be sent may be of either, so both are flagged.
 - A forced (FUA) write that the drive doesn't force itself finishes after the flush that follows it.
   That wait is host time, held by the flush. Each of its sends has one end, a C line that names just
   the start of the send or of a part of it that completed, and the write finishes at the last end.
   If an end isn't traced, it finishes at the last that is, or with its blocks if that's later.
 - A forced write is flagged if other work is waiting for an end that names the same block: another
   forced write, a write with a flush before it, or at block 0 a flush request. The guess is that other
-  work, and then the oldest send.
+  work, and then the oldest send. It's flagged too if a guessed completion or flush may have such an
+  end to come, until three flushes that aren't flagged have completed, or if it was merged and lacks an end.
 - A flush held a request if it completed in the request's life, and was either sent no later than the
   request or completed after its blocks did.
 - A stall is a device's slow requests whose lives overlap or touch. The one with the slowest request

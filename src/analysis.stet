@@ -40,7 +40,7 @@ pub data Device {
 
 fn Device.apply(edit self, line: Int, event: Event, threshold: Duration) {
   progress = @tracker.apply(line, event)
-  @flushes.follow_up(line, event, progress.flushed)
+  @flushes.follow_up(line, event, progress)
   for completed in take progress.finished {
     if @flushes.hold_back(completed) is some(request) { @record(request, threshold) }
   }
@@ -56,7 +56,9 @@ fn Device.record(edit self, request: Finished, threshold: Duration) {
 
 // The oldest comes first.
 pub fn Device.unfinished(self) -> List<Unfinished> {
-  (@tracker.unfinished() + @flushes.unfinished()).sorted_by(request => request.facts.line)
+  var requests = @tracker.unfinished()
+  for edit request in requests { @flushes.ends.amend(edit request.facts) }
+  (requests + @flushes.unfinished()).sorted_by(request => request.facts.line)
 }
 
 pub fn Device.unmatched(self) -> Tally { @tracker.unmatched.plus(@flushes.unmatched) }

@@ -7,7 +7,10 @@ import sorted { SortedMap }
 import ./blocks { Block }
 import ./journey { Timing }
 import ./nanos { Nanos }
-import ./outcome { Finished }
+import ./outcome { Facts, Finished }
+
+// A request for nothing but a flush has no blocks, and this is what its end names.
+pub const flush_request_start = 0
 
 // A write is listed once for each of its parts.
 data Send { starts: List<Block> = [], writes: List<Int> = [], is_guessed: Bool = false }
@@ -26,9 +29,15 @@ fn Write.finish(self, take request: Finished) -> Finished {
   claim result.timing.drive() == (old request).timing.drive()
 
   request.timing = Timing { ..request.timing, finished: max(request.timing.finished, @ended) }
-  if @error is some(error) { request.facts.error = error }
-  if @is_guessed { request.facts.flag(:which_flush) }
+  @amend(edit request.facts)
   request
+}
+
+fn Write.amend(self, edit facts: Facts) {
+  if @error is some(error) { facts.error = error }
+
+  // A shared send's end may have named another request's part, and so have been missed.
+  if @is_guessed or (facts.is_merged and @open_parts > 0) { facts.flag(:which_flush) }
 }
 
 // Ends that will follow the completion on `line` with no flush between, and are no forced write's.
@@ -38,15 +47,18 @@ data Due { count: Size, line: Int }
 pub type Ends {
   sends: Map<Int, Send> = Map(),
   by_start: SortedMap<(Int, Int), ()> = SortedMap.new(),  // Each start of each send, and the send.
+  requeued: Map<Block, Int> = Map(),  // Sends that are partly done, by where the rest starts.
   writes: Map<Int, Write> = Map(),
   due: Map<Block, Due> = Map(),
-  doubted: Set<Block> = Set(),  // Starts of sends that were only guessed to have ended.
+  doubted: Map<Block, Size> = Map(),  // How many more flushes each doubt lasts for.
 }
 
 pub fn Ends.new() -> Ends { Ends {} }
 
 // Notes that a part of a send, which begins at `start`, has completed some of a forced write.
 pub fn Ends.expect_after_flush(edit self, start: Block, send: Int, write: Int) {
+  if @requeued.swap_remove(start) is some(earlier) { @resume(earlier, send) }
+
   is_new_start = @sends.get_or_insert(send, Send {}).starts.last() != start
   if is_new_start {
     if @guess_at(start) or @doubted.has(start) { @sends[send].is_guessed = true }
@@ -58,14 +70,50 @@ pub fn Ends.expect_after_flush(edit self, start: Block, send: Int, write: Int) {
   @writes.get_or_insert(write, Write {}).open_parts += 1
 }
 
+pub fn Ends.note_requeue(edit self, start: Block, send: Int) {
+  if @sends.has(send) { @requeued[start] = send }
+}
+
+// The rest of a send has been sent again, and one end will do for both.
+fn Ends.resume(edit self, earlier: Int, line: Int) {
+  if not @sends.has(earlier) or @sends.has(line) { return }
+
+  var send = @take_send(earlier)
+  send.starts.truncate(1)
+  _ = @by_start.put((send.starts[0], line), ())
+  @sends[line] = send
+}
+
+fn Ends.take_send(edit self, line: Int) -> Send {
+  send = @sends.swap_remove(line) else panic("only a send that's open is taken")
+  for start in send.starts { _ = @by_start.remove((start, line)) }
+  send
+}
+
 // Other work that involved a flush has an end too, though it has finished already.
 pub fn Ends.expect_at_once(edit self, start: Block, line: Int) {
   @due[start] = Due { count: (@due.get(start)?.count else 0) + 1, line }
 }
 
-// An end that was due before a flush was sent, and hasn't come when that completes, isn't traced.
-pub fn Ends.note_flush(edit self, sent_on_line: Int) {
+// One may be in the drive already, the end follows the next, and the last is sent after that.
+const flushes_until_ended = 3
+
+// Notes that if a guess was wrong, an end that nothing is waiting for may name `start`.
+pub fn Ends.doubt(edit self, start: Block) {
+  _ = @guess_at(start)
+  @doubted[start] = flushes_until_ended
+}
+
+// A flush that's ambiguous or unmatched may have served any number of flush requests.
+pub fn Ends.note_unknown_flush(edit self) { @doubt(flush_request_start) }
+
+pub fn Ends.note_flush(edit self, sent_on_line: Int, is_ambiguous: Bool) {
+  // An end that was due before the flush was sent, and still hasn't come, isn't traced.
   @due.retain((_, due) => due.line > sent_on_line)
+  if is_ambiguous { return @note_unknown_flush() }
+
+  for _, edit flushes_left in @doubted { flushes_left -= 1 }
+  @doubted.retain((_, flushes_left) => flushes_left > 0)
 }
 
 // Takes a request whose blocks have all completed, and returns it unless it has to wait for an end.
@@ -86,37 +134,43 @@ pub fn Ends.end(edit self, start: Block, error: Int, now: Nanos) -> List<Finishe
   }
 
   line = @oldest_at(start) else return []
-  send = @sends.swap_remove(line) else panic("only a send that's open has starts")
+  send = @take_send(line)
   for other in send.starts {
-    _ = @by_start.remove((other, line))
-    if send.is_guessed and other != start { @doubted.add(other) }
+    if send.is_guessed and other != start { @doubt(other) }
   }
 
-  for write in send.writes {
-    @writes[write].ended = now
-    if error != 0 { @writes[write].error = error }
+  var released = List<Finished>()
+  for write_line in send.writes {
+    edit write = @writes[write_line]
+    write.open_parts -= 1
+    write.ended = now
+    if error != 0 { write.error = error }
+    if send.is_guessed { write.is_guessed = true }
+    if @release_if_over(write_line) is some(request) { released.push(request) }
   }
 
-  @close(send)
+  released
 }
 
 // Gives up on the ends that aren't in the trace, and returns the writes that were waiting for them.
 pub fn Ends.give_up(edit self) -> List<Finished> {
-  var released = List<Finished>()
-  for _, send in replace(edit @sends, Map()) { released.append(@close(send)) }
-  @by_start.clear()
-  released
-}
+  for _, send in @sends {
+    for line in send.writes {
+      if send.is_guessed { @writes[line].is_guessed = true }
+    }
+  }
 
-fn Ends.close(edit self, send: Send) -> List<Finished> {
   var released = List<Finished>()
-  for line in send.writes {
-    @writes[line].open_parts -= 1
-    if send.is_guessed { @writes[line].is_guessed = true }
-    if @release_if_over(line) is some(request) { released.push(request) }
+  for _, edit write in @writes {
+    if write.held.take() is some(held) { released.push(write.finish(held)) }
   }
 
   released
+}
+
+// Adds what the ends so far have shown to a request that's unfinished.
+pub fn Ends.amend(self, edit facts: Facts) {
+  if @writes.get(facts.line) is some(write) { write.amend(edit facts) }
 }
 
 fn Ends.release_if_over(edit self, line: Int) -> Finished? {

@@ -139,3 +139,48 @@ test "a write that the drive forced has no end to come" {
     "Q WF 64 + 8", "D WF 64 + 8", "C WF 64 + 8", "C FN 0", "C W 64",
   ]) == [(2, 3, 9, none), (6, 7, 7, none)]
 }
+
+test "a completion that's a guess may have an end to come, until three flushes have completed" {
+  // The forced write may have been the one that completed in parts, so its end may name block 64.
+  var events: List<Str> = [
+    "Q W 60 + 8", "Q WF 64 + 8", "D W 60 + 8", "D W 64 + 8",
+    "C W 64 + 4", "C W 68 + 4", "C W 60 + 8",
+  ]
+  flush_count = each(0..=3)
+  for _ in 0..flush_count { events += ["D FN", "C FN 0"] }
+  events += ["Q WF 64 + 2", "D W 64 + 2", "C W 64 + 2", "D FN", "C FN 0", "C W 64"]
+  expect (times_of(events)[2].3 is none) == (flush_count == 3)
+}
+
+test "a send that's requeued after a part has completed still has one end" {
+  (named, other) = each((64, 68), (68, 64))
+  expect times_of([
+    "Q WF 64 + 8",
+    "D W 64 + 8",
+    "C W 64 + 4",
+    "R W 68 + 4",
+    "D W 68 + 4",
+    "C W 68 + 4",
+    "D FN",
+    "C FN 0",
+    "C W {named}",
+    "Q WF {other} + 4",
+    "D W {other} + 4",
+    "C W {other} + 4",
+    "D FN",
+    "C FN 0",
+    "C W {other}",
+  ]) == [(5, 6, 9, none), (11, 12, 15, none)]
+}
+
+test "a flush that's a guess may have served a request, whose end names block 0" {
+  times =
+    times_of(["Q WF 0 + 8", "D W 0 + 8", "C W 0 + 8", "D FN", "Q FWS", "D FN", "C FN 0", "C WS 0"])
+  expect times[0].3 == :which_flush
+  expect times_of(["Q WF 0 + 8", "D W 0 + 8", "C W 0 + 8", "C FN 0", "C WS 0"])[0].3 == :which_flush
+}
+
+test "a merged forced write whose end never comes is flagged" {
+  events: List<Str> = ["Q WF 64 + 8", "Q WF 72 + 8", "D W 64 + 16", "C W 64 + 8"]
+  expect times_of(events) == [(3, 4, 4, :which_flush)]
+}

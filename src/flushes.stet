@@ -2,10 +2,10 @@
 //
 // A flush has no blocks to be known by, so they're matched in order. One that's sent serves all the
 // requests that are waiting for one, as it does in the kernel.
-import ./ends { Ends }
+import ./ends { Ends, flush_request_start }
 import ./journey { Journey, Step, Timing }
 import ./nanos { Nanos }
-import ./outcome { Facts, Finished, Part, Tally, Unfinished }
+import ./outcome { Facts, Finished, Progress, Tally, Unfinished }
 import ./spans { Span }
 import ./trace { Event }
 
@@ -23,7 +23,10 @@ fn Command.advance(edit self, step: Step, now: Nanos) {
 pub type Flushes {
   waiters: List<Waiter> = [],
   is_write_waiting: Bool = false,  // A write is waiting for the next flush too.
-  ends: Ends = Ends.new(),
+  may_write_be_waiting: Bool = false,  // One is, if a completion was wrongly matched.
+  is_next_doubted: Bool = false,  // The next flush may have been taken for one that was requeued.
+  has_flushed_writes: Bool = false,
+  pub readonly ends: Ends = Ends.new(),
   in_drive: Deque<Command> = Deque(),
   requeued: Deque<Command> = Deque(),
   pub readonly completed: List<Flush> = [],  // In the order of their ends.
@@ -35,7 +38,10 @@ pub fn Flushes.new() -> Flushes { Flushes {} }
 // Returns the requests that the event finishes. Events have to come in the order of their times.
 pub fn Flushes.apply(edit self, line: Int, event: Event) -> List<Finished> {
   match event.action {
-    :queue(_, _) => if event.flushes_first { @is_write_waiting = true }
+    :queue(_, _) => {
+      if event.flushes_first { @is_write_waiting = true }
+      if event.flushes_first or event.is_forced { @has_flushed_writes = true }
+    }
     :queue_flush(process) => @waiters.push(Waiter {
       facts: Facts { line, work: :flush, process },
       journey: Journey.new(event.time),
@@ -71,12 +77,20 @@ fn Flushes.next_command(edit self, line: Int, now: Nanos) -> Command {
   }
 
   @is_write_waiting = false
-  Command { line, sent: now, waiters }
+  @may_write_be_waiting = false
+  Command { line, sent: now, waiters, is_ambiguous: replace(edit @is_next_doubted, false) }
 }
 
 fn Flushes.requeue(edit self, now: Nanos) {
   // With none in the drive, a busy driver has handed it back before it was sent.
   var command = @in_drive.pop_back() else return
+
+  // It may have done that anyway, if there's another flush to send.
+  if @waiters.size > 0 or @is_write_waiting or @may_write_be_waiting or @requeued.size > 0 {
+    command.is_ambiguous = true
+    @is_next_doubted = true
+  }
+
   command.advance(:requeue, now)
   for edit waiter in command.waiters { waiter.facts.requeues += 1 }
   @requeued.push_back(command)
@@ -85,15 +99,16 @@ fn Flushes.requeue(edit self, now: Nanos) {
 fn Flushes.complete(edit self, line: Int, error: Int, now: Nanos) -> List<Finished> {
   var command = @in_drive.pop_front() else {
     @unmatched.add(line)
+    @ends.note_unknown_flush()
     return []
   }
 
   command.advance(:complete, now)
   span = Span { start: command.sent, end: now }
   @completed.push(Flush { line: command.line, span, is_ambiguous: command.is_ambiguous })
-  @ends.note_flush(command.line)
+  @ends.note_flush(command.line, command.is_ambiguous)
   for edit waiter in command.waiters {
-    @ends.expect_at_once(0, line)  // It has no blocks, so its end names block 0.
+    @ends.expect_at_once(flush_request_start, line)
     if command.is_ambiguous { waiter.facts.flag(:which_flush) }
     if error != 0 { waiter.facts.error = error }
   }
@@ -101,11 +116,20 @@ fn Flushes.complete(edit self, line: Int, error: Int, now: Nanos) -> List<Finish
   command.waiters.map(waiter => Finished { facts: waiter.facts, timing: waiter.journey.timing() })
 }
 
-// Notes what's still to come after a completion for writes that involve a flush.
-pub fn Flushes.follow_up(edit self, line: Int, event: Event, parts: [Part]) {
+// Notes what's still to come after an event for writes that involve a flush.
+pub fn Flushes.follow_up(edit self, line: Int, event: Event, progress: Progress) {
+  if event.action is :requeue(rest) {
+    for part in progress.flushed { @ends.note_requeue(rest.start, part.send) }
+  }
+
   :complete(range, _) = event.action else return
+  if progress.is_guess and event.kind is :write and @has_flushed_writes {
+    @may_write_be_waiting = true
+    @ends.doubt(range.start)
+  }
+
   var has_other_work = false
-  for part in parts {
+  for part in progress.flushed {
     if part.is_forced and not event.is_forced {
       @is_write_waiting = true
       @ends.expect_after_flush(range.start, part.send, part.request)
@@ -126,15 +150,20 @@ pub fn Flushes.hold_back(edit self, take request: Finished) -> Finished? {
 pub fn Flushes.release_writes(edit self) -> List<Finished> { @ends.give_up() }
 
 pub fn Flushes.unfinished(self) -> List<Unfinished> {
-  var waiters = copy @waiters
-  for command in @in_drive { waiters.extend(command.waiters) }
-  for command in @requeued { waiters.extend(command.waiters) }
-  waiters.map(waiter => Unfinished {
-    facts: waiter.facts,
-    queued: waiter.journey.queued,
-    in_host: 0,
-    in_drive: 0,
-  })
+  var all = @waiters.map(waiter => waiter.unfinished(@is_next_doubted))
+  for command in @in_drive { all.append(command.unfinished()) }
+  for command in @requeued { all.append(command.unfinished()) }
+  all
+}
+
+fn Command.unfinished(self) -> List<Unfinished> {
+  @waiters.map(waiter => waiter.unfinished(@is_ambiguous))
+}
+
+fn Waiter.unfinished(self, is_ambiguous: Bool) -> Unfinished {
+  var facts = @facts
+  if is_ambiguous { facts.flag(:which_flush) }
+  Unfinished { facts, queued: @journey.queued, in_host: 0, in_drive: 0 }
 }
 
 // The flushes that were sent and haven't completed.

@@ -55,3 +55,17 @@ test "a flush from before the trace, and one that outlasts it" {
   expect run.finished == [] and run.flushes.unfinished().size == 1
   expect run.flushes.unmatched.first_line == 2 and run.flushes.outstanding().first_line == 3
 }
+
+test "a requeue may be of the flush in the drive, or of the next one before it's sent" {
+  run = follow(["Q FWS", "D FN", "Q FWS", "R FN 0", "D FN", "C FN 0", "C FN 0"])
+  expect run.results() == [(1, 5, 6, :which_flush)]
+  expect run.flushes.unfinished().map(each => each.facts.ambiguity) == [:which_flush]
+}
+
+test "that doubt is over once both have been sent" {
+  run = follow([
+    "Q FWS", "D FN", "Q FWS", "R FN 0", "D FN", "C FN 0", "D FN", "C FN 0",
+    "Q FWS", "D FN", "C FN 0",
+  ])
+  expect run.results() == [(1, 5, 6, :which_flush), (3, 7, 8, :which_flush), (9, 10, 11, none)]
+}

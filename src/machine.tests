@@ -16,7 +16,8 @@ pub data Truth {
   drive: Size,
   facts: Facts,
   queued: Int,
-  blocks_left: Int,
+  blocks_left: Int,  // A flush request counts as one block.
+  ended: Int = 0,    // When the latest of its sends that needed a flush was over.
   completed: List<Cell> = [],
   cuts: Set<Int> = Set(),  // The blocks at which a traced range of its own began or ended.
   has_had_rival: Bool = false,
@@ -27,7 +28,7 @@ pub fn Truth.timing(self) -> Timing? {
 
   Cell { sent, completed, requeued, .. } =
     try @completed.max_by(cell => (cell.completed, cell.sent, cell.requeued))
-  Timing { queued: @queued, sent, completed, finished: completed, requeued }
+  Timing { queued: @queued, sent, completed, finished: max(completed, @ended), requeued }
 }
 
 // Neighboring blocks that travel together.
@@ -35,6 +36,12 @@ pub data Command {
   drive: Size,
   kind: Kind,
   cells: List<Cell>,
+  flushes_first: Bool,
+  is_forced: Bool,
+  needs_flush: Size? = none,
+  part_starts: List<Int> = [],  // What its end may name, of the parts that have completed.
+  first_part_line: Int? = none,
+  written: Set<Int> = Set(),  // The requests that those were for.
   is_sent: Bool = false,
   is_fresh: Bool = true,  // A split is traced only as a request first comes in.
   splitter: Int? = none,  // The process that's in the middle of splitting it.
@@ -51,12 +58,45 @@ fn Command.is_rival_of(self, other: Command) -> Bool {
     and @cells.any(cell => other.cells.any(theirs => theirs.block == cell.block))
 }
 
-fn Command.flags(self) -> Text { ["R", "WS", "D"][Int(@kind)] }
+// Only the second drive can force a write by itself.
+fn Command.flushes_after(self) -> Bool { @is_forced and @drive == 0 }
+
+fn Command.has_end(self) -> Bool { @flushes_first or @flushes_after() }
+
+fn flags_of(flushes_first: Bool, kind: Kind, is_forced: Bool) -> Text {
+  (before, after) = (if flushes_first { "F" } else { "" }, if is_forced { "F" } else { "" })
+  "{before}{["R", "W", "D"][Int(kind)]}{after}S"
+}
+
+fn Command.flags(self) -> Text { flags_of(@flushes_first, @kind, @is_forced) }
 
 fn Command.text(self) -> Text { "{@flags()} {@cells[0].block} + {@cells.size}" }
 
+// The drive isn't told of the flushes that the host sends for it.
+fn Command.sent_text(self) -> Text {
+  flags = flags_of(false, @kind, @is_forced and not @flushes_after())
+  "{flags} {@cells[0].block} + {@cells.size}"
+}
+
+pub type FlushStage = gathering | in_drive | requeued | completed
+
+pub data Flush {
+  drive: Size,
+  stage: FlushStage = :gathering,
+  line: Int = 0,
+  times: Cell = Cell { request: 0, block: 0 },
+  requests: List<Int> = [],
+  has_had_rival: Bool = false,
+}
+
+// The line that's still to come for work that involved a flush.
+data End { drive: Size, start: Int, needs_flush: Size? = none, forced_writes: Set<Int> = Set() }
+
+// A start that an end could name. The work that ends is known by the line of its first completion.
+data Name { drive: Size, start: Int, work: Int, requests: Set<Int> = Set() }
+
 // A process whose next steps are the rest of a split.
-data Splitter { drive: Size, repeat: Text?, set_up: Text }
+data Splitter { drive: Size, repeat: Command?, set_up: Text }
 
 // Whether the trace has G lines, and if so whether a split's remainder is queued again.
 pub type Kernel = terse | plain | repeating
@@ -64,7 +104,13 @@ pub type Kernel = terse | plain | repeating
 pub type DiskSize = Int where 1 <= it <= 200
 
 // On a small disk nearly every request has a rival, and on a large one hardly any does.
-pub data Setup { seed: u32, disk_size: DiskSize, kernel: Kernel, is_cut_short: Bool }
+pub data Setup {
+  seed: u32,
+  disk_size: DiskSize,
+  kernel: Kernel,
+  overlaps_flushes: Bool,
+  is_cut_short: Bool,
+}
 
 pub const drive_ids = [DeviceId { major: 8, minor: 0 }, DeviceId { major: 8, minor: 16 }]
 
@@ -81,6 +127,11 @@ pub data Machine {
   stranded: List<Command> = [],
   splitters: Map<Int, Splitter> = Map(),
   has_set_up: Set<Size> = Set(),
+  flushes: List<Flush> = [],
+  handed_back: Map<Size, Size> = Map(),  // See `may_overlap`.
+  doubted_drives: Set<Size> = Set(),
+  ends: List<End> = [],
+  names: List<Name> = [],
   truths: Map<Int, Truth> = Map(),
 }
 
@@ -110,22 +161,194 @@ fn Machine.interrupt(edit self, drive: Size, event: Str) -> Int? {
   if error == 0 { none } else { error }
 }
 
+// Returns the flush that will serve whatever asks for one now.
+fn Machine.next_flush(edit self, drive: Size) -> Size {
+  if @flushes.find_where(flush => flush.drive == drive and flush.stage is :gathering)
+      is some(index) {
+    return index
+  }
+
+  // The doubt about a requeue among rivals lasts until the next new flush.
+  is_doubted = @doubted_drives.swap_remove(drive)
+  @flushes.push(Flush { drive, has_had_rival: is_doubted or @handed_back.has(drive) })
+  @flushes.size - 1
+}
+
+fn Machine.is_flushed(self, needed: Size?) -> Bool {
+  index = needed else return true
+  @flushes[index].stage is :completed
+}
+
+fn Machine.ask_for_flush(edit self, drive: Size, request: Int) -> Size {
+  index = @next_flush(drive)
+  @flushes[index].requests.push(request)
+  index
+}
+
+fn Machine.flush_requests(self, flush: Flush) -> List<Int> {
+  flush.requests.filter(line => @truths[line].facts.work is :flush)
+}
+
+fn Machine.queue_flush(edit self) {
+  drive = @rng.below(2)
+  line = @lines.size + 1
+  facts = Facts { line, work: :flush, process: "sync" }
+  @truths[line] = Truth { drive, facts, queued: @now, blocks_left: 1 }
+  _ = @ask_for_flush(drive, line)
+  @emit(drive, "Q FWS [sync]")
+}
+
+fn Machine.end(edit self, index: Size) {
+  end = @ends.remove(index)
+  error = @interrupt(end.drive, "C WS {end.start}")
+  for line in end.forced_writes {
+    @truths[line].ended = @now
+    @truths[line].facts.error = error else @truths[line].facts.error
+  }
+}
+
+// A flush that's handed back while another is in the drive looks like a requeue of that other. No
+// trace can then show that a later flush overlaps them, so none does.
+fn Machine.may_overlap(self, index: Size) -> Bool {
+  @setup.overlaps_flushes and index <= (@handed_back.get(@flushes[index].drive) else index)
+}
+
+fn Machine.note_rivals(edit self, drive: Size) {
+  for edit flush in @flushes {
+    if flush.drive == drive and flush.stage is not :completed { flush.has_had_rival = true }
+  }
+}
+
+// As NOTES.md supposes, a requeued flush goes before a new one, and so does an end that's due.
+fn Machine.send_flush(edit self, index: Size) {
+  Flush { drive, stage, .. } = @flushes[index]
+  others = @flushes.filter(other => other.drive == drive and other.stage is :in_drive | :requeued)
+  if stage is :gathering and not others.is_empty() {
+    if not @may_overlap(index) or others.any(other => other.stage is :requeued) { return }
+
+    @note_rivals(drive)
+  }
+
+  while @ends.find_where(end => end.drive == drive and @is_flushed(end.needs_flush)) is some(due) {
+    @end(due)
+  }
+
+  @emit(drive, "D FN [kworker]")
+  edit flush = @flushes[index]
+  flush.stage = :in_drive
+  flush.line = @lines.size
+  flush.times.sent = @now
+}
+
+fn Machine.requeue_flush(edit self, index: Size) {
+  drive = @flushes[index].drive
+  if @flushes.any(next => next.drive == drive and next.stage is :gathering) { @note_rivals(drive) }
+  if @flushes.any(next => next.drive == drive and next.stage is :requeued) {
+    @doubted_drives.add(drive)
+  }
+
+  edit flush = @flushes[index]
+  flush.stage = :requeued
+  flush.times.requeued += @now - flush.times.sent
+  for line in @flush_requests(@flushes[index]) { @truths[line].facts.requeues += 1 }
+  @emit(drive, "R FN 0 [0]")
+}
+
+fn Machine.complete_flush(edit self, index: Size) {
+  @flushes[index].stage = :completed
+  @flushes[index].times.completed = @now
+  flush = @flushes[index]
+  error = @interrupt(flush.drive, "C FN 0")
+  may_seem_requested = flush.has_had_rival or @has_rival_writes(flush.drive)
+  if may_seem_requested or not @flush_requests(flush).is_empty() {
+    @names.push(Name { drive: flush.drive, start: 0, work: @lines.size })
+  }
+
+  for request in @flush_requests(flush) {
+    @note_completed(Cell { ..flush.times, request }, error)
+    @ends.push(End { drive: flush.drive, start: 0 })
+  }
+}
+
+fn Machine.work_on_a_flush(edit self, index: Size) {
+  match (@flushes[index].stage, @rng.below(6)) {
+    (:in_drive, 0) => @requeue_flush(index)
+    (:in_drive, 1 | 2) => {}
+    (:in_drive, _) => @complete_flush(index)
+    (_, 0) => @hand_back_flush(index)
+    (_, _) => @send_flush(index)
+  }
+}
+
+fn Machine.hand_back_flush(edit self, index: Size) {
+  drive = @flushes[index].drive
+  if @flushes.any(flush => flush.drive == drive and flush.stage is :in_drive) {
+    if not @may_overlap(index) { return }
+
+    @note_rivals(drive)
+    _ = @handed_back.get_or_insert(drive, index)
+  }
+
+  @emit(drive, "R FN 0 [0]")
+}
+
+// Where writes share blocks, the trace can't show when a forced one began to wait for its flush.
+pub fn Machine.has_rival_writes(self, drive: Size) -> Bool {
+  @truths.any(
+    (_, truth) => truth.drive == drive
+      and truth.has_had_rival
+      and truth.facts.work is :blocks(:write, _)
+  )
+}
+
+// Whether the trace could fairly leave a doubt about a request.
+pub fn Machine.may_be_flagged(self, line: Int) -> Bool {
+  truth = @truths[line]
+  if truth.facts.work is :flush {
+    return @has_rival_writes(truth.drive)
+      or @flushes.any(
+        flush => flush.requests.has(line) and (flush.has_had_rival or flush.requests.size > 1)
+      )
+  }
+
+  own_work = @names.filter(name => name.requests.has(line)).map(name => name.work)
+  is_end_shared = @names.filter(name => own_work.has(name.work)).any(own => {
+    @names.any(name => (name.drive, name.start) == (own.drive, own.start) and name.work != own.work)
+  })
+
+  is_unended = @ends.any(end => end.forced_writes.has(line))
+    or @commands.any(command => command.written.has(line))
+  may_miss_end = truth.facts.is_merged and (is_unended or @has_rival_writes(truth.drive))
+  truth.has_had_rival or (truth.facts.is_forced and (is_end_shared or may_miss_end))
+}
+
 fn Machine.queue(edit self) {
   var drive: Size = if @one_in(3) { 1 } else { 0 }
   var kind = [Kind.read, :write, :write, :discard][@rng.below(4)]
   var start: Int = @rng.below(@setup.disk_size)
 
+  var flushes_first = kind is :write and @one_in(4), is_forced = kind is :write and @one_in(2)
+
   // Half of the requests follow on from another, so that they can merge.
   if @one_in(2) and @commands.last() is some(ahead) {
     (drive, kind, start) = (ahead.drive, ahead.kind, range_of(ahead.cells).end)
+    (flushes_first, is_forced) = (ahead.flushes_first, ahead.is_forced)
   }
 
   request = @lines.size + 1
   cells = List.filled_by(1 + @rng.below(8), i => Cell { request, block: start + i })
   range = range_of(cells)
-  facts = Facts { line: request, work: :blocks(kind, range), process: "job{@rng.below(3)}" }
+  facts = Facts {
+    line: request,
+    work: :blocks(kind, range),
+    process: "job{@rng.below(3)}",
+    flushes_first,
+    is_forced,
+  }
+
   @truths[request] = Truth { drive, facts, queued: @now, blocks_left: cells.size }
-  command = Command { drive, kind, cells }
+  var command = Command { drive, kind, cells, flushes_first, is_forced }
+  if flushes_first { command.needs_flush = @ask_for_flush(drive, request) }
   for other in (@commands + @stranded).filter(each => each.is_rival_of(command)) {
     for cell in other.cells.filter(each => range.has(each.block)) {
       for line in [request, cell.request] { @truths[line].has_had_rival = true }
@@ -150,7 +373,7 @@ fn Machine.split(edit self, take front: Command) {
     @note_cuts(front.cells)
     @emit_as(pid, front.drive, "X {front.flags()} {front.cells[0].block} / {cells[0].block} [job]")
     if @setup.kernel is not :terse {
-      repeat: Text? = if @setup.kernel is :repeating { "Q {back.text()} [job]" } else { none }
+      repeat: Command? = if @setup.kernel is :repeating { back } else { none }
       @splitters[pid] = Splitter { drive: front.drive, repeat, set_up: "G {front.text()} [job]" }
       front.splitter = pid
       back.splitter = pid
@@ -166,7 +389,9 @@ fn Machine.split(edit self, take front: Command) {
 fn Machine.go_on_splitting(edit self, pid: Int) {
   drive = @splitters[pid].drive
   if @splitters[pid].repeat.take() is some(repeat) {
-    @emit_as(pid, drive, repeat)
+    // It keeps its flags, so it asks for a flush again.
+    if repeat.flushes_first { _ = @ask_for_flush(drive, repeat.cells[0].request) }
+    @emit_as(pid, drive, "Q {repeat.text()} [job]")
     if @has_set_up.has(drive) { return }
   }
 
@@ -178,9 +403,13 @@ fn Machine.go_on_splitting(edit self, pid: Int) {
   }
 }
 
+// One that's partly done stays whole until its end.
+fn Command.can_change(self) -> Bool { @part_starts.is_empty() or not @has_end() }
+
 fn Command.can_take(self, next: Command) -> Bool {
-  (next.drive, next.kind) == (@drive, @kind)
+  (next.drive, next.flags(), next.needs_flush) == (@drive, @flags(), @needs_flush)
     and not next.is_sent
+    and next.can_change()
     and next.splitter is none
     and next.cells[0].block == range_of(@cells).end
 }
@@ -204,7 +433,7 @@ fn Machine.send(edit self, take command: Command) {
   }
 
   @note_cuts(command.cells)
-  @emit(command.drive, "D {command.text()} [job]")
+  @emit(command.drive, "D {command.sent_text()} [job]")
   @commands.push(Command { ..command, is_sent: true, is_fresh: false })
 }
 
@@ -212,41 +441,69 @@ fn Machine.send(edit self, take command: Command) {
 fn Machine.requeue(edit self, take command: Command) {
   if command.is_sent {
     for edit cell in command.cells { cell.requeued += @now - cell.sent }
+    command.part_starts.truncate(1)
     @note_cuts(command.cells)
   } else {
     @stranded += @commands.filter(other => other.is_sent and other.is_rival_of(command))
   }
 
   for line in requests_of(command.cells) { @truths[line].facts.requeues += 1 }
-  @emit(command.drive, "R {command.text()} [0]")
+  @emit(command.drive, "R {command.sent_text()} [0]")
   @commands.push(Command { ..command, is_sent: false, is_fresh: false })
 }
 
 // Completes the first `count` blocks.
 fn Machine.complete(edit self, take command: Command, count: Int) {
   rest = command.cells.split_off(count)
-  error = @interrupt(command.drive, "C {command.text()}")
+  error = @interrupt(command.drive, "C {command.sent_text()}")
   @note_cuts(command.cells)
-  for cell in command.cells {
-    edit truth = @truths[cell.request]
-    truth.blocks_left -= 1
-    truth.completed.push(Cell { ..cell, completed: @now })
-    truth.facts.error = error else truth.facts.error
+  for cell in command.cells { @note_completed(Cell { ..cell, completed: @now }, error) }
+
+  start = command.cells[0].block
+  command.part_starts.push(start)
+  requests = requests_of(command.cells)
+  command.written.add_all(requests)
+  work = command.first_part_line else @lines.size
+  command.first_part_line = work
+  if command.has_end() or requests.any(line => @truths[line].has_had_rival) {
+    @names.push(Name { drive: command.drive, start, work, requests })
   }
 
-  if not rest.is_empty() { @commands.push(Command { ..command, cells: rest }) }
+  // The trace can't show that more parts are to come, so any of them may seem to ask for the flush.
+  var end = End {
+    drive: command.drive,
+    start: command.part_starts[@rng.below(command.part_starts.size)],
+  }
+
+  if command.flushes_after() {
+    end.needs_flush = @ask_for_flush(command.drive, command.cells[0].request)
+    end.forced_writes = command.written
+  }
+
+  if not rest.is_empty() {
+    @commands.push(Command { ..command, cells: rest })
+  } else if command.has_end() {
+    @ends.push(end)
+  }
 }
 
-fn Machine.work_on_a_command(edit self) {
-  index = @rng.below(@commands.size)
+fn Machine.note_completed(edit self, cell: Cell, error: Int?) {
+  edit truth = @truths[cell.request]
+  truth.blocks_left -= 1
+  truth.completed.push(cell)
+  truth.facts.error = error else truth.facts.error
+}
+
+fn Machine.work_on_a_command(edit self, index: Size) {
   if @commands[index].splitter is some(pid) { return @go_on_splitting(pid) }
 
   command = @commands.remove(index)
   size = command.cells.size
   match (command.is_sent, @rng.below(12)) {
+    (false, 1..=3) if size > 1 and command.can_change() => @split(command)
+    (false, 4..=7) if command.can_change() => @merge(command)
+    (false, _) if not @is_flushed(command.needs_flush) => @commands.push(command)
     (false, 0) | (true, 0..=2) => @requeue(command)
-    (false, 1..=3) if size > 1 => @split(command)
-    (false, 4..=7) => @merge(command)
     (false, _) => @send(command)
     (true, 3..=5) => {
       count = 1 + @rng.below(size)
@@ -254,6 +511,21 @@ fn Machine.work_on_a_command(edit self) {
     }
     (true, _) => @complete(command, size)
   }
+}
+
+type Job = command(Size) | flush(Size) | end(Size)
+
+fn Machine.jobs(self) -> List<Job> {
+  var jobs = List.filled_by(@commands.size, index => Job.command(index))
+  for index, flush in @flushes {
+    if flush.stage is not :completed { jobs.push(:flush(index)) }
+  }
+
+  for index, end in @ends {
+    if @is_flushed(end.needs_flush) { jobs.push(:end(index)) }
+  }
+
+  jobs
 }
 
 const request_count = 16
@@ -266,13 +538,18 @@ pub fn run(setup: Setup) -> Machine {
     // Half of the steps come at the same time as the one before.
     if machine.one_in(2) { machine.now += tick * (1 + machine.rng.below(4).pow(2)) }
 
-    is_idle = machine.commands.is_empty()
+    jobs = machine.jobs()
+    is_idle = jobs.is_empty()
     if machine.truths.size < request_count and (is_idle or machine.one_in(steps_per_request)) {
-      machine.queue()
+      if machine.one_in(6) { machine.queue_flush() } else { machine.queue() }
     } else if is_idle {
       break
     } else {
-      machine.work_on_a_command()
+      match jobs[machine.rng.below(jobs.size)] {
+        :command(index) => machine.work_on_a_command(index)
+        :flush(index) => machine.work_on_a_flush(index)
+        :end(index) => machine.end(index)
+      }
     }
 
     if machine.one_in(40) {

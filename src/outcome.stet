@@ -40,13 +40,14 @@ pub data Pieces {
   slowest_in_drive: Nanos,
 }
 
-// Some blocks that have completed, by the lines that queued and sent them.
+// Some blocks that have left the drive, by the lines that queued and sent them.
 pub data Part { request: Int, send: Int, flushes_first: Bool, is_forced: Bool }
 
-// What one event has completed.
+// What one event has completed or requeued.
 pub data Progress {
   finished: List<Finished> = [],
   flushed: List<Part> = [],  // Of the requests that need a flush before them, or are forced.
+  is_guess: Bool = false,    // Some of its blocks were matched with a flagged request.
 }
 
 // The counts are of its blocks that haven't completed.

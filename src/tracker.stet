@@ -44,7 +44,7 @@ fn Tracker.follow(edit self, line: Int, event: Event) -> Progress {
     :queue(range, process) => @queue(event, range, process, now)
     :split(front) => @split(event.kind, front, event.pid, now)
     :send(range) => @send(event.kind, range, now)
-    :requeue(range) => @requeue(event.kind, range, now)
+    :requeue(range) => return @requeue(event.kind, range, now)
     :complete(range, error) => return @complete(event.kind, range, error, now)
     :queue_flush(_) | :send_flush | :requeue_flush | :complete_flush(_) | :end_write(_, _) => {}
     :set_up | :other => {}
@@ -91,9 +91,7 @@ fn Tracker.queue(edit self, event: Event, range: Blocks, process: Str, now: Inst
 fn Tracker.split(edit self, kind: Kind, front: Blocks, pid: u32, now: Instant) {
   host = PoolId { kind, stage: :waiting }
   nearby = @overlapping(host, front)
-  is_guess = nearby.any(
-    entry => entry.owner is some(id) and @requests[id.request].facts.ambiguity is not none
-  )
+  is_guess = nearby.any(entry => @is_flagged(entry.owner))
   if is_guess {
     @repeats.note_split(pid, Remainder { kind, start: front.end, end: none })
   }
@@ -125,10 +123,11 @@ fn Tracker.send(edit self, kind: Kind, range: Blocks, now: Instant) {
   }
 }
 
-fn Tracker.requeue(edit self, kind: Kind, range: Blocks, now: Instant) {
+fn Tracker.requeue(edit self, kind: Kind, range: Blocks, now: Instant) -> Progress {
   host = PoolId { kind, stage: :waiting }
+  moves = @advance(kind, range, :requeue, now)
   var requeued = List<PieceId?>()
-  for move in @advance(kind, range, :requeue, now) {
+  for move in moves {
     if move.entry_line is not none {
       requeued.push(move.owner)
       line = move.owner?.request else now.line
@@ -148,22 +147,28 @@ fn Tracker.requeue(edit self, kind: Kind, range: Blocks, now: Instant) {
   }
 
   for line in @requests_of(requeued, now) { @requests[line].facts.requeues += 1 }
+
+  Progress { flushed: moves.filter_map(move => @flushed_part(move)) }
+}
+
+fn Tracker.flushed_part(self, move: Move) -> Part? {
+  request = try move.owner?.request
+  Facts { flushes_first, is_forced, .. } = @requests[request].facts
+  if not flushes_first and not is_forced { return none }
+
+  Part { request, send: try move.entry_line, flushes_first, is_forced }
+}
+
+fn Tracker.is_flagged(self, piece: PieceId?) -> Bool {
+  piece is some(id) and @requests[id.request].facts.ambiguity is not none
 }
 
 fn Tracker.complete(edit self, kind: Kind, range: Blocks, error: Int, now: Instant) -> Progress {
   moves = @advance(kind, range, :complete, now)
-  var flushed = List<Part>()
+  flushed = moves.filter_map(move => @flushed_part(move))
+  var is_guess = moves.any(move => @is_flagged(move.owner))
   for move in moves {
-    send = move.entry_line else {
-      @doubt_waiting(kind, move.blocks, now)
-      continue
-    }
-
-    id = move.owner else continue
-    Facts { flushes_first, is_forced, .. } = @requests[id.request].facts
-    if flushes_first or is_forced {
-      flushed.push(Part { request: id.request, send, flushes_first, is_forced })
-    }
+    if move.entry_line is none and @doubt_waiting(kind, move.blocks, now) { is_guess = true }
   }
 
   var finished = List<Finished>()
@@ -177,7 +182,7 @@ fn Tracker.complete(edit self, kind: Kind, range: Blocks, error: Int, now: Insta
     @requests.swap_remove(line)
   }
 
-  Progress { finished, flushed }
+  Progress { finished, flushed, is_guess }
 }
 
 fn pieces_of(finished: Request, last: Piece) -> Pieces? {
@@ -195,15 +200,18 @@ fn pieces_of(finished: Request, last: Piece) -> Pieces? {
 
 // Blocks completed that weren't in the drive. If they're waiting in the host, then either their
 // send is missing from the trace, or the completion is for work from before it began. They go on
-// waiting.
-fn Tracker.doubt_waiting(edit self, kind: Kind, range: Blocks, now: Instant) {
+// waiting. Returns false if none is.
+fn Tracker.doubt_waiting(edit self, kind: Kind, range: Blocks, now: Instant) -> Bool {
   host = PoolId { kind, stage: :waiting }
-  for share in @share_out(host, range) {
+  shares = @share_out(host, range)
+  for share in shares {
     entry = share.entry else continue
     @flag(entry.owner, :completed_unsent(now.line))
     @pools[host].remove(entry)
     @pools[host].add(Entry { ..entry, is_doubted: true })
   }
+
+  shares.any(share => share.entry is not none)
 }
 
 // Blocks that an event has moved, which are in no pool yet.

@@ -1,6 +1,7 @@
 // Compares what the command makes of the pretend machine's traces with what really happened.
 import ./analysis { Analysis, Device }
 import ./blocks { Blocks }
+import ./flushes { Flushes }
 import ./machine { Cell, Kernel, Machine, Setup, Truth, drive_ids }
 import ./outcome { Finished, Unfinished }
 
@@ -61,7 +62,7 @@ fn check_device(device: Device, world: Machine, drive: Size) {
   expect reported.sorted_by(facts => facts.line).map(facts => (facts.line, facts.work))
     == truths.map(truth => (truth.facts.line, truth.facts.work))
   for facts in reported {
-    expect facts.ambiguity is none or world.truths[facts.line].has_had_rival
+    expect facts.ambiguity is none or world.may_be_flagged(facts.line)
   }
 
   // One that isn't flagged is right in every detail.
@@ -73,7 +74,26 @@ fn check_device(device: Device, world: Machine, drive: Size) {
     if request.facts.ambiguity is none { check_unfinished(request, world) }
   }
 
-  if reported.all(facts => facts.ambiguity is none) { expect device.unmatched().count == 0 }
+  if not truths.any(truth => truth.has_had_rival) { expect device.tracker.unmatched.count == 0 }
+  check_flushes(device.flushes, world, drive)
+}
+
+fn check_flushes(found: Flushes, world: Machine, drive: Size) {
+  truths = world.flushes.filter(flush => flush.drive == drive)
+  expect found.completed.map(flush => flush.span.end).is_sorted()
+  for flush in found.completed.filter(each => not each.is_ambiguous) {
+    expect truths.any(
+      truth => (truth.line, truth.times.sent, truth.times.completed)
+        == (flush.line, flush.span.start, flush.span.end)
+    )
+  }
+
+  if truths.any(truth => truth.has_had_rival) or world.has_rival_writes(drive) { return }
+
+  expect found.completed.count(flush => not flush.is_ambiguous)
+    == truths.count(truth => truth.stage is :completed)
+  expect found.outstanding().count == truths.count(truth => truth.stage is :in_drive | :requeued)
+  expect found.unmatched.count == 0
 }
 
 fn checked_analysis(world: Machine) -> Analysis {
@@ -97,6 +117,7 @@ test "so it is in many more traces" {
       seed: u32(seed),
       disk_size: [1, 8, 30, 200][seed % 4],
       kernel: Kernel.all[seed % 3],
+      overlaps_flushes: seed % 7 < 3,
       is_cut_short: seed % 5 == 0,
     }))
   }
