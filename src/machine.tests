@@ -112,6 +112,16 @@ pub data Setup {
   is_cut_short: Bool,
 }
 
+pub fn setup_of(seed: Size) -> Setup {
+  Setup {
+    seed: u32(seed),
+    disk_size: [1, 8, 30, 200][seed % 4],
+    kernel: Kernel.all[seed % 3],
+    overlaps_flushes: seed % 7 < 3,
+    is_cut_short: seed % 5 == 0,
+  }
+}
+
 pub const drive_ids = [DeviceId { major: 8, minor: 0 }, DeviceId { major: 8, minor: 16 }]
 
 const pids = [0, 71, 72, 73]
@@ -121,6 +131,7 @@ pub data Machine {
   rng: random.Rng,
   lines: List<Text> = [],
   now: Int = 3990 * tick,  // Just short of a whole second.
+  last_event: Int = 0,
   commands: List<Command> = [],
   // Commands in the drive that a requeue of other work may have meant. For all that the trace
   // shows, they're still waiting in the host.
@@ -144,6 +155,7 @@ fn Machine.idle_pid(edit self) -> Int {
 }
 
 fn Machine.emit_as(edit self, pid: Int, drive: Size, event: Str) {
+  @last_event = @now
   time = "{@now / 1_000_000_000}.{(@now % 1_000_000_000).zero_pad(9)}"
   @lines.push("  8,{drive_ids[drive].minor}  {pid % 4}  {@lines.size + 1}  {time}  {pid}  {event}")
 }

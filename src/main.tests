@@ -1,5 +1,8 @@
 // These tests run the real main on a simulated machine.
 import server/scenarios { CommandResult, run_command }
+import ./machine { Setup }
+import ./plain_report { History }
+import ./truth
 
 fn with_tool(scene: fn()) {
   scenarios.run(main, autostart: false, files: [("in", trace_of(split_read))], scene)
@@ -218,5 +221,52 @@ test "what is refused" with scenarios {
     expect run_command("x")
       == CommandResult { exit_code: 2, stderr: "blkstall: \"x\": no such file or folder\n" }
     expect run_command(each("in --slow=-1ms", "in --slow soon", "in --rows=-1")).exit_code == 2
+  })
+}
+
+// What isn't flagged is first checked against the truth. The rest is taken as it was guessed.
+fn expect_plain_report(setup: Setup, options: plain_report.Options) {
+  world = machine.run(setup)
+  var expected = List<Text>()
+  for id, device in truth.checked_analysis(world).devices {
+    history = History {
+      device: "{id.major},{id.minor}",
+      finished: device.slow,
+      unfinished: device.unfinished(),
+      flushes: device.flushes.completed,
+      unmatched: device.unmatched(),
+      outstanding: device.flushes.outstanding(),
+      end: world.last_event,
+    }
+
+    expected += plain_report.lines_of(history, options)
+  }
+
+  arguments = "--slow {options.slow_ms}ms --stalls {options.stalls} --rows {options.rows}"
+  result = run_command(arguments, input: world.lines.join("\n"))
+  expect result.exit_code == 0 and result.stderr == ""
+  printed = result.stdout.lines().filter(line => not line.is_empty())
+  expect printed.map(line => line.words().list().join(" ")) == expected
+}
+
+type Millis = Int where 1 <= it <= 30
+type Limit = Int where 0 <= it <= 20
+
+test "the report on a drawn trace is a plain model's report of the truth" (
+  setup: Setup,
+  slow_ms: Millis,
+  stalls: Limit,
+  rows: Limit,
+) with scenarios {
+  with_tool(() => expect_plain_report(setup, plain_report.Options { slow_ms, stalls, rows }))
+}
+
+test "so it is on many more traces" with scenarios {
+  set_time_limit(120s)
+  with_tool(() => {
+    for seed in 0..400 {
+      options = plain_report.Options { slow_ms: 1 + seed % 11, stalls: seed % 13, rows: seed % 17 }
+      expect_plain_report(machine.setup_of(seed), options)
+    }
   })
 }

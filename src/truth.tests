@@ -2,7 +2,7 @@
 import ./analysis { Analysis, Device }
 import ./blocks { Blocks }
 import ./flushes { Flushes }
-import ./machine { Cell, Kernel, Machine, Setup, Truth, drive_ids }
+import ./machine { Cell, Machine, Setup, Truth, drive_ids }
 import ./outcome { Finished, Unfinished }
 
 // Keeps every request, however quick.
@@ -96,7 +96,7 @@ fn check_flushes(found: Flushes, world: Machine, drive: Size) {
   expect found.unmatched.count == 0
 }
 
-fn checked_analysis(world: Machine) -> Analysis {
+pub fn checked_analysis(world: Machine) -> Analysis {
   found = analysis_of(world.lines)
   for drive, id in drive_ids {
     check_device(found.devices.get(id) else Device {}, world, drive)
@@ -109,16 +109,8 @@ test "each request is rebuilt from the trace's text as it happened, or is flagge
   _ = checked_analysis(machine.run(setup))
 }
 
-// Some faults take a coincidence that only one trace in hundreds has.
+// Some faults take a coincidence that only one trace in thousands has.
 test "so it is in many more traces" {
   set_time_limit(120s)
-  for seed in 0..1500 {
-    _ = checked_analysis(machine.run(Setup {
-      seed: u32(seed),
-      disk_size: [1, 8, 30, 200][seed % 4],
-      kernel: Kernel.all[seed % 3],
-      overlaps_flushes: seed % 7 < 3,
-      is_cut_short: seed % 5 == 0,
-    }))
-  }
+  for seed in 0..10_000 { _ = checked_analysis(machine.run(machine.setup_of(seed))) }
 }

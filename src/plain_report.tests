@@ -1,0 +1,243 @@
+// A slow, plain version of the report, written from README.md and NOTES.md. It shares no code with
+// the real one, works out overlaps a tick at a time, and leaves out the columns' padding.
+import ./blocks { Blocks }
+import ./flushes { Flush }
+import ./journey { Timing }
+import ./machine { tick }
+import ./outcome { Facts, Finished, Tally, Unfinished }
+
+// All that happened on one device.
+pub data History {
+  device: Text,
+  finished: List<Finished>,
+  unfinished: List<Unfinished>,
+  flushes: List<Flush>,
+  unmatched: Tally,
+  outstanding: Tally,
+  end: Int,
+}
+
+pub data Options { slow_ms: Int, stalls: Int, rows: Int }
+
+fn millis(nanos: Int) -> Text { (F64(nanos / 1000) / 1000.0).to_fixed(3) }
+
+fn seconds(nanos: Int) -> Text { (F64(nanos) / 1_000_000_000.0).to_fixed(9) }
+
+fn requests(count: Int) -> Text {
+  if count == 1 { "1 request" } else { "{count} requests" }
+}
+
+fn label(blocks: Blocks) -> Text { "{blocks.start} + {blocks.end - blocks.start}" }
+
+fn total(timing: Timing) -> Int { timing.finished - timing.queued }
+
+fn drive(timing: Timing) -> Int { timing.completed - timing.sent }
+
+fn host(timing: Timing) -> Int { total(timing) - drive(timing) - timing.requeued }
+
+fn longest(all: [Finished]) -> Int { all.map(request => total(request.timing)).max() else 0 }
+
+fn time_when(start: Int, end: Int, holds: fn(Int) -> Bool) -> Int {
+  var time = 0
+  for moment in start..end by tick {
+    if holds(moment) { time += tick }
+  }
+
+  time
+}
+
+fn holders(timing: Timing, flushes: [Flush]) -> List<Flush> {
+  flushes
+    .filter(flush => timing.queued < flush.span.end <= timing.finished)
+    .filter(flush => flush.span.start <= timing.sent or flush.span.end > timing.completed)
+}
+
+fn time_held(timing: Timing, flushes: [Flush], start: Int, end: Int) -> Int {
+  held_by = holders(timing, flushes)
+  time_when(start, end, moment => held_by.any(flush => flush.span.start <= moment < flush.span.end))
+}
+
+fn cause(timing: Timing, flushes: [Flush]) -> Text {
+  in_drive = time_held(timing, flushes, timing.sent, timing.completed)
+  outside = time_held(timing, flushes, timing.queued, timing.finished) - in_drive
+  if 2 * drive(timing) > total(timing) {
+    return if 2 * in_drive > drive(timing) { "a flush" } else { "the drive" }
+  }
+
+  if 2 * outside > total(timing) - drive(timing) { return "a flush" }
+
+  if timing.requeued > host(timing) { "sends that were requeued" } else { "the host" }
+}
+
+fn means(all: [Finished]) -> Text {
+  in_host = millis(all.sum(request => host(request.timing)) / all.size)
+  requeued = millis(all.sum(request => request.timing.requeued) / all.size)
+  in_drive = millis(all.sum(request => drive(request.timing)) / all.size)
+  "Mean: {in_host} ms in the host, {requeued} ms requeued, {in_drive} ms in the drive"
+}
+
+fn row(facts: Facts, figures: [Text], take notes: List<Text>) -> Text {
+  if facts.is_merged { notes.push("merged") }
+  if facts.requeues == 1 { notes.push("1 requeue") }
+  if facts.requeues > 1 { notes.push("{facts.requeues} requeues") }
+  if facts.error is some(error) { notes.push("FAILED with error {error}") }
+  if facts.ambiguity is some(ambiguity) {
+    notes.push(match ambiguity {
+      :same_blocks(some(line)) => "AMBIGUOUS: shares blocks with line {line}"
+      :same_blocks(none) => "AMBIGUOUS: shares blocks with work that has no request"
+      :completed_unsent(line) => "AMBIGUOUS: line {line} completes blocks that weren't sent"
+      :which_flush => "AMBIGUOUS: another flush may have served it"
+    })
+  }
+
+  work: Text = if facts.work is :blocks(kind, blocks) { "{kind} {label(blocks)}" } else { "flush" }
+  "{facts.line} {work} {facts.process} {figures.join(" ")} {notes.join("; ")}".trim_end()
+}
+
+fn finished_row(request: Finished, flushes: [Flush]) -> Text {
+  timing = request.timing
+  var notes = List<Text>()
+  if request.pieces is some(pieces) {
+    notes.push("{pieces.count} pieces, last {label(pieces.last)}")
+    if pieces.slowest_in_drive != drive(timing) {
+      notes.push("{label(pieces.slowest)} was {millis(pieces.slowest_in_drive)} ms in the drive")
+    }
+  }
+
+  held = time_held(timing, flushes, timing.queued, timing.finished)
+  times = [total(timing), host(timing), timing.requeued, drive(timing), held]
+  row(request.facts, times.map(time => millis(time)), notes)
+}
+
+fn limited(rows: [Text], options: Options) -> List<Text> {
+  var shown = copy rows.first_items(options.rows)
+  if shown.size < rows.size { shown.push("and {rows.size - shown.size} more (see --rows)") }
+  shown
+}
+
+// Each request joins together all the groups that it meets.
+fn stalls_of(slow: [Finished]) -> List<List<Finished>> {
+  var stalls = List<List<Finished>>()
+  for request in slow {
+    Timing { queued, finished, .. } = request.timing
+    var joined: List<Finished> = [request], apart = List<List<Finished>>()
+    for stall in stalls {
+      meets =
+        stall.any(other => other.timing.queued <= finished and queued <= other.timing.finished)
+      if meets { joined += stall } else { apart.push(stall) }
+    }
+
+    stalls = apart + [joined.sorted_by(each => each.facts.line)]
+  }
+
+  stalls.sorted_by(stall => (-longest(stall), stall[0].facts.line))
+}
+
+fn cause_line(stall: [Finished], flushes: [Flush]) -> Text {
+  timings = stall.map(request => request.timing)
+  stuck = timings.filter(timing => cause(timing, flushes) == "the drive")
+  var causes = Map<Text, Int>(), waiting = 0
+  for timing in timings {
+    behind = time_when(
+      timing.queued,
+      timing.sent,
+      moment => stuck.any(other => other.sent <= moment < other.completed),
+    )
+    if cause(timing, flushes) == "the host" and 2 * behind > timing.sent - timing.queued {
+      waiting += 1
+    } else {
+      causes.increment(cause(timing, flushes))
+    }
+  }
+
+  line = "Cause: " + causes.map((name, count) => "{name} ({requests(count)})").join(", then ")
+  if waiting == 0 { line } else { "{line}, with {waiting} more waiting in the host meanwhile" }
+}
+
+fn is_uncertain(request: Finished, flushes: [Flush]) -> Bool {
+  if request.facts.ambiguity is not none { return true }
+
+  cause(request.timing, flushes) == "a flush"
+    and holders(request.timing, flushes).any(flush => flush.is_ambiguous)
+}
+
+fn flush_lines(stall: [Finished], flushes: [Flush]) -> List<Text> {
+  holds = stall.flat_map(request => holders(request.timing, flushes))
+  Set.of(holds).keys().sorted_by(flush => flush.span.start - flush.span.end).map(flush => {
+    "Flush on line {flush.line}: {millis(flush.span.end - flush.span.start)} ms in the drive, "
+      + "held {requests(holds.count(each => each == flush))}"
+      + if flush.is_ambiguous { " (AMBIGUOUS: overlaps another flush)" } else { "" }
+  })
+}
+
+fn stall_lines(title: Str, stall: [Finished], flushes: [Flush], options: Options) -> List<Text> {
+  start = stall[0].timing.queued
+  end = stall.map(request => request.timing.finished).max() else start
+  var lines: List<Text> = [
+    "{title}: {millis(end - start)} ms from {seconds(start)} s, {requests(stall.size)}",
+    cause_line(stall, flushes),
+  ]
+  uncertain = stall.count(request => is_uncertain(request, flushes))
+  if uncertain > 0 {
+    lines.push("UNCERTAIN: the match is ambiguous for {requests(uncertain)}")
+  }
+
+  lines.push(means(stall))
+  lines += limited(flush_lines(stall, flushes), options)
+  lines.push("line request process total ms host requeued drive held by flush notes")
+  slowest_first = stall.sorted_by(request => -total(request.timing))
+  lines + limited(slowest_first.map(request => finished_row(request, flushes)), options)
+}
+
+fn unfinished_lines(history: History, options: Options) -> List<Text> {
+  if history.unfinished.is_empty() { return [] }
+
+  heading: List<Text> = [
+    "Unfinished when the trace ended at {seconds(history.end)} s",
+    "line request process age ms blocks in host in drive notes",
+  ]
+  rows = history.unfinished.sorted_by(request => request.facts.line).map(request => {
+    age = millis(history.end - request.queued)
+    row(request.facts, [age, "{request.in_host}", "{request.in_drive}"], [])
+  })
+
+  heading + limited(rows, options)
+}
+
+fn warnings(history: History) -> List<Text> {
+  flagged = history.finished.filter(request => request.facts.ambiguity is not none)
+  first_line = flagged.map(request => request.facts.line).min()
+  [
+    ("Finished requests whose match is ambiguous", Tally { count: flagged.size, first_line }),
+    ("Events that match no request", history.unmatched),
+    ("Flushes that were sent and never completed", history.outstanding),
+  ].filter_map(((subject, tally)) => {
+    tally.first_line.map(line => "{subject}: {tally.count}, the first on line {line}")
+  })
+}
+
+// Returns the lines that aren't blank.
+pub fn lines_of(history: History, options: Options) -> List<Text> {
+  finished = history.finished
+  slow = finished.filter(request => total(request.timing) >= options.slow_ms * 1_000_000)
+  var lines: List<Text> = [
+    "Device {history.device}: {requests(finished.size)} finished, "
+      + "{slow.size} slow ({options.slow_ms}ms or more), {history.unfinished.size} unfinished",
+  ]
+  if not finished.is_empty() {
+    lines += [means(finished), "Slowest: {millis(longest(finished))} ms"]
+  }
+
+  lines += warnings(history)
+
+  stalls = stalls_of(slow)
+  for index, stall in stalls.first_items(options.stalls) {
+    lines += stall_lines("Stall {index + 1} of {stalls.size}", stall, history.flushes, options)
+  }
+
+  left_out = stalls.size - options.stalls
+  if left_out == 1 { lines.push("and 1 more stall (see --stalls)") }
+  if left_out > 1 { lines.push("and {left_out} more stalls (see --stalls)") }
+
+  lines + unfinished_lines(history, options)
+}
