@@ -20,7 +20,7 @@ fn Run.times(self) -> List<(Int, Int, Int)> {
   @finished.map(each => (each.facts.line, Int(each.timing.sent), Int(each.timing.completed)))
 }
 
-fn Run.flags(self) -> List<Ambiguity?> { @finished.map(each => each.facts.ambiguity) }
+fn Run.flags(self) -> List<outcome.Ambiguity?> { @finished.map(each => each.facts.ambiguity) }
 
 test "one half of a split merges with another request" {
   run = follow([
