@@ -44,6 +44,24 @@ pub table Step | before: Stage | after: Stage {
   complete     | :in_drive     | :completed
 }
 
+// Whether this is `earlier` after one more step, which was taken at `now`.
+pub spec fn Journey.follows(self, earlier: Journey, step: Step, now: Int) -> Bool {
+  @latest == now and @queued == earlier.queued and match step {
+    :send => earlier.stage is :waiting
+      and @stage is :in_drive
+      and @sent == now
+      and @requeued == earlier.requeued
+    :requeue => earlier.stage is :in_drive
+      and @stage is :waiting
+      and @sent == earlier.sent
+      and @requeued == earlier.requeued + now - @sent
+    :complete => earlier.stage is :in_drive
+      and @stage is :completed
+      and @sent == earlier.sent
+      and @requeued == earlier.requeued
+  }
+}
+
 pub fn Journey.advance(edit self, step: Step, now: Nanos) {
   require @stage == step.before, @latest <= now
 

@@ -131,6 +131,16 @@ pub fn share_out(range: Blocks, candidates: [Entry]) -> List<Share> {
   claim result.size > 0 and result[0].blocks.start == range.start
   claim result[result.size - 1].blocks.end == range.end
   claim every i in 1..result.size { result[i - 1].blocks.end == result[i].blocks.start }
+  claim every share in result { range.contains(share.blocks) }
+  claim every block: Block {
+    if range.has(block) {
+      any share in result { share.blocks.has(block) }
+    }
+  }
+
+  claim every j in 0..result.size {
+    every i in 0..j { result[i].blocks.end <= result[j].blocks.start }
+  }
 
   // No entry is given a block that it doesn't have.
   claim every share in result {
@@ -150,6 +160,13 @@ pub fn share_out(range: Blocks, candidates: [Entry]) -> List<Share> {
 
   var shares = List<Share>(), holders = List<Entry>(), next = 0, at = range.start
   while at < range.end {
+    invariant every share in shares { range.start <= share.blocks.start and share.blocks.end <= at }
+    invariant every block: Block {
+      if range.start <= block < at {
+        any share in shares { share.blocks.has(block) }
+      }
+    }
+
     invariant every holder in holders { candidates.has(holder) }
     invariant every i in 0..next { candidates[i].blocks.start <= at }
     invariant every i in 0..next { candidates[i].blocks.end <= at or holders.has(candidates[i]) }

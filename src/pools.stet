@@ -1,5 +1,5 @@
 // A pool for each kind of work, in the host and in the drive.
-import ./blocks { Blocks }
+import ./blocks { Block, Blocks }
 import ./journey { Stage }
 import ./pool { Entry, Pool, Share }
 import ./trace { Kind }
@@ -8,18 +8,74 @@ pub data PoolId { kind: Kind, stage: Stage }
 
 pub type Pools { by_id: Map<PoolId, Pool> }
 
-pub fn Pools.new() -> Pools { Pools { by_id: Map() } }
+pub spec fn Pools.has(self, place: PoolId, entry: Entry) -> Bool {
+  opaque
+
+  @by_id.get(place) is some(entries) and entries.has(entry)
+}
+
+pub fn Pools.new() -> Pools {
+  claim every place: PoolId {
+    every entry: Entry { not result.has(place, entry) }
+  }
+
+  Pools { by_id: Map() }
+}
 
 pub fn Pools.add(edit self, into: PoolId, entry: Entry) {
+  claim every place: PoolId {
+    every other: Entry {
+      @has(place, other) == ((old self).has(place, other) or (place == into and other == entry))
+    }
+  }
+
   @by_id.get_or_insert_by(into, () => Pool.new()).add(entry)
 }
 
-pub fn Pools.remove(edit self, from: PoolId, entry: Entry) { @by_id[from].remove(entry) }
+pub fn Pools.remove(edit self, from: PoolId, entry: Entry) {
+  claim (old self).has(from, entry)
+  claim every place: PoolId {
+    every other: Entry {
+      @has(place, other) == ((old self).has(place, other) and (place != from or other != entry))
+    }
+  }
+
+  @by_id[from].remove(entry)
+}
 
 pub fn Pools.overlapping(self, place: PoolId, range: Blocks) -> List<Entry> {
+  claim every entry in result { @has(place, entry) and entry.blocks.overlaps(range) }
+  claim pool.is_by_start(result)
+  claim every entry: Entry {
+    if @has(place, entry) and entry.blocks.overlaps(range) { pool.has_blocks(result, entry.blocks) }
+  }
+
   if @by_id.get(place) is some(entries) { entries.overlapping(range) } else { [] }
 }
 
 pub fn Pools.share_out(self, place: PoolId, range: Blocks) -> List<Share> {
+  // Each of the range's blocks is in exactly one share.
+  claim every share in result { range.contains(share.blocks) }
+  claim every block: Block {
+    if range.has(block) {
+      any share in result { share.blocks.has(block) }
+    }
+  }
+
+  claim every j in 0..result.size {
+    every i in 0..j { result[i].blocks.end <= result[j].blocks.start }
+  }
+
+  // It goes to an entry that has it, if there is one.
+  claim every share in result {
+    if share.entry is some(entry) { @has(place, entry) and entry.blocks.contains(share.blocks) }
+  }
+
+  claim every share in result {
+    every entry: Entry {
+      if share.entry is none and @has(place, entry) { not entry.blocks.overlaps(share.blocks) }
+    }
+  }
+
   pool.share_out(range, @overlapping(place, range))
 }

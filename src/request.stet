@@ -21,6 +21,24 @@ pub type Request {
   }
   claim @open_pieces == @pieces.count(piece => piece.journey.stage is not :completed)
 
+pub spec fn Request.index_of(self, block: Block) -> Int? {
+  claim (result is not none) == @blocks.has(block)
+  claim if result is some(index) {
+    0 <= index < @pieces.size and @pieces[index].blocks.has(block)
+  }
+
+  claim every index, piece in @pieces {
+    if piece.blocks.has(block) { result == index }
+  }
+
+  @pieces.find_where(piece => piece.blocks.has(block))
+}
+
+// What has happened to one of its blocks, whichever piece that's in.
+pub spec fn Request.journey_of(self, block: Block) -> Journey? {
+  @pieces[try @index_of(block)].journey
+}
+
 pub fn Request.new(blocks: Blocks, queued: Nanos) -> Request {
   claim result.blocks == blocks
   claim result.pieces == [Piece { blocks, journey: Journey.new(queued) }]
@@ -40,6 +58,9 @@ pub fn Request.cut(edit self, index: Size, at: Block) -> Size {
   claim @pieces[index].journey == (old @pieces)[index].journey
   claim @pieces[result].journey == (old @pieces)[index].journey
   claim every other in 0..result { other == index or @pieces[other] == (old @pieces)[other] }
+  claim @pieces[index].blocks.start == (old @pieces)[index].blocks.start
+  claim @pieces[result].blocks.end == (old @pieces)[index].blocks.end
+  claim every block: Block { @journey_of(block) == (old self).journey_of(block) }
 
   Piece { blocks, journey } = @pieces[index]
   @pieces[index] = Piece { blocks: Blocks { start: blocks.start, end: at }, journey }
@@ -57,6 +78,15 @@ pub fn Request.advance(edit self, index: Size, step: Step, now: Nanos) {
   claim @pieces[index].journey.sent
     == if step is :send { now } else { (old @pieces)[index].journey.sent }
   claim every other in 0..@pieces.size { other == index or @pieces[other] == (old @pieces)[other] }
+  claim @pieces[index].journey.follows((old @pieces)[index].journey, step, now)
+  claim every block: Block {
+    @journey_of(block)
+      == if @pieces[index].blocks.has(block) {
+        some(@pieces[index].journey)
+      } else {
+        (old self).journey_of(block)
+      }
+  }
 
   var piece = @pieces[index]
   piece.journey.advance(step, now)
