@@ -126,6 +126,12 @@ pub spec fn Ledger.is_unmoved(self, earlier: Ledger) -> Bool {
 pub fn Ledger.new() -> Ledger { Ledger { requests: Requests.new(), pools: Pools.new() } }
 
 pub fn Ledger.queue(edit self, take facts: Facts, now: Nanos) {
+  claim (old self).requests.work(old facts.line) is none
+  claim @requests.is_just_queued(old facts.line, old facts.work, now)
+  claim every other: Int {
+    other == old facts.line or @requests.is_as_before((old self).requests, other)
+  }
+
   :blocks(kind, range) = facts.work else panic("flush requests are followed apart")
   entry = Entry {
     blocks: range,
@@ -304,7 +310,20 @@ fn Ledger.move(edit self, kind: Kind, entry: Entry, step: Step, now: Instant) {
   enter(edit @requests, edit @pools, PoolId { kind, stage: step.after }, moved)
 }
 
-pub fn Ledger.take_finished(edit self, line: Int) -> Finished? { @requests.take_finished(line) }
+pub fn Ledger.take_finished(edit self, line: Int) -> Finished? {
+  claim (result is not none) == (old self).requests.has_completed(line)
+  claim if result is some(finished) {
+    finished.facts.line == line
+      and (old self).requests.is_report_of(finished)
+      and @requests.work(line) is none
+  }
+
+  claim every other: Int {
+    (other == line and result is not none) or @requests.is_as_before((old self).requests, other)
+  }
+
+  @requests.take_finished(line)
+}
 
 fn enter(edit open: Requests, edit places: Pools, into: PoolId, entry: Entry) {
   proved require has_rivals_flagged(places, open)

@@ -16,6 +16,15 @@ pub type Repeats {
   has_setups: Bool = false,
   pub readonly undecided: Numbered? = none,  // A repeat, if the device's first G line comes next.
 }
+  claim if @undecided is some(earlier) { earlier.event.action is :queue(_, _) }
+
+// Whether the event queues blocks from where its process has just made a cut.
+pub spec fn Repeats.may_repeat(self, event: Event) -> Bool {
+  event.action is :queue(range, _)
+    and @remainders.get(event.pid) is some(remainder)
+    and remainder.kind == event.kind
+    and remainder.start == range.start
+}
 
 pub fn Repeats.new() -> Repeats { Repeats {} }
 
@@ -25,6 +34,9 @@ pub fn Repeats.note_split(edit self, pid: u32, remainder: Remainder) {
 
 // Returns the earlier event that this one shows to be a new request after all, if there is one.
 pub fn Repeats.settle(edit self, next: Event) -> Numbered? {
+  claim result is none or result == old @undecided
+  claim identical(@remainders, old @remainders)
+
   earlier = @undecided.take()
   if next.action is not :set_up { return earlier }
 
@@ -34,6 +46,8 @@ pub fn Repeats.settle(edit self, next: Event) -> Numbered? {
 
 // Returns true if the event is a repeat, or can't be told from one until the next.
 pub fn Repeats.swallows(edit self, line: Int, event: Event) -> Bool {
+  claim if result { (old self).may_repeat(event) }
+
   // These come from interrupts, and bear the id of whichever process was running.
   if event.action is :complete(_, _) | :complete_flush(_) | :end_write(_, _) { return false }
 

@@ -56,6 +56,19 @@ pub spec fn Requests.has_stepped(
     and journey.follows(was, step, now)
 }
 
+// Whether a request, or the lack of one, has changed in nothing but its notes.
+pub spec fn Requests.is_as_before(self, earlier: Requests, line: Int) -> Bool {
+  @work(line) == earlier.work(line)
+    and (@is_flagged(line) or not earlier.is_flagged(line))
+    and every block: Block { @journey(line, block) == earlier.journey(line, block) }
+}
+
+pub spec fn Requests.is_just_queued(self, line: Int, work: Work, now: Nanos) -> Bool {
+  @work(line) == work and work is :blocks(_, range) and every block: Block {
+    @journey(line, block) == if range.has(block) { some(Journey.new(now)) } else { none }
+  }
+}
+
 pub spec fn Requests.has_completed(self, line: Int) -> Bool {
   @work(line) is some(:blocks(_, range)) and every block: Block {
     if range.has(block) {
@@ -156,7 +169,7 @@ pub spec fn Requests.is_report_of(self, finished: Finished) -> Bool {
   line = finished.facts.line
   timing = finished.timing
   @work(line) == finished.facts.work
-    and @is_flagged(line) == (finished.facts.ambiguity is not none)
+    and (finished.facts.ambiguity is not none or not @is_flagged(line))
     and (any block: Block {
       @journey(line, block) is some(last)
         and last.queued == timing.queued
@@ -181,6 +194,7 @@ pub fn Requests.take_finished(edit self, line: Int) -> Finished? {
     identical(self, old self)
   }
 
+  claim if result?.facts.ambiguity is not none { (old self).is_flagged(line) }
   claim if result is not none {
     every id: PieceId {
       if id.request == line and (old self).piece(id) is some(piece) {

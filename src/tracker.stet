@@ -1,10 +1,14 @@
 // Rebuilds one device's requests from events that name only blocks.
-import ./blocks { Blocks }
+part tracker_terms
+
+import ./blocks { Block, Blocks }
+import ./journey { Step }
 import ./ledger { Instant, Ledger, Move }
 import ./outcome { Facts, Finished, Part, Progress, Tally, Unfinished }
 import ./pool { PieceId }
 import ./pools { PoolId }
 import ./repeats { Remainder, Repeats }
+import ./requests { Requests }
 import ./trace { Event, Kind }
 
 pub type Tracker {
@@ -12,6 +16,8 @@ pub type Tracker {
   repeats: Repeats,
   pub readonly unmatched: Tally,  // Events with blocks that belong to no request.
 }
+  // A request is reported as soon as its last block has completed.
+  claim every line: Int { not @ledger.requests.has_completed(line) }
 
 pub fn Tracker.new() -> Tracker {
   Tracker { ledger: Ledger.new(), repeats: Repeats.new(), unmatched: Tally {} }
@@ -19,20 +25,64 @@ pub fn Tracker.new() -> Tracker {
 
 // Events have to come in the order of their times.
 pub fn Tracker.apply(edit self, line: Int, event: Event) -> Progress {
+  // A request finishes only when every one of its blocks has completed, and only once.
+  claim every request in result.finished { may_finish(request, (old self).open(), event) }
+  claim are_gone(result.finished, @open())
+
+  // Any other is kept, with all of its blocks.
+  claim every other: Int {
+    if (old self).open().work(other) is not none and not has_line(result.finished, other) {
+      has_followed(@open(), (old self).open(), event, other)
+    }
+  }
+
+  // A Q line makes a request unless it may repeat a split's remainder, and no other line does.
+  claim if event.action is :queue(range, _) and not (old self).repeats.may_repeat(event) {
+    @open().is_just_queued(line, :blocks(event.kind, range), event.time)
+  }
+
+  claim every other: Int {
+    if (old self).open().work(other) is none and @open().work(other) is not none {
+      (other == line and event.action is :queue(_, _))
+        or (old self).repeats.undecided?.line == other
+    }
+  }
+
   if @repeats.settle(event) is some(earlier) { _ = @follow(earlier.line, earlier.event) }
+  spec settled = @open()
+  prove every other: Int {
+    settled.is_as_before((old self).open(), other)
+      or ((old self).open().work(other) is none and is_all_waiting(settled, other))
+  }
+
   if @repeats.swallows(line, event) { return Progress {} }
 
-  @follow(line, event)
+  progress = @follow(line, event)
+  prove every request in progress.finished { may_finish(request, (old self).open(), event) } by {
+    prove not is_all_waiting(settled, request.facts.line)
+  }
+
+  progress
 }
 
 fn Tracker.follow(edit self, line: Int, event: Event) -> Progress {
+  claim @has_applied(old self, event, result)
+  claim event.action is :split(_) or identical(@repeats, old @repeats)
+  claim if event.action is :queue(range, _) {
+    @open().is_just_queued(line, :blocks(event.kind, range), event.time) and every other: Int {
+      other == line or @open().is_as_before((old self).open(), other)
+    }
+  } else {
+    @has_none_added(old self)
+  }
+
   now = Instant { line, time: event.time }
   match event.action {
     :queue(range, process) => @queue(event, range, process, now)
     :split(front) => @split(event.kind, front, event.pid, now)
     :send(range) => @send(event.kind, range, now)
     :requeue(range) => return @requeue(event.kind, range, now)
-    :complete(range, error) => return @complete(event.kind, range, error, now)
+    :complete(range, error) => return @complete(event, range, error, now)
     :queue_flush(_) | :send_flush | :requeue_flush | :complete_flush(_) | :end_write(_, _) => {}
     :set_up | :other => {}
   }
@@ -64,9 +114,11 @@ fn Tracker.queue(edit self, event: Event, range: Blocks, process: Str, now: Inst
 }
 
 fn Tracker.split(edit self, kind: Kind, front: Blocks, pid: u32, now: Instant) {
+  claim @ledger.is_unmoved((old self).ledger)
+
   host = PoolId { kind, stage: :waiting }
   nearby = @ledger.pools.overlapping(host, front)
-  is_guess = nearby.any(entry => @is_flagged(entry.owner))
+  is_guess = nearby.any(entry => is_flagged(@ledger.requests, entry.owner))
   if is_guess {
     @repeats.note_split(pid, Remainder { kind, start: front.end, end: none })
   }
@@ -83,18 +135,33 @@ fn Tracker.split(edit self, kind: Kind, front: Blocks, pid: u32, now: Instant) {
 }
 
 fn Tracker.send(edit self, kind: Kind, range: Blocks, now: Instant) {
+  claim @ledger.requests.keeps((old self).ledger.requests)
+  claim @ledger.has_advanced((old self).ledger, kind, range, :send, now.time)
+
   moves = @ledger.advance(kind, range, :send, now)
-  lines = @requests_of(moves.map(move => move.owner), now)
+  spec advanced = @ledger
+  lines = requests_of(edit @unmatched, moves.map(move => move.owner), now)
   if lines.size > 1 {
-    for line in lines { @ledger.note(line, :merged) }
+    for line in lines {
+      invariant @ledger.is_unmoved(advanced)
+
+      @ledger.note(line, :merged)
+    }
   }
 }
 
 fn Tracker.requeue(edit self, kind: Kind, range: Blocks, now: Instant) -> Progress {
+  claim @ledger.requests.keeps((old self).ledger.requests)
+  claim @ledger.has_advanced((old self).ledger, kind, range, :requeue, now.time)
+  claim result.finished.is_empty()
+
   host = PoolId { kind, stage: :waiting }
   moves = @ledger.advance(kind, range, :requeue, now)
+  spec advanced = @ledger
   var requeued = List<PieceId?>()
   for move in moves {
+    invariant @ledger.is_unmoved(advanced)
+
     if move.entry_line is not none {
       requeued.push(move.owner)
       continue
@@ -109,57 +176,115 @@ fn Tracker.requeue(edit self, kind: Kind, range: Blocks, now: Instant) -> Progre
     }
   }
 
-  for line in @requests_of(requeued, now) { @ledger.note(line, :requeued) }
+  for line in requests_of(edit @unmatched, requeued, now) {
+    invariant @ledger.is_unmoved(advanced)
 
-  Progress { flushed: moves.filter_map(move => @flushed_part(move)) }
+    @ledger.note(line, :requeued)
+  }
+
+  Progress { flushed: moves.filter_map(move => flushed_part(@ledger.requests, move)) }
 }
 
-fn Tracker.flushed_part(self, move: Move) -> Part? {
+fn flushed_part(open: Requests, move: Move) -> Part? {
   request = try move.owner?.request
-  Facts { flushes_first, is_forced, .. } = @ledger.requests.facts(request)
+  Facts { flushes_first, is_forced, .. } = open.facts(request)
   if not flushes_first and not is_forced { return none }
 
   Part { request, send: try move.entry_line, flushes_first, is_forced }
 }
 
-fn Tracker.is_flagged(self, piece: PieceId?) -> Bool {
-  piece is some(id) and @ledger.requests.facts(id.request).ambiguity is not none
+fn is_flagged(open: Requests, piece: PieceId?) -> Bool {
+  piece is some(id) and open.facts(id.request).ambiguity is not none
 }
 
-fn Tracker.complete(edit self, kind: Kind, range: Blocks, error: Int, now: Instant) -> Progress {
+fn Tracker.complete(edit self, event: Event, range: Blocks, error: Int, now: Instant) -> Progress {
+  proved require event.action == :complete(range, error) and event.time == now.time
+  claim @has_applied(old self, event, result) and @has_none_added(old self)
+
+  kind = event.kind
   moves = @ledger.advance(kind, range, :complete, now)
-  flushed = moves.filter_map(move => @flushed_part(move))
-  var is_guess = moves.any(move => @is_flagged(move.owner))
+  spec advanced = @ledger
+  flushed = moves.filter_map(move => flushed_part(@ledger.requests, move))
+  var is_guess = moves.any(move => is_flagged(@ledger.requests, move.owner))
   for move in moves {
-    if move.entry_line is none and @doubt_waiting(kind, move.blocks, now) { is_guess = true }
+    invariant @ledger.is_unmoved(advanced)
+
+    if move.entry_line is none and doubt_waiting(edit @ledger, kind, move.blocks, now) {
+      is_guess = true
+    }
   }
+
+  lines = requests_of(edit @unmatched, moves.map(move => move.owner), now)
+  prove every line: Int {
+    lines.has(line) or @ledger.requests.is_as_before((old self).ledger.requests, line)
+  }
+
+  prove every line: Int {
+    if (old self).ledger.requests.work(line) is not none {
+      has_followed(@ledger.requests, (old self).ledger.requests, event, line)
+    }
+  }
+
+  prove every line: Int {
+    every block: Block {
+      if @ledger.requests.journey(line, block) is some(own) and own.stage is :completed {
+        completed_at(event, (old self).ledger.requests, line, block) == own.latest
+          and (old self).ledger.requests.journey(line, block) is some(was)
+          and was.queued == own.queued
+          and was.sent == own.sent
+          and was.requeued == own.requeued
+      }
+    }
+  }
+
+  finished = take_finished(edit @ledger, lines, error)
+  Progress { finished, flushed, is_guess }
+}
+
+// Notes a completion's error on the requests that it was for, and takes out those that have
+// finished.
+fn take_finished(edit book: Ledger, lines: [Int], error: Int) -> List<Finished> {
+  claim has_taken(book.requests, (old book).requests, result) and are_gone(result, book.requests)
+  claim every line in lines { not book.requests.has_completed(line) }
 
   var finished = List<Finished>()
-  for line in @requests_of(moves.map(move => move.owner), now) {
-    if error != 0 { @ledger.note(line, :failed(error)) }
-    if @ledger.take_finished(line) is some(request) { finished.push(request) }
+  for index, line in lines {
+    invariant has_taken(book.requests, (old book).requests, finished)
+    invariant are_gone(finished, book.requests)
+    invariant every i in 0..index { not book.requests.has_completed(lines[i]) }
+
+    if error != 0 { book.note(line, :failed(error)) }
+    if book.take_finished(line) is some(request) { finished.push(request) }
   }
 
-  Progress { finished, flushed, is_guess }
+  finished
 }
 
 // Blocks completed that weren't in the drive. If they're waiting in the host, then either their
 // send is missing from the trace, or the completion is for work from before it began. They go on
 // waiting. Returns false if none is.
-fn Tracker.doubt_waiting(edit self, kind: Kind, range: Blocks, now: Instant) -> Bool {
+fn doubt_waiting(edit book: Ledger, kind: Kind, range: Blocks, now: Instant) -> Bool {
+  claim book.is_unmoved(old book)
+
   host = PoolId { kind, stage: :waiting }
-  shares = @ledger.pools.share_out(host, range)
+  shares = book.pools.share_out(host, range)
   for share in shares {
+    invariant book.is_unmoved(old book)
+
     entry = share.entry else continue
-    @ledger.doubt(host, entry, now.line)
+    book.doubt(host, entry, now.line)
   }
 
   shares.any(share => share.entry is not none)
 }
 
 // Returns the requests that an event's pieces belong to, and counts the event if any has none.
-fn Tracker.requests_of(edit self, owners: [PieceId?], now: Instant) -> List<Int> {
-  if owners.any(owner => owner is none) { @unmatched.add(now.line) }
+fn requests_of(edit unmatched: Tally, owners: [PieceId?], now: Instant) -> List<Int> {
+  claim every owner in owners {
+    if owner is some(id) { result.has(id.request) }
+  }
+
+  if owners.any(owner => owner is none) { unmatched.add(now.line) }
 
   var lines = owners.filter_map(owner => owner?.request)
   lines.sort()
