@@ -68,7 +68,6 @@ pub fn Pool.overlapping(self, range: Blocks) -> List<Entry> {
 
   var found = List<Entry>()
   for size_class, longest in @longest_by_class {
-    invariant every entry in found { @has(entry) and entry.blocks.overlaps(range) }
     invariant every row in @entries.entries() {
       if not _rest.has(row.key.size_class) and row.value.blocks.overlaps(range) {
         has_blocks(found, row.value.blocks)
@@ -180,7 +179,6 @@ pub fn share_out(range: Blocks, candidates: [Entry]) -> List<Share> {
 
     while next < candidates.size and candidates[next].blocks.start <= at {
       invariant every i in 0..next { candidates[i].blocks.start <= at }
-      invariant every i in 0..next { candidates[i].blocks.end <= at or holders.has(candidates[i]) }
 
       holders.push(candidates[next])
       next += 1

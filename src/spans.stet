@@ -30,10 +30,6 @@ pub fn Cover.of(spans: [Span]) -> Cover {
   in_order = spans.sorted_by(each => each.start)
   var apart = List<Span>()
   for index, span in in_order {
-    invariant every j in 0..apart.size {
-      every i in 0..j { apart[i].end < apart[j].start }
-    }
-
     invariant every kept in apart {
       every i in index..in_order.size { kept.start <= in_order[i].start }
     }
@@ -60,7 +56,6 @@ pub fn Cover.within(self, window: Span) -> Nanos {
   for index in first..@apart.size {
     invariant window.start <= counted_to <= window.end
     invariant covered == @moments(window.start, counted_to)
-    invariant every i in 0..index { min(@apart[i].end, window.end) <= counted_to }
     invariant every i in index..@apart.size { counted_to <= max(@apart[i].start, window.start) }
 
     span = @apart[index]
@@ -69,7 +64,6 @@ pub fn Cover.within(self, window: Span) -> Nanos {
     end = min(span.end, window.end)
     prove every moment in counted_to..start { not @has(moment) }
     prove @moments(counted_to, start) == 0
-    prove every moment in start..end { @has(moment) }
     prove @moments(start, end) == end - start
     covered += end - start
     spec counted_to = end

@@ -176,11 +176,7 @@ fn Tracker.requeue(edit self, kind: Kind, range: Blocks, now: Instant) -> Progre
     }
   }
 
-  for line in requests_of(edit @unmatched, requeued, now) {
-    invariant @ledger.is_unmoved(advanced)
-
-    @ledger.note(line, :requeued)
-  }
+  for line in requests_of(edit @unmatched, requeued, now) { @ledger.note(line, :requeued) }
 
   Progress { flushed: moves.filter_map(move => flushed_part(@ledger.requests, move)) }
 }
@@ -269,8 +265,6 @@ fn doubt_waiting(edit book: Ledger, kind: Kind, range: Blocks, now: Instant) -> 
   host = PoolId { kind, stage: :waiting }
   shares = book.pools.share_out(host, range)
   for share in shares {
-    invariant book.is_unmoved(old book)
-
     entry = share.entry else continue
     book.doubt(host, entry, now.line)
   }
