@@ -1,17 +1,22 @@
 import ./analysis { Analysis }
 import ./outcome { Ambiguity }
 
-// Follows events such as "D FN", and returns the writes in the order that they were queued. Each
-// event's time, in nanoseconds, is its line's number.
-fn writes_of(events: [Str]) -> List<Finished> {
+// Follows events such as "D FN". Each one's time, in nanoseconds, is its line's number.
+fn follow(events: [Str]) -> Analysis {
   var found = Analysis.new(0s)
   for index, text in events {
     note = if text.ends_with("]") { "" } else { " [0]" }
     found.add_line("8,0 0 0 0.{(index + 1).zero_pad(9)} 1 {text}{note}")
   }
 
-  found.finish()
   expect found.unreadable.count == 0
+  found
+}
+
+// Returns the writes that finished, in the order that they were queued.
+fn writes_of(events: [Str]) -> List<Finished> {
+  var found = follow(events)
+  found.finish()
   found.devices.values()[0].slow
     .filter(request => request.facts.work is not :flush)
     .sorted_by(request => request.facts.line)
@@ -183,4 +188,29 @@ test "a flush that's a guess may have served a request, whose end names block 0"
 test "a merged forced write whose end never comes is flagged" {
   events: List<Str> = ["Q WF 64 + 8", "Q WF 72 + 8", "D W 64 + 16", "C W 64 + 8"]
   expect times_of(events) == [(3, 4, 4, :which_flush)]
+}
+
+test "a guess about a write with a flush before it leaves an end in doubt too" {
+  times = times_of([
+    "Q W 64 + 8", "Q FW 64 + 8", "D FN", "C FN 0", "D W 64 + 8", "D W 64 + 8", "C W 64 + 8",
+    "C W 64 + 8", "Q WF 64 + 8", "D W 64 + 8", "C W 64 + 8",
+  ])
+  expect times[2].3 == :which_flush
+}
+
+test "a flush request takes only one of the ends that name block 0" {
+  expect times_of([
+    "Q WF 0 + 8", "D W 0 + 8", "C W 0 + 8", "Q FWS", "D FN", "C FN 0", "C WS 0", "C WS 0",
+  ]) == [(2, 3, 8, :which_flush)]
+}
+
+test "nothing is kept of a write that has ended" {
+  found = follow([
+    "Q WF 64 + 8", "D W 64 + 8", "C W 64 + 4", "R W 68 + 4", "D W 68 + 4", "C W 68 + 4",
+    "D FN", "C FN 0", "C W 68",
+  ])
+  device = found.devices.values()[0]
+  Ends { sends, by_start, requeued, writes, due, doubted } = device.flushes.ends
+  expect device.finished.count == 1
+  expect sends.size + by_start.size + requeued.size + writes.size + due.size + doubted.size == 0
 }

@@ -107,3 +107,8 @@ test "other work that follows a split isn't taken for its remainder" {
   run = follow(["Q R 0 + 16", "X R 0 / 8", other, "G R 0 + 8"])
   expect run.unfinished.map(each => each.facts.line) == [1, 3]
 }
+
+test "work from before the trace is a rival in the host once it's requeued" {
+  run = follow(["R R 0 + 8", "Q R 0 + 8", "D R 0 + 8", "C R 0 + 8", "D R 0 + 8", "C R 0 + 8"])
+  expect run.times() == [(2, 5, 6)] and run.flags() == [:same_blocks(none)] and run.unmatched == 3
+}

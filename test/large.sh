@@ -45,3 +45,18 @@ analyze 'for (i = 0; i < 50000; i++) {
   now += 100; event("Q FWS"); event("D FN"); now += 11000; event("C FN 0")
 }'
 expect_text 'and 49,990 more stalls'
+
+# One forced write in very many pieces, whose ends come in the opposite order.
+analyze 'event("Q WF 0 + 800000")
+  for (i = 0; i < 100000; i++) { event("D W " i * 8 " + 8"); event("C W " i * 8 " + 8") }
+  event("D FN"); now = 200000; event("C FN 0")
+  for (i = 99999; i >= 0; i--) { now++; event("C W " i * 8) }'
+expect_text 'Slowest: 300.000 ms'
+expect_text 'Cause: a flush (1 request)'
+
+# Very many ends that are never traced, and then very many flushes.
+analyze 'for (i = 0; i < 200000; i++) {
+    event("Q FW " i * 8 " + 8"); event("D W " i * 8 " + 8"); event("C W " i * 8 " + 8")
+  }
+  for (i = 0; i < 200000; i++) { event("Q FWS"); event("D FN"); now++; event("C FN 0") }'
+expect_text '400,000 requests finished, 0 slow (10ms or more), 0 unfinished'
