@@ -48,11 +48,13 @@
 - A forced (FUA) write that the drive doesn't force itself finishes after the flush that follows it.
   That wait is host time, held by the flush. Each of its sends has one end, a C line that names just
   the start of the send or of a part of it that completed, and the write finishes at the last end.
-  If an end isn't traced, it finishes at the last that is, or with its blocks if that's later.
+  A send that's requeued when partly done still has only one. If an end isn't traced, the write
+  finishes at the last that is, or with its blocks if that's later.
 - A forced write is flagged if other work is waiting for an end that names the same block: another
-  forced write, a write with a flush before it, or at block 0 a flush request. The guess is that other
-  work, and then the oldest send. It's flagged too if a guessed completion or flush may have such an
-  end to come, until three flushes that aren't flagged have completed, or if it was merged and lacks an end.
+  forced write, a write with a flush before it, or at block 0 a flush request. The guess is one of
+  those last two, and then the oldest send.
+- It's flagged too if a guessed completion or flush may have such an end to come, which it may until
+  three flushes that aren't flagged have completed, or if it was merged and lacks an end.
 - A flush held a request if it completed in the request's life, and was either sent no later than the
   request or completed after its blocks did.
 - A stall is a device's slow requests whose lives overlap or touch. The one with the slowest request

@@ -39,29 +39,54 @@ printed), with 2 for a wrong option or a file that can't be read, and with 3 if 
 written.
 
 A trace of 1 GB with 4 million requests took 8 seconds and 14 MB. Memory grows with the slow
-requests, the unfinished ones and the flushes.
+requests, the unfinished ones, the flushes and the forced writes whose ends aren't traced.
 
 ## What's proved
 
+Of one device's reads, writes and discards, for any events at all once they've been read:
+
 - However a request is cut, its pieces hold each of its blocks exactly once, and no others.
-- An event's range, merged or not, is divided into parts that hold each of its blocks exactly once,
-  and no piece is given a block that it doesn't have.
-- A request has a last piece, and so a timing, exactly when every one of its blocks is in a piece
-  that has completed.
-- A piece's drive time is the time since its last send. The drive is never named as the cause for a
-  request that spent half its time or more before that send.
+- An event's range, merged or not, is divided into parts that hold each of its blocks exactly once.
+  No piece is given a block that it doesn't have, and a block goes to nobody only if nobody has it.
+- A block moves only when a send, a requeue or a completion of its kind names it where it is. Then
+  it does move, at that event's time, unless its request is flagged.
+- Two requests of one kind that have the same block in the host at once, or in the drive, are both
+  flagged, and are still flagged when their blocks complete.
+- A request is handed on as finished once, by the event that completes the last of its blocks, and
+  with the times of one of its own blocks that completed last. Until then it's kept.
+- A Q line makes a request, unless it starts where its process has split one.
+
+Of a finished request's times:
+
+- A piece's drive time is the time since its last send, and a forced write's wait for its flush adds
+  nothing to that.
 - Host, requeued and drive time add up to the total, before they're cut to microseconds to print.
+- The time held by flushes is just the time that the request shared with those that held it, with no
+  moment counted twice. It's never more than the request's own time, in the drive or outside it. If
+  the flushes are in the order of their ends, those that held it are the ones that NOTES.md says.
+- Its cause is the one that NOTES.md gives. The drive is never named for a request that spent half
+  its time or more before the last send, and nothing is named that had less than a quarter of its time.
 - Grouping puts each slow request in exactly one stall.
 
-It's checked on every step that a piece completes only from the drive, and that its time never goes
-backward.
+These proofs are about where the trace puts each block. That this is where the block really was is
+only tested, and supposes a trace with every event. They don't rule out a panic.
+
+## What's checked as it runs
+
+A piece's time never goes backward, a line queues only one request, and a piece is taken out of the
+host or the drive only if it's there. A failure of one of these stops the command.
 
 ## What's only tested
 
-- Finding the pieces that an event means, applying it to them, and flagging ambiguous matches. These
-  are compared with a pretend host and drive that know whose each block is: every request without a
-  flag has to have its true times.
-- Reading the trace, following flushes and what they held, where stalls begin and end, a stall's
-  causes, and the report's text.
+- That a request with no flag has its true times and notes, that none is flagged without a reason,
+  and that each is reported once. A pretend machine writes traces and knows what really happened. It
+  has two drives, several processes, steps at the same time, errors, busy drivers, flushes, forced
+  writes that are split, merged or completed in parts, remainders that are queued again, and traces
+  that are cut short. It keeps to what NOTES.md supposes about flushes.
+- So these have no proof: reading the trace, keeping devices apart, telling a split's remainder from
+  a new request, following flushes and keeping them in order, and matching a forced write's ends.
+- Picking out the slow requests, where stalls begin and end, a stall's causes, the list of unfinished
+  requests and the report's text. What's printed for that machine's traces is compared with a plain
+  model's report, which takes the command's own guess for whatever is flagged or unmatched.
 
 The test traces are written by hand or generated. None was captured from a real kernel.
