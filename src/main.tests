@@ -151,6 +151,20 @@ test "it finishes with its blocks if the drive forced it, or if its end isn't tr
   })
 }
 
+test "a forced write whose flush hangs is unfinished" with scenarios {
+  with_tool(() => {
+    expect report_of("", journal_commit[..6] + ["31.000 U N [jbd2] 1"]) == """
+      Device 8,0: 0 requests finished, 0 slow (10ms or more), 1 unfinished
+        Flushes that were sent and never completed: 1, the first on line 6
+
+      Unfinished when the trace ended at 31.000000000 s
+        line  request       process     age ms  blocks in host  in drive  notes
+           1  write 64 + 8  jbd2     30000.000               0         0  waiting for its flush to end
+
+      """
+  })
+}
+
 test "a request that takes exactly --slow is slow" with scenarios {
   with_tool(() => {
     expect report_of("--slow 42ms", split_read).contains(" 1 slow ")
