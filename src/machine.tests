@@ -313,6 +313,13 @@ pub fn Machine.has_rival_writes(self, drive: Size) -> Bool {
   )
 }
 
+// Whether a forced write has written blocks whose send hasn't ended, so that its caller still
+// waits.
+pub fn Machine.is_unended(self, line: Int) -> Bool {
+  @ends.any(end => end.forced_writes.has(line))
+    or @commands.any(command => command.flushes_after() and command.written.has(line))
+}
+
 // Whether the trace could fairly leave a doubt about a request.
 pub fn Machine.may_be_flagged(self, line: Int) -> Bool {
   truth = @truths[line]
@@ -328,9 +335,7 @@ pub fn Machine.may_be_flagged(self, line: Int) -> Bool {
     @names.any(name => (name.drive, name.start) == (own.drive, own.start) and name.work != own.work)
   })
 
-  is_unended = @ends.any(end => end.forced_writes.has(line))
-    or @commands.any(command => command.written.has(line))
-  may_miss_end = truth.facts.is_merged and (is_unended or @has_rival_writes(truth.drive))
+  may_miss_end = truth.facts.is_merged and (@is_unended(line) or @has_rival_writes(truth.drive))
   truth.has_had_rival or (truth.facts.is_forced and (is_end_shared or may_miss_end))
 }
 

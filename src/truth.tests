@@ -25,10 +25,12 @@ fn pieces_of(truth: Truth) -> Map<Blocks, Cell> {
   )
 }
 
-fn check_finished(request: Finished, truth: Truth) {
+fn check_finished(request: Finished, world: Machine) {
+  truth = world.truths[request.facts.line]
   timing = request.timing
   expect request.facts == truth.facts
   expect truth.timing() == timing
+  expect not world.is_unended(request.facts.line)
 
   true_pieces = pieces_of(truth)
   expect (request.pieces?.count else 1) == true_pieces.size
@@ -49,7 +51,7 @@ fn check_unfinished(request: Unfinished, world: Machine) {
     if command.is_sent { in_drive += count } else { in_host += count }
   }
 
-  expect truth.timing() is none
+  expect truth.timing() is none or world.is_unended(request.facts.line)
   expect request == Unfinished { facts: truth.facts, queued: truth.queued, in_host, in_drive }
 }
 
@@ -67,7 +69,7 @@ fn check_device(device: Device, world: Machine, drive: Size) {
 
   // One that isn't flagged is right in every detail.
   for request in device.slow {
-    if request.facts.ambiguity is none { check_finished(request, world.truths[request.facts.line]) }
+    if request.facts.ambiguity is none { check_finished(request, world) }
   }
 
   for request in unfinished {
