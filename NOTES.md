@@ -49,7 +49,7 @@
   That wait is host time, held by the flush. Each of its sends has one end, a C line that names just
   the start of the send or of a part of it that completed, and the write finishes at the last end.
   A send that's requeued when partly done still has only one. If an end isn't traced, the write
-  finishes at the last that is, or with its blocks if that's later.
+  is unfinished.
 - A forced write is flagged if other work is waiting for an end that names the same block: another
   forced write, a write with a flush before it, or at block 0 a flush request. The guess is one of
   those last two, and then the oldest send.

@@ -39,7 +39,7 @@ printed), with 2 for a wrong option or a file that can't be read, and with 3 if 
 written.
 
 A trace of 1 GB with 4 million requests took 8 seconds and 14 MB. Memory grows with the slow
-requests, the unfinished ones, the flushes and the forced writes whose ends aren't traced.
+requests, the unfinished ones and the flushes.
 
 ## What's proved
 

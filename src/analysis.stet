@@ -56,9 +56,8 @@ fn Device.record(edit self, request: Finished, threshold: Duration) {
 
 // The oldest comes first.
 pub fn Device.unfinished(self) -> List<Unfinished> {
-  var requests = @tracker.unfinished()
-  for edit request in requests { @flushes.ends.amend(edit request.facts) }
-  (requests + @flushes.unfinished()).sorted_by(request => request.facts.line)
+  requests = @flushes.ends.unfinished(@tracker.unfinished()) + @flushes.unfinished()
+  requests.sorted_by(request => request.facts.line)
 }
 
 pub fn Device.unmatched(self) -> Tally { @tracker.unmatched.plus(@flushes.unmatched) }
@@ -85,12 +84,5 @@ pub fn Analysis.add_line(edit self, text: [u8]) {
     }
     :unreadable => @unreadable.add(@line)
     :remark => {}
-  }
-}
-
-// Call this after the last line.
-pub fn Analysis.finish(edit self) {
-  for _, edit device in @devices {
-    for request in device.flushes.release_writes() { device.record(request, @threshold) }
   }
 }

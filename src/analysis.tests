@@ -4,7 +4,6 @@ import ./report
 fn analysis_of(lines: [Text], threshold: Duration) -> Analysis {
   var found = Analysis.new(threshold)
   for line in lines { found.add_line(line) }
-  found.finish()
   found
 }
 
@@ -90,7 +89,6 @@ test "a damaged line never panics" (position: u16, new_byte: u8?) {
     found.add_line(line) catch OutOfOrder(_) { return }
   }
 
-  found.finish()
   _ = report.render(found, limits)
 }
 

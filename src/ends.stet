@@ -7,7 +7,7 @@ import sorted { SortedMap }
 import ./blocks { Block }
 import ./journey { Timing }
 import ./nanos { Nanos }
-import ./outcome { Facts, Finished }
+import ./outcome { Facts, Finished, Unfinished }
 
 // A request for nothing but a flush has no blocks, and this is what its end names.
 pub const flush_request_start = 0
@@ -152,25 +152,27 @@ pub fn Ends.end(edit self, start: Block, error: Int, now: Nanos) -> List<Finishe
   released
 }
 
-// Gives up on the ends that aren't in the trace, and returns the writes that were waiting for them.
-pub fn Ends.give_up(edit self) -> List<Finished> {
+// Returns the requests whose blocks haven't all completed, which are `in_flight`, and the writes
+// that lack an end, each with what its ends so far have shown.
+pub fn Ends.unfinished(self, take in_flight: List<Unfinished>) -> List<Unfinished> {
+  var writes = @writes
   for _, send in @sends {
     for line in send.writes {
-      if send.is_guessed { @writes[line].is_guessed = true }
+      if send.is_guessed { writes[line].is_guessed = true }
     }
   }
 
-  var released = List<Finished>()
-  for _, edit write in @writes {
-    if write.held.take() is some(held) { released.push(write.finish(held)) }
+  var all = in_flight
+  for _, write in writes {
+    Finished { facts, timing, .. } = write.held else continue
+    all.push(Unfinished { facts, queued: timing.queued, in_host: 0, in_drive: 0 })
   }
 
-  released
-}
+  for edit request in all {
+    if writes.get(request.facts.line) is some(write) { write.amend(edit request.facts) }
+  }
 
-// Adds what the ends so far have shown to a request that's unfinished.
-pub fn Ends.amend(self, edit facts: Facts) {
-  if @writes.get(facts.line) is some(write) { write.amend(edit facts) }
+  all
 }
 
 fn Ends.release_if_over(edit self, line: Int) -> Finished? {

@@ -15,9 +15,8 @@ fn follow(events: [Str]) -> Analysis {
 
 // Returns the writes that finished, in the order that they were queued.
 fn writes_of(events: [Str]) -> List<Finished> {
-  var found = follow(events)
-  found.finish()
-  found.devices.values()[0].slow
+  follow(events).devices
+    .values()[0].slow
     .filter(request => request.facts.work is not :flush)
     .sorted_by(request => request.facts.line)
 }
@@ -28,6 +27,14 @@ fn times_of(events: [Str]) -> List<(Int, Int, Int, Ambiguity?)> {
     Timing { sent, completed, finished, .. } = write.timing
     (Int(sent), Int(completed), Int(finished), write.facts.ambiguity)
   })
+}
+
+// Returns each unfinished request's line and flag.
+fn unfinished_of(events: [Str]) -> List<(Int, Ambiguity?)> {
+  follow(events).devices
+    .values()[0]
+    .unfinished()
+    .map(each => (each.facts.line, each.facts.ambiguity))
 }
 
 test "a split forced write waits for the flush after each piece" {
@@ -53,8 +60,8 @@ test "it finishes at its last end, whichever piece that's for" {
   ]) == [(3, 6, 10, none)]
 }
 
-test "or at the last that's traced" {
-  expect times_of([
+test "it's unfinished while either end is missing" {
+  expect unfinished_of([
     "Q WF 64 + 16",
     "X WF 64 / 72",
     "D W 64 + 8",
@@ -64,7 +71,7 @@ test "or at the last that's traced" {
     "D FN",
     "C FN 0",
     each("C W 64", "C W 72"),
-  ]) == [(4, 6, 9, none)]
+  ]) == [(1, none)]
 }
 
 test "one piece's end doesn't finish the others, and its error is kept" {
@@ -73,7 +80,7 @@ test "one piece's end doesn't finish the others, and its error is kept" {
     "D W 72 + 8", "C W 72 + 8", "D FN", "C FN 0", "C W 72",
   ]
   expect times_of(events[..7]) == []
-  expect times_of(events[..10]) == [(7, 8, 8, none)]
+  expect unfinished_of(events[..10]) == [(1, none)]
   expect times_of(events) == [(7, 8, 11, none)] and writes_of(events)[0].facts.error == -5
 }
 
@@ -110,12 +117,13 @@ test "two that wait for the same end are both flagged" {
 }
 
 test "after a guess, an end for another part may still come" {
-  times = times_of([
+  events: List<Str> = [
     "Q WF 64 + 8", "D W 64 + 8", "C W 64 + 4", "Q WF 64 + 4", "D W 64 + 4", "C W 64 + 4",
     "D FN", "C W 68 + 4", "C FN 0", "C W 64", "D FN",
     "Q WF 68 + 4", "D W 68 + 4", "C W 68 + 4", "C FN 0", "C W 68",
-  ])
-  expect times.map(each => each.3) == [:which_flush, :which_flush, :which_flush]
+  ]
+  expect times_of(events).map(each => each.3) == [:which_flush, :which_flush]
+  expect unfinished_of(events) == [(4, :which_flush)]
 }
 
 test "the end of a flush request doesn't finish a forced write of block 0" {
@@ -154,7 +162,8 @@ test "a completion that's a guess may have an end to come, until three flushes h
   flush_count = each(0..=3)
   for _ in 0..flush_count { events += ["D FN", "C FN 0"] }
   events += ["Q WF 64 + 2", "D W 64 + 2", "C W 64 + 2", "D FN", "C FN 0", "C W 64"]
-  expect (times_of(events)[2].3 is none) == (flush_count == 3)
+  expect (times_of(events)[1].3 is none) == (flush_count == 3)
+  expect unfinished_of(events) == [(2, :same_blocks(1))]
 }
 
 test "a send that's requeued after a part has completed still has one end" {
@@ -187,15 +196,14 @@ test "a flush that's a guess may have served a request, whose end names block 0"
 
 test "a merged forced write whose end never comes is flagged" {
   events: List<Str> = ["Q WF 64 + 8", "Q WF 72 + 8", "D W 64 + 16", "C W 64 + 8"]
-  expect times_of(events) == [(3, 4, 4, :which_flush)]
+  expect unfinished_of(events) == [(1, :which_flush), (2, none)]
 }
 
 test "a guess about a write with a flush before it leaves an end in doubt too" {
-  times = times_of([
+  expect unfinished_of([
     "Q W 64 + 8", "Q FW 64 + 8", "D FN", "C FN 0", "D W 64 + 8", "D W 64 + 8", "C W 64 + 8",
     "C W 64 + 8", "Q WF 64 + 8", "D W 64 + 8", "C W 64 + 8",
-  ])
-  expect times[2].3 == :which_flush
+  ]) == [(9, :which_flush)]
 }
 
 test "a flush request takes only one of the ends that name block 0" {

@@ -146,9 +146,6 @@ pub fn Flushes.hold_back(edit self, take request: Finished) -> Finished? {
   @ends.hold_back(request)
 }
 
-// Returns the writes with an end that isn't in the trace.
-pub fn Flushes.release_writes(edit self) -> List<Finished> { @ends.give_up() }
-
 pub fn Flushes.unfinished(self) -> List<Unfinished> {
   var all = @waiters.map(waiter => waiter.unfinished(@is_next_doubted))
   for command in @in_drive { all.append(command.unfinished()) }

@@ -27,7 +27,6 @@ fn analyze(options: Options) -> Analysis {
   var result = Analysis.new(options.slow)
   input = io.reader_or_stdin(options.file?.path())
   input.each_line(line => result.add_line(line))
-  result.finish()
   result
 }
 

@@ -142,12 +142,11 @@ test "a forced write waits for the flush that follows it" with scenarios {
   })
 }
 
-test "it finishes with its blocks if the drive forced it, or if its end isn't traced"
-    with scenarios {
+test "it finishes with its blocks only if the drive forced it" with scenarios {
   by_drive = journal_commit.map(event => event.replace(" WS 64 + 8", " WFS 64 + 8"))
   with_tool(() => {
     expect report_of("", by_drive.map(event => event[..])).contains("Slowest: 5.000 ms")
-    expect report_of("", journal_commit[..5]).contains("Slowest: 5.000 ms")
+    expect report_of("", journal_commit[..5]).contains(" 1 unfinished")
   })
 }
 

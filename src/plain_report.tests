@@ -198,7 +198,9 @@ fn unfinished_lines(history: History, options: Options) -> List<Text> {
   ]
   rows = history.unfinished.sorted_by(request => request.facts.line).map(request => {
     age = millis(history.end - request.queued)
-    row(request.facts, [age, "{request.in_host}", "{request.in_drive}"], [])
+    is_written = request.facts.is_forced and request.in_host + request.in_drive == 0
+    notes: List<Text> = if is_written { ["waiting for its flush to end"] } else { [] }
+    row(request.facts, [age, "{request.in_host}", "{request.in_drive}"], notes)
   })
 
   heading + limited(rows, options)

@@ -145,7 +145,8 @@ fn request_table(slow: [Finished], flushes: [Flush], limits: Limits) -> Text {
 fn unfinished_section(oldest_first: [Unfinished], end: Nanos, limits: Limits) -> Text {
   rows = oldest_first.first_items(limits.rows).map(request => {
     figures = [as_millis(end - request.queued), "{request.in_host}", "{request.in_drive}"]
-    identity(request.facts) + figures + [notes(request.facts).join("; ")]
+    remarks = wait_notes(request) + notes(request.facts)
+    identity(request.facts) + figures + [remarks.join("; ")]
   })
 
   "Unfinished when the trace ended at {as_seconds(end)} s\n"
@@ -182,6 +183,13 @@ fn piece_notes(request: Finished) -> List<Text> {
   }
 
   all
+}
+
+// Only a forced write can be unfinished with none of its blocks left.
+fn wait_notes(request: Unfinished) -> List<Text> {
+  if request.facts.work is :flush or request.in_host > 0 or request.in_drive > 0 { return [] }
+
+  ["waiting for its flush to end"]
 }
 
 fn notes(facts: Facts) -> List<Text> {

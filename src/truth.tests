@@ -9,7 +9,6 @@ import ./outcome { Finished, Unfinished }
 fn analysis_of(lines: [Text]) -> Analysis {
   var found = Analysis.new(0s)
   for line in lines { found.add_line(line) }
-  found.finish()
   expect found.unreadable.count == 0
   found
 }
