@@ -17,3 +17,10 @@ test "a flush that was over, was overtaken or was sent later held nothing" {
 }
 
 test "time under two flushes counts once" { expect held_by([(110, 150), (120, 160)]) == (50, 0) }
+
+test "a flush that a forced write went ahead of, or overtook, didn't hold it in the drive" {
+  flush = Flush { line: 1, span: Span { start: each(201, 200), end: 310 }, is_ambiguous: false }
+  hold =
+    hold_on(Timing { queued: 100, sent: 200, completed: 300, finished: 320, requeued: 0 }, [flush])
+  expect (hold.outside_drive, hold.in_drive) == (10, 0)
+}
