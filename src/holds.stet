@@ -33,6 +33,11 @@ pub fn hold_on(timing: Timing, flushes: [Flush]) -> Hold {
   claim result.in_drive <= timing.drive()
   claim result.outside_drive <= timing.host() + timing.requeued
 
+  // The drive's time is put down only to a flush that went in no later, and came out no later.
+  claim result.in_drive == 0 or any flush in flushes {
+    flush.span.start <= timing.sent and timing.sent < flush.span.end <= timing.completed
+  }
+
   // It's held for just the time that it shared with those flushes, and no moment counts twice.
   claim result.in_drive == time_under(result.flushes, timing.sent, timing.completed)
   claim result.outside_drive
