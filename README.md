@@ -62,8 +62,9 @@ Of a finished request's times:
   nothing to that.
 - Host, requeued and drive time add up to the total, before they're cut to microseconds to print.
 - The time held by flushes is just the time that the request shared with those that held it, with no
-  moment counted twice. It's never more than the request's own time, in the drive or outside it. If
-  the flushes are in the order of their ends, those that held it are the ones that NOTES.md says.
+  moment counted twice. In the drive, only a flush that went in and came out no later counts. It's
+  never more than the request's own time, in the drive or outside it.
+- If the flushes are in the order of their ends, those that held it are the ones that NOTES.md says.
 - Its cause is the one that NOTES.md gives. The drive is never named for a request that spent half
   its time or more before the last send, and nothing is named that had less than a quarter of its time.
 - Grouping puts each slow request in exactly one stall.

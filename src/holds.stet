@@ -16,6 +16,11 @@ fn did_hold(flush: Span, timing: Timing) -> Bool {
   flush.start <= timing.sent or flush.end > timing.completed
 }
 
+// Only a flush that stayed ahead of a request can have held it in the drive.
+fn was_ahead(flush: Span, timing: Timing) -> Bool {
+  flush.start <= timing.sent and flush.end <= timing.completed
+}
+
 // The nanoseconds from `start` to `end` in which any of the flushes was in the drive.
 spec fn time_under(flushes: [Flush], start: Int, end: Int) -> Int {
   range_list(start, end).count(moment => flushes.any(flush => flush.span.has(moment)))
@@ -39,7 +44,13 @@ pub fn hold_on(timing: Timing, flushes: [Flush]) -> Hold {
   }
 
   // It's held for just the time that it shared with those flushes, and no moment counts twice.
-  claim result.in_drive == time_under(result.flushes, timing.sent, timing.completed)
+  claim result.in_drive == time_under(
+    result.flushes.filter(
+      flush => flush.span.start <= timing.sent and flush.span.end <= timing.completed
+    ),
+    timing.sent,
+    timing.completed,
+  )
   claim result.outside_drive
     == time_under(result.flushes, timing.queued, timing.sent)
       + time_under(result.flushes, timing.completed, timing.finished)
@@ -57,7 +68,11 @@ pub fn hold_on(timing: Timing, flushes: [Flush]) -> Hold {
   last = flushes.partition_point(flush => flush.span.end <= timing.finished)
   holders = flushes[first..last].filter(flush => did_hold(flush.span, timing))
   cover = Cover.of(holders.map(flush => flush.span))
-  in_drive = cover.within(Span { start: timing.sent, end: timing.completed })
-  in_all = cover.within(Span { start: timing.queued, end: timing.finished })
-  Hold { flushes: holders, in_drive, outside_drive: in_all - in_drive }
+  before = cover.within(Span { start: timing.queued, end: timing.sent })
+  after = cover.within(Span { start: timing.completed, end: timing.finished })
+
+  ahead = holders.filter(flush => was_ahead(flush.span, timing))
+  in_drive = Cover.of(ahead.map(flush => flush.span))
+    .within(Span { start: timing.sent, end: timing.completed })
+  Hold { flushes: holders, in_drive, outside_drive: before + after }
 }

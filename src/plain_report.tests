@@ -54,7 +54,11 @@ fn holders(timing: Timing, flushes: [Flush]) -> List<Flush> {
 
 fn time_held(timing: Timing, flushes: [Flush], start: Int, end: Int) -> Int {
   held_by = holders(timing, flushes)
-  time_when(start, end, moment => held_by.any(flush => flush.span.start <= moment < flush.span.end))
+  time_when(start, end, moment => held_by.any(flush => {
+    is_behind = flush.span.start > timing.sent or flush.span.end > timing.completed
+    flush.span.start <= moment < flush.span.end
+      and not (is_behind and timing.sent <= moment < timing.completed)
+  }))
 }
 
 fn cause(timing: Timing, flushes: [Flush]) -> Text {
