@@ -58,6 +58,17 @@ test "a wait behind a slow drive isn't a second cause, but a wait after it is" {
   expect verdict.backed_up == 1
 }
 
+// A forced write, which waited in the host from its completion until it finished.
+fn forced_at(queued: Int, sent: Int, completed: Int, finished: Int) -> Finished {
+  request = request_at(queued, sent, completed)
+  Finished { ..request, timing: Timing { ..request.timing, finished } }
+}
+
+test "a forced write's wait after its blocks counts as much as its wait before them" {
+  expect group([request_at(0, 0, 11), forced_at(9, 10, 11, 500)])[0].verdict([]).backed_up == 0
+  expect group([request_at(2, 2, 499), forced_at(0, 1, 2, 500)])[0].verdict([]).backed_up == 1
+}
+
 test "a backlog that a quick drive is working through is the host's" {
   backlog = List.filled_by(50, i => request_at(i, i + 100, i + 101))
   expect group(backlog)[0].verdict([])
