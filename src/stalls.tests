@@ -69,6 +69,23 @@ test "a forced write's wait after its blocks counts as much as its wait before t
   expect group([request_at(2, 2, 499), forced_at(0, 1, 2, 500)])[0].verdict([]).backed_up == 1
 }
 
+test "the host is let off just when the drive was slow for most of a request's time outside it" (
+  times: [Small; 4],
+  start: Small,
+  length: Small,
+) {
+  [queued, sent, completed, finished] = times.sorted() else panic("there are four")
+  write = forced_at(queued, sent, completed, finished)
+  stuck = request_at(start, start, start + length + 1)
+  waited = List
+    .filled_by(finished - queued, i => queued + i)
+    .filter(moment => not (sent <= moment < completed))
+  behind = waited.count(moment => start <= moment <= start + length)
+  is_let_off = waited.size >= completed - sent and 2 * behind > waited.size
+  expect group([stuck, write]).sum(stall => stall.verdict([]).backed_up)
+    == if is_let_off { 1 } else { 0 }
+}
+
 test "a backlog that a quick drive is working through is the host's" {
   backlog = List.filled_by(50, i => request_at(i, i + 100, i + 101))
   expect group(backlog)[0].verdict([])
