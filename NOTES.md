@@ -64,5 +64,6 @@
   requeued time. It's a flush instead if one held it for most of its time in the drive, or in the
   second case outside it.
 - A request that spent most of its wait in the host while the drive held a slow one is counted as
-  "waiting in the host meanwhile", and not as a cause. Its time is still the host's.
+  "waiting in the host meanwhile", and not as a cause. Its time is still the host's. A forced write's
+  wait after its blocks is part of that wait.
 - A trace whose time goes backward is refused, with a command that sorts it.

@@ -142,12 +142,12 @@ fn cause_line(stall: [Finished], flushes: [Flush]) -> Text {
   stuck = timings.filter(timing => cause(timing, flushes) == "the drive")
   var causes = Map<Text, Int>(), waiting = 0
   for timing in timings {
-    behind = time_when(
-      timing.queued,
-      timing.sent,
-      moment => stuck.any(other => other.sent <= moment < other.completed),
-    )
-    if cause(timing, flushes) == "the host" and 2 * behind > timing.sent - timing.queued {
+    behind = time_when(timing.queued, timing.finished, moment => {
+      not (timing.sent <= moment < timing.completed)
+        and stuck.any(other => other.sent <= moment < other.completed)
+    })
+
+    if cause(timing, flushes) == "the host" and 2 * behind > total(timing) - drive(timing) {
       waiting += 1
     } else {
       causes.increment(cause(timing, flushes))

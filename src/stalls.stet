@@ -97,8 +97,7 @@ pub fn Stall.verdict(self, flushes: [Flush]) -> Verdict {
 
   drive_was_slow = Cover.of(slow_in_drive)
   for index, request in @requests {
-    wait = Span { start: request.timing.queued, end: request.timing.sent }
-    if causes[index] is :host and drive_was_slow.within(wait) > wait.length() / 2 {
+    if causes[index] is :host and was_backed_up(request.timing, drive_was_slow) {
       verdict.backed_up += 1
     } else {
       verdict.causes.increment(causes[index])
@@ -106,4 +105,12 @@ pub fn Stall.verdict(self, flushes: [Flush]) -> Verdict {
   }
 
   verdict
+}
+
+// A request is outside the drive until its last send, and again if it then waits for a flush.
+fn was_backed_up(timing: Timing, drive_was_slow: Cover) -> Bool {
+  before = Span { start: timing.queued, end: timing.sent }
+  after = Span { start: timing.completed, end: timing.finished }
+  drive_was_slow.within(before) + drive_was_slow.within(after)
+    > (before.length() + after.length()) / 2
 }
