@@ -164,6 +164,20 @@ test "a forced write whose flush hangs is unfinished" with scenarios {
   })
 }
 
+test "a flush that hung until it was requeued is named, and the host isn't blamed" with scenarios {
+  after_reset: List<Str> = [
+    "31.006 R FN 0 [0]",
+    "31.007 D FN [kworker]",
+    "31.008 C FN 0 [0]",
+    "31.008 C WS 64 [0]",
+  ]
+  with_tool(() => {
+    output = report_of("", journal_commit[..6] + after_reset)
+    expect output.contains("Cause: a flush (1 request)")
+    expect output.contains("Flush on line 6: 30000.000 ms until it was requeued, held 1 request")
+  })
+}
+
 test "a request that takes exactly --slow is slow" with scenarios {
   with_tool(() => {
     expect report_of("--slow 42ms", split_read).contains(" 1 slow ")
