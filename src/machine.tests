@@ -85,8 +85,14 @@ pub data Flush {
   stage: FlushStage = :gathering,
   line: Int = 0,
   times: Cell = Cell { request: 0, block: 0 },
+  sends: List<(Int, Int, Int)> = [],  // The line, start and end of each that has come back.
   requests: List<Int> = [],
   has_had_rival: Bool = false,
+}
+
+fn Flush.come_back(edit self, stage: FlushStage, now: Int) {
+  @stage = stage
+  @sends.push((@line, @times.sent, now))
 }
 
 // The line that's still to come for work that involved a flush.
@@ -260,14 +266,14 @@ fn Machine.requeue_flush(edit self, index: Size) {
   }
 
   edit flush = @flushes[index]
-  flush.stage = :requeued
+  flush.come_back(:requeued, @now)
   flush.times.requeued += @now - flush.times.sent
   for line in @flush_requests(@flushes[index]) { @truths[line].facts.requeues += 1 }
   @emit(drive, "R FN 0 [0]")
 }
 
 fn Machine.complete_flush(edit self, index: Size) {
-  @flushes[index].stage = :completed
+  @flushes[index].come_back(:completed, @now)
   @flushes[index].times.completed = @now
   flush = @flushes[index]
   error = @interrupt(flush.drive, "C FN 0")

@@ -83,16 +83,13 @@ fn check_flushes(found: Flushes, world: Machine, drive: Size) {
   truths = world.flushes.filter(flush => flush.drive == drive)
   expect found.completed.map(flush => flush.span.end).is_sorted()
   for flush in found.completed.filter(each => not each.is_ambiguous) {
-    expect truths.any(
-      truth => (truth.line, truth.times.sent, truth.times.completed)
-        == (flush.line, flush.span.start, flush.span.end)
-    )
+    expect truths.any(truth => truth.sends.has((flush.line, flush.span.start, flush.span.end)))
   }
 
   if truths.any(truth => truth.has_had_rival) or world.has_rival_writes(drive) { return }
 
   expect found.completed.count(flush => not flush.is_ambiguous)
-    == truths.count(truth => truth.stage is :completed)
+    == truths.sum(truth => truth.sends.size)
   expect found.outstanding().count == truths.count(truth => truth.stage is :in_drive | :requeued)
   expect found.unmatched.count == 0
 }
