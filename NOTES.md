@@ -55,9 +55,9 @@
   those last two, and then the oldest send.
 - It's flagged too if a guessed completion or flush may have such an end to come, which it may until
   three flushes that aren't flagged have completed, or if it was merged and lacks an end.
-- A flush held a request if it completed in the request's life, and was either sent no later than the
-  request or completed after its blocks did. In the drive, a request is held only by a flush that
-  was sent no later and completed no later.
+- A flush held a request if it came back, completed or requeued, in the request's life, and was either
+  sent no later than the request or came back after its blocks did. In the drive, a request is held
+  only by a flush that was sent no later and came back no later. Each send of a flush is listed apart.
 - A stall is a device's slow requests whose lives overlap or touch. The one with the slowest request
   is shown first. Unfinished requests are listed apart, oldest first, and are in no stall.
 - A request's cause is the drive if most of its time was there, and otherwise the larger of host and

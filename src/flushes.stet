@@ -9,8 +9,8 @@ import ./outcome { Facts, Finished, Progress, Tally, Unfinished }
 import ./spans { Span }
 import ./trace { Event }
 
-// A flush that completed, with the line that sent it and its time in the drive.
-pub data Flush { line: Int, span: Span, is_ambiguous: Bool }
+// One send of a flush, with its line and the time until it completed or was requeued.
+pub data Flush { line: Int, span: Span, is_ambiguous: Bool, is_requeued: Bool = false }
 
 data Waiter { facts: Facts, journey: Journey }
 
@@ -18,6 +18,10 @@ data Command { line: Int, sent: Nanos, waiters: List<Waiter> = [], is_ambiguous:
 
 fn Command.advance(edit self, step: Step, now: Nanos) {
   for edit waiter in @waiters { waiter.journey.advance(step, now) }
+}
+
+fn Command.until(self, now: Nanos) -> Flush {
+  Flush { line: @line, span: Span { start: @sent, end: now }, is_ambiguous: @is_ambiguous }
 }
 
 pub type Flushes {
@@ -29,7 +33,7 @@ pub type Flushes {
   pub readonly ends: Ends = Ends.new(),
   in_drive: Deque<Command> = Deque(),
   requeued: Deque<Command> = Deque(),
-  pub readonly completed: List<Flush> = [],  // In the order of their ends.
+  pub readonly returned: List<Flush> = [],  // In the order of their ends.
   pub readonly unmatched: Tally = Tally {},
 }
 
@@ -92,6 +96,7 @@ fn Flushes.requeue(edit self, now: Nanos) {
   }
 
   command.advance(:requeue, now)
+  @returned.push(Flush { ..command.until(now), is_requeued: true })
   for edit waiter in command.waiters { waiter.facts.requeues += 1 }
   @requeued.push_back(command)
 }
@@ -104,8 +109,7 @@ fn Flushes.complete(edit self, line: Int, error: Int, now: Nanos) -> List<Finish
   }
 
   command.advance(:complete, now)
-  span = Span { start: command.sent, end: now }
-  @completed.push(Flush { line: command.line, span, is_ambiguous: command.is_ambiguous })
+  @returned.push(command.until(now))
   @ends.note_flush(command.line, command.is_ambiguous)
   for edit waiter in command.waiters {
     @ends.expect_at_once(flush_request_start, line)

@@ -29,7 +29,7 @@ fn Run.results(self) -> List<(Int, Int, Int, Ambiguity?)> {
 test "a flush doesn't serve a request that came after it was sent" {
   run = follow(["Q FWS", "D FN", "Q FWS", "C FN 0", "C WS 0", "D FN", "C FN 0", "C WS 0"])
   expect run.results() == [(1, 2, 4, none), (3, 6, 7, none)]
-  expect run.flushes.completed.map(flush => flush.span)
+  expect run.flushes.returned.map(flush => flush.span)
     == [Span { start: 2, end: 4 }, Span { start: 6, end: 7 }]
 }
 
@@ -47,7 +47,7 @@ test "a flush that may be for someone else is a guess" {
 test "two flushes in the drive can't be told apart" {
   run = follow(["Q FWS", "D FN", "Q FWS", "D FN", "C FN 0", "C FN 0"])
   expect run.results() == [(1, 2, 5, :which_flush), (3, 4, 6, :which_flush)]
-  expect run.flushes.completed.all(flush => flush.is_ambiguous)
+  expect run.flushes.returned.all(flush => flush.is_ambiguous)
 }
 
 test "a flush from before the trace, and one that outlasts it" {

@@ -260,7 +260,7 @@ fn expect_plain_report(setup: Setup, options: plain_report.Options) {
       device: "{id.major},{id.minor}",
       finished: device.slow,
       unfinished: device.unfinished(),
-      flushes: device.flushes.completed,
+      flushes: device.flushes.returned,
       unmatched: device.unmatched(),
       outstanding: device.flushes.outstanding(),
       end: world.last_event,

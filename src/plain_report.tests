@@ -168,7 +168,8 @@ fn is_uncertain(request: Finished, flushes: [Flush]) -> Bool {
 fn flush_lines(stall: [Finished], flushes: [Flush]) -> List<Text> {
   holds = stall.flat_map(request => holders(request.timing, flushes))
   Set.of(holds).keys().sorted_by(flush => flush.span.start - flush.span.end).map(flush => {
-    "Flush on line {flush.line}: {millis(flush.span.end - flush.span.start)} ms in the drive, "
+    "Flush on line {flush.line}: {millis(flush.span.end - flush.span.start)} ms "
+      + (if flush.is_requeued { "until it was requeued, " } else { "in the drive, " })
       + "held {requests(holds.count(each => each == flush))}"
       + if flush.is_ambiguous { " (AMBIGUOUS: overlaps another flush)" } else { "" }
   })

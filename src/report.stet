@@ -60,7 +60,7 @@ fn stall_sections(device: Device, limits: Limits) -> List<Text> {
   all.sort_by_int(stall => -totals_of(stall).longest)
   var sections = List<Text>()
   for index, stall in all.first_items(limits.stalls) {
-    text = stall_text(stall, device.flushes.completed, limits)
+    text = stall_text(stall, device.flushes.returned, limits)
     sections.push("Stall {index + 1} of {all.size.with_commas()}: {text}")
   }
 
@@ -93,7 +93,8 @@ fn stall_text(stall: Stall, flushes: [Flush], limits: Limits) -> Text {
 fn flush_lines(held: Map<Flush, Int>, limits: Limits) -> Text {
   var text = ""
   for flush in held.keys().sorted_by(each => -each.span.length()).first_items(limits.rows) {
-    text += "  Flush on line {flush.line}: {as_millis(flush.span.length())} ms in the drive, "
+    place = if flush.is_requeued { "until it was requeued" } else { "in the drive" }
+    text += "  Flush on line {flush.line}: {as_millis(flush.span.length())} ms {place}, "
     text += "held {requests(held[flush])}"
     text += if flush.is_ambiguous { " (AMBIGUOUS: overlaps another flush)\n" } else { "\n" }
   }

@@ -81,14 +81,14 @@ fn check_device(device: Device, world: Machine, drive: Size) {
 
 fn check_flushes(found: Flushes, world: Machine, drive: Size) {
   truths = world.flushes.filter(flush => flush.drive == drive)
-  expect found.completed.map(flush => flush.span.end).is_sorted()
-  for flush in found.completed.filter(each => not each.is_ambiguous) {
+  expect found.returned.map(flush => flush.span.end).is_sorted()
+  for flush in found.returned.filter(each => not each.is_ambiguous) {
     expect truths.any(truth => truth.sends.has((flush.line, flush.span.start, flush.span.end)))
   }
 
   if truths.any(truth => truth.has_had_rival) or world.has_rival_writes(drive) { return }
 
-  expect found.completed.count(flush => not flush.is_ambiguous)
+  expect found.returned.count(flush => not flush.is_ambiguous)
     == truths.sum(truth => truth.sends.size)
   expect found.outstanding().count == truths.count(truth => truth.stage is :in_drive | :requeued)
   expect found.unmatched.count == 0
