@@ -146,6 +146,13 @@ test "a flush request whose end isn't traced doesn't take a later write's" {
   ]) == [(5, 6, 9, none)]
 }
 
+test "but that end may only be late, so the write is flagged" {
+  expect times_of([
+    "Q FWS", "D FN", "C FN 0", "Q WF 0 + 8", "D W 0 + 8", "C W 0 + 8", "D FN", "C FN 0", "C W 0",
+    "C W 0",
+  ]) == [(5, 6, 9, :which_flush)]
+}
+
 test "a write that the drive forced has no end to come" {
   expect times_of([
     "Q WF 64 + 8", "D W 64 + 8", "C W 64 + 8", "D FN",
