@@ -237,7 +237,7 @@ fn Machine.note_rivals(edit self, drive: Size) {
   }
 }
 
-// As NOTES.md supposes, a requeued flush goes before a new one, and so does an end that's due.
+// As NOTES.md supposes, a requeued flush goes before a new one.
 fn Machine.send_flush(edit self, index: Size) {
   Flush { drive, stage, .. } = @flushes[index]
   others = @flushes.filter(other => other.drive == drive and other.stage is :in_drive | :requeued)
@@ -245,10 +245,6 @@ fn Machine.send_flush(edit self, index: Size) {
     if not @may_overlap(index) or others.any(other => other.stage is :requeued) { return }
 
     @note_rivals(drive)
-  }
-
-  while @ends.find_where(end => end.drive == drive and @is_flushed(end.needs_flush)) is some(due) {
-    @end(due)
   }
 
   @emit(drive, "D FN [kworker]")
