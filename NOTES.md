@@ -10,7 +10,7 @@
 - **Whose time is a send that was requeued?** It may be a driver that was busy, or a drive that hung
   until it was reset. The trace can't tell, so that time is shown apart and blamed on neither.
 - **Which flush does a line mean?** Flushes have no blocks, so rule 4 supposes that a requeued flush
-  is sent again before a new one, and that an end that's due is traced before the next flush is sent.
+  is sent again before a new one.
   It also supposes that once a driver has handed a flush back unsent while another was in the drive,
   no later flush overlaps those. That looks just like a requeue, so only those two are flagged.
 - **What does a forced write's end name, if it completed in parts?** Any part's start is accepted.
@@ -52,7 +52,7 @@
   is unfinished.
 - A forced write is flagged if other work is waiting for an end that names the same block: another
   forced write, a write with a flush before it, or at block 0 a flush request. The guess is one of
-  those last two, and then the oldest send.
+  those last two, unless a whole flush has passed since it was due, and then the oldest send.
 - It's flagged too if a guessed completion or flush may have such an end to come, which it may until
   three flushes that aren't flagged have completed, or if it was merged and lacks an end.
 - A flush held a request if it came back, completed or requeued, in the request's life, and was either

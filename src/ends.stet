@@ -50,6 +50,7 @@ pub type Ends {
   requeued: Map<Block, Int> = Map(),  // Sends that are partly done, by where the rest starts.
   writes: Map<Int, Write> = Map(),
   due: Map<Block, Due> = Map(),
+  last_flush: Int = 0,                // The line that sent the latest flush to complete.
   doubted: Map<Block, Size> = Map(),  // How many more flushes each doubt lasts for.
 }
 
@@ -108,8 +109,7 @@ pub fn Ends.doubt(edit self, start: Block) {
 pub fn Ends.note_unknown_flush(edit self) { @doubt(flush_request_start) }
 
 pub fn Ends.note_flush(edit self, sent_on_line: Int, is_ambiguous: Bool) {
-  // An end that was due before the flush was sent, and still hasn't come, isn't traced.
-  @due.retain((_, due) => due.line > sent_on_line)
+  @last_flush = sent_on_line
   if is_ambiguous { return @note_unknown_flush() }
 
   for _, edit flushes_left in @doubted { flushes_left -= 1 }
@@ -126,11 +126,13 @@ pub fn Ends.hold_back(edit self, take request: Finished) -> Finished? {
 
 // Returns the writes that an end finishes.
 pub fn Ends.end(edit self, start: Block, error: Int, now: Nanos) -> List<Finished> {
-  if edit @due.get(start) is some(due) {
-    due.count -= 1
-    if due.count == 0 { @due.swap_remove(start) }
-    _ = @guess_at(start)
-    return []
+  if @due.get(start) is some(due) {
+    // One that was due a whole flush ago may not be traced, so a send's turn comes first.
+    has_rival = @guess_at(start)
+    if not has_rival or due.line > @last_flush {
+      if due.count == 1 { @due.swap_remove(start) } else { @due[start].count -= 1 }
+      return []
+    }
   }
 
   line = @oldest_at(start) else return []

@@ -143,7 +143,7 @@ test "nor does that of a write that only had a flush before it" {
 test "a flush request whose end isn't traced doesn't take a later write's" {
   expect times_of([
     "Q FWS", "D FN", "C FN 0", "Q WF 0 + 8", "D W 0 + 8", "C W 0 + 8", "D FN", "C FN 0", "C W 0",
-  ]) == [(5, 6, 9, none)]
+  ]) == [(5, 6, 9, :which_flush)]
 }
 
 test "but that end may only be late, so the write is flagged" {
@@ -225,7 +225,7 @@ test "nothing is kept of a write that has ended" {
     "D FN", "C FN 0", "C W 68",
   ])
   device = found.devices.values()[0]
-  Ends { sends, by_start, requeued, writes, due, doubted } = device.flushes.ends
+  Ends { sends, by_start, requeued, writes, due, last_flush: _, doubted } = device.flushes.ends
   expect device.finished.count == 1
   expect sends.size + by_start.size + requeued.size + writes.size + due.size + doubted.size == 0
 }
