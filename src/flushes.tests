@@ -69,3 +69,22 @@ test "that doubt is over once both have been sent" {
   ])
   expect run.results() == [(1, 5, 6, :which_flush), (3, 7, 8, :which_flush), (9, 10, 11, none)]
 }
+
+test "a request that missed a flush may be the one that the next is for" {
+  run = follow(["Q FWS", "Q FWS", "D FN", "C FN 0", "C WS 0", "Q FWS", "D FN", "C FN 0"])
+  expect run.results().last() == (6, 7, 8, :which_flush)
+}
+
+test "a new flush may be sent ahead of one that was requeued" {
+  run = follow(["Q FWS", "D FN", "R FN 0", "Q FWS", "D FN", "C FN 0", "D FN", "C FN 0"])
+  expect run.results() == [(1, 5, 6, :which_flush), (4, 7, 8, :which_flush)]
+}
+
+test "a flush that only seemed to be requeued may outlast later ones" {
+  run = follow([
+    "Q FWS", "D FN", "Q FWS", "R FN 0", "D FN", "C FN 0", "C WS 0",
+    "Q FWS", "D FN", "C FN 0", "C WS 0", "Q FWS", "D FN", "C FN 0",
+  ])
+  expect run.results().last() == (12, 13, 14, :which_flush)
+  expect run.flushes.returned.all(flush => flush.is_ambiguous)
+}
