@@ -38,8 +38,9 @@ pub data Command {
   cells: List<Cell>,
   flushes_first: Bool,
   is_forced: Bool,
-  needs_flush: Size? = none,
-  part_starts: List<Int> = [],  // What its end may name, of the parts that have completed.
+  needs_flushes: List<Size> = [],
+  later_flushes: List<Size> = [],  // Those that its end has to wait for.
+  part_starts: List<Int> = [],     // What its end may name, of the parts that have completed.
   first_part_line: Int? = none,
   written: Set<Int> = Set(),  // The requests that those were for.
   is_sent: Bool = false,
@@ -87,7 +88,9 @@ pub data Flush {
   times: Cell = Cell { request: 0, block: 0 },
   sends: List<(Int, Int, Int)> = [],  // The line, start and end of each that has come back.
   requests: List<Int> = [],
-  has_had_rival: Bool = false,
+  has_had_rival: Bool = false,  // Another may have been in the drive with it.
+  // A flush was sent in its life that may have been for any of several.
+  is_contested: Bool = false,
 }
 
 fn Flush.come_back(edit self, stage: FlushStage, now: Int) {
@@ -96,7 +99,12 @@ fn Flush.come_back(edit self, stage: FlushStage, now: Int) {
 }
 
 // The line that's still to come for work that involved a flush.
-data End { drive: Size, start: Int, needs_flush: Size? = none, forced_writes: Set<Int> = Set() }
+data End {
+  drive: Size,
+  start: Int,
+  needs_flushes: List<Size> = [],
+  forced_writes: Set<Int> = Set(),
+}
 
 // A start that an end could name. The work that ends is known by the line of its first completion.
 data Name { drive: Size, start: Int, work: Int, requests: Set<Int> = Set() }
@@ -145,8 +153,11 @@ pub data Machine {
   splitters: Map<Int, Splitter> = Map(),
   has_set_up: Set<Size> = Set(),
   flushes: List<Flush> = [],
-  handed_back: Map<Size, Size> = Map(),  // See `may_overlap`.
-  doubted_drives: Set<Size> = Set(),
+  // Until a drive is at rest, a trace may not show how many flushes it's owed, or has in it.
+  unsure_owed: Set<Size> = Set(),
+  unsure_in_drive: Set<Size> = Set(),
+  // For all that the trace shows, these drives have a flush or an end still to come for good.
+  never_at_rest: Set<Size> = Set(),
   ends: List<End> = [],
   names: List<Name> = [],
   truths: Map<Int, Truth> = Map(),
@@ -179,22 +190,21 @@ fn Machine.interrupt(edit self, drive: Size, event: Str) -> Int? {
   if error == 0 { none } else { error }
 }
 
-// Returns the flush that will serve whatever asks for one now.
+// Returns the flush that will serve whatever asks for one now, which may just miss the next.
 fn Machine.next_flush(edit self, drive: Size) -> Size {
-  if @flushes.find_where(flush => flush.drive == drive and flush.stage is :gathering)
-      is some(index) {
+  if @flushes.find_last_where(flush => flush.drive == drive and flush.stage is :gathering)
+        is some(index)
+      and not @one_in(3) {
+    @unsure_owed.add(drive)
     return index
   }
 
-  // The doubt about a requeue among rivals lasts until the next new flush.
-  is_doubted = @doubted_drives.swap_remove(drive)
-  @flushes.push(Flush { drive, has_had_rival: is_doubted or @handed_back.has(drive) })
+  @flushes.push(Flush { drive })
   @flushes.size - 1
 }
 
-fn Machine.is_flushed(self, needed: Size?) -> Bool {
-  index = needed else return true
-  @flushes[index].stage is :completed
+fn Machine.is_flushed(self, needed: [Size]) -> Bool {
+  needed.all(index => @flushes[index].stage is :completed)
 }
 
 fn Machine.ask_for_flush(edit self, drive: Size, request: Int) -> Size {
@@ -219,16 +229,35 @@ fn Machine.queue_flush(edit self) {
 fn Machine.end(edit self, index: Size) {
   end = @ends.remove(index)
   error = @interrupt(end.drive, "C WS {end.start}")
+  works = Set.of(
+    @names.filter(name => (name.drive, name.start) == (end.drive, end.start)).map(name => name.work)
+  )
   for line in end.forced_writes {
+    if works.size > 1 { @never_at_rest.add(end.drive) }
     @truths[line].ended = @now
     @truths[line].facts.error = error else @truths[line].facts.error
   }
 }
 
-// A flush that's handed back while another is in the drive looks like a requeue of that other. No
-// trace can then show that a later flush overlaps them, so none does.
-fn Machine.may_overlap(self, index: Size) -> Bool {
-  @setup.overlaps_flushes and index <= (@handed_back.get(@flushes[index].drive) else index)
+// Whether more than one piece of work may seem to be waiting for a flush.
+fn Machine.is_crowded(self, drive: Size) -> Bool {
+  open = @flushes.filter(flush => flush.drive == drive and flush.stage is not :completed)
+  @unsure_owed.has(drive) or open.sum(flush => flush.requests.size) > 1
+}
+
+fn Machine.is_at_rest(self, drive: Size) -> Bool {
+  not @never_at_rest.has(drive)
+    and @flushes.all(flush => flush.drive != drive or flush.stage is :completed)
+    and @ends.all(end => end.drive != drive)
+    and @commands.all(each => each.drive != drive or not (each.flushes_first or each.is_forced))
+}
+
+// A requeue may be of a flush in the drive, or of another that's handed back unsent.
+fn Machine.note_requeue(edit self, drive: Size) {
+  if not @is_crowded(drive) { return }
+
+  @note_rivals(drive)
+  @unsure_in_drive.add(drive)
 }
 
 fn Machine.note_rivals(edit self, drive: Size) {
@@ -237,14 +266,19 @@ fn Machine.note_rivals(edit self, drive: Size) {
   }
 }
 
-// As NOTES.md supposes, a requeued flush goes before a new one.
-fn Machine.send_flush(edit self, index: Size) {
-  Flush { drive, stage, .. } = @flushes[index]
-  others = @flushes.filter(other => other.drive == drive and other.stage is :in_drive | :requeued)
-  if stage is :gathering and not others.is_empty() {
-    if not @may_overlap(index) or others.any(other => other.stage is :requeued) { return }
+fn Machine.is_flushing(self, drive: Size) -> Bool {
+  @flushes.any(flush => flush.drive == drive and flush.stage is :in_drive)
+}
 
-    @note_rivals(drive)
+fn Machine.send_flush(edit self, index: Size) {
+  drive = @flushes[index].drive
+  if @is_flushing(drive) and not @setup.overlaps_flushes { return }
+
+  if @is_flushing(drive) or @unsure_in_drive.has(drive) { @note_rivals(drive) }
+  if @is_crowded(drive) {
+    for edit each in @flushes {
+      if each.drive == drive and each.stage is not :completed { each.is_contested = true }
+    }
   }
 
   @emit(drive, "D FN [kworker]")
@@ -256,11 +290,7 @@ fn Machine.send_flush(edit self, index: Size) {
 
 fn Machine.requeue_flush(edit self, index: Size) {
   drive = @flushes[index].drive
-  if @flushes.any(next => next.drive == drive and next.stage is :gathering) { @note_rivals(drive) }
-  if @flushes.any(next => next.drive == drive and next.stage is :requeued) {
-    @doubted_drives.add(drive)
-  }
-
+  @note_requeue(drive)
   edit flush = @flushes[index]
   flush.come_back(:requeued, @now)
   flush.times.requeued += @now - flush.times.sent
@@ -273,7 +303,7 @@ fn Machine.complete_flush(edit self, index: Size) {
   @flushes[index].times.completed = @now
   flush = @flushes[index]
   error = @interrupt(flush.drive, "C FN 0")
-  may_seem_requested = flush.has_had_rival or @has_rival_writes(flush.drive)
+  may_seem_requested = flush.has_had_rival or flush.is_contested or @has_rival_writes(flush.drive)
   if may_seem_requested or not @flush_requests(flush).is_empty() {
     @names.push(Name { drive: flush.drive, start: 0, work: @lines.size })
   }
@@ -296,11 +326,11 @@ fn Machine.work_on_a_flush(edit self, index: Size) {
 
 fn Machine.hand_back_flush(edit self, index: Size) {
   drive = @flushes[index].drive
-  if @flushes.any(flush => flush.drive == drive and flush.stage is :in_drive) {
-    if not @may_overlap(index) { return }
+  if @is_flushing(drive) {
+    if not @setup.overlaps_flushes { return }
 
-    @note_rivals(drive)
-    _ = @handed_back.get_or_insert(drive, index)
+    @note_requeue(drive)
+    @never_at_rest.add(drive)
   }
 
   @emit(drive, "R FN 0 [0]")
@@ -328,7 +358,7 @@ pub fn Machine.may_be_flagged(self, line: Int) -> Bool {
   if truth.facts.work is :flush {
     return @has_rival_writes(truth.drive)
       or @flushes.any(
-        flush => flush.requests.has(line) and (flush.has_had_rival or flush.requests.size > 1)
+        flush => flush.requests.has(line) and (flush.has_had_rival or flush.is_contested)
       )
   }
 
@@ -367,7 +397,7 @@ fn Machine.queue(edit self) {
 
   @truths[request] = Truth { drive, facts, queued: @now, blocks_left: cells.size }
   var command = Command { drive, kind, cells, flushes_first, is_forced }
-  if flushes_first { command.needs_flush = @ask_for_flush(drive, request) }
+  if flushes_first { command.needs_flushes = [@ask_for_flush(drive, request)] }
   for other in (@commands + @stranded).filter(each => each.is_rival_of(command)) {
     for cell in other.cells.filter(each => range.has(each.block)) {
       for line in [request, cell.request] { @truths[line].has_had_rival = true }
@@ -390,6 +420,10 @@ fn Machine.split(edit self, take front: Command) {
   pid = @idle_pid()
   if front.is_fresh and pid != 0 {
     @note_cuts(front.cells)
+    if back.flushes_first {
+      back.needs_flushes = [@ask_for_flush(back.drive, cells[0].request)]
+    }
+
     @emit_as(pid, front.drive, "X {front.flags()} {front.cells[0].block} / {cells[0].block} [job]")
     if @setup.kernel is not :terse {
       repeat: Command? = if @setup.kernel is :repeating { back } else { none }
@@ -408,8 +442,8 @@ fn Machine.split(edit self, take front: Command) {
 fn Machine.go_on_splitting(edit self, pid: Int) {
   drive = @splitters[pid].drive
   if @splitters[pid].repeat.take() is some(repeat) {
-    // It keeps its flags, so it asks for a flush again.
-    if repeat.flushes_first { _ = @ask_for_flush(drive, repeat.cells[0].request) }
+    // It keeps its flags, so it seems to ask for a flush again.
+    if repeat.flushes_first { @unsure_owed.add(drive) }
     @emit_as(pid, drive, "Q {repeat.text()} [job]")
     if @has_set_up.has(drive) { return }
   }
@@ -426,7 +460,7 @@ fn Machine.go_on_splitting(edit self, pid: Int) {
 fn Command.can_change(self) -> Bool { @part_starts.is_empty() or not @has_end() }
 
 fn Command.can_take(self, next: Command) -> Bool {
-  (next.drive, next.flags(), next.needs_flush) == (@drive, @flags(), @needs_flush)
+  (next.drive, next.flags(), next.needs_flushes) == (@drive, @flags(), @needs_flushes)
     and not next.is_sent
     and next.can_change()
     and next.splitter is none
@@ -495,11 +529,14 @@ fn Machine.complete(edit self, take command: Command, count: Int) {
   }
 
   if command.flushes_after() {
-    end.needs_flush = @ask_for_flush(command.drive, command.cells[0].request)
+    command.later_flushes.push(@ask_for_flush(command.drive, command.cells[0].request))
+    end.needs_flushes = command.later_flushes
     end.forced_writes = command.written
   }
 
   if not rest.is_empty() {
+    // Each part may seem to have an end of its own, or to take another's.
+    if command.has_end() { @never_at_rest.add(command.drive) }
     @commands.push(Command { ..command, cells: rest })
   } else if command.has_end() {
     @ends.push(end)
@@ -521,7 +558,7 @@ fn Machine.work_on_a_command(edit self, index: Size) {
   match (command.is_sent, @rng.below(12)) {
     (false, 1..=3) if size > 1 and command.can_change() => @split(command)
     (false, 4..=7) if command.can_change() => @merge(command)
-    (false, _) if not @is_flushed(command.needs_flush) => @commands.push(command)
+    (false, _) if not @is_flushed(command.needs_flushes) => @commands.push(command)
     (false, 0) | (true, 0..=2) => @requeue(command)
     (false, _) => @send(command)
     (true, 3..=5) => {
@@ -541,7 +578,7 @@ fn Machine.jobs(self) -> List<Job> {
   }
 
   for index, end in @ends {
-    if @is_flushed(end.needs_flush) { jobs.push(:end(index)) }
+    if @is_flushed(end.needs_flushes) { jobs.push(:end(index)) }
   }
 
   jobs
@@ -568,6 +605,13 @@ pub fn run(setup: Setup) -> Machine {
         :command(index) => machine.work_on_a_command(index)
         :flush(index) => machine.work_on_a_flush(index)
         :end(index) => machine.end(index)
+      }
+    }
+
+    for drive in 0..2 {
+      if machine.is_at_rest(drive) {
+        machine.unsure_owed.swap_remove(drive)
+        machine.unsure_in_drive.swap_remove(drive)
       }
     }
 

@@ -90,8 +90,12 @@ fn check_flushes(found: Flushes, world: Machine, drive: Size) {
 
   expect found.returned.count(flush => not flush.is_ambiguous)
     == truths.sum(truth => truth.sends.size)
-  expect found.outstanding().count == truths.count(truth => truth.stage is :in_drive | :requeued)
   expect found.unmatched.count == 0
+
+  // A new flush that's sent ahead of a requeued one looks like its resend.
+  if truths.any(truth => truth.stage is :requeued and truth.is_contested) { return }
+
+  expect found.outstanding().count == truths.count(truth => truth.stage is :in_drive | :requeued)
 }
 
 pub fn checked_analysis(world: Machine) -> Analysis {
