@@ -9,10 +9,6 @@
   last speaks for the request, since that's the one that the caller was waiting for.
 - **Whose time is a send that was requeued?** It may be a driver that was busy, or a drive that hung
   until it was reset. The trace can't tell, so that time is shown apart and blamed on neither.
-- **Which flush does a line mean?** Flushes have no blocks, so rule 4 supposes that a requeued flush
-  is sent again before a new one.
-  It also supposes that once a driver has handed a flush back unsent while another was in the drive,
-  no later flush overlaps those. That looks just like a requeue, so only those two are flagged.
 - **What does a forced write's end name, if it completed in parts?** Any part's start is accepted.
 
 ## Rules that must always hold
@@ -42,9 +38,13 @@
 - A Q line for just what a split left, as that process's next step, is the same request, as some
   kernels trace it. If the device has had no G line, and none comes next, it's a new request.
   If the split has a block of a flagged request, what it left is any range that starts at the cut.
-- A flush that's sent serves all the flush requests that are waiting. They're flagged if it had more
-  than one to serve, or a write too, or if another flush was in the drive with it. A requeue
-  while another flush is waiting to be sent may be of either, so both are flagged.
+- A flush that's sent is taken for the resend of a requeued one, or else to serve all the flush
+  requests that are waiting. Every request that waits is flagged if more than one piece of work may
+  be waiting. That includes work that may have just missed an earlier flush, until the ends show that
+  it's over. They can't show that once a write that involves a flush has been flagged.
+- A flush's own time is flagged if another may have been in the drive with it. A requeue while other
+  work may be waiting may be of a flush that was never sent, so it leaves that doubt until a flush is
+  sent with only one thing waiting.
 - A forced (FUA) write that the drive doesn't force itself finishes after the flush that follows it.
   That wait is host time, held by the flush. Each of its sends has one end, a C line that names just
   the start of the send or of a part of it that completed, and the write finishes at the last end.

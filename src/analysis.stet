@@ -46,6 +46,7 @@ fn Device.apply(edit self, line: Int, event: Event, threshold: Duration) {
   }
 
   for request in @flushes.apply(line, event) { @record(request, threshold) }
+  if not @tracker.may_need_flush() { @flushes.recount() }
 }
 
 fn Device.record(edit self, request: Finished, threshold: Duration) {

@@ -50,7 +50,8 @@ pub type Ends {
   requeued: Map<Block, Int> = Map(),  // Sends that are partly done, by where the rest starts.
   writes: Map<Int, Write> = Map(),
   due: Map<Block, Due> = Map(),
-  last_flush: Int = 0,                // The line that sent the latest flush to complete.
+  has_guessed: Bool = false,  // About a write that involves a flush, which may then not be over.
+  last_flush: Int = 0,  // The line that sent the latest flush to complete.
   doubted: Map<Block, Size> = Map(),  // How many more flushes each doubt lasts for.
 }
 
@@ -118,25 +119,33 @@ pub fn Ends.note_flush(edit self, sent_on_line: Int, is_ambiguous: Bool) {
 
 // Takes a request whose blocks have all completed, and returns it unless it has to wait for an end.
 pub fn Ends.hold_back(edit self, take request: Finished) -> Finished? {
+  if request.facts.involves_flush() and request.facts.ambiguity is not none { @has_guessed = true }
+
   line = request.facts.line
   edit write = @writes.get(line) else return request
   write.held = request
   @release_if_over(line)
 }
 
-// Returns the writes that an end finishes.
-pub fn Ends.end(edit self, start: Block, error: Int, now: Nanos) -> List<Finished> {
+// Whether a write whose blocks have completed may be waiting for a flush.
+pub fn Ends.may_need_flush(self) -> Bool { @sends.size > 0 or @has_guessed }
+
+// Whose an end was. A send's comes with the writes that it finishes.
+pub type Ending = of_send(List<Finished>) | of_other_work | of_nothing
+
+pub fn Ends.end(edit self, start: Block, error: Int, now: Nanos) -> Ending {
   if @due.get(start) is some(due) {
     // One that was due a whole flush ago may not be traced, so a send's turn comes first.
     has_rival = @guess_at(start)
     if not has_rival or due.line > @last_flush {
       if due.count == 1 { @due.swap_remove(start) } else { @due[start].count -= 1 }
-      return []
+      return :of_other_work
     }
   }
 
-  line = @oldest_at(start) else return []
+  line = @oldest_at(start) else return :of_nothing
   send = @take_send(line)
+  if send.is_guessed { @has_guessed = true }
   for other in send.starts {
     if send.is_guessed and other != start { @doubt(other) }
   }
@@ -151,7 +160,7 @@ pub fn Ends.end(edit self, start: Block, error: Int, now: Nanos) -> List<Finishe
     if @release_if_over(write_line) is some(request) { released.push(request) }
   }
 
-  released
+  :of_send(released)
 }
 
 // Returns the requests whose blocks haven't all completed, which are `in_flight`, and the writes

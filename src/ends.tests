@@ -225,7 +225,8 @@ test "nothing is kept of a write that has ended" {
     "D FN", "C FN 0", "C W 68",
   ])
   device = found.devices.values()[0]
-  Ends { sends, by_start, requeued, writes, due, last_flush: _, doubted } = device.flushes.ends
+  Ends { sends, by_start, requeued, writes, due, has_guessed: _, last_flush: _, doubted } =
+    device.flushes.ends
   expect device.finished.count == 1
   expect sends.size + by_start.size + requeued.size + writes.size + due.size + doubted.size == 0
 }

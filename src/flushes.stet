@@ -1,7 +1,9 @@
 // Follows one device's cache flushes, and the requests that ask for nothing but a flush.
 //
-// A flush has no blocks to be known by, so they're matched in order. One that's sent serves all the
-// requests that are waiting for one, as it does in the kernel.
+// A flush has no blocks to be known by, so they're matched in order. One that's sent is taken to
+// serve all the requests that are waiting, which is a guess unless only one thing can be waiting.
+import ./askers { Askers }
+import ./blocks { Block }
 import ./ends { Ends, flush_request_start }
 import ./journey { Journey, Step, Timing }
 import ./nanos { Nanos }
@@ -14,7 +16,13 @@ pub data Flush { line: Int, span: Span, is_ambiguous: Bool, is_requeued: Bool = 
 
 data Waiter { facts: Facts, journey: Journey }
 
-data Command { line: Int, sent: Nanos, waiters: List<Waiter> = [], is_ambiguous: Bool = false }
+data Command {
+  line: Int,
+  sent: Nanos,
+  waiters: List<Waiter>,
+  is_asked_for: Bool,          // By something in the trace.
+  is_ambiguous: Bool = false,  // Its own times are a guess.
+}
 
 fn Command.advance(edit self, step: Step, now: Nanos) {
   for edit waiter in @waiters { waiter.journey.advance(step, now) }
@@ -26,9 +34,8 @@ fn Command.until(self, now: Nanos) -> Flush {
 
 pub type Flushes {
   waiters: List<Waiter> = [],
-  is_write_waiting: Bool = false,  // A write is waiting for the next flush too.
-  may_write_be_waiting: Bool = false,  // One is, if a completion was wrongly matched.
-  is_next_doubted: Bool = false,  // The next flush may have been taken for one that was requeued.
+  askers: Askers = Askers.new(),
+  may_hide_one: Bool = false,  // A flush that was taken as requeued may still be in the drive.
   has_flushed_writes: Bool = false,
   pub readonly ends: Ends = Ends.new(),
   in_drive: Deque<Command> = Deque(),
@@ -42,22 +49,25 @@ pub fn Flushes.new() -> Flushes { Flushes {} }
 // Returns the requests that the event finishes. Events have to come in the order of their times.
 pub fn Flushes.apply(edit self, line: Int, event: Event) -> List<Finished> {
   match event.action {
-    :queue(_, _) => {
-      if event.flushes_first { @is_write_waiting = true }
+    :queue(_, _) | :split(_) => {
+      if event.flushes_first { @askers.add() }
       if event.flushes_first or event.is_forced { @has_flushed_writes = true }
     }
-    :queue_flush(process) => @waiters.push(Waiter {
-      facts: Facts { line, work: :flush, process },
-      journey: Journey.new(event.time),
-    })
+    :queue_flush(process) => @queue(Facts { line, work: :flush, process }, event.time)
     :send_flush => @send(line, event.time)
     :requeue_flush => @requeue(event.time)
     :complete_flush(error) => return @complete(line, error, event.time)
-    :end_write(start, error) => return @ends.end(start, error, event.time)
-    :split(_) | :send(_) | :requeue(_) | :complete(_, _) | :set_up | :other => {}
+    :end_write(start, error) => return @end(start, error, event.time)
+    :send(_) | :requeue(_) | :complete(_, _) | :set_up | :other => {}
   }
 
   []
+}
+
+fn Flushes.queue(edit self, take facts: Facts, now: Nanos) {
+  @waiters.push(Waiter { facts, journey: Journey.new(now) })
+  @askers.add()
+  @askers.expect_end()
 }
 
 fn Flushes.send(edit self, line: Int, now: Nanos) {
@@ -66,23 +76,31 @@ fn Flushes.send(edit self, line: Int, now: Nanos) {
   command.sent = now
   command.advance(:send, now)
 
+  // It may be for any of those that are waiting, even if it's taken for a resend.
+  flag_all(edit @waiters)
+  if @askers.at_most > 1 { flag_all(edit command.waiters) } else { @may_hide_one = false }
+
   // Any before the last were marked when the last was sent.
   if @in_drive.size > 0 { @in_drive[@in_drive.size - 1].is_ambiguous = true }
-  if @in_drive.size > 0 or @requeued.size > 0 { command.is_ambiguous = true }
+  if @in_drive.size > 0 or @requeued.size > 0 or @may_hide_one { command.is_ambiguous = true }
   @in_drive.push_back(command)
 }
 
 fn Flushes.next_command(edit self, line: Int, now: Nanos) -> Command {
-  var waiters = replace(edit @waiters, [])
-
-  // The flush is for at least one of those that wait, but the rest may have just missed it.
-  if waiters.size > 1 or @is_write_waiting {
-    for edit waiter in waiters { waiter.facts.flag(:which_flush) }
+  Command {
+    line,
+    sent: now,
+    waiters: replace(edit @waiters, []),
+    is_asked_for: @askers.at_most > 0,
   }
+}
 
-  @is_write_waiting = false
-  @may_write_be_waiting = false
-  Command { line, sent: now, waiters, is_ambiguous: replace(edit @is_next_doubted, false) }
+// Those that are flagged already come first.
+fn flag_all(edit waiters: List<Waiter>) {
+  for edit waiter in reverse waiters {
+    if waiter.facts.ambiguity is not none { return }
+    waiter.facts.flag(:which_flush)
+  }
 }
 
 fn Flushes.requeue(edit self, now: Nanos) {
@@ -90,9 +108,9 @@ fn Flushes.requeue(edit self, now: Nanos) {
   var command = @in_drive.pop_back() else return
 
   // It may have done that anyway, if there's another flush to send.
-  if @waiters.size > 0 or @is_write_waiting or @may_write_be_waiting or @requeued.size > 0 {
+  if @askers.at_most > (if command.is_asked_for { 1 } else { 0 }) or @requeued.size > 0 {
     command.is_ambiguous = true
-    @is_next_doubted = true
+    @may_hide_one = true
   }
 
   command.advance(:requeue, now)
@@ -110,7 +128,9 @@ fn Flushes.complete(edit self, line: Int, error: Int, now: Nanos) -> List<Finish
 
   command.advance(:complete, now)
   @returned.push(command.until(now))
-  @ends.note_flush(command.line, command.is_ambiguous)
+  if command.is_asked_for { @askers.serve_one() }
+  may_serve_others = @waiters.first()?.facts.ambiguity is not none
+  @ends.note_flush(command.line, command.is_ambiguous or may_serve_others)
   for edit waiter in command.waiters {
     @ends.expect_at_once(flush_request_start, line)
     if command.is_ambiguous { waiter.facts.flag(:which_flush) }
@@ -118,6 +138,14 @@ fn Flushes.complete(edit self, line: Int, error: Int, now: Nanos) -> List<Finish
   }
 
   command.waiters.map(waiter => Finished { facts: waiter.facts, timing: waiter.journey.timing() })
+}
+
+fn Flushes.end(edit self, start: Block, error: Int, now: Nanos) -> List<Finished> {
+  ending = @ends.end(start, error, now)
+  if ending is :of_send(finished) { return finished }
+
+  if start == flush_request_start { @askers.note_end() }
+  []
 }
 
 // Notes what's still to come after an event for writes that involve a flush.
@@ -128,21 +156,32 @@ pub fn Flushes.follow_up(edit self, line: Int, event: Event, progress: Progress)
 
   :complete(range, _) = event.action else return
   if progress.is_guess and event.kind is :write and @has_flushed_writes {
-    @may_write_be_waiting = true
+    @askers.add()
     @ends.doubt(range.start)
   }
 
-  var has_other_work = false
+  var needs_flush = false, has_other_work = false
   for part in progress.flushed {
     if part.is_forced and not event.is_forced {
-      @is_write_waiting = true
+      needs_flush = true
       @ends.expect_after_flush(range.start, part.send, part.request)
     } else if part.flushes_first {
       has_other_work = true
     }
   }
 
-  if has_other_work { @ends.expect_at_once(range.start, line) }
+  if needs_flush { @askers.add() }
+  if has_other_work {
+    @ends.expect_at_once(range.start, line)
+    if range.start == flush_request_start { @askers.expect_end() }
+  }
+}
+
+// Call this when no write that involves a flush has blocks still to complete.
+pub fn Flushes.recount(edit self) {
+  if not @ends.may_need_flush() {
+    @askers.recount(@waiters.size + @in_drive.size + @requeued.size)
+  }
 }
 
 // Takes a request whose blocks have all completed, and returns it unless it waits for a flush.
@@ -151,7 +190,7 @@ pub fn Flushes.hold_back(edit self, take request: Finished) -> Finished? {
 }
 
 pub fn Flushes.unfinished(self) -> List<Unfinished> {
-  var all = @waiters.map(waiter => waiter.unfinished(@is_next_doubted))
+  var all = @waiters.map(waiter => waiter.unfinished(false))
   for command in @in_drive { all.append(command.unfinished()) }
   for command in @requeued { all.append(command.unfinished()) }
   all

@@ -1,17 +1,17 @@
+import ./analysis { Analysis }
 import ./outcome { Ambiguity }
 
 data Run { flushes: Flushes, finished: List<Finished> }
 
 // Follows events such as "D FN". Each one's time, in nanoseconds, is its line's number.
 fn follow(events: [Str]) -> Run {
-  var flushes = Flushes.new(), finished = List<Finished>()
+  var found = Analysis.new(0s)
   for index, text in events {
-    :event(event) = trace.parse_line("8,0 0 0 0.{(index + 1).zero_pad(9)} 1 {text} [0]")
-      else panic("the test's line is readable")
-    finished.append(flushes.apply(index + 1, event))
+    found.add_line("8,0 0 0 0.{(index + 1).zero_pad(9)} 1 {text} [0]")
   }
 
-  Run { flushes, finished }
+  device = found.devices.values()[0]
+  Run { flushes: device.flushes, finished: device.slow.filter(each => each.facts.work is :flush) }
 }
 
 // Returns the lines on which each finished request was queued, sent and completed, and its flag.
@@ -35,7 +35,7 @@ test "a flush doesn't serve a request that came after it was sent" {
 
 test "nor does it when it's requeued and sent again" {
   run = follow(["Q FWS", "D FN", "R FN 0", "Q FWS", "D FN", "C FN 0"])
-  expect run.results() == [(1, 5, 6, none)] and run.finished[0].timing.requeued == 1
+  expect run.results() == [(1, 5, 6, :which_flush)] and run.finished[0].timing.requeued == 1
   expect run.flushes.unfinished().map(each => each.facts.line) == [4]
 }
 
@@ -87,4 +87,23 @@ test "a flush that only seemed to be requeued may outlast later ones" {
   ])
   expect run.results().last() == (12, 13, 14, :which_flush)
   expect run.flushes.returned.all(flush => flush.is_ambiguous)
+}
+
+test "a shared flush leaves no doubt once the ends show that it served them all" {
+  run = follow(["Q FWS", "Q FWS", "D FN", "Q FWS", "C FN 0", "C WS 0", "C WS 0", "D FN", "C FN 0"])
+  expect run.results().last() == (4, 8, 9, none)
+}
+
+test "a write may have missed a flush too, until it's over" {
+  var events: List<Str> = each(["Q FW 8 + 8"], ["Q WF 8 + 8", "D W 8 + 8", "C W 8 + 8"])
+  rest: List<Str> = if events.size == 1 { ["D W 8 + 8", "C W 8 + 8"] } else { ["C W 8"] }
+  events += ["Q FWS", "D FN", "C FN 0", "C WS 0"]
+  is_over = each(false, true)
+  if is_over { events += rest }
+  expect (follow(events + ["Q FWS", "D FN", "C FN 0"]).results()[1].3 is none) == is_over
+}
+
+test "each piece of a split write asks for its own flush" {
+  run = follow(["Q FW 8 + 8", "X FW 8 / 12", "D FN", "C FN 0", "Q FWS", "D FN", "C FN 0"])
+  expect run.results() == [(5, 6, 7, :which_flush)]
 }

@@ -29,6 +29,8 @@ pub fn Facts.flag(edit self, ambiguity: Ambiguity) {
   if @ambiguity is none { @ambiguity = ambiguity }
 }
 
+pub fn Facts.involves_flush(self) -> Bool { @flushes_first or @is_forced }
+
 // The timing is that of the piece that completed last.
 pub data Finished { facts: Facts, timing: Timing, pieces: Pieces? = none }
 

@@ -9,7 +9,10 @@ import ./trace { Kind }
 
 type Tracked { facts: Facts, request: Request }
 
-pub type Requests { by_line: Map<Int, Tracked> }
+pub type Requests {
+  by_line: Map<Int, Tracked>,
+  pub readonly with_flushes: Int = 0,  // How many of them involve a flush.
+}
   claim every line, tracked in @by_line {
     tracked.facts.line == line
       and tracked.facts.work is :blocks(_, range)
@@ -100,6 +103,7 @@ pub fn Requests.add(edit self, take facts: Facts, queued: Nanos) {
 
   :blocks(_, range) = facts.work else panic("flush requests are followed apart")
   line = facts.line
+  if facts.involves_flush() { @with_flushes += 1 }
   if @by_line.put(line, Tracked { facts, request: Request.new(range, queued) }) is not none {
     panic("a line queues only one request")
   }
@@ -214,6 +218,7 @@ pub fn Requests.take_finished(edit self, line: Int) -> Finished? {
   last = try @by_line[line].request.last_piece()
   prove @journey(line, last.blocks.start) == last.journey
   Tracked { facts, request } = @by_line.swap_remove(line) else panic("it was just found")
+  if facts.involves_flush() { @with_flushes -= 1 }
   Finished { facts, timing: last.journey.timing(), pieces: pieces_of(request, last) }
 }
 

@@ -90,6 +90,11 @@ fn Tracker.follow(edit self, line: Int, event: Event) -> Progress {
   Progress {}
 }
 
+// Whether a write that involves a flush may have blocks still to complete.
+pub fn Tracker.may_need_flush(self) -> Bool {
+  @ledger.requests.with_flushes > 0 or @repeats.undecided is not none
+}
+
 pub fn Tracker.unfinished(self) -> List<Unfinished> {
   if @repeats.undecided is some(last) {
     // No line has come to show that it's a repeat, so it's a request.

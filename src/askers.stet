@@ -1,0 +1,26 @@
+// Keeps a bound on how much work may still be waiting for a flush.
+//
+// A flush serves at least one of those that asked, but the rest may have just missed it, and then a
+// later flush is theirs. Only their ends show that they were served.
+
+pub type Askers {
+  pub readonly at_most: Size = 0,
+  ends_to_come: Size = 0,  // Those of flush requests, and any that look the same.
+}
+
+pub fn Askers.new() -> Askers { Askers {} }
+
+pub fn Askers.add(edit self) { @at_most += 1 }
+
+// The flush may be for work from before the trace.
+pub fn Askers.serve_one(edit self) { @at_most = max(@at_most - 1, 0) }
+
+pub fn Askers.expect_end(edit self) { @ends_to_come += 1 }
+
+// The end may be for a request from before the trace.
+pub fn Askers.note_end(edit self) { @ends_to_come = max(@ends_to_come - 1, 0) }
+
+// Call this when no write can be waiting for a flush. It never counts fewer than `known`.
+pub fn Askers.recount(edit self, known: Size) {
+  @at_most = min(@at_most, max(@ends_to_come, known))
+}
