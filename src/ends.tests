@@ -160,16 +160,16 @@ test "a write that the drive forced has no end to come" {
   ]) == [(2, 3, 9, none), (6, 7, 7, none)]
 }
 
-test "a completion that's a guess may have an end to come, until three flushes have completed" {
+test "a completion that's a guess may have an end to come, however many flushes pass" {
   // The forced write may have been the one that completed in parts, so its end may name block 64.
   var events: List<Str> = [
     "Q W 60 + 8", "Q WF 64 + 8", "D W 60 + 8", "D W 64 + 8",
     "C W 64 + 4", "C W 68 + 4", "C W 60 + 8",
   ]
-  flush_count = each(0..=3)
+  flush_count = each(0..=5)
   for _ in 0..flush_count { events += ["D FN", "C FN 0"] }
   events += ["Q WF 64 + 2", "D W 64 + 2", "C W 64 + 2", "D FN", "C FN 0", "C W 64"]
-  expect (times_of(events)[1].3 is none) == (flush_count == 3)
+  expect times_of(events)[1].3 == :which_flush
   expect unfinished_of(events) == [(2, :same_blocks(1))]
 }
 
