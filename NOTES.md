@@ -53,8 +53,8 @@
 - A forced write is flagged if other work is waiting for an end that names the same block: another
   forced write, a write with a flush before it, or at block 0 a flush request. The guess is one of
   those last two, unless a whole flush has passed since it was due, and then the oldest send.
-- It's flagged too if a guessed completion or flush may have such an end to come, which it may until
-  three flushes that aren't flagged have completed, or if it was merged and lacks an end.
+- It's flagged too if any earlier completion or flush that was a guess may have such an end to come,
+  or if it was merged and lacks an end.
 - A flush held a request if it came back, completed or requeued, in the request's life, and was either
   sent no later than the request or came back after its blocks did. In the drive, a request is held
   only by a flush that was sent no later and came back no later. Each send of a flush is listed apart.

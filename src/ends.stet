@@ -50,9 +50,9 @@ pub type Ends {
   requeued: Map<Block, Int> = Map(),  // Sends that are partly done, by where the rest starts.
   writes: Map<Int, Write> = Map(),
   due: Map<Block, Due> = Map(),
-  has_guessed: Bool = false,  // About a write that involves a flush, which may then not be over.
-  last_flush: Int = 0,  // The line that sent the latest flush to complete.
-  doubted: Map<Block, Size> = Map(),  // How many more flushes each doubt lasts for.
+  has_guessed: Bool = false,    // About a write that involves a flush, which may then not be over.
+  last_flush: Int = 0,          // The line that sent the latest flush to complete.
+  doubted: Set<Block> = Set(),  // Where an end may come that nothing is waiting for.
 }
 
 pub fn Ends.new() -> Ends { Ends {} }
@@ -97,25 +97,16 @@ pub fn Ends.expect_at_once(edit self, start: Block, line: Int) {
   @due[start] = Due { count: (@due.get(start)?.count else 0) + 1, line }
 }
 
-// One may be in the drive already, the end follows the next, and the last is sent after that.
-const flushes_until_ended = 3
-
 // Notes that if a guess was wrong, an end that nothing is waiting for may name `start`.
 pub fn Ends.doubt(edit self, start: Block) {
   _ = @guess_at(start)
-  @doubted[start] = flushes_until_ended
+  @doubted.add(start)
 }
 
 // A flush that's ambiguous or unmatched may have served any number of flush requests.
 pub fn Ends.note_unknown_flush(edit self) { @doubt(flush_request_start) }
 
-pub fn Ends.note_flush(edit self, sent_on_line: Int, is_ambiguous: Bool) {
-  @last_flush = sent_on_line
-  if is_ambiguous { return @note_unknown_flush() }
-
-  for _, edit flushes_left in @doubted { flushes_left -= 1 }
-  @doubted.retain((_, flushes_left) => flushes_left > 0)
-}
+pub fn Ends.note_flush(edit self, sent_on_line: Int) { @last_flush = sent_on_line }
 
 // Takes a request whose blocks have all completed, and returns it unless it has to wait for an end.
 pub fn Ends.hold_back(edit self, take request: Finished) -> Finished? {

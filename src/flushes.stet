@@ -130,7 +130,8 @@ fn Flushes.complete(edit self, line: Int, error: Int, now: Nanos) -> List<Finish
   @returned.push(command.until(now))
   if command.is_asked_for { @askers.serve_one() }
   may_serve_others = @waiters.first()?.facts.ambiguity is not none
-  @ends.note_flush(command.line, command.is_ambiguous or may_serve_others)
+  if command.is_ambiguous or may_serve_others { @ends.note_unknown_flush() }
+  @ends.note_flush(command.line)
   for edit waiter in command.waiters {
     @ends.expect_at_once(flush_request_start, line)
     if command.is_ambiguous { waiter.facts.flag(:which_flush) }
