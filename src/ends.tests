@@ -194,6 +194,13 @@ test "a send that's requeued after a part has completed still has one end" {
   ]) == [(5, 6, 9, none), (11, 12, 15, none)]
 }
 
+test "a write that's handed back unsent isn't taken for the rest of another's send" {
+  expect times_of([
+    "Q WF 8 + 8", "D W 8 + 8", "C W 8 + 4", "Q WF 4 + 4", "Q WF 8 + 8", "R W 4 + 12",
+    "D W 4 + 4", "C W 4 + 4", "D FN", "C FN 0", "C W 8", "C W 4",
+  ]) == [(7, 8, 12, none)]
+}
+
 test "a flush that's a guess may have served a request, whose end names block 0" {
   times =
     times_of(["Q WF 0 + 8", "D W 0 + 8", "C W 0 + 8", "D FN", "Q FWS", "D FN", "C FN 0", "C WS 0"])
