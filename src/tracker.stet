@@ -183,7 +183,10 @@ fn Tracker.requeue(edit self, kind: Kind, range: Blocks, now: Instant) -> Progre
 
   for line in requests_of(edit @unmatched, requeued, now) { @ledger.note(line, :requeued) }
 
-  Progress { flushed: moves.filter_map(move => flushed_part(@ledger.requests, move)) }
+  // The rest of a send that was partly done starts where the event does.
+  Progress {
+    flushed: moves.first_items(1).filter_map(move => flushed_part(@ledger.requests, move)),
+  }
 }
 
 fn flushed_part(open: Requests, move: Move) -> Part? {
