@@ -107,3 +107,8 @@ test "each piece of a split write asks for its own flush" {
   run = follow(["Q FW 8 + 8", "X FW 8 / 12", "D FN", "C FN 0", "Q FWS", "D FN", "C FN 0"])
   expect run.results() == [(5, 6, 7, :which_flush)]
 }
+
+test "a flush that nothing asked for is counted as unmatched, and so is an end" {
+  expect follow(["D FN", "R FN 0", "D FN", "C FN 0"]).flushes.unmatched.count == 4
+  expect follow([each("C W 64", "C WS 0", "R FN 0")]).flushes.unmatched.count == 1
+}
