@@ -53,6 +53,15 @@ test "however little sense a trace makes, each request is reported once" (seed: 
   _ = report.render(found, limits)
 }
 
+test "with no requests, every event that moves something is unmatched" (seed: u32, size: u8) {
+  var rng = random.new(seed)
+  events =
+    List.filled_by(size, _ => any_event(edit rng)).filter(event => not event.starts_with("Q"))
+  found = analysis_of(events.map(event => "8,0 0 0 0.0 1 {event}"), 0s)
+  expect found.devices.values().sum(device => device.unmatched().count)
+    == events.count(event => not event.starts_with("G"))
+}
+
 test "the largest times and blocks" {
   events = [
     "0.0 1 Q W 0 + 9223372036854775807 [a]",
