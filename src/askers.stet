@@ -17,8 +17,13 @@ pub fn Askers.serve_one(edit self) { @at_most = max(@at_most - 1, 0) }
 
 pub fn Askers.expect_end(edit self) { @ends_to_come += 1 }
 
-// The end may be for a request from before the trace.
-pub fn Askers.note_end(edit self) { @ends_to_come = max(@ends_to_come - 1, 0) }
+// Returns false if none was to come.
+pub fn Askers.take_end(edit self) -> Bool {
+  if @ends_to_come == 0 { return false }
+
+  @ends_to_come -= 1
+  true
+}
 
 // Call this when no write can be waiting for a flush. It never counts fewer than `known`.
 pub fn Askers.recount(edit self, known: Size) {

@@ -55,9 +55,9 @@ pub fn Flushes.apply(edit self, line: Int, event: Event) -> List<Finished> {
     }
     :queue_flush(process) => @queue(Facts { line, work: :flush, process }, event.time)
     :send_flush => @send(line, event.time)
-    :requeue_flush => @requeue(event.time)
+    :requeue_flush => @requeue(line, event.time)
     :complete_flush(error) => return @complete(line, error, event.time)
-    :end_write(start, error) => return @end(start, error, event.time)
+    :end_write(start, error) => return @end(line, start, error, event.time)
     :send(_) | :requeue(_) | :complete(_, _) | :set_up | :other => {}
   }
 
@@ -75,6 +75,7 @@ fn Flushes.send(edit self, line: Int, now: Nanos) {
   command.line = line
   command.sent = now
   command.advance(:send, now)
+  if not command.is_asked_for { @unmatched.add(line) }
 
   // It may be for any of those that are waiting, even if it's taken for a resend.
   flag_all(edit @waiters)
@@ -103,9 +104,14 @@ fn flag_all(edit waiters: List<Waiter>) {
   }
 }
 
-fn Flushes.requeue(edit self, now: Nanos) {
+fn Flushes.requeue(edit self, line: Int, now: Nanos) {
   // With none in the drive, a busy driver has handed it back before it was sent.
-  var command = @in_drive.pop_back() else return
+  var command = @in_drive.pop_back() else {
+    if @askers.at_most == 0 { @unmatched.add(line) }
+    return
+  }
+
+  if not command.is_asked_for { @unmatched.add(line) }
 
   // It may have done that anyway, if there's another flush to send.
   if @askers.at_most > (if command.is_asked_for { 1 } else { 0 }) or @requeued.size > 0 {
@@ -128,7 +134,7 @@ fn Flushes.complete(edit self, line: Int, error: Int, now: Nanos) -> List<Finish
 
   command.advance(:complete, now)
   @returned.push(command.until(now))
-  if command.is_asked_for { @askers.serve_one() }
+  if command.is_asked_for { @askers.serve_one() } else { @unmatched.add(line) }
   may_serve_others = @waiters.first()?.facts.ambiguity is not none
   if command.is_ambiguous or may_serve_others { @ends.note_unknown_flush() }
   @ends.note_flush(command.line)
@@ -141,11 +147,12 @@ fn Flushes.complete(edit self, line: Int, error: Int, now: Nanos) -> List<Finish
   command.waiters.map(waiter => Finished { facts: waiter.facts, timing: waiter.journey.timing() })
 }
 
-fn Flushes.end(edit self, start: Block, error: Int, now: Nanos) -> List<Finished> {
+fn Flushes.end(edit self, line: Int, start: Block, error: Int, now: Nanos) -> List<Finished> {
   ending = @ends.end(start, error, now)
   if ending is :of_send(finished) { return finished }
 
-  if start == flush_request_start { @askers.note_end() }
+  was_expected = start == flush_request_start and @askers.take_end()
+  if ending is :of_nothing and not was_expected { @unmatched.add(line) }
   []
 }
 

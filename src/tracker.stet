@@ -132,6 +132,7 @@ fn Tracker.split(edit self, kind: Kind, front: Blocks, pid: u32, now: Instant) {
     nearby.filter(entry => entry.blocks.start <= front.start and front.end < entry.blocks.end)
   entry = candidates.min_by(each => (each.is_doubted, each.blocks.start != front.start, each.line))
     else return @unmatched.add(now.line)
+  if entry.owner is none { @unmatched.add(now.line) }
   if not is_guess {
     @repeats.note_split(pid, Remainder { kind, start: front.end, end: entry.blocks.end })
   }

@@ -90,7 +90,12 @@ fn check_flushes(found: Flushes, world: Machine, drive: Size) {
 
   expect found.returned.count(flush => not flush.is_ambiguous)
     == truths.sum(truth => truth.sends.size)
+
+  // An end is left over if a forced write was wrongly given another's.
   expect found.unmatched.count == 0
+    or world.truths.any(
+      (line, truth) => truth.drive == drive and truth.facts.is_forced and world.may_be_flagged(line)
+    )
 
   // A new flush that's sent ahead of a requeued one looks like its resend.
   if truths.any(truth => truth.stage is :requeued and truth.is_contested) { return }
