@@ -86,6 +86,30 @@ test "a split's remainder that is queued again is still the same request" {
   expect run.times() == [(1, 7, 8)] and run.flags() == [none] and run.unfinished == []
 }
 
+test "and so it is if an interrupt comes between, which bears the same process's id" {
+  run = follow([
+    "Q R 90 + 8",
+    "G R 90 + 8",
+    "Q R 0 + 16",
+    "X R 0 / 8",
+    each("R R 90 + 8", "D R 90 + 8", "D FN", "C N"),
+    "Q R 8 + 8",
+    "G R 0 + 8",
+  ])
+  expect run.unfinished.map(each => each.facts.line) == [1, 3]
+}
+
+test "a remainder that has left the host, or whose front was merged, isn't queued again" {
+  run = follow([
+    "G R 90 + 8",
+    "Q R 0 + 16",
+    "X R 0 / 8",
+    each("D R 0 + 16", "M R 0 + 8"),
+    "Q R 8 + 8",
+  ])
+  expect run.unfinished.map(each => each.facts.line) == [2, 5]
+}
+
 test "the same blocks are a new request once the process has moved on" {
   run = follow(["Q R 0 + 16", "X R 0 / 8", "G R 0 + 8", "Q R 8 + 8"])
   expect run.unfinished.map(each => each.facts.line) == [1, 4]
