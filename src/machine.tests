@@ -182,11 +182,16 @@ fn Machine.emit(edit self, drive: Size, event: Str) {
   @emit_as(pid, drive, event)
 }
 
-// A completion bears the id of whichever process it interrupts. Returns its error.
+// What a driver does bears the id of whichever process it interrupts.
+fn Machine.emit_from_driver(edit self, drive: Size, event: Str) {
+  pid = pids[@rng.below(pids.size)]
+  @emit_as(pid, drive, event)
+}
+
+// Traces a completion, and returns its error.
 fn Machine.interrupt(edit self, drive: Size, event: Str) -> Int? {
   error = if @one_in(12) { -5 } else { 0 }
-  pid = pids[@rng.below(pids.size)]
-  @emit_as(pid, drive, "{event} [{error}]")
+  @emit_from_driver(drive, "{event} [{error}]")
   if error == 0 { none } else { error }
 }
 
@@ -281,7 +286,7 @@ fn Machine.send_flush(edit self, index: Size) {
     }
   }
 
-  @emit(drive, "D FN [kworker]")
+  @emit_from_driver(drive, "D FN [kworker]")
   edit flush = @flushes[index]
   flush.stage = :in_drive
   flush.line = @lines.size
@@ -295,7 +300,7 @@ fn Machine.requeue_flush(edit self, index: Size) {
   flush.come_back(:requeued, @now)
   flush.times.requeued += @now - flush.times.sent
   for line in @flush_requests(@flushes[index]) { @truths[line].facts.requeues += 1 }
-  @emit(drive, "R FN 0 [0]")
+  @emit_from_driver(drive, "R FN 0 [0]")
 }
 
 fn Machine.complete_flush(edit self, index: Size) {
@@ -333,7 +338,7 @@ fn Machine.hand_back_flush(edit self, index: Size) {
     @never_at_rest.add(drive)
   }
 
-  @emit(drive, "R FN 0 [0]")
+  @emit_from_driver(drive, "R FN 0 [0]")
 }
 
 // Where writes share blocks, the trace can't show when a forced one began to wait for its flush.
