@@ -35,8 +35,9 @@
 - A requeue means blocks in the drive if it can, and otherwise blocks that a busy driver handed back
   unsent. If both are there they're flagged, and a wrong guess leaves blocks waiting in the host.
 - A completion with an error counts as a completion, and the request is noted as failed.
-- A Q line for just what a split left, as that process's next step, is the same request, as some
-  kernels trace it. If the device has had no G line, and none comes next, it's a new request.
+- A Q line for just what a split left in the host, as that process's next Q, X, G, M or F line, is the
+  same request, as some kernels trace it.
+  If the device has had no G line, and none comes next, it's a new request.
   If the split has a block of a flagged request, what it left is any range that starts at the cut.
 - A flush that's sent is taken for the resend of a requeued one, or else to serve all the flush
   requests that are waiting. Every request that waits is flagged if more than one piece of work may

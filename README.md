@@ -54,7 +54,8 @@ Of one device's reads, writes and discards, for any events at all once they've b
   flagged, and are still flagged when their blocks complete.
 - A request is handed on as finished once, by the event that completes the last of its blocks, and
   with the times of one of its own blocks that completed last. Until then it's kept.
-- A Q line makes a request, unless it starts where its process has split one.
+- A Q line makes a request if no work of its kind has its first block in the host. The one line after
+  a Q line that may repeat a split's remainder, before the device's first G line, is only tested.
 
 Of a finished request's times:
 

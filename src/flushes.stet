@@ -58,7 +58,7 @@ pub fn Flushes.apply(edit self, line: Int, event: Event) -> List<Finished> {
     :requeue_flush => @requeue(line, event.time)
     :complete_flush(error) => return @complete(line, error, event.time)
     :end_write(start, error) => return @end(line, start, error, event.time)
-    :send(_) | :requeue(_) | :complete(_, _) | :set_up | :other => {}
+    :send(_) | :requeue(_) | :complete(_, _) | :set_up | :merge | :other => {}
   }
 
   []

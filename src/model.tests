@@ -90,7 +90,7 @@ fn World.merge(edit self, index: Int) {
   cells = copy @commands[next].cells
   @commands[index].cells.append(cells)
   _ = @commands.remove(next)
-  @emit(:other)
+  @emit(:merge)
 }
 
 fn World.send(edit self, index: Int) {

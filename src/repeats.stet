@@ -32,6 +32,14 @@ pub fn Repeats.note_split(edit self, pid: u32, remainder: Remainder) {
   @remainders[pid] = remainder
 }
 
+pub fn Repeats.has_split(self, pid: u32) -> Bool { @remainders.has(pid) }
+
+pub fn Repeats.forget_split(edit self, pid: u32) {
+  claim not @has_split(pid) and identical(@undecided, old @undecided)
+
+  @remainders.swap_remove(pid)
+}
+
 // Returns the earlier event that this one shows to be a new request after all, if there is one.
 pub fn Repeats.settle(edit self, next: Event) -> Numbered? {
   claim result is none or result == old @undecided
@@ -48,8 +56,10 @@ pub fn Repeats.settle(edit self, next: Event) -> Numbered? {
 pub fn Repeats.swallows(edit self, line: Int, event: Event) -> Bool {
   claim if result { (old self).may_repeat(event) }
 
-  // These come from interrupts, and bear the id of whichever process was running.
-  if event.action is :complete(_, _) | :complete_flush(_) | :end_write(_, _) { return false }
+  // Any other may come from an interrupt, and bear the id of whichever process was running.
+  if event.action is not :queue(_, _) | :queue_flush(_) | :split(_) | :set_up | :merge {
+    return false
+  }
 
   remainder = @remainders.swap_remove(event.pid) else return false
   :queue(range, _) = event.action else return false

@@ -25,8 +25,8 @@ pub type Action =
   | complete_flush(error: Int)
   | end_write(start: Block, error: Int)  // A write is over, along with the flushes around it.
   | set_up                               // The host has got a structure ready to carry the work.
-  // Any other step that moves no block between the host and the drive. A merge is one of these:
-  // what was merged shows in the range that's sent.
+  | merge                                // What was merged shows in the range that's sent.
+  // Any other step that moves no block between the host and the drive.
   | other
 
 pub data Event {
@@ -113,7 +113,8 @@ fn parse_action(letter: [u8], kind: Kind, has_flush: Bool, details: [u8]) -> Act
     ['Q'] | ['D'] | ['R'] | ['C'] => parse_move(letter[0], kind, has_flush, details)
     ['X'] => :split(try parse_split(details))
     ['G'] => :set_up
-    ['A' | 'B' | 'F' | 'I' | 'M' | 'P' | 'S' | 'T' | 'U'] | ['U', 'T'] => :other
+    ['F' | 'M'] => :merge
+    ['A' | 'B' | 'I' | 'P' | 'S' | 'T' | 'U'] | ['U', 'T'] => :other
     else => none
   }
 }

@@ -24,6 +24,7 @@ test "a whole line" {
 test "each action" {
   expect action_of("Q R 100 + 8 [Web [1] Content]") == :queue(eight, "Web [1] Content")
   expect action_of("G R 100 + 8 [fio]") == :set_up
+  expect action_of(each("M R 100 + 8 [fio]", "F R 100 + 8 [fio]")) == :merge
   expect action_of("X R 100 / 108 [fio]") == :split(eight)
   expect action_of("R R 100 + 8 [0]") == :requeue(eight)
   expect action_of("C R 100 + 8 [-5]") == :complete(eight, -5)
@@ -55,7 +56,6 @@ test "a split beyond 2 TiB, whose cut has lost its high bits" {
 test "steps that move no blocks" {
   text = each(
     "I R 100 + 8 [fio]",
-    "M R 100 + 8 [fio]",
     "A W 100 + 8 <- (8,1) 50",
     "P N [fio]",
     "UT N [fio] 1",

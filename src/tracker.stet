@@ -6,7 +6,7 @@ import ./journey { Step }
 import ./ledger { Instant, Ledger, Move }
 import ./outcome { Facts, Finished, Part, Progress, Tally, Unfinished }
 import ./pool { PieceId }
-import ./pools { PoolId }
+import ./pools { PoolId, Pools }
 import ./repeats { Remainder, Repeats }
 import ./requests { Requests }
 import ./trace { Event, Kind }
@@ -41,6 +41,13 @@ pub fn Tracker.apply(edit self, line: Int, event: Event) -> Progress {
     @open().is_just_queued(line, :blocks(event.kind, range), event.time)
   }
 
+  // Whatever is remembered of splits, work that isn't in the host already is never dropped.
+  claim if event.action is :queue(range, _)
+      and is_new_block((old self).ledger.pools, event)
+      and (old self).repeats.undecided is none {
+    @open().is_just_queued(line, :blocks(event.kind, range), event.time)
+  }
+
   claim every other: Int {
     if (old self).open().work(other) is none and @open().work(other) is not none {
       (other == line and event.action is :queue(_, _))
@@ -55,6 +62,7 @@ pub fn Tracker.apply(edit self, line: Int, event: Event) -> Progress {
       or ((old self).open().work(other) is none and is_all_waiting(settled, other))
   }
 
+  if @repeats.has_split(event.pid) and @queues_new_block(event) { @repeats.forget_split(event.pid) }
   if @repeats.swallows(line, event) { return Progress {} }
 
   progress = @follow(line, event)
@@ -63,6 +71,15 @@ pub fn Tracker.apply(edit self, line: Int, event: Event) -> Progress {
   }
 
   progress
+}
+
+// Whether the event queues work whose first block isn't waiting in the host, as a remainder's is.
+fn Tracker.queues_new_block(self, event: Event) -> Bool {
+  claim if is_new_block(@ledger.pools, event) { result }
+
+  :queue(range, _) = event.action else return false
+  first = Blocks { start: range.start, end: range.start + 1 }
+  @ledger.pools.overlapping(PoolId { kind: event.kind, stage: :waiting }, first).is_empty()
 }
 
 fn Tracker.follow(edit self, line: Int, event: Event) -> Progress {
@@ -84,7 +101,7 @@ fn Tracker.follow(edit self, line: Int, event: Event) -> Progress {
     :requeue(range) => return @requeue(event.kind, range, now)
     :complete(range, error) => return @complete(event, range, error, now)
     :queue_flush(_) | :send_flush | :requeue_flush | :complete_flush(_) | :end_write(_, _) => {}
-    :set_up | :other => {}
+    :set_up | :merge | :other => {}
   }
 
   Progress {}

@@ -59,6 +59,14 @@ spec fn completed_at(event: Event, earlier: Requests, line: Int, block: Block) -
   if own.stage is :completed { own.latest } else { none }
 }
 
+// Whether the event queues work whose first block nothing of its kind has in the host.
+spec fn is_new_block(places: Pools, event: Event) -> Bool {
+  event.action is :queue(range, _) and every entry: pool.Entry {
+    not (places.has(PoolId { kind: event.kind, stage: :waiting }, entry)
+      and entry.blocks.has(range.start))
+  }
+}
+
 spec fn has_line(finished: [Finished], line: Int) -> Bool {
   any request in finished { request.facts.line == line }
 }
