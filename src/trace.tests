@@ -80,6 +80,7 @@ test "damaged lines" {
   text = each(
     "Q R 100 + 8",
     "Q R 100 + 8 [fi",
+    "Q R 100 + 1  8,0 1 3 0.6 77 Q W 5 + 8 [fio]",
     "Q R 100 + -8 [fio]",
     "Q R 100 8 [fio]",
     "Q R 9223372036854775807 + 8 [fio]",
