@@ -93,3 +93,20 @@ test "damaged lines" {
   )
   expect parse_line("8,0 1 2 0.5 77 {text}") == :unreadable
 }
+
+test "a line that runs into the next is unreadable, wherever it was cut after its device" {
+  event = each(
+    "Q R 100 + 16 [fio]",
+    "C WS 0 [0]",
+    "G R 100 + 16 [fio]",
+    "X R 100 / 108 [fio]",
+    "A W 100 + 8 <- (8,1) 50",
+    "D FN [a,b]",
+    "m N bfq77 add",
+  )
+  first = "8,0 1 2 0.5 77 {event}"
+  expect parse_line(first) != :unreadable
+
+  next = "{each("  8,0", "259,0")} 1 3 0.6 77 C W 5 + 8 [0]"
+  expect parse_line(first[..each(2..=first.size)] + next) == :unreadable
+}
