@@ -68,13 +68,32 @@ fn Words.next(edit self) -> [u8] {
   text[..end]
 }
 
+// Reads the words between a line's device and its action, and returns the time and the process id.
+fn Words.next_stamp(edit self) -> (Nanos, u32)? {
+  _cpu = try @next().parse_digits(10)
+  _sequence = try @next().parse_digits(10)
+  time = try nanos.parse(@next())
+  (time, try parse_u32(@next()))
+}
+
+// Whether another line begins in the rest of this one, as it does if this one was cut short.
+fn runs_on(rest: [u8]) -> Bool {
+  var unread = rest
+  while unread.cut(',').1 is some(after_major) {
+    var words = Words { rest: after_major.cut(',').0 }
+    if parse_u32(words.next()) is not none and words.next_stamp() is not none { return true }
+    unread = after_major
+  }
+
+  false
+}
+
 fn parse_event(text: [u8]) -> Line? {
   var words = Words { rest: text }
   device = try parse_device(words.next())
-  _cpu = try words.next().parse_digits(10)
-  _sequence = try words.next().parse_digits(10)
-  time = try nanos.parse(words.next())
-  pid = try parse_u32(words.next())
+  (time, pid) = try words.next_stamp()
+  if runs_on(words.rest) { return none }
+
   letter = words.next()
   if letter == "m" { return :remark }  // A scheduler's message, in free text.
 
