@@ -53,6 +53,10 @@ test "a split beyond 2 TiB, whose cut has lost its high bits" {
     == :split(Blocks { start: 4294967290, end: 4294967298 })
 }
 
+test "a sequence number past 2^31, which is printed as negative" {
+  expect parse_line("8,0 1 -2147483648 0.5 77 G R 100 + 8 [fio]") is :event(_)
+}
+
 test "steps that move no blocks" {
   text = each(
     "I R 100 + 8 [fio]",
@@ -71,6 +75,7 @@ test "blkparse's remarks" {
     "CPU0 (sda):",
     " Reads Queued:  1,  4KiB\t Writes Queued:  0,  0KiB",
     "Input file sda.blktrace.0 added",
+    "Trace started at Fri Jan  8 05:05:59 2027",
     "8,0 1 0 0.5 0 m N cfq77 insert_request",
   )
   expect parse_line(line) == :remark
