@@ -44,7 +44,7 @@ pub type Line = event(Event) | remark | unreadable
 // How the lines of blkparse's own summary begin.
 const remark_starts: List<Text> = [
   "#", "Input file ", "CPU", "Total (", "Reads ", "Read ", "PC Read", "IO unplugs:", "Throughput ",
-  "Events (", "Skips:",
+  "Events (", "Skips:", "Trace started at ",
 ]
 
 pub fn parse_line(line: [u8]) -> Line {
@@ -71,7 +71,7 @@ fn Words.next(edit self) -> [u8] {
 // Reads the words between a line's device and its action, and returns the time and the process id.
 fn Words.next_stamp(edit self) -> (Nanos, u32)? {
   _cpu = try @next().parse_digits(10)
-  _sequence = try @next().parse_digits(10)
+  _sequence = try @next().to_int()
   time = try nanos.parse(@next())
   (time, try parse_u32(@next()))
 }
