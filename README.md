@@ -59,8 +59,8 @@ Of one device's reads, writes and discards, for any events at all once they've b
 
 Of a finished request's times:
 
-- A piece's drive time is the time since its last send, and a forced write's wait for its flush adds
-  nothing to that.
+- A piece's drive time is the time since its last send, and adding a forced write's wait for its flush
+  changes no time but its finish, and keeps its flag.
 - Host, requeued and drive time add up to the total, before they're cut to microseconds to print.
 - The time held by flushes is just the time that the request shared with those that held it, with no
   moment counted twice. In the drive, only a flush that went in and came out no later counts. It's
@@ -68,7 +68,7 @@ Of a finished request's times:
 - If the flushes are in the order of their ends, those that held it are the ones that NOTES.md says.
 - Its cause is the one that NOTES.md gives. The drive is never named for a request that spent half
   its time or more before the last send, and nothing is named that had less than a quarter of its time.
-- Grouping puts each slow request in exactly one stall.
+- Grouping puts each slow request in exactly one stall, and never parts two whose lives meet.
 
 These proofs are about where the trace puts each block. That this is where the block really was is
 only tested, and supposes a trace with every event. They don't rule out a panic.
@@ -87,7 +87,7 @@ host or the drive only if it's there. A failure of one of these stops the comman
   that are cut short. It keeps to what NOTES.md supposes about flushes.
 - So these have no proof: reading the trace, keeping devices apart, telling a split's remainder from
   a new request, following flushes and keeping them in order, and matching a forced write's ends.
-- Picking out the slow requests, where stalls begin and end, a stall's causes, the list of unfinished
+- Picking out the slow requests, that a stall has no gap, a stall's causes, the list of unfinished
   requests and the report's text. What's printed for that machine's traces is compared with a plain
   model's report, which takes the command's own guess for whatever is flagged or unmatched.
 

@@ -28,12 +28,21 @@ fn Write.finish(self, take request: Finished) -> Finished {
   // The wait for an end is never the drive's time.
   claim result.timing.drive() == (old request).timing.drive()
 
+  // It keeps its flag, and no time changes but its finish.
+  claim result.timing
+    == Timing { ..(old request).timing, finished: max((old request).timing.finished, @ended) }
+  claim if (old request).facts.ambiguity is not none or @is_guessed {
+    result.facts.ambiguity is not none
+  }
+
   request.timing = Timing { ..request.timing, finished: max(request.timing.finished, @ended) }
   @amend(edit request.facts)
   request
 }
 
 fn Write.amend(self, edit facts: Facts) {
+  claim if (old facts).ambiguity is not none or @is_guessed { facts.ambiguity is not none }
+
   if @error is some(error) { facts.error = error }
 
   // A shared send's end may have named another request's part, and so have been missed.

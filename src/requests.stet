@@ -173,6 +173,7 @@ pub spec fn Requests.is_report_of(self, finished: Finished) -> Bool {
   line = finished.facts.line
   timing = finished.timing
   @work(line) == finished.facts.work
+    and timing.finished == timing.completed
     and (finished.facts.ambiguity is not none or not @is_flagged(line))
     and (any block: Block {
       @journey(line, block) is some(last)

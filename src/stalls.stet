@@ -8,14 +8,31 @@ import ./spans { Cover, Span }
 // Slow requests whose lives overlap, directly or through others, in the order they were queued.
 pub data Stall { span: Span, requests: List<Finished> }
 
+// Whether each stall lasts as long as its requests, and is over before the next begins.
+spec fn are_apart(stalls: [Stall]) -> Bool {
+  every j, stall in stalls {
+    (every i in 0..j { stalls[i].span.end < stall.span.start })
+      and every request in stall.requests {
+        stall.span.start <= request.timing.queued and request.timing.finished <= stall.span.end
+      }
+  }
+}
+
 pub fn group(slow: [Finished]) -> List<Stall> {
   // Each request is in exactly one stall.
   claim is_permutation(result.flat_map(stall => stall.requests), slow)
+
+  // Requests whose lives meet are never in different stalls.
+  claim are_apart(result)
 
   in_order = slow.sorted_by(request => (request.timing.queued, request.facts.line))
   var stalls = List<Stall>()
   for index, request in in_order {
     invariant stalls.flat_map(stall => stall.requests) == in_order[..index]
+    invariant are_apart(stalls)
+    invariant every stall in stalls {
+      every i in index..in_order.size { stall.span.start <= in_order[i].timing.queued }
+    }
 
     timing = request.timing
     if stalls.last() is some(last) and timing.queued <= last.span.end {

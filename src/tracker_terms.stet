@@ -37,6 +37,7 @@ spec fn may_finish(finished: Finished, earlier: Requests, event: Event) -> Bool 
   timing = finished.timing
   :blocks(_, range) = work else return false
   earlier.work(line) == work
+    and timing.finished == timing.completed
     and (ambiguity is not none or not earlier.is_flagged(line))
     and (every block: Block {
       if range.has(block) {
