@@ -9,7 +9,21 @@
   last speaks for the request, since that's the one that the caller was waiting for.
 - **Whose time is a send that was requeued?** It may be a driver that was busy, or a drive that hung
   until it was reset. The trace can't tell, so that time is shown apart and blamed on neither.
+  Requests that wait in the host behind such a send count as the host's, unless it's a flush. So does
+  one with 50 ms in the drive, 26 in the host and 24 requeued. Should either be let off?
 - **What does a forced write's end name, if it completed in parts?** Any part's start is accepted.
+- **Do the drives have one flush queue each?** Flushes have no blocks, and may be sent in any order, so
+  many flush requests are flagged when several processes sync at once. One that just missed a flush
+  is also given that flush's times, and so may not be listed as slow. With one queue, counting each
+  flush's ends would settle most of these.
+- **Can a trace have lost events, or begin under load?** Rule 4 supposes not, as described below. One
+  lost flush completion makes every later flush look long, and flagged. The alternative is to start
+  afresh at each gap in the sequence numbers, and to flag whatever is sent early in a trace.
+- **Has a request finished if it completes without a send?** The host can fail one that way, as when
+  its flush fails. Here it stays unfinished, and flagged, without its error. On a trace of a volume
+  all requests pile up so, and if they overlap, the run time grows with the square of their number.
+- **Do the drives merge discards that aren't neighbors?** The trace then names one range for them all,
+  so those after the first stay unfinished. Following them would take the M lines.
 
 ## Rules that must always hold
 1. A request finishes only when every one of its blocks has completed.
@@ -24,7 +38,7 @@
 ## Other rules that a user would notice
 - Blocks are the trace's 512-byte sectors. Devices are followed apart, and so are reads, writes and
   discards. Remaps and commands without blocks, such as SMART queries, are passed over.
-- A request is noted as merged if it shared a send with another. M and F lines aren't needed.
+- A request is noted as merged if it shared a send with another. That takes no M or F line.
 - Two requests that have a block in common, and are in the host or in the drive at once, are both
   flagged. The guess is an exact fit, then a piece that needn't be cut, then the oldest.
 - Rule 4 supposes that the trace has every event. A lost completion leaves a request unfinished, or
@@ -36,9 +50,9 @@
   unsent. If both are there they're flagged, and a wrong guess leaves blocks waiting in the host.
 - A completion with an error counts as a completion, and the request is noted as failed.
 - A Q line for just what a split left in the host, as that process's next Q, X, G, M or F line, is the
-  same request, as some kernels trace it.
-  If the device has had no G line, and none comes next, it's a new request.
-  If the split has a block of a flagged request, what it left is any range that starts at the cut.
+  same request, as some kernels trace it. If the device has had no G line, and none comes next, it's
+  a new request. If the split has a block of a flagged request, what it left is any range that starts
+  at the cut.
 - A flush that's sent is taken for the resend of a requeued one, or else to serve all the flush
   requests that are waiting. Every request that waits is flagged if more than one piece of work may
   be waiting. That includes work that may have just missed an earlier flush, until the ends show that
@@ -46,6 +60,8 @@
 - A flush's own time is flagged if another may have been in the drive with it. A requeue while other
   work may be waiting may be of a flush that was never sent, so it leaves that doubt until a flush is
   sent with only one thing waiting.
+- A flush request finishes with its flush, and a write that only has a flush before it finishes with
+  its blocks. Their ends add no time and no error.
 - A forced (FUA) write that the drive doesn't force itself finishes after the flush that follows it.
   That wait is host time, held by the flush. Each of its sends has one end, a C line that names just
   the start of the send or of a part of it that completed, and the write finishes at the last end.

@@ -28,7 +28,7 @@ A request's times are those of its piece that completed last.
 | drive | From the last send to the completion |
 | requeued | From each earlier send to its requeue, which is blamed on neither side |
 | host | The rest of the total |
-| held by flush | How much of the total passed while a flush that held it was in the drive |
+| held by flush | How much of the total passed while a flush that held it was out, until it completed or was requeued |
 | notes | Splits, merges, requeues and errors, and `AMBIGUOUS` if the match is a guess |
 
 The report also lists requests that never finished, and counts events that match no request.
@@ -39,7 +39,7 @@ printed), with 2 for a wrong option or a file that can't be read, and with 3 if 
 written.
 
 A trace of 1 GB with 4 million requests took 8 seconds and 14 MB. Memory grows with the slow
-requests, the unfinished ones and the flushes.
+requests, the unfinished ones, the flushes, the flagged writes and the ends that aren't traced.
 
 ## What's proved
 
@@ -54,8 +54,8 @@ Of one device's reads, writes and discards, for any events at all once they've b
   flagged, and are still flagged when their blocks complete.
 - A request is handed on as finished once, by the event that completes the last of its blocks, and
   with the times of one of its own blocks that completed last. Until then it's kept.
-- A Q line makes a request if no work of its kind has its first block in the host. The one line after
-  a Q line that may repeat a split's remainder, before the device's first G line, is only tested.
+- A Q line makes a request if no work of its kind has its first block in the host. That leaves out a
+  line that directly follows a possible repeat of a split's remainder, before the first G line.
 
 Of a finished request's times:
 
@@ -63,8 +63,8 @@ Of a finished request's times:
   changes no time but its finish, and keeps its flag.
 - Host, requeued and drive time add up to the total, before they're cut to microseconds to print.
 - The time held by flushes is just the time that the request shared with those that held it, with no
-  moment counted twice. In the drive, only a flush that went in and came out no later counts. It's
-  never more than the request's own time, in the drive or outside it.
+  moment counted twice. In the drive, only a flush that went in and came out no later than the
+  request counts. It's never more than the request's own time, in the drive or outside it.
 - If the flushes are in the order of their ends, those that held it are the ones that NOTES.md says.
 - Its cause is the one that NOTES.md gives. The drive is never named for a request that spent half
   its time or more before the last send, and nothing is named that had less than a quarter of its time.
@@ -84,7 +84,7 @@ host or the drive only if it's there. A failure of one of these stops the comman
   and that each is reported once. A pretend machine writes traces and knows what really happened. It
   has two drives, several processes, steps at the same time, errors, busy drivers, flushes, forced
   writes that are split, merged or completed in parts, remainders that are queued again, and traces
-  that are cut short. It keeps to what NOTES.md supposes about flushes.
+  that are cut short. Its flushes and ends come in any order, but it loses no events.
 - So these have no proof: reading the trace, keeping devices apart, telling a split's remainder from
   a new request, following flushes and keeping them in order, and matching a forced write's ends.
 - Picking out the slow requests, that a stall has no gap, a stall's causes, the list of unfinished
