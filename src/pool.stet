@@ -159,6 +159,7 @@ pub fn share_out(range: Blocks, candidates: [Entry]) -> List<Share> {
 
   var shares = List<Share>(), holders = List<Entry>(), next = 0, at = range.start
   while at < range.end {
+    // The claims hold already for the blocks ahead of `at`.
     invariant every share in shares { range.start <= share.blocks.start and share.blocks.end <= at }
     invariant every block: Block {
       if range.start <= block < at {

@@ -64,13 +64,11 @@ pub fn Cover.within(self, window: Span) -> Nanos {
     end = min(span.end, window.end)
     prove every moment in counted_to..start { not @has(moment) }
     prove @moments(counted_to, start) == 0
-    prove @moments(start, end) == end - start
     covered += end - start
     spec counted_to = end
   }
 
   prove every moment in counted_to..window.end { not @has(moment) }
-  prove @moments(counted_to, window.end) == 0
 
   covered
 }

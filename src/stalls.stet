@@ -29,6 +29,8 @@ pub fn group(slow: [Finished]) -> List<Stall> {
   var stalls = List<Stall>()
   for index, request in in_order {
     invariant stalls.flat_map(stall => stall.requests) == in_order[..index]
+
+    // Requests come in order, so only the last stall can meet the next one.
     invariant are_apart(stalls)
     invariant every stall in stalls {
       every i in index..in_order.size { stall.span.start <= in_order[i].timing.queued }
