@@ -267,7 +267,20 @@ pub fn Ledger.advance(
 
     if share.entry is some(entry) {
       part = @isolate(from, entry, share.blocks)
+      spec isolated = self
       @move(kind, part, step, now)
+
+      // Just this share's blocks have moved. Saying so keeps the loop's proof quick.
+      prove every line: Int {
+        every block: Block {
+          if part.owner?.request == line and share.blocks.has(block) {
+            @requests.has_stepped(isolated.requests, line, block, step, now.time)
+          } else {
+            @requests.journey(line, block) == isolated.requests.journey(line, block)
+          }
+        }
+      }
+
       moves.push(Move { blocks: share.blocks, owner: part.owner, entry_line: entry.line })
     } else {
       if step is :send {
