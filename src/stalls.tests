@@ -1,3 +1,5 @@
+import ./analysis { Analysis }
+import ./nanos
 import ./outcome { Facts }
 
 fn request_at(queued: Int, sent: Int, completed: Int, requeued: Int = 0) -> Finished {
@@ -84,6 +86,69 @@ test "the host is let off just when the drive was slow for most of a request's t
   is_let_off = waited.size >= completed - sent and 2 * behind > waited.size
   expect group([stuck, write]).sum(stall => stall.verdict([]).backed_up)
     == if is_let_off { 1 } else { 0 }
+}
+
+// A read's waits and sends, by their lengths. Each send but the last is requeued.
+data Attempt { in_host: Small, in_drive: Small }
+type Attempts = List<Attempt> where 1 <= it.size <= 4
+type Reads = List<Attempts> where 1 <= it.size <= 5
+
+// Follows reads of different blocks, which are all queued at time 0.
+fn stall_of(reads: Reads) -> Stall {
+  var events = List<(Int, Text)>(), found = Analysis.new(0s)
+  for block, attempts in reads {
+    var now = 0
+    events.push((now, "Q R {block} + 1"))
+    for index, attempt in attempts {
+      events.push((now + attempt.in_host, "D R {block} + 1"))
+      now += attempt.in_host + attempt.in_drive
+      events.push((now, "{if index == attempts.size - 1 { "C" } else { "R" }} R {block} + 1"))
+    }
+  }
+
+  for (time, event) in events.sorted_by(each => each.0) {
+    found.add_line("8,0 0 0 {nanos.as_seconds(time)} 1 {event} [0]")
+  }
+
+  group(found.devices.values()[0].slow)[0]
+}
+
+// Returns whose time each nanosecond of a read's life was.
+fn moments_of(attempts: Attempts) -> List<Cause> {
+  var moments = List<Cause>()
+  for index, attempt in attempts {
+    moments.grow_by(attempt.in_host, :host)
+    moments.grow_by(attempt.in_drive, if index == attempts.size - 1 { :drive } else { :requeue })
+  }
+
+  moments
+}
+
+fn plain_cause(moments: [Cause]) -> Cause {
+  if 2 * moments.count(each => each is :drive) > moments.size { return :drive }
+
+  requeued = moments.count(each => each is :requeue)
+  if requeued > moments.count(each => each is :host) { :requeue } else { :host }
+}
+
+test "the host is let off just when most of a wait was behind the sends that made others slow" (
+  reads: Reads,
+) {
+  lives = reads.map(attempts => moments_of(attempts))
+  var stuck = Set<Int>()
+  for life in lives {
+    cause = plain_cause(life)
+    for moment, whose in life {
+      if whose == cause and cause is not :host { stuck.add(moment) }
+    }
+  }
+
+  let_off = lives.count(life => {
+    wait = life.count(each => each is not :drive)
+    plain_cause(life) is :host and 2 * stuck.count(moment => moment < wait) > wait
+  })
+
+  expect stall_of(reads).verdict([]).backed_up == let_off
 }
 
 test "a backlog that a quick drive is working through is the host's" {
