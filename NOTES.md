@@ -7,10 +7,6 @@
 - **What is slow?** The spec gives no limit. It's 10 ms or more, unless `--slow` says otherwise.
 - **Whose time is it when a request's pieces are in different places?** The piece that completed
   last speaks for the request, since that's the one that the caller was waiting for.
-- **Whose time is a send that was requeued?** It may be a driver that was busy, or a drive that hung
-  until it was reset. The trace can't tell, so that time is shown apart and blamed on neither.
-  Requests that wait in the host behind such a send count as the host's, unless it's a flush. So does
-  one with 50 ms in the drive, 26 in the host and 24 requeued. Should either be let off?
 - **What does a forced write's end name, if it completed in parts?** Any part's start is accepted.
 - **Do the drives have one flush queue each?** Flushes have no blocks, and may be sent in any order, so
   many flush requests are flagged when several processes sync at once. One that just missed a flush
@@ -80,7 +76,9 @@
 - A request's cause is the drive if most of its time was there, and otherwise the larger of host and
   requeued time. It's a flush instead if one held it for most of its time in the drive, or in the
   second case outside it.
-- A request that spent most of its wait in the host while the drive held a slow one is counted as
-  "waiting in the host meanwhile", and not as a cause. Its time is still the host's. A forced write's
-  wait after its blocks is part of that wait.
+- A request whose cause is the host is counted as "waiting in the host meanwhile" instead, if sends
+  that made others in its stall slow cover more than half of its wait. Those are the last send of a
+  request whose cause is the drive, and the sends in the requeued column of one whose cause is those.
+  No moment counts twice. Its time is still the host's. Its wait is all but its drive time, and so
+  includes a forced write's wait after its blocks. An unfinished request lets nobody off.
 - A trace whose time goes backward is refused, with a command that sorts it.

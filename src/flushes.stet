@@ -144,7 +144,7 @@ fn Flushes.complete(edit self, line: Int, error: Int, now: Nanos) -> List<Finish
     if error != 0 { waiter.facts.error = error }
   }
 
-  command.waiters.map(waiter => Finished { facts: waiter.facts, timing: waiter.journey.timing() })
+  command.waiters.map(waiter => Finished.of(waiter.facts, waiter.journey))
 }
 
 fn Flushes.end(edit self, line: Int, start: Block, error: Int, now: Nanos) -> List<Finished> {

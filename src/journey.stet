@@ -1,5 +1,6 @@
 // One piece of work's way from the queue to its completion, and whose time each part of it was.
 import ./nanos { Nanos }
+import ./spans { Span, Trail }
 
 // Where the time of something that completed went.
 pub data Timing {
@@ -29,12 +30,20 @@ pub type Journey {
   pub readonly sent: Nanos,    // The latest send, or `queued` before the first.
   pub readonly latest: Nanos,  // When it entered its stage.
   pub readonly requeued: Nanos,
+  pub readonly requeued_sends: Trail,  // The stretches that make up `requeued`.
 }
   claim @queued <= @sent <= @latest
   claim @requeued <= (if @stage is :waiting { @latest } else { @sent }) - @queued
 
 pub fn Journey.new(queued: Nanos) -> Journey {
-  Journey { stage: :waiting, queued, sent: queued, latest: queued, requeued: 0 }
+  Journey {
+    stage: :waiting,
+    queued,
+    sent: queued,
+    latest: queued,
+    requeued: 0,
+    requeued_sends: Trail.new(),
+  }
 }
 
 // What can happen to a piece, and the stage that it has to be in for that.
@@ -75,7 +84,10 @@ pub fn Journey.advance(edit self, step: Step, now: Nanos) {
 
   match step {
     :send => @sent = now
-    :requeue => @requeued += now - @sent
+    :requeue => {
+      @requeued += now - @sent
+      @requeued_sends = @requeued_sends.plus(Span { start: @sent, end: now })
+    }
     :complete => {}
   }
 

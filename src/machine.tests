@@ -4,13 +4,26 @@ import random
 import ./blocks { Blocks }
 import ./journey { Timing }
 import ./outcome { Facts }
+import ./spans { Span }
 import ./trace { DeviceId, Kind }
 
 // Every time is a whole number of these nanoseconds.
 pub const tick = 250_301
 
 // One block of one request.
-pub data Cell { request: Int, block: Int, sent: Int = 0, requeued: Int = 0, completed: Int = 0 }
+pub data Cell {
+  request: Int,
+  block: Int,
+  sent: Int = 0,
+  requeued: Int = 0,
+  requeued_sends: List<Span> = [],
+  completed: Int = 0,
+}
+
+fn Cell.requeue(edit self, now: Int) {
+  @requeued += now - @sent
+  @requeued_sends.push(Span { start: @sent, end: now })
+}
 
 pub data Truth {
   drive: Size,
@@ -298,7 +311,7 @@ fn Machine.requeue_flush(edit self, index: Size) {
   @note_requeue(drive)
   edit flush = @flushes[index]
   flush.come_back(:requeued, @now)
-  flush.times.requeued += @now - flush.times.sent
+  flush.times.requeue(@now)
   for line in @flush_requests(@flushes[index]) { @truths[line].facts.requeues += 1 }
   @emit_from_driver(drive, "R FN 0 [0]")
 }
@@ -498,7 +511,7 @@ fn Machine.send(edit self, take command: Command) {
 // A busy driver may hand back a command that it hasn't sent.
 fn Machine.requeue(edit self, take command: Command) {
   if command.is_sent {
-    for edit cell in command.cells { cell.requeued += @now - cell.sent }
+    for edit cell in command.cells { cell.requeue(@now) }
     command.part_starts.truncate(1)
     @note_cuts(command.cells)
   } else {

@@ -1,7 +1,8 @@
 // What is known of a request once it has finished, or once the trace has ended.
 import ./blocks { Blocks }
-import ./journey { Timing }
+import ./journey { Journey, Timing }
 import ./nanos { Nanos }
+import ./spans { Span }
 import ./trace { Kind }
 
 // Why a request's times are a guess.
@@ -31,8 +32,17 @@ pub fn Facts.flag(edit self, ambiguity: Ambiguity) {
 
 pub fn Facts.involves_flush(self) -> Bool { @flushes_first or @is_forced }
 
-// The timing is that of the piece that completed last.
-pub data Finished { facts: Facts, timing: Timing, pieces: Pieces? = none }
+// The times are those of the piece that completed last.
+pub data Finished {
+  facts: Facts,
+  timing: Timing,
+  requeued_sends: List<Span> = [],  // The stretches that make up its requeued time.
+  pieces: Pieces? = none,
+}
+
+pub fn Finished.of(take facts: Facts, last: Journey, pieces: Pieces? = none) -> Finished {
+  Finished { facts, timing: last.timing(), requeued_sends: last.requeued_sends.list(), pieces }
+}
 
 // For a request that ended up in more than one piece.
 pub data Pieces {

@@ -140,11 +140,15 @@ fn stalls_of(slow: [Finished]) -> List<List<Finished>> {
 fn cause_line(stall: [Finished], flushes: [Flush]) -> Text {
   timings = stall.map(request => request.timing)
   stuck = timings.filter(timing => cause(timing, flushes) == "the drive")
+  hung = stall
+    .filter(request => cause(request.timing, flushes) == "sends that were requeued")
+    .flat_map(request => request.requeued_sends)
   var causes = Map<Text, Int>(), waiting = 0
   for timing in timings {
     behind = time_when(timing.queued, timing.finished, moment => {
-      not (timing.sent <= moment < timing.completed)
-        and stuck.any(other => other.sent <= moment < other.completed)
+      is_stuck = stuck.any(other => other.sent <= moment < other.completed)
+      is_hung = hung.any(send => send.start <= moment < send.end)
+      not (timing.sent <= moment < timing.completed) and (is_stuck or is_hung)
     })
 
     if cause(timing, flushes) == "the host" and 2 * behind > total(timing) - drive(timing) {

@@ -62,7 +62,7 @@ pub fn Request.cut(edit self, index: Size, at: Block) -> Size {
   claim @pieces[result].blocks.end == (old @pieces)[index].blocks.end
   claim every block: Block { @journey_of(block) == (old self).journey_of(block) }
 
-  Piece { blocks, journey } = @pieces[index]
+  Piece { blocks, journey } = copy @pieces[index]
   @pieces[index] = Piece { blocks: Blocks { start: blocks.start, end: at }, journey }
   @pieces.push(Piece { blocks: Blocks { start: at, end: blocks.end }, journey })
   @open_pieces += 1

@@ -220,7 +220,7 @@ pub fn Requests.take_finished(edit self, line: Int) -> Finished? {
   prove @journey(line, last.blocks.start) == last.journey
   Tracked { facts, request } = @by_line.swap_remove(line) else panic("it was just found")
   if facts.involves_flush() { @with_flushes -= 1 }
-  Finished { facts, timing: last.journey.timing(), pieces: pieces_of(request, last) }
+  Finished.of(facts, last.journey, pieces_of(request, last))
 }
 
 pub fn Requests.unfinished(self) -> List<Unfinished> {

@@ -11,6 +11,30 @@ pub spec fn covers(spans: [Span], moment: Int) -> Bool {
   any span in spans { span.has(moment) }
 }
 
+// A list of spans that only grows. Its copies share what they have in common, so copying a long one
+// costs no more than copying an empty one.
+pub type Trail { last: Frozen<Link>? = none }
+
+data Link { span: Span, earlier: Trail }
+
+pub fn Trail.new() -> Trail { Trail {} }
+
+pub fn Trail.plus(self, span: Span) -> Trail {
+  Trail { last: Frozen.of(Link { span, earlier: self }) }
+}
+
+// In the order that they were added.
+pub fn Trail.list(self) -> List<Span> {
+  var all = List<Span>(), rest = self
+  while rest.last is some(link) {
+    all.push(link.span)
+    rest = link.earlier
+  }
+
+  all.reverse()
+  all
+}
+
 // The time that some spans cover, in which a moment counts once however many of them have it.
 pub type Cover { apart: List<Span> }
   claim every j in 0..@apart.size {

@@ -91,7 +91,7 @@ pub fn cause_of(timing: Timing, hold: Hold) -> Cause {
 
 pub data Verdict {
   causes: Map<Cause, Int> = Map(),  // How many requests had each, in the order they first appear.
-  // Requests that spent most of their wait in the host while the drive was holding a slow one. The
+  // Requests that spent most of their wait in the host behind sends that made others slow. The
   // time is still the host's, but it's no sign of a fault there, so they aren't among the causes.
   backed_up: Int = 0,
   ambiguous: Int = 0,  // Requests whose own match is a guess, or that of the flush that's blamed.
@@ -100,23 +100,25 @@ pub data Verdict {
 
 // `flushes` are in the order of their ends.
 pub fn Stall.verdict(self, flushes: [Flush]) -> Verdict {
-  var verdict = Verdict {}, causes = List<Cause>(), slow_in_drive = List<Span>()
+  var verdict = Verdict {}, causes = List<Cause>(), slow_sends = List<Span>()
   for request in @requests {
     hold = hold_on(request.timing, flushes)
     cause = cause_of(request.timing, hold)
     causes.push(cause)
     for flush in hold.flushes { verdict.held.increment(flush) }
-    if cause is :drive {
-      slow_in_drive.push(Span { start: request.timing.sent, end: request.timing.completed })
+    match cause {
+      :drive => slow_sends.push(Span { start: request.timing.sent, end: request.timing.completed })
+      :requeue => slow_sends.extend(request.requeued_sends)
+      :flush | :host => {}
     }
 
     is_flush_guessed = cause is :flush and hold.flushes.any(flush => flush.is_ambiguous)
     if is_flush_guessed or request.facts.ambiguity is not none { verdict.ambiguous += 1 }
   }
 
-  drive_was_slow = Cover.of(slow_in_drive)
+  stuck = Cover.of(slow_sends)
   for index, request in @requests {
-    if causes[index] is :host and was_backed_up(request.timing, drive_was_slow) {
+    if causes[index] is :host and was_backed_up(request.timing, stuck) {
       verdict.backed_up += 1
     } else {
       verdict.causes.increment(causes[index])
@@ -127,9 +129,8 @@ pub fn Stall.verdict(self, flushes: [Flush]) -> Verdict {
 }
 
 // A request is outside the drive until its last send, and again if it then waits for a flush.
-fn was_backed_up(timing: Timing, drive_was_slow: Cover) -> Bool {
+fn was_backed_up(timing: Timing, stuck: Cover) -> Bool {
   before = Span { start: timing.queued, end: timing.sent }
   after = Span { start: timing.completed, end: timing.finished }
-  drive_was_slow.within(before) + drive_was_slow.within(after)
-    > (before.length() + after.length()) / 2
+  stuck.within(before) + stuck.within(after) > (before.length() + after.length()) / 2
 }

@@ -33,8 +33,11 @@ fn check_finished(request: Finished, world: Machine) {
 
   true_pieces = pieces_of(truth)
   expect (request.pieces?.count else 1) == true_pieces.size
+  last = true_pieces[request.pieces?.last else true_pieces.keys()[0]]
+  expect request.requeued_sends == last.requeued_sends
+  expect request.requeued_sends.sum(span => span.end - span.start) == timing.requeued
+
   pieces = request.pieces else return
-  last = true_pieces[pieces.last]
   expect last.sent == timing.sent and last.completed == timing.completed and pieces.count > 1
 
   slowest = true_pieces[pieces.slowest]

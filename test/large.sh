@@ -60,3 +60,10 @@ analyze 'for (i = 0; i < 200000; i++) {
   }
   for (i = 0; i < 200000; i++) { event("Q FWS"); event("D FN"); now++; event("C FN 0") }'
 expect_text '400,000 requests finished, 0 slow (10ms or more), 0 unfinished'
+
+# One request that's requeued very many times, and then in very many pieces, while another waits.
+analyze 'event("Q W 0 + 800000"); event("Q R 0 + 8")
+  for (i = 0; i < 200000; i++) { event("D W 0 + 800000"); now++; event("R W 0 + 800000") }
+  for (i = 0; i < 100000; i++) { event("D W " i * 8 " + 8"); event("R W " i * 8 " + 8") }
+  event("D W 0 + 800000"); event("C W 0 + 800000"); event("D R 0 + 8"); event("C R 0 + 8")'
+expect_text 'Cause: sends that were requeued (1 request), with 1 more waiting in the host meanwhile'
