@@ -137,15 +137,17 @@ pub data Setup {
   kernel: Kernel,
   overlaps_flushes: Bool,
   is_cut_short: Bool,
+  fails_in_host: Bool,
 }
 
-pub fn setup_of(seed: Size) -> Setup {
+pub fn setup_of(seed: Size, fails_in_host: Bool = false) -> Setup {
   Setup {
     seed: u32(seed),
     disk_size: [1, 8, 30, 200][seed % 4],
     kernel: Kernel.all[seed % 3],
     overlaps_flushes: seed % 7 < 3,
     is_cut_short: seed % 5 == 0,
+    fails_in_host,
   }
 }
 
@@ -203,9 +205,15 @@ fn Machine.emit_from_driver(edit self, drive: Size, event: Str) {
 
 // Traces a completion, and returns its error.
 fn Machine.interrupt(edit self, drive: Size, event: Str) -> Int? {
-  error = if @one_in(12) { -5 } else { 0 }
-  @emit_from_driver(drive, "{event} [{error}]")
-  if error == 0 { none } else { error }
+  if @one_in(12) { return @emit_error(drive, event) }
+
+  @emit_from_driver(drive, "{event} [0]")
+  none
+}
+
+fn Machine.emit_error(edit self, drive: Size, event: Str) -> Int {
+  @emit_from_driver(drive, "{event} [-5]")
+  -5
 }
 
 // Returns the flush that will serve whatever asks for one now, which may just miss the next.
@@ -288,17 +296,21 @@ fn Machine.is_flushing(self, drive: Size) -> Bool {
   @flushes.any(flush => flush.drive == drive and flush.stage is :in_drive)
 }
 
-fn Machine.send_flush(edit self, index: Size) {
-  drive = @flushes[index].drive
-  if @is_flushing(drive) and not @setup.overlaps_flushes { return }
-
+// A trace doesn't show which flush has left the host.
+fn Machine.note_flush_leaves(edit self, drive: Size) {
   if @is_flushing(drive) or @unsure_in_drive.has(drive) { @note_rivals(drive) }
   if @is_crowded(drive) {
     for edit each in @flushes {
       if each.drive == drive and each.stage is not :completed { each.is_contested = true }
     }
   }
+}
 
+fn Machine.send_flush(edit self, index: Size) {
+  drive = @flushes[index].drive
+  if @is_flushing(drive) and not @setup.overlaps_flushes { return }
+
+  @note_flush_leaves(drive)
   @emit_from_driver(drive, "D FN [kworker]")
   edit flush = @flushes[index]
   flush.stage = :in_drive
@@ -318,9 +330,26 @@ fn Machine.requeue_flush(edit self, index: Size) {
 
 fn Machine.complete_flush(edit self, index: Size) {
   @flushes[index].come_back(:completed, @now)
+  drive = @flushes[index].drive
+  error = @interrupt(drive, "C FN 0")
+  @finish_flush(index, error)
+}
+
+// While a flush is in the drive, an error is that one's.
+fn Machine.fail_flush(edit self, index: Size) {
+  drive = @flushes[index].drive
+  if @is_flushing(drive) { return }
+
+  @note_flush_leaves(drive)
+  @flushes[index].stage = :completed
+  @flushes[index].times.sent = @now
+  error = @emit_error(drive, "C FN 0")
+  @finish_flush(index, error)
+}
+
+fn Machine.finish_flush(edit self, index: Size, error: Int?) {
   @flushes[index].times.completed = @now
   flush = @flushes[index]
-  error = @interrupt(flush.drive, "C FN 0")
   may_seem_requested = flush.has_had_rival or flush.is_contested or @has_rival_writes(flush.drive)
   if may_seem_requested or not @flush_requests(flush).is_empty() {
     @names.push(Name { drive: flush.drive, start: 0, work: @lines.size })
@@ -338,6 +367,7 @@ fn Machine.work_on_a_flush(edit self, index: Size) {
     (:in_drive, 1 | 2) => {}
     (:in_drive, _) => @complete_flush(index)
     (_, 0) => @hand_back_flush(index)
+    (_, 1) if @setup.fails_in_host => @fail_flush(index)
     (_, _) => @send_flush(index)
   }
 }
@@ -523,6 +553,15 @@ fn Machine.requeue(edit self, take command: Command) {
   @commands.push(Command { ..command, is_sent: false, is_fresh: false })
 }
 
+fn Machine.end_of(edit self, command: Command) -> End {
+  End {
+    drive: command.drive,
+    start: command.part_starts[@rng.below(command.part_starts.size)],
+    needs_flushes: command.later_flushes,
+    forced_writes: if command.flushes_after() { command.written } else { Set() },
+  }
+}
+
 // Completes the first `count` blocks.
 fn Machine.complete(edit self, take command: Command, count: Int) {
   rest = command.cells.split_off(count)
@@ -541,15 +580,10 @@ fn Machine.complete(edit self, take command: Command, count: Int) {
   }
 
   // The trace can't show that more parts are to come, so any of them may seem to ask for the flush.
-  var end = End {
-    drive: command.drive,
-    start: command.part_starts[@rng.below(command.part_starts.size)],
-  }
-
+  var end = @end_of(command)
   if command.flushes_after() {
     command.later_flushes.push(@ask_for_flush(command.drive, command.cells[0].request))
     end.needs_flushes = command.later_flushes
-    end.forced_writes = command.written
   }
 
   if not rest.is_empty() {
@@ -559,6 +593,43 @@ fn Machine.complete(edit self, take command: Command, count: Int) {
   } else if command.has_end() {
     @ends.push(end)
   }
+}
+
+// Fails the first `count` blocks of a command that's in the host. They have no end of their own.
+fn Machine.fail_blocks(edit self, take command: Command, count: Int) {
+  rest = command.cells.split_off(count)
+  if @commands.any(other => other.is_sent and other.is_rival_of(command)) {
+    @stranded.push(command)
+  }
+
+  error = @emit_error(command.drive, "C {command.sent_text()}")
+  @note_cuts(command.cells)
+  for cell in command.cells {
+    @note_completed(Cell { ..cell, sent: @now, completed: @now }, error)
+  }
+
+  if not rest.is_empty() {
+    return @commands.push(Command { ..command, cells: rest, is_fresh: false })
+  }
+
+  if not command.can_change() {
+    end = @end_of(command)
+    @ends.push(end)
+  }
+
+  for index in command.needs_flushes { @withdraw_from(index) }
+}
+
+// A write has failed ahead of its flush. That isn't sent if nothing else needs it.
+fn Machine.withdraw_from(edit self, index: Size) {
+  flush = @flushes[index]
+  if flush.stage is not :gathering { return }
+
+  @unsure_owed.add(flush.drive)
+  is_needed = not @flush_requests(flush).is_empty()
+    or @commands.any(each => each.needs_flushes.has(index) or each.later_flushes.has(index))
+    or @ends.any(end => end.needs_flushes.has(index))
+  if not is_needed { @flushes[index].stage = :completed }
 }
 
 fn Machine.note_completed(edit self, cell: Cell, error: Int?) {
@@ -576,6 +647,10 @@ fn Machine.work_on_a_command(edit self, index: Size) {
   match (command.is_sent, @rng.below(12)) {
     (false, 1..=3) if size > 1 and command.can_change() => @split(command)
     (false, 4..=7) if command.can_change() => @merge(command)
+    (false, 8) if @setup.fails_in_host => {
+      count = if command.can_change() and @one_in(4) { 1 + @rng.below(size) } else { size }
+      @fail_blocks(command, count)
+    }
     (false, _) if not @is_flushed(command.needs_flushes) => @commands.push(command)
     (false, 0) | (true, 0..=2) => @requeue(command)
     (false, _) => @send(command)

@@ -538,10 +538,11 @@ test "the report on a drawn trace is a plain model's report of the truth" (
 
 test "so it is on many more traces" with scenarios {
   set_time_limit(120s)
+  fails_in_host = each(false, true)
   with_tool(() => {
     for seed in 0..400 {
       options = plain_report.Options { slow_ms: 1 + seed % 11, stalls: seed % 13, rows: seed % 17 }
-      expect_plain_report(machine.setup_of(seed), options)
+      expect_plain_report(machine.setup_of(seed, fails_in_host), options)
     }
   })
 }

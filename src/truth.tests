@@ -125,6 +125,13 @@ test "so it is in many more traces" {
   for seed in 0..10_000 { _ = checked_analysis(machine.run(machine.setup_of(seed))) }
 }
 
+test "and in many where the host fails some of the work" {
+  set_time_limit(120s)
+  for seed in 0..10_000 {
+    _ = checked_analysis(machine.run(machine.setup_of(seed, fails_in_host: true)))
+  }
+}
+
 test "and in one where a guessed completion's end comes many flushes later" {
   _ = checked_analysis(machine.run(machine.setup_of(678_032)))
 }
