@@ -15,18 +15,17 @@
 - **Can a trace have lost events, or begin under load?** Rule 4 supposes not, as described below. One
   lost flush completion makes every later flush look long, and flagged. The alternative is to start
   afresh at each gap in the sequence numbers, and to flag whatever is sent early in a trace.
-- **Has a request finished if it completes without a send?** The host can fail one that way, as when
-  its flush fails. Here it stays unfinished, and flagged, without its error. On a trace of a volume
-  all requests pile up so, and if they overlap, the run time grows with the square of their number.
 - **Do the drives merge discards that aren't neighbors?** The trace then names one range for them all,
   so those after the first stay unfinished. Following them would take the M lines.
 
 ## Rules that must always hold
-1. A request finishes only when every one of its blocks has completed.
+1. A request finishes only when a completion has named every one of its blocks, and only one with an
+   error can complete a block that's in the host.
 2. Splitting and merging never lose or invent a block.
 3. Time before a piece was sent is never blamed on the drive.
-4. An ambiguous match is flagged: a request with no flag has its own times, and not another's.
-5. A request's host, requeued and drive times add up to the time that it took.
+4. An ambiguous match is flagged: a request with no flag has its own times and its own error.
+5. A request's host, requeued and drive times add up to the time that it took. A piece that failed in
+   the host has no drive time.
 6. Every slow request that finished is in exactly one stall.
 7. Nothing is dropped silently: unfinished requests, unmatched events and unreadable lines are
    all reported.
@@ -41,10 +40,17 @@
   makes later ones for those blocks look slow, and they're flagged. A request that shares blocks with
   work from before the trace can get that work's times with no flag. The events that are then left
   over are counted as unmatched.
-- A completion for blocks that are still in the host doesn't finish them, and flags their request.
+- A completion with no error doesn't finish blocks that are in the host, and flags their request.
 - A requeue means blocks in the drive if it can, and otherwise blocks that a busy driver handed back
   unsent. If both are there they're flagged, and a wrong guess leaves blocks waiting in the host.
-- A completion with an error counts as a completion, and the request is noted as failed.
+- A completion with an error completes its blocks in the drive, and the rest in the host, whether never
+  sent or requeued. That alone flags nothing, notes nothing as merged and isn't unmatched. If a block
+  is in both places, it completes the one in the drive, and both requests are flagged.
+- A piece that fails in the host keeps its requeued time, and the rest is the host's. Its failure takes
+  the place of its last send, for causes, for holds and among pieces that complete together. It waits
+  for no flush and no end, but its request still waits for its other pieces.
+- A failed request is noted with its latest error, as "FAILED in the host" if that completed any of its
+  blocks there. But an error at a forced write's end is shown in place of a later one from the drive.
 - A Q line for just what a split left in the host, as that process's next Q, X, G, M or F line, is the
   same request, as some kernels trace it. If the device has had no G line, and none comes next, it's
   a new request. If the split has a block of a flagged request, what it left is any range that starts
@@ -53,6 +59,10 @@
   requests that are waiting. Every request that waits is flagged if more than one piece of work may
   be waiting. That includes work that may have just missed an earlier flush, until the ends show that
   it's over. They can't show that once a write that involves a flush has been flagged.
+- A flush's completion with an error, when no flush is in the drive, fails in the host the flush
+  requests that a send would have served, with the flags that it would have given. It has no Flush line.
+- A write that fails in the host ahead of its flush still counts as work that may be waiting, until no
+  write that involves a flush is left, and no flush that may have been sent for it is out.
 - A flush's own time is flagged if another may have been in the drive with it. A requeue while other
   work may be waiting may be of a flush that was never sent, so it leaves that doubt until a flush is
   sent with only one thing waiting.

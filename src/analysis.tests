@@ -104,5 +104,5 @@ test "a damaged line never panics" (position: u16, new_byte: u8?) {
 test "an unfinished write shows that one of its pieces ended in an error" {
   events = ["Q WF 64 + 16 [a]", "D W 64 + 8 [a]", "C W 64 + 8 [0]", "C W 64 [-5]"]
   found = analysis_of(events.map(event => "8,0 0 0 0.0 1 {event}"), 10ms)
-  expect found.devices.values()[0].unfinished().map(request => request.facts.error) == [-5]
+  expect found.devices.values()[0].unfinished().map(request => request.facts.error?.code) == [-5]
 }

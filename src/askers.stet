@@ -25,7 +25,8 @@ pub fn Askers.take_end(edit self) -> Bool {
   true
 }
 
-// Call this when no write can be waiting for a flush. It never counts fewer than `known`.
-pub fn Askers.recount(edit self, known: Size) {
-  @at_most = min(@at_most, max(@ends_to_come, known))
+// Call this when no write can be waiting for a flush. It never counts fewer than `known`. An
+// `abandoned` flush is for a write that has failed, and so will serve nobody.
+pub fn Askers.recount(edit self, known: Size, abandoned: Size) {
+  @at_most = min(@at_most, max(@ends_to_come + abandoned, known))
 }

@@ -7,7 +7,7 @@ import sorted { SortedMap }
 import ./blocks { Block }
 import ./journey { Timing }
 import ./nanos { Nanos }
-import ./outcome { Facts, Finished, Unfinished }
+import ./outcome { Facts, Failure, Finished, Unfinished }
 
 // A request for nothing but a flush has no blocks, and this is what its end names.
 pub const flush_request_start = 0
@@ -18,7 +18,7 @@ data Send { starts: List<Block> = [], writes: List<Int> = [], is_guessed: Bool =
 data Write {
   open_parts: Size = 0,
   ended: Nanos = 0,  // The time of its latest end.
-  error: Int? = none,
+  error: Failure? = none,
   is_guessed: Bool = false,
   held: Finished? = none,  // None until all of its blocks have completed.
 }
@@ -43,7 +43,11 @@ fn Write.finish(self, take request: Finished) -> Finished {
 fn Write.amend(self, edit facts: Facts) {
   claim if (old facts).ambiguity is not none or @is_guessed { facts.ambiguity is not none }
 
-  if @error is some(error) { facts.error = error }
+  // An end's error replaces that of any blocks, unless they failed in the host after it.
+  if @error is some(error) {
+    has_failed_since = facts.error is some(own) and own.is_in_host and own.line > error.line
+    if not has_failed_since { facts.error = error }
+  }
 
   // A shared send's end may have named another request's part, and so have been missed.
   if @is_guessed or (facts.is_merged and @open_parts > 0) { facts.flag(:which_flush) }
@@ -84,6 +88,9 @@ pub fn Ends.expect_after_flush(edit self, start: Block, send: Int, write: Int) {
 pub fn Ends.note_requeue(edit self, start: Block, send: Int) {
   if @sends.has(send) { @requeued[start] = send }
 }
+
+// If what failed in the host was the rest of a send, a later send of those blocks is another's.
+pub fn Ends.note_failure(edit self, start: Block) { @requeued.swap_remove(start) }
 
 // The rest of a send has been sent again, and one end will do for both.
 fn Ends.resume(edit self, earlier: Int, line: Int) {
@@ -133,7 +140,7 @@ pub fn Ends.may_need_flush(self) -> Bool { @sends.size > 0 or @has_guessed }
 // Whose an end was. A send's comes with the writes that it finishes.
 pub type Ending = of_send(List<Finished>) | of_other_work | of_nothing
 
-pub fn Ends.end(edit self, start: Block, error: Int, now: Nanos) -> Ending {
+pub fn Ends.end(edit self, start: Block, error: Failure?, now: Nanos) -> Ending {
   if @due.get(start) is some(due) {
     // One that was due a whole flush ago may not be traced, so a send's turn comes first.
     has_rival = @guess_at(start)
@@ -155,7 +162,7 @@ pub fn Ends.end(edit self, start: Block, error: Int, now: Nanos) -> Ending {
     edit write = @writes[write_line]
     write.open_parts -= 1
     write.ended = now
-    if error != 0 { write.error = error }
+    if error is not none { write.error = error }
     if send.is_guessed { write.is_guessed = true }
     if @release_if_over(write_line) is some(request) { released.push(request) }
   }

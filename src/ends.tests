@@ -81,7 +81,7 @@ test "one piece's end doesn't finish the others, and its error is kept" {
   ]
   expect times_of(events[..7]) == []
   expect unfinished_of(events[..10]) == [(1, none)]
-  expect times_of(events) == [(7, 8, 11, none)] and writes_of(events)[0].facts.error == -5
+  expect times_of(events) == [(7, 8, 11, none)] and writes_of(events)[0].facts.error?.code == -5
 }
 
 test "a forced write that completes in parts has one end, which may name any of them" {
@@ -192,6 +192,48 @@ test "a send that's requeued after a part has completed still has one end" {
     "C FN 0",
     "C W {other}",
   ]) == [(5, 6, 9, none), (11, 12, 15, none)]
+}
+
+test "a piece that fails in the host waits for no end, though the others do" {
+  expect times_of([each("Q WF 64 + 8", "Q FWF 64 + 8"), "C W 64 + 8 [-5]"]) == [(2, 2, 2, none)]
+  expect times_of([
+    "Q WF 64 + 16", "D W 64 + 8", "C W 64 + 8", "C W 72 + 8 [-5]", "D FN", "C FN 0", "C W 64",
+  ]) == [(4, 4, 7, none)]
+}
+
+test "a write failed in the host only if its latest error did" {
+  (in_host, in_drive, at_end) = ("C W 80 + 8 [-1]", "C W 72 + 8 [-2]", "C W 64 [-3]")
+  (first, second, code) = each(
+    (in_host, in_drive, -2),
+    (in_host, at_end, -3),
+    (in_drive, in_host, -1),
+    (at_end, in_host, -1),
+    (at_end, "C W 72 + 16 [-1]", -1),
+  )
+  found = follow(["Q WF 64 + 32", "D W 64 + 8", "D W 72 + 8", "C W 64 + 8", first, second])
+  expect found.devices.values()[0].unfinished()[0].facts.error
+    == Failure { code, line: 6, is_in_host: code == -1 }
+}
+
+test "nor does it take a later write's end" {
+  expect times_of([
+    "Q FW 64 + 8", "C W 64 + 8 [-5]",
+    "Q WF 64 + 8", "D W 64 + 8", "C W 64 + 8", "D FN", "C FN 0", "C W 64",
+  ]) == [(2, 2, 2, none), (4, 5, 8, none)]
+}
+
+test "a later write isn't taken for the rest of a send that failed in the host" {
+  expect times_of([
+    "Q WF 64 + 8", "D W 64 + 8", "C W 64 + 4", "R W 68 + 4", "C W 68 + 4 [-5]",
+    "Q WF 68 + 4", "D W 68 + 4", "C W 68 + 4", "D FN", "C FN 0", "C W 64", "C W 68",
+  ]) == [(5, 5, 11, none), (7, 8, 12, none)]
+}
+
+test "a read that fails in the host isn't the rest of a write's send" {
+  expect times_of([
+    "Q WF 64 + 8", "D W 64 + 8", "C W 64 + 4", "R W 68 + 4", "Q R 68 + 4", "C R 68 + 4 [-5]",
+    "D W 68 + 4", "C W 68 + 4", "D FN", "C FN 0", "C W 68",
+  ])[0] == (7, 8, 11, none)
 }
 
 test "a write that's handed back unsent isn't taken for the rest of another's send" {

@@ -7,7 +7,7 @@ import ./blocks { Block }
 import ./ends { Ends, flush_request_start }
 import ./journey { Journey, Step, Timing }
 import ./nanos { Nanos }
-import ./outcome { Facts, Finished, Progress, Tally, Unfinished }
+import ./outcome { Facts, Failure, Finished, Progress, Tally, Unfinished }
 import ./spans { Span }
 import ./trace { Event }
 
@@ -28,6 +28,10 @@ fn Command.advance(edit self, step: Step, now: Nanos) {
   for edit waiter in @waiters { waiter.journey.advance(step, now) }
 }
 
+fn Command.note_error(edit self, error: Failure) {
+  for edit waiter in @waiters { waiter.facts.error = error }
+}
+
 fn Command.until(self, now: Nanos) -> Flush {
   Flush { line: @line, span: Span { start: @sent, end: now }, is_ambiguous: @is_ambiguous }
 }
@@ -36,6 +40,7 @@ pub type Flushes {
   waiters: List<Waiter> = [],
   askers: Askers = Askers.new(),
   may_hide_one: Bool = false,  // A flush that was taken as requeued may still be in the drive.
+  abandoned: Size = 0,         // How many of those that are out may be for writes that failed.
   has_flushed_writes: Bool = false,
   pub readonly ends: Ends = Ends.new(),
   in_drive: Deque<Command> = Deque(),
@@ -71,11 +76,18 @@ fn Flushes.queue(edit self, take facts: Facts, now: Nanos) {
 }
 
 fn Flushes.send(edit self, line: Int, now: Nanos) {
+  var command = @take_from_host(line, now)
+  command.advance(:send, now)
+  if not command.is_asked_for { @unmatched.add(line) }
+  @in_drive.push_back(command)
+}
+
+// Returns the flush that a line sends, or fails in the host, and flags whatever that leaves in
+// doubt.
+fn Flushes.take_from_host(edit self, line: Int, now: Nanos) -> Command {
   var command = @requeued.pop_front() else @next_command(line, now)
   command.line = line
   command.sent = now
-  command.advance(:send, now)
-  if not command.is_asked_for { @unmatched.add(line) }
 
   // It may be for any of those that are waiting, even if it's taken for a resend.
   flag_all(edit @waiters)
@@ -84,7 +96,7 @@ fn Flushes.send(edit self, line: Int, now: Nanos) {
   // Any before the last were marked when the last was sent.
   if @in_drive.size > 0 { @in_drive[@in_drive.size - 1].is_ambiguous = true }
   if @in_drive.size > 0 or @requeued.size > 0 or @may_hide_one { command.is_ambiguous = true }
-  @in_drive.push_back(command)
+  command
 }
 
 fn Flushes.next_command(edit self, line: Int, now: Nanos) -> Command {
@@ -127,6 +139,8 @@ fn Flushes.requeue(edit self, line: Int, now: Nanos) {
 
 fn Flushes.complete(edit self, line: Int, error: Int, now: Nanos) -> List<Finished> {
   var command = @in_drive.pop_front() else {
+    if error != 0 { return @fail_in_host(line, error, now) }
+
     @unmatched.add(line)
     @ends.note_unknown_flush()
     return []
@@ -134,21 +148,37 @@ fn Flushes.complete(edit self, line: Int, error: Int, now: Nanos) -> List<Finish
 
   command.advance(:complete, now)
   @returned.push(command.until(now))
+  if error != 0 { command.note_error(Failure { code: error, line }) }
+  @finish(command, line)
+}
+
+// The flush isn't among those that have returned, since this was no send.
+fn Flushes.fail_in_host(edit self, line: Int, error: Int, now: Nanos) -> List<Finished> {
+  var command = @take_from_host(line, now)
+  command.advance(:fail_in_host, now)
+  command.note_error(Failure { code: error, line, is_in_host: true })
+  if not command.is_asked_for { @ends.note_unknown_flush() }
+  @finish(command, line)
+}
+
+// Returns the requests of a flush that `line` has completed.
+fn Flushes.finish(edit self, take command: Command, line: Int) -> List<Finished> {
   if command.is_asked_for { @askers.serve_one() } else { @unmatched.add(line) }
+  @abandoned = min(@abandoned, @out_count())
   may_serve_others = @waiters.first()?.facts.ambiguity is not none
   if command.is_ambiguous or may_serve_others { @ends.note_unknown_flush() }
   @ends.note_flush(command.line)
   for edit waiter in command.waiters {
     @ends.expect_at_once(flush_request_start, line)
     if command.is_ambiguous { waiter.facts.flag(:which_flush) }
-    if error != 0 { waiter.facts.error = error }
   }
 
   command.waiters.map(waiter => Finished.of(waiter.facts, waiter.journey))
 }
 
 fn Flushes.end(edit self, line: Int, start: Block, error: Int, now: Nanos) -> List<Finished> {
-  ending = @ends.end(start, error, now)
+  failure: Failure? = if error == 0 { none } else { Failure { code: error, line } }
+  ending = @ends.end(start, failure, now)
   if ending is :of_send(finished) { return finished }
 
   was_expected = start == flush_request_start and @askers.take_end()
@@ -163,6 +193,11 @@ pub fn Flushes.follow_up(edit self, line: Int, event: Event, progress: Progress)
   }
 
   :complete(range, _) = event.action else return
+  for part in progress.failed {
+    if part.is_forced { @ends.note_failure(part.start) }
+    if part.flushes_first { @abandon_one() }
+  }
+
   if progress.is_guess and event.kind is :write and @has_flushed_writes {
     @askers.add()
     @ends.doubt(range.start)
@@ -185,11 +220,19 @@ pub fn Flushes.follow_up(edit self, line: Int, event: Event, progress: Progress)
   }
 }
 
+// How many flushes have been sent and haven't completed.
+fn Flushes.out_count(self) -> Size { @in_drive.size + @requeued.size }
+
+// A write has failed in the host, and a flush that's out may have been sent for it.
+fn Flushes.abandon_one(edit self) {
+  oldest = @in_drive.first() else @requeued.first() else return
+  is_spoken_for = oldest.waiters.first() is some(waiter) and waiter.facts.ambiguity is none
+  if @abandoned < @out_count() - (if is_spoken_for { 1 } else { 0 }) { @abandoned += 1 }
+}
+
 // Call this when no write that involves a flush has blocks still to complete.
 pub fn Flushes.recount(edit self) {
-  if not @ends.may_need_flush() {
-    @askers.recount(@waiters.size + @in_drive.size + @requeued.size)
-  }
+  if not @ends.may_need_flush() { @askers.recount(@waiters.size + @out_count(), @abandoned) }
 }
 
 // Takes a request whose blocks have all completed, and returns it unless it waits for a flush.

@@ -7,7 +7,8 @@ data Run { flushes: Flushes, finished: List<Finished> }
 fn follow(events: [Str]) -> Run {
   var found = Analysis.new(0s)
   for index, text in events {
-    found.add_line("8,0 0 0 0.{(index + 1).zero_pad(9)} 1 {text} [0]")
+    note = if text.ends_with("]") { "" } else { " [0]" }
+    found.add_line("8,0 0 0 0.{(index + 1).zero_pad(9)} 1 {text}{note}")
   }
 
   device = found.devices.values()[0]
@@ -111,4 +112,50 @@ test "each piece of a split write asks for its own flush" {
 test "a flush that nothing asked for is counted as unmatched, and so is an end" {
   expect follow(["D FN", "R FN 0", "D FN", "C FN 0"]).flushes.unmatched.count == 4
   expect follow([each("C W 64", "C WS 0", "R FN 0")]).flushes.unmatched.count == 1
+}
+
+test "a flush that fails in the host fails all that wait, which is a guess" {
+  run = follow(["Q FWS", "Q FWS", "C FN 0 [-5]"])
+  expect run.results() == [(1, 3, 3, :which_flush), (2, 3, 3, :which_flush)]
+  expect run.flushes.returned == [] and run.flushes.unmatched.count == 0
+}
+
+test "but one that was requeued fails first" {
+  run = follow(["Q FWS", "D FN", "R FN 0", "Q FWS", "C FN 0 [-5]"])
+  expect run.results() == [(1, 5, 5, :which_flush)] and run.flushes.outstanding().count == 0
+  expect run.flushes.unfinished().map(each => each.facts.ambiguity) == [:which_flush]
+}
+
+test "and an error is for the flush in the drive, if there is one" {
+  run = follow(["Q FWS", "D FN", "Q FWS", "C FN 0 [-5]", "C FN 0 [-5]"])
+  expect run.results() == [(1, 2, 4, none), (3, 5, 5, none)]
+  expect run.finished.map(each => each.facts.error?.is_in_host) == [false, true]
+}
+
+test "a flush that fails in the host is unmatched only if nothing asked for it" {
+  expect follow(["C FN 0 [-5]"]).flushes.unmatched.count == 1
+  expect follow(["Q FW 8 + 8", "C FN 0 [-5]"]).flushes.unmatched.count == 0
+}
+
+test "a write that has failed in the host waits for no flush" {
+  failed: List<Str> = ["Q FWF 8 + 8", "C W 8 + 8 [-5]"]
+  expect follow(failed + ["Q FWS", "D FN", "C FN 0"]).results() == [(3, 4, 5, none)]
+
+  sent: List<Str> = ["Q FWS", "D FN"]
+  expect follow(sent + failed + ["R FN 0", "D FN", "C FN 0"]).results() == [(1, 6, 7, none)]
+}
+
+test "but a flush that's already out may be its, and serve nobody" {
+  run = follow([
+    "Q FW 8 + 8", "Q FWS", "D FN", "C W 8 + 8 [-5]", "C FN 0", "Q FWS", "D FN", "C FN 0",
+  ])
+  expect run.results() == [(2, 3, 5, :which_flush), (6, 7, 8, :which_flush)]
+}
+
+test "a write that fails while a flush hangs leaves no doubt once the drive is back" {
+  run = follow([
+    "Q FWS", "Q FW 8 + 8", "D FN", "C W 8 + 8 [-5]", "R FN 0", "D FN", "C FN 0", "C WS 0",
+    "Q FWS", "D FN", "C FN 0",
+  ])
+  expect run.results() == [(1, 6, 7, :which_flush), (9, 10, 11, none)]
 }

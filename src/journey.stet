@@ -5,7 +5,7 @@ import ./spans { Span, Trail }
 // Where the time of something that completed went.
 pub data Timing {
   queued: Nanos,
-  sent: Nanos,  // The send that completed, which is the last one.
+  sent: Nanos,  // The last send, or else when it failed in the host.
   completed: Nanos,
   finished: Nanos,  // Later than `completed` only for a write that then waited for a flush.
   requeued: Nanos,  // The time from each earlier send to its requeue.
@@ -27,7 +27,7 @@ pub type Stage = waiting | in_drive | completed
 pub type Journey {
   pub readonly stage: Stage,
   pub readonly queued: Nanos,
-  pub readonly sent: Nanos,    // The latest send, or `queued` before the first.
+  pub readonly sent: Nanos,    // The latest send or failure, or `queued` before any.
   pub readonly latest: Nanos,  // When it entered its stage.
   pub readonly requeued: Nanos,
   pub readonly requeued_sends: Trail,  // The stretches that make up `requeued`.
@@ -51,6 +51,7 @@ pub table Step | before: Stage | after: Stage {
   send         | :waiting      | :in_drive
   requeue      | :in_drive     | :waiting
   complete     | :in_drive     | :completed
+  fail_in_host | :waiting      | :completed
 }
 
 // Whether this is `earlier` after one more step, which was taken at `now`.
@@ -68,22 +69,31 @@ pub spec fn Journey.follows(self, earlier: Journey, step: Step, now: Int) -> Boo
       and @stage is :completed
       and @sent == earlier.sent
       and @requeued == earlier.requeued
+    :fail_in_host => earlier.stage is :waiting
+      and @stage is :completed
+      and @sent == now
+      and @requeued == earlier.requeued
   }
 }
 
 pub fn Journey.advance(edit self, step: Step, now: Nanos) {
   require @stage == step.before, @latest <= now
 
-  // Only what is in the drive can complete, and only a send puts it there.
-  claim if @stage is :completed { old @stage is :in_drive and step is :complete }
+  // What's in the host can only fail, which leaves it no drive time. Only a send puts it in the
+  // drive.
+  claim if @stage is :completed {
+    (old @stage is :in_drive and step is :complete)
+      or (old @stage is :waiting and step is :fail_in_host and @timing().drive() == 0)
+  }
+
   claim (@stage is :in_drive) == (step is :send)
 
   claim @stage == step.after and @latest == now and @queued == old @queued
-  claim @sent == if step is :send { now } else { old @sent }
+  claim @sent == if step is :send | :fail_in_host { now } else { old @sent }
   claim @requeued == old @requeued + if step is :requeue { now - @sent } else { 0 }
 
   match step {
-    :send => @sent = now
+    :send | :fail_in_host => @sent = now
     :requeue => {
       @requeued += now - @sent
       @requeued_sends = @requeued_sends.plus(Span { start: @sent, end: now })

@@ -2,7 +2,7 @@
 //
 // Each piece that hasn't completed is in the host's pool or the drive's. An event takes its blocks
 // from one pool and puts them in the other. That's a guess only if two pieces in one pool have a
-// block in common, so both are flagged as soon as they do.
+// block in common, so both are flagged as soon as they do. An error alone may be for either pool.
 import ./blocks { Block, Blocks }
 import ./journey { Step }
 import ./nanos { Nanos }
@@ -166,6 +166,13 @@ pub fn Ledger.doubt(edit self, host: PoolId, entry: Entry, line: Int) {
   flag(edit @requests, entry.owner, :completed_unsent(line))
 }
 
+// Flags the owner of `move` and whatever has its blocks in `place`, if anything does.
+pub fn Ledger.flag_rivals(edit self, place: PoolId, move: Move) {
+  claim @is_unmoved(old self)
+
+  flag_together(edit @requests, move.owner, @pools.overlapping(place, move.blocks))
+}
+
 // Cuts an entry at each end of `wanted`, and returns the entry that has just those blocks.
 pub fn Ledger.isolate(edit self, place: PoolId, entry: Entry, wanted: Blocks) -> Entry {
   require entry.blocks.contains(wanted)
@@ -315,7 +322,7 @@ pub fn Ledger.advance(
 fn Ledger.move(edit self, kind: Kind, entry: Entry, step: Step, now: Instant) {
   @pools.remove(PoolId { kind, stage: step.before }, entry)
   if entry.owner is some(id) { @requests.advance(id, step, now.time) }
-  if step is :complete { return }
+  if step.after is :completed { return }
 
   // What's requeued gets its old turn back.
   line = if step is :requeue and entry.owner is some(id) { id.request } else { now.line }
@@ -350,18 +357,23 @@ fn enter(edit open: Requests, edit places: Pools, into: PoolId, entry: Entry) {
   }
 
   // Pieces that are hidden behind a rival with the same blocks were flagged when they joined it.
-  rivals = places.overlapping(into, entry.blocks)
+  flag_together(edit open, entry.owner, places.overlapping(into, entry.blocks))
+  places.add(into, entry)
+}
+
+fn flag_together(edit open: Requests, owner: PieceId?, rivals: [Entry]) {
+  claim open.keeps(old open) and every line: Int { open.get(line) == (old open).get(line) }
+  claim every rival in rivals { is_flagged(open, rival.owner) and is_flagged(open, owner) }
+
   for index, rival in rivals {
     invariant open.keeps(old open) and every line: Int { open.get(line) == (old open).get(line) }
     invariant every i in 0..index {
-      is_flagged(open, rivals[i].owner) and is_flagged(open, entry.owner)
+      is_flagged(open, rivals[i].owner) and is_flagged(open, owner)
     }
 
-    flag(edit open, entry.owner, :same_blocks(rival.owner?.request))
-    flag(edit open, rival.owner, :same_blocks(entry.owner?.request))
+    flag(edit open, owner, :same_blocks(rival.owner?.request))
+    flag(edit open, rival.owner, :same_blocks(owner?.request))
   }
-
-  places.add(into, entry)
 }
 
 fn flag(edit open: Requests, piece: PieceId?, ambiguity: Ambiguity) {

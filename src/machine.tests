@@ -3,7 +3,7 @@
 import random
 import ./blocks { Blocks }
 import ./journey { Timing }
-import ./outcome { Facts }
+import ./outcome { Facts, Failure }
 import ./spans { Span }
 import ./trace { DeviceId, Kind }
 
@@ -31,9 +31,16 @@ pub data Truth {
   queued: Int,
   blocks_left: Int,  // A flush request counts as one block.
   ended: Int = 0,    // When the latest of its sends that needed a flush was over.
+  end_error: Failure? = none,
   completed: List<Cell> = [],
   cuts: Set<Int> = Set(),  // The blocks at which a traced range of its own began or ended.
   has_had_rival: Bool = false,
+}
+
+// The latest error is shown, except that an end's is shown in place of the drive's.
+fn Truth.note_error(edit self, error: Failure?) {
+  latest = error else return
+  @facts.error = if latest.is_in_host { latest } else { @end_error else latest }
 }
 
 pub fn Truth.timing(self) -> Timing? {
@@ -104,6 +111,7 @@ pub data Flush {
   has_had_rival: Bool = false,  // Another may have been in the drive with it.
   // A flush was sent in its life that may have been for any of several.
   is_contested: Bool = false,
+  is_abandoned: Bool = false,  // By a write that failed while it was in the drive.
 }
 
 fn Flush.come_back(edit self, stage: FlushStage, now: Int) {
@@ -204,16 +212,16 @@ fn Machine.emit_from_driver(edit self, drive: Size, event: Str) {
 }
 
 // Traces a completion, and returns its error.
-fn Machine.interrupt(edit self, drive: Size, event: Str) -> Int? {
-  if @one_in(12) { return @emit_error(drive, event) }
+fn Machine.interrupt(edit self, drive: Size, event: Str) -> Failure? {
+  if @one_in(12) { return @emit_error(drive, event, is_in_host: false) }
 
   @emit_from_driver(drive, "{event} [0]")
   none
 }
 
-fn Machine.emit_error(edit self, drive: Size, event: Str) -> Int {
+fn Machine.emit_error(edit self, drive: Size, event: Str, is_in_host: Bool) -> Failure {
   @emit_from_driver(drive, "{event} [-5]")
-  -5
+  Failure { code: -5, line: @lines.size, is_in_host }
 }
 
 // Returns the flush that will serve whatever asks for one now, which may just miss the next.
@@ -261,7 +269,8 @@ fn Machine.end(edit self, index: Size) {
   for line in end.forced_writes {
     if works.size > 1 { @never_at_rest.add(end.drive) }
     @truths[line].ended = @now
-    @truths[line].facts.error = error else @truths[line].facts.error
+    @truths[line].end_error = error else @truths[line].end_error
+    @truths[line].note_error(error)
   }
 }
 
@@ -343,11 +352,11 @@ fn Machine.fail_flush(edit self, index: Size) {
   @note_flush_leaves(drive)
   @flushes[index].stage = :completed
   @flushes[index].times.sent = @now
-  error = @emit_error(drive, "C FN 0")
+  error = @emit_error(drive, "C FN 0", is_in_host: true)
   @finish_flush(index, error)
 }
 
-fn Machine.finish_flush(edit self, index: Size, error: Int?) {
+fn Machine.finish_flush(edit self, index: Size, error: Failure?) {
   @flushes[index].times.completed = @now
   flush = @flushes[index]
   may_seem_requested = flush.has_had_rival or flush.is_contested or @has_rival_writes(flush.drive)
@@ -363,7 +372,7 @@ fn Machine.finish_flush(edit self, index: Size, error: Int?) {
 
 fn Machine.work_on_a_flush(edit self, index: Size) {
   match (@flushes[index].stage, @rng.below(6)) {
-    (:in_drive, 0) => @requeue_flush(index)
+    (:in_drive, 0) if not @flushes[index].is_abandoned => @requeue_flush(index)
     (:in_drive, 1 | 2) => {}
     (:in_drive, _) => @complete_flush(index)
     (_, 0) => @hand_back_flush(index)
@@ -375,7 +384,7 @@ fn Machine.work_on_a_flush(edit self, index: Size) {
 fn Machine.hand_back_flush(edit self, index: Size) {
   drive = @flushes[index].drive
   if @is_flushing(drive) {
-    if not @setup.overlaps_flushes { return }
+    if not @setup.overlaps_flushes or @has_abandoned_flush(drive) { return }
 
     @note_requeue(drive)
     @never_at_rest.add(drive)
@@ -595,6 +604,19 @@ fn Machine.complete(edit self, take command: Command, count: Int) {
   }
 }
 
+// A write that has failed waits for no flush, so it leaves none to be sent again. Nor does it leave
+// one in the drive that may seem to have been requeued. No trace could show that either was left.
+fn Machine.may_fail(self, command: Command) -> Bool {
+  @setup.fails_in_host and not command.needs_flushes.any(index => {
+    flush = @flushes[index]
+    flush.stage is :requeued or (flush.stage is :in_drive and flush.has_had_rival)
+  })
+}
+
+fn Machine.has_abandoned_flush(self, drive: Size) -> Bool {
+  @flushes.any(flush => flush.drive == drive and flush.stage is :in_drive and flush.is_abandoned)
+}
+
 // Fails the first `count` blocks of a command that's in the host. They have no end of their own.
 fn Machine.fail_blocks(edit self, take command: Command, count: Int) {
   rest = command.cells.split_off(count)
@@ -602,10 +624,17 @@ fn Machine.fail_blocks(edit self, take command: Command, count: Int) {
     @stranded.push(command)
   }
 
-  error = @emit_error(command.drive, "C {command.sent_text()}")
+  error = @emit_error(command.drive, "C {command.sent_text()}", is_in_host: true)
   @note_cuts(command.cells)
   for cell in command.cells {
     @note_completed(Cell { ..cell, sent: @now, completed: @now }, error)
+  }
+
+  // Where there's a rival, it may seem to be a completion in the drive, with an end to come.
+  requests = requests_of(command.cells)
+  if requests.any(line => @truths[line].has_had_rival) {
+    start = command.cells[0].block
+    @names.push(Name { drive: command.drive, start, work: @lines.size, requests })
   }
 
   if not rest.is_empty() {
@@ -622,6 +651,8 @@ fn Machine.fail_blocks(edit self, take command: Command, count: Int) {
 
 // A write has failed ahead of its flush. That isn't sent if nothing else needs it.
 fn Machine.withdraw_from(edit self, index: Size) {
+  if @flushes[index].stage is :in_drive { @flushes[index].is_abandoned = true }
+
   flush = @flushes[index]
   if flush.stage is not :gathering { return }
 
@@ -632,11 +663,11 @@ fn Machine.withdraw_from(edit self, index: Size) {
   if not is_needed { @flushes[index].stage = :completed }
 }
 
-fn Machine.note_completed(edit self, cell: Cell, error: Int?) {
+fn Machine.note_completed(edit self, cell: Cell, error: Failure?) {
   edit truth = @truths[cell.request]
   truth.blocks_left -= 1
   truth.completed.push(cell)
-  truth.facts.error = error else truth.facts.error
+  truth.note_error(error)
 }
 
 fn Machine.work_on_a_command(edit self, index: Size) {
@@ -647,7 +678,7 @@ fn Machine.work_on_a_command(edit self, index: Size) {
   match (command.is_sent, @rng.below(12)) {
     (false, 1..=3) if size > 1 and command.can_change() => @split(command)
     (false, 4..=7) if command.can_change() => @merge(command)
-    (false, 8) if @setup.fails_in_host => {
+    (false, 8) if @may_fail(command) => {
       count = if command.can_change() and @one_in(4) { 1 + @rng.below(size) } else { size }
       @fail_blocks(command, count)
     }

@@ -71,10 +71,11 @@ test "the worst stall comes first, and a guess makes its cause uncertain" with s
     expect report_of("--stalls 2", events).cut_text("\n\n").1 == """
       Stall 1 of 3: 102.000 ms from 2.000000000 s, 2 requests
         Cause: the drive (1 request), with 1 more waiting in the host meanwhile
+        UNCERTAIN: the match is ambiguous for 2 requests
         Mean: 45.500 ms in the host, 0.000 ms requeued, 50.500 ms in the drive
         line  request      process  total ms    host  requeued    drive  held by flush  notes
-           7  write 0 + 8  dd        100.000   0.000     0.000  100.000          0.000  FAILED with error -5
-           9  write 0 + 8  dd         92.000  91.000     0.000    1.000          0.000
+           7  write 0 + 8  dd        100.000   0.000     0.000  100.000          0.000  FAILED with error -5; AMBIGUOUS: shares blocks with line 9
+           9  write 0 + 8  dd         92.000  91.000     0.000    1.000          0.000  AMBIGUOUS: shares blocks with line 7
 
       Stall 2 of 3: 80.000 ms from 3.000000000 s, 1 request
         Cause: the drive (1 request)

@@ -1,5 +1,5 @@
 // What is known of a request once it has finished, or once the trace has ended.
-import ./blocks { Blocks }
+import ./blocks { Block, Blocks }
 import ./journey { Journey, Timing }
 import ./nanos { Nanos }
 import ./spans { Span }
@@ -7,11 +7,14 @@ import ./trace { Kind }
 
 // Why a request's times are a guess.
 pub type Ambiguity =
-  | same_blocks(rival_line: Int?)  // Other work had some of its blocks, in the same place at once.
-  | completed_unsent(line: Int)    // Some of its blocks completed while it was still in the host.
+  | same_blocks(rival_line: Int?)  // An event could mean other work that had some of its blocks.
+  | completed_unsent(line: Int)    // Blocks that it had in the host completed with no error.
   | which_flush                    // It needed a flush, and more than one could have served it.
 
 pub type Work = blocks(Kind, Blocks) | flush
+
+// An error, the line that gave it, and whether the work that it completed was in the host.
+pub data Failure { code: Int, line: Int, is_in_host: Bool = false }
 
 pub data Facts {
   line: Int,  // The line that queued it.
@@ -21,7 +24,7 @@ pub data Facts {
   is_forced: Bool = false,
   is_merged: Bool = false,
   requeues: Int = 0,
-  error: Int? = none,
+  error: Failure? = none,
   ambiguity: Ambiguity? = none,
 }
 
@@ -55,11 +58,15 @@ pub data Pieces {
 // Some blocks that have left the drive, by the lines that queued and sent them.
 pub data Part { request: Int, send: Int, flushes_first: Bool, is_forced: Bool }
 
+// Some blocks that have failed in the host.
+pub data FailedPart { start: Block, flushes_first: Bool, is_forced: Bool }
+
 // What one event has completed or requeued.
 pub data Progress {
   finished: List<Finished> = [],
-  flushed: List<Part> = [],  // Of the requests that need a flush before them, or are forced.
-  is_guess: Bool = false,    // Some of its blocks were matched with a flagged request.
+  flushed: List<Part> = [],       // Of the requests that need a flush before them, or are forced.
+  failed: List<FailedPart> = [],  // Likewise.
+  is_guess: Bool = false,         // Some of its blocks were matched with a flagged request.
 }
 
 // The counts are of its blocks that haven't completed.

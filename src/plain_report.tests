@@ -84,7 +84,12 @@ fn row(facts: Facts, figures: [Text], take notes: List<Text>) -> Text {
   if facts.is_merged { notes.push("merged") }
   if facts.requeues == 1 { notes.push("1 requeue") }
   if facts.requeues > 1 { notes.push("{facts.requeues} requeues") }
-  if facts.error is some(error) { notes.push("FAILED with error {error}") }
+  match facts.error {
+    some(error) if error.is_in_host => notes.push("FAILED in the host with error {error.code}")
+    some(error) => notes.push("FAILED with error {error.code}")
+    none => {}
+  }
+
   if facts.ambiguity is some(ambiguity) {
     notes.push(match ambiguity {
       :same_blocks(some(line)) => "AMBIGUOUS: shares blocks with line {line}"

@@ -197,7 +197,11 @@ fn notes(facts: Facts) -> List<Text> {
   var all = List<Text>()
   if facts.is_merged { all.push("merged") }
   if facts.requeues > 0 { all.push(facts.requeues.with_noun("requeue", "requeues")) }
-  if facts.error is some(error) { all.push("FAILED with error {error}") }
+  if facts.error is some(error) {
+    place = if error.is_in_host { " in the host" } else { "" }
+    all.push("FAILED{place} with error {error.code}")
+  }
+
   if facts.ambiguity is some(ambiguity) {
     all.push(match ambiguity {
       :same_blocks(some(line)) => "AMBIGUOUS: shares blocks with line {line}"

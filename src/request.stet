@@ -76,7 +76,7 @@ pub fn Request.advance(edit self, index: Size, step: Step, now: Nanos) {
   claim @pieces[index].blocks == (old @pieces)[index].blocks
   claim @pieces[index].journey.stage == step.after and @pieces[index].journey.latest == now
   claim @pieces[index].journey.sent
-    == if step is :send { now } else { (old @pieces)[index].journey.sent }
+    == if step is :send | :fail_in_host { now } else { (old @pieces)[index].journey.sent }
   claim every other in 0..@pieces.size { other == index or @pieces[other] == (old @pieces)[other] }
   claim @pieces[index].journey.follows((old @pieces)[index].journey, step, now)
   claim every block: Block {
@@ -91,7 +91,7 @@ pub fn Request.advance(edit self, index: Size, step: Step, now: Nanos) {
   var piece = @pieces[index]
   piece.journey.advance(step, now)
   @pieces[index] = piece
-  if step is :complete { @open_pieces -= 1 }
+  if step.after is :completed { @open_pieces -= 1 }
 }
 
 spec fn Request.has_completed(self, block: Int) -> Bool {

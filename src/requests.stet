@@ -2,7 +2,7 @@
 import ./blocks { Block }
 import ./journey { Journey, Stage, Step }
 import ./nanos { Nanos }
-import ./outcome { Ambiguity, Facts, Finished, Pieces, Unfinished, Work }
+import ./outcome { Ambiguity, Facts, Failure, Finished, Pieces, Unfinished, Work }
 import ./pool { PieceId }
 import ./request { Piece, Request }
 import ./trace { Kind }
@@ -109,7 +109,7 @@ pub fn Requests.add(edit self, take facts: Facts, queued: Nanos) {
   }
 }
 
-pub type Note = merged | requeued | failed(error: Int) | ambiguous(Ambiguity)
+pub type Note = merged | requeued | failed(error: Failure) | ambiguous(Ambiguity)
 
 pub fn Requests.note(edit self, line: Int, note: Note) {
   claim @keeps(old self) and every other: Int { @get(other) == (old self).get(other) }

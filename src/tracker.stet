@@ -4,7 +4,7 @@ part tracker_terms
 import ./blocks { Block, Blocks }
 import ./journey { Step }
 import ./ledger { Instant, Ledger, Move }
-import ./outcome { Facts, Finished, Part, Progress, Tally, Unfinished }
+import ./outcome { Facts, FailedPart, Failure, Finished, Part, Progress, Tally, Unfinished }
 import ./pool { PieceId }
 import ./pools { PoolId, Pools }
 import ./repeats { Remainder, Repeats }
@@ -215,6 +215,13 @@ fn flushed_part(open: Requests, move: Move) -> Part? {
   Part { request, send: try move.entry_line, flushes_first, is_forced }
 }
 
+fn failed_part(open: Requests, move: Move) -> FailedPart? {
+  Facts { flushes_first, is_forced, .. } = open.facts(try move.owner?.request)
+  if not flushes_first and not is_forced { return none }
+
+  FailedPart { start: move.blocks.start, flushes_first, is_forced }
+}
+
 fn is_flagged(open: Requests, piece: PieceId?) -> Bool {
   piece is some(id) and open.facts(id.request).ambiguity is not none
 }
@@ -227,16 +234,25 @@ fn Tracker.complete(edit self, event: Event, range: Blocks, error: Int, now: Ins
   moves = @ledger.advance(kind, range, :complete, now)
   spec advanced = @ledger
   flushed = moves.filter_map(move => flushed_part(@ledger.requests, move))
-  var is_guess = moves.any(move => is_flagged(@ledger.requests, move.owner))
-  for move in moves {
-    invariant @ledger.is_unmoved(advanced)
+  var owners = moves.map(move => move.owner), failed = List<Move>(), is_guess = false
+  if error == 0 {
+    for move in moves {
+      invariant @ledger.is_unmoved(advanced)
 
-    if move.entry_line is none and doubt_waiting(edit @ledger, kind, move.blocks, now) {
-      is_guess = true
+      if move.entry_line is none and doubt_waiting(edit @ledger, kind, move.blocks, now) {
+        is_guess = true
+      }
     }
+  } else {
+    in_drive = moves.filter(move => move.entry_line is not none)
+    failed = fail_waiting(edit @ledger, kind, moves, now)
+    note_error(edit @ledger, in_drive, Failure { code: error, line: now.line })
+    note_error(edit @ledger, failed, Failure { code: error, line: now.line, is_in_host: true })
+    owners = (in_drive + failed).map(move => move.owner)
   }
 
-  lines = requests_of(edit @unmatched, moves.map(move => move.owner), now)
+  if owners.any(owner => is_flagged(@ledger.requests, owner)) { is_guess = true }
+  lines = requests_of(edit @unmatched, owners, now)
   prove every line: Int {
     lines.has(line) or @ledger.requests.is_as_before((old self).ledger.requests, line)
   }
@@ -259,13 +275,37 @@ fn Tracker.complete(edit self, event: Event, range: Blocks, error: Int, now: Ins
     }
   }
 
-  finished = take_finished(edit @ledger, lines, error)
-  Progress { finished, flushed, is_guess }
+  failed_parts = failed.filter_map(move => failed_part(@ledger.requests, move))
+  finished = take_finished(edit @ledger, lines)
+  Progress { finished, flushed, failed: failed_parts, is_guess }
 }
 
-// Notes a completion's error on the requests that it was for, and takes out those that have
-// finished.
-fn take_finished(edit book: Ledger, lines: [Int], error: Int) -> List<Finished> {
+// Follows up the moves that an error made in the drive. The blocks that weren't there fail in the
+// host, and those moves are returned. Any that are in both places could have been meant in either.
+fn fail_waiting(edit book: Ledger, kind: Kind, moves: [Move], now: Instant) -> List<Move> {
+  host = PoolId { kind, stage: :waiting }
+  var failed = List<Move>()
+  for move in moves {
+    if move.entry_line is none {
+      failed.append(book.advance(kind, move.blocks, :fail_in_host, now))
+    } else {
+      book.flag_rivals(host, move)
+    }
+  }
+
+  failed
+}
+
+fn note_error(edit book: Ledger, moves: [Move], error: Failure) {
+  claim book.is_unmoved(old book)
+
+  for move in moves {
+    if move.owner is some(id) { book.note(id.request, :failed(error)) }
+  }
+}
+
+// Takes out those of the requests that have finished.
+fn take_finished(edit book: Ledger, lines: [Int]) -> List<Finished> {
   claim has_taken(book.requests, (old book).requests, result) and are_gone(result, book.requests)
   claim every line in lines { not book.requests.has_completed(line) }
 
@@ -275,16 +315,15 @@ fn take_finished(edit book: Ledger, lines: [Int], error: Int) -> List<Finished> 
     invariant are_gone(finished, book.requests)
     invariant every i in 0..index { not book.requests.has_completed(lines[i]) }
 
-    if error != 0 { book.note(line, :failed(error)) }
     if book.take_finished(line) is some(request) { finished.push(request) }
   }
 
   finished
 }
 
-// Blocks completed that weren't in the drive. If they're waiting in the host, then either their
-// send is missing from the trace, or the completion is for work from before it began. They go on
-// waiting. Returns false if none is.
+// Blocks that weren't in the drive completed with no error. If they're waiting in the host, then
+// either their send is missing from the trace, or the completion is for work from before it began.
+// They go on waiting. Returns false if none is.
 fn doubt_waiting(edit book: Ledger, kind: Kind, range: Blocks, now: Instant) -> Bool {
   claim book.is_unmoved(old book)
 

@@ -54,7 +54,7 @@ test "a block that completes twice doesn't stand in for another" {
 test "a read and a write of the same blocks are told apart" {
   run = follow(["Q R 0 + 8", "Q W 0 + 8", "D W 0 + 8", "D R 0 + 8", "C W 0 + 8", "C R 0 + 8 [-5]"])
   expect run.times() == [(2, 3, 5), (1, 4, 6)] and run.flags() == [none, none]
-  expect run.finished.map(each => each.facts.error) == [none, -5]
+  expect run.finished.map(each => each.facts.error?.code) == [none, -5]
 }
 
 test "two reads of the same blocks are both flagged" {
@@ -71,6 +71,31 @@ test "work from before the trace is a rival too" {
 test "a completion doesn't finish blocks that were never sent" {
   run = follow(["Q R 0 + 8", "C R 0 + 8", "D R 0 + 8", "C R 0 + 8"])
   expect run.times() == [(1, 3, 4)] and run.flags() == [:completed_unsent(2)]
+}
+
+test "one error fails several requests in the host, with no flag and no merge" {
+  run = follow(["Q R 0 + 8", "Q R 8 + 8", "Q R 16 + 8", "Q W 0 + 8", "C R 0 + 20 [-5]"])
+  expect run.times() == [(1, 5, 5), (2, 5, 5)] and run.flags() == [none, none]
+  expect run.unmatched == 0 and not run.finished.any(each => each.facts.is_merged)
+  expect run.unfinished.map(each => each.in_host).sorted() == [4, 8]
+}
+
+test "an error is still unmatched if it names blocks that are no request's" {
+  run = follow(["Q R 0 + 8", "C R 0 + 16 [-5]"])
+  expect run.times() == [(1, 2, 2)] and run.flags() == [none] and run.unmatched == 1
+}
+
+test "work from before the trace is no rival once it has failed in the host" {
+  run = follow(["R R 0 + 8", "C R 0 + 8 [-5]", "Q R 0 + 8", "D R 0 + 8", "C R 0 + 8"])
+  expect run.times() == [(3, 4, 5)] and run.flags() == [none] and run.unmatched == 2
+}
+
+test "but an error may be its, or a request's in the other place" {
+  events: List<Str> = each(
+    ["D R 0 + 8", "Q R 0 + 8", "C R 0 + 8 [-5]", "C R 0 + 8 [-5]"],
+    ["D R 0 + 4", "Q R 0 + 8", "C R 0 + 8 [-5]", "D R 0 + 4", "C R 0 + 4"],
+  )
+  expect follow(events).flags() == [:same_blocks(none)]
 }
 
 test "a missing send doesn't shift the times of later requests" {

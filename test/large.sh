@@ -2,10 +2,11 @@
 # Runs long traces through the built program, $PROGRAM, in the shapes that could make it slow.
 set -eu
 
-# Pipes what an awk program prints into the tool. `event` prints a line at `now`, in microseconds.
+# Pipes what an awk program prints into the tool. `event` prints a line at `now`, in microseconds,
+# that ends with `error`.
 analyze() {
   awk 'function event(text) {
-    printf "8,0 0 0 %d.%06d000 7 %s [0]\n", now / 1000000, now % 1000000, text
+    printf "8,0 0 0 %d.%06d000 7 %s [%d]\n", now / 1000000, now % 1000000, text, error
   }
   BEGIN { '"$1"' }' | timeout 60 "$PROGRAM" > out
 }
@@ -67,3 +68,10 @@ analyze 'event("Q W 0 + 800000"); event("Q R 0 + 8")
   for (i = 0; i < 100000; i++) { event("D W " i * 8 " + 8"); event("R W " i * 8 " + 8") }
   event("D W 0 + 800000"); event("C W 0 + 800000"); event("D R 0 + 8"); event("C R 0 + 8")'
 expect_text 'Cause: sends that were requeued (1 request), with 1 more waiting in the host meanwhile'
+
+# A drive that dies with very many requests in it, and more behind them.
+analyze 'for (i = 0; i < 200000; i++) event("Q R " i * 8 " + 8")
+  event("D R 0 + 400000"); now = 30000000; event("R R 0 + 400000"); error = -5
+  for (i = 0; i < 100000; i++) event("C R " i * 8 " + 8")
+  event("C R 800000 + 800000")'
+expect_text 'requeued (50,000 requests), with 150,000 more waiting in the host meanwhile'
