@@ -66,7 +66,7 @@ spec fn has_every_piece(places: Pools, open: Requests) -> Bool {
   }
 }
 
-spec fn is_flagged(open: Requests, owner: PieceId?) -> Bool {
+pub spec fn is_flagged(open: Requests, owner: PieceId?) -> Bool {
   if owner is some(id) { open.is_flagged(id.request) } else { true }
 }
 
@@ -169,6 +169,17 @@ pub fn Ledger.doubt(edit self, host: PoolId, entry: Entry, line: Int) {
 // Flags the owner of `move` and whatever has its blocks in `place`, if anything does.
 pub fn Ledger.flag_rivals(edit self, place: PoolId, move: Move) {
   claim @is_unmoved(old self)
+  claim every line: Int {
+    every block: Block {
+      if move.blocks.has(block)
+          and (old self).is_at(line, block, place)
+          and place.stage is not :completed {
+        @requests.is_flagged(line) and is_flagged(@requests, move.owner)
+      }
+    }
+  } by {
+    block_has_entry(old self, line, block, place)
+  }
 
   flag_together(edit @requests, move.owner, @pools.overlapping(place, move.blocks))
 }
@@ -205,6 +216,12 @@ pub data Move { blocks: Blocks, owner: PieceId?, entry_line: Int? }
 
 pub spec fn is_moved(moves: [Move], line: Int, block: Block) -> Bool {
   any move in moves { move.owner?.request == line and move.blocks.has(block) }
+}
+
+pub spec fn are_apart(moves: [Move]) -> Bool {
+  every j in 0..moves.size {
+    every i in 0..j { moves[i].blocks.end <= moves[j].blocks.start }
+  }
 }
 
 // Whether just the blocks of `moves` have taken a step since `earlier`.
@@ -259,6 +276,21 @@ pub fn Ledger.advance(
   claim @requests.keeps((old self).requests)
   claim @has_made(result, old self, step, now.time)
   claim @has_advanced(old self, kind, range, step, now.time)
+  claim every block: Block {
+    range.has(block) == any move in result { move.blocks.has(block) }
+  }
+
+  claim are_apart(result)
+  claim every move in result { move.owner is none or move.entry_line is not none }
+  claim every line: Int {
+    every block: Block {
+      if (old self).is_at(line, block, PoolId { kind, stage: step.before }) {
+        every move in result { not move.blocks.has(block) or move.entry_line is not none }
+      }
+    }
+  } by {
+    block_has_entry(old self, line, block, PoolId { kind, stage: step.before })
+  }
 
   from = PoolId { kind, stage: step.before }
   shares = @pools.share_out(from, range)
@@ -268,6 +300,7 @@ pub fn Ledger.advance(
     invariant every i in 0..index {
       moves[i].blocks == shares[i].blocks
         and moves[i].owner?.request == shares[i].entry?.owner?.request
+        and moves[i].entry_line == shares[i].entry?.line
     }
 
     invariant @has_made(moves, old self, step, now.time)

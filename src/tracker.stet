@@ -26,7 +26,11 @@ pub fn Tracker.new() -> Tracker {
 // Events have to come in the order of their times.
 pub fn Tracker.apply(edit self, line: Int, event: Event) -> Progress {
   // A request finishes only when every one of its blocks has completed, and only once.
-  claim every request in result.finished { may_finish(request, (old self).open(), event) }
+  claim every request in result.finished {
+    may_finish(request, (old self).open(), event)
+      or fails_at_once(request, (old self).repeats.undecided, event)
+  }
+
   claim are_gone(result.finished, @open())
 
   // Any other is kept, with all of its blocks.
@@ -59,15 +63,23 @@ pub fn Tracker.apply(edit self, line: Int, event: Event) -> Progress {
   spec settled = @open()
   prove every other: Int {
     settled.is_as_before((old self).open(), other)
-      or ((old self).open().work(other) is none and is_all_waiting(settled, other))
+      or ((old self).open().work(other) is none
+        and (old self).repeats.undecided is some(queue)
+        and queue.line == other
+        and queue.event.action is :queue(range, _)
+        and settled.is_just_queued(other, :blocks(queue.event.kind, range), queue.event.time))
   }
 
   if @repeats.has_split(event.pid) and @queues_new_block(event) { @repeats.forget_split(event.pid) }
   if @repeats.swallows(line, event) { return Progress {} }
 
   progress = @follow(line, event)
-  prove every request in progress.finished { may_finish(request, (old self).open(), event) } by {
-    prove not is_all_waiting(settled, request.facts.line)
+  prove every request in progress.finished {
+    if settled.is_as_before((old self).open(), request.facts.line) {
+      may_finish(request, (old self).open(), event)
+    } else {
+      fails_at_once(request, (old self).repeats.undecided, event)
+    }
   }
 
   progress
@@ -230,37 +242,10 @@ fn Tracker.complete(edit self, event: Event, range: Blocks, error: Int, now: Ins
   proved require event.action == :complete(range, error) and event.time == now.time
   claim @has_applied(old self, event, result) and @has_none_added(old self)
 
-  kind = event.kind
-  moves = @ledger.advance(kind, range, :complete, now)
-  spec advanced = @ledger
-  flushed = moves.filter_map(move => flushed_part(@ledger.requests, move))
-  var owners = moves.map(move => move.owner), failed = List<Move>(), is_guess = false
-  if error == 0 {
-    for move in moves {
-      invariant @ledger.is_unmoved(advanced)
-
-      if move.entry_line is none and doubt_waiting(edit @ledger, kind, move.blocks, now) {
-        is_guess = true
-      }
-    }
-  } else {
-    in_drive = moves.filter(move => move.entry_line is not none)
-    failed = fail_waiting(edit @ledger, kind, moves, now)
-    note_error(edit @ledger, in_drive, Failure { code: error, line: now.line })
-    note_error(edit @ledger, failed, Failure { code: error, line: now.line, is_in_host: true })
-    owners = (in_drive + failed).map(move => move.owner)
-  }
-
-  if owners.any(owner => is_flagged(@ledger.requests, owner)) { is_guess = true }
+  (owners, progress) = complete_blocks(edit @ledger, event, range, error, now)
   lines = requests_of(edit @unmatched, owners, now)
   prove every line: Int {
     lines.has(line) or @ledger.requests.is_as_before((old self).ledger.requests, line)
-  }
-
-  prove every line: Int {
-    if (old self).ledger.requests.work(line) is not none {
-      has_followed(@ledger.requests, (old self).ledger.requests, event, line)
-    }
   }
 
   prove every line: Int {
@@ -269,27 +254,94 @@ fn Tracker.complete(edit self, event: Event, range: Blocks, error: Int, now: Ins
         completed_at(event, (old self).ledger.requests, line, block) == own.latest
           and (old self).ledger.requests.journey(line, block) is some(was)
           and was.queued == own.queued
-          and was.sent == own.sent
+          and sent_at(event, (old self).ledger.requests, line, block) == own.sent
           and was.requeued == own.requeued
       }
     }
   }
 
-  failed_parts = failed.filter_map(move => failed_part(@ledger.requests, move))
-  finished = take_finished(edit @ledger, lines)
-  Progress { finished, flushed, failed: failed_parts, is_guess }
+  Progress { ..progress, finished: take_finished(edit @ledger, lines) }
+}
+
+// Returns whose pieces a completion was for, and all of its progress but the requests that finish.
+fn complete_blocks(
+  edit book: Ledger,
+  event: Event,
+  range: Blocks,
+  error: Int,
+  now: Instant,
+) -> (List<PieceId?>, Progress) {
+  proved require event.action == :complete(range, error) and event.time == now.time
+  claim book.requests.keeps((old book).requests)
+  claim every line: Int {
+    has_followed(book.requests, (old book).requests, event, line)
+  }
+
+  claim has_moved_only(book.requests, (old book).requests, result.0)
+
+  // An error for a block that's both in the drive and in the host flags both requests.
+  claim if error != 0 { has_flagged_both(book.requests, old book, event.kind, range) }
+
+  kind = event.kind
+  moves = book.advance(kind, range, :complete, now)
+  spec advanced = book
+  var progress = Progress { flushed: moves.filter_map(move => flushed_part(book.requests, move)) }
+  var owners = moves.map(move => move.owner)
+  if error == 0 {
+    for move in moves {
+      invariant book.is_unmoved(advanced)
+
+      if move.entry_line is none and doubt_waiting(edit book, kind, move.blocks, now) {
+        progress.is_guess = true
+      }
+    }
+  } else {
+    in_drive = moves.filter(move => move.entry_line is not none)
+    in_host = fail_waiting(edit book, kind, moves, now)
+    prove has_flagged_both(book.requests, old book, kind, range)
+    note_error(edit book, in_drive, Failure { code: error, line: now.line })
+    note_error(edit book, in_host, Failure { code: error, line: now.line, is_in_host: true })
+    progress.failed = in_host.filter_map(move => failed_part(book.requests, move))
+    owners = in_drive.map(move => move.owner) + in_host.map(move => move.owner)
+    prove every move in moves { move.owner is none or owners.has(move.owner) }
+    prove every move in in_host { owners.has(move.owner) }
+  }
+
+  if owners.any(owner => is_flagged(book.requests, owner)) { progress.is_guess = true }
+  (owners, progress)
 }
 
 // Follows up the moves that an error made in the drive. The blocks that weren't there fail in the
 // host, and those moves are returned. Any that are in both places could have been meant in either.
 fn fail_waiting(edit book: Ledger, kind: Kind, moves: [Move], now: Instant) -> List<Move> {
+  proved require ledger.are_apart(moves)
+  claim book.requests.keeps((old book).requests)
+  claim book.has_made(result, old book, :fail_in_host, now.time)
+  claim has_failed(book, old book, kind, moves, now.time)
+  claim every move in moves { has_flagged_rivals(book.requests, old book, kind, move) }
+
   host = PoolId { kind, stage: :waiting }
   var failed = List<Move>()
-  for move in moves {
+  for index, move in moves {
+    invariant book.requests.keeps((old book).requests)
+    invariant book.has_made(failed, old book, :fail_in_host, now.time)
+    invariant has_failed(book, old book, kind, moves[..index], now.time)
+    invariant every i in 0..index { has_flagged_rivals(book.requests, old book, kind, moves[i]) }
+
     if move.entry_line is none {
       failed.append(book.advance(kind, move.blocks, :fail_in_host, now))
     } else {
+      // No earlier move has touched these blocks.
+      prove every line: Int {
+        every block: Block {
+          if move.blocks.has(block) {
+            book.requests.journey(line, block) == (old book).requests.journey(line, block)
+          }
+        }
+      }
+
       book.flag_rivals(host, move)
+      prove has_flagged_rivals(book.requests, old book, kind, move)
     }
   }
 

@@ -146,6 +146,11 @@ test "and they're a new request, and flagged, in a trace that can't show whether
   expect run.unfinished.map(each => each.facts.ambiguity) == [:same_blocks(3), :same_blocks(1)]
 }
 
+test "an error can finish such a request as soon as it's known to be one" {
+  run = follow(["Q R 0 + 16", "X R 0 / 8", "C R 8 + 8", "Q R 8 + 8", "C R 8 + 8 [-5]"])
+  expect run.times() == [(4, 5, 5)] and run.flags() == [:same_blocks(1)]
+}
+
 test "a split that's a guess invents no request, if its remainder is another's" {
   run = follow(["Q R 0 + 16", "Q R 0 + 24", "X R 0 / 8", "Q R 8 + 16", "G R 0 + 8"])
   expect run.unfinished.map(each => (each.facts.line, each.in_host)) == [(1, 16), (2, 24)]

@@ -11,6 +11,7 @@ spec fn step_for(event: Event, open: Requests, line: Int, block: Block) -> Step?
     (:send(range), :waiting) if range.has(block) => :send
     (:requeue(range), :in_drive) if range.has(block) => :requeue
     (:complete(range, _), :in_drive) if range.has(block) => :complete
+    (:complete(range, error), :waiting) if range.has(block) and error != 0 => :fail_in_host
     else => none
   }
 }
@@ -30,8 +31,8 @@ spec fn has_followed(open: Requests, earlier: Requests, event: Event, line: Int)
     }
 }
 
-// Each of a finished request's blocks had completed already, or is in the drive and is completed by
-// the event. It keeps its flag, and its times are those of one of its own blocks.
+// Each of a finished request's blocks had completed already, or is completed by the event. It keeps
+// its flag, and its times are those of one of its own blocks.
 spec fn may_finish(finished: Finished, earlier: Requests, event: Event) -> Bool {
   Facts { line, work, ambiguity, .. } = finished.facts
   timing = finished.timing
@@ -47,17 +48,41 @@ spec fn may_finish(finished: Finished, earlier: Requests, event: Event) -> Bool 
     and any block: Block {
       earlier.journey(line, block) is some(own)
         and own.queued == timing.queued
-        and own.sent == timing.sent
+        and sent_at(event, earlier, line, block) == timing.sent
         and own.requeued == timing.requeued
         and completed_at(event, earlier, line, block) == timing.completed
     }
 }
 
 spec fn completed_at(event: Event, earlier: Requests, line: Int, block: Block) -> Int? {
-  if step_for(event, earlier, line, block) is some(:complete) { return event.time }
+  if step_for(event, earlier, line, block) is some(:complete | :fail_in_host) { return event.time }
 
   own = try earlier.journey(line, block)
   if own.stage is :completed { own.latest } else { none }
+}
+
+// A failure in the host takes the place of the last send, and so leaves no drive time.
+spec fn sent_at(event: Event, earlier: Requests, line: Int, block: Block) -> Int? {
+  if step_for(event, earlier, line, block) is some(:fail_in_host) { return event.time }
+
+  (try earlier.journey(line, block)).sent
+}
+
+// Whether a request is that of a Q line which was held back, and the event fails all of its blocks.
+spec fn fails_at_once(finished: Finished, undecided: repeats.Numbered?, event: Event) -> Bool {
+  timing = finished.timing
+  undecided is some(queue)
+    and queue.event.action is :queue(range, _)
+    and event.action is :complete(named, error)
+    and error != 0
+    and event.kind == queue.event.kind
+    and (every block: Block { not range.has(block) or named.has(block) })
+    and finished.facts.line == queue.line
+    and finished.facts.work == :blocks(event.kind, range)
+    and timing.queued == queue.event.time
+    and timing.sent == event.time
+    and timing.finished == event.time
+    and timing.requeued == 0
 }
 
 // Whether the event queues work whose first block nothing of its kind has in the host.
@@ -98,12 +123,6 @@ spec fn Tracker.has_none_added(self, earlier: Tracker) -> Bool {
   }
 }
 
-spec fn is_all_waiting(open: Requests, line: Int) -> Bool {
-  every block: Block {
-    if open.journey(line, block) is some(own) { own.stage is :waiting }
-  }
-}
-
 spec fn has_taken(open: Requests, earlier: Requests, finished: [Finished]) -> Bool {
   (every request in finished {
     earlier.has_completed(request.facts.line) and earlier.is_report_of(request)
@@ -115,4 +134,54 @@ spec fn has_taken(open: Requests, earlier: Requests, finished: [Finished]) -> Bo
         open.is_as_before(earlier, line)
       }
     }
+}
+
+// Only blocks of `moves` that were in the host have failed, and any that haven't are flagged.
+spec fn has_failed(book: Ledger, earlier: Ledger, kind: Kind, moves: [Move], now: Int) -> Bool {
+  every line: Int {
+    every block: Block {
+      is_named = earlier.is_at(line, block, PoolId { kind, stage: :waiting })
+        and any move in moves { move.blocks.has(block) }
+      if book.requests.journey(line, block) == earlier.requests.journey(line, block) {
+        not is_named or book.requests.is_flagged(line)
+      } else {
+        is_named and book.requests.has_stepped(earlier.requests, line, block, :fail_in_host, now)
+      }
+    }
+  }
+}
+
+spec fn has_moved_only(open: Requests, earlier: Requests, owners: [PieceId?]) -> Bool {
+  every line: Int {
+    every block: Block {
+      open.journey(line, block) == earlier.journey(line, block)
+        or any owner in owners { owner?.request == line }
+    }
+  }
+}
+
+// If the move was from the drive, and a request had one of its blocks in the host, both are
+// flagged.
+spec fn has_flagged_rivals(open: Requests, earlier: Ledger, kind: Kind, move: Move) -> Bool {
+  move.entry_line is none or every line: Int {
+    every block: Block {
+      if move.blocks.has(block) and earlier.is_at(line, block, PoolId { kind, stage: :waiting }) {
+        open.is_flagged(line) and ledger.is_flagged(open, move.owner)
+      }
+    }
+  }
+}
+
+spec fn has_flagged_both(open: Requests, earlier: Ledger, kind: Kind, range: Blocks) -> Bool {
+  every sent: Int {
+    every waiting: Int {
+      every block: Block {
+        if range.has(block)
+            and earlier.is_at(sent, block, PoolId { kind, stage: :in_drive })
+            and earlier.is_at(waiting, block, PoolId { kind, stage: :waiting }) {
+          open.is_flagged(sent) and open.is_flagged(waiting)
+        }
+      }
+    }
+  }
 }
