@@ -14,12 +14,13 @@ fn any_event(edit rng: random.Rng) -> Text {
   start = rng.below(6)
   size = 1 + rng.below(4)
   letter = ["Q", "D", "D", "C", "C", "R", "G"][rng.below(7)]
+  error = [0, 0, 0, -5, -110][rng.below(5)]
   match rng.below(8) {
     0 => "X W {start} / {start + size} [fio]"
-    1 => "{letter} FN [0]"
-    2 => "C W {start} [0]"
-    3 => "{letter} FWF {start} + {size} [0]"
-    else => "{letter} W {start} + {size} [0]"
+    1 => "{letter} FN [{error}]"
+    2 => "C W {start} [{error}]"
+    3 => "{letter} FWF {start} + {size} [{error}]"
+    else => "{letter} W {start} + {size} [{error}]"
   }
 }
 
@@ -40,12 +41,19 @@ test "however little sense a trace makes, each request is reported once" (seed: 
     reported.append(device.slow.map(request => request.facts.line))
     reported.append(device.unfinished().map(request => request.facts.line))
 
-    // The drive's time begins at a line that sends something, after the request was queued.
+    // The drive's time begins at a line that sends something, after the request was queued. Without
+    // a send there's none, and only an error can finish the request.
     for request in device.slow {
       sent = nanos.as_seconds(request.timing.sent)
-      expect lines[request.facts.line..].any(
-        line => line.contains(" {sent} ") and line.contains(" D ")
-      )
+      then = lines[request.facts.line..].filter(line => line.contains(" {sent} "))
+      if not then.any(line => line.contains(" D ")) {
+        expect request.timing.drive() == 0 and request.facts.error is not none
+        expect then.any(line => line.contains(" C ") and not line.ends_with("[0]"))
+      }
+
+      if request.facts.error is some(error) {
+        expect error.line > request.facts.line and lines[error.line - 1].ends_with("[{error.code}]")
+      }
     }
   }
 
