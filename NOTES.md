@@ -1,22 +1,12 @@
 # Notes
 
 ## Open questions about the spec
-- **Which trace format?** The spec names none. Its events are those of Linux's blktrace, so the
-  command reads the text that `blkparse` prints by default. No captured trace was at hand: the
-  samples are written from knowledge of that format, so try a real one first.
-- **What is slow?** The spec gives no limit. It's 10 ms or more, unless `--slow` says otherwise.
-- **Whose time is it when a request's pieces are in different places?** The piece that completed
-  last speaks for the request, since that's the one that the caller was waiting for.
-- **What does a forced write's end name, if it completed in parts?** Any part's start is accepted.
-- **Do the drives have one flush queue each?** Flushes have no blocks, and may be sent in any order, so
-  many flush requests are flagged when several processes sync at once. One that just missed a flush
-  is also given that flush's times, and so may not be listed as slow. With one queue, counting each
-  flush's ends would settle most of these.
-- **Can a trace have lost events, or begin under load?** Rule 4 supposes not, as described below. One
-  lost flush completion makes every later flush look long, and flagged. The alternative is to start
-  afresh at each gap in the sequence numbers, and to flag whatever is sent early in a trace.
-- **Do the drives merge discards that aren't neighbors?** The trace then names one range for them all,
-  so those after the first stay unfinished. Following them would take the M lines.
+- **Can the host fail a flush while another is in the drive?** The error is taken for the one in the
+  drive, with no flag, so rule 4 supposes not. The alternative is to flag both, as for blocks.
+- **Can it fail a write whose own flush is then requeued and sent again?** Rule 4 supposes not, since
+  that write waits for no flush. Among other flushes, a later flush request could get that one's times.
+- **Can a forced write's end name a piece that failed in the host?** That matters if a send is partly
+  done, and its rest is requeued and then fails. Such an end is unmatched, and the write unfinished.
 
 ## Rules that must always hold
 1. A request finishes only when a completion has named every one of its blocks, and only one with an
@@ -34,6 +24,8 @@
 - Blocks are the trace's 512-byte sectors. Devices are followed apart, and so are reads, writes and
   discards. Remaps and commands without blocks, such as SMART queries, are passed over.
 - A request is noted as merged if it shared a send with another. That takes no M or F line.
+- A requeued send may be a busy driver or a drive that hung, so its time is neither side's.
+- Sequence numbers aren't used, and flushes aren't supposed to share one queue.
 - Two requests that have a block in common, and are in the host or in the drive at once, are both
   flagged. The guess is an exact fit, then a piece that needn't be cut, then the oldest.
 - Rule 4 supposes that the trace has every event. A lost completion leaves a request unfinished, or

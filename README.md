@@ -9,8 +9,8 @@ completed, and groups the slow ones into stalls.
     tmp/blkstall --slow 500us --stalls 1 --rows 50 < examples/trace.txt
 
 The input is the text that `blkparse` prints by default, from a file or standard input. Trace the
-drive itself and not a volume on top of it, whose requests are never sent and so never finish. A
-request is slow if it takes 10 ms, or what `--slow` says. This is one of the sample's stalls:
+drive itself and not a volume on top of it, whose requests are never sent and so finish only if they
+fail. A request is slow if it takes 10 ms, or what `--slow` says. Here's one of the sample's stalls:
 
     Stall 2 of 3: 45.230 ms from 1.000000000 s, 2 requests
       Cause: a flush (2 requests)
@@ -25,11 +25,16 @@ A request's times are those of its piece that completed last.
 | Column | Meaning |
 |-|-|
 | line | The line of the trace that queued the request |
-| drive | From the last send to the completion |
+| drive | From the last send to the completion, or 0 for a piece that the host failed |
 | requeued | From each earlier send to its requeue, which is blamed on neither side |
 | host | The rest of the total |
 | held by flush | How much of the total passed while a flush that held it was out, until it completed or was requeued |
 | notes | Splits, merges, requeues and errors, and `AMBIGUOUS` if the match is a guess |
+
+When a drive hangs until a reset, the cause is "sends that were requeued". Requests that spent most of
+their wait behind those sends, or behind a slow drive, are counted as "waiting in the host meanwhile"
+and not as the host's fault. If the host gives up on a request without another send, the request
+finishes there, with the note "FAILED in the host".
 
 The report also lists requests that never finished, and counts events that match no request.
 
@@ -39,7 +44,16 @@ printed), with 2 for a wrong option or a file that can't be read, and with 3 if 
 written.
 
 A trace of 1 GB with 4 million requests took 8 seconds and 14 MB. Memory grows with the slow
-requests, the unfinished ones, the flushes, the flagged writes and the ends that aren't traced.
+requests, the unfinished ones, the requeues of both, the flushes, the flagged writes and the ends that
+aren't traced.
+
+## Limits
+
+- If the trace lost events, or began while the drive was under load, a request can have wrong times
+  and no flag.
+- One lost flush completion spoils the later flushes: they all look long, and are flagged.
+- A flagged flush request may have been slower than is shown, and so may not be listed as slow.
+- Discards that were merged without being neighbors stay unfinished, apart from the first.
 
 ## What's proved
 
@@ -50,8 +64,11 @@ Of one device's reads, writes and discards, for any events at all once they've b
   No piece is given a block that it doesn't have, and a block goes to nobody only if nobody has it.
 - A block moves only when a send, a requeue or a completion of its kind names it where it is. Then
   it does move, at that event's time, unless its request is flagged.
+- Only a completion with an error completes a block that's in the host. A piece that fails there has
+  no drive time, and keeps its requeued time.
 - Two requests of one kind that have the same block in the host at once, or in the drive, are both
-  flagged, and are still flagged when their blocks complete.
+  flagged, and are still flagged when their blocks complete. So are two that have it one in each
+  place, when an error names it.
 - A request is handed on as finished once, by the event that completes the last of its blocks, and
   with the times of one of its own blocks that completed last. Until then it's kept.
 - A Q line makes a request if no work of its kind has its first block in the host. That leaves out a
@@ -82,13 +99,16 @@ host or the drive only if it's there. A failure of one of these stops the comman
 
 - That a request with no flag has its true times and notes, that none is flagged without a reason,
   and that each is reported once. A pretend machine writes traces and knows what really happened. It
-  has two drives, several processes, steps at the same time, errors, busy drivers, flushes, forced
-  writes that are split, merged or completed in parts, remainders that are queued again, and traces
-  that are cut short. Its flushes and ends come in any order, but it loses no events.
+  has two drives, several processes, steps at the same time, errors in the drive and in the host, busy
+  drivers, flushes, forced writes that are split, merged or completed in parts, remainders that are
+  queued again, and traces that are cut short. Its flushes and ends come in any order, but it loses no
+  events, and does none of the things that NOTES.md has as open questions.
 - So these have no proof: reading the trace, keeping devices apart, telling a split's remainder from
-  a new request, following flushes and keeping them in order, and matching a forced write's ends.
-- Picking out the slow requests, that a stall has no gap, a stall's causes, the list of unfinished
-  requests and the report's text. What's printed for that machine's traces is compared with a plain
-  model's report, which takes the command's own guess for whatever is flagged or unmatched.
+  a new request, following flushes and keeping them in order, matching a forced write's ends, that an
+  error goes to the drive's block and not the host's, and which error a request is noted with.
+- Picking out the slow requests, that a stall has no gap, a stall's causes and who is let off, the
+  list of unfinished requests and the report's text. What's printed for that machine's traces is
+  compared with a plain model's report, which takes the command's own guess for whatever is flagged or
+  unmatched.
 
 The test traces are written by hand or generated. None was captured from a real kernel.
