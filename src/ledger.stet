@@ -288,8 +288,6 @@ pub fn Ledger.advance(
         every move in result { not move.blocks.has(block) or move.entry_line is not none }
       }
     }
-  } by {
-    block_has_entry(old self, line, block, PoolId { kind, stage: step.before })
   }
 
   from = PoolId { kind, stage: step.before }
@@ -398,12 +396,7 @@ fn flag_together(edit open: Requests, owner: PieceId?, rivals: [Entry]) {
   claim open.keeps(old open) and every line: Int { open.get(line) == (old open).get(line) }
   claim every rival in rivals { is_flagged(open, rival.owner) and is_flagged(open, owner) }
 
-  for index, rival in rivals {
-    invariant open.keeps(old open) and every line: Int { open.get(line) == (old open).get(line) }
-    invariant every i in 0..index {
-      is_flagged(open, rivals[i].owner) and is_flagged(open, owner)
-    }
-
+  for rival in rivals {
     flag(edit open, owner, :same_blocks(rival.owner?.request))
     flag(edit open, rival.owner, :same_blocks(owner?.request))
   }
