@@ -1,12 +1,7 @@
 # Notes
 
 ## Open questions about the spec
-- **Can the host fail a flush while another is in the drive?** The error is taken for the one in the
-  drive, with no flag, so rule 4 supposes not. The alternative is to flag both, as for blocks.
-- **Can it fail a write whose own flush is then requeued and sent again?** Rule 4 supposes not, since
-  that write waits for no flush. Among other flushes, a later flush request could get that one's times.
-- **Can a forced write's end name a piece that failed in the host?** That matters if a send is partly
-  done, and its rest is requeued and then fails. Such an end is unmatched, and the write unfinished.
+None.
 
 ## Rules that must always hold
 1. A request finishes only when a completion has named every one of its blocks, and only one with an
@@ -19,6 +14,10 @@
 6. Every slow request that finished is in exactly one stall.
 7. Nothing is dropped silently: unfinished requests, unmatched events and unreadable lines are
    all reported.
+8. A request's "queue full" counts only moments of its own host time when its device held `--depth`
+   sends or more, and counts every such moment once.
+9. `--depth` changes no request's other times or flags, and no stall's members.
+10. No completion from the drive falls inside a pause.
 
 ## Other rules that a user would notice
 - Blocks are the trace's 512-byte sectors. Devices are followed apart, and so are reads, writes and
@@ -28,10 +27,10 @@
 - Sequence numbers aren't used, and flushes aren't supposed to share one queue.
 - Two requests that have a block in common, and are in the host or in the drive at once, are both
   flagged. The guess is an exact fit, then a piece that needn't be cut, then the oldest.
-- Rule 4 supposes that the trace has every event. A lost completion leaves a request unfinished, or
-  makes later ones for those blocks look slow, and they're flagged. A request that shares blocks with
-  work from before the trace can get that work's times with no flag. The events that are then left
-  over are counted as unmatched.
+- Rule 4 supposes that the trace has every event, and none of the failures in README.md's limits. A
+  lost completion leaves a request unfinished, or makes later ones for those blocks look slow, and
+  they're flagged. A request that shares blocks with work from before the trace can get that work's
+  times with no flag. The events that are then left over are counted as unmatched.
 - A completion with no error doesn't finish blocks that are in the host, and flags their request.
 - A requeue means blocks in the drive if it can, and otherwise blocks that a busy driver handed back
   unsent. If both are there they're flagged, and a wrong guess leaves blocks waiting in the host.
@@ -84,3 +83,20 @@
   No moment counts twice. Its time is still the host's. Its wait is all but its drive time, and so
   includes a forced write's wait after its blocks. An unfinished request lets nobody off.
 - A trace whose time goes backward is refused, with a command that sorts it.
+
+With `--depth N`:
+- A send takes one slot from its D line until all its blocks have completed or been requeued, and a
+  flush until it completes or is requeued. So does one that matches no request. All kinds of work share
+  a device's slots. Where a match is a guess, the slot follows that guess.
+- The queue is full while N or more slots are taken, up to the last event of any device. The most taken
+  goes by the order of lines, and each send that makes more than N taken is counted as beyond the depth.
+- "Queue full" includes a forced write's wait after its blocks, and never requeued time. It may overlap
+  "held by flush".
+- A request that would be counted under the host, and so isn't "waiting in the host meanwhile", is
+  counted under a full drive queue if "queue full" is more than half of its host time. It lets nobody
+  off. A stall that names that cause is UNCERTAIN if its device ever had a send beyond the depth.
+- A stall's pauses are the time that its requests' drive columns cover, cut at each of the device's
+  completions of blocks or of a flush, even a partial, failed or unmatched one. A stretch is a pause if
+  it lasts `--slow` or longer and isn't empty. The longest is listed first, and the earlier on a tie.
+- A requeue, a write's end and an error that only fails work in the host make no cut. That's so even if
+  the work was requeued and has no request. An error for anything that's in neither place does cut.

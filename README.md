@@ -54,6 +54,12 @@ aren't traced.
 - One lost flush completion spoils the later flushes: they all look long, and are flagged.
 - A flagged flush request may have been slower than is shown, and so may not be listed as slow.
 - Discards that were merged without being neighbors stay unfinished, apart from the first.
+- If the host fails a flush while another is in the drive, the error goes to the one in the drive, with
+  no flag.
+- If the host fails a write whose own flush is then requeued and sent again, a later flush request can
+  get that flush's times, with no flag.
+- If a forced write's end names a piece that failed in the host, the end is unmatched and the write
+  stays unfinished.
 
 ## What's proved
 
@@ -102,7 +108,7 @@ host or the drive only if it's there. A failure of one of these stops the comman
   has two drives, several processes, steps at the same time, errors in the drive and in the host, busy
   drivers, flushes, forced writes that are split, merged or completed in parts, remainders that are
   queued again, and traces that are cut short. Its flushes and ends come in any order, but it loses no
-  events, and does none of the things that NOTES.md has as open questions.
+  events, and has none of the three failures in the host that are among the limits.
 - So these have no proof: reading the trace, keeping devices apart, telling a split's remainder from
   a new request, following flushes and keeping them in order, matching a forced write's ends, that an
   error goes to the drive's block and not the host's, and which error a request is noted with.
