@@ -4,6 +4,7 @@ import ./flushes { Flushes }
 import ./journey { Timing }
 import ./nanos { Nanos }
 import ./outcome { Finished, Tally, Unfinished }
+import ./slots { Depth, Slots }
 import ./trace { DeviceId, Event }
 import ./tracker { Tracker }
 
@@ -36,6 +37,7 @@ pub data Device {
   finished: Totals = Totals {},
   ambiguous: Tally = Tally {},  // Of the finished requests.
   slow: List<Finished> = [],
+  slots: Slots? = none,  // They're counted only if the depth is known.
 }
 
 fn Device.apply(edit self, line: Int, event: Event, threshold: Duration) {
@@ -45,8 +47,12 @@ fn Device.apply(edit self, line: Int, event: Event, threshold: Duration) {
     if @flushes.hold_back(completed) is some(request) { @record(request, threshold) }
   }
 
-  for request in @flushes.apply(line, event) { @record(request, threshold) }
+  flush_progress = @flushes.apply(line, event)
+  for request in flush_progress.finished { @record(request, threshold) }
   if not @tracker.may_need_flush() { @flushes.recount() }
+  if edit @slots is some(slots) {
+    slots.apply(line, event, progress.returns + flush_progress.returns)
+  }
 }
 
 fn Device.record(edit self, request: Finished, threshold: Duration) {
@@ -65,6 +71,7 @@ pub fn Device.unmatched(self) -> Tally { @tracker.unmatched.plus(@flushes.unmatc
 
 pub type Analysis {
   pub readonly threshold: Duration,
+  depth: Depth?,
   pub readonly devices: Map<DeviceId, Device> = Map(),
   pub readonly end: Nanos = 0,  // The time of the latest event.
   pub readonly unreadable: Tally = Tally {},
@@ -73,7 +80,9 @@ pub type Analysis {
 
 pub data OutOfOrder { line: Int }
 
-pub fn Analysis.new(threshold: Duration) -> Analysis { Analysis { threshold } }
+pub fn Analysis.new(threshold: Duration, depth: Depth? = none) -> Analysis {
+  Analysis { threshold, depth }
+}
 
 pub fn Analysis.add_line(edit self, text: [u8]) {
   @line += 1
@@ -81,7 +90,9 @@ pub fn Analysis.add_line(edit self, text: [u8]) {
     :event(event) => {
       if event.time < @end { fail OutOfOrder { line: @line } }
       @end = event.time
-      @devices.get_or_insert_by(event.device, () => Device {}).apply(@line, event, @threshold)
+      @devices
+        .get_or_insert_by(event.device, () => Device { slots: @depth.map(each => Slots.new(each)) })
+        .apply(@line, event, @threshold)
     }
     :unreadable => @unreadable.add(@line)
     :remark => {}

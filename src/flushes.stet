@@ -7,7 +7,8 @@ import ./blocks { Block }
 import ./ends { Ends, flush_request_start }
 import ./journey { Journey, Step, Timing }
 import ./nanos { Nanos }
-import ./outcome { Facts, Failure, Finished, Progress, Tally, Unfinished }
+import ./outcome { Facts, Failure, Finished, Progress, Return, Tally, Unfinished }
+import ./slots { flush_size }
 import ./spans { Span }
 import ./trace { Event }
 
@@ -36,6 +37,8 @@ fn Command.until(self, now: Nanos) -> Flush {
   Flush { line: @line, span: Span { start: @sent, end: now }, is_ambiguous: @is_ambiguous }
 }
 
+fn Command.whole(self) -> Return { Return { send: @line, blocks: flush_size } }
+
 pub type Flushes {
   waiters: List<Waiter> = [],
   askers: Askers = Askers.new(),
@@ -51,8 +54,8 @@ pub type Flushes {
 
 pub fn Flushes.new() -> Flushes { Flushes {} }
 
-// Returns the requests that the event finishes. Events have to come in the order of their times.
-pub fn Flushes.apply(edit self, line: Int, event: Event) -> List<Finished> {
+// Events have to come in the order of their times.
+pub fn Flushes.apply(edit self, line: Int, event: Event) -> Progress {
   match event.action {
     :queue(_, _) | :split(_) => {
       if event.flushes_first { @askers.add() }
@@ -60,13 +63,13 @@ pub fn Flushes.apply(edit self, line: Int, event: Event) -> List<Finished> {
     }
     :queue_flush(process) => @queue(Facts { line, work: :flush, process }, event.time)
     :send_flush => @send(line, event.time)
-    :requeue_flush => @requeue(line, event.time)
+    :requeue_flush => return @requeue(line, event.time)
     :complete_flush(error) => return @complete(line, error, event.time)
-    :end_write(start, error) => return @end(line, start, error, event.time)
+    :end_write(start, error) => return Progress { finished: @end(line, start, error, event.time) }
     :send(_) | :requeue(_) | :complete(_, _) | :set_up | :merge | :other => {}
   }
 
-  []
+  Progress {}
 }
 
 fn Flushes.queue(edit self, take facts: Facts, now: Nanos) {
@@ -116,11 +119,11 @@ fn flag_all(edit waiters: List<Waiter>) {
   }
 }
 
-fn Flushes.requeue(edit self, line: Int, now: Nanos) {
+fn Flushes.requeue(edit self, line: Int, now: Nanos) -> Progress {
   // With none in the drive, a busy driver has handed it back before it was sent.
   var command = @in_drive.pop_back() else {
     if @askers.at_most == 0 { @unmatched.add(line) }
-    return
+    return Progress {}
   }
 
   if not command.is_asked_for { @unmatched.add(line) }
@@ -134,22 +137,26 @@ fn Flushes.requeue(edit self, line: Int, now: Nanos) {
   command.advance(:requeue, now)
   @returned.push(Flush { ..command.until(now), is_requeued: true })
   for edit waiter in command.waiters { waiter.facts.requeues += 1 }
+  progress = Progress { returns: [command.whole()] }
   @requeued.push_back(command)
+  progress
 }
 
-fn Flushes.complete(edit self, line: Int, error: Int, now: Nanos) -> List<Finished> {
+fn Flushes.complete(edit self, line: Int, error: Int, now: Nanos) -> Progress {
   var command = @in_drive.pop_front() else {
-    if error != 0 { return @fail_in_host(line, error, now) }
+    if error != 0 {
+      return Progress { finished: @fail_in_host(line, error, now) }
+    }
 
     @unmatched.add(line)
     @ends.note_unknown_flush()
-    return []
+    return Progress {}
   }
 
   command.advance(:complete, now)
   @returned.push(command.until(now))
   if error != 0 { command.note_error(Failure { code: error, line }) }
-  @finish(command, line)
+  Progress { returns: [command.whole()], finished: @finish(command, line) }
 }
 
 // The flush isn't among those that have returned, since this was no send.

@@ -6,6 +6,7 @@ import io
 import system
 import ./analysis { Analysis, OutOfOrder }
 import ./report
+import ./slots { Depth }
 
 type Threshold = Duration where it >= 0s, "can't be negative"
 
@@ -13,6 +14,7 @@ type Threshold = Duration where it >= 0s, "can't be negative"
 data Options {
   file: cli.FileOrDash?,   // the trace, or else standard input
   slow: Threshold = 10ms,  // a request is slow if it takes this long
+  depth: Depth?,           // each device can hold this many sends
   stalls: Size = 10,       // show this many of each device's stalls
   rows: Size = 10,         // show this many requests or flushes in each list
 }
@@ -24,7 +26,7 @@ const read_failed: u8 = 2
 const write_failed: u8 = 3
 
 fn analyze(options: Options) -> Analysis {
-  var result = Analysis.new(options.slow)
+  var result = Analysis.new(options.slow, options.depth)
   input = io.reader_or_stdin(options.file?.path())
   input.each_line(line => result.add_line(line))
   result

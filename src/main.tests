@@ -500,6 +500,30 @@ test "what is refused" with scenarios {
   })
 }
 
+test "the summary says how full the queue got, and ends with the sends beyond it" with scenarios {
+  events: List<Str> = ["1.000 D R 0 + 8 [fio]", "1.001 D FN [sync]", "1.004 C R 0 + 8 [0]"]
+  with_tool(() => {
+    expect report_of("--depth 1", events) == """
+      Device 8,0: 0 requests finished, 0 slow (10ms or more), 0 unfinished
+        Drive queue: at most 2 of 1 taken, full for 4.000 ms
+        Events that match no request: 3, the first on line 1
+        Flushes that were sent and never completed: 1, the first on line 2
+        Sends beyond the depth: 1, the first on line 2
+
+      """
+    expect report_of("--depth 1023", events).contains("at most 2 of 1,023 taken, full for 0.000 ms")
+  })
+}
+
+test "a depth is a whole number, 1 or more" with scenarios {
+  events: List<Str> = ["0.000 Q R 0 + 8 [fio]", "0.001 D R 0 + 8 [fio]", "0.002 C R 0 + 8 [0]"]
+  with_tool(() => {
+    arguments = each("--depth 0", "--depth=-1", "--depth 1.5", "--depth deep", "--depth")
+    result = run_command(arguments, input: trace_of(events))
+    expect result.exit_code == 2 and result.stdout == "" and result.stderr.contains("depth")
+  })
+}
+
 // What isn't flagged is first checked against the truth. The rest is taken as it was guessed.
 fn expect_plain_report(setup: Setup, options: plain_report.Options) {
   world = machine.run(setup)

@@ -61,9 +61,13 @@ pub data Part { request: Int, send: Int, flushes_first: Bool, is_forced: Bool }
 // Some blocks that have failed in the host.
 pub data FailedPart { start: Block, flushes_first: Bool, is_forced: Bool }
 
+// How many of a send's blocks have left the drive. The send is named by its line.
+pub data Return { send: Int, blocks: Int }
+
 // What one event has completed or requeued.
 pub data Progress {
   finished: List<Finished> = [],
+  returns: List<Return> = [],
   flushed: List<Part> = [],       // Of the requests that need a flush before them, or are forced.
   failed: List<FailedPart> = [],  // Likewise.
   is_guess: Bool = false,         // Some of its blocks were matched with a flagged request.

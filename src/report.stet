@@ -5,6 +5,7 @@ import ./flushes { Flush }
 import ./holds { hold_on }
 import ./nanos { Nanos, as_millis, as_seconds }
 import ./outcome { Facts, Finished, Tally, Unfinished }
+import ./slots { Slots }
 import ./stalls { Cause, Stall, Verdict }
 import ./trace { DeviceId }
 
@@ -15,7 +16,7 @@ pub fn render(trace_analysis: Analysis, limits: Limits) -> Text {
   var sections = List<Text>()
   for id, device in trace_analysis.devices {
     unfinished = device.unfinished()
-    sections.push(summary(id, device, unfinished.size, trace_analysis.threshold))
+    sections.push(summary(id, device, unfinished.size, trace_analysis))
     sections.append(stall_sections(device, limits))
     if not unfinished.is_empty() {
       sections.push(unfinished_section(unfinished, trace_analysis.end, limits))
@@ -27,7 +28,8 @@ pub fn render(trace_analysis: Analysis, limits: Limits) -> Text {
 
 fn requests(count: Int) -> Text { count.with_noun("request", "requests") }
 
-fn summary(id: DeviceId, device: Device, unfinished: Int, threshold: Duration) -> Text {
+fn summary(id: DeviceId, device: Device, unfinished: Int, trace_analysis: Analysis) -> Text {
+  threshold = trace_analysis.threshold
   var text = "Device {id.label()}: {requests(device.finished.count)} finished, "
   text += "{device.slow.size.with_commas()} slow ({threshold} or more), {unfinished.with_commas()} unfinished\n"
   if device.finished.count > 0 {
@@ -35,9 +37,20 @@ fn summary(id: DeviceId, device: Device, unfinished: Int, threshold: Duration) -
     text += "  Slowest: {as_millis(device.finished.longest)} ms\n"
   }
 
+  if device.slots is some(slots) { text += queue_line(slots, trace_analysis.end) }
   text += warning(device.ambiguous, "Finished requests whose match is ambiguous")
   text += warning(device.unmatched(), "Events that match no request")
-  text + warning(device.flushes.outstanding(), "Flushes that were sent and never completed")
+  text += warning(device.flushes.outstanding(), "Flushes that were sent and never completed")
+  if device.slots is some(slots) {
+    text += warning(slots.beyond_depth, "Sends beyond the depth")
+  }
+
+  text
+}
+
+fn queue_line(slots: Slots, end: Nanos) -> Text {
+  "  Drive queue: at most {slots.most_taken.with_commas()} of {slots.depth.with_commas()} taken, "
+    + "full for {as_millis(slots.full_by(end))} ms\n"
 }
 
 fn means(totals: Totals) -> Text {

@@ -4,7 +4,7 @@ part tracker_terms
 import ./blocks { Block, Blocks }
 import ./journey { Step }
 import ./ledger { Instant, Ledger, Move }
-import ./outcome { Facts, FailedPart, Failure, Finished, Part, Progress, Tally, Unfinished }
+import ./outcome { Facts, FailedPart, Failure, Finished, Part, Progress, Return, Tally, Unfinished }
 import ./pool { PieceId }
 import ./pools { PoolId, Pools }
 import ./repeats { Remainder, Repeats }
@@ -213,10 +213,16 @@ fn Tracker.requeue(edit self, kind: Kind, range: Blocks, now: Instant) -> Progre
 
   for line in requests_of(edit @unmatched, requeued, now) { @ledger.note(line, :requeued) }
 
-  // The rest of a send that was partly done starts where the event does.
   Progress {
+    returns: returns_of(moves),
+
+    // The rest of a send that was partly done starts where the event does.
     flushed: moves.first_items(1).filter_map(move => flushed_part(@ledger.requests, move)),
   }
+}
+
+fn returns_of(from_drive: [Move]) -> List<Return> {
+  from_drive.filter_map(move => Return { send: try move.entry_line, blocks: move.blocks.count() })
 }
 
 fn flushed_part(open: Requests, move: Move) -> Part? {
@@ -285,7 +291,11 @@ fn complete_blocks(
   kind = event.kind
   moves = book.advance(kind, range, :complete, now)
   spec advanced = book
-  var progress = Progress { flushed: moves.filter_map(move => flushed_part(book.requests, move)) }
+  var progress = Progress {
+    returns: returns_of(moves),
+    flushed: moves.filter_map(move => flushed_part(book.requests, move)),
+  }
+
   var owners = moves.map(move => move.owner)
   if error == 0 {
     for move in moves {
