@@ -161,6 +161,9 @@ pub fn setup_of(seed: Size, fails_in_host: Bool = false) -> Setup {
 
 pub const drive_ids = [DeviceId { major: 8, minor: 0 }, DeviceId { major: 8, minor: 16 }]
 
+// How many sends a drive held after a line.
+pub data Load { line: Int, time: Int, sends: Int }
+
 const pids = [0, 71, 72, 73]
 
 pub data Machine {
@@ -184,6 +187,7 @@ pub data Machine {
   ends: List<End> = [],
   names: List<Name> = [],
   truths: Map<Int, Truth> = Map(),
+  loads: [List<Load>; 2] = [[], []],  // Each change in each drive's load.
 }
 
 fn Machine.one_in(edit self, count: Int) -> Bool { @rng.below(count) == 0 }
@@ -708,6 +712,16 @@ fn Machine.jobs(self) -> List<Job> {
   jobs
 }
 
+fn Machine.note_load(edit self, drive: Size) {
+  sends = @commands.count(command => command.drive == drive and command.is_sent)
+    + @flushes.count(flush => flush.drive == drive and flush.stage is :in_drive)
+  note_change(edit @loads[drive], Load { line: @lines.size, time: @now, sends })
+}
+
+pub fn note_change(edit loads: List<Load>, load: Load) {
+  if load.sends != (loads.last()?.sends else 0) { loads.push(load) }
+}
+
 const request_count = 16
 
 pub fn run(setup: Setup) -> Machine {
@@ -733,6 +747,7 @@ pub fn run(setup: Setup) -> Machine {
     }
 
     for drive in 0..2 {
+      machine.note_load(drive)
       if machine.is_at_rest(drive) {
         machine.unsure_owed.swap_remove(drive)
         machine.unsure_in_drive.swap_remove(drive)

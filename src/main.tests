@@ -536,13 +536,15 @@ fn expect_plain_report(setup: Setup, options: plain_report.Options) {
       flushes: device.flushes.returned,
       unmatched: device.unmatched(),
       outstanding: device.flushes.outstanding(),
+      loads: truth.checked_loads(world, id),
       end: world.last_event,
     }
 
     expected += plain_report.lines_of(history, options)
   }
 
-  arguments = "--slow {options.slow_ms}ms --stalls {options.stalls} --rows {options.rows}"
+  var arguments = "--slow {options.slow_ms}ms --stalls {options.stalls} --rows {options.rows}"
+  if options.depth is some(depth) { arguments += " --depth {depth}" }
   result = run_command(arguments, input: world.lines.join("\n"))
   expect result.exit_code == 0 and result.stderr == ""
   printed = result.stdout.lines().filter(line => not line.is_empty())
@@ -551,22 +553,36 @@ fn expect_plain_report(setup: Setup, options: plain_report.Options) {
 
 type Millis = Int where 1 <= it <= 30
 type Limit = Int where 0 <= it <= 20
+type SmallDepth = Int where 1 <= it <= 5
 
 test "the report on a drawn trace is a plain model's report of the truth" (
   setup: Setup,
   slow_ms: Millis,
   stalls: Limit,
   rows: Limit,
+  depth: SmallDepth,
 ) with scenarios {
-  with_tool(() => expect_plain_report(setup, plain_report.Options { slow_ms, stalls, rows }))
+  options = plain_report.Options { slow_ms, stalls, rows, depth: none }
+  with_tool(() => {
+    expect_plain_report(setup, options)
+    expect_plain_report(setup, plain_report.Options { ..options, depth })
+  })
 }
 
 test "so it is on many more traces" with scenarios {
   set_time_limit(120s)
   fails_in_host = each(false, true)
+  has_depth = each(false, true)
   with_tool(() => {
     for seed in 0..400 {
-      options = plain_report.Options { slow_ms: 1 + seed % 11, stalls: seed % 13, rows: seed % 17 }
+      depth: Int? = if has_depth { 1 + seed / 4 % 3 } else { none }
+      options = plain_report.Options {
+        slow_ms: 1 + seed % 11,
+        stalls: seed % 13,
+        rows: seed % 17,
+        depth,
+      }
+
       expect_plain_report(machine.setup_of(seed, fails_in_host), options)
     }
   })

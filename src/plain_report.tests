@@ -3,7 +3,7 @@
 import ./blocks { Blocks }
 import ./flushes { Flush }
 import ./journey { Timing }
-import ./machine { tick }
+import ./machine { Load, tick }
 import ./outcome { Facts, Finished, Tally, Unfinished }
 
 // All that happened on one device.
@@ -14,10 +14,11 @@ pub data History {
   flushes: List<Flush>,
   unmatched: Tally,
   outstanding: Tally,
+  loads: List<Load>,
   end: Int,
 }
 
-pub data Options { slow_ms: Int, stalls: Int, rows: Int }
+pub data Options { slow_ms: Int, stalls: Int, rows: Int, depth: Int? }
 
 fn millis(nanos: Int) -> Text { (F64(nanos / 1000) / 1000.0).to_fixed(3) }
 
@@ -44,6 +45,21 @@ fn time_when(start: Int, end: Int, holds: fn(Int) -> Bool) -> Int {
   }
 
   time
+}
+
+fn is_full(history: History, depth: Int, moment: Int) -> Bool {
+  (history.loads.last_where(load => load.time <= moment)?.sends else 0) >= depth
+}
+
+fn beyond_depth(history: History, options: Options) -> Tally {
+  depth = options.depth else return Tally {}
+  var lines = List<Int>(), before = 0
+  for load in history.loads {
+    if load.sends > before and load.sends > depth { lines.push(load.line) }
+    before = load.sends
+  }
+
+  Tally { count: lines.size, first_line: lines.min() }
 }
 
 fn holders(timing: Timing, flushes: [Flush]) -> List<Flush> {
@@ -220,13 +236,14 @@ fn unfinished_lines(history: History, options: Options) -> List<Text> {
   heading + limited(rows, options)
 }
 
-fn warnings(history: History) -> List<Text> {
+fn warnings(history: History, options: Options) -> List<Text> {
   flagged = history.finished.filter(request => request.facts.ambiguity is not none)
   first_line = flagged.map(request => request.facts.line).min()
   [
     ("Finished requests whose match is ambiguous", Tally { count: flagged.size, first_line }),
     ("Events that match no request", history.unmatched),
     ("Flushes that were sent and never completed", history.outstanding),
+    ("Sends beyond the depth", beyond_depth(history, options)),
   ].filter_map(((subject, tally)) => {
     tally.first_line.map(line => "{subject}: {tally.count}, the first on line {line}")
   })
@@ -244,7 +261,14 @@ pub fn lines_of(history: History, options: Options) -> List<Text> {
     lines += [means(finished), "Slowest: {millis(longest(finished))} ms"]
   }
 
-  lines += warnings(history)
+  if options.depth is some(depth) {
+    most = history.loads.map(load => load.sends).max() else 0
+    start = history.loads.first()?.time else history.end
+    full = time_when(start, history.end, moment => is_full(history, depth, moment))
+    lines.push("Drive queue: at most {most} of {depth} taken, full for {millis(full)} ms")
+  }
+
+  lines += warnings(history, options)
 
   stalls = stalls_of(slow)
   for index, stall in stalls.first_items(options.stalls) {

@@ -2,8 +2,9 @@
 import ./analysis { Analysis, Device }
 import ./blocks { Blocks }
 import ./flushes { Flushes }
-import ./machine { Cell, Machine, Setup, Truth, drive_ids }
+import ./machine { Cell, Load, Machine, Setup, Truth, drive_ids }
 import ./outcome { Finished, Unfinished }
+import ./trace { DeviceId }
 
 // Keeps every request, however quick.
 fn analysis_of(lines: [Text]) -> Analysis {
@@ -113,6 +114,26 @@ pub fn checked_analysis(world: Machine) -> Analysis {
   }
 
   found
+}
+
+// Returns each change in the slots that the command counts as taken, which is the truth unless the
+// trace leaves it to guess.
+pub fn checked_loads(world: Machine, id: DeviceId) -> List<Load> {
+  var found = Analysis.new(0s, depth: 1), loads = List<Load>()
+  for index, line in world.lines {
+    found.add_line(line)
+    sends = found.devices.get(id)?.slots?.taken() else 0
+    machine.note_change(edit loads, Load { line: index + 1, time: found.end, sends })
+  }
+
+  drive = drive_ids.find(id) else panic("the machine has that drive")
+  if not has_rivals(world, drive) { expect loads == world.loads[drive] }
+  loads
+}
+
+fn has_rivals(world: Machine, drive: Size) -> Bool {
+  world.truths.any((_, truth) => truth.drive == drive and truth.has_had_rival)
+    or world.flushes.any(flush => flush.drive == drive and flush.has_had_rival)
 }
 
 test "each request is rebuilt from the trace's text as it happened, or is flagged" (setup: Setup) {
