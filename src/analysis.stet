@@ -40,7 +40,9 @@ pub data Device {
   slots: Slots? = none,  // They're counted only if the depth is known.
 }
 
-fn Device.apply(edit self, line: Int, event: Event, threshold: Duration) {
+fn Device.apply(edit self, line: Int, take event: Event, threshold: Duration) {
+  if @slots is some(slots) { event.full = slots.full_by(event.time) }
+
   progress = @tracker.apply(line, event)
   @flushes.follow_up(line, event, progress)
   for completed in take progress.finished {

@@ -1,8 +1,8 @@
 import random
 import ./report
 
-fn analysis_of(lines: [Text], threshold: Duration) -> Analysis {
-  var found = Analysis.new(threshold)
+fn analysis_of(lines: [Text], threshold: Duration, depth: Depth? = none) -> Analysis {
+  var found = Analysis.new(threshold, depth)
   for line in lines { found.add_line(line) }
   found
 }
@@ -61,6 +61,30 @@ test "however little sense a trace makes, each request is reported once" (seed: 
   _ = report.render(found, limits)
 }
 
+test "and a depth changes none of its other times, flags or counts" (seed: u32, size: u8) {
+  var rng = random.new(seed), now = 0
+  lines = List.filled_by(size, index => {
+    now += rng.below(3) * 1000
+    "8,0 0 {index} {nanos.as_seconds(now)} {index % 2} {any_event(edit rng)}"
+  })
+
+  found = analysis_of(lines, 1us, depth: 1 + rng.below(20))
+  for id, plain in analysis_of(lines, 1us).devices {
+    device = found.devices[id]
+    expect plain.slow == device.slow.map(request => Finished {
+      ..request,
+      timing: Timing { ..request.timing, queue_full: 0 },
+      full_by_finish: 0,
+    })
+
+    expect (plain.finished, plain.ambiguous) == (device.finished, device.ambiguous)
+    expect (plain.unfinished(), plain.unmatched()) == (device.unfinished(), device.unmatched())
+    expect plain.flushes.returned == device.flushes.returned
+  }
+
+  _ = report.render(found, limits)
+}
+
 test "with no requests, every event that moves something is unmatched" (seed: u32, size: u8) {
   var rng = random.new(seed)
   events =
@@ -79,7 +103,7 @@ test "the largest times and blocks" {
     "9223372036.854775807 1 C W 0 + 9223372036854775807 [0]",
     "9223372036.854775807 1 C R 9223372036854775806 + 1 [0]",
   ]
-  found = analysis_of(events.map(event => "8,0 0 0 {event}"), 10ms)
+  found = analysis_of(events.map(event => "8,0 0 0 {event}"), 10ms, depth: each(none, 1))
   expect report.render(found, limits).contains("9223372036854.775 ms in the drive")
 }
 

@@ -6,7 +6,7 @@
 import sorted { SortedMap }
 import ./blocks { Block }
 import ./journey { Timing }
-import ./nanos { Nanos }
+import ./nanos { Stamp }
 import ./outcome { Facts, Failure, Finished, Unfinished }
 
 // A request for nothing but a flush has no blocks, and this is what its end names.
@@ -17,7 +17,7 @@ data Send { starts: List<Block> = [], writes: List<Int> = [], is_guessed: Bool =
 
 data Write {
   open_parts: Size = 0,
-  ended: Nanos = 0,  // The time of its latest end.
+  ended: Stamp = Stamp { time: 0 },  // The time of its latest end.
   error: Failure? = none,
   is_guessed: Bool = false,
   held: Finished? = none,  // None until all of its blocks have completed.
@@ -28,14 +28,27 @@ fn Write.finish(self, take request: Finished) -> Finished {
   // The wait for an end is never the drive's time.
   claim result.timing.drive() == (old request).timing.drive()
 
-  // It keeps its flag, and no time changes but its finish.
-  claim result.timing
-    == Timing { ..(old request).timing, finished: max((old request).timing.finished, @ended) }
+  // It keeps its flag, and no time changes but its finish, and the time full until then.
+  spec was = (old request).timing
+  claim result.timing == Timing {
+    ..was,
+    finished: max(was.finished, @ended.time),
+    queue_full: result.timing.queue_full,
+  }
+
+  claim result.timing.queue_full
+    == was.queue_full
+      + if @ended.time > was.finished { @ended.full - (old request).full_by_finish } else { 0 }
   claim if (old request).facts.ambiguity is not none or @is_guessed {
     result.facts.ambiguity is not none
   }
 
-  request.timing = Timing { ..request.timing, finished: max(request.timing.finished, @ended) }
+  if @ended.time > request.timing.finished {
+    queue_full = request.timing.queue_full + (@ended.full - request.full_by_finish)
+    request.timing = Timing { ..request.timing, finished: @ended.time, queue_full }
+    request.full_by_finish = @ended.full
+  }
+
   @amend(edit request.facts)
   request
 }
@@ -140,7 +153,7 @@ pub fn Ends.may_need_flush(self) -> Bool { @sends.size > 0 or @has_guessed }
 // Whose an end was. A send's comes with the writes that it finishes.
 pub type Ending = of_send(List<Finished>) | of_other_work | of_nothing
 
-pub fn Ends.end(edit self, start: Block, error: Failure?, now: Nanos) -> Ending {
+pub fn Ends.end(edit self, start: Block, error: Failure?, now: Stamp) -> Ending {
   if @due.get(start) is some(due) {
     // One that was due a whole flush ago may not be traced, so a send's turn comes first.
     has_rival = @guess_at(start)

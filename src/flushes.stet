@@ -6,7 +6,7 @@ import ./askers { Askers }
 import ./blocks { Block }
 import ./ends { Ends, flush_request_start }
 import ./journey { Journey, Step, Timing }
-import ./nanos { Nanos }
+import ./nanos { Nanos, Stamp }
 import ./outcome { Facts, Failure, Finished, Progress, Return, Tally, Unfinished }
 import ./slots { flush_size }
 import ./spans { Span }
@@ -25,7 +25,7 @@ data Command {
   is_ambiguous: Bool = false,  // Its own times are a guess.
 }
 
-fn Command.advance(edit self, step: Step, now: Nanos) {
+fn Command.advance(edit self, step: Step, now: Stamp) {
   for edit waiter in @waiters { waiter.journey.advance(step, now) }
 }
 
@@ -33,8 +33,8 @@ fn Command.note_error(edit self, error: Failure) {
   for edit waiter in @waiters { waiter.facts.error = error }
 }
 
-fn Command.until(self, now: Nanos) -> Flush {
-  Flush { line: @line, span: Span { start: @sent, end: now }, is_ambiguous: @is_ambiguous }
+fn Command.until(self, now: Stamp) -> Flush {
+  Flush { line: @line, span: Span { start: @sent, end: now.time }, is_ambiguous: @is_ambiguous }
 }
 
 fn Command.whole(self) -> Return { Return { send: @line, blocks: flush_size } }
@@ -61,24 +61,26 @@ pub fn Flushes.apply(edit self, line: Int, event: Event) -> Progress {
       if event.flushes_first { @askers.add() }
       if event.flushes_first or event.is_forced { @has_flushed_writes = true }
     }
-    :queue_flush(process) => @queue(Facts { line, work: :flush, process }, event.time)
-    :send_flush => @send(line, event.time)
-    :requeue_flush => return @requeue(line, event.time)
-    :complete_flush(error) => return @complete(line, error, event.time)
-    :end_write(start, error) => return Progress { finished: @end(line, start, error, event.time) }
+    :queue_flush(process) => @queue(Facts { line, work: :flush, process }, event.stamp())
+    :send_flush => @send(line, event.stamp())
+    :requeue_flush => return @requeue(line, event.stamp())
+    :complete_flush(error) => return @complete(line, error, event.stamp())
+    :end_write(start, error) => return Progress {
+      finished: @end(line, start, error, event.stamp()),
+    }
     :send(_) | :requeue(_) | :complete(_, _) | :set_up | :merge | :other => {}
   }
 
   Progress {}
 }
 
-fn Flushes.queue(edit self, take facts: Facts, now: Nanos) {
+fn Flushes.queue(edit self, take facts: Facts, now: Stamp) {
   @waiters.push(Waiter { facts, journey: Journey.new(now) })
   @askers.add()
   @askers.expect_end()
 }
 
-fn Flushes.send(edit self, line: Int, now: Nanos) {
+fn Flushes.send(edit self, line: Int, now: Stamp) {
   var command = @take_from_host(line, now)
   command.advance(:send, now)
   if not command.is_asked_for { @unmatched.add(line) }
@@ -87,10 +89,10 @@ fn Flushes.send(edit self, line: Int, now: Nanos) {
 
 // Returns the flush that a line sends, or fails in the host, and flags whatever that leaves in
 // doubt.
-fn Flushes.take_from_host(edit self, line: Int, now: Nanos) -> Command {
+fn Flushes.take_from_host(edit self, line: Int, now: Stamp) -> Command {
   var command = @requeued.pop_front() else @next_command(line, now)
   command.line = line
-  command.sent = now
+  command.sent = now.time
 
   // It may be for any of those that are waiting, even if it's taken for a resend.
   flag_all(edit @waiters)
@@ -102,10 +104,10 @@ fn Flushes.take_from_host(edit self, line: Int, now: Nanos) -> Command {
   command
 }
 
-fn Flushes.next_command(edit self, line: Int, now: Nanos) -> Command {
+fn Flushes.next_command(edit self, line: Int, now: Stamp) -> Command {
   Command {
     line,
-    sent: now,
+    sent: now.time,
     waiters: replace(edit @waiters, []),
     is_asked_for: @askers.at_most > 0,
   }
@@ -119,7 +121,7 @@ fn flag_all(edit waiters: List<Waiter>) {
   }
 }
 
-fn Flushes.requeue(edit self, line: Int, now: Nanos) -> Progress {
+fn Flushes.requeue(edit self, line: Int, now: Stamp) -> Progress {
   // With none in the drive, a busy driver has handed it back before it was sent.
   var command = @in_drive.pop_back() else {
     if @askers.at_most == 0 { @unmatched.add(line) }
@@ -142,7 +144,7 @@ fn Flushes.requeue(edit self, line: Int, now: Nanos) -> Progress {
   progress
 }
 
-fn Flushes.complete(edit self, line: Int, error: Int, now: Nanos) -> Progress {
+fn Flushes.complete(edit self, line: Int, error: Int, now: Stamp) -> Progress {
   var command = @in_drive.pop_front() else {
     if error != 0 {
       return Progress { finished: @fail_in_host(line, error, now) }
@@ -160,7 +162,7 @@ fn Flushes.complete(edit self, line: Int, error: Int, now: Nanos) -> Progress {
 }
 
 // The flush isn't among those that have returned, since this was no send.
-fn Flushes.fail_in_host(edit self, line: Int, error: Int, now: Nanos) -> List<Finished> {
+fn Flushes.fail_in_host(edit self, line: Int, error: Int, now: Stamp) -> List<Finished> {
   var command = @take_from_host(line, now)
   command.advance(:fail_in_host, now)
   command.note_error(Failure { code: error, line, is_in_host: true })
@@ -183,7 +185,7 @@ fn Flushes.finish(edit self, take command: Command, line: Int) -> List<Finished>
   command.waiters.map(waiter => Finished.of(waiter.facts, waiter.journey))
 }
 
-fn Flushes.end(edit self, line: Int, start: Block, error: Int, now: Nanos) -> List<Finished> {
+fn Flushes.end(edit self, line: Int, start: Block, error: Int, now: Stamp) -> List<Finished> {
   failure: Failure? = if error == 0 { none } else { Failure { code: error, line } }
   ending = @ends.end(start, failure, now)
   if ending is :of_send(finished) { return finished }

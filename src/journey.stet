@@ -1,5 +1,5 @@
 // One piece of work's way from the queue to its completion, and whose time each part of it was.
-import ./nanos { Nanos }
+import ./nanos { Nanos, Stamp }
 import ./spans { Span, Trail }
 
 // Where the time of something that completed went.
@@ -7,9 +7,13 @@ pub data Timing {
   queued: Nanos,
   sent: Nanos,  // The last send, or else when it failed in the host.
   completed: Nanos,
-  finished: Nanos,  // Later than `completed` only for a write that then waited for a flush.
-  requeued: Nanos,  // The time from each earlier send to its requeue.
-} where queued <= sent <= completed <= finished, requeued <= sent - queued
+  finished: Nanos,        // Later than `completed` only for a write that then waited for a flush.
+  requeued: Nanos,        // The time from each earlier send to its requeue.
+  queue_full: Nanos = 0,  // The part of its host time in which the drive's queue was full.
+}
+  where queued <= sent <= completed <= finished,
+    requeued <= sent - queued,
+    queue_full <= (sent - queued - requeued) + (finished - completed)
 
 pub fn Timing.total(self) -> Nanos { @finished - @queued }
 
@@ -31,19 +35,30 @@ pub type Journey {
   pub readonly latest: Nanos,  // When it entered its stage.
   pub readonly requeued: Nanos,
   pub readonly requeued_sends: Trail,  // The stretches that make up `requeued`.
+  pub readonly queue_full: Nanos,      // Of its time in the host, up to `latest`.
+  pub readonly full_by_latest: Nanos,
 }
   claim @queued <= @sent <= @latest
-  claim @requeued <= (if @stage is :waiting { @latest } else { @sent }) - @queued
+  claim @requeued + @queue_full <= (if @stage is :waiting { @latest } else { @sent }) - @queued
 
-pub fn Journey.new(queued: Nanos) -> Journey {
+pub fn Journey.new(queued: Stamp) -> Journey {
   Journey {
     stage: :waiting,
-    queued,
-    sent: queued,
-    latest: queued,
+    queued: queued.time,
+    sent: queued.time,
+    latest: queued.time,
     requeued: 0,
     requeued_sends: Trail.new(),
+    queue_full: 0,
+    full_by_latest: queued.full,
   }
+}
+
+pub fn Journey.stamp(self) -> Stamp { Stamp { time: @latest, full: @full_by_latest } }
+
+// How long it has been in the host while the queue was full, if it's still in its stage `now`.
+pub spec fn Journey.queue_full_by(self, now: Stamp) -> Int {
+  @queue_full + if @stage is :waiting { now.full - @full_by_latest } else { 0 }
 }
 
 // What can happen to a piece, and the stage that it has to be in for that.
@@ -55,29 +70,32 @@ pub table Step | before: Stage | after: Stage {
 }
 
 // Whether this is `earlier` after one more step, which was taken at `now`.
-pub spec fn Journey.follows(self, earlier: Journey, step: Step, now: Int) -> Bool {
-  @latest == now and @queued == earlier.queued and match step {
-    :send => earlier.stage is :waiting
-      and @stage is :in_drive
-      and @sent == now
-      and @requeued == earlier.requeued
-    :requeue => earlier.stage is :in_drive
-      and @stage is :waiting
-      and @sent == earlier.sent
-      and @requeued == earlier.requeued + now - @sent
-    :complete => earlier.stage is :in_drive
-      and @stage is :completed
-      and @sent == earlier.sent
-      and @requeued == earlier.requeued
-    :fail_in_host => earlier.stage is :waiting
-      and @stage is :completed
-      and @sent == now
-      and @requeued == earlier.requeued
-  }
+pub spec fn Journey.follows(self, earlier: Journey, step: Step, now: Stamp) -> Bool {
+  @stamp() == now
+    and @queued == earlier.queued
+    and @queue_full == earlier.queue_full_by(now)
+    and match step {
+      :send => earlier.stage is :waiting
+        and @stage is :in_drive
+        and @sent == now.time
+        and @requeued == earlier.requeued
+      :requeue => earlier.stage is :in_drive
+        and @stage is :waiting
+        and @sent == earlier.sent
+        and @requeued == earlier.requeued + now.time - @sent
+      :complete => earlier.stage is :in_drive
+        and @stage is :completed
+        and @sent == earlier.sent
+        and @requeued == earlier.requeued
+      :fail_in_host => earlier.stage is :waiting
+        and @stage is :completed
+        and @sent == now.time
+        and @requeued == earlier.requeued
+    }
 }
 
-pub fn Journey.advance(edit self, step: Step, now: Nanos) {
-  require @stage == step.before, @latest <= now
+pub fn Journey.advance(edit self, step: Step, now: Stamp) {
+  require @stage == step.before, now.may_follow(@stamp())
 
   // What's in the host can only fail, which leaves it no drive time. Only a send puts it in the
   // drive.
@@ -88,26 +106,32 @@ pub fn Journey.advance(edit self, step: Step, now: Nanos) {
 
   claim (@stage is :in_drive) == (step is :send)
 
-  claim @stage == step.after and @latest == now and @queued == old @queued
-  claim @sent == if step is :send | :fail_in_host { now } else { old @sent }
-  claim @requeued == old @requeued + if step is :requeue { now - @sent } else { 0 }
+  claim @stage == step.after and @stamp() == now and @queued == old @queued
+  claim @sent == if step is :send | :fail_in_host { now.time } else { old @sent }
+  claim @requeued == old @requeued + if step is :requeue { now.time - @sent } else { 0 }
+  claim @queue_full == (old self).queue_full_by(now)
 
   match step {
-    :send | :fail_in_host => @sent = now
+    :send | :fail_in_host => {
+      @sent = now.time
+      @queue_full += now.full - @full_by_latest
+    }
     :requeue => {
-      @requeued += now - @sent
-      @requeued_sends = @requeued_sends.plus(Span { start: @sent, end: now })
+      @requeued += now.time - @sent
+      @requeued_sends = @requeued_sends.plus(Span { start: @sent, end: now.time })
     }
     :complete => {}
   }
 
   @stage = step.after
-  @latest = now
+  @latest = now.time
+  @full_by_latest = now.full
 }
 
 pub fn Journey.timing(self) -> Timing {
   require @stage is :completed
   claim result.total() == @latest - @queued and result.requeued == @requeued
+  claim result.queue_full == @queue_full
 
   // The drive is blamed for the time since the last send, and for none before it.
   claim result.drive() == @latest - @sent
@@ -118,15 +142,16 @@ pub fn Journey.timing(self) -> Timing {
     completed: @latest,
     finished: @latest,
     requeued: @requeued,
+    queue_full: @queue_full,
   }
 }
 
 test "a requeued send is neither the drive's time nor the host's" {
-  var journey = Journey.new(100)
-  journey.advance(:send, 110)
-  journey.advance(:requeue, 310)
-  journey.advance(:send, 330)
-  journey.advance(:complete, 335)
+  var journey = Journey.new(Stamp { time: 100 })
+  journey.advance(:send, Stamp { time: 110 })
+  journey.advance(:requeue, Stamp { time: 310 })
+  journey.advance(:send, Stamp { time: 330 })
+  journey.advance(:complete, Stamp { time: 335 })
   timing = journey.timing()
   expect (timing.host(), timing.requeued, timing.drive(), timing.total()) == (30, 200, 5, 235)
 }

@@ -5,7 +5,7 @@
 // block in common, so both are flagged as soon as they do. An error alone may be for either pool.
 import ./blocks { Block, Blocks }
 import ./journey { Step }
-import ./nanos { Nanos }
+import ./nanos { Stamp }
 import ./outcome { Ambiguity, Facts, Finished }
 import ./pool { Entry, PieceId }
 import ./pools { PoolId, Pools }
@@ -13,7 +13,7 @@ import ./requests { Note, Requests }
 import ./trace { Kind }
 
 // An event's place in the trace.
-pub data Instant { line: Int, time: Nanos }
+pub data Instant { line: Int, stamp: Stamp }
 
 pub type Ledger { pub readonly requests: Requests, pub readonly pools: Pools }
   // The pools invent no piece, hold none twice and lose none.
@@ -125,7 +125,7 @@ pub spec fn Ledger.is_unmoved(self, earlier: Ledger) -> Bool {
 
 pub fn Ledger.new() -> Ledger { Ledger { requests: Requests.new(), pools: Pools.new() } }
 
-pub fn Ledger.queue(edit self, take facts: Facts, now: Nanos) {
+pub fn Ledger.queue(edit self, take facts: Facts, now: Stamp) {
   claim (old self).requests.work(old facts.line) is none
   claim @requests.is_just_queued(old facts.line, old facts.work, now)
   claim every other: Int {
@@ -225,7 +225,7 @@ pub spec fn are_apart(moves: [Move]) -> Bool {
 }
 
 // Whether just the blocks of `moves` have taken a step since `earlier`.
-pub spec fn Ledger.has_made(self, moves: [Move], earlier: Ledger, step: Step, now: Int) -> Bool {
+pub spec fn Ledger.has_made(self, moves: [Move], earlier: Ledger, step: Step, now: Stamp) -> Bool {
   every line: Int {
     every block: Block {
       if is_moved(moves, line, block) {
@@ -245,7 +245,7 @@ pub spec fn Ledger.has_advanced(
   kind: Kind,
   range: Blocks,
   step: Step,
-  now: Int,
+  now: Stamp,
 ) -> Bool {
   every line: Int {
     every block: Block {
@@ -274,8 +274,8 @@ pub fn Ledger.advance(
   now: Instant,
 ) -> List<Move> {
   claim @requests.keeps((old self).requests)
-  claim @has_made(result, old self, step, now.time)
-  claim @has_advanced(old self, kind, range, step, now.time)
+  claim @has_made(result, old self, step, now.stamp)
+  claim @has_advanced(old self, kind, range, step, now.stamp)
   claim every block: Block {
     range.has(block) == any move in result { move.blocks.has(block) }
   }
@@ -301,7 +301,7 @@ pub fn Ledger.advance(
         and moves[i].entry_line == shares[i].entry?.line
     }
 
-    invariant @has_made(moves, old self, step, now.time)
+    invariant @has_made(moves, old self, step, now.stamp)
 
     if share.entry is some(entry) {
       part = @isolate(from, entry, share.blocks)
@@ -312,7 +312,7 @@ pub fn Ledger.advance(
       prove every line: Int {
         every block: Block {
           if part.owner?.request == line and share.blocks.has(block) {
-            @requests.has_stepped(isolated.requests, line, block, step, now.time)
+            @requests.has_stepped(isolated.requests, line, block, step, now.stamp)
           } else {
             @requests.journey(line, block) == isolated.requests.journey(line, block)
           }
@@ -352,7 +352,7 @@ pub fn Ledger.advance(
 
 fn Ledger.move(edit self, kind: Kind, entry: Entry, step: Step, now: Instant) {
   @pools.remove(PoolId { kind, stage: step.before }, entry)
-  if entry.owner is some(id) { @requests.advance(id, step, now.time) }
+  if entry.owner is some(id) { @requests.advance(id, step, now.stamp) }
   if step.after is :completed { return }
 
   // What's requeued gets its old turn back.

@@ -3,6 +3,16 @@
 // A time on the trace's clock, or the length between two of them.
 pub type Nanos = Int where 0 <= it
 
+// A time on the trace's clock, and on one that runs only while a device's queue is full. What
+// passes on that one between two stamps is the time full between them, however often the queue
+// filled.
+pub data Stamp { time: Nanos, full: Nanos = 0 }
+
+// Neither clock goes backward, and the queue isn't full for longer than the time that passes.
+pub fn Stamp.may_follow(self, earlier: Stamp) -> Bool {
+  0 <= @full - earlier.full <= @time - earlier.time
+}
+
 const per_second = 1_000_000_000
 
 // Reads seconds with up to nine decimal places, as in "12.000345678".

@@ -41,10 +41,17 @@ pub data Finished {
   timing: Timing,
   requeued_sends: List<Span> = [],  // The stretches that make up its requeued time.
   pieces: Pieces? = none,
+  full_by_finish: Nanos = 0,  // How long the queue had been full in all when it finished.
 }
 
 pub fn Finished.of(take facts: Facts, last: Journey, pieces: Pieces? = none) -> Finished {
-  Finished { facts, timing: last.timing(), requeued_sends: last.requeued_sends.list(), pieces }
+  Finished {
+    facts,
+    timing: last.timing(),
+    requeued_sends: last.requeued_sends.list(),
+    pieces,
+    full_by_finish: last.full_by_latest,
+  }
 }
 
 // For a request that ended up in more than one piece.

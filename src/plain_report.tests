@@ -51,6 +51,15 @@ fn is_full(history: History, depth: Int, moment: Int) -> Bool {
   (history.loads.last_where(load => load.time <= moment)?.sends else 0) >= depth
 }
 
+fn queue_full(request: Finished, history: History, depth: Int) -> Int {
+  timing = request.timing
+  time_when(timing.queued, timing.finished, moment => {
+    is_in_drive = timing.sent <= moment < timing.completed
+    is_requeued = request.requeued_sends.any(send => send.start <= moment < send.end)
+    not is_in_drive and not is_requeued and is_full(history, depth, moment)
+  })
+}
+
 fn beyond_depth(history: History, options: Options) -> Tally {
   depth = options.depth else return Tally {}
   var lines = List<Int>(), before = 0
@@ -119,7 +128,7 @@ fn row(facts: Facts, figures: [Text], take notes: List<Text>) -> Text {
   "{facts.line} {work} {facts.process} {figures.join(" ")} {notes.join("; ")}".trim_end()
 }
 
-fn finished_row(request: Finished, flushes: [Flush]) -> Text {
+fn finished_row(request: Finished, history: History, options: Options) -> Text {
   timing = request.timing
   var notes = List<Text>()
   if request.pieces is some(pieces) {
@@ -129,8 +138,9 @@ fn finished_row(request: Finished, flushes: [Flush]) -> Text {
     }
   }
 
-  held = time_held(timing, flushes, timing.queued, timing.finished)
-  times = [total(timing), host(timing), timing.requeued, drive(timing), held]
+  held = time_held(timing, history.flushes, timing.queued, timing.finished)
+  var times: List<Int> = [total(timing), host(timing), timing.requeued, drive(timing), held]
+  if options.depth is some(depth) { times.push(queue_full(request, history, depth)) }
   row(request.facts, times.map(time => millis(time)), notes)
 }
 
@@ -200,7 +210,8 @@ fn flush_lines(stall: [Finished], flushes: [Flush]) -> List<Text> {
   })
 }
 
-fn stall_lines(title: Str, stall: [Finished], flushes: [Flush], options: Options) -> List<Text> {
+fn stall_lines(title: Str, stall: [Finished], history: History, options: Options) -> List<Text> {
+  flushes = history.flushes
   start = stall[0].timing.queued
   end = stall.map(request => request.timing.finished).max() else start
   var lines: List<Text> = [
@@ -214,9 +225,10 @@ fn stall_lines(title: Str, stall: [Finished], flushes: [Flush], options: Options
 
   lines.push(means(stall))
   lines += limited(flush_lines(stall, flushes), options)
-  lines.push("line request process total ms host requeued drive held by flush notes")
+  last_columns = if options.depth is none { "notes" } else { "queue full notes" }
+  lines.push("line request process total ms host requeued drive held by flush {last_columns}")
   slowest_first = stall.sorted_by(request => -total(request.timing))
-  lines + limited(slowest_first.map(request => finished_row(request, flushes)), options)
+  lines + limited(slowest_first.map(request => finished_row(request, history, options)), options)
 }
 
 fn unfinished_lines(history: History, options: Options) -> List<Text> {
@@ -272,7 +284,7 @@ pub fn lines_of(history: History, options: Options) -> List<Text> {
 
   stalls = stalls_of(slow)
   for index, stall in stalls.first_items(options.stalls) {
-    lines += stall_lines("Stall {index + 1} of {stalls.size}", stall, history.flushes, options)
+    lines += stall_lines("Stall {index + 1} of {stalls.size}", stall, history, options)
   }
 
   left_out = stalls.size - options.stalls

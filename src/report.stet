@@ -73,7 +73,7 @@ fn stall_sections(device: Device, limits: Limits) -> List<Text> {
   all.sort_by_int(stall => -totals_of(stall).longest)
   var sections = List<Text>()
   for index, stall in all.first_items(limits.stalls) {
-    text = stall_text(stall, device.flushes.returned, limits)
+    text = stall_text(stall, device, limits)
     sections.push("Stall {index + 1} of {all.size.with_commas()}: {text}")
   }
 
@@ -92,14 +92,14 @@ fn totals_of(stall: Stall) -> Totals {
   totals
 }
 
-fn stall_text(stall: Stall, flushes: [Flush], limits: Limits) -> Text {
-  verdict = stall.verdict(flushes)
+fn stall_text(stall: Stall, device: Device, limits: Limits) -> Text {
+  verdict = stall.verdict(device.flushes.returned)
   length = as_millis(stall.span.length())
   "{length} ms from {as_seconds(stall.span.start)} s, {requests(stall.requests.size)}\n"
     + verdict_text(verdict)
     + "  Mean: {means(totals_of(stall))}\n"
     + flush_lines(verdict.held, limits)
-    + request_table(stall.requests, flushes, limits)
+    + request_table(stall.requests, device, limits)
 }
 
 // The longest flush comes first.
@@ -142,18 +142,21 @@ fn verdict_text(verdict: Verdict) -> Text {
   text + "\n"
 }
 
-fn request_table(slow: [Finished], flushes: [Flush], limits: Limits) -> Text {
+fn request_table(slow: [Finished], device: Device, limits: Limits) -> Text {
+  var figures: List<Text> = ["total ms", "host", "requeued", "drive", "held by flush"]
+  if device.slots is not none { figures.push("queue full") }
+
   slowest_first = slow.sorted_by(request => (-request.timing.total(), request.facts.line))
   rows = slowest_first.first_items(limits.rows).map(request => {
     timing = request.timing
-    held = hold_on(timing, flushes).total()
-    times = [timing.total(), timing.host(), timing.requeued, timing.drive(), held]
+    held = hold_on(timing, device.flushes.returned).total()
+    var times: List<Nanos> = [timing.total(), timing.host(), timing.requeued, timing.drive(), held]
+    if device.slots is not none { times.push(timing.queue_full) }
     remarks = piece_notes(request) + notes(request.facts)
     identity(request.facts) + times.map(time => as_millis(time)) + [remarks.join("; ")]
   })
 
-  request_rows(["total ms", "host", "requeued", "drive", "held by flush"], rows)
-    + left_out(slow.size, limits)
+  request_rows(figures, rows) + left_out(slow.size, limits)
 }
 
 fn unfinished_section(oldest_first: [Unfinished], end: Nanos, limits: Limits) -> Text {

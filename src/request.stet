@@ -1,7 +1,7 @@
 // An original request, and the pieces that it has been cut into.
 import ./blocks { Block, Blocks }
 import ./journey { Journey, Step }
-import ./nanos { Nanos }
+import ./nanos { Stamp }
 
 pub data Piece { blocks: Blocks, journey: Journey }
 
@@ -39,7 +39,7 @@ pub spec fn Request.journey_of(self, block: Block) -> Journey? {
   @pieces[try @index_of(block)].journey
 }
 
-pub fn Request.new(blocks: Blocks, queued: Nanos) -> Request {
+pub fn Request.new(blocks: Blocks, queued: Stamp) -> Request {
   claim result.blocks == blocks
   claim result.pieces == [Piece { blocks, journey: Journey.new(queued) }]
 
@@ -69,14 +69,15 @@ pub fn Request.cut(edit self, index: Size, at: Block) -> Size {
   @pieces.size - 1
 }
 
-pub fn Request.advance(edit self, index: Size, step: Step, now: Nanos) {
+pub fn Request.advance(edit self, index: Size, step: Step, now: Stamp) {
   require index < @pieces.size
-  require @pieces[index].journey.stage == step.before, @pieces[index].journey.latest <= now
+  require @pieces[index].journey.stage == step.before,
+    now.may_follow(@pieces[index].journey.stamp())
   claim @blocks == old @blocks and @pieces.size == (old @pieces).size
   claim @pieces[index].blocks == (old @pieces)[index].blocks
-  claim @pieces[index].journey.stage == step.after and @pieces[index].journey.latest == now
+  claim @pieces[index].journey.stage == step.after and @pieces[index].journey.latest == now.time
   claim @pieces[index].journey.sent
-    == if step is :send | :fail_in_host { now } else { (old @pieces)[index].journey.sent }
+    == if step is :send | :fail_in_host { now.time } else { (old @pieces)[index].journey.sent }
   claim every other in 0..@pieces.size { other == index or @pieces[other] == (old @pieces)[other] }
   claim @pieces[index].journey.follows((old @pieces)[index].journey, step, now)
   claim every block: Block {
@@ -125,34 +126,34 @@ pub fn Request.last_piece(self) -> Piece? {
 }
 
 test "a request waits for its last block" {
-  var request = Request.new(Blocks { start: 0, end: 16 }, 0)
+  var request = Request.new(Blocks { start: 0, end: 16 }, Stamp { time: 0 })
   back = request.cut(0, 15)
-  request.advance(0, :send, 1)
-  request.advance(0, :complete, 50)
-  request.advance(back, :send, 60)
+  request.advance(0, :send, Stamp { time: 1 })
+  request.advance(0, :complete, Stamp { time: 50 })
+  request.advance(back, :send, Stamp { time: 60 })
   expect request.last_piece() is none
 
-  request.advance(back, :complete, 61)
+  request.advance(back, :complete, Stamp { time: 61 })
   expect request.last_piece() is some(last) and last.blocks == Blocks { start: 15, end: 16 }
 }
 
 test "of pieces that complete together, the one that was sent last speaks for the request" {
-  var request = Request.new(Blocks { start: 0, end: 16 }, 0)
+  var request = Request.new(Blocks { start: 0, end: 16 }, Stamp { time: 0 })
   _ = request.cut(0, 8)
   early = each(0, 1)
-  request.advance(early, :send, 1)
-  request.advance(1 - early, :send, 40)
-  for index in 0..2 { request.advance(index, :complete, 50) }
+  request.advance(early, :send, Stamp { time: 1 })
+  request.advance(1 - early, :send, Stamp { time: 40 })
+  for index in 0..2 { request.advance(index, :complete, Stamp { time: 50 }) }
   expect request.last_piece() is some(last) and last.journey.timing().drive() == 10
 }
 
 test "of pieces that were sent together, the one that was requeued speaks for the request" {
-  var request = Request.new(Blocks { start: 0, end: 16 }, 0)
+  var request = Request.new(Blocks { start: 0, end: 16 }, Stamp { time: 0 })
   _ = request.cut(0, 8)
   bounced = each(0, 1)
-  request.advance(bounced, :send, 1)
-  request.advance(bounced, :requeue, 31)
-  for index in 0..2 { request.advance(index, :send, 40) }
-  for index in 0..2 { request.advance(index, :complete, 50) }
+  request.advance(bounced, :send, Stamp { time: 1 })
+  request.advance(bounced, :requeue, Stamp { time: 31 })
+  for index in 0..2 { request.advance(index, :send, Stamp { time: 40 }) }
+  for index in 0..2 { request.advance(index, :complete, Stamp { time: 50 }) }
   expect request.last_piece() is some(last) and last.journey.requeued == 30
 }

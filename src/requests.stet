@@ -1,7 +1,7 @@
 // One device's unfinished requests, each of which is named by the line that queued it.
 import ./blocks { Block }
 import ./journey { Journey, Stage, Step }
-import ./nanos { Nanos }
+import ./nanos { Stamp }
 import ./outcome { Ambiguity, Facts, Failure, Finished, Pieces, Unfinished, Work }
 import ./pool { PieceId }
 import ./request { Piece, Request }
@@ -52,7 +52,7 @@ pub spec fn Requests.has_stepped(
   line: Int,
   block: Block,
   step: Step,
-  now: Int,
+  now: Stamp,
 ) -> Bool {
   earlier.journey(line, block) is some(was)
     and @journey(line, block) is some(journey)
@@ -66,7 +66,7 @@ pub spec fn Requests.is_as_before(self, earlier: Requests, line: Int) -> Bool {
     and every block: Block { @journey(line, block) == earlier.journey(line, block) }
 }
 
-pub spec fn Requests.is_just_queued(self, line: Int, work: Work, now: Nanos) -> Bool {
+pub spec fn Requests.is_just_queued(self, line: Int, work: Work, now: Stamp) -> Bool {
   @work(line) == work and work is :blocks(_, range) and every block: Block {
     @journey(line, block) == if range.has(block) { some(Journey.new(now)) } else { none }
   }
@@ -88,7 +88,7 @@ pub fn Requests.new() -> Requests {
 
 pub fn Requests.facts(self, line: Int) -> read Facts { @by_line[line].facts }
 
-pub fn Requests.add(edit self, take facts: Facts, queued: Nanos) {
+pub fn Requests.add(edit self, take facts: Facts, queued: Stamp) {
   claim (old self).get(old facts.line) is none and @work(old facts.line) == old facts.work
   claim old facts.work is :blocks(_, range)
     and @get(old facts.line) is some(request)
@@ -147,7 +147,7 @@ pub fn Requests.cut(edit self, id: PieceId, at: Block) -> PieceId {
   PieceId { ..id, index: @by_line[id.request].request.cut(id.index, at) }
 }
 
-pub fn Requests.advance(edit self, id: PieceId, step: Step, now: Nanos) {
+pub fn Requests.advance(edit self, id: PieceId, step: Step, now: Stamp) {
   claim @keeps(old self)
   claim (old self).piece(id) is some(earlier)
     and @piece(id) is some(piece)
@@ -181,6 +181,8 @@ pub spec fn Requests.is_report_of(self, finished: Finished) -> Bool {
         and last.sent == timing.sent
         and last.latest == timing.completed
         and last.requeued == timing.requeued
+        and last.queue_full == timing.queue_full
+        and last.full_by_latest == finished.full_by_finish
     })
     and every block: Block {
       if @journey(line, block) is some(journey) { journey.latest <= timing.completed }

@@ -1,7 +1,7 @@
-import ./analysis { Analysis }
+import ./analysis { Analysis, Device }
 
 // Follows events such as "D FN". Each one's time, in nanoseconds, is its line's number.
-fn follow(events: [Str], depth: Depth) -> Slots {
+fn follow(events: [Str], depth: Depth) -> Device {
   var found = Analysis.new(0s, depth)
   for index, text in events {
     note = if text.ends_with("]") { "" } else { " [0]" }
@@ -9,12 +9,16 @@ fn follow(events: [Str], depth: Depth) -> Slots {
   }
 
   expect found.unreadable.count == 0
-  found.devices.values()[0].slots else panic("it has a depth")
+  found.devices.values()[0]
+}
+
+fn slots_after(events: [Str], depth: Depth) -> Slots {
+  follow(events, depth).slots else panic("it has a depth")
 }
 
 // Returns how many slots are taken after each event.
 fn taken_after(events: [Str]) -> List<Int> {
-  List.filled_by(events.size, index => Int(follow(events[..index + 1], 1).taken()))
+  List.filled_by(events.size, index => Int(slots_after(events[..index + 1], 1).taken()))
 }
 
 test "merged requests share a slot, until the last of their blocks is back" {
@@ -53,7 +57,42 @@ test "what wasn't in the drive frees nothing, and other commands take nothing" {
 }
 
 test "only a send that makes more than the depth taken is beyond it" {
-  slots = follow(["D R 0 + 8", "D R 8 + 8", "D FN", "C R 0 + 8", "D R 0 + 8", "C R 0 + 16"], 2)
+  slots = slots_after(["D R 0 + 8", "D R 8 + 8", "D FN", "C R 0 + 8", "D R 0 + 8", "C R 0 + 16"], 2)
   expect slots.beyond_depth == Tally { count: 2, first_line: 3 }
   expect slots.most_taken == 3 and slots.full_by(100) == 4
+}
+
+// Returns the host time of the request on `line`, and how much of it passed with the one slot
+// taken.
+fn wait_of(line: Int, events: [Str]) -> (Int, Int) {
+  request = follow(events, 1).slow.first_where(each => each.facts.line == line)
+    else panic("it has finished")
+  (request.timing.host(), request.timing.queue_full)
+}
+
+test "the queue is full for a request only while it's in the host" {
+  events: List<Str> = [
+    "Q R 0 + 8", "D FN", "C FN 0", "D R 0 + 8", "R R 0 + 8", "D FN", "D R 0 + 8", "C R 0 + 8",
+  ]
+  expect wait_of(1, events) == (5, 2)
+}
+
+test "a piece waits behind the other pieces of its own request" {
+  expect wait_of(1, ["Q R 0 + 16", "D R 0 + 8", "C R 0 + 8", "D R 8 + 8", "C R 8 + 8"]) == (3, 1)
+}
+
+test "a flush request waits for a slot too" {
+  expect wait_of(2, ["D R 0 + 8", "Q FWS", "C R 0 + 8", "D FN", "C FN 0"]) == (2, 1)
+}
+
+test "a forced write's wait after its blocks counts" {
+  events: List<Str> = ["Q WF 8 + 8", "D W 8 + 8", "C W 8 + 8", "D FN", "C FN 0", "C W 8"]
+  expect wait_of(1, events) == (4, 1)
+}
+
+test "a request that may have been a repeat waits from its own line" {
+  events: List<Str> = [
+    "D FN", "Q R 0 + 16", "X R 0 / 8", "C R 8 + 8", "Q R 8 + 8", "C R 8 + 8 [-5]",
+  ]
+  expect wait_of(5, events) == (1, 1)
 }

@@ -4,6 +4,7 @@ part tracker_terms
 import ./blocks { Block, Blocks }
 import ./journey { Step }
 import ./ledger { Instant, Ledger, Move }
+import ./nanos { Stamp }
 import ./outcome { Facts, FailedPart, Failure, Finished, Part, Progress, Return, Tally, Unfinished }
 import ./pool { PieceId }
 import ./pools { PoolId, Pools }
@@ -42,14 +43,14 @@ pub fn Tracker.apply(edit self, line: Int, event: Event) -> Progress {
 
   // A Q line makes a request unless it may repeat a split's remainder, and no other line does.
   claim if event.action is :queue(range, _) and not (old self).repeats.may_repeat(event) {
-    @open().is_just_queued(line, :blocks(event.kind, range), event.time)
+    @open().is_just_queued(line, :blocks(event.kind, range), event.stamp())
   }
 
   // Whatever is remembered of splits, work that isn't in the host already is never dropped.
   claim if event.action is :queue(range, _)
       and is_new_block((old self).ledger.pools, event)
       and (old self).repeats.undecided is none {
-    @open().is_just_queued(line, :blocks(event.kind, range), event.time)
+    @open().is_just_queued(line, :blocks(event.kind, range), event.stamp())
   }
 
   claim every other: Int {
@@ -67,7 +68,7 @@ pub fn Tracker.apply(edit self, line: Int, event: Event) -> Progress {
         and (old self).repeats.undecided is some(queue)
         and queue.line == other
         and queue.event.action is :queue(range, _)
-        and settled.is_just_queued(other, :blocks(queue.event.kind, range), queue.event.time))
+        and settled.is_just_queued(other, :blocks(queue.event.kind, range), queue.event.stamp()))
   }
 
   if @repeats.has_split(event.pid) and @queues_new_block(event) { @repeats.forget_split(event.pid) }
@@ -98,14 +99,14 @@ fn Tracker.follow(edit self, line: Int, event: Event) -> Progress {
   claim @has_applied(old self, event, result)
   claim event.action is :split(_) or identical(@repeats, old @repeats)
   claim if event.action is :queue(range, _) {
-    @open().is_just_queued(line, :blocks(event.kind, range), event.time) and every other: Int {
+    @open().is_just_queued(line, :blocks(event.kind, range), event.stamp()) and every other: Int {
       other == line or @open().is_as_before((old self).open(), other)
     }
   } else {
     @has_none_added(old self)
   }
 
-  now = Instant { line, time: event.time }
+  now = Instant { line, stamp: event.stamp() }
   match event.action {
     :queue(range, process) => @queue(event, range, process, now)
     :split(front) => @split(event.kind, front, event.pid, now)
@@ -144,7 +145,7 @@ fn Tracker.queue(edit self, event: Event, range: Blocks, process: Str, now: Inst
     is_forced: event.is_forced,
   }
 
-  @ledger.queue(facts, now.time)
+  @ledger.queue(facts, now.stamp)
 }
 
 fn Tracker.split(edit self, kind: Kind, front: Blocks, pid: u32, now: Instant) {
@@ -171,7 +172,7 @@ fn Tracker.split(edit self, kind: Kind, front: Blocks, pid: u32, now: Instant) {
 
 fn Tracker.send(edit self, kind: Kind, range: Blocks, now: Instant) {
   claim @ledger.requests.keeps((old self).ledger.requests)
-  claim @ledger.has_advanced((old self).ledger, kind, range, :send, now.time)
+  claim @ledger.has_advanced((old self).ledger, kind, range, :send, now.stamp)
 
   moves = @ledger.advance(kind, range, :send, now)
   spec advanced = @ledger
@@ -187,7 +188,7 @@ fn Tracker.send(edit self, kind: Kind, range: Blocks, now: Instant) {
 
 fn Tracker.requeue(edit self, kind: Kind, range: Blocks, now: Instant) -> Progress {
   claim @ledger.requests.keeps((old self).ledger.requests)
-  claim @ledger.has_advanced((old self).ledger, kind, range, :requeue, now.time)
+  claim @ledger.has_advanced((old self).ledger, kind, range, :requeue, now.stamp)
   claim result.finished.is_empty()
 
   host = PoolId { kind, stage: :waiting }
@@ -245,7 +246,7 @@ fn is_flagged(open: Requests, piece: PieceId?) -> Bool {
 }
 
 fn Tracker.complete(edit self, event: Event, range: Blocks, error: Int, now: Instant) -> Progress {
-  proved require event.action == :complete(range, error) and event.time == now.time
+  proved require event.action == :complete(range, error) and event.stamp() == now.stamp
   claim @has_applied(old self, event, result) and @has_none_added(old self)
 
   (owners, progress) = complete_blocks(edit @ledger, event, range, error, now)
@@ -262,6 +263,7 @@ fn Tracker.complete(edit self, event: Event, range: Blocks, error: Int, now: Ins
           and was.queued == own.queued
           and sent_at(event, (old self).ledger.requests, line, block) == own.sent
           and was.requeued == own.requeued
+          and was.queue_full_by(now.stamp) == own.queue_full
       }
     }
   }
@@ -277,7 +279,7 @@ fn complete_blocks(
   error: Int,
   now: Instant,
 ) -> (List<PieceId?>, Progress) {
-  proved require event.action == :complete(range, error) and event.time == now.time
+  proved require event.action == :complete(range, error) and event.stamp() == now.stamp
   claim book.requests.keeps((old book).requests)
   claim every line: Int {
     has_followed(book.requests, (old book).requests, event, line)
@@ -326,16 +328,16 @@ fn complete_blocks(
 fn fail_waiting(edit book: Ledger, kind: Kind, moves: [Move], now: Instant) -> List<Move> {
   proved require ledger.are_apart(moves)
   claim book.requests.keeps((old book).requests)
-  claim book.has_made(result, old book, :fail_in_host, now.time)
-  claim has_failed(book, old book, kind, moves, now.time)
+  claim book.has_made(result, old book, :fail_in_host, now.stamp)
+  claim has_failed(book, old book, kind, moves, now.stamp)
   claim every move in moves { has_flagged_rivals(book.requests, old book, kind, move) }
 
   host = PoolId { kind, stage: :waiting }
   var failed = List<Move>()
   for index, move in moves {
     invariant book.requests.keeps((old book).requests)
-    invariant book.has_made(failed, old book, :fail_in_host, now.time)
-    invariant has_failed(book, old book, kind, moves[..index], now.time)
+    invariant book.has_made(failed, old book, :fail_in_host, now.stamp)
+    invariant has_failed(book, old book, kind, moves[..index], now.stamp)
     invariant every i in 0..index { has_flagged_rivals(book.requests, old book, kind, moves[i]) }
 
     if move.entry_line is none {

@@ -23,7 +23,7 @@ spec fn has_followed(open: Requests, earlier: Requests, event: Event, line: Int)
     and every block: Block {
       has_stayed = open.journey(line, block) == earlier.journey(line, block)
       if step_for(event, earlier, line, block) is some(step) {
-        open.has_stepped(earlier, line, block, step, event.time)
+        open.has_stepped(earlier, line, block, step, event.stamp())
           or (has_stayed and open.is_flagged(line))
       } else {
         has_stayed
@@ -50,6 +50,7 @@ spec fn may_finish(finished: Finished, earlier: Requests, event: Event) -> Bool 
         and own.queued == timing.queued
         and sent_at(event, earlier, line, block) == timing.sent
         and own.requeued == timing.requeued
+        and own.queue_full_by(event.stamp()) == timing.queue_full
         and completed_at(event, earlier, line, block) == timing.completed
     }
 }
@@ -83,6 +84,7 @@ spec fn fails_at_once(finished: Finished, undecided: repeats.Numbered?, event: E
     and timing.sent == event.time
     and timing.finished == event.time
     and timing.requeued == 0
+    and timing.queue_full == event.full - queue.event.full
 }
 
 // Whether the event queues work whose first block nothing of its kind has in the host.
@@ -137,7 +139,7 @@ spec fn has_taken(open: Requests, earlier: Requests, finished: [Finished]) -> Bo
 }
 
 // Only blocks of `moves` that were in the host have failed, and any that haven't are flagged.
-spec fn has_failed(book: Ledger, earlier: Ledger, kind: Kind, moves: [Move], now: Int) -> Bool {
+spec fn has_failed(book: Ledger, earlier: Ledger, kind: Kind, moves: [Move], now: Stamp) -> Bool {
   every line: Int {
     every block: Block {
       is_named = earlier.is_at(line, block, PoolId { kind, stage: :waiting })
