@@ -515,6 +515,220 @@ test "the summary says how full the queue got, and ends with the sends beyond it
   })
 }
 
+test "a backlog behind a full queue isn't the host's fault" with scenarios {
+  events: List<Str> = [
+    "0.000000 Q R 0 + 8 [fio]",
+    "0.000000 Q R 100 + 8 [fio]",
+    "0.000000 Q R 200 + 8 [fio]",
+    "0.000000 Q R 300 + 8 [fio]",
+    "0.000000 Q R 400 + 8 [fio]",
+    "0.000000 Q R 500 + 8 [fio]",
+    "0.000000 D R 0 + 8 [fio]",
+    "0.000000 D R 100 + 8 [fio]",
+    "0.004000 C R 0 + 8 [0]",
+    "0.004000 D R 200 + 8 [fio]",
+    "0.004000 C R 100 + 8 [0]",
+    "0.004000 D R 300 + 8 [fio]",
+    "0.008000 C R 200 + 8 [0]",
+    "0.008000 D R 400 + 8 [fio]",
+    "0.008000 C R 300 + 8 [0]",
+    "0.008500 D R 500 + 8 [fio]",
+    "0.012000 C R 400 + 8 [0]",
+    "0.012500 C R 500 + 8 [0]",
+  ]
+  with_tool(() => {
+    expect report_of("--depth 2", events) == """
+      Device 8,0: 6 requests finished, 2 slow (10ms or more), 0 unfinished
+        Mean: 4.083 ms in the host, 0.000 ms requeued, 4.000 ms in the drive
+        Slowest: 12.500 ms
+        Drive queue: at most 2 of 2 taken, full for 11.500 ms
+
+      Stall 1 of 1: 12.500 ms from 0.000000000 s, 2 requests
+        Cause: a full drive queue (2 requests)
+        Mean: 8.250 ms in the host, 0.000 ms requeued, 4.000 ms in the drive
+        line  request       process  total ms   host  requeued  drive  held by flush  queue full  notes
+           6  read 500 + 8  fio        12.500  8.500     0.000  4.000          0.000       8.000
+           5  read 400 + 8  fio        12.000  8.000     0.000  4.000          0.000       8.000
+
+      """
+  })
+}
+
+test "the queue has to be full for more than half of the host time" with scenarios {
+  events: List<Str> = [
+    "0.000000 Q R 0 + 8 [fio]",
+    "0.000000 D R 0 + 8 [fio]",
+    "0.000000 Q R 100 + 8 [fio]",
+    "0.006000 C R 0 + 8 [0]",
+    "0.012000 D R 100 + 8 [fio]",
+    "0.013000 C R 100 + 8 [0]",
+    "0.100000 Q R 200 + 8 [fio]",
+    "0.100000 D R 200 + 8 [fio]",
+    "0.100000 Q R 300 + 8 [fio]",
+    "0.106001 C R 200 + 8 [0]",
+    "0.112000 D R 300 + 8 [fio]",
+    "0.114000 C R 300 + 8 [0]",
+  ]
+  with_tool(() => {
+    expect report_of("--depth 1", events) == """
+      Device 8,0: 4 requests finished, 2 slow (10ms or more), 0 unfinished
+        Mean: 6.000 ms in the host, 0.000 ms requeued, 3.750 ms in the drive
+        Slowest: 14.000 ms
+        Drive queue: at most 1 of 1 taken, full for 15.001 ms
+
+      Stall 1 of 2: 14.000 ms from 0.100000000 s, 1 request
+        Cause: a full drive queue (1 request)
+        Mean: 12.000 ms in the host, 0.000 ms requeued, 2.000 ms in the drive
+        line  request       process  total ms    host  requeued  drive  held by flush  queue full  notes
+           9  read 300 + 8  fio        14.000  12.000     0.000  2.000          0.000       6.001
+
+      Stall 2 of 2: 13.000 ms from 0.000000000 s, 1 request
+        Cause: the host (1 request)
+        Mean: 12.000 ms in the host, 0.000 ms requeued, 1.000 ms in the drive
+        line  request       process  total ms    host  requeued  drive  held by flush  queue full  notes
+           3  read 100 + 8  fio        13.000  12.000     0.000  1.000          0.000       6.000
+
+      """
+  })
+}
+
+test "splits, merges, flushes and unmatched sends all take their slots" with scenarios {
+  events: List<Str> = [
+    "0.000000 Q W 0 + 16 [fio]",
+    "0.000000 X W 0 / 8 [fio]",
+    "0.000000 Q R 100 + 8 [fio]",
+    "0.000000 Q R 108 + 8 [fio]",
+    "0.000000 M R 108 + 8 [fio]",
+    "0.000000 Q R 500 + 8 [fio]",
+    "0.001000 D W 0 + 8 [fio]",
+    "0.001000 D W 8 + 8 [fio]",
+    "0.002000 D R 100 + 16 [fio]",
+    "0.004000 C R 100 + 8 [0]",
+    "0.006000 C R 108 + 8 [0]",
+    "0.007000 D D 900 + 8 [fio]",
+    "0.008000 C W 0 + 8 [0]",
+    "0.008000 Q FWS [sync]",
+    "0.008000 D FN [sync]",
+    "0.009000 C W 8 + 8 [0]",
+    "0.009500 C FN 0 [0]",
+    "0.009500 C WS 0 [0]",
+    "0.009500 C D 900 + 8 [0]",
+    "0.010000 D R 500 + 8 [fio]",
+    "0.011000 C R 500 + 8 [0]",
+  ]
+  with_tool(() => {
+    expect report_of("--depth 3", events) == """
+      Device 8,0: 5 requests finished, 1 slow (10ms or more), 0 unfinished
+        Mean: 3.000 ms in the host, 0.000 ms requeued, 3.300 ms in the drive
+        Slowest: 11.000 ms
+        Drive queue: at most 3 of 3 taken, full for 6.000 ms
+        Events that match no request: 2, the first on line 12
+
+      Stall 1 of 1: 11.000 ms from 0.000000000 s, 1 request
+        Cause: a full drive queue (1 request)
+        Mean: 10.000 ms in the host, 0.000 ms requeued, 1.000 ms in the drive
+        Flush on line 15: 1.500 ms in the drive, held 1 request
+        line  request       process  total ms    host  requeued  drive  held by flush  queue full  notes
+           6  read 500 + 8  fio        11.000  10.000     0.000  1.000          1.500       6.000
+
+      """
+  })
+}
+
+test "requeued time isn't time behind a full queue, and a hung drive still comes first"
+    with scenarios {
+  events: List<Str> = [
+    "0.000 Q R 0 + 8 [fio]",
+    "0.000 Q R 100 + 8 [fio]",
+    "0.000 Q R 200 + 8 [fio]",
+    "0.000 D R 0 + 8 [fio]",
+    "0.003 R R 0 + 8 [0]",
+    "0.003 D R 100 + 8 [fio]",
+    "0.009 C R 100 + 8 [0]",
+    "0.009 D R 0 + 8 [fio]",
+    "0.010 C R 0 + 8 [0]",
+    "0.011 C R 200 + 8 [-5]",
+    "0.100 Q R 300 + 8 [fio]",
+    "0.100 D R 300 + 8 [fio]",
+    "0.101 Q R 400 + 8 [fio]",
+    "0.130 R R 300 + 8 [0]",
+    "0.131 D R 300 + 8 [fio]",
+    "0.132 C R 300 + 8 [0]",
+    "0.132 D R 400 + 8 [fio]",
+    "0.134 C R 400 + 8 [0]",
+  ]
+  with_tool(() => {
+    expect report_of("--depth 1", events) == """
+      Device 8,0: 5 requests finished, 4 slow (10ms or more), 0 unfinished
+        Mean: 10.400 ms in the host, 6.600 ms requeued, 2.000 ms in the drive
+        Slowest: 33.000 ms
+        Drive queue: at most 1 of 1 taken, full for 43.000 ms
+
+      Stall 1 of 2: 34.000 ms from 0.100000000 s, 2 requests
+        Cause: sends that were requeued (1 request), with 1 more waiting in the host meanwhile
+        Mean: 16.000 ms in the host, 15.000 ms requeued, 1.500 ms in the drive
+        line  request       process  total ms    host  requeued  drive  held by flush  queue full  notes
+          13  read 400 + 8  fio        33.000  31.000     0.000  2.000          0.000      30.000
+          11  read 300 + 8  fio        32.000   1.000    30.000  1.000          0.000       0.000  1 requeue
+
+      Stall 2 of 2: 11.000 ms from 0.000000000 s, 2 requests
+        Cause: a full drive queue (2 requests)
+        Mean: 8.500 ms in the host, 1.500 ms requeued, 0.500 ms in the drive
+        line  request       process  total ms    host  requeued  drive  held by flush  queue full  notes
+           3  read 200 + 8  fio        11.000  11.000     0.000  0.000          0.000      10.000  FAILED in the host with error -5
+           1  read 0 + 8    fio        10.000   6.000     3.000  1.000          0.000       6.000  1 requeue
+
+      """
+  })
+}
+
+test "a send beyond the depth makes a full queue uncertain, on its own device" with scenarios {
+  input = """
+    8,0 0 1 0.000000000 77 Q R 0 + 8 [fio]
+    8,0 0 2 0.000000000 77 D R 0 + 8 [fio]
+    8,0 0 3 0.001000000 77 Q R 100 + 8 [fio]
+    8,16 0 4 0.002000000 77 Q R 100 + 8 [fio]
+    8,0 0 5 0.012000000 77 D R 100 + 8 [fio]
+    8,0 0 6 0.013000000 0 C R 100 + 8 [0]
+    8,16 0 7 0.020000000 77 D R 100 + 8 [fio]
+    8,16 0 8 0.021000000 0 C R 100 + 8 [0]
+    """
+  with_tool(() => {
+    result = run_command("--depth 1", input: input)
+    expect result.exit_code == 0 and result.stderr == ""
+    expect result.stdout == """
+      Device 8,0: 1 request finished, 1 slow (10ms or more), 1 unfinished
+        Mean: 11.000 ms in the host, 0.000 ms requeued, 1.000 ms in the drive
+        Slowest: 12.000 ms
+        Drive queue: at most 2 of 1 taken, full for 21.000 ms
+        Sends beyond the depth: 1, the first on line 5
+
+      Stall 1 of 1: 12.000 ms from 0.001000000 s, 1 request
+        Cause: a full drive queue (1 request)
+        UNCERTAIN: more sends were in the drive than --depth allows
+        Mean: 11.000 ms in the host, 0.000 ms requeued, 1.000 ms in the drive
+        line  request       process  total ms    host  requeued  drive  held by flush  queue full  notes
+           3  read 100 + 8  fio        12.000  11.000     0.000  1.000          0.000      11.000
+
+      Unfinished when the trace ended at 0.021000000 s
+        line  request     process  age ms  blocks in host  in drive  notes
+           1  read 0 + 8  fio      21.000               0         8
+
+      Device 8,16: 1 request finished, 1 slow (10ms or more), 0 unfinished
+        Mean: 18.000 ms in the host, 0.000 ms requeued, 1.000 ms in the drive
+        Slowest: 19.000 ms
+        Drive queue: at most 1 of 1 taken, full for 1.000 ms
+
+      Stall 1 of 1: 19.000 ms from 0.002000000 s, 1 request
+        Cause: the host (1 request)
+        Mean: 18.000 ms in the host, 0.000 ms requeued, 1.000 ms in the drive
+        line  request       process  total ms    host  requeued  drive  held by flush  queue full  notes
+           4  read 100 + 8  fio        19.000  18.000     0.000  1.000          0.000       0.000
+
+      """
+  })
+}
+
 test "a depth is a whole number, 1 or more" with scenarios {
   events: List<Str> = ["0.000 Q R 0 + 8 [fio]", "0.001 D R 0 + 8 [fio]", "0.002 C R 0 + 8 [0]"]
   with_tool(() => {

@@ -168,14 +168,16 @@ fn stalls_of(slow: [Finished]) -> List<List<Finished>> {
   stalls.sorted_by(stall => (-longest(stall), stall[0].facts.line))
 }
 
-fn cause_line(stall: [Finished], flushes: [Flush]) -> Text {
+fn cause_line(stall: [Finished], history: History, options: Options) -> Text {
+  flushes = history.flushes
   timings = stall.map(request => request.timing)
   stuck = timings.filter(timing => cause(timing, flushes) == "the drive")
   hung = stall
     .filter(request => cause(request.timing, flushes) == "sends that were requeued")
     .flat_map(request => request.requeued_sends)
   var causes = Map<Text, Int>(), waiting = 0
-  for timing in timings {
+  for request in stall {
+    timing = request.timing
     behind = time_when(timing.queued, timing.finished, moment => {
       is_stuck = stuck.any(other => other.sent <= moment < other.completed)
       is_hung = hung.any(send => send.start <= moment < send.end)
@@ -184,6 +186,10 @@ fn cause_line(stall: [Finished], flushes: [Flush]) -> Text {
 
     if cause(timing, flushes) == "the host" and 2 * behind > total(timing) - drive(timing) {
       waiting += 1
+    } else if cause(timing, flushes) == "the host"
+        and options.depth is some(depth)
+        and 2 * queue_full(request, history, depth) > host(timing) {
+      causes.increment("a full drive queue")
     } else {
       causes.increment(cause(timing, flushes))
     }
@@ -214,13 +220,18 @@ fn stall_lines(title: Str, stall: [Finished], history: History, options: Options
   flushes = history.flushes
   start = stall[0].timing.queued
   end = stall.map(request => request.timing.finished).max() else start
+  causes = cause_line(stall, history, options)
   var lines: List<Text> = [
     "{title}: {millis(end - start)} ms from {seconds(start)} s, {requests(stall.size)}",
-    cause_line(stall, flushes),
+    causes,
   ]
   uncertain = stall.count(request => is_uncertain(request, flushes))
   if uncertain > 0 {
     lines.push("UNCERTAIN: the match is ambiguous for {requests(uncertain)}")
+  }
+
+  if causes.contains("a full drive queue") and beyond_depth(history, options).count > 0 {
+    lines.push("UNCERTAIN: more sends were in the drive than --depth allows")
   }
 
   lines.push(means(stall))

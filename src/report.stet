@@ -97,6 +97,7 @@ fn stall_text(stall: Stall, device: Device, limits: Limits) -> Text {
   length = as_millis(stall.span.length())
   "{length} ms from {as_seconds(stall.span.start)} s, {requests(stall.requests.size)}\n"
     + verdict_text(verdict)
+    + depth_doubt(verdict, device)
     + "  Mean: {means(totals_of(stall))}\n"
     + flush_lines(verdict.held, limits)
     + request_table(stall.requests, device, limits)
@@ -122,10 +123,11 @@ fn left_out(count: Size, limits: Limits) -> Text {
 }
 
 table cause_name(cause: Cause) -> Str {
-  :drive   => "the drive"
-  :flush   => "a flush"
-  :requeue => "sends that were requeued"
-  :host    => "the host"
+  :drive      => "the drive"
+  :flush      => "a flush"
+  :requeue    => "sends that were requeued"
+  :full_queue => "a full drive queue"
+  :host       => "the host"
 }
 
 fn verdict_text(verdict: Verdict) -> Text {
@@ -140,6 +142,13 @@ fn verdict_text(verdict: Verdict) -> Text {
   }
 
   text + "\n"
+}
+
+fn depth_doubt(verdict: Verdict, device: Device) -> Str {
+  slots = device.slots else return ""
+  if slots.beyond_depth.count == 0 or not verdict.causes.has(:full_queue) { return "" }
+
+  "  UNCERTAIN: more sends were in the drive than --depth allows\n"
 }
 
 fn request_table(slow: [Finished], device: Device, limits: Limits) -> Text {

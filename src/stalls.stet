@@ -53,17 +53,20 @@ pub fn group(slow: [Finished]) -> List<Stall> {
   stalls
 }
 
-pub type Cause = drive | flush | requeue | host
+pub type Cause = drive | flush | requeue | full_queue | host
 
 // Where most of a request's time went, or the flush if one held it for most of the time there.
+// Time in the host is put down to a full queue if most of it passed behind one.
 pub fn cause_of(timing: Timing, hold: Hold) -> Cause {
   // The drive is never blamed for a request that spent half its time or more before it was sent.
   claim if result is :drive { timing.completed - timing.sent > timing.sent - timing.queued }
-  claim if result is :host | :requeue { timing.drive() <= timing.total() - timing.drive() }
+  claim if result is :host | :full_queue | :requeue {
+    timing.drive() <= timing.total() - timing.drive()
+  }
 
   // Whatever else is blamed had a real part of the time.
   claim if result is :flush { 4 * (hold.in_drive + hold.outside_drive) > timing.total() }
-  claim if result is :host { 4 * timing.host() >= timing.total() }
+  claim if result is :host | :full_queue { 4 * timing.host() >= timing.total() }
   claim if result is :requeue { 4 * timing.requeued > timing.total() }
 
   // These leave only one answer.
@@ -76,7 +79,9 @@ pub fn cause_of(timing: Timing, hold: Hold) -> Cause {
     }
 
   claim if result is :drive { is_mostly_in_drive }
-  claim if result is :host { timing.host() >= timing.requeued }
+  claim if result is :host | :full_queue { timing.host() >= timing.requeued }
+  claim if result is :host { 2 * timing.queue_full <= timing.host() }
+  claim if result is :full_queue { 2 * timing.queue_full > timing.host() }
   claim if result is :requeue { timing.requeued > timing.host() }
 
   outside_drive = timing.host() + timing.requeued
@@ -86,7 +91,9 @@ pub fn cause_of(timing: Timing, hold: Hold) -> Cause {
 
   if hold.outside_drive > outside_drive / 2 { return :flush }
 
-  if timing.requeued > timing.host() { :requeue } else { :host }
+  if timing.requeued > timing.host() { return :requeue }
+
+  if timing.queue_full > timing.host() / 2 { :full_queue } else { :host }
 }
 
 pub data Verdict {
@@ -109,7 +116,7 @@ pub fn Stall.verdict(self, flushes: [Flush]) -> Verdict {
     match cause {
       :drive => slow_sends.push(Span { start: request.timing.sent, end: request.timing.completed })
       :requeue => slow_sends.extend(request.requeued_sends)
-      :flush | :host => {}
+      :flush | :full_queue | :host => {}
     }
 
     is_flush_guessed = cause is :flush and hold.flushes.any(flush => flush.is_ambiguous)
@@ -118,7 +125,7 @@ pub fn Stall.verdict(self, flushes: [Flush]) -> Verdict {
 
   stuck = Cover.of(slow_sends)
   for index, request in @requests {
-    if causes[index] is :host and was_backed_up(request.timing, stuck) {
+    if causes[index] is :host | :full_queue and was_backed_up(request.timing, stuck) {
       verdict.backed_up += 1
     } else {
       verdict.causes.increment(causes[index])
