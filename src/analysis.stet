@@ -1,18 +1,13 @@
 // Takes a trace a line at a time. Of the requests that have finished it keeps only the slow ones,
 // so a trace can be far larger than memory.
+import ./drive { Drive }
 import ./flushes { Flushes }
 import ./journey { Timing }
-import ./nanos { Nanos }
+import ./nanos { Nanos, is_slow }
 import ./outcome { Finished, Tally, Unfinished }
-import ./slots { Depth, Slots }
+import ./slots { Depth }
 import ./trace { DeviceId, Event }
 import ./tracker { Tracker }
-
-pub fn is_slow(time: Nanos, threshold: Duration) -> Bool {
-  claim result == (time >= threshold.micros() * 1000)
-
-  time / 1000 >= threshold.micros()
-}
 
 // The times of several requests, added up.
 pub data Totals {
@@ -37,24 +32,22 @@ pub data Device {
   finished: Totals = Totals {},
   ambiguous: Tally = Tally {},  // Of the finished requests.
   slow: List<Finished> = [],
-  slots: Slots? = none,  // They're counted only if the depth is known.
+  drive: Drive? = none,  // It's followed only if the depth is known.
 }
 
 fn Device.apply(edit self, line: Int, take event: Event, threshold: Duration) {
-  if @slots is some(slots) { event.full = slots.full_by(event.time) }
+  if @drive is some(drive) { event.full = drive.slots.full_by(event.time) }
 
-  progress = @tracker.apply(line, event)
+  var progress = @tracker.apply(line, event)
   @flushes.follow_up(line, event, progress)
-  for completed in take progress.finished {
+  for completed in replace(edit progress.finished, []) {
     if @flushes.hold_back(completed) is some(request) { @record(request, threshold) }
   }
 
   flush_progress = @flushes.apply(line, event)
   for request in flush_progress.finished { @record(request, threshold) }
   if not @tracker.may_need_flush() { @flushes.recount() }
-  if edit @slots is some(slots) {
-    slots.apply(line, event, progress.returns + flush_progress.returns)
-  }
+  if edit @drive is some(drive) { drive.apply(line, event, progress, flush_progress) }
 }
 
 fn Device.record(edit self, request: Finished, threshold: Duration) {
@@ -92,9 +85,11 @@ pub fn Analysis.add_line(edit self, text: [u8]) {
     :event(event) => {
       if event.time < @end { fail OutOfOrder { line: @line } }
       @end = event.time
-      @devices
-        .get_or_insert_by(event.device, () => Device { slots: @depth.map(each => Slots.new(each)) })
-        .apply(@line, event, @threshold)
+      edit device = @devices.get_or_insert_by(event.device, () => {
+        Device { drive: @depth.map(depth => Drive.new(depth, @threshold)) }
+      })
+
+      device.apply(@line, event, @threshold)
     }
     :unreadable => @unreadable.add(@line)
     :remark => {}

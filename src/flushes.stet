@@ -146,28 +146,27 @@ fn Flushes.requeue(edit self, line: Int, now: Stamp) -> Progress {
 
 fn Flushes.complete(edit self, line: Int, error: Int, now: Stamp) -> Progress {
   var command = @in_drive.pop_front() else {
-    if error != 0 {
-      return Progress { finished: @fail_in_host(line, error, now) }
-    }
+    if error != 0 { return @fail_in_host(line, error, now) }
 
     @unmatched.add(line)
     @ends.note_unknown_flush()
-    return Progress {}
+    return Progress { is_from_drive: true }
   }
 
   command.advance(:complete, now)
   @returned.push(command.until(now))
   if error != 0 { command.note_error(Failure { code: error, line }) }
-  Progress { returns: [command.whole()], finished: @finish(command, line) }
+  Progress { returns: [command.whole()], finished: @finish(command, line), is_from_drive: true }
 }
 
 // The flush isn't among those that have returned, since this was no send.
-fn Flushes.fail_in_host(edit self, line: Int, error: Int, now: Stamp) -> List<Finished> {
+fn Flushes.fail_in_host(edit self, line: Int, error: Int, now: Stamp) -> Progress {
+  has_work = not @requeued.is_empty() or not @waiters.is_empty() or @askers.at_most > 0
   var command = @take_from_host(line, now)
   command.advance(:fail_in_host, now)
   command.note_error(Failure { code: error, line, is_in_host: true })
   if not command.is_asked_for { @ends.note_unknown_flush() }
-  @finish(command, line)
+  Progress { finished: @finish(command, line), is_from_drive: not has_work }
 }
 
 // Returns the requests of a flush that `line` has completed.

@@ -187,7 +187,8 @@ pub data Machine {
   ends: List<End> = [],
   names: List<Name> = [],
   truths: Map<Int, Truth> = Map(),
-  loads: [List<Load>; 2] = [[], []],  // Each change in each drive's load.
+  loads: [List<Load>; 2] = [[], []],       // Each change in each drive's load.
+  completions: [List<Int>; 2] = [[], []],  // When each drive completed blocks or a flush.
 }
 
 fn Machine.one_in(edit self, count: Int) -> Bool { @rng.below(count) == 0 }
@@ -345,6 +346,7 @@ fn Machine.complete_flush(edit self, index: Size) {
   @flushes[index].come_back(:completed, @now)
   drive = @flushes[index].drive
   error = @interrupt(drive, "C FN 0")
+  @completions[drive].push(@now)
   @finish_flush(index, error)
 }
 
@@ -579,6 +581,7 @@ fn Machine.end_of(edit self, command: Command) -> End {
 fn Machine.complete(edit self, take command: Command, count: Int) {
   rest = command.cells.split_off(count)
   error = @interrupt(command.drive, "C {command.sent_text()}")
+  @completions[command.drive].push(@now)
   @note_cuts(command.cells)
   for cell in command.cells { @note_completed(Cell { ..cell, completed: @now }, error) }
 

@@ -16,7 +16,7 @@ data Options {
   slow: Threshold = 10ms,  // a request is slow if it takes this long
   depth: Depth?,           // each device can hold this many sends
   stalls: Size = 10,       // show this many of each device's stalls
-  rows: Size = 10,         // show this many requests or flushes in each list
+  rows: Size = 10,         // show this many requests, pauses or flushes in each list
 }
 
 Options is cli.Cli { file as "FILE" }

@@ -729,6 +729,89 @@ test "a send beyond the depth makes a full queue uncertain, on its own device" w
   })
 }
 
+test "a pause runs between completions from the drive" with scenarios {
+  events: List<Str> = [
+    "0.000000 Q R 0 + 16 [fio]",
+    "0.000000 D R 0 + 16 [fio]",
+    "0.001000 Q R 100 + 8 [fio]",
+    "0.001000 D R 100 + 8 [fio]",
+    "0.010000 C R 0 + 8 [0]",
+    "0.019999 C R 100 + 8 [0]",
+    "0.020000 Q R 200 + 8 [fio]",
+    "0.030000 C R 200 + 8 [-5]",
+    "0.045000 C R 8 + 8 [0]",
+    "0.100000 Q R 300 + 8 [fio]",
+    "0.100000 D R 300 + 8 [fio]",
+    "0.106000 Q R 400 + 8 [fio]",
+    "0.106000 D R 400 + 8 [fio]",
+    "0.107000 C R 400 + 8 [0]",
+    "0.115000 C R 300 + 8 [0]",
+  ]
+  with_tool(() => {
+    expect report_of("--depth 2", events) == """
+      Device 8,0: 5 requests finished, 4 slow (10ms or more), 0 unfinished
+        Mean: 2.000 ms in the host, 0.000 ms requeued, 15.999 ms in the drive
+        Slowest: 45.000 ms
+        Drive queue: at most 2 of 2 taken, full for 19.999 ms
+
+      Stall 1 of 2: 45.000 ms from 0.000000000 s, 3 requests
+        Cause: the drive (2 requests), with 1 more waiting in the host meanwhile
+        Mean: 3.333 ms in the host, 0.000 ms requeued, 21.333 ms in the drive
+        Pause: 25.001 ms from 0.019999000 s with no completion
+        Pause: 10.000 ms from 0.000000000 s with no completion
+        line  request       process  total ms    host  requeued   drive  held by flush  queue full  notes
+           1  read 0 + 16   fio        45.000   0.000     0.000  45.000          0.000       0.000  2 pieces, last 8 + 8
+           3  read 100 + 8  fio        18.999   0.000     0.000  18.999          0.000       0.000
+           7  read 200 + 8  fio        10.000  10.000     0.000   0.000          0.000       0.000  FAILED in the host with error -5
+
+      Stall 2 of 2: 15.000 ms from 0.100000000 s, 1 request
+        Cause: the drive (1 request)
+        Mean: 0.000 ms in the host, 0.000 ms requeued, 15.000 ms in the drive
+        line  request       process  total ms   host  requeued   drive  held by flush  queue full  notes
+          10  read 300 + 8  fio        15.000  0.000     0.000  15.000          0.000       0.000
+
+      """
+  })
+}
+
+test "pauses come before flushes, the earlier on a tie, up to --rows" with scenarios {
+  events: List<Str> = [
+    "0.000 Q WFS 800 + 8 [fio]",
+    "0.001 D WS 800 + 8 [fio]",
+    "0.002 Q R 100 + 8 [fio]",
+    "0.013 C WS 800 + 8 [0]",
+    "0.014 D FN [kworker/0:1H]",
+    "0.026 C FN 0 [0]",
+    "0.026 C WS 800 [0]",
+    "0.026 D R 100 + 8 [fio]",
+    "0.030 Q R 200 + 8 [fio]",
+    "0.038 C R 100 + 8 [0]",
+    "0.038 D R 200 + 8 [fio]",
+    "0.050 C R 200 + 8 [0]",
+  ]
+  with_tool(() => {
+    expect report_of("--depth 1 --rows 2", events) == """
+      Device 8,0: 3 requests finished, 3 slow (10ms or more), 0 unfinished
+        Mean: 15.333 ms in the host, 0.000 ms requeued, 12.000 ms in the drive
+        Slowest: 36.000 ms
+        Drive queue: at most 1 of 1 taken, full for 48.000 ms
+
+      Stall 1 of 1: 50.000 ms from 0.000000000 s, 3 requests
+        Cause: a flush (1 request), then a full drive queue (1 request), then the drive (1 request)
+        Mean: 15.333 ms in the host, 0.000 ms requeued, 12.000 ms in the drive
+        Pause: 12.000 ms from 0.001000000 s with no completion
+        Pause: 12.000 ms from 0.026000000 s with no completion
+        and 1 more (see --rows)
+        Flush on line 5: 12.000 ms in the drive, held 2 requests
+        line  request        process  total ms    host  requeued   drive  held by flush  queue full  notes
+           3  read 100 + 8   fio        36.000  24.000     0.000  12.000         12.000      23.000
+           1  write 800 + 8  fio        26.000  14.000     0.000  12.000         12.000      12.000
+        and 1 more (see --rows)
+
+      """
+  })
+}
+
 test "a depth is a whole number, 1 or more" with scenarios {
   events: List<Str> = ["0.000 Q R 0 + 8 [fio]", "0.001 D R 0 + 8 [fio]", "0.002 C R 0 + 8 [0]"]
   with_tool(() => {
@@ -751,6 +834,7 @@ fn expect_plain_report(setup: Setup, options: plain_report.Options) {
       unmatched: device.unmatched(),
       outstanding: device.flushes.outstanding(),
       loads: truth.checked_loads(world, id),
+      completions: truth.checked_completions(world, id),
       end: world.last_event,
     }
 

@@ -13,6 +13,12 @@ pub fn Stamp.may_follow(self, earlier: Stamp) -> Bool {
   0 <= @full - earlier.full <= @time - earlier.time
 }
 
+pub fn is_slow(time: Nanos, threshold: Duration) -> Bool {
+  claim result == (time >= threshold.micros() * 1000)
+
+  time / 1000 >= threshold.micros()
+}
+
 const per_second = 1_000_000_000
 
 // Reads seconds with up to nine decimal places, as in "12.000345678".

@@ -78,6 +78,7 @@ pub data Progress {
   flushed: List<Part> = [],       // Of the requests that need a flush before them, or are forced.
   failed: List<FailedPart> = [],  // Likewise.
   is_guess: Bool = false,         // Some of its blocks were matched with a flagged request.
+  is_from_drive: Bool = false,    // It's a completion, and doesn't just fail work in the host.
 }
 
 // The counts are of its blocks that haven't completed.

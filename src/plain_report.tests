@@ -15,6 +15,7 @@ pub data History {
   unmatched: Tally,
   outstanding: Tally,
   loads: List<Load>,
+  completions: Set<Int>,
   end: Int,
 }
 
@@ -206,6 +207,25 @@ fn is_uncertain(request: Finished, flushes: [Flush]) -> Bool {
     and holders(request.timing, flushes).any(flush => flush.is_ambiguous)
 }
 
+fn pause_lines(stall: [Finished], history: History, options: Options) -> List<Text> {
+  start = stall[0].timing.queued
+  var stretches = List<(Int, Int)>()
+  for moment in start..history.end by tick {
+    if not stall.any(each => each.timing.sent <= moment < each.timing.completed) { continue }
+
+    if stretches.last()?.1 == moment and not history.completions.has(moment) {
+      stretches[stretches.size - 1].1 += tick
+    } else {
+      stretches.push((moment, moment + tick))
+    }
+  }
+
+  stretches
+    .filter(((from, to)) => to - from >= options.slow_ms * 1_000_000)
+    .sorted_by(((from, to)) => from - to)
+    .map(((from, to)) => "Pause: {millis(to - from)} ms from {seconds(from)} s with no completion")
+}
+
 fn flush_lines(stall: [Finished], flushes: [Flush]) -> List<Text> {
   holds = stall.flat_map(request => holders(request.timing, flushes))
   Set.of(holds).keys().sorted_by(flush => flush.span.start - flush.span.end).map(flush => {
@@ -235,6 +255,10 @@ fn stall_lines(title: Str, stall: [Finished], history: History, options: Options
   }
 
   lines.push(means(stall))
+  if options.depth is not none {
+    lines += limited(pause_lines(stall, history, options), options)
+  }
+
   lines += limited(flush_lines(stall, flushes), options)
   last_columns = if options.depth is none { "notes" } else { "queue full notes" }
   lines.push("line request process total ms host requeued drive held by flush {last_columns}")

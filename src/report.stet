@@ -37,12 +37,12 @@ fn summary(id: DeviceId, device: Device, unfinished: Int, trace_analysis: Analys
     text += "  Slowest: {as_millis(device.finished.longest)} ms\n"
   }
 
-  if device.slots is some(slots) { text += queue_line(slots, trace_analysis.end) }
+  if device.drive is some(drive) { text += queue_line(drive.slots, trace_analysis.end) }
   text += warning(device.ambiguous, "Finished requests whose match is ambiguous")
   text += warning(device.unmatched(), "Events that match no request")
   text += warning(device.flushes.outstanding(), "Flushes that were sent and never completed")
-  if device.slots is some(slots) {
-    text += warning(slots.beyond_depth, "Sends beyond the depth")
+  if device.drive is some(drive) {
+    text += warning(drive.slots.beyond_depth, "Sends beyond the depth")
   }
 
   text
@@ -99,8 +99,21 @@ fn stall_text(stall: Stall, device: Device, limits: Limits) -> Text {
     + verdict_text(verdict)
     + depth_doubt(verdict, device)
     + "  Mean: {means(totals_of(stall))}\n"
+    + pause_lines(stall, device, limits)
     + flush_lines(verdict.held, limits)
     + request_table(stall.requests, device, limits)
+}
+
+fn pause_lines(stall: Stall, device: Device, limits: Limits) -> Text {
+  drive = device.drive else return ""
+  pauses = drive.silences.pauses(stall.requests.map(request => request.timing))
+  var text = ""
+  for pause in pauses.first_items(limits.rows) {
+    text += "  Pause: {as_millis(pause.length())} ms from {as_seconds(pause.start)} s "
+    text += "with no completion\n"
+  }
+
+  text + left_out(pauses.size, limits)
 }
 
 // The longest flush comes first.
@@ -145,7 +158,7 @@ fn verdict_text(verdict: Verdict) -> Text {
 }
 
 fn depth_doubt(verdict: Verdict, device: Device) -> Str {
-  slots = device.slots else return ""
+  slots = device.drive?.slots else return ""
   if slots.beyond_depth.count == 0 or not verdict.causes.has(:full_queue) { return "" }
 
   "  UNCERTAIN: more sends were in the drive than --depth allows\n"
@@ -153,14 +166,14 @@ fn depth_doubt(verdict: Verdict, device: Device) -> Str {
 
 fn request_table(slow: [Finished], device: Device, limits: Limits) -> Text {
   var figures: List<Text> = ["total ms", "host", "requeued", "drive", "held by flush"]
-  if device.slots is not none { figures.push("queue full") }
+  if device.drive is not none { figures.push("queue full") }
 
   slowest_first = slow.sorted_by(request => (-request.timing.total(), request.facts.line))
   rows = slowest_first.first_items(limits.rows).map(request => {
     timing = request.timing
     held = hold_on(timing, device.flushes.returned).total()
     var times: List<Nanos> = [timing.total(), timing.host(), timing.requeued, timing.drive(), held]
-    if device.slots is not none { times.push(timing.queue_full) }
+    if device.drive is not none { times.push(timing.queue_full) }
     remarks = piece_notes(request) + notes(request.facts)
     identity(request.facts) + times.map(time => as_millis(time)) + [remarks.join("; ")]
   })

@@ -13,7 +13,7 @@ fn follow(events: [Str], depth: Depth) -> Device {
 }
 
 fn slots_after(events: [Str], depth: Depth) -> Slots {
-  follow(events, depth).slots else panic("it has a depth")
+  follow(events, depth).drive?.slots else panic("it has a depth")
 }
 
 // Returns how many slots are taken after each event.

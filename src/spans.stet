@@ -5,6 +5,12 @@ pub data Span { start: Nanos, end: Nanos } where start <= end
 
 pub fn Span.length(self) -> Nanos { @end - @start }
 
+// The time that both have, unless there's none.
+pub fn Span.shared_with(self, other: Span) -> Span? {
+  (start, end) = (max(@start, other.start), min(@end, other.end))
+  if start < end { Span { start, end } } else { none }
+}
+
 pub spec fn Span.has(self, moment: Int) -> Bool { @start <= moment < @end }
 
 pub spec fn covers(spans: [Span], moment: Int) -> Bool {
@@ -36,7 +42,7 @@ pub fn Trail.list(self) -> List<Span> {
 }
 
 // The time that some spans cover, in which a moment counts once however many of them have it.
-pub type Cover { apart: List<Span> }
+pub type Cover { pub readonly apart: List<Span> }
   claim every j in 0..@apart.size {
     every i in 0..j { @apart[i].end < @apart[j].start }
   }

@@ -295,6 +295,7 @@ fn complete_blocks(
   spec advanced = book
   var progress = Progress {
     returns: returns_of(moves),
+    is_from_drive: true,
     flushed: moves.filter_map(move => flushed_part(book.requests, move)),
   }
 
@@ -314,6 +315,7 @@ fn complete_blocks(
     note_error(edit book, in_drive, Failure { code: error, line: now.line })
     note_error(edit book, in_host, Failure { code: error, line: now.line, is_in_host: true })
     progress.failed = in_host.filter_map(move => failed_part(book.requests, move))
+    progress.is_from_drive = not in_drive.is_empty() or in_host.any(move => move.entry_line is none)
     owners = in_drive.map(move => move.owner) + in_host.map(move => move.owner)
     prove every move in moves { move.owner is none or owners.has(move.owner) }
     prove every move in in_host { owners.has(move.owner) }

@@ -122,13 +122,26 @@ pub fn checked_loads(world: Machine, id: DeviceId) -> List<Load> {
   var found = Analysis.new(0s, depth: 1), loads = List<Load>()
   for index, line in world.lines {
     found.add_line(line)
-    sends = found.devices.get(id)?.slots?.taken() else 0
+    sends = found.devices.get(id)?.drive?.slots.taken() else 0
     machine.note_change(edit loads, Load { line: index + 1, time: found.end, sends })
   }
 
   drive = drive_ids.find(id) else panic("the machine has that drive")
   if not has_rivals(world, drive) { expect loads == world.loads[drive] }
   loads
+}
+
+// Likewise for the times at which it takes the drive to have completed something.
+pub fn checked_completions(world: Machine, id: DeviceId) -> Set<Int> {
+  var found = Analysis.new(0s, depth: 1), times = Set<Int>()
+  for line in world.lines {
+    found.add_line(line)
+    if found.devices.get(id)?.drive?.silences.latest is some(time) and time > 0 { times.add(time) }
+  }
+
+  drive = drive_ids.find(id) else panic("the machine has that drive")
+  if not has_rivals(world, drive) { expect times == Set.of(world.completions[drive]) }
+  times
 }
 
 fn has_rivals(world: Machine, drive: Size) -> Bool {
