@@ -67,6 +67,7 @@ pub fn Device.unmatched(self) -> Tally { @tracker.unmatched.plus(@flushes.unmatc
 pub type Analysis {
   pub readonly threshold: Duration,
   depth: Depth?,
+  rows: Size,  // How many of a stall's pauses will be listed.
   pub readonly devices: Map<DeviceId, Device> = Map(),
   pub readonly end: Nanos = 0,  // The time of the latest event.
   pub readonly unreadable: Tally = Tally {},
@@ -75,8 +76,12 @@ pub type Analysis {
 
 pub data OutOfOrder { line: Int }
 
-pub fn Analysis.new(threshold: Duration, depth: Depth? = none) -> Analysis {
-  Analysis { threshold, depth }
+pub fn Analysis.new(
+  threshold: Duration,
+  depth: Depth? = none,
+  rows: Size = Size.largest(),
+) -> Analysis {
+  Analysis { threshold, depth, rows }
 }
 
 pub fn Analysis.add_line(edit self, text: [u8]) {
@@ -86,7 +91,7 @@ pub fn Analysis.add_line(edit self, text: [u8]) {
       if event.time < @end { fail OutOfOrder { line: @line } }
       @end = event.time
       edit device = @devices.get_or_insert_by(event.device, () => {
-        Device { drive: @depth.map(depth => Drive.new(depth, @threshold)) }
+        Device { drive: @depth.map(depth => Drive.new(depth, @threshold, @rows)) }
       })
 
       device.apply(@line, event, @threshold)

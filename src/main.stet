@@ -26,7 +26,7 @@ const read_failed: u8 = 2
 const write_failed: u8 = 3
 
 fn analyze(options: Options) -> Analysis {
-  var result = Analysis.new(options.slow, options.depth)
+  var result = Analysis.new(options.slow, options.depth, options.rows)
   input = io.reader_or_stdin(options.file?.path())
   input.each_line(line => result.add_line(line))
   result

@@ -108,12 +108,12 @@ fn pause_lines(stall: Stall, device: Device, limits: Limits) -> Text {
   drive = device.drive else return ""
   pauses = drive.silences.pauses(stall.requests.map(request => request.timing))
   var text = ""
-  for pause in pauses.first_items(limits.rows) {
+  for pause in pauses.listed {
     text += "  Pause: {as_millis(pause.length())} ms from {as_seconds(pause.start)} s "
     text += "with no completion\n"
   }
 
-  text + left_out(pauses.size, limits)
+  text + left_out(pauses.count(), limits)
 }
 
 // The longest flush comes first.

@@ -1,38 +1,88 @@
 // Keeps the stretches in which a drive completed nothing, and finds a stall's pauses in them.
+//
+// Time in the drive ends with a completion, so a pause lies within a single send, and that send is
+// slow. A silence with no such send is dropped. But one that never comes back would keep every
+// later silence, so those that have the same slow sends throughout are kept as a run. A stall then
+// has all of a run's silences or none, and needs only the longest of them and their count.
 import ./journey { Timing }
 import ./nanos { Nanos, is_slow }
 import ./spans { Cover, Span }
 
+// Some stretches with no completion. The longest are listed, and any others are only counted.
+pub data Pauses { listed: List<Span> = [], unlisted: Int = 0 }
+
+pub fn Pauses.count(self) -> Int { @listed.size + @unlisted }
+
+// Lists just the `rows` longest, in that order, and the earlier on a tie.
+fn Pauses.trim(edit self, rows: Size) {
+  count = @count()
+  @listed.sort_by(pause => (-pause.length(), pause.start))
+  @listed.truncate(rows)
+  @unlisted = count - @listed.size
+}
+
+// The span is from the start of its first silence to the end of its last.
+data Run { span: Span, silences: Pauses }
+
 pub type Silences {
-  threshold: Duration,
+  pub readonly threshold: Duration,
+  rows: Size,
   pub readonly latest: Nanos = 0,  // The time of the latest completion.
-  long: List<Span> = [],           // Each runs from one completion to the next.
+  runs: List<Run> = [],
+  is_run_open: Bool = false,  // No slow send has come back since the last run began.
 }
 
-pub fn Silences.new(threshold: Duration) -> Silences { Silences { threshold } }
+pub fn Silences.new(threshold: Duration, rows: Size) -> Silences { Silences { threshold, rows } }
 
-fn is_long(span: Span, threshold: Duration) -> Bool {
-  span.length() > 0 and is_slow(span.length(), threshold)
+// Whether it's long enough for a pause, or for a send that has one.
+fn Silences.is_long(self, span: Span) -> Bool {
+  span.length() > 0 and is_slow(span.length(), @threshold)
 }
 
-// Notes a completion from the drive.
-pub fn Silences.cut(edit self, now: Nanos) {
+// Notes a completion from the drive. If that ends a long silence, `last_slow_send` is asked for the
+// time of the latest send that's still in the drive and is slow by now.
+pub fn Silences.cut(edit self, now: Nanos, last_slow_send: fn() -> Nanos?) {
   silence = Span { start: @latest, end: now }
   @latest = now
-  if is_long(silence, @threshold) { @long.push(silence) }
+  if not @is_long(silence) { return }
+
+  sent = last_slow_send() else return
+  if @is_run_open and edit @runs.last() is some(run) and sent <= run.span.start {
+    run.span = Span { start: run.span.start, end: now }
+    run.silences.listed.push(silence)
+
+    // This seldom sorts, and leaves a lone silence listed, since a stall may have just a part of
+    // it.
+    if run.silences.listed.size / 2 > @rows { run.silences.trim(@rows) }
+  } else {
+    @runs.push(Run { span: silence, silences: Pauses { listed: [silence] } })
+    @is_run_open = true
+  }
 }
 
-// Returns the pauses of a stall whose requests have these times, the longest first.
-pub fn Silences.pauses(self, timings: [Timing]) -> List<Span> {
-  in_drive = Cover.of(timings.map(timing => Span { start: timing.sent, end: timing.completed }))
-  var found = List<Span>()
+// Call this when any of a slow send has come back, after the cut if that makes one.
+pub fn Silences.close_run(edit self) { @is_run_open = false }
+
+// Returns the pauses of a stall whose requests have these times.
+pub fn Silences.pauses(self, timings: [Timing]) -> Pauses {
+  sends = timings.map(timing => Span { start: timing.sent, end: timing.completed })
+  in_drive = Cover.of(sends.filter(send => @is_long(send)))
+  var found = Pauses {}
   for stretch in in_drive.apart {
-    first = @long.partition_point(silence => silence.end <= stretch.start)
-    for silence in @long[first..] {
-      pause = silence.shared_with(stretch) else break
-      if is_long(pause, @threshold) { found.push(pause) }
+    first = @runs.partition_point(run => run.span.end <= stretch.start)
+    for run in @runs[first..] {
+      if run.span.start >= stretch.end { break }
+
+      // A send that began later can only have a run's last moments, which are too few for a pause.
+      if stretch.start <= run.span.start { found.unlisted += run.silences.unlisted }
+      for silence in run.silences.listed {
+        if silence.shared_with(stretch) is some(pause) and @is_long(pause) {
+          found.listed.push(pause)
+        }
+      }
     }
   }
 
-  found.sorted_by(pause => (-pause.length(), pause.start))
+  found.trim(@rows)
+  found
 }
