@@ -51,8 +51,7 @@ pub fn Silences.cut(edit self, now: Nanos, last_slow_send: fn() -> Nanos?) {
     run.span = Span { start: run.span.start, end: now }
     run.silences.listed.push(silence)
 
-    // This seldom sorts, and leaves a lone silence listed, since a stall may have just a part of
-    // it.
+    // Letting the list grow to twice what's needed keeps sorts rare.
     if run.silences.listed.size / 2 > @rows { run.silences.trim(@rows) }
   } else {
     @runs.push(Run { span: silence, silences: Pauses { listed: [silence] } })
@@ -66,6 +65,8 @@ pub fn Silences.close_run(edit self) { @is_run_open = false }
 // Returns the pauses of a stall whose requests have these times.
 pub fn Silences.pauses(self, timings: [Timing]) -> Pauses {
   sends = timings.map(timing => Span { start: timing.sent, end: timing.completed })
+
+  // The short ones have no pause, and each would cost a look through a run.
   in_drive = Cover.of(sends.filter(send => @is_long(send)))
   var found = Pauses {}
   for stretch in in_drive.apart {

@@ -3,12 +3,14 @@
 set -eu
 
 # Pipes what an awk program prints into the tool. `event` prints a line at `now`, in microseconds,
-# that ends with `error`.
+# that ends with `error`. Any other arguments are the tool's.
 analyze() {
+  events=$1
+  shift
   awk 'function event(text) {
     printf "8,0 0 0 %d.%06d000 7 %s [%d]\n", now / 1000000, now % 1000000, text, error
   }
-  BEGIN { '"$1"' }' | timeout 60 "$PROGRAM" > out
+  BEGIN { '"$events"' }' | timeout 60 "$PROGRAM" "$@" > out
 }
 
 expect_text() {
@@ -75,3 +77,24 @@ analyze 'for (i = 0; i < 200000; i++) event("Q R " i * 8 " + 8")
   for (i = 0; i < 100000; i++) event("C R " i * 8 " + 8")
   event("C R 800000 + 800000")'
 expect_text 'requeued (50,000 requests), with 150,000 more waiting in the host meanwhile'
+
+# 128 reads outstanding on a drive of 32 slots, which pauses twice.
+analyze 'for (i = 0; i < 128; i++) event("Q R " i * 8 " + 8")
+  for (i = 0; i < 32; i++) event("D R " i * 8 " + 8")
+  for (i = 0; i < 200000; i++) {
+    now += i == 50000 || i == 120000 ? 80150 : 150; event("C R " i * 8 " + 8")
+    event("D R " (i + 32) * 8 " + 8"); event("Q R " (i + 128) * 8 " + 8")
+  }' --depth 32
+expect_text 'Cause: a full drive queue (199,678 requests), then the drive (64 requests)'
+expect_text 'Pause: 80.150 ms from 7.500000000 s'
+expect_text 'Pause: 80.150 ms from 18.080000000 s'
+
+# Very many sends that never come back, and a slow one, while fast reads fill the queue very often.
+analyze 'for (i = 1; i < 100000; i++) event("D W " i * 8 " + 8")
+  event("Q W 0 + 8"); event("D W 0 + 8")
+  for (i = 0; i < 300000; i++) {
+    now += 99; event("Q R 0 + 8"); event("D R 0 + 8"); now++; event("C R 0 + 8")
+  }
+  event("C W 0 + 8")' --depth 100001 --slow 100us
+expect_text 'at most 100,001 of 100,001 taken, full for 300.000 ms'
+expect_text 'and 299,990 more (see --rows)'
