@@ -13,6 +13,10 @@ pub fn Drive.new(depth: Depth, threshold: Duration, rows: Size) -> Drive {
 
 // Takes an event, with what it did to blocks and to flushes.
 pub fn Drive.apply(edit self, line: Int, event: Event, blocks: Progress, flushes: Progress) {
+  claim if blocks.is_from_drive or flushes.is_from_drive {
+    @silences.cuts == (old @silences).cuts + [event.time]
+  }
+
   now = event.time
   threshold = @silences.threshold
   if blocks.is_from_drive or flushes.is_from_drive {

@@ -128,6 +128,30 @@ pub fn Journey.advance(edit self, step: Step, now: Stamp) {
   @full_by_latest = now.full
 }
 
+// Whether a stamp has counted the nanoseconds so far in which the queue was full.
+spec fn is_true_to(stamp: Stamp, is_full: [Bool]) -> Bool {
+  stamp.time <= is_full.size and stamp.full == is_full[..stamp.time].count(each => each)
+}
+
+// A stay in the host adds each of its moments at which the queue was full, and no other stay adds
+// any.
+pub proof fn counts_full_moments(
+  earlier: Journey,
+  later: Journey,
+  step: Step,
+  now: Stamp,
+  is_full: [Bool],
+) {
+  require later.follows(earlier, step, now) and earlier.latest <= now.time
+  require is_true_to(earlier.stamp(), is_full) and is_true_to(now, is_full)
+  claim later.queue_full - earlier.queue_full
+    == if step.before is :waiting {
+      is_full[earlier.latest..now.time].count(each => each)
+    } else {
+      0
+    }
+}
+
 pub fn Journey.timing(self) -> Timing {
   require @stage is :completed
   claim result.total() == @latest - @queued and result.requeued == @requeued

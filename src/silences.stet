@@ -15,6 +15,9 @@ pub fn Pauses.count(self) -> Int { @listed.size + @unlisted }
 
 // Lists just the `rows` longest, in that order, and the earlier on a tie.
 fn Pauses.trim(edit self, rows: Size) {
+  claim @count() == (old self).count() and @listed.size == min(rows, (old @listed).size)
+  claim every pause in @listed { (old @listed).has(pause) }
+
   count = @count()
   @listed.sort_by(pause => (-pause.length(), pause.start))
   @listed.truncate(rows)
@@ -30,6 +33,15 @@ pub type Silences {
   pub readonly latest: Nanos = 0,  // The time of the latest completion.
   runs: List<Run> = [],
   is_run_open: Bool = false,  // No slow send has come back since the last run began.
+  pub readonly cuts: ProofOnly<List<Nanos>> = proof_only([]),  // The time of every completion.
+}
+  claim every cut in @cuts { cut <= @latest }
+  claim every run in @runs {
+    every silence in run.silences.listed { silence.end <= @latest and is_unbroken(silence, @cuts) }
+  }
+
+spec fn is_unbroken(span: Span, cuts: [Nanos]) -> Bool {
+  every cut in cuts { not (span.start < cut < span.end) }
 }
 
 pub fn Silences.new(threshold: Duration, rows: Size) -> Silences { Silences { threshold, rows } }
@@ -42,7 +54,10 @@ fn Silences.is_long(self, span: Span) -> Bool {
 // Notes a completion from the drive. If that ends a long silence, `last_slow_send` is asked for the
 // time of the latest send that's still in the drive and is slow by now.
 pub fn Silences.cut(edit self, now: Nanos, last_slow_send: fn() -> Nanos?) {
+  claim @cuts == old @cuts + [now]
+
   silence = Span { start: @latest, end: now }
+  @cuts = proof_only(@cuts + [now])
   @latest = now
   if not @is_long(silence) { return }
 
@@ -62,21 +77,45 @@ pub fn Silences.cut(edit self, now: Nanos, last_slow_send: fn() -> Nanos?) {
 // Call this when any of a slow send has come back, after the cut if that makes one.
 pub fn Silences.close_run(edit self) { @is_run_open = false }
 
+spec fn Silences.is_pause(self, span: Span, in_drive: Cover) -> Bool {
+  is_unbroken(span, @cuts) and @is_long(span) and in_drive.has_all_of(span)
+}
+
 // Returns the pauses of a stall whose requests have these times.
 pub fn Silences.pauses(self, timings: [Timing]) -> Pauses {
+  // No completion from the drive falls inside a pause.
+  claim every pause in result.listed { is_unbroken(pause, @cuts) }
+
+  // It's long enough, and at each of its moments one of the requests was in the drive.
+  claim every pause in result.listed {
+    pause.length() > 0 and pause.length() >= @threshold.micros() * 1000
+  }
+
+  claim every pause in result.listed {
+    every moment in pause.start..pause.end {
+      any timing in timings { timing.sent <= moment < timing.completed }
+    }
+  }
+
   sends = timings.map(timing => Span { start: timing.sent, end: timing.completed })
 
   // The short ones have no pause, and each would cost a look through a run.
   in_drive = Cover.of(sends.filter(send => @is_long(send)))
   var found = Pauses {}
   for stretch in in_drive.apart {
+    invariant every pause in found.listed { @is_pause(pause, in_drive) }
+
     first = @runs.partition_point(run => run.span.end <= stretch.start)
     for run in @runs[first..] {
+      invariant every pause in found.listed { @is_pause(pause, in_drive) }
+
       if run.span.start >= stretch.end { break }
 
       // A send that began later can only have a run's last moments, which are too few for a pause.
       if stretch.start <= run.span.start { found.unlisted += run.silences.unlisted }
       for silence in run.silences.listed {
+        invariant every pause in found.listed { @is_pause(pause, in_drive) }
+
         if silence.shared_with(stretch) is some(pause) and @is_long(pause) {
           found.listed.push(pause)
         }

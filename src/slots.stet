@@ -17,8 +17,22 @@ pub type Slots {
   sends: SortedMap<Int, Send> = SortedMap.new(),  // Those in the drive, by their lines.
   pub readonly most_taken: Size = 0,
   pub readonly beyond_depth: Tally = Tally {},
-  latest: Nanos = 0,  // The time of the latest event,
-  full: Nanos = 0,    // and how long the queue had been full by then.
+  latest: Nanos = 0,                              // The time of the latest event,
+  full: Nanos = 0,                                // and how long the queue had been full by then.
+  loads: ProofOnly<List<Size>> = proof_only([]),  // How many sends it held in each nanosecond.
+}
+  claim @loads.size == @latest and @full == @loads.count(load => load >= @depth)
+  claim @sends.is_valid() and @taken() <= @most_taken
+
+  // It's warned of just when the drive has held more than it can.
+  claim @beyond_depth.count >= 0 and (@beyond_depth.count > 0) == (@most_taken > @depth)
+
+// How many of the blocks of the send on `line` are in the drive.
+spec fn Slots.blocks_left(self, line: Int) -> Int? { @sends.get(line)?.blocks_left }
+
+// The same as `loads`, up to `now`.
+spec fn Slots.loads_by(self, now: Int) -> [Size] {
+  @loads + range_list(@latest, now).map(_ => @taken())
 }
 
 pub fn Slots.new(depth: Depth) -> Slots { Slots { depth } }
@@ -41,13 +55,17 @@ pub fn Slots.last_send_where(self, is_wanted: fn(Nanos) -> Bool) -> Nanos? {
 // How long the queue has been full in all, if nothing has happened since the latest event.
 pub fn Slots.full_by(self, now: Nanos) -> Nanos {
   require @latest <= now
+  claim result == @loads_by(now).count(load => load >= @depth)
 
   if @taken() >= @depth { @full + (now - @latest) } else { @full }
 }
 
 // `returns` are what the event has completed or requeued in the drive.
 pub fn Slots.apply(edit self, line: Int, event: Event, returns: [Return]) {
+  claim @loads == (old self).loads_by(event.time) and @depth == old @depth
+
   @full = @full_by(event.time)
+  @loads = proof_only(@loads + range_list(@latest, event.time).map(_ => @sends.size))
   @latest = event.time
   if event.action is :send(range) { @occupy(line, range.count()) }
   if event.action is :send_flush { @occupy(line, flush_size) }
@@ -55,12 +73,29 @@ pub fn Slots.apply(edit self, line: Int, event: Event, returns: [Return]) {
 }
 
 fn Slots.occupy(edit self, line: Int, blocks: Int) {
+  claim @blocks_left(line) == blocks
+  claim every other: Int {
+    other == line or @blocks_left(other) == (old self).blocks_left(other)
+  }
+
   _ = @sends.put(line, Send { time: @latest, blocks_left: blocks })
-  @most_taken = max(@most_taken, @taken())
-  if @taken() > @depth { @beyond_depth.add(line) }
+  @most_taken = max(@most_taken, @sends.size)
+  if @sends.size > @depth { @beyond_depth.add(line) }
 }
 
 fn Slots.release(edit self, part: Return) {
+  // A send keeps its slot until the last of its blocks is back.
+  claim (old self).blocks_left(part.send) is some(left)
+    and if left == part.blocks {
+      @blocks_left(part.send) is none
+    } else {
+      @blocks_left(part.send) == left - part.blocks
+    }
+
+  claim every other: Int {
+    other == part.send or @blocks_left(other) == (old self).blocks_left(other)
+  }
+
   edit send = @sends.get(part.send) else panic("only a send that's in the drive comes back")
   send.blocks_left -= part.blocks
   if send.blocks_left == 0 { _ = @sends.remove(part.send) }

@@ -49,6 +49,10 @@ pub type Cover { pub readonly apart: List<Span> }
 
 pub spec fn Cover.has(self, moment: Int) -> Bool { covers(@apart, moment) }
 
+pub spec fn Cover.has_all_of(self, span: Span) -> Bool {
+  any each in @apart { each.start <= span.start and span.end <= each.end }
+}
+
 // Counts the covered nanoseconds one by one.
 pub spec fn Cover.moments(self, start: Int, end: Int) -> Int {
   range_list(start, end).count(moment => @has(moment))

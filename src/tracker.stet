@@ -34,6 +34,9 @@ pub fn Tracker.apply(edit self, line: Int, event: Event) -> Progress {
 
   claim are_gone(result.finished, @open())
 
+  // A completion of a request's block in the drive is never taken for a failure in the host.
+  claim if completes_in_drive(event, (old self).open()) { result.is_from_drive }
+
   // Any other is kept, with all of its blocks.
   claim every other: Int {
     if (old self).open().work(other) is not none and not has_line(result.finished, other) {
@@ -97,6 +100,7 @@ fn Tracker.queues_new_block(self, event: Event) -> Bool {
 
 fn Tracker.follow(edit self, line: Int, event: Event) -> Progress {
   claim @has_applied(old self, event, result)
+  claim if completes_in_drive(event, (old self).open()) { result.is_from_drive }
   claim event.action is :split(_) or identical(@repeats, old @repeats)
   claim if event.action is :queue(range, _) {
     @open().is_just_queued(line, :blocks(event.kind, range), event.stamp()) and every other: Int {
@@ -248,6 +252,7 @@ fn is_flagged(open: Requests, piece: PieceId?) -> Bool {
 fn Tracker.complete(edit self, event: Event, range: Blocks, error: Int, now: Instant) -> Progress {
   proved require event.action == :complete(range, error) and event.stamp() == now.stamp
   claim @has_applied(old self, event, result) and @has_none_added(old self)
+  claim if completes_in_drive(event, (old self).open()) { result.is_from_drive }
 
   (owners, progress) = complete_blocks(edit @ledger, event, range, error, now)
   lines = requests_of(edit @unmatched, owners, now)
@@ -286,6 +291,7 @@ fn complete_blocks(
   }
 
   claim has_moved_only(book.requests, (old book).requests, result.0)
+  claim if completes_in_drive(event, (old book).requests) { result.1.is_from_drive }
 
   // An error for a block that's both in the drive and in the host flags both requests.
   claim if error != 0 { has_flagged_both(book.requests, old book, event.kind, range) }

@@ -16,6 +16,12 @@ spec fn step_for(event: Event, open: Requests, line: Int, block: Block) -> Step?
   }
 }
 
+spec fn completes_in_drive(event: Event, open: Requests) -> Bool {
+  any line: Int {
+    any block: Block { step_for(event, open, line, block) is some(:complete) }
+  }
+}
+
 // A block moves only if the event names it, and then it does move unless its request is flagged.
 spec fn has_followed(open: Requests, earlier: Requests, event: Event, line: Int) -> Bool {
   open.work(line) == earlier.work(line)
