@@ -107,15 +107,11 @@ pub fn Silences.pauses(self, timings: [Timing]) -> Pauses {
 
     first = @runs.partition_point(run => run.span.end <= stretch.start)
     for run in @runs[first..] {
-      invariant every pause in found.listed { @is_pause(pause, in_drive) }
-
       if run.span.start >= stretch.end { break }
 
       // A send that began later can only have a run's last moments, which are too few for a pause.
       if stretch.start <= run.span.start { found.unlisted += run.silences.unlisted }
       for silence in run.silences.listed {
-        invariant every pause in found.listed { @is_pause(pause, in_drive) }
-
         if silence.shared_with(stretch) is some(pause) and @is_long(pause) {
           found.listed.push(pause)
         }

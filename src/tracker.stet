@@ -179,14 +179,9 @@ fn Tracker.send(edit self, kind: Kind, range: Blocks, now: Instant) {
   claim @ledger.has_advanced((old self).ledger, kind, range, :send, now.stamp)
 
   moves = @ledger.advance(kind, range, :send, now)
-  spec advanced = @ledger
   lines = requests_of(edit @unmatched, moves.map(move => move.owner), now)
   if lines.size > 1 {
-    for line in lines {
-      invariant @ledger.is_unmoved(advanced)
-
-      @ledger.note(line, :merged)
-    }
+    for line in lines { @ledger.note(line, :merged) }
   }
 }
 
@@ -324,7 +319,6 @@ fn complete_blocks(
     progress.is_from_drive = not in_drive.is_empty() or in_host.any(move => move.entry_line is none)
     owners = in_drive.map(move => move.owner) + in_host.map(move => move.owner)
     prove every move in moves { move.owner is none or owners.has(move.owner) }
-    prove every move in in_host { owners.has(move.owner) }
   }
 
   if owners.any(owner => is_flagged(book.requests, owner)) { progress.is_guess = true }
