@@ -97,6 +97,6 @@ With `--depth N`:
   off. A stall that names that cause is UNCERTAIN if its device ever had a send beyond the depth.
 - A stall's pauses are the time that its requests' drive columns cover, cut at each of the device's
   completions of blocks or of a flush, even a partial, failed or unmatched one. A stretch is a pause if
-  it lasts `--slow` or longer and isn't empty. The longest is listed first, and the earlier on a tie.
+  it lasts `--slow` or longer and isn't empty. Of two that are as long, the earlier is listed first.
 - A requeue, a write's end and an error that only fails work in the host make no cut. That's so even if
   the work was requeued and has no request. An error for anything that's in neither place does cut.

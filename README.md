@@ -7,6 +7,7 @@ completed, and groups the slow ones into stalls.
     stet build -o tmp/blkstall
     tmp/blkstall examples/trace.txt
     tmp/blkstall --slow 500us --stalls 1 --rows 50 < examples/trace.txt
+    tmp/blkstall --depth 2 examples/trace.txt
 
 The input is the text that `blkparse` prints by default, from a file or standard input. Trace the
 drive itself and not a volume on top of it, whose requests are never sent and so finish only if they
@@ -29,6 +30,7 @@ A request's times are those of its piece that completed last.
 | requeued | From each earlier send to its requeue, which is blamed on neither side |
 | host | The rest of the total |
 | held by flush | How much of the total passed while a flush that held it was out, until it completed or was requeued |
+| queue full | With `--depth`, how much of the host time passed while the drive's queue was full. It may overlap "held by flush" |
 | notes | Splits, merges, requeues and errors, and `AMBIGUOUS` if the match is a guess |
 
 When a drive hangs until a reset, the cause is "sends that were requeued". Requests that spent most of
@@ -45,7 +47,38 @@ written.
 
 A trace of 1 GB with 4 million requests took 8 seconds and 14 MB. Memory grows with the slow
 requests, the unfinished ones, the requeues of both, the flushes, the flagged writes and the ends that
-aren't traced.
+aren't traced. With `--depth` it also grows with the unmatched sends that are slow or never come back,
+but not with the fast requests, however often the queue fills.
+
+## A saturated drive or a slow host
+
+A test that keeps more requests outstanding than the drive can hold makes the rest wait in the host,
+and by default the host is blamed. `--depth N` says how many sends each device can hold:
+
+    tmp/blkstall --depth 32 trace.txt
+
+For a SATA, SAS or USB drive, that's in `/sys/block/sdX/device/queue_depth`. For NVMe, each hardware
+queue's is in `/sys/block/nvmeXnY/mq/*/nr_tags`. It isn't `queue/nr_requests`, which can include what
+a scheduler holds in the host.
+
+A send takes a slot until all of its blocks have completed or been requeued, and so does a flush. The
+queue is full while N or more are taken. The report then adds:
+
+- To each device's summary, the most slots ever taken and the total time full.
+- The column "queue full", and the cause "a full drive queue" in place of the host for a request that
+  spent more than half of its host time behind one.
+- To each stall, its pauses: stretches of `--slow` or longer in which the drive had one of the stall's
+  requests and completed nothing. The longest come first, up to `--rows`.
+- A count of the sends that made more than N taken, which mean a wrong depth or a lost completion. If a
+  device has any, its stalls that name a full drive queue are marked UNCERTAIN.
+
+Here's the start of a stall from 128 outstanding reads, on a drive of 32 slots that paused twice:
+
+    Stall 1 of 1: 30160.000 ms from 0.000000000 s, 199,934 requests
+      Cause: a full drive queue (199,678 requests), then the drive (64 requests), with 192 more waiting in the host meanwhile
+      Mean: 14.475 ms in the host, 0.000 ms requeued, 4.825 ms in the drive
+      Pause: 80.150 ms from 7.500000000 s with no completion
+      Pause: 80.150 ms from 18.080000000 s with no completion
 
 ## Limits
 
@@ -60,6 +93,9 @@ aren't traced.
   get that flush's times, with no flag.
 - If a forced write's end names a piece that failed in the host, the end is unmatched and the write
   stays unfinished.
+- With `--depth`, a lost completion holds a slot for good, so the queue looks fuller than it was.
+- Sends from before the trace aren't counted, so at first it can look emptier than it was.
+- Several hardware queues count as one, so one of them can be full while the device's isn't.
 
 ## What's proved
 
@@ -83,7 +119,7 @@ Of one device's reads, writes and discards, for any events at all once they've b
 Of a finished request's times:
 
 - A piece's drive time is the time since its last send, and adding a forced write's wait for its flush
-  changes no time but its finish, and keeps its flag.
+  changes no time but its finish and its "queue full", and keeps its flag.
 - Host, requeued and drive time add up to the total, before they're cut to microseconds to print.
 - The time held by flushes is just the time that the request shared with those that held it, with no
   moment counted twice. In the drive, only a flush that went in and came out no later than the
@@ -93,13 +129,26 @@ Of a finished request's times:
   its time or more before the last send, and nothing is named that had less than a quarter of its time.
 - Grouping puts each slow request in exactly one stall, and never parts two whose lives meet.
 
+With `--depth`:
+
+- Given the sends and what has come back of each, a send keeps its slot until all of it is back, and the
+  time full counts each nanosecond with N or more slots taken, once, and no other. A device has sends
+  beyond the depth just when it has had more than N taken.
+- Given that time full at each event, a piece's "queue full" is just what was added to it during the
+  piece's stays in the host, and so is never more than its host time. A finished read, write or discard
+  has the figure of the piece that gives it its other times, and a forced write adds its wait's.
+- No completion that's taken to be the drive's falls inside a pause, and one that completes a request's
+  block in the drive is always taken so. A pause lasts `--slow` or longer, isn't empty, and lies wholly
+  within the drive times that it was looked for in.
+
 These proofs are about where the trace puts each block. That this is where the block really was is
 only tested, and supposes a trace with every event. They don't rule out a panic.
 
 ## What's checked as it runs
 
 A piece's time never goes backward, a line queues only one request, and a piece is taken out of the
-host or the drive only if it's there. A failure of one of these stops the command.
+host or the drive only if it's there. Only a send that has a slot comes back, and the time full never
+grows faster than the trace's clock. A failure of one of these stops the command.
 
 ## What's only tested
 
@@ -116,5 +165,11 @@ host or the drive only if it's there. A failure of one of these stops the comman
   list of unfinished requests and the report's text. What's printed for that machine's traces is
   compared with a plain model's report, which takes the command's own guess for whatever is flagged or
   unmatched.
+- With `--depth`: which send each completion or requeue is for, that each event is given its own device's
+  time full, and that flushes and unmatched completions cut pauses. The slots and the cuts are compared
+  with what that machine's drives really did, where the trace leaves no doubt.
+- That `--depth` changes no other time, flag or stall, and that no pause is missed, miscounted or out of
+  order. Memory was measured by hand: 4 million fast requests that each filled the queue, behind one
+  stuck send, took 13 MB.
 
 The test traces are written by hand or generated. None was captured from a real kernel.
