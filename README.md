@@ -131,9 +131,9 @@ Of a finished request's times:
 
 With `--depth`:
 
-- Given the sends and what has come back of each, a send keeps its slot until all of it is back, and the
-  time full counts each nanosecond with N or more slots taken, once, and no other. A device has sends
-  beyond the depth just when it has had more than N taken.
+- Each send takes a slot, and keeps it while none of it comes back. The time full counts each nanosecond
+  with N or more slots taken, once, and no other. A device has sends beyond the depth just when the most
+  that it had taken is more than N.
 - Given that time full at each event, a piece's "queue full" is just what was added to it during the
   piece's stays in the host, and so is never more than its host time. A finished read, write or discard
   has the figure of the piece that gives it its other times, and a forced write adds its wait's.
@@ -165,9 +165,9 @@ grows faster than the trace's clock. A failure of one of these stops the command
   list of unfinished requests and the report's text. What's printed for that machine's traces is
   compared with a plain model's report, which takes the command's own guess for whatever is flagged or
   unmatched.
-- With `--depth`: which send each completion or requeue is for, that each event is given its own device's
-  time full, and that flushes and unmatched completions cut pauses. The slots and the cuts are compared
-  with what that machine's drives really did, where the trace leaves no doubt.
+- With `--depth`: which slot each completion or requeue frees and when, that each event is given its own
+  device's time full, and that flushes and unmatched completions cut pauses. The slots and the cuts are
+  compared with what that machine's drives really did, where the trace leaves no doubt.
 - That `--depth` changes no other time, flag or stall, and that no pause is missed, miscounted or out of
   order. Memory was measured by hand: 4 million fast requests that each filled the queue, behind one
   stuck send, took 13 MB.

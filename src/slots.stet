@@ -64,6 +64,17 @@ pub fn Slots.full_by(self, now: Nanos) -> Nanos {
 pub fn Slots.apply(edit self, line: Int, event: Event, returns: [Return]) {
   claim @loads == (old self).loads_by(event.time) and @depth == old @depth
 
+  // Each send takes a slot, and no slot changes unless some of its send has come back.
+  claim every send: Int {
+    if not returns.any(part => part.send == send) {
+      match event.action {
+        :send(range) if send == line => @blocks_left(send) == range.count()
+        :send_flush if send == line => @blocks_left(send) == flush_size
+        else => @blocks_left(send) == (old self).blocks_left(send)
+      }
+    }
+  }
+
   @full = @full_by(event.time)
   @loads = proof_only(@loads + range_list(@latest, event.time).map(_ => @sends.size))
   @latest = event.time
