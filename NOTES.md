@@ -1,7 +1,9 @@
 # Notes
 
 ## Open questions about the spec
-None.
+- `--from` leaves everything before TIME out of the report, but rule 7 lets nothing be dropped silently.
+  To keep both, the warm-up's unfinished requests, unmatched events and flushes that never completed are
+  counted on standard error, and the exit code is still 0. Should they be in the report, or nowhere?
 
 ## Rules that must always hold
 1. A request finishes only when a completion has named every one of its blocks, and only one with an
@@ -11,13 +13,15 @@ None.
 4. An ambiguous match is flagged: a request with no flag has its own times and its own error.
 5. A request's host, requeued and drive times add up to the time that it took. A piece that failed in
    the host has no drive time.
-6. Every slow request that finished is in exactly one stall.
+6. Every slow measured request that finished is in exactly one stall, and no warm-up request is in any.
+   Without `--from`, every request is measured.
 7. Nothing is dropped silently: unfinished requests, unmatched events and unreadable lines are
    all reported.
 8. A request's "queue full" counts only moments of its own host time when its device held `--depth`
    sends or more, and counts every such moment once.
 9. `--depth` changes no request's other times or flags, and no stall's members.
 10. No completion from the drive falls inside a pause.
+11. `--from 0s` changes nothing but how each summary begins.
 
 ## Other rules that a user would notice
 - Blocks are the trace's 512-byte sectors. Devices are followed apart, and so are reads, writes and
@@ -100,3 +104,14 @@ With `--depth N`:
   it lasts `--slow` or longer and isn't empty. Of two that are as long, the earlier is listed first.
 - A requeue, a write's end and an error that only fails work in the host make no cut. That's so even if
   the work was requeued and has no request. An error for anything that's in neither place does cut.
+
+With `--from TIME`:
+- A request is the warm-up's if it was queued before TIME, even if a split's remainder is queued again
+  later. The whole trace is still followed, so a measured request has the times and notes that it has
+  without the option, and its flag may name a line of the warm-up.
+- An unmatched event is the warm-up's if its own time is before TIME, and a flush that never completed
+  if its latest send is. Unreadable lines and time that goes backward count wherever they are.
+- A warm-up send keeps its slot, and its completion cuts a pause. The most taken starts from the slots
+  that the warm-up's last line left taken, even if one is freed exactly at TIME. It's 0 if TIME is after
+  the last event of any device.
+- A send beyond the depth in the warm-up still makes a stall that names a full drive queue UNCERTAIN.
