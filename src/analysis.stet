@@ -3,7 +3,7 @@
 import ./drive { Drive }
 import ./flushes { Flushes }
 import ./journey { Timing }
-import ./nanos { Nanos, is_slow }
+import ./nanos { Nanos, is_slow, phase_at }
 import ./outcome { Finished, Tally, Unfinished }
 import ./slots { Depth }
 import ./trace { DeviceId, Event }
@@ -26,7 +26,10 @@ pub fn Totals.add(edit self, timing: Timing) {
   @longest = max(@longest, timing.total())
 }
 
+// The warm-up is followed like the rest, since its work shares sends, flushes and slots with the
+// measured requests. Only those are recorded when they finish.
 pub data Device {
+  from: Duration = 0s,  // When the warm-up ends.
   tracker: Tracker = Tracker.new(),
   flushes: Flushes = Flushes.new(),
   finished: Totals = Totals {},
@@ -51,6 +54,8 @@ fn Device.apply(edit self, line: Int, take event: Event, threshold: Duration) {
 }
 
 fn Device.record(edit self, request: Finished, threshold: Duration) {
+  if phase_at(request.timing.queued, @from) is :warm_up { return }
+
   @finished.add(request.timing)
   if request.facts.ambiguity is not none { @ambiguous.add(request.facts.line) }
   if is_slow(request.timing.total(), threshold) { @slow.push(request) }
@@ -68,6 +73,7 @@ pub type Analysis {
   pub readonly threshold: Duration,
   depth: Depth?,
   rows: Size,  // How many of a stall's pauses will be listed.
+  pub readonly from: Duration?,
   pub readonly devices: Map<DeviceId, Device> = Map(),
   pub readonly end: Nanos = 0,  // The time of the latest event.
   pub readonly unreadable: Tally = Tally {},
@@ -80,8 +86,9 @@ pub fn Analysis.new(
   threshold: Duration,
   depth: Depth? = none,
   rows: Size = Size.largest(),
+  from: Duration? = none,
 ) -> Analysis {
-  Analysis { threshold, depth, rows }
+  Analysis { threshold, depth, rows, from }
 }
 
 pub fn Analysis.add_line(edit self, text: [u8]) {
@@ -91,7 +98,8 @@ pub fn Analysis.add_line(edit self, text: [u8]) {
       if event.time < @end { fail OutOfOrder { line: @line } }
       @end = event.time
       edit device = @devices.get_or_insert_by(event.device, () => {
-        Device { drive: @depth.map(depth => Drive.new(depth, @threshold, @rows)) }
+        from = @from else 0s
+        Device { from, drive: @depth.map(depth => Drive.new(depth, @threshold, @rows)) }
       })
 
       device.apply(@line, event, @threshold)

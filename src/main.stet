@@ -8,15 +8,16 @@ import ./analysis { Analysis, OutOfOrder }
 import ./report
 import ./slots { Depth }
 
-type Threshold = Duration where it >= 0s, "can't be negative"
+type Time = Duration where it >= 0s, "can't be negative"
 
 // Explains the slow requests in the output of blkparse.
 data Options {
-  file: cli.FileOrDash?,   // the trace, or else standard input
-  slow: Threshold = 10ms,  // a request is slow if it takes this long
-  depth: Depth?,           // each device can hold this many sends
-  stalls: Size = 10,       // show this many of each device's stalls
-  rows: Size = 10,         // show this many requests, pauses or flushes in each list
+  file: cli.FileOrDash?,  // the trace, or else standard input
+  slow: Time = 10ms,      // a request is slow if it takes this long
+  from: Time?,            // leave out the warm-up, which ends at this time on the trace's clock
+  depth: Depth?,          // each device can hold this many sends
+  stalls: Size = 10,      // show this many of each device's stalls
+  rows: Size = 10,        // show this many requests, pauses or flushes in each list
 }
 
 Options is cli.Cli { file as "FILE" }
@@ -26,7 +27,7 @@ const read_failed: u8 = 2
 const write_failed: u8 = 3
 
 fn analyze(options: Options) -> Analysis {
-  var result = Analysis.new(options.slow, options.depth, options.rows)
+  var result = Analysis.new(options.slow, options.depth, options.rows, options.from)
   input = io.reader_or_stdin(options.file?.path())
   input.each_line(line => result.add_line(line))
   result

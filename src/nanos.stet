@@ -19,6 +19,16 @@ pub fn is_slow(time: Nanos, threshold: Duration) -> Bool {
   time / 1000 >= threshold.micros()
 }
 
+// The warm-up is all that comes before `--from`.
+pub type Phase = warm_up | measured
+
+pub fn phase_at(time: Nanos, from: Duration) -> Phase {
+  if time < of_duration(from) { :warm_up } else { :measured }
+}
+
+// A Duration can be longer than any time on a trace's clock.
+pub fn of_duration(duration: Duration) -> i128 { i128(duration.micros()) * 1000 }
+
 const per_second = 1_000_000_000
 
 // Reads seconds with up to nine decimal places, as in "12.000345678".
@@ -33,7 +43,7 @@ pub fn parse(text: [u8]) -> Nanos? {
 }
 
 // Written as a trace writes it, so that it can be searched for there.
-pub fn as_seconds(time: Nanos) -> Text { "{time / per_second}.{(time % per_second).zero_pad(9)}" }
+pub fn as_seconds(time: i128) -> Text { "{time / per_second}.{Int(time % per_second).zero_pad(9)}" }
 
 // Drops what's less than a microsecond.
 pub fn as_millis(time: Nanos) -> Text { "{time / 1_000_000}.{(time / 1000 % 1000).zero_pad(3)}" }

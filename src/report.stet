@@ -30,7 +30,9 @@ fn requests(count: Int) -> Text { count.with_noun("request", "requests") }
 
 fn summary(id: DeviceId, device: Device, unfinished: Int, trace_analysis: Analysis) -> Text {
   threshold = trace_analysis.threshold
-  var text = "Device {id.label()}: {requests(device.finished.count)} finished, "
+  var text = "Device {id.label()}"
+  if trace_analysis.from is some(from) { text += " from {as_seconds(nanos.of_duration(from))} s" }
+  text += ": {requests(device.finished.count)} finished, "
   text += "{device.slow.size.with_commas()} slow ({threshold} or more), {unfinished.with_commas()} unfinished\n"
   if device.finished.count > 0 {
     text += "  Mean: {means(device.finished)}\n"
