@@ -3,7 +3,7 @@
 import ./drive { Drive }
 import ./flushes { Flushes }
 import ./journey { Timing }
-import ./nanos { Nanos, is_slow, phase_at }
+import ./nanos { Nanos, Phase, is_slow, phase_at }
 import ./outcome { Finished, Tally, Unfinished }
 import ./slots { Depth }
 import ./trace { DeviceId, Event }
@@ -35,6 +35,7 @@ pub data Device {
   finished: Totals = Totals {},
   ambiguous: Tally = Tally {},  // Of the finished requests.
   slow: List<Finished> = [],
+  unmatched_in_warm_up: Tally = Tally {},
   drive: Drive? = none,  // It's followed only if the depth is known.
 }
 
@@ -51,6 +52,13 @@ fn Device.apply(edit self, line: Int, take event: Event, threshold: Duration) {
   for request in flush_progress.finished { @record(request, threshold) }
   if not @tracker.may_need_flush() { @flushes.recount() }
   if edit @drive is some(drive) { drive.apply(line, event, progress, flush_progress) }
+  if phase_at(event.time, @from) is :warm_up { @set_unmatched_aside() }
+}
+
+fn Device.set_unmatched_aside(edit self) {
+  for tally in [@tracker.take_unmatched(), @flushes.take_unmatched()] {
+    if tally.count > 0 { @unmatched_in_warm_up = @unmatched_in_warm_up.plus(tally) }
+  }
 }
 
 fn Device.record(edit self, request: Finished, threshold: Duration) {
@@ -62,11 +70,13 @@ fn Device.record(edit self, request: Finished, threshold: Duration) {
 }
 
 // The oldest comes first.
-pub fn Device.unfinished(self) -> List<Unfinished> {
-  requests = @flushes.ends.unfinished(@tracker.unfinished()) + @flushes.unfinished()
+pub fn Device.unfinished(self, phase: Phase = :measured) -> List<Unfinished> {
+  var requests = @flushes.ends.unfinished(@tracker.unfinished()) + @flushes.unfinished()
+  requests.retain(request => phase_at(request.queued, @from) == phase)
   requests.sorted_by(request => request.facts.line)
 }
 
+// Leaves out the warm-up's.
 pub fn Device.unmatched(self) -> Tally { @tracker.unmatched.plus(@flushes.unmatched) }
 
 pub type Analysis {

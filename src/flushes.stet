@@ -6,7 +6,7 @@ import ./askers { Askers }
 import ./blocks { Block }
 import ./ends { Ends, flush_request_start }
 import ./journey { Journey, Step, Timing }
-import ./nanos { Nanos, Stamp }
+import ./nanos { Nanos, Phase, Stamp, phase_at }
 import ./outcome { Facts, Failure, Finished, Progress, Return, Tally, Unfinished }
 import ./slots { flush_size }
 import ./spans { Span }
@@ -265,10 +265,18 @@ fn Waiter.unfinished(self, is_ambiguous: Bool) -> Unfinished {
   Unfinished { facts, queued: @journey.queued, in_host: 0, in_drive: 0 }
 }
 
-// The flushes that were sent and haven't completed.
-pub fn Flushes.outstanding(self) -> Tally {
+// The flushes that were last sent in that phase, and haven't completed.
+pub fn Flushes.outstanding(self, from: Duration = 0s, phase: Phase = :measured) -> Tally {
   var lines = Tally {}
-  for command in @in_drive { lines.add(command.line) }
-  for command in @requeued { lines.add(command.line) }
+  for command in @in_drive {
+    if phase_at(command.sent, from) == phase { lines.add(command.line) }
+  }
+
+  for command in @requeued {
+    if phase_at(command.sent, from) == phase { lines.add(command.line) }
+  }
+
   lines
 }
+
+pub fn Flushes.take_unmatched(edit self) -> Tally { replace(edit @unmatched, Tally {}) }

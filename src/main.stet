@@ -59,6 +59,13 @@ fn main() -> u8 {
     return complain(write_failed, "the report is incomplete: {e}")
   }
 
+  if options.from is not none {
+    for id, device in found.devices {
+      warnings = report.warm_up_warnings(id, device) else continue
+      io.print_error("blkstall: {warnings}")
+    }
+  }
+
   first = found.unreadable.first_line else return 0
   skipped = found.unreadable.count.with_noun("unreadable line", "unreadable lines")
   complain(bad_trace, "skipped {skipped}, the first at line {first}, so the report may be wrong")

@@ -995,6 +995,46 @@ test "--from is a time that isn't negative, and is in the help" with scenarios {
   })
 }
 
+test "what went wrong in the warm-up is on standard error, and not in the report" with scenarios {
+  events: List<Str> = [
+    "0.100 C W 500 + 8 [0]",
+    "0.200 Q W 0 + 8 [fio]",
+    "0.300 D FN [kworker/0:1H]",
+    "1.000 D W 0 + 8 [fio]",
+    "1.000 C R 600 + 8 [0]",
+    "1.000 D FN [kworker/0:1H]",
+    "1.000 Q R 800 + 8 [fio]",
+  ]
+  with_tool(() => {
+    result = run_command("--from 1s", input: trace_of(events))
+    expect result.exit_code == 0
+    expect result.stdout == """
+      Device 8,0 from 1.000000000 s: 0 requests finished, 0 slow (10ms or more), 1 unfinished
+        Events that match no request: 2, the first on line 5
+        Flushes that were sent and never completed: 1, the first on line 6
+
+      Unfinished when the trace ended at 1.000000000 s
+        line  request       process  age ms  blocks in host  in drive  notes
+           7  read 800 + 8  fio       0.000               8         0
+
+      """
+    expect result.stderr == """
+      blkstall: left out with the warm-up of device 8,0:
+        Unfinished requests: 1, the first on line 2
+        Events that match no request: 2, the first on line 1
+        Flushes that were sent and never completed: 1, the first on line 3
+
+      """
+  })
+}
+
+test "an unreadable line in the warm-up is still an error" with scenarios {
+  with_tool(() => {
+    result = run_command("--from 1s", input: trace_of(["0.1 Q R 0 + x [a]", "1.0 Q R 0 + 8 [a]"]))
+    expect result.exit_code == 1 and result.stderr.contains("1 unreadable line")
+  })
+}
+
 // What isn't flagged is first checked against the truth. The rest is taken as it was guessed.
 fn expect_plain_report(setup: Setup, options: plain_report.Options) {
   world = machine.run(setup)

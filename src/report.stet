@@ -26,6 +26,21 @@ pub fn render(trace_analysis: Analysis, limits: Limits) -> Text {
   sections.join("\n")
 }
 
+const unmatched_events = "Events that match no request"
+const outstanding_flushes = "Flushes that were sent and never completed"
+
+// What went wrong in the warm-up is left out of the report, but is never dropped silently.
+pub fn warm_up_warnings(id: DeviceId, device: Device) -> Text? {
+  var unfinished = Tally {}
+  for request in device.unfinished(:warm_up) { unfinished.add(request.facts.line) }
+  warnings = warning(unfinished, "Unfinished requests")
+    + warning(device.unmatched_in_warm_up, unmatched_events)
+    + warning(device.flushes.outstanding(device.from, :warm_up), outstanding_flushes)
+  if warnings.is_empty() { return none }
+
+  "left out with the warm-up of device {id.label()}:\n{warnings.trim_end()}"
+}
+
 fn requests(count: Int) -> Text { count.with_noun("request", "requests") }
 
 fn summary(id: DeviceId, device: Device, unfinished: Int, trace_analysis: Analysis) -> Text {
@@ -41,8 +56,8 @@ fn summary(id: DeviceId, device: Device, unfinished: Int, trace_analysis: Analys
 
   if device.drive is some(drive) { text += queue_line(drive.slots, trace_analysis.end) }
   text += warning(device.ambiguous, "Finished requests whose match is ambiguous")
-  text += warning(device.unmatched(), "Events that match no request")
-  text += warning(device.flushes.outstanding(), "Flushes that were sent and never completed")
+  text += warning(device.unmatched(), unmatched_events)
+  text += warning(device.flushes.outstanding(device.from), outstanding_flushes)
   if device.drive is some(drive) {
     text += warning(drive.slots.beyond_depth, "Sends beyond the depth")
   }

@@ -129,6 +129,8 @@ pub fn Tracker.may_need_flush(self) -> Bool {
   @ledger.requests.with_flushes > 0 or @repeats.undecided is not none
 }
 
+pub fn Tracker.take_unmatched(edit self) -> Tally { replace(edit @unmatched, Tally {}) }
+
 pub fn Tracker.unfinished(self) -> List<Unfinished> {
   if @repeats.undecided is some(last) {
     // No line has come to show that it's a repeat, so it's a request.
