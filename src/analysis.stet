@@ -109,7 +109,7 @@ pub fn Analysis.add_line(edit self, text: [u8]) {
       @end = event.time
       edit device = @devices.get_or_insert_by(event.device, () => {
         from = @from else 0s
-        Device { from, drive: @depth.map(depth => Drive.new(depth, @threshold, @rows)) }
+        Device { from, drive: @depth.map(depth => Drive.new(depth, @threshold, @rows, from)) }
       })
 
       device.apply(@line, event, @threshold)

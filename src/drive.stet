@@ -7,8 +7,8 @@ import ./trace { Event }
 
 pub data Drive { slots: Slots, silences: Silences }
 
-pub fn Drive.new(depth: Depth, threshold: Duration, rows: Size) -> Drive {
-  Drive { slots: Slots.new(depth), silences: Silences.new(threshold, rows) }
+pub fn Drive.new(depth: Depth, threshold: Duration, rows: Size, from: Duration) -> Drive {
+  Drive { slots: Slots.new(depth, from), silences: Silences.new(threshold, rows) }
 }
 
 // Takes an event, with what it did to blocks and to flushes.

@@ -1035,6 +1035,76 @@ test "an unreadable line in the warm-up is still an error" with scenarios {
   })
 }
 
+test "the queue's line leaves out the warm-up, and sends beyond the depth don't" with scenarios {
+  events: List<Str> = [
+    "0.000 Q W 0 + 8 [fio]",
+    "0.000 Q W 100 + 8 [fio]",
+    "0.000 Q W 200 + 8 [fio]",
+    "0.000 D W 0 + 8 [fio]",
+    "0.000 D W 100 + 8 [fio]",
+    "0.000 D W 200 + 8 [fio]",
+    "0.050 C W 0 + 8 [0]",
+    "0.050 C W 100 + 8 [0]",
+    "0.050 C W 200 + 8 [0]",
+    "1.100 Q R 800 + 8 [fio]",
+    "1.100 D R 800 + 8 [fio]",
+    "1.101 Q R 900 + 8 [fio]",
+    "1.101 D R 900 + 8 [fio]",
+    "1.104 C R 900 + 8 [0]",
+    "1.115 C R 800 + 8 [0]",
+  ]
+  with_tool(() => {
+    expect report_of("--from 1s --depth 2", events) == """
+      Device 8,0 from 1.000000000 s: 2 requests finished, 1 slow (10ms or more), 0 unfinished
+        Mean: 0.000 ms in the host, 0.000 ms requeued, 9.000 ms in the drive
+        Slowest: 15.000 ms
+        Drive queue: at most 2 of 2 taken, full for 3.000 ms
+        Sends beyond the depth: 1, the first on line 6
+
+      Stall 1 of 1: 15.000 ms from 1.100000000 s, 1 request
+        Cause: the drive (1 request)
+        Mean: 0.000 ms in the host, 0.000 ms requeued, 15.000 ms in the drive
+        Pause: 11.000 ms from 1.104000000 s with no completion
+        line  request       process  total ms   host  requeued   drive  held by flush  queue full  notes
+          10  read 800 + 8  fio        15.000  0.000     0.000  15.000          0.000       0.000
+
+      """
+  })
+}
+
+test "--from may be after the trace's end" with scenarios {
+  with_tool(() => {
+    expect report_of("--from 2m --depth 1", preconditioned) == """
+      Device 8,0 from 120.000000000 s: 0 requests finished, 0 slow (10ms or more), 0 unfinished
+        Drive queue: at most 0 of 1 taken, full for 0.000 ms
+
+      """
+  })
+}
+
+test "the warm-up's sends keep their slots, up to the last event of any device" with scenarios {
+  events: List<Str> = [
+    "1.0 Q W 0 + 16 [fio]",
+    "1.0 D W 0 + 8 [fio]",
+    "1.0 D W 8 + 8 [fio]",
+    "2.0 C W 0 + 8 [0]",
+  ]
+  (from, expected) = each(
+    ("0.5s", "at most 2 of 1 taken, full for 2000.000 ms"),
+    ("1.5s", "at most 2 of 1 taken, full for 1500.000 ms"),
+    ("2s", "at most 2 of 1 taken, full for 1000.000 ms"),
+    ("2.000001s", "at most 1 of 1 taken, full for 999.999 ms"),
+    ("3s", "at most 1 of 1 taken, full for 0.000 ms"),
+    ("3.000001s", "at most 0 of 1 taken, full for 0.000 ms"),
+    ("3000000h", "at most 0 of 1 taken, full for 0.000 ms"),
+  )
+  with_tool(() => {
+    input = trace_of(events) + "8,16 0 1 3.0 77 Q R 0 + 8 [fio]\n"
+    result = run_command("--depth 1 --from {from}", input: input)
+    expect result.exit_code == 0 and result.stdout.lines()[1] == "  Drive queue: {expected}"
+  })
+}
+
 // What isn't flagged is first checked against the truth. The rest is taken as it was guessed.
 fn expect_plain_report(setup: Setup, options: plain_report.Options) {
   world = machine.run(setup)

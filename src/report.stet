@@ -66,8 +66,9 @@ fn summary(id: DeviceId, device: Device, unfinished: Int, trace_analysis: Analys
 }
 
 fn queue_line(slots: Slots, end: Nanos) -> Text {
-  "  Drive queue: at most {slots.most_taken.with_commas()} of {slots.depth.with_commas()} taken, "
-    + "full for {as_millis(slots.full_by(end))} ms\n"
+  most = slots.most_taken_by(end)
+  "  Drive queue: at most {most.with_commas()} of {slots.depth.with_commas()} taken, "
+    + "full for {as_millis(slots.measured_full_by(end))} ms\n"
 }
 
 fn means(totals: Totals) -> Text {

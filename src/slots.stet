@@ -1,6 +1,6 @@
 // Counts the sends that one device holds, and the time for which it can hold no more.
 import sorted { SortedMap }
-import ./nanos { Nanos }
+import ./nanos { Nanos, phase_at }
 import ./outcome { Return, Tally }
 import ./trace { Event }
 
@@ -14,11 +14,13 @@ data Send { time: Nanos, blocks_left: Int }
 
 pub type Slots {
   pub readonly depth: Depth,
+  from: Duration,                                 // When the warm-up ends.
   sends: SortedMap<Int, Send> = SortedMap.new(),  // Those in the drive, by their lines.
-  pub readonly most_taken: Size = 0,
+  most_taken: Size = 0,                           // Since the warm-up.
   pub readonly beyond_depth: Tally = Tally {},
   latest: Nanos = 0,                              // The time of the latest event,
   full: Nanos = 0,                                // and how long the queue had been full by then.
+  measured_full: Nanos = 0,                       // The part of that since the warm-up.
   loads: ProofOnly<List<Size>> = proof_only([]),  // How many sends it held in each nanosecond.
 }
   claim @loads.size == @latest and @full == @loads.count(load => load >= @depth)
@@ -35,7 +37,7 @@ spec fn Slots.loads_by(self, now: Int) -> [Size] {
   @loads + range_list(@latest, now).map(_ => @taken())
 }
 
-pub fn Slots.new(depth: Depth) -> Slots { Slots { depth } }
+pub fn Slots.new(depth: Depth, from: Duration) -> Slots { Slots { depth, from } }
 
 pub fn Slots.taken(self) -> Size { @sends.size }
 
@@ -60,6 +62,22 @@ pub fn Slots.full_by(self, now: Nanos) -> Nanos {
   if @taken() >= @depth { @full + (now - @latest) } else { @full }
 }
 
+// The same, without the warm-up.
+pub fn Slots.measured_full_by(self, now: Nanos) -> Nanos {
+  require @latest <= now
+
+  if phase_at(now, @from) is :warm_up or @taken() < @depth { return @measured_full }
+
+  @measured_full + (now - Int(max(i128(@latest), nanos.of_duration(@from))))
+}
+
+// The most that have been taken since the warm-up, whose own sends may still have had theirs.
+pub fn Slots.most_taken_by(self, now: Nanos) -> Size {
+  require @latest <= now
+
+  if phase_at(now, @from) is :warm_up { 0 } else { max(@most_taken, @taken()) }
+}
+
 // `returns` are what the event has completed or requeued in the drive.
 pub fn Slots.apply(edit self, line: Int, event: Event, returns: [Return]) {
   claim @loads == (old self).loads_by(event.time) and @depth == old @depth
@@ -75,7 +93,11 @@ pub fn Slots.apply(edit self, line: Int, event: Event, returns: [Return]) {
     }
   }
 
-  @full = @full_by(event.time)
+  full = @full_by(event.time)
+  measured_full = @measured_full_by(event.time)
+  @most_taken = @most_taken_by(event.time)
+  @full = full
+  @measured_full = measured_full
   @loads = proof_only(@loads + range_list(@latest, event.time).map(_ => @sends.size))
   @latest = event.time
   if event.action is :send(range) { @occupy(line, range.count()) }
@@ -90,7 +112,7 @@ fn Slots.occupy(edit self, line: Int, blocks: Int) {
   }
 
   _ = @sends.put(line, Send { time: @latest, blocks_left: blocks })
-  @most_taken = max(@most_taken, @sends.size)
+  if phase_at(@latest, @from) is :measured { @most_taken = max(@most_taken, @sends.size) }
   if @sends.size > @depth { @beyond_depth.add(line) }
 }
 

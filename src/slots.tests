@@ -59,7 +59,7 @@ test "what wasn't in the drive frees nothing, and other commands take nothing" {
 test "only a send that makes more than the depth taken is beyond it" {
   slots = slots_after(["D R 0 + 8", "D R 8 + 8", "D FN", "C R 0 + 8", "D R 0 + 8", "C R 0 + 16"], 2)
   expect slots.beyond_depth == Tally { count: 2, first_line: 3 }
-  expect slots.most_taken == 3 and slots.full_by(100) == 4
+  expect slots.most_taken_by(100) == 3 and slots.full_by(100) == 4
 }
 
 // Returns the host time of the request on `line`, and how much of it passed with the one slot
