@@ -79,6 +79,16 @@ pub fn Device.unfinished(self, phase: Phase = :measured) -> List<Unfinished> {
 // Leaves out the warm-up's.
 pub fn Device.unmatched(self) -> Tally { @tracker.unmatched.plus(@flushes.unmatched) }
 
+// The flushes that were sent and haven't completed.
+pub fn Device.outstanding(self, phase: Phase = :measured) -> Tally {
+  var lines = Tally {}
+  for send in @flushes.outstanding() {
+    if phase_at(send.time, @from) == phase { lines.add(send.line) }
+  }
+
+  lines
+}
+
 pub type Analysis {
   pub readonly threshold: Duration,
   depth: Depth?,

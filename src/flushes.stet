@@ -6,7 +6,7 @@ import ./askers { Askers }
 import ./blocks { Block }
 import ./ends { Ends, flush_request_start }
 import ./journey { Journey, Step, Timing }
-import ./nanos { Nanos, Phase, Stamp, phase_at }
+import ./nanos { Nanos, Stamp }
 import ./outcome { Facts, Failure, Finished, Progress, Return, Tally, Unfinished }
 import ./slots { flush_size }
 import ./spans { Span }
@@ -14,6 +14,8 @@ import ./trace { Event }
 
 // One send of a flush, with its line and the time until it completed or was requeued.
 pub data Flush { line: Int, span: Span, is_ambiguous: Bool, is_requeued: Bool = false }
+
+pub data Send { line: Int, time: Nanos }
 
 data Waiter { facts: Facts, journey: Journey }
 
@@ -36,6 +38,8 @@ fn Command.note_error(edit self, error: Failure) {
 fn Command.until(self, now: Stamp) -> Flush {
   Flush { line: @line, span: Span { start: @sent, end: now.time }, is_ambiguous: @is_ambiguous }
 }
+
+fn Command.latest_send(self) -> Send { Send { line: @line, time: @sent } }
 
 fn Command.whole(self) -> Return { Return { send: @line, blocks: flush_size } }
 
@@ -265,18 +269,9 @@ fn Waiter.unfinished(self, is_ambiguous: Bool) -> Unfinished {
   Unfinished { facts, queued: @journey.queued, in_host: 0, in_drive: 0 }
 }
 
-// The flushes that were last sent in that phase, and haven't completed.
-pub fn Flushes.outstanding(self, from: Duration = 0s, phase: Phase = :measured) -> Tally {
-  var lines = Tally {}
-  for command in @in_drive {
-    if phase_at(command.sent, from) == phase { lines.add(command.line) }
-  }
-
-  for command in @requeued {
-    if phase_at(command.sent, from) == phase { lines.add(command.line) }
-  }
-
-  lines
+// The latest send of each flush that hasn't completed.
+pub fn Flushes.outstanding(self) -> List<Send> {
+  @in_drive.map(command => command.latest_send()) + @requeued.map(command => command.latest_send())
 }
 
 pub fn Flushes.take_unmatched(edit self) -> Tally { replace(edit @unmatched, Tally {}) }

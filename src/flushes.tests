@@ -54,7 +54,8 @@ test "two flushes in the drive can't be told apart" {
 test "a flush from before the trace, and one that outlasts it" {
   run = follow(["Q FWS", "C FN 0", "D FN"])
   expect run.finished == [] and run.flushes.unfinished().size == 1
-  expect run.flushes.unmatched.first_line == 2 and run.flushes.outstanding().first_line == 3
+  expect run.flushes.unmatched.first_line == 2
+  expect run.flushes.outstanding().map(send => send.line) == [3]
 }
 
 test "a requeue may be of the flush in the drive, or of the next one before it's sent" {
@@ -122,7 +123,7 @@ test "a flush that fails in the host fails all that wait, which is a guess" {
 
 test "but one that was requeued fails first" {
   run = follow(["Q FWS", "D FN", "R FN 0", "Q FWS", "C FN 0 [-5]"])
-  expect run.results() == [(1, 5, 5, :which_flush)] and run.flushes.outstanding().count == 0
+  expect run.results() == [(1, 5, 5, :which_flush)] and run.flushes.outstanding() == []
   expect run.flushes.unfinished().map(each => each.facts.ambiguity) == [:which_flush]
 }
 

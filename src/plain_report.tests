@@ -12,14 +12,17 @@ pub data History {
   finished: List<Finished>,
   unfinished: List<Unfinished>,
   flushes: List<Flush>,
-  unmatched: Tally,
-  outstanding: Tally,
+  unmatched: List<Int>,    // The lines of the events that match no request,
+  outstanding: List<Int>,  // and of the flushes that never completed.
+  times: List<Int>,        // Of each of the trace's lines.
   loads: List<Load>,
   completions: Set<Int>,
   end: Int,
 }
 
-pub data Options { slow_ms: Int, stalls: Int, rows: Int, depth: Int? }
+pub data Options { slow_ms: Int, stalls: Int, rows: Int, depth: Int?, from_us: Int? = none }
+
+fn Options.from(self) -> Int { (@from_us else 0) * 1000 }
 
 fn millis(nanos: Int) -> Text { (F64(nanos / 1000) / 1000.0).to_fixed(3) }
 
@@ -69,7 +72,7 @@ fn beyond_depth(history: History, options: Options) -> Tally {
     before = load.sends
   }
 
-  Tally { count: lines.size, first_line: lines.min() }
+  tally_of(lines)
 }
 
 fn holders(timing: Timing, flushes: [Flush]) -> List<Flush> {
@@ -283,38 +286,81 @@ fn unfinished_lines(history: History, options: Options) -> List<Text> {
   heading + limited(rows, options)
 }
 
-fn warnings(history: History, options: Options) -> List<Text> {
-  flagged = history.finished.filter(request => request.facts.ambiguity is not none)
-  first_line = flagged.map(request => request.facts.line).min()
-  [
-    ("Finished requests whose match is ambiguous", Tally { count: flagged.size, first_line }),
-    ("Events that match no request", history.unmatched),
-    ("Flushes that were sent and never completed", history.outstanding),
-    ("Sends beyond the depth", beyond_depth(history, options)),
-  ].filter_map(((subject, tally)) => {
+fn tally_of(lines: [Int]) -> Tally { Tally { count: lines.size, first_line: lines.min() } }
+
+fn tally_lines(tallies: [(Str, Tally)]) -> List<Text> {
+  tallies.filter_map(((subject, tally)) => {
     tally.first_line.map(line => "{subject}: {tally.count}, the first on line {line}")
   })
 }
 
+fn warnings(history: History, options: Options) -> List<Text> {
+  flagged = history.finished.filter(request => request.facts.ambiguity is not none)
+  tally_lines([
+    ("Finished requests whose match is ambiguous", tally_of(flagged.map(each => each.facts.line))),
+    ("Events that match no request", tally_of(history.unmatched)),
+    ("Flushes that were sent and never completed", tally_of(history.outstanding)),
+    ("Sends beyond the depth", beyond_depth(history, options)),
+  ])
+}
+
+// Keeps the requests and the lines whose times are wanted, and all that the drive did.
+fn History.only(self, is_wanted: fn(Int) -> Bool) -> History {
+  History {
+    ..self,
+    finished: @finished.filter(request => is_wanted(request.timing.queued)),
+    unfinished: @unfinished.filter(request => is_wanted(request.queued)),
+    unmatched: @unmatched.filter(line => is_wanted(@times[line - 1])),
+    outstanding: @outstanding.filter(line => is_wanted(@times[line - 1])),
+  }
+}
+
+// Returns what goes to standard error.
+pub fn warm_up_lines(whole: History, options: Options) -> List<Text> {
+  history = whole.only(time => time < options.from())
+  var lines = tally_lines([
+    ("Unfinished requests", tally_of(history.unfinished.map(each => each.facts.line))),
+    ("Events that match no request", tally_of(history.unmatched)),
+    ("Flushes that were sent and never completed", tally_of(history.outstanding)),
+  ])
+  if not lines.is_empty() {
+    lines.insert(0, "blkstall: left out with the warm-up of device {history.device}:")
+  }
+
+  lines
+}
+
+fn queue_line(history: History, depth: Int, from: Int) -> Text {
+  var taken = history.loads.filter(load => load.time >= from).map(load => load.sends)
+  if from <= history.end and history.loads.last_where(load => load.time < from) is some(last) {
+    taken.push(last.sends)
+  }
+
+  // The warm-up may end in the middle of a tick.
+  start = history.loads.first()?.time else history.end
+  var full = 0
+  for moment in start..history.end by tick {
+    if is_full(history, depth, moment) { full += (moment + tick - from).clamp(0, tick) }
+  }
+
+  "Drive queue: at most {taken.max() else 0} of {depth} taken, full for {millis(full)} ms"
+}
+
 // Returns the lines that aren't blank.
-pub fn lines_of(history: History, options: Options) -> List<Text> {
+pub fn lines_of(whole: History, options: Options) -> List<Text> {
+  history = whole.only(time => time >= options.from())
+  since: Text = if options.from_us is none { "" } else { " from {seconds(options.from())} s" }
   finished = history.finished
   slow = finished.filter(request => total(request.timing) >= options.slow_ms * 1_000_000)
   var lines: List<Text> = [
-    "Device {history.device}: {requests(finished.size)} finished, "
+    "Device {history.device}{since}: {requests(finished.size)} finished, "
       + "{slow.size} slow ({options.slow_ms}ms or more), {history.unfinished.size} unfinished",
   ]
   if not finished.is_empty() {
     lines += [means(finished), "Slowest: {millis(longest(finished))} ms"]
   }
 
-  if options.depth is some(depth) {
-    most = history.loads.map(load => load.sends).max() else 0
-    start = history.loads.first()?.time else history.end
-    full = time_when(start, history.end, moment => is_full(history, depth, moment))
-    lines.push("Drive queue: at most {most} of {depth} taken, full for {millis(full)} ms")
-  }
-
+  if options.depth is some(depth) { lines.push(queue_line(history, depth, options.from())) }
   lines += warnings(history, options)
 
   stalls = stalls_of(slow)

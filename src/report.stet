@@ -35,7 +35,7 @@ pub fn warm_up_warnings(id: DeviceId, device: Device) -> Text? {
   for request in device.unfinished(:warm_up) { unfinished.add(request.facts.line) }
   warnings = warning(unfinished, "Unfinished requests")
     + warning(device.unmatched_in_warm_up, unmatched_events)
-    + warning(device.flushes.outstanding(device.from, :warm_up), outstanding_flushes)
+    + warning(device.outstanding(:warm_up), outstanding_flushes)
   if warnings.is_empty() { return none }
 
   "left out with the warm-up of device {id.label()}:\n{warnings.trim_end()}"
@@ -57,7 +57,7 @@ fn summary(id: DeviceId, device: Device, unfinished: Int, trace_analysis: Analys
   if device.drive is some(drive) { text += queue_line(drive.slots, trace_analysis.end) }
   text += warning(device.ambiguous, "Finished requests whose match is ambiguous")
   text += warning(device.unmatched(), unmatched_events)
-  text += warning(device.flushes.outstanding(device.from), outstanding_flushes)
+  text += warning(device.outstanding(), outstanding_flushes)
   if device.drive is some(drive) {
     text += warning(drive.slots.beyond_depth, "Sends beyond the depth")
   }

@@ -104,7 +104,7 @@ fn check_flushes(found: Flushes, world: Machine, drive: Size) {
   // A new flush that's sent ahead of a requeued one looks like its resend.
   if truths.any(truth => truth.stage is :requeued and truth.is_contested) { return }
 
-  expect found.outstanding().count == truths.count(truth => truth.stage is :in_drive | :requeued)
+  expect found.outstanding().size == truths.count(truth => truth.stage is :in_drive | :requeued)
 }
 
 pub fn checked_analysis(world: Machine) -> Analysis {
@@ -142,6 +142,28 @@ pub fn checked_completions(world: Machine, id: DeviceId) -> Set<Int> {
   drive = drive_ids.find(id) else panic("the machine has that drive")
   if not has_rivals(world, drive) { expect times == Set.of(world.completions[drive]) }
   times
+}
+
+pub fn line_times(world: Machine) -> List<Int> {
+  var found = Analysis.new(0s), times = List<Int>()
+  for line in world.lines {
+    found.add_line(line)
+    times.push(found.end)
+  }
+
+  times
+}
+
+// Returns the lines that the command counts as unmatched when there's no warm-up.
+pub fn unmatched_lines(world: Machine, id: DeviceId) -> List<Int> {
+  var found = Analysis.new(0s), lines = List<Int>()
+  for index, line in world.lines {
+    found.add_line(line)
+    lines.grow_to(found.devices.get(id)?.unmatched().count else 0, index + 1)
+  }
+
+  expect lines.min() == found.devices[id].unmatched().first_line
+  lines
 }
 
 fn has_rivals(world: Machine, drive: Size) -> Bool {
