@@ -1,8 +1,13 @@
 import random
 import ./report
 
-fn analysis_of(lines: [Text], threshold: Duration, depth: Depth? = none) -> Analysis {
-  var found = Analysis.new(threshold, depth)
+fn analysis_of(
+  lines: [Text],
+  threshold: Duration,
+  depth: Depth? = none,
+  from: Duration? = none,
+) -> Analysis {
+  var found = Analysis.new(threshold, depth, from: from)
   for line in lines { found.add_line(line) }
   found
 }
@@ -61,13 +66,18 @@ test "however little sense a trace makes, each request is reported once" (seed: 
   _ = report.render(found, limits)
 }
 
-test "and a depth changes none of its other times, flags or counts" (seed: u32, size: u8) {
-  var rng = random.new(seed), now = 0
-  lines = List.filled_by(size, index => {
+// Its times are whole microseconds, and it ends at about `size` of them.
+fn any_trace(edit rng: random.Rng, size: Size) -> List<Text> {
+  var now = 0
+  List.filled_by(size, index => {
     now += rng.below(3) * 1000
     "8,0 0 {index} {nanos.as_seconds(now)} {index % 2} {any_event(edit rng)}"
   })
+}
 
+test "and a depth changes none of its other times, flags or counts" (seed: u32, size: u8) {
+  var rng = random.new(seed)
+  lines = any_trace(edit rng, size)
   found = analysis_of(lines, 1us, depth: 1 + rng.below(20))
   for id, plain in analysis_of(lines, 1us).devices {
     device = found.devices[id]
@@ -83,6 +93,36 @@ test "and a depth changes none of its other times, flags or counts" (seed: u32, 
   }
 
   _ = report.render(found, limits)
+}
+
+test "a warm-up changes no measured request, and loses nothing that went wrong" (
+  seed: u32,
+  size: u8,
+) {
+  var rng = random.new(seed)
+  lines = any_trace(edit rng, size)
+  (depth, from) = (1 + rng.below(20), rng.below(lines.size + 1))
+  found = analysis_of(lines, 1us, depth, from: 1us * from)
+  for id, whole in analysis_of(lines, 1us, depth).devices {
+    device = found.devices[id]
+    expect device.slow == whole.slow.filter(request => request.timing.queued >= from * 1000)
+    expect device.unfinished() == whole.unfinished().filter(each => each.queued >= from * 1000)
+    expect device.unfinished(:warm_up) + device.unfinished() == whole.unfinished()
+    expect device.unmatched_in_warm_up.plus(device.unmatched()) == whole.unmatched()
+    expect device.outstanding(:warm_up).plus(device.outstanding()) == whole.outstanding()
+  }
+
+  _ = report.render(found, limits)
+}
+
+test "one that ends at 0s changes nothing but how the summary begins" (seed: u32, size: u8) {
+  var rng = random.new(seed)
+  lines = any_trace(edit rng, size)
+  depth: Depth? = if rng.below(2) == 0 { 1 + rng.below(20) } else { none }
+  whole = report.render(analysis_of(lines, 1us, depth), limits)
+  found = analysis_of(lines, 1us, depth, from: 0s)
+  expect report.render(found, limits) == whole.replace("8,0:", "8,0 from 0.000000000 s:")
+  expect found.devices.all((id, device) => report.warm_up_warnings(id, device) is none)
 }
 
 test "with no requests, every event that moves something is unmatched" (seed: u32, size: u8) {

@@ -50,8 +50,8 @@ test "nor does a requeue, a write's end or another command" {
 }
 
 // Follows events whose times are in microseconds.
-fn analysis_of(events: [(Int, Text)], slow: Int, rows: Size) -> Analysis {
-  var found = Analysis.new(1us * slow, depth: 1, rows: rows)
+fn analysis_of(events: [(Int, Text)], slow: Int, rows: Size, from: Int = 0) -> Analysis {
+  var found = Analysis.new(1us * slow, depth: 1, rows: rows, from: 1us * from)
   for (time, event) in events.sorted_by(each => each.0) {
     found.add_line("8,0 0 0 {nanos.as_seconds(time * 1000)} 1 {event} [0]")
   }
@@ -97,12 +97,13 @@ fn plain_pauses(timings: [Timing], cuts: Set<Int>, slow: Int) -> List<Span> {
 
 test "runs give the same pauses as keeping every completion would" {
   set_time_limit(120s)
+  has_warm_up = each(false, true)
   for seed in 0..3000 {
     var rng = random.new(seed)
     (slow, rows) = (rng.below(7), rng.below(4))
     events = draw_reads(edit rng)
     cuts = Set.of(events.filter(each => each.1.starts_with("C")).map(each => each.0 * 1000))
-    found = analysis_of(events, slow, rows)
+    found = analysis_of(events, slow, rows, from: if has_warm_up { rng.below(200) } else { 0 })
     for stall in stalls.group(found.devices.values()[0].slow) {
       timings = stall.requests.map(request => request.timing)
       expected = plain_pauses(timings, cuts, slow)

@@ -98,3 +98,17 @@ analyze 'for (i = 1; i < 100000; i++) event("D W " i * 8 " + 8")
   event("C W 0 + 8")' --depth 100001 --slow 100us
 expect_text 'at most 100,001 of 100,001 taken, full for 300.000 ms'
 expect_text 'and 299,990 more (see --rows)'
+
+# A minute of slow writes, and then fast reads, of which the drive holds three.
+analyze 'for (i = 0; i < 200000; i++) {
+    now += 300; event("Q W " i * 8 " + 8"); event("D W " i * 8 " + 8")
+    if (i >= 63) event("C W " (i - 63) * 8 " + 8")
+  }
+  event("C W " (i - 63) * 8 " + 504"); now = 61000000
+  for (i = 1; i <= 150000; i++) {
+    event("Q R 0 + 8"); event("D R 0 + 8"); now += i % 50000 ? 80 : 15000; event("C R 0 + 8")
+  }' --from 61s --depth 64
+expect_text 'from 61.000000000 s: 150,000 requests finished, 3 slow (10ms or more), 0 unfinished'
+expect_text '0.080 ms in the drive'
+expect_text 'at most 1 of 64 taken'
+expect_text 'Stall 3 of 3'
