@@ -39,7 +39,15 @@ pub data Device {
   drive: Drive? = none,  // It's followed only if the depth is known.
 }
 
+spec fn Device.has_only_measured(self) -> Bool {
+  every request in @slow { request.timing.queued >= @from.micros() * 1000 }
+}
+
 fn Device.apply(edit self, line: Int, take event: Event, threshold: Duration) {
+  // However a warm-up request finishes, it never reaches the stalls.
+  claim @from == old @from
+  claim if (old self).has_only_measured() { @has_only_measured() }
+
   if @drive is some(drive) { event.full = drive.slots.full_by(event.time) }
 
   var progress = @tracker.apply(line, event)
@@ -62,6 +70,21 @@ fn Device.set_unmatched_aside(edit self) {
 }
 
 fn Device.record(edit self, request: Finished, threshold: Duration) {
+  // A request is kept for the stalls just when it's measured and slow.
+  spec is_measured = request.timing.queued >= (old @from).micros() * 1000
+  claim if is_measured and request.timing.total() >= threshold.micros() * 1000 {
+    @slow == old @slow + [request]
+  } else {
+    @slow == old @slow
+  }
+
+  // A warm-up request is in no count, mean or warning of the finished ones.
+  claim if is_measured {
+    @finished.count == old @finished.count + 1
+  } else {
+    identical(self, old self)
+  }
+
   if phase_at(request.timing.queued, @from) is :warm_up { return }
 
   @finished.add(request.timing)

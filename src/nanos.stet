@@ -23,6 +23,8 @@ pub fn is_slow(time: Nanos, threshold: Duration) -> Bool {
 pub type Phase = warm_up | measured
 
 pub fn phase_at(time: Nanos, from: Duration) -> Phase {
+  claim (result is :measured) == (time >= from.micros() * 1000)
+
   if time < of_duration(from) { :warm_up } else { :measured }
 }
 

@@ -22,12 +22,15 @@ pub type Slots {
   full: Nanos = 0,                                // and how long the queue had been full by then.
   measured_full: Nanos = 0,                       // The part of that since the warm-up.
   loads: ProofOnly<List<Size>> = proof_only([]),  // How many sends it held in each nanosecond.
+  most_ever: ProofOnly<Size> = proof_only(0),     // The most taken, with the warm-up.
 }
   claim @loads.size == @latest and @full == @loads.count(load => load >= @depth)
-  claim @sends.is_valid() and @taken() <= @most_taken
+  claim @measured_full == loads_from(@loads, @from).count(load => load >= @depth)
+  claim @sends.is_valid() and @taken() <= @most_ever
+  claim if @from <= 0s { @most_taken == @most_ever } else { @most_taken <= @most_ever }
 
   // It's warned of just when the drive has held more than it can.
-  claim @beyond_depth.count >= 0 and (@beyond_depth.count > 0) == (@most_taken > @depth)
+  claim @beyond_depth.count >= 0 and (@beyond_depth.count > 0) == (@most_ever > @depth)
 
 // How many of the blocks of the send on `line` are in the drive.
 spec fn Slots.blocks_left(self, line: Int) -> Int? { @sends.get(line)?.blocks_left }
@@ -35,6 +38,10 @@ spec fn Slots.blocks_left(self, line: Int) -> Int? { @sends.get(line)?.blocks_le
 // The same as `loads`, up to `now`.
 spec fn Slots.loads_by(self, now: Int) -> [Size] {
   @loads + range_list(@latest, now).map(_ => @taken())
+}
+
+spec fn loads_from(loads: [Size], from: Duration) -> [Size] {
+  loads[min(max(from.micros() * 1000, 0), loads.size)..]
 }
 
 pub fn Slots.new(depth: Depth, from: Duration) -> Slots { Slots { depth, from } }
@@ -65,6 +72,7 @@ pub fn Slots.full_by(self, now: Nanos) -> Nanos {
 // The same, without the warm-up.
 pub fn Slots.measured_full_by(self, now: Nanos) -> Nanos {
   require @latest <= now
+  claim result == loads_from(@loads_by(now), @from).count(load => load >= @depth)
 
   if phase_at(now, @from) is :warm_up or @taken() < @depth { return @measured_full }
 
@@ -80,7 +88,7 @@ pub fn Slots.most_taken_by(self, now: Nanos) -> Size {
 
 // `returns` are what the event has completed or requeued in the drive.
 pub fn Slots.apply(edit self, line: Int, event: Event, returns: [Return]) {
-  claim @loads == (old self).loads_by(event.time) and @depth == old @depth
+  claim @loads == (old self).loads_by(event.time) and @depth == old @depth and @from == old @from
 
   // Each send takes a slot, and no slot changes unless some of its send has come back.
   claim every send: Int {
@@ -113,6 +121,7 @@ fn Slots.occupy(edit self, line: Int, blocks: Int) {
 
   _ = @sends.put(line, Send { time: @latest, blocks_left: blocks })
   if phase_at(@latest, @from) is :measured { @most_taken = max(@most_taken, @sends.size) }
+  @most_ever = proof_only(max(@most_ever, @sends.size))
   if @sends.size > @depth { @beyond_depth.add(line) }
 }
 
