@@ -8,6 +8,7 @@ completed, and groups the slow ones into stalls.
     tmp/blkstall examples/trace.txt
     tmp/blkstall --slow 500us --stalls 1 --rows 50 < examples/trace.txt
     tmp/blkstall --depth 2 examples/trace.txt
+    tmp/blkstall --from 1s examples/trace.txt
 
 The input is the text that `blkparse` prints by default, from a file or standard input. Trace the
 drive itself and not a volume on top of it, whose requests are never sent and so finish only if they
@@ -80,6 +81,28 @@ Here's the start of a stall from 128 outstanding reads, on a drive of 32 slots t
       Pause: 80.150 ms from 7.500000000 s with no completion
       Pause: 80.150 ms from 18.080000000 s with no completion
 
+## Leaving out the warm-up
+
+`--from TIME` leaves everything before TIME out of the report, such as a run's preconditioning writes.
+TIME is on the trace's clock, and is written as for `--slow` (`61s`, `1.5s`, `2m`), so to a microsecond
+at the finest. Line numbers and times stay the trace's own.
+
+    tmp/blkstall --from 61s trace.txt
+
+- A request is measured if it was queued at TIME or later. Any other is the warm-up's, whatever happens
+  to it afterward.
+- Each summary begins as in "Device 8,0 from 61.000000000 s:". Its counts, "Mean" and "Slowest", the
+  stalls and the list of unfinished requests are of the measured requests alone.
+- A measured request can still be merged with the warm-up's work, or wait behind its flushes and sends.
+- With `--depth`, the "Drive queue" line covers the time from TIME on, and counts the slots that the
+  warm-up's sends still have. Sends beyond the depth are counted over the whole trace.
+
+If the warm-up has unfinished requests, unmatched events or flushes that never completed, they're counted
+on standard error, since they can spoil what's measured. That doesn't change the exit code.
+
+    blkstall: left out with the warm-up of device 8,0:
+      Unfinished requests: 1, the first on line 2
+
 ## Limits
 
 - If the trace lost events, or began while the drive was under load, a request can have wrong times
@@ -96,6 +119,8 @@ Here's the start of a stall from 128 outstanding reads, on a drive of 32 slots t
 - With `--depth`, a lost completion holds a slot for good, so the queue looks fuller than it was.
 - Sends from before the trace aren't counted, so at first it can look emptier than it was.
 - Several hardware queues count as one, so one of them can be full while the device's isn't.
+- With `--from`, a warm-up request joins no two stalls and lets nobody off. So a measured request that
+  waited behind a slow send of the warm-up's can be counted as the host's fault.
 
 ## What's proved
 
@@ -133,13 +158,19 @@ With `--depth`:
 
 - Each send takes a slot, and keeps it while none of it comes back. The time full counts each nanosecond
   with N or more slots taken, once, and no other. A device has sends beyond the depth just when the most
-  that it had taken is more than N.
+  that it had taken, over the whole trace, is more than N.
 - Given that time full at each event, a piece's "queue full" is just what was added to it during the
   piece's stays in the host, and so is never more than its host time. A finished read, write or discard
   has the figure of the piece that gives it its other times, and a forced write adds its wait's.
 - No completion that's taken to be the drive's falls inside a pause, and one that completes a request's
   block in the drive is always taken so. A pause lasts `--slow` or longer, isn't empty, and lies wholly
   within the drive times that it was looked for in.
+
+With `--from`:
+
+- A request that's handed on as finished is counted just when it was queued at TIME or later, and is
+  kept for the stalls just when it's also slow. No event puts a warm-up request among those kept.
+- The summary's time full counts each nanosecond from TIME on with N or more slots taken, and no other.
 
 These proofs are about where the trace puts each block. That this is where the block really was is
 only tested, and supposes a trace with every event. They don't rule out a panic.
@@ -171,5 +202,8 @@ grows faster than the trace's clock. A failure of one of these stops the command
 - That `--depth` changes no other time, flag or stall, and that no pause is missed, miscounted or out of
   order. Memory was measured by hand: 4 million fast requests that each filled the queue, behind one
   stuck send, took 13 MB.
+- With `--from`: that each device is given TIME, the most slots taken since then, which unfinished
+  requests, unmatched events and flushes are the warm-up's, that a measured request keeps its times and
+  notes, and that `--from 0s` changes only how each summary begins.
 
 The test traces are written by hand or generated. None was captured from a real kernel.
