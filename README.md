@@ -134,46 +134,50 @@ Of one device's reads, writes and discards, for any events at all once they've b
 - Only a completion with an error completes a block that's in the host. A piece that fails there has
   no drive time, and keeps its requeued time.
 - Two requests of one kind that have the same block in the host at once, or in the drive, are both
-  flagged, and are still flagged when their blocks complete. So are two that have it one in each
-  place, when an error names it.
-- A request is handed on as finished once, by the event that completes the last of its blocks, and
-  with the times of one of its own blocks that completed last. Until then it's kept.
-- A Q line makes a request if no work of its kind has its first block in the host. That leaves out a
-  line that directly follows a possible repeat of a split's remainder, before the first G line.
+  flagged `AMBIGUOUS`, and still are when their blocks complete. If one has it in the host and the other
+  in the drive, an error for that block flags both.
+- A request is followed until the last of its blocks completes, and no longer. It then gets the times
+  of one of its own blocks that completed last.
+- A Q line starts a new request, unless work of its kind already has its first block in the host. One
+  case is only tested: before the first G line, a Q that directly follows one for what a split left.
 
 Of a finished request's times:
 
-- A piece's drive time is the time since its last send, and adding a forced write's wait for its flush
-  changes no time but its finish and its "queue full", and keeps its flag.
+- A piece's drive time runs from its last send to its completion.
+- A forced (FUA) write's wait for its flush adds no drive or requeued time, and clears no flag.
 - Host, requeued and drive time add up to the total, before they're cut to microseconds to print.
-- The time held by flushes is just the time that the request shared with those that held it, with no
-  moment counted twice. In the drive, only a flush that went in and came out no later than the
-  request counts. It's never more than the request's own time, in the drive or outside it.
-- If the flushes are in the order of their ends, those that held it are the ones that NOTES.md says.
-- Its cause is the one that NOTES.md gives. The drive is never named for a request that spent half
-  its time or more before the last send, and nothing is named that had less than a quarter of its time.
+- The flushes that held it are those that came back during its life, apart from any that came and went
+  while it was in the drive. This relies on the flushes being kept in order, which is only tested.
+- "Held by flush" is the time that it shared with those flushes, with no moment counted twice. While
+  it's in the drive, a flush counts only if it went in no later and came out no later.
+- Its cause follows the rule in NOTES.md, but whether it's counted as "waiting in the host meanwhile"
+  instead is only tested. The drive is named only if the request spent more than half its time there.
+  A flush, requeued sends or the host must have had at least a quarter of its time, and a full drive
+  queue more than an eighth.
 - Grouping puts each slow request in exactly one stall, and never parts two whose lives meet.
 
 With `--depth`:
 
-- Each send takes a slot, and keeps it while none of it comes back. The time full counts each nanosecond
-  with N or more slots taken, once, and no other. A device has sends beyond the depth just when the most
-  that it had taken, over the whole trace, is more than N.
-- Given that time full at each event, a piece's "queue full" is just what was added to it during the
-  piece's stays in the host, and so is never more than its host time. A finished read, write or discard
-  has the figure of the piece that gives it its other times, and a forced write adds its wait's.
-- No completion that's taken to be the drive's falls inside a pause, and one that completes a request's
-  block in the drive is always taken so. A pause lasts `--slow` or longer, isn't empty, and lies wholly
-  within the drive times that it was looked for in.
+- Each send takes a slot, and keeps it while none of it comes back. That the slot is then freed at the
+  right time isn't proved: where sends share blocks, a slot can outlast its send.
+- The time full is exactly the time with N or more slots taken. A device has sends beyond the depth just
+  when it had more than N taken at some point in the whole trace.
+- A read's, write's or discard's "queue full" is the time full while its last piece was in the host, and
+  while a forced write waited for its flush. It's never more than the host time.
+- The drive completes no block of any request during a pause. A pause lasts `--slow` or longer, isn't
+  empty, and at each of its moments one of the stall's requests was in the drive.
 
 With `--from`:
 
-- A request that's handed on as finished is counted just when it was queued at TIME or later, and is
-  kept for the stalls just when it's also slow. No event puts a warm-up request among those kept.
-- The summary's time full counts each nanosecond from TIME on with N or more slots taken, and no other.
+- No warm-up request is kept for the stalls, whatever happens to it later.
+- A finished request is counted just when it was queued at TIME or later, and is kept for the stalls just
+  when it's also slow.
+- The summary's time full is exactly the time from TIME on with N or more slots taken.
 
-These proofs are about where the trace puts each block. That this is where the block really was is
-only tested, and supposes a trace with every event. They don't rule out a panic.
+Each proof covers one stage, such as following blocks, counting slots or grouping. Passing the results
+from one stage to the next is only tested, so it isn't proved that every finished request reaches the
+report. The proofs are about where the trace puts each block. That this is where the block really was is
+only tested too, and supposes a trace with every event. They don't rule out a panic.
 
 ## What's checked as it runs
 
