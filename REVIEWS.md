@@ -90,3 +90,106 @@ The drive is named because the trace lost events:
 - One lost flush completion makes later flushes of 0.1 ms look a second long. That's flagged.
 - A completion that's lost in the warm-up holds a slot, and a measured stall is put down to a full drive
   queue. The only warning is on standard error, so a saved report has none (NOTES.md's open question).
+
+## 2027-01-08, at 4a3eb35
+
+Four more bugs, in the same code. What was tried, through the built program:
+
+- 100,000 traces from another separately written model, with errors in the drive and in the host, forced
+  writes, partial completions, remainders that are queued again and two flush queues. They were run as
+  1,000 devices to a file. No request was lost or invented. Of 308,204 unflagged rows, 17 had wrong times
+  or a wrong error (bug 3). None did once the writes that fail in the host had no end.
+- Links, a named pipe, odd file names, a gzipped trace, a file that's replaced or emptied while it's read,
+  a report appended to its trace, and extreme `--slow`, `--depth`, `--rows` and `--stalls`. All were fine.
+- A stall of a million requests among 20,000 small ones, 200,000 stalls printed in full, 3 million
+  requeues, 10,000 reads behind a million requeues, and 256 overlapping reads at a time. None took 10 s.
+
+The inputs are written by hand or generated. None was checked against a real kernel or blkparse.
+
+### Bug 3: a forced write takes the end and the error of another write that failed in the host
+
+    8,0 0 1 0.000 7 Q WF 16 + 8 [db]
+    8,0 0 2 0.000 7 D W 16 + 8 [db]
+    8,0 0 3 0.001 0 C W 16 + 8 [0]
+    8,0 0 4 0.001 7 D FN [db]
+    8,0 0 5 0.002 8 Q WF 16 + 8 [fio]
+    8,0 0 6 0.003 0 C W 16 + 8 [-5]
+    8,0 0 7 0.003 0 C W 16 [-5]
+    8,0 0 8 0.090 0 C FN 0 [0]
+    8,0 0 9 0.090 0 C W 16 [0]
+
+**Right:** line 1 succeeds after 90 ms, held by the flush, or else it's flagged, since two ends name its
+block. SPEC.md says that ambiguous matches are flagged, and NOTES.md's rule 4 that a request with no flag
+has its own times and its own error. Both writes are flagged if the second is sent before it fails.
+
+**Seen:** "0 slow", no stall, and one unmatched event. With `--slow 0s`, line 1 is shown as 3 ms and
+"FAILED with error -5", with no flag. It's the same with `FW` on line 5. README.md's nearest limit says
+only that such an end is unmatched and that its own write stays unfinished.
+
+### Bug 4: minutes for a trace that has a volume beside its drive
+
+This is a million reads of 4 KB to 1 MB within 1 GB, one at a time, traced on a volume and on the drive
+under it. It's 206 MB.
+
+    awk -v N=1000000 -v V=1 'function e(d, x) { printf "%s 0 0 %.4f 7 %s [0]\n", d, t / 1e4, x }
+      BEGIN { for (i = 0; i < N; i++) {
+        w = " R " int(rand() * 262144) * 8 " + " (1 + int(rand() * 256)) * 8
+        if (V) e("253,0", "Q" w); e("8,0", "Q" w); e("8,0", "D" w); t += 2
+        e("8,0", "C" w); if (V) e("253,0", "C" w) } }'
+
+**Right:** a few seconds. README.md gives 8 s for 1 GB. It does advise against tracing a volume, but only
+because its requests stay unfinished.
+
+**Seen:** 196 s with no options. Half as many reads take 47 s, and a quarter 12 s. The drive alone (V=0)
+takes 1.3 s.
+
+### Bug 5: a forced flush request finishes at the first of its two flushes
+
+The request has no blocks, and asks both for a flush and to be forced, on a drive that can't force.
+
+    8,0 0 1 0.000 7 Q FWFS [sync]
+    8,0 0 2 0.000 7 D FN [sync]
+    8,0 0 3 0.001 0 C FN 0 [0]
+    8,0 0 4 0.001 7 D FN [sync]
+    8,0 0 5 0.091 0 C FN 0 [-5]
+    8,0 0 6 0.091 0 C WS 0 [-5]
+
+**Right:** it fails after 91 ms, or else it's flagged (rule 4). NOTES.md says that a flush request
+finishes with its flush, but also that a forced write finishes after the flush that follows it, and
+nothing else here could have asked for the second.
+
+**Seen:** it finishes in 1 ms with no error and no flag. There's "0 slow", and two unmatched events.
+
+### Bug 6: an event is dropped when one of blkparse's own lines is cut short and runs into it
+
+    Input file sda.blktrace.127 ad  8,0 0 1 0.000 7 Q R 0 + 8 [fio]
+    8,0 0 2 0.000 7 D R 0 + 8 [fio]
+    8,0 0 3 0.090 0 C R 0 + 8 [0]
+
+**Right:** line 1 is reported as unreadable, and the exit code is 1, as when an event's line runs into
+the next. NOTES.md's rule 7 lets nothing be dropped silently.
+
+**Seen:** exit code 0, and nothing about line 1. The 90 ms read is in no stall, and the only hint is two
+unmatched events.
+
+### For the owner to decide
+
+These follow the rules in NOTES.md or README.md, and aren't in the earlier list. Each was tried.
+
+The cause could mislead, and there's no UNCERTAIN:
+
+- A read waits 499 ms while a SMART query is in the drive. It's the host's, even with `--depth`, and nothing
+  mentions the query.
+- A drive stalls twice running. One read is in it for 100 ms, and a second waits for that and is then in it
+  for 90 ms. A third that waits only for the second is the host's fault, since the second lets nobody off.
+- The host holds a write for 16 ms, and another process's flush is out for 9 of them. The cause is the
+  flush, though another write was sent and completed meanwhile.
+
+A slow request is in no stall, or a request is invented:
+
+- Two discards that aren't neighbors are merged, and the range that's sent covers a third that's waiting.
+  The third takes 93 ms, but counts as 2 ms with no flag. README.md's limit doesn't mention it.
+- A write whose completion names other blocks, as a zoned drive's append may, stays unfinished. A 50 ms
+  write command without blocks, such as a zone's reset, is only an unmatched event.
+- A trace's first request is split and its remainder is queued again, but another process's line comes
+  before the first G. The remainder becomes a second request, which is flagged and never finishes.
