@@ -1,9 +1,7 @@
 # Notes
 
 ## Open questions about the spec
-- `--from` leaves everything before TIME out of the report, but rule 7 lets nothing be dropped silently.
-  To keep both, the warm-up's unfinished requests, unmatched events and flushes that never completed are
-  counted on standard error, and the exit code is still 0. Should they be in the report, or nowhere?
+None.
 
 ## Rules that must always hold
 1. A request finishes only when a completion has named every one of its blocks, and only one with an
