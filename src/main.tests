@@ -394,6 +394,98 @@ test "a write whose flush fails is finished by its own error" with scenarios {
   })
 }
 
+test "a forced write doesn't take the end of a write that failed in the host" with scenarios {
+  events: List<Str> = [
+    "0.000 Q WF 16 + 8 [db]",
+    "0.000 D W 16 + 8 [db]",
+    "0.001 C W 16 + 8 [0]",
+    "0.001 D FN [db]",
+    "0.002 Q WF 16 + 8 [fio]",
+    "0.003 C W 16 + 8 [-5]",
+    "0.003 C W 16 [-5]",
+    "0.090 C FN 0 [0]",
+    "0.090 C W 16 [0]",
+  ]
+  with_tool(() => {
+    expect report_of("", events) == """
+      Device 8,0: 2 requests finished, 1 slow (10ms or more), 0 unfinished
+        Mean: 45.000 ms in the host, 0.000 ms requeued, 0.500 ms in the drive
+        Slowest: 90.000 ms
+        Finished requests whose match is ambiguous: 1, the first on line 1
+        Events that match no request: 1, the first on line 7
+
+      Stall 1 of 1: 90.000 ms from 0.000000000 s, 1 request
+        Cause: a flush (1 request)
+        UNCERTAIN: the match is ambiguous for 1 request
+        Mean: 89.000 ms in the host, 0.000 ms requeued, 1.000 ms in the drive
+        Flush on line 4: 89.000 ms in the drive, held 1 request
+        line  request       process  total ms    host  requeued  drive  held by flush  notes
+           1  write 16 + 8  db         90.000  89.000     0.000  1.000         89.000  AMBIGUOUS: another flush may have served it
+
+      """
+  })
+}
+
+test "nor of one with a flush before it, whose end comes late" with scenarios {
+  events: List<Str> = [
+    "0.000 Q WF 16 + 8 [db]",
+    "0.000 D W 16 + 8 [db]",
+    "0.001 C W 16 + 8 [0]",
+    "0.001 D FN [db]",
+    "0.002 Q FW 16 + 8 [fio]",
+    "0.003 C W 16 + 8 [-5]",
+    "0.090 C FN 0 [0]",
+    "0.090 C W 16 [-5]",
+    "0.090 C W 16 [0]",
+  ]
+  with_tool(() => {
+    expect report_of("", events) == """
+      Device 8,0: 2 requests finished, 1 slow (10ms or more), 0 unfinished
+        Mean: 45.000 ms in the host, 0.000 ms requeued, 0.500 ms in the drive
+        Slowest: 90.000 ms
+        Finished requests whose match is ambiguous: 1, the first on line 1
+        Events that match no request: 1, the first on line 8
+
+      Stall 1 of 1: 90.000 ms from 0.000000000 s, 1 request
+        Cause: a flush (1 request)
+        UNCERTAIN: the match is ambiguous for 1 request
+        Mean: 89.000 ms in the host, 0.000 ms requeued, 1.000 ms in the drive
+        Flush on line 4: 89.000 ms in the drive, held 1 request
+        line  request       process  total ms    host  requeued  drive  held by flush  notes
+           1  write 16 + 8  db         90.000  89.000     0.000  1.000         89.000  AMBIGUOUS: another flush may have served it
+
+      """
+  })
+}
+
+test "an end with no error is never the failed write's" with scenarios {
+  events: List<Str> = [
+    "0.000 Q WF 16 + 8 [db]",
+    "0.000 D W 16 + 8 [db]",
+    "0.001 C W 16 + 8 [0]",
+    "0.001 D FN [db]",
+    "0.002 Q WF 16 + 8 [fio]",
+    "0.003 C W 16 + 8 [-5]",
+    "0.090 C FN 0 [0]",
+    "0.090 C W 16 [0]",
+  ]
+  with_tool(() => {
+    expect report_of("", events) == """
+      Device 8,0: 2 requests finished, 1 slow (10ms or more), 0 unfinished
+        Mean: 45.000 ms in the host, 0.000 ms requeued, 0.500 ms in the drive
+        Slowest: 90.000 ms
+
+      Stall 1 of 1: 90.000 ms from 0.000000000 s, 1 request
+        Cause: a flush (1 request)
+        Mean: 89.000 ms in the host, 0.000 ms requeued, 1.000 ms in the drive
+        Flush on line 4: 89.000 ms in the drive, held 1 request
+        line  request       process  total ms    host  requeued  drive  held by flush  notes
+           1  write 16 + 8  db         90.000  89.000     0.000  1.000         89.000
+
+      """
+  })
+}
+
 test "a flush fails in the host, whether or not it was ever sent" with scenarios {
   events: List<Str> = [
     "0.000 Q FWS [fio]",
