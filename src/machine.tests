@@ -125,6 +125,7 @@ data End {
   start: Int,
   needs_flushes: List<Size> = [],
   forced_writes: Set<Int> = Set(),
+  is_of_failure: Bool = false,  // It's for blocks that failed in the host, and repeats the error.
 }
 
 // A start that an end could name. The work that ends is known by the line of its first completion.
@@ -186,6 +187,9 @@ pub data Machine {
   never_at_rest: Set<Size> = Set(),
   ends: List<End> = [],
   names: List<Name> = [],
+  // Where each write that failed in the host did, until an end with an error names that block.
+  failed_starts: [List<Int>; 2] = [[], []],
+  unmatched_ends: [Int; 2] = [0, 0],  // How many did.
   truths: Map<Int, Truth> = Map(),
   loads: [List<Load>; 2] = [[], []],       // Each change in each drive's load.
   completions: [List<Int>; 2] = [[], []],  // When each drive completed blocks or a flush.
@@ -267,7 +271,18 @@ fn Machine.queue_flush(edit self) {
 
 fn Machine.end(edit self, index: Size) {
   end = @ends.remove(index)
-  error = @interrupt(end.drive, "C WS {end.start}")
+  error: Failure? = if end.is_of_failure {
+    @emit_error(end.drive, "C WS {end.start}", is_in_host: false)
+  } else {
+    @interrupt(end.drive, "C WS {end.start}")
+  }
+
+  if error is not none and @failed_starts[end.drive].find(end.start) is some(found) {
+    _ = @failed_starts[end.drive].remove(found)
+    @unmatched_ends[end.drive] += 1
+    if not end.is_of_failure { @never_at_rest.add(end.drive) }
+  }
+
   works = Set.of(
     @names.filter(name => (name.drive, name.start) == (end.drive, end.start)).map(name => name.work)
   )
@@ -624,7 +639,7 @@ fn Machine.has_abandoned_flush(self, drive: Size) -> Bool {
   @flushes.any(flush => flush.drive == drive and flush.stage is :in_drive and flush.is_abandoned)
 }
 
-// Fails the first `count` blocks of a command that's in the host. They have no end of their own.
+// Fails the first `count` blocks of a command that's in the host.
 fn Machine.fail_blocks(edit self, take command: Command, count: Int) {
   rest = command.cells.split_off(count)
   if @commands.any(other => other.is_sent and other.is_rival_of(command)) {
@@ -644,6 +659,7 @@ fn Machine.fail_blocks(edit self, take command: Command, count: Int) {
     @names.push(Name { drive: command.drive, start, work: @lines.size, requests })
   }
 
+  if command.flushes_first or command.is_forced { @end_failure(command) }
   if not rest.is_empty() {
     return @commands.push(Command { ..command, cells: rest, is_fresh: false })
   }
@@ -654,6 +670,20 @@ fn Machine.fail_blocks(edit self, take command: Command, count: Int) {
   }
 
   for index in command.needs_flushes { @withdraw_from(index) }
+}
+
+// Blocks that have failed in the host may have an end of their own, at any time. The trace doesn't
+// show that, or which writes were merged, so each write may seem to have one.
+fn Machine.end_failure(edit self, command: Command) {
+  drive = command.drive
+  for own in command.cells.chunks_by(cell => cell.request) {
+    @failed_starts[drive].push(own[0].block)
+    @names.push(Name { drive, start: own[0].block, work: @lines.size })
+  }
+
+  if command.has_end() and command.can_change() and not @one_in(4) {
+    @ends.push(End { drive, start: command.cells[0].block, is_of_failure: true })
+  }
 }
 
 // A write has failed ahead of its flush. That isn't sent if nothing else needs it.

@@ -95,8 +95,9 @@ fn check_flushes(found: Flushes, world: Machine, drive: Size) {
   expect found.returned.count(flush => not flush.is_ambiguous)
     == truths.sum(truth => truth.sends.size)
 
-  // An end is left over if a forced write was wrongly given another's.
-  expect found.unmatched.count == 0
+  // The ends of writes that failed in the host are unmatched. Another is left over only if a forced
+  // write was wrongly given another's.
+  expect found.unmatched.count == world.unmatched_ends[drive]
     or world.truths.any(
       (line, truth) => truth.drive == drive and truth.facts.is_forced and world.may_be_flagged(line)
     )
