@@ -69,7 +69,11 @@ None.
 - A forced write is flagged if other work is waiting for an end that names the same block: another
   forced write, a write with a flush before it, or at block 0 a flush request. The guess is one of
   those last two, unless a whole flush has passed since it was due, and then the oldest send.
-- It's flagged too if any earlier completion or flush that was a guess may have such an end to come,
+- When a write that's forced or has a flush before it fails in the host, the next end with an error that
+  names the first failed block is that write's, ahead of any other guess. It finishes nothing, and is
+  unmatched. A forced write that's waiting there is flagged, and goes on waiting. An end with no error is
+  never the failed write's. A completion that fails several such writes leaves one end to come for each.
+- A forced write is flagged too if any earlier completion or flush that was a guess may have such an end to come,
   or if it was merged and lacks an end.
 - A flush held a request if it came back, completed or requeued, in the request's life, and was either
   sent no later than the request or came back after its blocks did. In the drive, a request is held

@@ -116,6 +116,9 @@ on standard error, since they can spoil what's measured. That doesn't change the
   get that flush's times, with no flag.
 - If a forced write's end names a piece that failed in the host, the end is unmatched and the write
   stays unfinished.
+- When a write that's forced or has a flush before it fails in the host, the next end with an error at
+  its first failed block is taken as that write's. If that end isn't traced, a later forced write that
+  fails there can stay unfinished.
 - With `--depth`, a lost completion holds a slot for good, so the queue looks fuller than it was.
 - Sends from before the trace aren't counted, so at first it can look emptier than it was.
 - Several hardware queues count as one, so one of them can be full while the device's isn't.

@@ -76,8 +76,9 @@ pub type Ends {
   requeued: Map<Block, Int> = Map(),  // Sends that are partly done, by where the rest starts.
   writes: Map<Int, Write> = Map(),
   due: Map<Block, Due> = Map(),
-  has_guessed: Bool = false,    // About a write that involves a flush, which may then not be over.
-  last_flush: Int = 0,          // The line that sent the latest flush to complete.
+  failed: Map<Block, Int> = Map(),  // How many writes failed in the host there, and haven't ended.
+  has_guessed: Bool = false,  // About a write that involves a flush, which may then not be over.
+  last_flush: Int = 0,  // The line that sent the latest flush to complete.
   doubted: Set<Block> = Set(),  // Where an end may come that nothing is waiting for.
 }
 
@@ -126,6 +127,9 @@ pub fn Ends.expect_at_once(edit self, start: Block, line: Int) {
   @due[start] = Due { count: (@due.get(start)?.count else 0) + 1, line }
 }
 
+// A write that has failed in the host may have an end too, which repeats the error.
+pub fn Ends.expect_error(edit self, start: Block) { @failed.increment(start) }
+
 // Notes that if a guess was wrong, an end that nothing is waiting for may name `start`.
 pub fn Ends.doubt(edit self, start: Block) {
   _ = @guess_at(start)
@@ -151,9 +155,15 @@ pub fn Ends.hold_back(edit self, take request: Finished) -> Finished? {
 pub fn Ends.may_need_flush(self) -> Bool { @sends.size > 0 or @has_guessed }
 
 // Whose an end was. A send's comes with the writes that it finishes.
-pub type Ending = of_send(List<Finished>) | of_other_work | of_nothing
+pub type Ending = of_send(List<Finished>) | of_other_work | of_failed_write | of_nothing
 
 pub fn Ends.end(edit self, start: Block, error: Failure?, now: Stamp) -> Ending {
+  if error is not none and @failed.get(start) is some(count) {
+    if count == 1 { @failed.swap_remove(start) } else { @failed[start] -= 1 }
+    _ = @guess_at(start)
+    return :of_failed_write
+  }
+
   if @due.get(start) is some(due) {
     // One that was due a whole flush ago may not be traced, so a send's turn comes first.
     has_rival = @guess_at(start)

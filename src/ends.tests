@@ -222,6 +222,30 @@ test "nor does it take a later write's end" {
   ]) == [(2, 2, 2, none), (4, 5, 8, none)]
 }
 
+test "it takes one end with an error, at the first block that failed" {
+  events: List<Str> = [
+    "Q WF 64 + 16", "X WF 64 / 72", "C W 64 + 16 [-5]",
+    "Q WF 64 + 8", "D W 64 + 8", "C W 64 + 8", "Q WF 72 + 8", "D W 72 + 8", "C W 72 + 8",
+    "C W 72 [-5]", "C W 64 [-5]", "C W 64 [-5]",
+  ]
+  expect times_of(events) == [(3, 3, 3, none), (5, 6, 12, :which_flush), (8, 9, 10, none)]
+
+  // If its own end isn't traced, that's another write's.
+  expect unfinished_of(events[..11]) == [(4, :which_flush)]
+}
+
+test "once its end has come, an error there is a later write's own" {
+  expect times_of([
+    "Q WF 64 + 8", "C W 64 + 8 [-5]", "C W 64 [-5]",
+    "Q WF 64 + 8", "D W 64 + 8", "C W 64 + 8", "C W 64 [-5]",
+  ]) == [(2, 2, 2, none), (5, 6, 7, none)]
+}
+
+test "its end is unmatched even while a flush request's is to come" {
+  found = follow(["Q FWS", "Q WF 0 + 8", "C W 0 + 8 [-5]", "C W 0 [-5]"])
+  expect found.devices.values()[0].unmatched().first_line == 4
+}
+
 test "a later write isn't taken for the rest of a send that failed in the host" {
   expect times_of([
     "Q WF 64 + 8", "D W 64 + 8", "C W 64 + 4", "R W 68 + 4", "C W 68 + 4 [-5]",
@@ -274,8 +298,9 @@ test "nothing is kept of a write that has ended" {
     "D FN", "C FN 0", "C W 68",
   ])
   device = found.devices.values()[0]
-  Ends { sends, by_start, requeued, writes, due, has_guessed: _, last_flush: _, doubted } =
+  Ends { sends, by_start, requeued, writes, due, failed, has_guessed: _, last_flush: _, doubted } =
     device.flushes.ends
   expect device.finished.count == 1
-  expect sends.size + by_start.size + requeued.size + writes.size + due.size + doubted.size == 0
+  expect sends.size + by_start.size + requeued.size + writes.size + due.size == 0
+  expect failed.size + doubted.size == 0
 }

@@ -7,10 +7,10 @@ import ./blocks { Block }
 import ./ends { Ends, flush_request_start }
 import ./journey { Journey, Step, Timing }
 import ./nanos { Nanos, Stamp }
-import ./outcome { Facts, Failure, Finished, Progress, Return, Tally, Unfinished }
+import ./outcome { Facts, FailedPart, Failure, Finished, Progress, Return, Tally, Unfinished }
 import ./slots { flush_size }
 import ./spans { Span }
-import ./trace { Event }
+import ./trace { Event, Kind }
 
 // One send of a flush, with its line and the time until it completed or was requeued.
 pub data Flush { line: Int, span: Span, is_ambiguous: Bool, is_requeued: Bool = false }
@@ -192,6 +192,10 @@ fn Flushes.end(edit self, line: Int, start: Block, error: Int, now: Stamp) -> Li
   failure: Failure? = if error == 0 { none } else { Failure { code: error, line } }
   ending = @ends.end(start, failure, now)
   if ending is :of_send(finished) { return finished }
+  if ending is :of_failed_write {
+    @unmatched.add(line)
+    return []
+  }
 
   was_expected = start == flush_request_start and @askers.take_end()
   if ending is :of_nothing and not was_expected { @unmatched.add(line) }
@@ -205,11 +209,7 @@ pub fn Flushes.follow_up(edit self, line: Int, event: Event, progress: Progress)
   }
 
   :complete(range, _) = event.action else return
-  for part in progress.failed {
-    if part.is_forced { @ends.note_failure(part.start) }
-    if part.flushes_first { @abandon_one() }
-  }
-
+  if not progress.failed.is_empty() { @note_failures(event.kind, progress.failed) }
   if progress.is_guess and event.kind is :write and @has_flushed_writes {
     @askers.add()
     @ends.doubt(range.start)
@@ -229,6 +229,17 @@ pub fn Flushes.follow_up(edit self, line: Int, event: Event, progress: Progress)
   if has_other_work {
     @ends.expect_at_once(range.start, line)
     if range.start == flush_request_start { @askers.expect_end() }
+  }
+}
+
+// `parts` are those that one event has failed in the host, in the order of their blocks.
+fn Flushes.note_failures(edit self, kind: Kind, parts: [FailedPart]) {
+  var requests = Set<Int>()
+  for part in parts {
+    if part.is_forced { @ends.note_failure(part.start) }
+    if part.flushes_first { @abandon_one() }
+    if kind is :write and not requests.has(part.request) { @ends.expect_error(part.start) }
+    requests.add(part.request)
   }
 }
 

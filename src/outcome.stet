@@ -66,7 +66,7 @@ pub data Pieces {
 pub data Part { request: Int, send: Int, flushes_first: Bool, is_forced: Bool }
 
 // Some blocks that have failed in the host.
-pub data FailedPart { start: Block, flushes_first: Bool, is_forced: Bool }
+pub data FailedPart { request: Int, start: Block, flushes_first: Bool, is_forced: Bool }
 
 // How many of a send's blocks have left the drive. The send is named by its line.
 pub data Return { send: Int, blocks: Int }

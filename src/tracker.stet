@@ -236,10 +236,11 @@ fn flushed_part(open: Requests, move: Move) -> Part? {
 }
 
 fn failed_part(open: Requests, move: Move) -> FailedPart? {
-  Facts { flushes_first, is_forced, .. } = open.facts(try move.owner?.request)
+  request = try move.owner?.request
+  Facts { flushes_first, is_forced, .. } = open.facts(request)
   if not flushes_first and not is_forced { return none }
 
-  FailedPart { start: move.blocks.start, flushes_first, is_forced }
+  FailedPart { request, start: move.blocks.start, flushes_first, is_forced }
 }
 
 fn is_flagged(open: Requests, piece: PieceId?) -> Bool {
