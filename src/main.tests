@@ -520,6 +520,64 @@ test "a flush fails in the host, whether or not it was ever sent" with scenarios
   })
 }
 
+test "a forced flush request waits for its second flush, and takes its end's error" with scenarios {
+  events: List<Str> = [
+    "0.000 Q FWFS [sync]",
+    "0.000 D FN [sync]",
+    "0.001 C FN 0 [0]",
+    "0.001 D FN [sync]",
+    "0.091 C FN 0 [-5]",
+    "0.091 C WS 0 [-5]",
+  ]
+  with_tool(() => {
+    expect report_of("", events) == """
+      Device 8,0: 1 request finished, 1 slow (10ms or more), 0 unfinished
+        Mean: 90.000 ms in the host, 0.000 ms requeued, 1.000 ms in the drive
+        Slowest: 91.000 ms
+
+      Stall 1 of 1: 91.000 ms from 0.000000000 s, 1 request
+        Cause: a flush (1 request)
+        Mean: 90.000 ms in the host, 0.000 ms requeued, 1.000 ms in the drive
+        Flush on line 4: 90.000 ms in the drive, held 1 request
+        Flush on line 2: 1.000 ms in the drive, held 1 request
+        line  request  process  total ms    host  requeued  drive  held by flush  notes
+           1  flush    sync       91.000  90.000     0.000  1.000         91.000  FAILED with error -5
+
+      """
+  })
+}
+
+test "it finishes at its end even with one flush, and is unfinished without one" with scenarios {
+  events: List<Str> = [
+    "0.000 Q FWFS [sync]",
+    "0.000 D FN [sync]",
+    "0.020 C FN 0 [0]",
+    "0.0205 C WS 0 [0]",
+    "0.100 Q FWFS [sync]",
+    "0.100 D FN [sync]",
+    "0.101 C FN 0 [0]",
+  ]
+  with_tool(() => {
+    expect report_of("", events) == """
+      Device 8,0: 1 request finished, 1 slow (10ms or more), 1 unfinished
+        Mean: 0.500 ms in the host, 0.000 ms requeued, 20.000 ms in the drive
+        Slowest: 20.500 ms
+
+      Stall 1 of 1: 20.500 ms from 0.000000000 s, 1 request
+        Cause: a flush (1 request)
+        Mean: 0.500 ms in the host, 0.000 ms requeued, 20.000 ms in the drive
+        Flush on line 2: 20.000 ms in the drive, held 1 request
+        line  request  process  total ms   host  requeued   drive  held by flush  notes
+           1  flush    sync       20.500  0.500     0.000  20.000         20.000
+
+      Unfinished when the trace ended at 0.101000000 s
+        line  request  process  age ms  blocks in host  in drive  notes
+           5  flush    sync      1.000               0         0  waiting for its flush to end
+
+      """
+  })
+}
+
 test "a request that takes exactly --slow is slow" with scenarios {
   with_tool(() => {
     expect report_of("--slow 42ms", split_read).contains(" 1 slow ")
