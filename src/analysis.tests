@@ -22,7 +22,7 @@ fn any_event(edit rng: random.Rng) -> Text {
   error = [0, 0, 0, -5, -110][rng.below(5)]
   match rng.below(8) {
     0 => "X W {start} / {start + size} [fio]"
-    1 => "{letter} FN [{error}]"
+    1 => "{letter} {["FN", "FWFS"][rng.below(2)]} [{error}]"
     2 => "C W {start} [{error}]"
     3 => "{letter} FWF {start} + {size} [{error}]"
     else => "{letter} W {start} + {size} [{error}]"

@@ -108,6 +108,7 @@ pub data Flush {
   times: Cell = Cell { request: 0, block: 0 },
   sends: List<(Int, Int, Int)> = [],  // The line, start and end of each that has come back.
   requests: List<Int> = [],
+  second_of: Size = 0,  // How many forced flush requests have had one already, and need this too.
   has_had_rival: Bool = false,  // Another may have been in the drive with it.
   // A flush was sent in its life that may have been for any of several.
   is_contested: Bool = false,
@@ -147,6 +148,7 @@ pub data Setup {
   overlaps_flushes: Bool,
   is_cut_short: Bool,
   fails_in_host: Bool,
+  forces_flushes: Bool = false,  // Some of the flush requests are forced.
 }
 
 pub fn setup_of(seed: Size, fails_in_host: Bool = false) -> Setup {
@@ -263,10 +265,11 @@ fn Machine.flush_requests(self, flush: Flush) -> List<Int> {
 fn Machine.queue_flush(edit self) {
   drive = @rng.below(2)
   line = @lines.size + 1
-  facts = Facts { line, work: :flush, process: "sync" }
+  is_forced = @setup.forces_flushes and @one_in(2)
+  facts = Facts { line, work: :flush, process: "sync", is_forced }
   @truths[line] = Truth { drive, facts, queued: @now, blocks_left: 1 }
   _ = @ask_for_flush(drive, line)
-  @emit(drive, "Q FWS [sync]")
+  @emit(drive, "Q {flags_of(true, :write, is_forced)} [sync]")
 }
 
 fn Machine.end(edit self, index: Size) {
@@ -297,7 +300,7 @@ fn Machine.end(edit self, index: Size) {
 // Whether more than one piece of work may seem to be waiting for a flush.
 fn Machine.is_crowded(self, drive: Size) -> Bool {
   open = @flushes.filter(flush => flush.drive == drive and flush.stage is not :completed)
-  @unsure_owed.has(drive) or open.sum(flush => flush.requests.size) > 1
+  @unsure_owed.has(drive) or open.sum(flush => flush.requests.size + flush.second_of) > 1
 }
 
 fn Machine.is_at_rest(self, drive: Size) -> Bool {
@@ -385,10 +388,43 @@ fn Machine.finish_flush(edit self, index: Size, error: Failure?) {
     @names.push(Name { drive: flush.drive, start: 0, work: @lines.size })
   }
 
+  // If it's unclear which flush was a forced request's first, so is how many more that will need.
+  if may_seem_requested and @awaits_first_flush(flush.drive) {
+    @never_at_rest.add(flush.drive)
+    @unsure_owed.add(flush.drive)
+  }
+
   for request in @flush_requests(flush) {
     @note_completed(Cell { ..flush.times, request }, error)
-    @ends.push(End { drive: flush.drive, start: 0 })
+    var end = End { drive: flush.drive, start: 0 }
+    if @truths[request].facts.is_forced and error?.is_in_host != true { end = @force(request) }
+    @ends.push(end)
   }
+}
+
+// Whether any forced flush request does.
+fn Machine.awaits_first_flush(self, drive: Size) -> Bool {
+  @truths.any((_, truth) => {
+    is_forced_flush = truth.facts.work is :flush and truth.facts.is_forced
+    truth.drive == drive and is_forced_flush and truth.blocks_left > 0
+  })
+}
+
+// Returns the end of a forced flush request whose first flush has completed. The trace doesn't show
+// whether a second is to come.
+fn Machine.force(edit self, request: Int) -> End {
+  drive = @truths[request].drive
+  var end = End { drive, start: 0, forced_writes: Set.of([request]) }
+  @names.push(Name { drive, start: 0, work: @lines.size, requests: end.forced_writes })
+  if drive == 0 {
+    second = @next_flush(drive)
+    @flushes[second].second_of += 1
+    end.needs_flushes = [second]
+  } else {
+    @unsure_owed.add(drive)
+  }
+
+  end
 }
 
 fn Machine.work_on_a_flush(edit self, index: Size) {
@@ -434,10 +470,10 @@ pub fn Machine.is_unended(self, line: Int) -> Bool {
 pub fn Machine.may_be_flagged(self, line: Int) -> Bool {
   truth = @truths[line]
   if truth.facts.work is :flush {
-    return @has_rival_writes(truth.drive)
-      or @flushes.any(
-        flush => flush.requests.has(line) and (flush.has_had_rival or flush.is_contested)
-      )
+    is_flush_in_doubt = @flushes.any(
+      flush => flush.requests.has(line) and (flush.has_had_rival or flush.is_contested)
+    )
+    if is_flush_in_doubt or @has_rival_writes(truth.drive) { return true }
   }
 
   own_work = @names.filter(name => name.requests.has(line)).map(name => name.work)

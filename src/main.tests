@@ -1265,6 +1265,7 @@ fn expect_plain_report(setup: Setup, options: plain_report.Options) {
       device: "{id.major},{id.minor}",
       finished: device.slow,
       unfinished: device.unfinished(),
+      flushed: truth.checked_flushed(world, device),
       flushes: device.flushes.returned,
       unmatched: truth.unmatched_lines(world, id),
       outstanding: device.flushes.outstanding().map(send => send.line),
@@ -1323,6 +1324,17 @@ test "so it is on many more traces" with scenarios {
       }
 
       expect_plain_report(machine.setup_of(seed, fails_in_host), options)
+    }
+  })
+}
+
+test "and with forced flush requests" with scenarios {
+  set_time_limit(120s)
+  with_tool(() => {
+    for seed in 0..400 {
+      setup = Setup { ..machine.setup_of(seed, seed % 11 < 5), forces_flushes: true }
+      options = plain_report.Options { slow_ms: 1, stalls: 20, rows: 20, depth: 1 + seed / 4 % 3 }
+      expect_plain_report(setup, options)
     }
   })
 }

@@ -11,6 +11,7 @@ pub data History {
   device: Text,
   finished: List<Finished>,
   unfinished: List<Unfinished>,
+  flushed: List<Int>,  // The flush requests that have had their first flush.
   flushes: List<Flush>,
   unmatched: List<Int>,    // The lines of the events that match no request,
   outstanding: List<Int>,  // and of the flushes that never completed.
@@ -278,7 +279,12 @@ fn unfinished_lines(history: History, options: Options) -> List<Text> {
   ]
   rows = history.unfinished.sorted_by(request => request.facts.line).map(request => {
     age = millis(history.end - request.queued)
-    is_written = request.facts.is_forced and request.in_host + request.in_drive == 0
+    is_written = if request.facts.work is :flush {
+      history.flushed.has(request.facts.line)
+    } else {
+      request.facts.is_forced and request.in_host + request.in_drive == 0
+    }
+
     notes: List<Text> = if is_written { ["waiting for its flush to end"] } else { [] }
     row(request.facts, [age, "{request.in_host}", "{request.in_drive}"], notes)
   })

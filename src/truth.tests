@@ -3,7 +3,7 @@ import ./analysis { Analysis, Device }
 import ./blocks { Blocks }
 import ./flushes { Flushes }
 import ./machine { Cell, Load, Machine, Setup, Truth, drive_ids }
-import ./outcome { Finished, Unfinished }
+import ./outcome { Facts, Finished, Unfinished }
 import ./trace { DeviceId }
 
 // Keeps every request, however quick.
@@ -145,6 +145,19 @@ pub fn checked_completions(world: Machine, id: DeviceId) -> Set<Int> {
   times
 }
 
+// Likewise for the unfinished flush requests that it takes to have had their first flush.
+pub fn checked_flushed(world: Machine, device: Device) -> List<Int> {
+  waiting = device.flushes.unfinished().map(request => request.facts.line)
+  var lines = List<Int>()
+  for request in device.unfinished().filter(each => each.facts.work is :flush) {
+    Facts { line, ambiguity, .. } = request.facts
+    if ambiguity is none { expect waiting.has(line) == not world.is_unended(line) }
+    if not waiting.has(line) { lines.push(line) }
+  }
+
+  lines
+}
+
 pub fn line_times(world: Machine) -> List<Int> {
   var found = Analysis.new(0s), times = List<Int>()
   for line in world.lines {
@@ -186,6 +199,14 @@ test "and in many where the host fails some of the work" {
   set_time_limit(120s)
   for seed in 0..10_000 {
     _ = checked_analysis(machine.run(machine.setup_of(seed, fails_in_host: true)))
+  }
+}
+
+test "and in many where some flush requests are forced" {
+  set_time_limit(120s)
+  for seed in 0..10_000 {
+    setup = machine.setup_of(seed, fails_in_host: seed % 11 < 5)
+    _ = checked_analysis(machine.run(Setup { ..setup, forces_flushes: true }))
   }
 }
 
