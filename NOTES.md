@@ -59,8 +59,11 @@ None.
 - A flush's own time is flagged if another may have been in the drive with it. A requeue while other
   work may be waiting may be of a flush that was never sent, so it leaves that doubt until a flush is
   sent with only one thing waiting.
-- A flush request finishes with its flush, and a write that only has a flush before it finishes with
-  its blocks. Their ends add no time and no error.
+- A flush request that isn't forced finishes with its flush, and a write that only has a flush before it
+  finishes with its blocks. Their ends add no time and no error.
+- After its first flush, a forced flush request waits for an end of its own, which names block 0. The
+  rules for a forced write's wait after its blocks are its rules too, so it waits for nothing if that
+  flush failed in the host. The flags FF are a flush that isn't forced.
 - A forced (FUA) write that the drive doesn't force itself finishes after the flush that follows it.
   That wait is host time, held by the flush. Each of its sends has one end, a C line that names just
   the start of the send or of a part of it that completed, and the write finishes at the last end.

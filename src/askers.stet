@@ -6,11 +6,18 @@
 pub type Askers {
   pub readonly at_most: Size = 0,
   ends_to_come: Size = 0,  // Those of flush requests, and any that look the same.
+  has_unseen: Bool = false,
 }
 
 pub fn Askers.new() -> Askers { Askers {} }
 
 pub fn Askers.add(edit self) { @at_most += 1 }
+
+// Adds one that may ask at any time, so that the ends can no longer show how many are waiting.
+pub fn Askers.add_unseen(edit self) {
+  @at_most += 1
+  @has_unseen = true
+}
 
 // The flush may be for work from before the trace.
 pub fn Askers.serve_one(edit self) { @at_most = max(@at_most - 1, 0) }
@@ -28,5 +35,7 @@ pub fn Askers.take_end(edit self) -> Bool {
 // Call this when no write can be waiting for a flush. It never counts fewer than `known`. An
 // `abandoned` flush is for a write that has failed, and so will serve nobody.
 pub fn Askers.recount(edit self, known: Size, abandoned: Size) {
-  @at_most = min(@at_most, max(@ends_to_come + abandoned, known))
+  if not @has_unseen {
+    @at_most = min(@at_most, max(@ends_to_come + abandoned, known))
+  }
 }

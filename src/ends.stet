@@ -2,7 +2,8 @@
 //
 // Where a drive can't force a write to the medium, the host sends a plain write and then a flush.
 // So a send isn't over when its blocks complete, but at a later event, its end. That names only one
-// block: where the send starts, or if it completed in parts, where any of those does.
+// block: where the send starts, or if it completed in parts, where any of those does. A forced
+// flush request counts as a write here, and its first flush as its send.
 import sorted { SortedMap }
 import ./blocks { Block }
 import ./journey { Timing }
@@ -11,6 +12,11 @@ import ./outcome { Facts, Failure, Finished, Unfinished }
 
 // A request for nothing but a flush has no blocks, and this is what its end names.
 pub const flush_request_start = 0
+
+// The forced flush requests that one flush serves each have an end, so those are told apart.
+pub data SendId { line: Int, flush_request: Int = 0 }
+
+SendId is Ordered
 
 // A write is listed once for each of its parts.
 data Send { starts: List<Block> = [], writes: List<Int> = [], is_guessed: Bool = false }
@@ -69,11 +75,11 @@ fn Write.amend(self, edit facts: Facts) {
 // Ends that will follow the completion on `line` with no flush between, and are no forced write's.
 data Due { count: Size, line: Int }
 
-// Sends and writes are named by their lines.
+// Writes are named by their lines.
 pub type Ends {
-  sends: Map<Int, Send> = Map(),
-  by_start: SortedMap<(Int, Int), ()> = SortedMap.new(),  // Each start of each send, and the send.
-  requeued: Map<Block, Int> = Map(),  // Sends that are partly done, by where the rest starts.
+  sends: Map<SendId, Send> = Map(),
+  by_start: SortedMap<(Int, SendId), ()> = SortedMap.new(),  // Each start of each send.
+  requeued: Map<Block, SendId> = Map(),  // Those partly done, by where the rest starts.
   writes: Map<Int, Write> = Map(),
   due: Map<Block, Due> = Map(),
   failed: Map<Block, Int> = Map(),  // How many writes failed in the host there, and haven't ended.
@@ -85,7 +91,7 @@ pub type Ends {
 pub fn Ends.new() -> Ends { Ends {} }
 
 // Notes that a part of a send, which begins at `start`, has completed some of a forced write.
-pub fn Ends.expect_after_flush(edit self, start: Block, send: Int, write: Int) {
+pub fn Ends.expect_after_flush(edit self, start: Block, send: SendId, write: Int) {
   if @requeued.swap_remove(start) is some(earlier) { @resume(earlier, send) }
 
   is_new_start = @sends.get_or_insert(send, Send {}).starts.last() != start
@@ -99,7 +105,7 @@ pub fn Ends.expect_after_flush(edit self, start: Block, send: Int, write: Int) {
   @writes.get_or_insert(write, Write {}).open_parts += 1
 }
 
-pub fn Ends.note_requeue(edit self, start: Block, send: Int) {
+pub fn Ends.note_requeue(edit self, start: Block, send: SendId) {
   if @sends.has(send) { @requeued[start] = send }
 }
 
@@ -107,18 +113,18 @@ pub fn Ends.note_requeue(edit self, start: Block, send: Int) {
 pub fn Ends.note_failure(edit self, start: Block) { @requeued.swap_remove(start) }
 
 // The rest of a send has been sent again, and one end will do for both.
-fn Ends.resume(edit self, earlier: Int, line: Int) {
-  if not @sends.has(earlier) or @sends.has(line) { return }
+fn Ends.resume(edit self, earlier: SendId, later: SendId) {
+  if not @sends.has(earlier) or @sends.has(later) { return }
 
   var send = @take_send(earlier)
   send.starts.truncate(1)
-  _ = @by_start.put((send.starts[0], line), ())
-  @sends[line] = send
+  _ = @by_start.put((send.starts[0], later), ())
+  @sends[later] = send
 }
 
-fn Ends.take_send(edit self, line: Int) -> Send {
-  send = @sends.swap_remove(line) else panic("only a send that's open is taken")
-  for start in send.starts { _ = @by_start.remove((start, line)) }
+fn Ends.take_send(edit self, id: SendId) -> Send {
+  send = @sends.swap_remove(id) else panic("only a send that's open is taken")
+  for start in send.starts { _ = @by_start.remove((start, id)) }
   send
 }
 
@@ -173,8 +179,8 @@ pub fn Ends.end(edit self, start: Block, error: Failure?, now: Stamp) -> Ending 
     }
   }
 
-  line = @oldest_at(start) else return :of_nothing
-  send = @take_send(line)
+  oldest = @oldest_at(start) else return :of_nothing
+  send = @take_send(oldest)
   if send.is_guessed { @has_guessed = true }
   for other in send.starts {
     if send.is_guessed and other != start { @doubt(other) }
@@ -206,7 +212,13 @@ pub fn Ends.unfinished(self, take in_flight: List<Unfinished>) -> List<Unfinishe
   var all = in_flight
   for _, write in writes {
     Finished { facts, timing, .. } = write.held else continue
-    all.push(Unfinished { facts, queued: timing.queued, in_host: 0, in_drive: 0 })
+    all.push(Unfinished {
+      facts,
+      queued: timing.queued,
+      in_host: 0,
+      in_drive: 0,
+      lacks_only_end: true,
+    })
   }
 
   for edit request in all {
@@ -226,8 +238,8 @@ fn Ends.release_if_over(edit self, line: Int) -> Finished? {
   request
 }
 
-fn Ends.oldest_at(self, start: Block) -> Int? {
-  (first_start, send) = (try @by_start.iter().at_least((start, Int.min_value())).first()).key
+fn Ends.oldest_at(self, start: Block) -> SendId? {
+  (first_start, send) = (try @by_start.iter().at_least((start, SendId { line: 0 })).first()).key
   if first_start == start { send } else { none }
 }
 

@@ -4,7 +4,7 @@
 // serve all the requests that are waiting, which is a guess unless only one thing can be waiting.
 import ./askers { Askers }
 import ./blocks { Block }
-import ./ends { Ends, flush_request_start }
+import ./ends { Ends, SendId, flush_request_start }
 import ./journey { Journey, Step, Timing }
 import ./nanos { Nanos, Stamp }
 import ./outcome { Facts, FailedPart, Failure, Finished, Progress, Return, Tally, Unfinished }
@@ -65,7 +65,9 @@ pub fn Flushes.apply(edit self, line: Int, event: Event) -> Progress {
       if event.flushes_first { @askers.add() }
       if event.flushes_first or event.is_forced { @has_flushed_writes = true }
     }
-    :queue_flush(process) => @queue(Facts { line, work: :flush, process }, event.stamp())
+    :queue_flush(process) => {
+      @queue(Facts { line, work: :flush, process, is_forced: event.is_forced }, event.stamp())
+    }
     :send_flush => @send(line, event.stamp())
     :requeue_flush => return @requeue(line, event.stamp())
     :complete_flush(error) => return @complete(line, error, event.stamp())
@@ -99,8 +101,9 @@ fn Flushes.take_from_host(edit self, line: Int, now: Stamp) -> Command {
   command.sent = now.time
 
   // It may be for any of those that are waiting, even if it's taken for a resend.
-  flag_all(edit @waiters)
-  if @askers.at_most > 1 { flag_all(edit command.waiters) } else { @may_hide_one = false }
+  is_contested = @askers.at_most > 1
+  flag_all(edit @waiters, edit @askers)
+  if is_contested { flag_all(edit command.waiters, edit @askers) } else { @may_hide_one = false }
 
   // Any before the last were marked when the last was sent.
   if @in_drive.size > 0 { @in_drive[@in_drive.size - 1].is_ambiguous = true }
@@ -118,10 +121,13 @@ fn Flushes.next_command(edit self, line: Int, now: Stamp) -> Command {
 }
 
 // Those that are flagged already come first.
-fn flag_all(edit waiters: List<Waiter>) {
+fn flag_all(edit waiters: List<Waiter>, edit askers: Askers) {
   for edit waiter in reverse waiters {
     if waiter.facts.ambiguity is not none { return }
     waiter.facts.flag(:which_flush)
+
+    // Any flush may now be its first, so it may ask for its second at any time.
+    if waiter.facts.is_forced { askers.add_unseen() }
   }
 }
 
@@ -173,39 +179,50 @@ fn Flushes.fail_in_host(edit self, line: Int, error: Int, now: Stamp) -> Progres
   Progress { finished: @finish(command, line), is_from_drive: not has_work }
 }
 
-// Returns the requests of a flush that `line` has completed.
+// Returns the requests that finish with a flush that `line` has completed.
 fn Flushes.finish(edit self, take command: Command, line: Int) -> List<Finished> {
   if command.is_asked_for { @askers.serve_one() } else { @unmatched.add(line) }
   @abandoned = min(@abandoned, @out_count())
   may_serve_others = @waiters.first()?.facts.ambiguity is not none
   if command.is_ambiguous or may_serve_others { @ends.note_unknown_flush() }
   @ends.note_flush(command.line)
-  for edit waiter in command.waiters {
-    @ends.expect_at_once(flush_request_start, line)
-    if command.is_ambiguous { waiter.facts.flag(:which_flush) }
-  }
+  if command.is_ambiguous { flag_all(edit command.waiters, edit @askers) }
+  for waiter in command.waiters { @expect_end(waiter.facts, command.line, line) }
+  command.waiters.filter_map(waiter => @ends.hold_back(Finished.of(waiter.facts, waiter.journey)))
+}
 
-  command.waiters.map(waiter => Finished.of(waiter.facts, waiter.journey))
+// Notes what's still to come for a request whose flush, sent on `send`, has completed on `line`.
+fn Flushes.expect_end(edit self, request: Facts, send: Int, line: Int) {
+  if request.is_forced and request.error?.is_in_host != true {
+    id = SendId { line: send, flush_request: request.line }
+    @ends.expect_after_flush(flush_request_start, id, request.line)
+    if request.ambiguity is none { @askers.add() }  // Otherwise it was counted when it was flagged.
+  } else {
+    @ends.expect_at_once(flush_request_start, line)
+  }
 }
 
 fn Flushes.end(edit self, line: Int, start: Block, error: Int, now: Stamp) -> List<Finished> {
   failure: Failure? = if error == 0 { none } else { Failure { code: error, line } }
-  ending = @ends.end(start, failure, now)
-  if ending is :of_send(finished) { return finished }
-  if ending is :of_failed_write {
-    @unmatched.add(line)
-    return []
+  match @ends.end(start, failure, now) {
+    :of_send(finished) => {
+      if finished.any(request => request.facts.work is :flush) { _ = @askers.take_end() }
+      return finished
+    }
+    :of_failed_write => @unmatched.add(line)
+    :of_other_work => if start == flush_request_start { _ = @askers.take_end() }
+    :of_nothing => if start != flush_request_start or not @askers.take_end() {
+      @unmatched.add(line)
+    }
   }
 
-  was_expected = start == flush_request_start and @askers.take_end()
-  if ending is :of_nothing and not was_expected { @unmatched.add(line) }
   []
 }
 
 // Notes what's still to come after an event for writes that involve a flush.
 pub fn Flushes.follow_up(edit self, line: Int, event: Event, progress: Progress) {
   if event.action is :requeue(rest) {
-    for part in progress.flushed { @ends.note_requeue(rest.start, part.send) }
+    for part in progress.flushed { @ends.note_requeue(rest.start, SendId { line: part.send }) }
   }
 
   :complete(range, _) = event.action else return
@@ -219,7 +236,7 @@ pub fn Flushes.follow_up(edit self, line: Int, event: Event, progress: Progress)
   for part in progress.flushed {
     if part.is_forced and not event.is_forced {
       needs_flush = true
-      @ends.expect_after_flush(range.start, part.send, part.request)
+      @ends.expect_after_flush(range.start, SendId { line: part.send }, part.request)
     } else if part.flushes_first {
       has_other_work = true
     }

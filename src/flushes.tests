@@ -138,6 +138,48 @@ test "a flush that fails in the host is unmatched only if nothing asked for it" 
   expect follow(["Q FW 8 + 8", "C FN 0 [-5]"]).flushes.unmatched.count == 0
 }
 
+// Returns the line on which each flush request finished, and its flag.
+fn Run.finishes(self) -> List<(Int, Ambiguity?)> {
+  @finished.map(each => (Int(each.timing.finished), each.facts.ambiguity))
+}
+
+test "only a forced request waits for its end" {
+  (queue, line) = each(("Q FWS", 3), ("Q FF", 3), ("Q FWFS", 4), ("Q FNF", 4))
+  expect follow([queue, "D FN", "C FN 0", "C WS 0"]).finishes() == [(line, none)]
+}
+
+test "it does so after an error from the drive, but not once it has failed in the host" {
+  expect follow(["Q FWFS", "D FN", "C FN 0 [-5]", "C WS 0 [-5]"]).finishes() == [(4, none)]
+
+  run = follow(["Q FWFS", "C FN 0 [-5]", "C WS 0 [-5]"])
+  expect run.finishes() == [(2, none)] and run.flushes.unmatched.count == 0
+}
+
+test "forced requests that share a flush each have an end" {
+  run = follow(["Q FWFS", "Q FWFS", "D FN", "C FN 0", "C WS 0", "C WS 0"])
+  expect run.finishes() == [(5, :which_flush), (6, :which_flush)]
+}
+
+test "a forced request's second flush may be taken for another's, until it has ended" {
+  first: List<Str> = ["Q FWFS", "D FN", "C FN 0"]
+  second: List<Str> = ["Q FWS", "D FN", "C FN 0"]
+  expect follow(first + second).finishes() == [(6, :which_flush)]
+  expect follow(first + ["C WS 0"] + second).finishes() == [(4, none), (7, none)]
+}
+
+test "and so it may if the request only seemed to fail in the host" {
+  run = follow([
+    "Q FWFS", "Q FW 8 + 8", "C FN 0 [-5]", "C W 8 + 8 [-5]", "D FN", "C FN 0",
+    "Q FWS", "D FN", "C FN 0",
+  ])
+  expect run.finishes() == [(3, :which_flush), (9, :which_flush)]
+}
+
+test "or if its first was taken for another's, and then a requeue may be of its second" {
+  run = follow(["Q FWS", "D FN", "R FN 0", "Q FWFS", "D FN", "C FN 0", "D FN", "R FN 0"])
+  expect run.flushes.returned.last()?.is_ambiguous == true
+}
+
 test "a write that has failed in the host waits for no flush" {
   failed: List<Str> = ["Q FWF 8 + 8", "C W 8 + 8 [-5]"]
   expect follow(failed + ["Q FWS", "D FN", "C FN 0"]).results() == [(3, 4, 5, none)]

@@ -82,7 +82,13 @@ pub data Progress {
 }
 
 // The counts are of its blocks that haven't completed.
-pub data Unfinished { facts: Facts, queued: Nanos, in_host: Int, in_drive: Int }
+pub data Unfinished {
+  facts: Facts,
+  queued: Nanos,
+  in_host: Int,
+  in_drive: Int,
+  lacks_only_end: Bool = false,  // It's forced, and its blocks or its first flush have completed.
+}
 
 // The lines that something is true of.
 pub data Tally { count: Int = 0, first_line: Int? = none }

@@ -242,11 +242,8 @@ fn piece_notes(request: Finished) -> List<Text> {
   all
 }
 
-// Only a forced write can be unfinished with none of its blocks left.
 fn wait_notes(request: Unfinished) -> List<Text> {
-  if request.facts.work is :flush or request.in_host > 0 or request.in_drive > 0 { return [] }
-
-  ["waiting for its flush to end"]
+  if request.lacks_only_end { ["waiting for its flush to end"] } else { [] }
 }
 
 fn notes(facts: Facts) -> List<Text> {

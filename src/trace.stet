@@ -103,7 +103,7 @@ fn parse_event(text: [u8]) -> Line? {
   flags = words.next()
   kind = try parse_kind(flags)
   flushes_first = flags.starts_with("F")
-  is_forced = flags[1..].has('F')
+  is_forced = flags != "FF" and flags[1..].has('F')  // In FF, the second is the kind.
   action = try parse_action(letter, kind, flushes_first, words.rest)
   :event(Event { device, time, pid, kind, flushes_first, is_forced, action })
 }

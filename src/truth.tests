@@ -55,7 +55,13 @@ fn check_unfinished(request: Unfinished, world: Machine) {
   }
 
   expect truth.timing() is none or world.is_unended(request.facts.line)
-  expect request == Unfinished { facts: truth.facts, queued: truth.queued, in_host, in_drive }
+  expect request == Unfinished {
+    facts: truth.facts,
+    queued: truth.queued,
+    in_host,
+    in_drive,
+    lacks_only_end: truth.blocks_left == 0,
+  }
 }
 
 fn check_device(device: Device, world: Machine, drive: Size) {
