@@ -693,6 +693,11 @@ fn Machine.fail_blocks(edit self, take command: Command, count: Int) {
   if requests.any(line => @truths[line].has_had_rival) {
     start = command.cells[0].block
     @names.push(Name { drive: command.drive, start, work: @lines.size, requests })
+
+    // Or the blocks may seem to be shared out differently, so that any is a write's first to fail.
+    for cell in command.cells {
+      @names.push(Name { drive: command.drive, start: cell.block, work: @lines.size })
+    }
   }
 
   if command.flushes_first or command.is_forced { @end_failure(command) }
