@@ -833,6 +833,71 @@ test "requeued time isn't time behind a full queue, and a hung drive still comes
   })
 }
 
+test "a send that has completed frees its slot, though a larger send has its blocks"
+    with scenarios {
+  events: List<Str> = [
+    "0.000 Q R 0 + 8 [fio]",
+    "0.000 Q R 8 + 8 [fio]",
+    "0.000 D R 0 + 16 [fio]",
+    "0.001 Q R 8 + 8 [fio]",
+    "0.001 D R 8 + 8 [fio]",
+    "0.002 C R 8 + 8 [0]",
+    "0.003 Q R 96 + 8 [fio]",
+    "0.020 C R 0 + 16 [0]",
+    "0.023 D R 96 + 8 [fio]",
+    "0.024 C R 96 + 8 [0]",
+  ]
+  with_tool(() => {
+    expect report_of("--depth 2 --from 3ms", events) == """
+      Device 8,0 from 0.003000000 s: 1 request finished, 1 slow (10ms or more), 0 unfinished
+        Mean: 20.000 ms in the host, 0.000 ms requeued, 1.000 ms in the drive
+        Slowest: 21.000 ms
+        Drive queue: at most 1 of 2 taken, full for 0.000 ms
+
+      Stall 1 of 1: 21.000 ms from 0.003000000 s, 1 request
+        Cause: the host (1 request)
+        Mean: 20.000 ms in the host, 0.000 ms requeued, 1.000 ms in the drive
+        line  request      process  total ms    host  requeued  drive  held by flush  queue full  notes
+           7  read 96 + 8  fio        21.000  20.000     0.000  1.000          0.000       0.000
+
+      """
+  })
+}
+
+test "and a requeue of just its blocks is its own too" with scenarios {
+  events: List<Str> = [
+    "0.000 Q R 0 + 8 [fio]",
+    "0.000 Q R 8 + 8 [fio]",
+    "0.000 D R 0 + 16 [fio]",
+    "0.001 Q R 8 + 8 [fio]",
+    "0.001 D R 8 + 8 [fio]",
+    "0.002 R R 8 + 8 [0]",
+    "0.020 C R 0 + 16 [0]",
+    "0.021 D R 8 + 8 [fio]",
+    "0.022 C R 8 + 8 [0]",
+  ]
+  with_tool(() => {
+    expect report_of("--depth 2", events) == """
+      Device 8,0: 3 requests finished, 3 slow (10ms or more), 0 unfinished
+        Mean: 6.333 ms in the host, 0.333 ms requeued, 13.666 ms in the drive
+        Slowest: 21.000 ms
+        Drive queue: at most 2 of 2 taken, full for 1.000 ms
+        Finished requests whose match is ambiguous: 2, the first on line 2
+
+      Stall 1 of 1: 22.000 ms from 0.000000000 s, 3 requests
+        Cause: the drive (2 requests), with 1 more waiting in the host meanwhile
+        UNCERTAIN: the match is ambiguous for 2 requests
+        Mean: 6.333 ms in the host, 0.333 ms requeued, 13.666 ms in the drive
+        Pause: 20.000 ms from 0.000000000 s with no completion
+        line  request     process  total ms    host  requeued   drive  held by flush  queue full  notes
+           4  read 8 + 8  fio        21.000  19.000     1.000   1.000          0.000       0.000  1 requeue; AMBIGUOUS: shares blocks with line 2
+           1  read 0 + 8  fio        20.000   0.000     0.000  20.000          0.000       0.000  merged
+           2  read 8 + 8  fio        20.000   0.000     0.000  20.000          0.000       0.000  merged; AMBIGUOUS: shares blocks with line 4
+
+      """
+  })
+}
+
 test "a send beyond the depth makes a full queue uncertain, on its own device" with scenarios {
   input = """
     8,0 0 1 0.000000000 77 Q R 0 + 8 [fio]
