@@ -1,4 +1,6 @@
+import random
 import ./analysis { Analysis, Device }
+import ./blocks { Blocks }
 
 // Follows events such as "D FN". Each one's time, in nanoseconds, is its line's number.
 fn follow(events: [Str], depth: Depth) -> Device {
@@ -54,6 +56,49 @@ test "what wasn't in the drive frees nothing, and other commands take nothing" {
     "C N",
   )
   expect taken_after(["D R 0 + 8", "Q R 8 + 8", other]) == [1, 1, 1]
+}
+
+// A send of one block from each of some requests, with the line that sent it.
+data Merged { blocks: Blocks, requests: List<Int>, line: Int }
+
+test "sends that come back whole keep their own slots and times, however they overlap" (seed: u32) {
+  var rng = random.new(seed), events = List<Text>(), sends = List<Merged>(), taken = List<Int>()
+  var times = Map<Int, (Int, Int)>(), has_had_twins = false
+  for _ in 0..20 {
+    if sends.is_empty() or rng.below(2) == 0 {
+      start = rng.below(6)
+      blocks = Blocks { start, end: start + 1 + rng.below(4) }
+      if sends.any(send => send.blocks == blocks) { has_had_twins = true }
+
+      requests = List.filled_by(blocks.count(), i => events.size + 1 + i)
+      for block in blocks.start..blocks.end { events.push("Q R {block} + 1") }
+      taken.grow_to(events.size, sends.size)
+      events.push("D R {blocks.label()}")
+      sends.push(Merged { blocks, requests, line: events.size })
+    } else {
+      send = sends.remove(rng.below(sends.size))
+      if rng.below(3) == 0 {
+        events += ["R R {send.blocks.label()}", "D R {send.blocks.label()}"]
+        taken.push(sends.size)
+        sends.push(Merged { ..send, line: events.size })
+      } else {
+        events.push("C R {send.blocks.label()} [{-rng.below(2)}]")
+        for line in send.requests {
+          if not has_had_twins { times[line] = (send.line, events.size) }
+        }
+      }
+    }
+
+    taken.push(sends.size)
+  }
+
+  lines = events.map(event => event[..])
+  expect taken_after(lines) == taken
+
+  found = Map.of(follow(lines, 1).slow, request => (request.facts.line, request.timing))
+  for line, (sent, completed) in times {
+    expect found[line].sent == sent and found[line].completed == completed
+  }
 }
 
 test "only a send that makes more than the depth taken is beyond it" {
