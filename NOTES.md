@@ -20,6 +20,7 @@ None.
 9. `--depth` changes no request's other times or flags, and no stall's members.
 10. No completion from the drive falls inside a pause.
 11. `--from 0s` changes nothing but how each summary begins.
+12. A completion or requeue that names exactly what a send still has in the drive frees a slot.
 
 ## Other rules that a user would notice
 - Blocks are the trace's 512-byte sectors. Devices are followed apart, and so are reads, writes and
@@ -29,6 +30,9 @@ None.
 - Sequence numbers aren't used, and flushes aren't supposed to share one queue.
 - Two requests that have a block in common, and are in the host or in the drive at once, are both
   flagged. The guess is an exact fit, then a piece that needn't be cut, then the oldest.
+- But a completion or requeue that names exactly what a send still has in the drive takes all of that
+  send and nothing else. Among several such sends, the guess is one that's in a single piece, and then
+  the oldest.
 - Rule 4 supposes that the trace has every event, and none of the failures in README.md's limits. A
   lost completion leaves a request unfinished, or makes later ones for those blocks look slow, and
   they're flagged. A request that shares blocks with work from before the trace can get that work's

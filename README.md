@@ -119,6 +119,9 @@ on standard error, since they can spoil what's measured. That doesn't change the
 - When a write that's forced or has a flush before it fails in the host, the next end with an error at
   its first failed block is taken as that write's. If that end isn't traced, a later forced write that
   fails there can stay unfinished.
+- A completion or requeue that names exactly the blocks that one send still has in the drive is taken as
+  that send's. That remains a guess, since it may be a part of a larger send. Requests that share blocks
+  are flagged, but a wrong guess frees a slot early, and that has no flag.
 - With `--depth`, a lost completion holds a slot for good, so the queue looks fuller than it was.
 - Sends from before the trace aren't counted, so at first it can look emptier than it was.
 - Several hardware queues count as one, so one of them can be full while the device's isn't.
@@ -162,7 +165,7 @@ Of a finished request's times:
 With `--depth`:
 
 - Each send takes a slot, and keeps it while none of it comes back. That the slot is then freed at the
-  right time isn't proved: where sends share blocks, a slot can outlast its send.
+  right time is only tested.
 - The time full is exactly the time with N or more slots taken. A device has sends beyond the depth just
   when it had more than N taken at some point in the whole trace.
 - A read's, write's or discard's "queue full" is the time full while its last piece was in the host, and
@@ -185,8 +188,9 @@ only tested too, and supposes a trace with every event. They don't rule out a pa
 ## What's checked as it runs
 
 A piece's time never goes backward, a line queues only one request, and a piece is taken out of the
-host or the drive only if it's there. Only a send that has a slot comes back, and the time full never
-grows faster than the trace's clock. A failure of one of these stops the command.
+host or the drive only if it's there. A send that's taken to be all of an event has each of its blocks.
+Only a send that has a slot comes back, and the time full never grows faster than the trace's clock. A
+failure of one of these stops the command.
 
 ## What's only tested
 
@@ -203,6 +207,7 @@ grows faster than the trace's clock. A failure of one of these stops the command
   list of unfinished requests and the report's text. What's printed for that machine's traces is
   compared with a plain model's report, which takes the command's own guess for whatever is flagged or
   unmatched.
+- That an event which names exactly what a send has left is that send's, whatever else has its blocks.
 - With `--depth`: which slot each completion or requeue frees and when, that each event is given its own
   device's time full, and that flushes and unmatched completions cut pauses. The slots and the cuts are
   compared with what that machine's drives really did, where the trace leaves no doubt.

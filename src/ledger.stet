@@ -10,12 +10,13 @@ import ./outcome { Ambiguity, Facts, Finished }
 import ./pool { Entry, PieceId }
 import ./pools { PoolId, Pools }
 import ./requests { Note, Requests }
+import ./sends { Sends }
 import ./trace { Kind }
 
 // An event's place in the trace.
 pub data Instant { line: Int, stamp: Stamp }
 
-pub type Ledger { pub readonly requests: Requests, pub readonly pools: Pools }
+pub type Ledger { pub readonly requests: Requests, pub readonly pools: Pools, sends: Sends }
   // The pools invent no piece, hold none twice and lose none.
   claim has_only_pieces(@pools, @requests)
   claim has_no_piece_twice(@pools)
@@ -123,7 +124,9 @@ pub spec fn Ledger.is_unmoved(self, earlier: Ledger) -> Bool {
   }
 }
 
-pub fn Ledger.new() -> Ledger { Ledger { requests: Requests.new(), pools: Pools.new() } }
+pub fn Ledger.new() -> Ledger {
+  Ledger { requests: Requests.new(), pools: Pools.new(), sends: Sends.new() }
+}
 
 pub fn Ledger.queue(edit self, take facts: Facts, now: Stamp) {
   claim (old self).requests.work(old facts.line) is none
@@ -291,7 +294,8 @@ pub fn Ledger.advance(
   }
 
   from = PoolId { kind, stage: step.before }
-  shares = @pools.share_out(from, range)
+  named = if step.before is :in_drive { @sends.take_named(kind, range) } else { none }
+  shares = @pools.share_out(from, range, named)
   var moves = List<Move>()
   for index, share in shares {
     invariant @requests.keeps((old self).requests) and moves.size == index
@@ -347,7 +351,15 @@ pub fn Ledger.advance(
     block_has_entry(old self, line, block, from)
   }
 
+  if step is :send { @sends.add(now.line, kind, moves.map(move => move.blocks)) }
+  if step.before is :in_drive and named is none { take_parts(edit @sends, moves) }
   moves
+}
+
+fn take_parts(edit sent: Sends, from_drive: [Move]) {
+  for move in from_drive {
+    if move.entry_line is some(line) { sent.take_part(line, move.blocks) }
+  }
 }
 
 fn Ledger.move(edit self, kind: Kind, entry: Entry, step: Step, now: Instant) {

@@ -55,6 +55,13 @@ pub fn Pool.remove(edit self, entry: Entry) {
   if @entries.remove(entry.place()) != entry { panic("only an entry that was found is removed") }
 }
 
+// Returns the entry that has just these blocks and this line, unless it's doubted.
+pub fn Pool.get(self, blocks: Blocks, line: Int) -> Entry? {
+  claim if result is some(entry) { @has(entry) }
+
+  @entries.get(Entry { blocks, owner: none, line }.place())
+}
+
 // Returns the entries that overlap `range`, in the order of their starts. Of entries with the very
 // same blocks, it returns just the one whose turn it is, so a pile of them costs no more than one.
 pub fn Pool.overlapping(self, range: Blocks) -> List<Entry> {

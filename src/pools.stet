@@ -2,6 +2,7 @@
 import ./blocks { Block, Blocks }
 import ./journey { Stage }
 import ./pool { Entry, Pool, Share }
+import ./sends { Send }
 import ./trace { Kind }
 
 pub data PoolId { kind: Kind, stage: Stage }
@@ -53,7 +54,8 @@ pub fn Pools.overlapping(self, place: PoolId, range: Blocks) -> List<Entry> {
   if @by_id.get(place) is some(entries) { entries.overlapping(range) } else { [] }
 }
 
-pub fn Pools.share_out(self, place: PoolId, range: Blocks) -> List<Share> {
+// If the range is all that a send has left, pass that as `named`, and it gets every share.
+pub fn Pools.share_out(self, place: PoolId, range: Blocks, named: Send? = none) -> List<Share> {
   // Each of the range's blocks is in exactly one share.
   claim every share in result { range.contains(share.blocks) }
   claim every block: Block {
@@ -77,5 +79,9 @@ pub fn Pools.share_out(self, place: PoolId, range: Blocks) -> List<Share> {
     }
   }
 
-  pool.share_out(range, @overlapping(place, range))
+  send = named else return pool.share_out(range, @overlapping(place, range))
+  entries = @by_id[place]
+  shares = pool.share_out(range, send.pieces.filter_map(piece => entries.get(piece, send.line)))
+  if shares.any(share => share.entry is none) { panic("what a send has left is in the drive") }
+  shares
 }
