@@ -622,6 +622,44 @@ test "one device's completion doesn't finish another's request" with scenarios {
   })
 }
 
+test "a volume that's traced beside its drive finishes nothing" with scenarios {
+  input = """
+    253,0 0 1 0.000000000 77 Q R 0 + 16 [fio]
+      8,0 0 2 0.000000000 77 Q R 0 + 16 [fio]
+      8,0 0 3 0.000000000 77 D R 0 + 16 [fio]
+      8,0 0 4 0.001000000 0 C R 0 + 16 [0]
+    253,0 0 5 0.001000000 0 C R 0 + 16 [0]
+    253,0 0 6 0.010000000 77 Q R 8 + 16 [fio]
+      8,0 0 7 0.010000000 77 Q R 8 + 16 [fio]
+      8,0 0 8 0.010000000 77 D R 8 + 16 [fio]
+      8,0 0 9 0.030000000 0 C R 8 + 16 [0]
+    253,0 0 10 0.030000000 0 C R 8 + 16 [0]
+
+    """
+  with_tool(() => {
+    expect run_command("", input: input).stdout == """
+      Device 253,0: 0 requests finished, 0 slow (10ms or more), 2 unfinished
+        Events that match no request: 2, the first on line 5
+
+      Unfinished when the trace ended at 0.030000000 s
+        line  request      process  age ms  blocks in host  in drive  notes
+           1  read 0 + 16  fio      30.000              16         0  AMBIGUOUS: line 5 completes blocks that weren't sent
+           6  read 8 + 16  fio      20.000              16         0  AMBIGUOUS: shares blocks with line 1
+
+      Device 8,0: 2 requests finished, 1 slow (10ms or more), 0 unfinished
+        Mean: 0.000 ms in the host, 0.000 ms requeued, 10.500 ms in the drive
+        Slowest: 20.000 ms
+
+      Stall 1 of 1: 20.000 ms from 0.010000000 s, 1 request
+        Cause: the drive (1 request)
+        Mean: 0.000 ms in the host, 0.000 ms requeued, 20.000 ms in the drive
+        line  request      process  total ms   host  requeued   drive  held by flush  notes
+           7  read 8 + 16  fio        20.000  0.000     0.000  20.000          0.000
+
+      """
+  })
+}
+
 test "a trace that was cut short still gets a report" with scenarios {
   with_tool(() => {
     expect run_command("", input: trace_of(split_read) + "8,0 0 7 1.05 77 Q R 8 + 1")

@@ -1,21 +1,7 @@
 #!/bin/sh
 # Runs long traces through the built program, $PROGRAM, in the shapes that could make it slow.
 set -eu
-
-# Pipes what an awk program prints into the tool. `event` prints a line at `now`, in microseconds,
-# that ends with `error`. Any other arguments are the tool's.
-analyze() {
-  events=$1
-  shift
-  awk 'function event(text) {
-    printf "8,0 0 0 %d.%06d000 7 %s [%d]\n", now / 1000000, now % 1000000, text, error
-  }
-  BEGIN { '"$events"' }' | timeout 60 "$PROGRAM" "$@" > out
-}
-
-expect_text() {
-  grep -qF -- "$1" out || { echo "expected '$1', but got: $(cat out)"; exit 1; }
-}
+. "$(dirname "$0")/long_traces.sh"
 
 # A long test of split reads, in which the drive holds one of them.
 analyze 'for (i = 0; i < 300000; i++) {
