@@ -184,7 +184,7 @@ pub fn Ledger.flag_rivals(edit self, place: PoolId, move: Move) {
     block_has_entry(old self, line, block, place)
   }
 
-  flag_together(edit @requests, move.owner, @pools.overlapping(place, move.blocks))
+  flag_together(edit @requests, move.owner, @pools.rivals(place, move.blocks))
 }
 
 // Cuts an entry at each end of `wanted`, and returns the entry that has just those blocks.
@@ -399,8 +399,8 @@ fn enter(edit open: Requests, edit places: Pools, into: PoolId, entry: Entry) {
     }
   }
 
-  // Pieces that are hidden behind a rival with the same blocks were flagged when they joined it.
-  flag_together(edit open, entry.owner, places.overlapping(into, entry.blocks))
+  // Any other rival has a block in common with one of these, and was flagged when they met.
+  flag_together(edit open, entry.owner, places.rivals(into, entry.blocks))
   places.add(into, entry)
 }
 

@@ -23,7 +23,7 @@ fn come_back(
   now: Instant,
 ) {
   named = sends.filter(send => send.kind == kind and blocks_of(send.pieces) == blocks_of([range]))
-  guess = pool.share_out(range, book.pools.overlapping(PoolId { kind, stage: :in_drive }, range))
+  guess = book.pools.share_out(PoolId { kind, stage: :in_drive }, range)
   moves = book.advance(kind, range, step, now)
   taken = moves.map(move => (move.blocks, move.entry_line))
   if named.min_by(send => (send.pieces != [range], send.line)) is some(send) {

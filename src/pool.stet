@@ -1,6 +1,6 @@
 // The pieces that are in one place, the host or the drive, looked up by their blocks.
-import sorted { SortedMap }
 import ./blocks { Block, Blocks }
+import ./shelf { Search, Shelf }
 
 // A request is named by the line of the trace that queued it.
 pub data PieceId { request: Int, index: Size }
@@ -13,75 +13,71 @@ pub data Entry {
 }
 
 // Entries of a similar size are kept together. A search has to look back by the size of the longest
-// entry, and this way one huge entry doesn't make it look through all the small ones.
-data Place { size_class: Int, start: Int, end: Int, is_doubted: Bool, line: Int }
+// entry, and this way one huge entry doesn't make it look through all the small ones. Doubted
+// entries may pile up for good, so they're kept apart from the rest.
+data ShelfId { size_class: Int, is_doubted: Bool }
 
-Place is Ordered
-
-fn Entry.place(self) -> Place {
-  size_class = Int(u64(@blocks.count()).leading_zeros())
-  Place { size_class, start: @blocks.start, end: @blocks.end, is_doubted: @is_doubted, line: @line }
+fn shelf_for(blocks: Blocks, is_doubted: Bool) -> ShelfId {
+  ShelfId { size_class: Int(u64(blocks.count()).leading_zeros()), is_doubted }
 }
 
-pub type Pool { entries: SortedMap<Place, Entry>, longest_by_class: Map<Int, Int> }
-  claim @entries.is_valid()
-  claim every row in @entries.entries() {
-    row.key == row.value.place()
-      and @longest_by_class.get(row.key.size_class) is some(longest)
-      and row.value.blocks.count() <= longest
+fn Entry.shelf(self) -> ShelfId { shelf_for(@blocks, @is_doubted) }
+
+pub type Pool { shelves: Map<ShelfId, Shelf> }
+  claim every id, entries in @shelves {
+    every entry: Entry { not entries.has(entry) or entry.shelf() == id }
   }
 
-pub spec fn Pool.has(self, entry: Entry) -> Bool { @entries.get(entry.place()) == entry }
+pub spec fn Pool.has(self, entry: Entry) -> Bool {
+  @shelves.get(entry.shelf()) is some(entries) and entries.has(entry)
+}
 
 pub fn Pool.new() -> Pool {
   claim every entry: Entry { not result.has(entry) }
 
-  Pool { entries: SortedMap.new(), longest_by_class: Map() }
+  Pool { shelves: Map() }
 }
 
 pub fn Pool.add(edit self, entry: Entry) {
   claim every other: Entry { @has(other) == ((old self).has(other) or other == entry) }
 
-  place = entry.place()
-  edit longest = @longest_by_class.get_or_insert(place.size_class, 0)
-  longest = max(longest, entry.blocks.count())
-  if @entries.put(place, entry) is not none { panic("one line names a block only once") }
+  @shelves.get_or_insert_by(entry.shelf(), () => Shelf.new()).add(entry)
 }
 
 pub fn Pool.remove(edit self, entry: Entry) {
   claim (old self).has(entry)
   claim every other: Entry { @has(other) == ((old self).has(other) and other != entry) }
 
-  if @entries.remove(entry.place()) != entry { panic("only an entry that was found is removed") }
+  @shelves[entry.shelf()].remove(entry)
 }
 
 // Returns the entry that has just these blocks and this line, unless it's doubted.
 pub fn Pool.get(self, blocks: Blocks, line: Int) -> Entry? {
   claim if result is some(entry) { @has(entry) }
 
-  @entries.get(Entry { blocks, owner: none, line }.place())
+  (try @shelves.get(shelf_for(blocks, false))).get(blocks, line)
 }
 
-// Returns the entries that overlap `range`, in the order of their starts. Of entries with the very
-// same blocks, it returns just the one whose turn it is, so a pile of them costs no more than one.
-pub fn Pool.overlapping(self, range: Blocks) -> List<Entry> {
-  claim every entry in result { @has(entry) and entry.blocks.overlaps(range) }
+// Returns the entries that are wanted, in the order of their starts. Of entries with the very same
+// blocks, it returns just the one whose turn it is and the oldest doubted one.
+fn Pool.find(self, search: Search, with_doubted: Bool) -> List<Entry> {
+  claim every entry in result { @has(entry) and search.wants(entry) }
   claim is_by_start(result)
 
-  // No rival is missed.
+  // None is missed.
   claim every entry: Entry {
-    if @has(entry) and entry.blocks.overlaps(range) { has_blocks(result, entry.blocks) }
+    if with_doubted and @has(entry) and search.wants(entry) { has_blocks(result, entry.blocks) }
   }
 
   var found = List<Entry>()
-  for size_class, longest in @longest_by_class {
-    invariant every row in @entries.entries() {
-      if not _rest.has(row.key.size_class) and row.value.blocks.overlaps(range) {
-        has_blocks(found, row.value.blocks)
+  for id, entries in @shelves {
+    invariant every entry: Entry {
+      if with_doubted and @has(entry) and search.wants(entry) and not _rest.has(entry.shelf()) {
+        has_blocks(found, entry.blocks)
       }
     }
 
-    @search(size_class, longest, range, edit found)
+    if with_doubted or not id.is_doubted { entries.collect(search, edit found) }
   }
 
   found.sort_by_int(entry => entry.blocks.start)
@@ -92,44 +88,109 @@ pub spec fn has_blocks(entries: [Entry], wanted: Blocks) -> Bool {
   any entry in entries { entry.blocks == wanted }
 }
 
+pub spec fn any_overlaps(entries: [Entry], range: Blocks) -> Bool {
+  any entry in entries { entry.blocks.overlaps(range) }
+}
+
 pub spec fn is_by_start(entries: [Entry]) -> Bool {
   every j in 0..entries.size {
     every i in 0..j { entries[i].blocks.start <= entries[j].blocks.start }
   }
 }
 
-// Adds one size class's entries that overlap `range`.
-fn Pool.search(self, size_class: Int, longest: Int, range: Blocks, edit found: List<Entry>) {
-  proved require @longest_by_class.get(size_class) == longest
-  claim (old found).is_prefix_of(found)
-  claim every entry in found[(old found).size..] { @has(entry) and entry.blocks.overlaps(range) }
-  claim every row in @entries.entries() {
-    if row.key.size_class == size_class and row.value.blocks.overlaps(range) {
-      has_blocks(found, row.value.blocks)
+// Returns the entry that starts first of those that overlap `range`.
+fn Pool.first_overlapping(self, range: Blocks) -> Entry? {
+  claim if result is some(first) { @has(first) and first.blocks.overlaps(range) }
+  claim every entry: Entry {
+    if @has(entry) and entry.blocks.overlaps(range) {
+      result is some(first) and first.blocks.start <= entry.blocks.start
     }
   }
 
-  var after = Place { size_class, start: range.start - longest, end: 0, is_doubted: false, line: 0 }
-  while @entries.iter().greater_than(after).first() is some(next) {
-    invariant after.size_class == size_class and (old found).is_prefix_of(found)
-    invariant every entry in found[(old found).size..] {
-      @has(entry) and entry.blocks.overlaps(range)
+  var first: Entry? = none, search = Search.overlapping(range)
+  for _, entries in @shelves {
+    invariant if first is some(found) { @has(found) and found.blocks.overlaps(range) }
+    invariant search
+      == Search { last_start: (first?.blocks.start else range.end) - 1, block: range.start }
+    invariant every entry: Entry {
+      not (@has(entry) and search.wants(entry)) or _rest.has(entry.shelf())
     }
 
-    invariant every row in @entries.entries() {
-      if row.key.size_class == size_class and row.value.blocks.overlaps(range) {
-        after < row.key or has_blocks(found, row.value.blocks)
+    entry = entries.first(search) else continue
+    first = entry
+    search.last_start = entry.blocks.start - 1
+  }
+
+  first
+}
+
+// Returns some entries that overlap `range`, of which the first starts first. Any other that does
+// overlaps one of these, so a deep pile costs no more than a shallow one.
+pub fn Pool.rivals(self, range: Blocks) -> List<Entry> {
+  claim every entry in result { @has(entry) and entry.blocks.overlaps(range) }
+  claim every entry: Entry {
+    if @has(entry) and entry.blocks.overlaps(range) { any_overlaps(result, entry.blocks) }
+  }
+
+  var found = List<Entry>(), start = range.start, end = range.end
+  while start < end and @first_overlapping(Blocks { start, end }) is some(first) {
+    invariant range.start <= start and end <= range.end
+    invariant every entry in found { @has(entry) and entry.blocks.overlaps(range) }
+    invariant every entry: Entry {
+      if @has(entry) and entry.blocks.overlaps(range) {
+        any_overlaps(found, entry.blocks)
+          or (start <= max(entry.blocks.start, range.start)
+            and min(entry.blocks.end, range.end) <= end)
       }
     }
 
-    if next.key.size_class != size_class or next.key.start >= range.end { break }
-    if next.value.blocks.overlaps(range) { found.push(next.value) }
-    after = Place { ..next.key, is_doubted: true, line: Int.max_value() }
+    found.push(first)
+    start = first.blocks.end
+
+    // In a pile, that one barely reaches the range, but the first to have its last block has most.
+    if start < end and @first_overlapping(Blocks { start: end - 1, end }) is some(last) {
+      found.push(last)
+      end = last.blocks.start
+    }
   }
+
+  found
 }
 
 // A part of an event's range, and the entry that it's taken to mean, if any has those blocks.
 pub data Share { blocks: Blocks, entry: Entry? }
+
+// Divides an event's range among the entries that have its blocks.
+pub fn Pool.guess(self, range: Blocks) -> List<Share> {
+  if @exact_fit(range) is some(entry) { return [Share { blocks: range, entry }] }
+
+  // Doubted entries take their turn last, so they only matter where there's no other.
+  search = Search.overlapping(range)
+  shares = share_out(range, @find(search, with_doubted: false))
+  if shares.all(share => share.entry is not none) { return shares }
+
+  share_out(range, @find(search, with_doubted: true))
+}
+
+// Returns the oldest entry that has just these blocks and isn't doubted.
+fn Pool.exact_fit(self, range: Blocks) -> Entry? {
+  search = Search { first_start: range.start, last_start: range.start, block: range.end - 1 }
+  entry = try (try @shelves.get(shelf_for(range, false))).first(search)
+  if entry.blocks == range { entry } else { none }
+}
+
+// Returns the best guess at the entry that a split cuts, which has `front` and the block after it.
+// That's one that isn't doubted, then one that starts with `front`, and then the oldest.
+pub fn Pool.entry_to_split(self, front: Blocks) -> Entry? {
+  for with_doubted in [false, true] {
+    for first_start in [front.start, 0] {
+      found = @find(Search { first_start, last_start: front.start, block: front.end }, with_doubted)
+      if found.min_by(entry => entry.line) is some(oldest) { return oldest }
+    }
+  }
+
+  none
+}
 
 // Divides an event's range among `candidates`, which are in the order of their starts.
 pub fn share_out(range: Blocks, candidates: [Entry]) -> List<Share> {
@@ -163,6 +224,9 @@ pub fn share_out(range: Blocks, candidates: [Entry]) -> List<Share> {
       }
     }
   }
+
+  // Most events are for one whole piece.
+  if candidates is [only] and only.blocks == range { return [Share { blocks: range, entry: only }] }
 
   var shares = List<Share>(), holders = List<Entry>(), next = 0, at = range.start
   while at < range.end {

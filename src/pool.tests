@@ -1,3 +1,5 @@
+import random
+
 fn entry_at(start: Block, end: Block, line: Int) -> Entry {
   Entry { blocks: Blocks { start, end }, owner: none, line }
 }
@@ -10,8 +12,8 @@ fn pool_of(entries: [Entry]) -> Pool {
 
 // Returns each share's start and end, and its entry's line.
 fn shares_of(start: Block, end: Block, entries: [Entry]) -> List<(Int, Int, Int?)> {
-  range = Blocks { start, end }
-  share_out(range, pool_of(entries).overlapping(range))
+  pool_of(entries)
+    .guess(Blocks { start, end })
     .map(share => (Int(share.blocks.start), Int(share.blocks.end), share.entry?.line))
 }
 
@@ -47,10 +49,40 @@ test "a search finds what a look at every entry finds" (
     is_first and entry.blocks.start <= start + extra and entry.blocks.end > start
   })
 
-  found = pool_of(entries).overlapping(range)
+  found = pool_of(entries).find(Search.overlapping(range), with_doubted: true)
   expect found.sorted_by(entry => entry.line) == expected
 
   for share in share_out(range, found) {
     expect (share.entry is none) == not entries.any(entry => entry.blocks.overlaps(share.blocks))
+  }
+}
+
+// From a few entries to a deep pile, on few enough blocks that many start together.
+fn any_entries(edit rng: random.Rng) -> List<Entry> {
+  longest = 1 + rng.below(20)
+  List.filled_by(rng.below(1 << rng.below(10)), line => {
+    start = rng.below(30)
+    Entry { ..entry_at(start, start + 1 + rng.below(longest), line), is_doubted: rng.below(3) == 0 }
+  })
+}
+
+test "however deep a pile is, the answers are those of a look at every entry" {
+  for seed in 0..2000 {
+    var rng = random.new(seed)
+    entries = any_entries(edit rng)
+    start = rng.below(45)
+    range = Blocks { start, end: start + 1 + rng.below(20) }
+    pile = pool_of(entries)
+    all = entries.filter(entry => entry.blocks.overlaps(range)).sorted_by(each => each.blocks.start)
+    expect pile.guess(range) == share_out(range, all)
+    expect pile.entry_to_split(range)
+      == all
+        .filter(entry => entry.blocks.start <= start and range.end < entry.blocks.end)
+        .min_by(entry => (entry.is_doubted, entry.blocks.start != start, entry.line))
+
+    rivals = pile.rivals(range)
+    expect rivals.first()?.blocks.start == all.first()?.blocks.start
+    expect rivals.all(rival => all.has(rival))
+    expect all.all(entry => rivals.any(rival => rival.blocks.overlaps(entry.blocks)))
   }
 }

@@ -44,14 +44,21 @@ pub fn Pools.remove(edit self, from: PoolId, entry: Entry) {
   @by_id[from].remove(entry)
 }
 
-pub fn Pools.overlapping(self, place: PoolId, range: Blocks) -> List<Entry> {
+pub fn Pools.rivals(self, place: PoolId, range: Blocks) -> List<Entry> {
   claim every entry in result { @has(place, entry) and entry.blocks.overlaps(range) }
-  claim pool.is_by_start(result)
+
+  // A rival is left out only if it has a block in common with one that isn't.
   claim every entry: Entry {
-    if @has(place, entry) and entry.blocks.overlaps(range) { pool.has_blocks(result, entry.blocks) }
+    if @has(place, entry) and entry.blocks.overlaps(range) {
+      pool.any_overlaps(result, entry.blocks)
+    }
   }
 
-  if @by_id.get(place) is some(entries) { entries.overlapping(range) } else { [] }
+  if @by_id.get(place) is some(entries) { entries.rivals(range) } else { [] }
+}
+
+pub fn Pools.entry_to_split(self, place: PoolId, front: Blocks) -> Entry? {
+  (try @by_id.get(place)).entry_to_split(front)
 }
 
 // If the range is all that a send has left, pass that as `named`, and it gets every share.
@@ -79,8 +86,8 @@ pub fn Pools.share_out(self, place: PoolId, range: Blocks, named: Send? = none) 
     }
   }
 
-  send = named else return pool.share_out(range, @overlapping(place, range))
-  entries = @by_id[place]
+  entries = @by_id.get(place) else return pool.share_out(range, [])
+  send = named else return entries.guess(range)
   shares = pool.share_out(range, send.pieces.filter_map(piece => entries.get(piece, send.line)))
   if shares.any(share => share.entry is none) { panic("what a send has left is in the drive") }
   shares

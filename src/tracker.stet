@@ -95,7 +95,7 @@ fn Tracker.queues_new_block(self, event: Event) -> Bool {
 
   :queue(range, _) = event.action else return false
   first = Blocks { start: range.start, end: range.start + 1 }
-  @ledger.pools.overlapping(PoolId { kind: event.kind, stage: :waiting }, first).is_empty()
+  @ledger.pools.rivals(PoolId { kind: event.kind, stage: :waiting }, first).is_empty()
 }
 
 fn Tracker.follow(edit self, line: Int, event: Event) -> Progress {
@@ -158,16 +158,13 @@ fn Tracker.split(edit self, kind: Kind, front: Blocks, pid: u32, now: Instant) {
   claim @ledger.is_unmoved((old self).ledger)
 
   host = PoolId { kind, stage: :waiting }
-  nearby = @ledger.pools.overlapping(host, front)
-  is_guess = nearby.any(entry => is_flagged(@ledger.requests, entry.owner))
+  is_guess =
+    @ledger.pools.rivals(host, front).any(entry => is_flagged(@ledger.requests, entry.owner))
   if is_guess {
     @repeats.note_split(pid, Remainder { kind, start: front.end, end: none })
   }
 
-  candidates =
-    nearby.filter(entry => entry.blocks.start <= front.start and front.end < entry.blocks.end)
-  entry = candidates.min_by(each => (each.is_doubted, each.blocks.start != front.start, each.line))
-    else return @unmatched.add(now.line)
+  entry = @ledger.pools.entry_to_split(host, front) else return @unmatched.add(now.line)
   if entry.owner is none { @unmatched.add(now.line) }
   if not is_guess {
     @repeats.note_split(pid, Remainder { kind, start: front.end, end: entry.blocks.end })
