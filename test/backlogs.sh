@@ -16,3 +16,38 @@ analyze 'for (i = 0; i < 2256; i++) {
 }'
 expect_text 'Cause: a flush (512,000 requests)'
 expect_text 'and 72,150 more (see --rows)'
+
+# Queues 300,000 writes, no two of which have the same times, and finishes each 150,000 later.
+# The arguments are what's done with a new write, what's done with an old one, and what comes
+# between writes.
+backlog() {
+  analyze 'for (i = 0; i < 450000; i++) {
+    write = " W " i * 8 " + 8"; if (i < 300000) { '"$1"' }
+    write = " W " (i - 150000) * 8 " + 8"; if (i >= 150000) { '"$2"' }
+    now += 100; '"$3"'
+  }'
+}
+
+queue='event("Q" write)'
+send='event("D" write)'
+complete='event("C" write)'
+flush='event("Q FWS"); event("D FN"); now += 400; event("C FN 0"); event("C WS 0")'
+
+# They wait behind flushes in the host, or in the drive, or after their blocks.
+backlog "$queue" "$send; $complete" "$flush"
+expect_text 'Cause: a flush (300,000 requests)'
+backlog "$queue; $send" "$complete" "$flush"
+expect_text 'Cause: the drive (300,000 requests)'
+backlog 'event("Q WF " i * 8 + 8 " + 8"); write = " W " i * 8 + 8 " + 8"; '"$send; $complete" \
+  'event("C W " (i - 150000) * 8 + 8)' "$flush"
+expect_text 'Cause: a flush (300,000 requests)'
+
+# The flushes overlap more and more, since some completions are lost, and they're often requeued.
+backlog "$queue" "$send; $complete" \
+  'if (i % 2000 == 0) event("D FN"); event("D FN"); now += 50; event("R FN 0"); '"$flush"
+expect_text 'Cause: a flush ('
+
+# They wait behind reads that are slow in the drive. The last read is in a stall of its own.
+backlog "$queue" "$send; $complete" \
+  'event("Q R 0 + 8"); event("D R 0 + 8"); now += 10000; event("C R 0 + 8")'
+expect_text 'Cause: the drive (449,999 requests), with 300,000 more waiting in the host meanwhile'
