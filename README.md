@@ -153,7 +153,7 @@ Of a finished request's times:
 - A forced (FUA) write's wait for its flush adds no drive or requeued time, and clears no flag.
 - Host, requeued and drive time add up to the total, before they're cut to microseconds to print.
 - The flushes that held it are those that came back during its life, apart from any that came and went
-  while it was in the drive. This relies on the flushes being kept in order, which is only tested.
+  while it was in the drive. This relies on the flushes being kept in order, which is checked as it runs.
 - "Held by flush" is the time that it shared with those flushes, with no moment counted twice. While
   it's in the drive, a flush counts only if it went in no later and came out no later.
 - Its cause follows the rule in NOTES.md, but whether it's counted as "waiting in the host meanwhile"
@@ -189,8 +189,8 @@ only tested too, and supposes a trace with every event. They don't rule out a pa
 
 A piece's time never goes backward, a line queues only one request, and a piece is taken out of the
 host or the drive only if it's there. A send that's taken to be all of an event has each of its blocks.
-Only a send that has a slot comes back, and the time full never grows faster than the trace's clock. A
-failure of one of these stops the command.
+Only a send that has a slot comes back, and the time full never grows faster than the trace's clock.
+Flushes are kept in the order that they came back. A failure of one of these stops the command.
 
 ## What's only tested
 
@@ -201,10 +201,10 @@ failure of one of these stops the command.
   queued again, and traces that are cut short. Its flushes and ends come in any order, but it loses no
   events, and has none of the three failures in the host that are among the limits.
 - So these have no proof: reading the trace, keeping devices apart, telling a split's remainder from
-  a new request, following flushes and keeping them in order, matching a forced write's ends, that an
+  a new request, following flushes, matching a forced write's ends, that an
   error goes to the drive's block and not the host's, and which error a request is noted with.
-- Picking out the slow requests, that a stall has no gap, a stall's causes and who is let off, the
-  list of unfinished requests and the report's text. What's printed for that machine's traces is
+- Picking out the slow requests, that a stall has no gap, a stall's causes and who is let off, how
+  many requests each flush held, the list of unfinished requests and the report's text. What's printed for that machine's traces is
   compared with a plain model's report, which takes the command's own guess for whatever is flagged or
   unmatched.
 - That an event which names exactly what a send has left is that send's, whatever else has its blocks.

@@ -1,8 +1,9 @@
 // Words an analysis for a person to read.
+import sorted
 import unicode
 import ./analysis { Analysis, Device, Totals }
 import ./flushes { Flush }
-import ./holds { hold_on }
+import ./holds { FlushLog }
 import ./nanos { Nanos, as_millis, as_seconds }
 import ./outcome { Facts, Finished, Tally, Unfinished }
 import ./slots { Slots }
@@ -89,9 +90,12 @@ fn warning(tally: Tally, subject: Str) -> Text {
 fn stall_sections(device: Device, limits: Limits) -> List<Text> {
   var all = stalls.group(device.slow)
   all.sort_by_int(stall => -totals_of(stall).longest)
+  if all.is_empty() { return [] }
+
+  flushes = FlushLog.of(device.flushes.returned)
   var sections = List<Text>()
   for index, stall in all.first_items(limits.stalls) {
-    text = stall_text(stall, device, limits)
+    text = stall_text(stall, device, flushes, limits)
     sections.push("Stall {index + 1} of {all.size.with_commas()}: {text}")
   }
 
@@ -110,8 +114,8 @@ fn totals_of(stall: Stall) -> Totals {
   totals
 }
 
-fn stall_text(stall: Stall, device: Device, limits: Limits) -> Text {
-  verdict = stall.verdict(device.flushes.returned)
+fn stall_text(stall: Stall, device: Device, flushes: FlushLog, limits: Limits) -> Text {
+  verdict = stall.verdict(flushes)
   length = as_millis(stall.span.length())
   "{length} ms from {as_seconds(stall.span.start)} s, {requests(stall.requests.size)}\n"
     + verdict_text(verdict)
@@ -119,7 +123,7 @@ fn stall_text(stall: Stall, device: Device, limits: Limits) -> Text {
     + "  Mean: {means(totals_of(stall))}\n"
     + pause_lines(stall, device, limits)
     + flush_lines(verdict.held, limits)
-    + request_table(stall.requests, device, limits)
+    + request_table(stall.requests, device, flushes, limits)
 }
 
 fn pause_lines(stall: Stall, device: Device, limits: Limits) -> Text {
@@ -182,14 +186,17 @@ fn depth_doubt(verdict: Verdict, device: Device) -> Str {
   "  UNCERTAIN: more sends were in the drive than --depth allows\n"
 }
 
-fn request_table(slow: [Finished], device: Device, limits: Limits) -> Text {
+fn request_table(slow: [Finished], device: Device, flushes: FlushLog, limits: Limits) -> Text {
   var figures: List<Text> = ["total ms", "host", "requeued", "drive", "held by flush"]
   if device.drive is not none { figures.push("queue full") }
 
-  slowest_first = slow.sorted_by(request => (-request.timing.total(), request.facts.line))
-  rows = slowest_first.first_items(limits.rows).map(request => {
+  slowest_first = sorted.smallest(slow, limits.rows, (a, b) => {
+    (-a.timing.total(), a.facts.line) < (-b.timing.total(), b.facts.line)
+  })
+
+  rows = slowest_first.map(request => {
     timing = request.timing
-    held = hold_on(timing, device.flushes.returned).total()
+    held = flushes.hold_on(timing).total()
     var times: List<Nanos> = [timing.total(), timing.host(), timing.requeued, timing.drive(), held]
     if device.drive is not none { times.push(timing.queue_full) }
     remarks = piece_notes(request) + notes(request.facts)

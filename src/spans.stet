@@ -53,11 +53,6 @@ pub spec fn Cover.has_all_of(self, span: Span) -> Bool {
   any each in @apart { each.start <= span.start and span.end <= each.end }
 }
 
-// Counts the covered nanoseconds one by one.
-pub spec fn Cover.moments(self, start: Int, end: Int) -> Int {
-  range_list(start, end).count(moment => @has(moment))
-}
-
 pub fn Cover.of(spans: [Span]) -> Cover {
   claim every moment: Int { result.has(moment) == covers(spans, moment) }
 
@@ -78,47 +73,4 @@ pub fn Cover.of(spans: [Span]) -> Cover {
   }
 
   Cover { apart }
-}
-
-// Returns how much of `window` is covered.
-pub fn Cover.within(self, window: Span) -> Nanos {
-  claim result == @moments(window.start, window.end)
-
-  first = @apart.partition_point(each => each.end <= window.start)
-  var covered = 0
-  spec var counted_to: Int = window.start
-  for index in first..@apart.size {
-    invariant window.start <= counted_to <= window.end
-    invariant covered == @moments(window.start, counted_to)
-    invariant every i in index..@apart.size { counted_to <= max(@apart[i].start, window.start) }
-
-    span = @apart[index]
-    if span.start >= window.end { break }
-    start = max(span.start, window.start)
-    end = min(span.end, window.end)
-    prove every moment in counted_to..start { not @has(moment) }
-    prove @moments(counted_to, start) == 0
-    covered += end - start
-    spec counted_to = end
-  }
-
-  prove every moment in counted_to..window.end { not @has(moment) }
-
-  covered
-}
-
-type Small = Int where 0 <= it <= 30
-
-test "a cover agrees with counting moments" (
-  pairs: List<(Small, Small)>,
-  start: Small,
-  length: Small,
-) {
-  spans = pairs.map(((from, size)) => Span { start: from, end: from + size / 3 })
-  var expected = 0
-  for moment in start..start + length {
-    if spans.any(span => span.start <= moment < span.end) { expected += 1 }
-  }
-
-  expect Cover.of(spans).within(Span { start, end: start + length }) == expected
 }

@@ -1,9 +1,10 @@
 // Groups slow requests into stalls, and says what caused each.
 import ./flushes { Flush }
-import ./holds { Hold, hold_on }
+import ./holds { FlushLog, HeldCounts, Hold }
 import ./journey { Timing }
 import ./outcome { Finished }
 import ./spans { Cover, Span }
+import ./timeline { Timeline }
 
 // Slow requests whose lives overlap, directly or through others, in the order they were queued.
 pub data Stall { span: Span, requests: List<Finished> }
@@ -105,25 +106,26 @@ pub data Verdict {
   held: Map<Flush, Int> = Map(),  // How many requests each flush held.
 }
 
-// `flushes` are in the order of their ends.
-pub fn Stall.verdict(self, flushes: [Flush]) -> Verdict {
+pub fn Stall.verdict(self, flushes: FlushLog) -> Verdict {
   var verdict = Verdict {}, causes = List<Cause>(), slow_sends = List<Span>()
+  var held = HeldCounts.new(flushes, @span)
   for request in @requests {
-    hold = hold_on(request.timing, flushes)
+    hold = flushes.hold_on(request.timing)
     cause = cause_of(request.timing, hold)
     causes.push(cause)
-    for flush in hold.flushes { verdict.held.increment(flush) }
+    held.add(hold)
     match cause {
       :drive => slow_sends.push(Span { start: request.timing.sent, end: request.timing.completed })
       :requeue => slow_sends.extend(request.requeued_sends)
       :flush | :full_queue | :host => {}
     }
 
-    is_flush_guessed = cause is :flush and hold.flushes.any(flush => flush.is_ambiguous)
+    is_flush_guessed = cause is :flush and flushes.is_guess(hold)
     if is_flush_guessed or request.facts.ambiguity is not none { verdict.ambiguous += 1 }
   }
 
-  stuck = Cover.of(slow_sends)
+  verdict.held = held.by_flush(flushes)
+  stuck = Timeline.of(Cover.of(slow_sends).apart)
   for index, request in @requests {
     if causes[index] is :host | :full_queue and was_backed_up(request.timing, stuck) {
       verdict.backed_up += 1
@@ -136,8 +138,9 @@ pub fn Stall.verdict(self, flushes: [Flush]) -> Verdict {
 }
 
 // A request is outside the drive until its last send, and again if it then waits for a flush.
-fn was_backed_up(timing: Timing, stuck: Cover) -> Bool {
+fn was_backed_up(timing: Timing, stuck: Timeline) -> Bool {
   before = Span { start: timing.queued, end: timing.sent }
   after = Span { start: timing.completed, end: timing.finished }
-  stuck.within(before) + stuck.within(after) > (before.length() + after.length()) / 2
+  all = stuck.spans.size
+  stuck.within(before, all) + stuck.within(after, all) > (before.length() + after.length()) / 2
 }

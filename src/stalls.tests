@@ -49,12 +49,12 @@ test "each cause" {
 
 test "blaming a flush whose match is a guess is a guess too" {
   flush = Flush { line: 1, span: Span { start: 0, end: 90 }, is_ambiguous: true }
-  expect group([request_at(0, 91, 100)])[0].verdict([flush]).ambiguous == 1
+  expect group([request_at(0, 91, 100)])[0].verdict(FlushLog.of([flush])).ambiguous == 1
 }
 
 test "a wait behind a slow drive isn't a second cause, but a wait after it is" {
   verdict = group([request_at(0, 1, 100), request_at(10, 101, 102), request_at(90, 200, 201)])[0]
-    .verdict([])
+    .verdict(FlushLog.of([]))
   expect verdict.causes.entry_list().map(each => (each.key, each.value))
     == [(Cause.drive, 1), (Cause.host, 1)]
   expect verdict.backed_up == 1
@@ -67,8 +67,12 @@ fn forced_at(queued: Int, sent: Int, completed: Int, finished: Int) -> Finished 
 }
 
 test "a forced write's wait after its blocks counts as much as its wait before them" {
-  expect group([request_at(0, 0, 11), forced_at(9, 10, 11, 500)])[0].verdict([]).backed_up == 0
-  expect group([request_at(2, 2, 499), forced_at(0, 1, 2, 500)])[0].verdict([]).backed_up == 1
+  expect group([request_at(0, 0, 11), forced_at(9, 10, 11, 500)])[0]
+      .verdict(FlushLog.of([])).backed_up
+    == 0
+  expect group([request_at(2, 2, 499), forced_at(0, 1, 2, 500)])[0]
+      .verdict(FlushLog.of([])).backed_up
+    == 1
 }
 
 test "the host is let off just when the drive was slow for most of a request's time outside it" (
@@ -84,7 +88,7 @@ test "the host is let off just when the drive was slow for most of a request's t
     .filter(moment => not (sent <= moment < completed))
   behind = waited.count(moment => start <= moment <= start + length)
   is_let_off = waited.size >= completed - sent and 2 * behind > waited.size
-  expect group([stuck, write]).sum(stall => stall.verdict([]).backed_up)
+  expect group([stuck, write]).sum(stall => stall.verdict(FlushLog.of([])).backed_up)
     == if is_let_off { 1 } else { 0 }
 }
 
@@ -148,11 +152,11 @@ test "the host is let off just when most of a wait was behind the sends that mad
     plain_cause(life) is :host and 2 * stuck.count(moment => moment < wait) > wait
   })
 
-  expect stall_of(reads).verdict([]).backed_up == let_off
+  expect stall_of(reads).verdict(FlushLog.of([])).backed_up == let_off
 }
 
 test "a backlog that a quick drive is working through is the host's" {
   backlog = List.filled_by(50, i => request_at(i, i + 100, i + 101))
-  expect group(backlog)[0].verdict([])
+  expect group(backlog)[0].verdict(FlushLog.of([]))
     == Verdict { causes: Map.of_pairs([(Cause.host, 50)]), backed_up: 0, ambiguous: 0 }
 }
