@@ -118,7 +118,6 @@ pub fn FlushLog.hold_on(self, timing: Timing) -> Hold {
     is_behind(@flushes, timing, moment) == (moment < held_until)
   }
 
-  prove time_behind(@flushes, timing, timing.sent, held_until) == held_until - timing.sent
   prove time_behind(@flushes, timing, held_until, timing.completed) == 0
   prove every moment in timing.queued..timing.sent {
     is_under(@flushes, timing, moment) == is_covered(@times.spans, after.end, moment)

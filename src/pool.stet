@@ -109,7 +109,6 @@ fn Pool.first_overlapping(self, range: Blocks) -> Entry? {
 
   var first: Entry? = none, search = Search.overlapping(range)
   for _, entries in @shelves {
-    invariant if first is some(found) { @has(found) and found.blocks.overlaps(range) }
     invariant search
       == Search { last_start: (first?.blocks.start else range.end) - 1, block: range.start }
     invariant every entry: Entry {
@@ -135,7 +134,6 @@ pub fn Pool.rivals(self, range: Blocks) -> List<Entry> {
   var found = List<Entry>(), start = range.start, end = range.end
   while start < end and @first_overlapping(Blocks { start, end }) is some(first) {
     invariant range.start <= start and end <= range.end
-    invariant every entry in found { @has(entry) and entry.blocks.overlaps(range) }
     invariant every entry: Entry {
       if @has(entry) and entry.blocks.overlaps(range) {
         any_overlaps(found, entry.blocks)

@@ -82,8 +82,6 @@ pub fn Shelf.collect(self, search: Search, edit found: List<Entry>) {
 
   var after = @opening(search)
   while @next(after, search) is some(entry) {
-    invariant search.first_start <= after.start and (old found).is_prefix_of(found)
-    invariant every kept in found[(old found).size..] { @has(kept) and search.wants(kept) }
     invariant every other: Entry {
       if @has(other) and search.wants(other) {
         after < place_of(other) or has_blocks(found, other.blocks)

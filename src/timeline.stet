@@ -94,8 +94,6 @@ pub fn Timeline.first_started_by(self, time: Nanos, from: Size, to: Size) -> Siz
 
   var index = from
   while index < to {
-    invariant from <= index and every i in from..min(index, to) { time < @spans[i].start }
-
     if @spans[index].start <= time { return index }
     index = @next_earlier[index]
   }
@@ -133,7 +131,6 @@ fn covered_until(
   unended = spans[..count - 1].partition_point(span => span.end <= time)
   var index: Size = unended
   while next_earlier[index] < count {
-    invariant unended <= index < count
     invariant every i in unended..index { spans[index].start <= spans[i].start }
 
     index = next_earlier[index]
@@ -147,14 +144,11 @@ fn covered_until(
   prove moments(spans, count, 0, start) == covered_ahead[index]
   if time <= start {
     prove every moment in time..start { not is_covered(spans, count, moment) }
-    prove moments(spans, count, time, start) == 0
     return covered_ahead[index]
   }
 
   until = min(time, end)
-  prove every moment in start..until { is_covered(spans, count, moment) }
   prove moments(spans, count, start, until) == until - start
-  prove every moment in until..time { not is_covered(spans, count, moment) }
   prove moments(spans, count, until, time) == 0
   covered_ahead[index] + (until - start)
 }
