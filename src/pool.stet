@@ -60,7 +60,7 @@ pub fn Pool.get(self, blocks: Blocks, line: Int) -> Entry? {
 
 // Returns the entries that are wanted, in the order of their starts. Of entries with the very same
 // blocks, it returns just the one whose turn it is and the oldest doubted one.
-fn Pool.find(self, search: Search, with_doubted: Bool) -> List<Entry> {
+pub fn Pool.find(self, search: Search, with_doubted: Bool) -> List<Entry> {
   claim every entry in result { @has(entry) and search.wants(entry) }
   claim is_by_start(result)
 

@@ -3,6 +3,7 @@ import ./blocks { Block, Blocks }
 import ./journey { Stage }
 import ./pool { Entry, Pool, Share }
 import ./sends { Send }
+import ./shelf { Search }
 import ./trace { Kind }
 
 pub data PoolId { kind: Kind, stage: Stage }
@@ -42,6 +43,12 @@ pub fn Pools.remove(edit self, from: PoolId, entry: Entry) {
   }
 
   @by_id[from].remove(entry)
+}
+
+// In a deep pile this is slow, and `rivals` isn't.
+pub fn Pools.overlapping(self, place: PoolId, range: Blocks) -> List<Entry> {
+  entries = @by_id.get(place) else return []
+  entries.find(Search.overlapping(range), with_doubted: true)
 }
 
 pub fn Pools.rivals(self, place: PoolId, range: Blocks) -> List<Entry> {

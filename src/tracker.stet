@@ -158,8 +158,7 @@ fn Tracker.split(edit self, kind: Kind, front: Blocks, pid: u32, now: Instant) {
   claim @ledger.is_unmoved((old self).ledger)
 
   host = PoolId { kind, stage: :waiting }
-  is_guess =
-    @ledger.pools.rivals(host, front).any(entry => is_flagged(@ledger.requests, entry.owner))
+  is_guess = @has_flagged_request(host, front)
   if is_guess {
     @repeats.note_split(pid, Remainder { kind, start: front.end, end: none })
   }
@@ -171,6 +170,17 @@ fn Tracker.split(edit self, kind: Kind, front: Blocks, pid: u32, now: Instant) {
   }
 
   _ = @ledger.isolate(host, entry, front)
+}
+
+// Whether a flagged request has any of these blocks in that place.
+fn Tracker.has_flagged_request(self, place: PoolId, range: Blocks) -> Bool {
+  rivals = @ledger.pools.rivals(place, range)
+  if rivals.any(entry => is_flagged(@ledger.requests, entry.owner)) { return true }
+
+  // Work that has no request has no flag either, and may hide some that has.
+  rivals.any(entry => entry.owner is none)
+    and @ledger.pools.overlapping(place, range)
+      .any(entry => is_flagged(@ledger.requests, entry.owner))
 }
 
 fn Tracker.send(edit self, kind: Kind, range: Blocks, now: Instant) {

@@ -156,6 +156,11 @@ test "a split that's a guess invents no request, if its remainder is another's" 
   expect run.unfinished.map(each => (each.facts.line, each.in_host)) == [(1, 16), (2, 24)]
 }
 
+test "it's a guess even if work that has no request has all of its blocks too" {
+  run = follow(["R R 0 + 12", "Q R 4 + 12", "X R 4 / 8", "Q R 8 + 2", "G R 4 + 4"])
+  expect run.unfinished.map(each => each.facts.line) == [2]
+}
+
 test "other work that follows a split isn't taken for its remainder" {
   other = each("Q W 8 + 8", "Q R 8 + 4", "Q R 12 + 4")
   run = follow(["Q R 0 + 16", "X R 0 / 8", other, "G R 0 + 8"])
