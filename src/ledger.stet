@@ -352,13 +352,13 @@ pub fn Ledger.advance(
   }
 
   if step is :send { @sends.add(now.line, kind, moves.map(move => move.blocks)) }
-  if step.before is :in_drive and named is none { take_parts(edit @sends, moves) }
+  if step.before is :in_drive and named is none { take_parts(edit @sends, kind, moves) }
   moves
 }
 
-fn take_parts(edit sent: Sends, from_drive: [Move]) {
+fn take_parts(edit sent: Sends, kind: Kind, from_drive: [Move]) {
   for move in from_drive {
-    if move.entry_line is some(line) { sent.take_part(line, move.blocks) }
+    if move.entry_line is some(line) { sent.take_part(line, kind, move.blocks) }
   }
 }
 

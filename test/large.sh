@@ -29,6 +29,11 @@ analyze 'for (i = 0; i < 100000; i++) event("Q W " i * 8 " + 8")
   event("D W 0 + 800000"); now = 50000; event("C W 0 + 800000")'
 expect_text 'Cause: the drive (100,000 requests)'
 
+# Likewise, if it completes one request at a time, in any order.
+analyze 'for (i = 0; i < 500000; i++) event("Q W " i * 8 " + 8")
+  event("D W 0 + 4000000"); for (i = 0; i < 500000; i++) event("C W " i * 7919 % 500000 * 8 " + 8")'
+expect_text '500,000 requests finished, 0 slow (10ms or more), 0 unfinished'
+
 # Very many stalls, each behind a flush.
 analyze 'for (i = 0; i < 50000; i++) {
   now += 100; event("Q FWS"); event("D FN"); now += 11000; event("C FN 0")
