@@ -47,6 +47,12 @@ pub fn Pools.remove(edit self, from: PoolId, entry: Entry) {
 
 // In a deep pile this is slow, and `rivals` isn't.
 pub fn Pools.overlapping(self, place: PoolId, range: Blocks) -> List<Entry> {
+  claim every entry in result { @has(place, entry) and entry.blocks.overlaps(range) }
+  claim pool.is_by_start(result)
+  claim every entry: Entry {
+    if @has(place, entry) and entry.blocks.overlaps(range) { pool.has_blocks(result, entry.blocks) }
+  }
+
   entries = @by_id.get(place) else return []
   entries.find(Search.overlapping(range), with_doubted: true)
 }
