@@ -29,7 +29,8 @@ None.
 - A requeued send may be a busy driver or a drive that hung, so its time is neither side's.
 - Sequence numbers aren't used, and flushes aren't supposed to share one queue.
 - Two requests that have a block in common, and are in the host or in the drive at once, are both
-  flagged. The guess is an exact fit, then a piece that needn't be cut, then the oldest.
+  flagged. The guess is an exact fit, then a piece that needn't be cut, then the oldest. If there are
+  several that it shares blocks with, a request's flag may name any one.
 - But a completion or requeue that names exactly what a send still has in the drive takes all of that
   send and nothing else. Among several such sends, the guess is one that's in a single piece, and then
   the oldest.
@@ -55,7 +56,8 @@ None.
 - A flush that's sent is taken for the resend of a requeued one, or else to serve all the flush
   requests that are waiting. Every request that waits is flagged if more than one piece of work may
   be waiting. That includes work that may have just missed an earlier flush, until the ends show that
-  it's over. They can't show that once a write that involves a flush has been flagged.
+  it's over. They can't show that once a forced flush request, or a write that involves a flush, has
+  been flagged.
 - A flush's completion with an error, when no flush is in the drive, fails in the host the flush
   requests that a send would have served, with the flags that it would have given. It has no Flush line.
 - A write that fails in the host ahead of its flush still counts as work that may be waiting, until no

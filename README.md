@@ -39,6 +39,9 @@ their wait behind those sends, or behind a slow drive, are counted as "waiting i
 and not as the host's fault. If the host gives up on a request without another send, the request
 finishes there, with the note "FAILED in the host".
 
+A forced (FUA) write or flush request may need one more flush, so it finishes at its end: a completion
+that names a single block, which for a flush request is 0. That wait is host time.
+
 The report also lists requests that never finished, and counts events that match no request.
 
 It exits with 0 after a report, whether or not there were stalls. It exits with 1 for a trace that
@@ -50,6 +53,9 @@ A trace of 1 GB with 4 million requests took 8 seconds and 14 MB. Memory grows w
 requests, the unfinished ones, the requeues of both, the flushes, the flagged writes and the ends that
 aren't traced. With `--depth` it also grows with the unmatched sends that are slow or never come back,
 but not with the fast requests, however often the queue fills.
+
+A backlog of 4 million slow writes that each waited behind a thousand flushes took 12 seconds and 3 GB.
+A million reads traced on both a volume and its drive took 14 seconds and 500 MB.
 
 ## A saturated drive or a slow host
 
@@ -150,10 +156,10 @@ Of one device's reads, writes and discards, for any events at all once they've b
 Of a finished request's times:
 
 - A piece's drive time runs from its last send to its completion.
-- A forced (FUA) write's wait for its flush adds no drive or requeued time, and clears no flag.
+- A forced request's wait for its end adds no drive or requeued time, and clears no flag.
 - Host, requeued and drive time add up to the total, before they're cut to microseconds to print.
 - The flushes that held it are those that came back during its life, apart from any that came and went
-  while it was in the drive. This relies on the flushes being kept in order, which is checked as it runs.
+  while it was in the drive. This relies on the flushes being in order, which is checked as it runs.
 - "Held by flush" is the time that it shared with those flushes, with no moment counted twice. While
   it's in the drive, a flush counts only if it went in no later and came out no later.
 - Its cause follows the rule in NOTES.md, but whether it's counted as "waiting in the host meanwhile"
@@ -188,7 +194,7 @@ only tested too, and supposes a trace with every event. They don't rule out a pa
 ## What's checked as it runs
 
 A piece's time never goes backward, a line queues only one request, and a piece is taken out of the
-host or the drive only if it's there. A send that's taken to be all of an event has each of its blocks.
+host or the drive only if it's there. A send that an event is matched with whole has all of its blocks.
 Only a send that has a slot comes back, and the time full never grows faster than the trace's clock.
 Flushes are kept in the order that they came back. A failure of one of these stops the command.
 
@@ -197,17 +203,19 @@ Flushes are kept in the order that they came back. A failure of one of these sto
 - That a request with no flag has its true times and notes, that none is flagged without a reason,
   and that each is reported once. A pretend machine writes traces and knows what really happened. It
   has two drives, several processes, steps at the same time, errors in the drive and in the host, busy
-  drivers, flushes, forced writes that are split, merged or completed in parts, remainders that are
-  queued again, and traces that are cut short. Its flushes and ends come in any order, but it loses no
-  events, and has none of the three failures in the host that are among the limits.
+  drivers, flushes, forced flush requests, forced writes that are split, merged or completed in parts,
+  remainders that are queued again, and traces that are cut short. Its flushes and ends come in any
+  order, and a write that fails in the host may have an end or not. It loses no other events, and has
+  none of the first three failures in the host that are among the limits.
 - So these have no proof: reading the trace, keeping devices apart, telling a split's remainder from
-  a new request, following flushes, matching a forced write's ends, that an
-  error goes to the drive's block and not the host's, and which error a request is noted with.
+  a new request, following flushes, matching ends, that an error goes to the drive's block and not the
+  host's, and which error a request is noted with.
 - Picking out the slow requests, that a stall has no gap, a stall's causes and who is let off, how
-  many requests each flush held, the list of unfinished requests and the report's text. What's printed for that machine's traces is
-  compared with a plain model's report, which takes the command's own guess for whatever is flagged or
-  unmatched.
-- That an event which names exactly what a send has left is that send's, whatever else has its blocks.
+  many requests each flush held, the list of unfinished requests and the report's text. What's printed
+  for that machine's traces is compared with a plain model's report, which takes the command's own guess
+  for whatever is flagged or unmatched.
+- Which work an event is guessed to mean when several have its blocks, and so that one which names
+  exactly what a send has left is that send's.
 - With `--depth`: which slot each completion or requeue frees and when, that each event is given its own
   device's time full, and that flushes and unmatched completions cut pauses. The slots and the cuts are
   compared with what that machine's drives really did, where the trace leaves no doubt.

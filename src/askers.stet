@@ -5,8 +5,8 @@
 
 pub type Askers {
   pub readonly at_most: Size = 0,
-  ends_to_come: Size = 0,  // Those of flush requests, and any that look the same.
-  has_unseen: Bool = false,
+  ends_to_come: Size = 0,    // Those of flush requests, and any that look the same.
+  has_unseen: Bool = false,  // One may ask with nothing in the trace to show when.
 }
 
 pub fn Askers.new() -> Askers { Askers {} }
