@@ -113,9 +113,16 @@ on standard error, since they can spoil what's measured. That doesn't change the
 
 - If the trace lost events, or began while the drive was under load, a request can have wrong times
   and no flag.
-- One lost flush completion spoils the later flushes: they all look long, and are flagged.
+- An event is lost, with exit code 0, if one of blkparse's own lines is cut short and runs into it.
+- The host can be named for a wait behind a SMART query, an unfinished send, the request's own slow first
+  piece, a flush that fails after the request does, or a send whose own cause was the host.
+- A stall's causes are listed as they first appear, and not by size.
+- One lost flush completion spoils the later flushes: they all look long, and are flagged. Thousands of
+  them also make the report slower.
 - A flagged flush request may have been slower than is shown, and so may not be listed as slow.
-- Discards that were merged without being neighbors stay unfinished, apart from the first.
+- Discards that were merged without being neighbors stay unfinished, apart from the first. They can
+  also take a third discard's blocks, with no flag.
+- A zoned drive's appends and resets aren't followed.
 - If the host fails a flush while another is in the drive, the error goes to the one in the drive, with
   no flag.
 - If the host fails a write whose own flush is then requeued and sent again, a later flush request can
