@@ -75,7 +75,7 @@ fn any_trace(edit rng: random.Rng, size: Size) -> List<Text> {
   })
 }
 
-test "and a depth changes none of its other times, flags or counts" (seed: u32, size: u8) {
+test "a depth changes no other time, flag or count, in any trace" (seed: u32, size: u8) {
   var rng = random.new(seed)
   lines = any_trace(edit rng, size)
   found = analysis_of(lines, 1us, depth: 1 + rng.below(20))
@@ -115,7 +115,7 @@ test "a warm-up changes no measured request, and loses nothing that went wrong" 
   _ = report.render(found, limits)
 }
 
-test "one that ends at 0s changes nothing but how the summary begins" (seed: u32, size: u8) {
+test "a warm-up that ends at 0s changes only how the summary begins" (seed: u32, size: u8) {
   var rng = random.new(seed)
   lines = any_trace(edit rng, size)
   depth: Depth? = if rng.below(2) == 0 { 1 + rng.below(20) } else { none }
@@ -134,7 +134,7 @@ test "with no requests, every event that moves something is unmatched" (seed: u3
     == events.count(event => not event.starts_with("G"))
 }
 
-test "the largest times and blocks" {
+test "the largest times and blocks don't overflow" {
   events = [
     "0.0 1 Q W 0 + 9223372036854775807 [a]",
     "0.0 1 Q R 9223372036854775806 + 1 [a]",

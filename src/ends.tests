@@ -44,7 +44,7 @@ test "a split forced write waits for the flush after each piece" {
   ]) == [(4, 7, 12, none)]
 }
 
-test "it finishes at its last end, whichever piece that's for" {
+test "a split forced write finishes at its last end, whichever piece that's for" {
   (first, second) = each((64, 72), (72, 64))
   expect times_of([
     "Q WF 64 + 16",
@@ -60,7 +60,7 @@ test "it finishes at its last end, whichever piece that's for" {
   ]) == [(3, 6, 10, none)]
 }
 
-test "it's unfinished while either end is missing" {
+test "a split forced write is unfinished while either end is missing" {
   expect unfinished_of([
     "Q WF 64 + 16",
     "X WF 64 / 72",
@@ -109,14 +109,14 @@ test "forced writes that were sent together end together" {
   ]) == [(3, 4, 7, none), (3, 4, 7, none)]
 }
 
-test "two that wait for the same end are both flagged" {
+test "two forced writes that wait for the same end are both flagged" {
   expect times_of([
     "Q WF 64 + 8", "D W 64 + 8", "C W 64 + 8", "Q WF 64 + 8", "D W 64 + 8", "C W 64 + 8",
     "D FN", "C FN 0", "C W 64", "C W 64",
   ]) == [(2, 3, 9, :which_flush), (5, 6, 10, :which_flush)]
 }
 
-test "after a guess, an end for another part may still come" {
+test "after an end that's a guess, an end for another part of the send may still come" {
   events: List<Str> = [
     "Q WF 64 + 8", "D W 64 + 8", "C W 64 + 4", "Q WF 64 + 4", "D W 64 + 4", "C W 64 + 4",
     "D FN", "C W 68 + 4", "C FN 0", "C W 64", "D FN",
@@ -133,7 +133,7 @@ test "the end of a flush request doesn't finish a forced write of block 0" {
   ]) == [(4, 5, 10, :which_flush)]
 }
 
-test "nor does that of a write that only had a flush before it" {
+test "the end of a write that only had a flush before it doesn't finish a forced write" {
   expect times_of([
     "Q WF 64 + 8", "D W 64 + 8", "Q FW 64 + 8", "D FN", "C FN 0", "C W 64 + 8",
     "D W 64 + 8", "C W 64 + 8", "C W 64", "D FN", "C FN 0", "C W 64",
@@ -146,7 +146,7 @@ test "a flush request whose end isn't traced doesn't take a later write's" {
   ]) == [(5, 6, 9, :which_flush)]
 }
 
-test "but that end may only be late, so the write is flagged" {
+test "a forced write of block 0 is flagged if a flush request's end may only be late" {
   expect times_of([
     "Q FWS", "D FN", "C FN 0", "Q WF 0 + 8", "D W 0 + 8", "C W 0 + 8", "D FN", "C FN 0", "C W 0",
     "C W 0",
@@ -215,14 +215,14 @@ test "a write failed in the host only if its latest error did" {
     == Failure { code, line: 6, is_in_host: code == -1 }
 }
 
-test "nor does it take a later write's end" {
+test "a write that failed in the host doesn't take a later write's end that has no error" {
   expect times_of([
     "Q FW 64 + 8", "C W 64 + 8 [-5]",
     "Q WF 64 + 8", "D W 64 + 8", "C W 64 + 8", "D FN", "C FN 0", "C W 64",
   ]) == [(2, 2, 2, none), (4, 5, 8, none)]
 }
 
-test "it takes one end with an error, at the first block that failed" {
+test "a write that failed in the host takes one end with an error, at its first failed block" {
   events: List<Str> = [
     "Q WF 64 + 16", "X WF 64 / 72", "C W 64 + 16 [-5]",
     "Q WF 64 + 8", "D W 64 + 8", "C W 64 + 8", "Q WF 72 + 8", "D W 72 + 8", "C W 72 + 8",
@@ -234,14 +234,14 @@ test "it takes one end with an error, at the first block that failed" {
   expect unfinished_of(events[..11]) == [(4, :which_flush)]
 }
 
-test "once its end has come, an error there is a later write's own" {
+test "once a failed write's end has come, an error there is a later write's own" {
   expect times_of([
     "Q WF 64 + 8", "C W 64 + 8 [-5]", "C W 64 [-5]",
     "Q WF 64 + 8", "D W 64 + 8", "C W 64 + 8", "C W 64 [-5]",
   ]) == [(2, 2, 2, none), (5, 6, 7, none)]
 }
 
-test "its end is unmatched even while a flush request's is to come" {
+test "a failed write's end is unmatched even while a flush request's is to come" {
   found = follow(["Q FWS", "Q WF 0 + 8", "C W 0 + 8 [-5]", "C W 0 [-5]"])
   expect found.devices.values()[0].unmatched().first_line == 4
 }

@@ -34,7 +34,7 @@ test "a flush doesn't serve a request that came after it was sent" {
     == [Span { start: 2, end: 4 }, Span { start: 6, end: 7 }]
 }
 
-test "nor does it when it's requeued and sent again" {
+test "a flush that's requeued and sent again doesn't serve a request that came between" {
   run = follow(["Q FWS", "D FN", "R FN 0", "Q FWS", "D FN", "C FN 0"])
   expect run.results() == [(1, 5, 6, :which_flush)] and run.finished[0].timing.requeued == 1
   expect run.flushes.unfinished().map(each => each.facts.line) == [4]
@@ -51,7 +51,7 @@ test "two flushes in the drive can't be told apart" {
   expect run.flushes.returned.all(flush => flush.is_ambiguous)
 }
 
-test "a flush from before the trace, and one that outlasts it" {
+test "a flush from before the trace is unmatched, and one that outlasts it is outstanding" {
   run = follow(["Q FWS", "C FN 0", "D FN"])
   expect run.finished == [] and run.flushes.unfinished().size == 1
   expect run.flushes.unmatched.first_line == 2
@@ -64,7 +64,7 @@ test "a requeue may be of the flush in the drive, or of the next one before it's
   expect run.flushes.unfinished().map(each => each.facts.ambiguity) == [:which_flush]
 }
 
-test "that doubt is over once both have been sent" {
+test "the doubt about which flush was requeued is over once both have been sent" {
   run = follow([
     "Q FWS", "D FN", "Q FWS", "R FN 0", "D FN", "C FN 0", "D FN", "C FN 0",
     "Q FWS", "D FN", "C FN 0",
@@ -96,7 +96,7 @@ test "a shared flush leaves no doubt once the ends show that it served them all"
   expect run.results().last() == (4, 8, 9, none)
 }
 
-test "a write may have missed a flush too, until it's over" {
+test "a write may have missed a flush, and so leaves the next in doubt until it's over" {
   var events: List<Str> = each(["Q FW 8 + 8"], ["Q WF 8 + 8", "D W 8 + 8", "C W 8 + 8"])
   rest: List<Str> = if events.size == 1 { ["D W 8 + 8", "C W 8 + 8"] } else { ["C W 8"] }
   events += ["Q FWS", "D FN", "C FN 0", "C WS 0"]
@@ -121,13 +121,13 @@ test "a flush that fails in the host fails all that wait, which is a guess" {
   expect run.flushes.returned == [] and run.flushes.unmatched.count == 0
 }
 
-test "but one that was requeued fails first" {
+test "a requeued flush fails in the host ahead of one that was never sent" {
   run = follow(["Q FWS", "D FN", "R FN 0", "Q FWS", "C FN 0 [-5]"])
   expect run.results() == [(1, 5, 5, :which_flush)] and run.flushes.outstanding() == []
   expect run.flushes.unfinished().map(each => each.facts.ambiguity) == [:which_flush]
 }
 
-test "and an error is for the flush in the drive, if there is one" {
+test "a flush's error is for the one in the drive, if there is one" {
   run = follow(["Q FWS", "D FN", "Q FWS", "C FN 0 [-5]", "C FN 0 [-5]"])
   expect run.results() == [(1, 2, 4, none), (3, 5, 5, none)]
   expect run.finished.map(each => each.facts.error?.is_in_host) == [false, true]
@@ -143,12 +143,12 @@ fn Run.finishes(self) -> List<(Int, Ambiguity?)> {
   @finished.map(each => (Int(each.timing.finished), each.facts.ambiguity))
 }
 
-test "only a forced request waits for its end" {
+test "a flush request waits for its end only if it's forced" {
   (queue, line) = each(("Q FWS", 3), ("Q FF", 3), ("Q FWFS", 4), ("Q FNF", 4))
   expect follow([queue, "D FN", "C FN 0", "C WS 0"]).finishes() == [(line, none)]
 }
 
-test "it does so after an error from the drive, but not once it has failed in the host" {
+test "a forced flush request waits for its end after an error from the drive, but not the host" {
   expect follow(["Q FWFS", "D FN", "C FN 0 [-5]", "C WS 0 [-5]"]).finishes() == [(4, none)]
 
   run = follow(["Q FWFS", "C FN 0 [-5]", "C WS 0 [-5]"])
@@ -167,7 +167,7 @@ test "a forced request's second flush may be taken for another's, until it has e
   expect follow(first + ["C WS 0"] + second).finishes() == [(4, none), (7, none)]
 }
 
-test "and so it may if the request only seemed to fail in the host" {
+test "a forced request that only seemed to fail in the host may still ask for a second flush" {
   run = follow([
     "Q FWFS", "Q FW 8 + 8", "C FN 0 [-5]", "C W 8 + 8 [-5]", "D FN", "C FN 0",
     "Q FWS", "D FN", "C FN 0",
@@ -175,7 +175,7 @@ test "and so it may if the request only seemed to fail in the host" {
   expect run.finishes() == [(3, :which_flush), (9, :which_flush)]
 }
 
-test "or if its first was taken for another's, and then a requeue may be of its second" {
+test "a requeue may be of a forced request's second flush, if its first was taken for another's" {
   run = follow(["Q FWS", "D FN", "R FN 0", "Q FWFS", "D FN", "C FN 0", "D FN", "R FN 0"])
   expect run.flushes.returned.last()?.is_ambiguous == true
 }
@@ -188,7 +188,7 @@ test "a write that has failed in the host waits for no flush" {
   expect follow(sent + failed + ["R FN 0", "D FN", "C FN 0"]).results() == [(1, 6, 7, none)]
 }
 
-test "but a flush that's already out may be its, and serve nobody" {
+test "a flush that's out when a write fails in the host may be that write's, and serve nobody" {
   run = follow([
     "Q FW 8 + 8", "Q FWS", "D FN", "C W 8 + 8 [-5]", "C FN 0", "Q FWS", "D FN", "C FN 0",
   ])

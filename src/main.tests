@@ -181,7 +181,7 @@ test "a trace that was cut short still gets a report" with scenarios {
   })
 }
 
-test "what is refused" with scenarios {
+test "an empty or unsorted trace, a missing file and a wrong option are refused" with scenarios {
   with_tool(() => {
     expect run_command("", input: each("", "hello\n")) == CommandResult {
       exit_code: 1,

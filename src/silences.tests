@@ -25,12 +25,12 @@ test "a completion cuts a pause, even if it's partial or failed" {
   expect pauses_around(["Q FWS", "D FN", each("C FN 0", "C FN 0 [-5]")]) == [(2, 5), (5, 6)]
 }
 
-test "so does one that matches nothing" {
+test "a completion that matches nothing cuts a pause" {
   last = each("C W 0 + 8", "C W 0 + 8 [-5]", "C FN 0", "C FN 0 [-5]")
   expect pauses_around([last]) == [(2, 3), (3, 4)]
 }
 
-test "and one for work in the host, if it has no error or names more than that work" {
+test "a completion of work in the host cuts a pause if it has no error, or names more than that" {
   expect pauses_around(["Q W 0 + 8", each("C W 0 + 8", "C W 0 + 9 [-5]")]) == [(2, 4), (4, 5)]
 }
 
@@ -40,12 +40,12 @@ test "an error that only fails work in the host makes no cut" {
   expect pauses_around(["Q FWS 0 + 8", "C FN 0 [-5]"]) == [(2, 5)]
 }
 
-test "nor does it if that work was requeued, and has no request" {
+test "an error that only fails requeued work with no request makes no cut" {
   expect pauses_around(["D W 0 + 8", "R W 0 + 8", "C W 0 + 8 [-5]"]) == [(2, 6)]
   expect pauses_around(["D FN", "R FN 0", "C FN 0 [-5]"]) == [(2, 6)]
 }
 
-test "nor does a requeue, a write's end or another command" {
+test "a requeue, a write's end or another command makes no cut" {
   expect pauses_around([each("R W 0 + 8", "R FN 0", "C W 0", "C W 8 [-5]", "C N")]) == [(2, 4)]
 }
 
@@ -125,7 +125,7 @@ test "an idle drive's silences aren't kept" {
   expect silences_of(analysis_of(fast_reads(1000), 10, 2000)).runs == []
 }
 
-test "a send that doesn't come back keeps only a few, and still has them all if it does" {
+test "a stuck send keeps only a few silences, and still has all of its pauses if it comes back" {
   stuck: List<(Int, Text)> = [(5, "Q W 0 + 1"), (5, "D W 0 + 1"), (20_002, "C W 0 + 1")]
   found = analysis_of(stuck + fast_reads(1000), 10, 2)
   silences = silences_of(found)

@@ -28,7 +28,7 @@ test "merged requests share a slot, until the last of their blocks is back" {
     == [0, 0, 1, 1, 0]
 }
 
-test "pieces that are sent apart take one each, and one completion can free both" {
+test "pieces that are sent apart take a slot each, and one completion can free both" {
   expect taken_after(["Q W 0 + 16", "D W 0 + 8", "D W 8 + 8", "C W 0 + 16"]) == [0, 1, 2, 0]
 }
 
@@ -126,11 +126,11 @@ test "a piece waits behind the other pieces of its own request" {
   expect wait_of(1, ["Q R 0 + 16", "D R 0 + 8", "C R 0 + 8", "D R 8 + 8", "C R 8 + 8"]) == (3, 1)
 }
 
-test "a flush request waits for a slot too" {
+test "a flush request waits for a slot" {
   expect wait_of(2, ["D R 0 + 8", "Q FWS", "C R 0 + 8", "D FN", "C FN 0"]) == (2, 1)
 }
 
-test "a forced write's wait after its blocks counts" {
+test "the time full counts a forced write's wait after its blocks" {
   events: List<Str> = ["Q WF 8 + 8", "D W 8 + 8", "C W 8 + 8", "D FN", "C FN 0", "C W 8"]
   expect wait_of(1, events) == (4, 1)
 }

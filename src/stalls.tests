@@ -39,7 +39,7 @@ test "a stall is a stretch in which some slow request was always waiting" (
 
 fn held(outside_drive: Int, in_drive: Int) -> Hold { Hold { flushes: [], in_drive, outside_drive } }
 
-test "each cause" {
+test "a cause is where most of the time went, or a flush that held most of that" {
   expect cause_of(request_at(0, 49, 100).timing, held(49, 25)) == :drive
   expect cause_of(request_at(0, 49, 100).timing, held(0, 26)) == :flush
   expect cause_of(request_at(0, 50, 100).timing, held(25, 50)) == :host

@@ -22,7 +22,7 @@ fn Run.times(self) -> List<(Int, Int, Int)> {
 
 fn Run.flags(self) -> List<outcome.Ambiguity?> { @finished.map(each => each.facts.ambiguity) }
 
-test "one half of a split merges with another request" {
+test "a request whose half merges with another keeps its own times, and both are noted as merged" {
   run = follow([
     "Q R 0 + 16", "X R 0 / 8", "Q R 16 + 8", "M R 16 + 8",
     "D R 0 + 8", "D R 8 + 16", "C R 8 + 16", "C R 0 + 8",
@@ -32,7 +32,7 @@ test "one half of a split merges with another request" {
     == [(1, true), (2, true)]
 }
 
-test "a partial completion, and a requeue of the rest" {
+test "a request that's requeued when partly done has the times of the rest" {
   run = follow(["Q W 0 + 16", "D W 0 + 16", "C W 0 + 4", "R W 4 + 12", "D W 4 + 12", "C W 4 + 12"])
   expect run.finished.map(each => each.timing)
     == [Timing { queued: 1, sent: 5, completed: 6, finished: 6, requeued: 2 }]
@@ -63,7 +63,7 @@ test "two reads of the same blocks are both flagged" {
   expect run.flags() == [:same_blocks(3), :same_blocks(1)]
 }
 
-test "work from before the trace is a rival too" {
+test "work from before the trace is a rival in the drive" {
   run = follow(["D R 0 + 8", "Q R 0 + 8", "D R 0 + 8", "C R 0 + 8", "C R 0 + 8"])
   expect run.times() == [(2, 3, 5)] and run.flags() == [:same_blocks(none)] and run.unmatched == 2
 }
@@ -90,7 +90,7 @@ test "work from before the trace is no rival once it has failed in the host" {
   expect run.times() == [(3, 4, 5)] and run.flags() == [none] and run.unmatched == 2
 }
 
-test "but an error may be its, or a request's in the other place" {
+test "a request in the host is flagged if an error may be for work from before the trace" {
   events: List<Str> = each(
     ["D R 0 + 8", "Q R 0 + 8", "C R 0 + 8 [-5]", "C R 0 + 8 [-5]"],
     ["D R 0 + 4", "Q R 0 + 8", "C R 0 + 8 [-5]", "D R 0 + 4", "C R 0 + 4"],
@@ -111,7 +111,7 @@ test "a split's remainder that is queued again is still the same request" {
   expect run.times() == [(1, 7, 8)] and run.flags() == [none] and run.unfinished == []
 }
 
-test "and so it is if an interrupt comes between, which bears the same process's id" {
+test "a remainder is the same request even after an interrupt that bears its process's id" {
   run = follow([
     "Q R 90 + 8",
     "G R 90 + 8",
@@ -135,18 +135,18 @@ test "a remainder that has left the host, or whose front was merged, isn't queue
   expect run.unfinished.map(each => each.facts.line) == [2, 5]
 }
 
-test "the same blocks are a new request once the process has moved on" {
+test "a remainder's blocks are a new request once the process has moved on" {
   run = follow(["Q R 0 + 16", "X R 0 / 8", "G R 0 + 8", "Q R 8 + 8"])
   expect run.unfinished.map(each => each.facts.line) == [1, 4]
 }
 
-test "and they're a new request, and flagged, in a trace that can't show whether it has" {
+test "a remainder's blocks are a new request, and flagged, in a trace with no G lines" {
   events: List<Str> = ["Q R 0 + 16", "X R 0 / 8", "Q R 8 + 8", "D R 0 + 8"]
   run = follow(events[..each(3, 4)])
   expect run.unfinished.map(each => each.facts.ambiguity) == [:same_blocks(3), :same_blocks(1)]
 }
 
-test "an error can finish such a request as soon as it's known to be one" {
+test "an error can finish a request that looked like a remainder until that line" {
   run = follow(["Q R 0 + 16", "X R 0 / 8", "C R 8 + 8", "Q R 8 + 8", "C R 8 + 8 [-5]"])
   expect run.times() == [(4, 5, 5)] and run.flags() == [:same_blocks(1)]
 }
@@ -156,7 +156,7 @@ test "a split that's a guess invents no request, if its remainder is another's" 
   expect run.unfinished.map(each => (each.facts.line, each.in_host)) == [(1, 16), (2, 24)]
 }
 
-test "it's a guess even if work that has no request has all of its blocks too" {
+test "a flagged request's split is a guess even if work with no request has all of its blocks" {
   run = follow(["R R 0 + 12", "Q R 4 + 12", "X R 4 / 8", "Q R 8 + 2", "G R 4 + 4"])
   expect run.unfinished.map(each => each.facts.line) == [2]
 }

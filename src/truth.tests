@@ -196,19 +196,19 @@ test "each request is rebuilt from the trace's text as it happened, or is flagge
 }
 
 // Some faults take a coincidence that only one trace in thousands has.
-test "so it is in many more traces" {
+test "each request is rebuilt or flagged in many traces" {
   set_time_limit(120s)
   for seed in 0..10_000 { _ = checked_analysis(machine.run(machine.setup_of(seed))) }
 }
 
-test "and in many where the host fails some of the work" {
+test "each request is rebuilt or flagged in many traces where the host fails some of the work" {
   set_time_limit(120s)
   for seed in 0..10_000 {
     _ = checked_analysis(machine.run(machine.setup_of(seed, fails_in_host: true)))
   }
 }
 
-test "and in many where some flush requests are forced" {
+test "each request is rebuilt or flagged in many traces where some flush requests are forced" {
   set_time_limit(120s)
   for seed in 0..10_000 {
     setup = machine.setup_of(seed, fails_in_host: seed % 11 < 5)
@@ -216,6 +216,6 @@ test "and in many where some flush requests are forced" {
   }
 }
 
-test "and in one where a guessed completion's end comes many flushes later" {
+test "each request is rebuilt or flagged when a guessed completion's end comes many flushes later" {
   _ = checked_analysis(machine.run(machine.setup_of(678_032)))
 }

@@ -56,7 +56,8 @@ test "a backlog behind a full queue isn't the host's fault" with scenarios {
   })
 }
 
-test "the queue has to be full for more than half of the host time" with scenarios {
+test "a full queue is the cause only if it was full for more than half of the host time"
+    with scenarios {
   events: List<Str> = [
     "0.000000 Q R 0 + 8 [fio]",
     "0.000000 D R 0 + 8 [fio]",
@@ -215,7 +216,8 @@ test "a send that has completed frees its slot, though a larger send has its blo
   })
 }
 
-test "and a requeue of just its blocks is its own too" with scenarios {
+test "a requeue of just one send's blocks is that send's, though a larger send has them"
+    with scenarios {
   events: List<Str> = [
     "0.000 Q R 0 + 8 [fio]",
     "0.000 Q R 8 + 8 [fio]",

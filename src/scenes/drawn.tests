@@ -59,7 +59,7 @@ test "the report on a drawn trace is a plain model's report of the truth" (
   })
 }
 
-test "so it is on many more traces" with scenarios {
+test "the report is a plain model's on many traces, with and without --depth" with scenarios {
   set_time_limit(120s)
   fails_in_host = each(false, true)
   has_depth = each(false, true)
@@ -78,7 +78,7 @@ test "so it is on many more traces" with scenarios {
   })
 }
 
-test "and with forced flush requests" with scenarios {
+test "the report is a plain model's on many traces with forced flush requests" with scenarios {
   set_time_limit(120s)
   with_tool(() => {
     for seed in 0..400 {
@@ -89,7 +89,8 @@ test "and with forced flush requests" with scenarios {
   })
 }
 
-test "and with a warm-up that ends just before or after any of the lines" with scenarios {
+test "the report is a plain model's when the warm-up ends just before or after any line"
+    with scenarios {
   set_time_limit(120s)
   fails_in_host = each(false, true)
   with_tool(() => {

@@ -146,7 +146,8 @@ test "a forced write doesn't take the end of a write that failed in the host" wi
   })
 }
 
-test "nor of one with a flush before it, whose end comes late" with scenarios {
+test "a forced write doesn't take the late end of a failed write that had a flush before it"
+    with scenarios {
   events: List<Str> = [
     "0.000 Q WF 16 + 8 [db]",
     "0.000 D W 16 + 8 [db]",
@@ -178,7 +179,7 @@ test "nor of one with a flush before it, whose end comes late" with scenarios {
   })
 }
 
-test "an end with no error is never the failed write's" with scenarios {
+test "an end with no error is never that of a write that failed in the host" with scenarios {
   events: List<Str> = [
     "0.000 Q WF 16 + 8 [db]",
     "0.000 D W 16 + 8 [db]",

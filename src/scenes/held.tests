@@ -55,7 +55,7 @@ test "a forced write waits for the flush that follows it" with scenarios {
   })
 }
 
-test "it finishes with its blocks only if the drive forced it" with scenarios {
+test "a forced write finishes with its blocks only if the drive forced it" with scenarios {
   by_drive = journal_commit.map(event => event.replace(" WS 64 + 8", " WFS 64 + 8"))
   with_tool(() => {
     expect report_of("", by_drive.map(event => event[..])).contains("Slowest: 5.000 ms")
@@ -118,7 +118,7 @@ test "a forced flush request waits for its second flush, and takes its end's err
   })
 }
 
-test "it finishes at its end even with one flush, and is unfinished without one" with scenarios {
+test "a forced flush request needs its end, even if it has only one flush" with scenarios {
   events: List<Str> = [
     "0.000 Q FWFS [sync]",
     "0.000 D FN [sync]",
