@@ -1,6 +1,6 @@
 // These tests run the real main on a simulated machine. Here are the helpers, the plainest reports
 // and what's refused. Each other subject has a file in scenes/.
-import server/scenarios { CommandResult, run_command }
+import server/scenarios { CommandResult, run_command, write_file }
 
 pub fn with_tool(scene: fn()) {
   scenarios.run(main, autostart: false, files: [("in", trace_of(split_read))], scene)
@@ -88,6 +88,72 @@ test "the worst stall comes first, and a guess makes its cause uncertain" with s
   })
 }
 
+test "--stalls and --rows cut the lists short, and say what is left out" with scenarios {
+  events: List<Str> = [
+    "0.000 Q R 0 + 16 [fio]",
+    "0.000 X R 0 / 8 [fio]",
+    "0.000 G R 0 + 8 [fio]",
+    "0.000 G R 8 + 8 [fio]",
+    "0.001 Q R 16 + 8 [fio]",
+    "0.001 M R 16 + 8 [fio]",
+    "0.002 D R 0 + 8 [fio]",
+    "0.002 D R 8 + 16 [fio]",
+    "0.003 R R 8 + 16 [0]",
+    "0.004 C R 0 + 8 [0]",
+    "0.005 D R 8 + 16 [fio]",
+    "0.025 C R 8 + 16 [0]",
+    "0.100 Q D 800 + 64 [fio]",
+    "0.106 D D 800 + 64 [fio]",
+    "0.107 C D 800 + 64 [0]",
+  ]
+  with_tool(() => {
+    write_file("trace.txt", trace_of(events))
+    expect report_of("--slow 5ms --stalls 1 --rows 1 trace.txt", []) == """
+      Device 8,0: 3 requests finished, 3 slow (5ms or more), 0 unfinished
+        Mean: 4.333 ms in the host, 0.666 ms requeued, 13.666 ms in the drive
+        Slowest: 25.000 ms
+
+      Stall 1 of 2: 25.000 ms from 0.000000000 s, 2 requests
+        Cause: the drive (2 requests)
+        Mean: 3.500 ms in the host, 1.000 ms requeued, 20.000 ms in the drive
+        line  request      process  total ms   host  requeued   drive  held by flush  notes
+           1  read 0 + 16  fio        25.000  4.000     1.000  20.000          0.000  2 pieces, last 8 + 8; merged; 1 requeue
+        and 1 more (see --rows)
+
+      and 1 more stall (see --stalls)
+
+      """
+  })
+}
+
+test "a split is followed when its cut is printed without its high bits" with scenarios {
+  events: List<Str> = [
+    "0.000 Q R 4294967288 + 16 [fio]",
+    "0.000 X R 4294967288 / 0 [fio]",
+    "0.000 Q R 4294967296 + 8 [fio]",
+    "0.000 G R 4294967288 + 8 [fio]",
+    "0.000 G R 4294967296 + 8 [fio]",
+    "0.001 D R 4294967288 + 8 [fio]",
+    "0.005 D R 4294967296 + 8 [fio]",
+    "0.031 C R 4294967288 + 8 [0]",
+    "0.033 C R 4294967296 + 8 [0]",
+  ]
+  with_tool(() => {
+    expect report_of("", events) == """
+      Device 8,0: 1 request finished, 1 slow (10ms or more), 0 unfinished
+        Mean: 5.000 ms in the host, 0.000 ms requeued, 28.000 ms in the drive
+        Slowest: 33.000 ms
+
+      Stall 1 of 1: 33.000 ms from 0.000000000 s, 1 request
+        Cause: the drive (1 request)
+        Mean: 5.000 ms in the host, 0.000 ms requeued, 28.000 ms in the drive
+        line  request               process  total ms   host  requeued   drive  held by flush  notes
+           1  read 4294967288 + 16  fio        33.000  5.000     0.000  28.000          0.000  2 pieces, last 4294967296 + 8; 4294967288 + 8 was 30.000 ms in the drive
+
+      """
+  })
+}
+
 test "a request that takes exactly --slow is slow" with scenarios {
   with_tool(() => {
     expect report_of("--slow 42ms", split_read).contains(" 1 slow ")
@@ -118,6 +184,42 @@ test "unfinished requests, guesses and unmatched events are all reported" with s
         line  request      process    age ms  blocks in host  in drive  notes
            3  read 0 + 16  dd       2000.000              12         4  AMBIGUOUS: shares blocks with line 2
         and 1 more (see --rows)
+
+      """
+  })
+}
+
+test "a send with no request flags its rival, and a flush that never completes is counted"
+    with scenarios {
+  events: List<Str> = [
+    "0.000 D R 0 + 8 [fio]",
+    "0.001 Q R 0 + 8 [fio]",
+    "0.002 D R 0 + 8 [fio]",
+    "0.005 C R 0 + 8 [0]",
+    "0.022 C R 0 + 8 [0]",
+    "0.030 Q FWS [fio]",
+    "0.031 D FN [fio]",
+    "0.040 U N [fio] 1",
+  ]
+  with_tool(() => {
+    expect report_of("", events) == """
+      Device 8,0: 1 request finished, 1 slow (10ms or more), 1 unfinished
+        Mean: 1.000 ms in the host, 0.000 ms requeued, 20.000 ms in the drive
+        Slowest: 21.000 ms
+        Finished requests whose match is ambiguous: 1, the first on line 2
+        Events that match no request: 2, the first on line 1
+        Flushes that were sent and never completed: 1, the first on line 7
+
+      Stall 1 of 1: 21.000 ms from 0.001000000 s, 1 request
+        Cause: the drive (1 request)
+        UNCERTAIN: the match is ambiguous for 1 request
+        Mean: 1.000 ms in the host, 0.000 ms requeued, 20.000 ms in the drive
+        line  request     process  total ms   host  requeued   drive  held by flush  notes
+           2  read 0 + 8  fio        21.000  1.000     0.000  20.000          0.000  AMBIGUOUS: shares blocks with work that has no request
+
+      Unfinished when the trace ended at 0.040000000 s
+        line  request  process  age ms  blocks in host  in drive  notes
+           6  flush    fio      10.000               0         0
 
       """
   })
@@ -178,6 +280,51 @@ test "a trace that was cut short still gets a report" with scenarios {
         stdout: report_of("", split_read),
         stderr: "blkstall: skipped 1 unreadable line, the first at line 7, so the report may be wrong\n",
       }
+  })
+}
+
+test "remarks, remaps and commands without blocks are passed over, but a cut line isn't"
+    with scenarios {
+  input = """
+    Input file sda.blktrace.0 added
+      8,0 0 1 0.000000000 77 A W 2148 + 8 <- (8,1) 100
+      8,0 0 2 0.000000000 77 Q W 2148 + 8 [fio]
+      8,0 0 3 0.001000000 77 D W 2148 + 8 [fio]
+      8,0 0 4 0.002000000 77 D R 512 (85 08 0e ..) [smartd]
+      8,0 0 5 0.003000000 0 C R (85 08 0e ..) [0]
+      8,0 0 6 0.013000000 0 C W 2148 + 8 [0]
+      8,0 0 7 0.014000000 77 Q W 4096 + 
+    CPU0 (sda):
+
+    """
+  with_tool(() => {
+    result = run_command("", input: input)
+    expect result.exit_code == 1
+    expect result.stdout == """
+      Device 8,0: 1 request finished, 1 slow (10ms or more), 0 unfinished
+        Mean: 1.000 ms in the host, 0.000 ms requeued, 12.000 ms in the drive
+        Slowest: 13.000 ms
+
+      Stall 1 of 1: 13.000 ms from 0.000000000 s, 1 request
+        Cause: the drive (1 request)
+        Mean: 1.000 ms in the host, 0.000 ms requeued, 12.000 ms in the drive
+        line  request         process  total ms   host  requeued   drive  held by flush  notes
+           3  write 2148 + 8  fio        13.000  1.000     0.000  12.000          0.000
+
+      """
+    expect result.stderr
+      == "blkstall: skipped 1 unreadable line, the first at line 8, so the report may be wrong\n"
+  })
+}
+
+test "time that goes backward gets no report of the lines before it" with scenarios {
+  events: List<Str> = ["0.000 Q R 0 + 8 [fio]", "0.020 C R 0 + 8 [0]", "0.001 D R 0 + 8 [fio]"]
+  with_tool(() => {
+    result = run_command("", input: trace_of(events))
+    expect result.exit_code == 1
+    expect result.stdout == ""
+    expect result.stderr
+      == "blkstall: line 3: time goes backward; sort the trace with: LC_ALL=C sort -s -n -k4,4\n"
   })
 }
 

@@ -185,6 +185,38 @@ test "requeued time isn't time behind a full queue, and a hung drive still comes
   })
 }
 
+test "a split forced write's wait for its last end counts as time behind a full queue"
+    with scenarios {
+  events: List<Str> = [
+    "0.000 Q WF 64 + 16 [fio]",
+    "0.000 X WF 64 / 72 [fio]",
+    "0.001 D W 64 + 8 [fio]",
+    "0.002 C W 64 + 8 [0]",
+    "0.002 D W 72 + 8 [fio]",
+    "0.003 C W 72 + 8 [0]",
+    "0.004 D FN [fio]",
+    "0.024 C FN 0 [0]",
+    "0.024 C W 72 [0]",
+    "0.025 C W 64 [0]",
+  ]
+  with_tool(() => {
+    expect report_of("--depth 1", events) == """
+      Device 8,0: 1 request finished, 1 slow (10ms or more), 0 unfinished
+        Mean: 24.000 ms in the host, 0.000 ms requeued, 1.000 ms in the drive
+        Slowest: 25.000 ms
+        Drive queue: at most 1 of 1 taken, full for 22.000 ms
+
+      Stall 1 of 1: 25.000 ms from 0.000000000 s, 1 request
+        Cause: a flush (1 request)
+        Mean: 24.000 ms in the host, 0.000 ms requeued, 1.000 ms in the drive
+        Flush on line 7: 20.000 ms in the drive, held 1 request
+        line  request        process  total ms    host  requeued  drive  held by flush  queue full  notes
+           1  write 64 + 16  fio        25.000  24.000     0.000  1.000         20.000      21.000  2 pieces, last 72 + 8
+
+      """
+  })
+}
+
 test "a send that has completed frees its slot, though a larger send has its blocks"
     with scenarios {
   events: List<Str> = [

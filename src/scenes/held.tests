@@ -28,6 +28,39 @@ test "a wait behind a flush names the flush, and is still the host's time" with 
   })
 }
 
+test "two flushes that overlap are flagged, and so are the requests that they served"
+    with scenarios {
+  events: List<Str> = [
+    "0.000 Q FWS [fio]",
+    "0.001 D FN [fio]",
+    "0.002 Q FWS [fio]",
+    "0.003 D FN [fio]",
+    "0.021 C FN 0 [0]",
+    "0.021 C WS 0 [0]",
+    "0.033 C FN 0 [0]",
+    "0.033 C WS 0 [0]",
+  ]
+  with_tool(() => {
+    expect report_of("", events) == """
+      Device 8,0: 2 requests finished, 2 slow (10ms or more), 0 unfinished
+        Mean: 1.000 ms in the host, 0.000 ms requeued, 25.000 ms in the drive
+        Slowest: 31.000 ms
+        Finished requests whose match is ambiguous: 2, the first on line 1
+
+      Stall 1 of 1: 33.000 ms from 0.000000000 s, 2 requests
+        Cause: a flush (2 requests)
+        UNCERTAIN: the match is ambiguous for 2 requests
+        Mean: 1.000 ms in the host, 0.000 ms requeued, 25.000 ms in the drive
+        Flush on line 4: 30.000 ms in the drive, held 1 request (AMBIGUOUS: overlaps another flush)
+        Flush on line 2: 20.000 ms in the drive, held 2 requests (AMBIGUOUS: overlaps another flush)
+        line  request  process  total ms   host  requeued   drive  held by flush  notes
+           3  flush    fio        31.000  1.000     0.000  30.000         31.000  AMBIGUOUS: another flush may have served it
+           1  flush    fio        21.000  1.000     0.000  20.000         20.000  AMBIGUOUS: another flush may have served it
+
+      """
+  })
+}
+
 // A flush, the write, another flush, and the end of the request.
 const journal_commit: List<Str> = [
   "1.000 Q FWFS 64 + 8 [jbd2]",

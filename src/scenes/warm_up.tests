@@ -209,6 +209,33 @@ test "what went wrong in the warm-up is on standard error, and not in the report
   })
 }
 
+test "a warm-up that went wrong leaves no warning in a clean run's report" with scenarios {
+  events: List<Str> = [
+    "0.100 C W 500 + 8 [0]",
+    "0.200 Q W 0 + 8 [fio]",
+    "0.201 D W 0 + 8 [fio]",
+    "1.000 Q R 800 + 8 [fio]",
+    "1.001 D R 800 + 8 [fio]",
+    "1.003 C R 800 + 8 [0]",
+  ]
+  with_tool(() => {
+    result = run_command("--from 1s", input: trace_of(events))
+    expect result.exit_code == 0
+    expect result.stdout == """
+      Device 8,0 from 1.000000000 s: 1 request finished, 0 slow (10ms or more), 0 unfinished
+        Mean: 1.000 ms in the host, 0.000 ms requeued, 2.000 ms in the drive
+        Slowest: 3.000 ms
+
+      """
+    expect result.stderr == """
+      blkstall: left out with the warm-up of device 8,0:
+        Unfinished requests: 1, the first on line 2
+        Events that match no request: 1, the first on line 1
+
+      """
+  })
+}
+
 test "an unreadable line in the warm-up is still an error" with scenarios {
   with_tool(() => {
     result = run_command("--from 1s", input: trace_of(["0.1 Q R 0 + x [a]", "1.0 Q R 0 + 8 [a]"]))
