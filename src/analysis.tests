@@ -1,16 +1,6 @@
 import random
 import ./report
-
-fn analysis_of(
-  lines: [Text],
-  threshold: Duration,
-  depth: Depth? = none,
-  from: Duration? = none,
-) -> Analysis {
-  var found = Analysis.new(threshold, depth, from: from)
-  for line in lines { found.add_line(line) }
-  found
-}
+import ./traces { analysis_of }
 
 const limits = report.Limits { stalls: 1000, rows: 1000 }
 

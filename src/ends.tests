@@ -1,22 +1,9 @@
-import ./analysis { Analysis }
 import ./outcome { Ambiguity }
-
-// Follows events such as "D FN". Each one's time, in nanoseconds, is its line's number.
-fn follow(events: [Str]) -> Analysis {
-  var found = Analysis.new(0s)
-  for index, text in events {
-    note = if text.ends_with("]") { "" } else { " [0]" }
-    found.add_line("8,0 0 0 0.{(index + 1).zero_pad(9)} 1 {text}{note}")
-  }
-
-  expect found.unreadable.count == 0
-  found
-}
+import ./traces { device_after }
 
 // Returns the writes that finished, in the order that they were queued.
 fn writes_of(events: [Str]) -> List<Finished> {
-  follow(events).devices
-    .values()[0].slow
+  device_after(events).slow
     .filter(request => request.facts.work is not :flush)
     .sorted_by(request => request.facts.line)
 }
@@ -31,10 +18,7 @@ fn times_of(events: [Str]) -> List<(Int, Int, Int, Ambiguity?)> {
 
 // Returns each unfinished request's line and flag.
 fn unfinished_of(events: [Str]) -> List<(Int, Ambiguity?)> {
-  follow(events).devices
-    .values()[0]
-    .unfinished()
-    .map(each => (each.facts.line, each.facts.ambiguity))
+  device_after(events).unfinished().map(each => (each.facts.line, each.facts.ambiguity))
 }
 
 test "a split forced write waits for the flush after each piece" {
@@ -210,9 +194,8 @@ test "a write failed in the host only if its latest error did" {
     (at_end, in_host, -1),
     (at_end, "C W 72 + 16 [-1]", -1),
   )
-  found = follow(["Q WF 64 + 32", "D W 64 + 8", "D W 72 + 8", "C W 64 + 8", first, second])
-  expect found.devices.values()[0].unfinished()[0].facts.error
-    == Failure { code, line: 6, is_in_host: code == -1 }
+  device = device_after(["Q WF 64 + 32", "D W 64 + 8", "D W 72 + 8", "C W 64 + 8", first, second])
+  expect device.unfinished()[0].facts.error == Failure { code, line: 6, is_in_host: code == -1 }
 }
 
 test "a write that failed in the host doesn't take a later write's end that has no error" {
@@ -242,8 +225,8 @@ test "once a failed write's end has come, an error there is a later write's own"
 }
 
 test "a failed write's end is unmatched even while a flush request's is to come" {
-  found = follow(["Q FWS", "Q WF 0 + 8", "C W 0 + 8 [-5]", "C W 0 [-5]"])
-  expect found.devices.values()[0].unmatched().first_line == 4
+  device = device_after(["Q FWS", "Q WF 0 + 8", "C W 0 + 8 [-5]", "C W 0 [-5]"])
+  expect device.unmatched().first_line == 4
 }
 
 test "a later write isn't taken for the rest of a send that failed in the host" {
@@ -293,11 +276,10 @@ test "a flush request takes only one of the ends that name block 0" {
 }
 
 test "nothing is kept of a write that has ended" {
-  found = follow([
+  device = device_after([
     "Q WF 64 + 8", "D W 64 + 8", "C W 64 + 4", "R W 68 + 4", "D W 68 + 4", "C W 68 + 4",
     "D FN", "C FN 0", "C W 68",
   ])
-  device = found.devices.values()[0]
   Ends { sends, by_start, requeued, writes, due, failed, has_guessed: _, last_flush: _, doubted } =
     device.flushes.ends
   expect device.finished.count == 1

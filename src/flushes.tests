@@ -1,17 +1,11 @@
-import ./analysis { Analysis }
 import ./outcome { Ambiguity }
+import ./traces { device_after }
 
 data Run { flushes: Flushes, finished: List<Finished> }
 
-// Follows events such as "D FN". Each one's time, in nanoseconds, is its line's number.
+// Keeps just the flush requests, of those that finish.
 fn follow(events: [Str]) -> Run {
-  var found = Analysis.new(0s)
-  for index, text in events {
-    note = if text.ends_with("]") { "" } else { " [0]" }
-    found.add_line("8,0 0 0 0.{(index + 1).zero_pad(9)} 1 {text}{note}")
-  }
-
-  device = found.devices.values()[0]
+  device = device_after(events)
   Run { flushes: device.flushes, finished: device.slow.filter(each => each.facts.work is :flush) }
 }
 

@@ -1,19 +1,12 @@
 import random
 import ./analysis { Analysis }
-import ./nanos
 import ./stalls
+import ./traces { analysis_of, device_after, timed_lines }
 
 // Returns the lines that each pause runs between, for a read that's in the drive throughout events
 // such as "D FN". Those begin on line 3, and each one's time is its line's number.
 fn pauses_around(events: [Str]) -> List<(Int, Int)> {
-  var found = Analysis.new(0s, depth: 1)
-  for index, text in ["Q R 90 + 8", "D R 90 + 8"] + events + ["C R 90 + 8"] {
-    note = if text.ends_with("]") { "" } else { " [0]" }
-    found.add_line("8,0 0 0 0.{(index + 1).zero_pad(9)} 1 {text}{note}")
-  }
-
-  expect found.unreadable.count == 0
-  device = found.devices.values()[0]
+  device = device_after(["Q R 90 + 8", "D R 90 + 8"] + events + ["C R 90 + 8"], depth: 1)
   drive = device.drive else panic("it has a depth")
   pauses = drive.silences.pauses(device.slow.map(request => request.timing))
   pauses.listed.map(pause => (Int(pause.start), Int(pause.end)))
@@ -50,13 +43,9 @@ test "a requeue, a write's end or another command makes no cut" {
 }
 
 // Follows events whose times are in microseconds.
-fn analysis_of(events: [(Int, Text)], slow: Int, rows: Size, from: Int = 0) -> Analysis {
-  var found = Analysis.new(1us * slow, depth: 1, rows: rows, from: 1us * from)
-  for (time, event) in events.sorted_by(each => each.0) {
-    found.add_line("8,0 0 0 {nanos.as_seconds(time * 1000)} 1 {event} [0]")
-  }
-
-  found
+fn follow_micros(events: [(Int, Text)], slow: Int, rows: Size, from: Int = 0) -> Analysis {
+  lines = timed_lines(events.map(((time, event)) => (time * 1000, event)))
+  analysis_of(lines, 1us * slow, depth: 1, rows: rows, from: 1us * from)
 }
 
 fn silences_of(found: Analysis) -> Silences {
@@ -103,7 +92,7 @@ test "runs give the same pauses as keeping every completion would" {
     (slow, rows) = (rng.below(7), rng.below(4))
     events = draw_reads(edit rng)
     cuts = Set.of(events.filter(each => each.1.starts_with("C")).map(each => each.0 * 1000))
-    found = analysis_of(events, slow, rows, from: if has_warm_up { rng.below(200) } else { 0 })
+    found = follow_micros(events, slow, rows, from: if has_warm_up { rng.below(200) } else { 0 })
     for stall in stalls.group(found.devices.values()[0].slow) {
       timings = stall.requests.map(request => request.timing)
       expected = plain_pauses(timings, cuts, slow)
@@ -122,12 +111,12 @@ fn fast_reads(count: Int) -> List<(Int, Text)> {
 }
 
 test "an idle drive's silences aren't kept" {
-  expect silences_of(analysis_of(fast_reads(1000), 10, 2000)).runs == []
+  expect silences_of(follow_micros(fast_reads(1000), 10, 2000)).runs == []
 }
 
 test "a stuck send keeps only a few silences, and still has all of its pauses if it comes back" {
   stuck: List<(Int, Text)> = [(5, "Q W 0 + 1"), (5, "D W 0 + 1"), (20_002, "C W 0 + 1")]
-  found = analysis_of(stuck + fast_reads(1000), 10, 2)
+  found = follow_micros(stuck + fast_reads(1000), 10, 2)
   silences = silences_of(found)
   expect silences.runs.size == 2 and silences.runs[1].silences.listed.size <= 5
   expect silences.pauses([found.devices.values()[0].slow[0].timing]) == Pauses {

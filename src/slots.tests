@@ -1,21 +1,9 @@
 import random
-import ./analysis { Analysis, Device }
 import ./blocks { Blocks }
-
-// Follows events such as "D FN". Each one's time, in nanoseconds, is its line's number.
-fn follow(events: [Str], depth: Depth) -> Device {
-  var found = Analysis.new(0s, depth)
-  for index, text in events {
-    note = if text.ends_with("]") { "" } else { " [0]" }
-    found.add_line("8,0 0 0 0.{(index + 1).zero_pad(9)} 1 {text}{note}")
-  }
-
-  expect found.unreadable.count == 0
-  found.devices.values()[0]
-}
+import ./traces { device_after }
 
 fn slots_after(events: [Str], depth: Depth) -> Slots {
-  follow(events, depth).drive?.slots else panic("it has a depth")
+  device_after(events, depth).drive?.slots else panic("it has a depth")
 }
 
 // Returns how many slots are taken after each event.
@@ -95,7 +83,7 @@ test "sends that come back whole keep their own slots and times, however they ov
   lines = events.map(event => event[..])
   expect taken_after(lines) == taken
 
-  found = Map.of(follow(lines, 1).slow, request => (request.facts.line, request.timing))
+  found = Map.of(device_after(lines, 1).slow, request => (request.facts.line, request.timing))
   for line, (sent, completed) in times {
     expect found[line].sent == sent and found[line].completed == completed
   }
@@ -110,7 +98,7 @@ test "only a send that makes more than the depth taken is beyond it" {
 // Returns the host time of the request on `line`, and how much of it passed with the one slot
 // taken.
 fn wait_of(line: Int, events: [Str]) -> (Int, Int) {
-  request = follow(events, 1).slow.first_where(each => each.facts.line == line)
+  request = device_after(events, 1).slow.first_where(each => each.facts.line == line)
     else panic("it has finished")
   (request.timing.host(), request.timing.queue_full)
 }

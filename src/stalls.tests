@@ -1,6 +1,5 @@
-import ./analysis { Analysis }
-import ./nanos
 import ./outcome { Facts }
+import ./traces { analysis_of, timed_lines }
 
 fn request_at(queued: Int, sent: Int, completed: Int, requeued: Int = 0) -> Finished {
   Finished {
@@ -99,7 +98,7 @@ type Reads = List<Attempts> where 1 <= it.size <= 5
 
 // Follows reads of different blocks, which are all queued at time 0.
 fn stall_of(reads: Reads) -> Stall {
-  var events = List<(Int, Text)>(), found = Analysis.new(0s)
+  var events = List<(Int, Text)>()
   for block, attempts in reads {
     var now = 0
     events.push((now, "Q R {block} + 1"))
@@ -110,11 +109,7 @@ fn stall_of(reads: Reads) -> Stall {
     }
   }
 
-  for (time, event) in events.sorted_by(each => each.0) {
-    found.add_line("8,0 0 0 {nanos.as_seconds(time)} 1 {event} [0]")
-  }
-
-  group(found.devices.values()[0].slow)[0]
+  group(analysis_of(timed_lines(events)).devices.values()[0].slow)[0]
 }
 
 // Returns whose time each nanosecond of a read's life was.

@@ -1,14 +1,13 @@
 import ./journey { Timing }
+import ./traces { lines_of }
 
 data Run { finished: List<Finished>, unfinished: List<Unfinished>, unmatched: Int }
 
-// Follows events such as "Q R 0 + 8". Each one's time, in nanoseconds, is its line's number.
+// Gives the events to a tracker alone.
 fn follow(events: [Str]) -> Run {
   var tracker = Tracker.new(), finished = List<Finished>()
-  for index, text in events {
-    note = if text.ends_with("]") { "" } else { " [0]" }
-    :event(event) = trace.parse_line("8,0 0 0 0.{(index + 1).zero_pad(9)} 1 {text}{note}")
-      else panic("the test's line is readable")
+  for index, text in lines_of(events) {
+    :event(event) = trace.parse_line(text) else panic("the test's line is readable")
     finished.append(tracker.apply(index + 1, event).finished)
   }
 

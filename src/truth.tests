@@ -5,14 +5,7 @@ import ./flushes { Flushes }
 import ./machine { Cell, Load, Machine, Setup, Truth, drive_ids }
 import ./outcome { Facts, Finished, Unfinished }
 import ./trace { DeviceId }
-
-// Keeps every request, however quick.
-fn analysis_of(lines: [Text]) -> Analysis {
-  var found = Analysis.new(0s)
-  for line in lines { found.add_line(line) }
-  expect found.unreadable.count == 0
-  found
-}
+import ./traces { analysis_of }
 
 // Returns each of a finished request's pieces, and its first block.
 fn pieces_of(truth: Truth) -> Map<Blocks, Cell> {
