@@ -1,4 +1,5 @@
 # Helpers for the scripts that run long traces through the built program, $PROGRAM.
+. "$(dirname "$0")/expect.sh"
 
 # Pipes what an awk program prints into the tool. `event` prints a line at `now`, in microseconds,
 # that ends with `error`. It's for device 8,0, and `event_on` is for any. Any other arguments are the
@@ -11,8 +12,4 @@ analyze() {
     printf "%s 0 0 %d.%06d000 7 %s [%d]\n", device, now / 1000000, now % 1000000, text, error
   }
   BEGIN { '"$events"' }' | timeout 60 "$PROGRAM" "$@" > out
-}
-
-expect_text() {
-  grep -qF -- "$1" out || { echo "expected '$1', but got: $(cat out)"; exit 1; }
 }

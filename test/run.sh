@@ -1,6 +1,7 @@
 #!/bin/sh
 # Tests the output and exit codes of the built program, $PROGRAM. It runs in an empty folder.
 set -eu
+. "$(dirname "$0")/expect.sh"
 
 # Runs a command, saves what it prints in the files out and err, and checks its exit code.
 expect_exit() {
@@ -14,25 +15,21 @@ expect_exit() {
   fi
 }
 
-expect_text() {
-  grep -qF -- "$2" "$1" || { echo "expected '$2' in $1, but got: $(cat "$1")"; exit 1; }
-}
-
 cat > in <<'END'
 8,0 0 1 1.000000000 77 Q R 0 + 8 [fio]
 8,0 0 2 1.001000000 77 D R 0 + 8 [fio]
 8,0 0 3 1.031000000 0 C R 0 + 8 [0]
 END
 expect_exit 0 "$PROGRAM" in
-expect_text out '1.000 ms in the host, 0.000 ms requeued, 30.000 ms in the drive'
+expect_text '1.000 ms in the host, 0.000 ms requeued, 30.000 ms in the drive'
 
 expect_exit 2 "$PROGRAM" missing
-expect_text err 'no such file or folder'
+expect_text 'no such file or folder' err
 
 expect_exit 0 "$PROGRAM" --help
-expect_text out usage
+expect_text usage
 
 if [ -w /dev/full ]; then
   expect_exit 3 sh -c '"$PROGRAM" in > /dev/full'
-  expect_text err 'the report is incomplete'
+  expect_text 'the report is incomplete' err
 fi
