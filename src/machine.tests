@@ -148,10 +148,10 @@ pub data Setup {
   overlaps_flushes: Bool,
   is_cut_short: Bool,
   fails_in_host: Bool,
-  forces_flushes: Bool = false,  // Some of the flush requests are forced.
+  forces_flushes: Bool,  // Some of the flush requests are forced.
 }
 
-pub fn setup_of(seed: Size, fails_in_host: Bool = false) -> Setup {
+pub fn setup_of(seed: Size, fails_in_host: Bool = false, forces_flushes: Bool = false) -> Setup {
   Setup {
     seed: u32(seed),
     disk_size: [1, 8, 30, 200][seed % 4],
@@ -159,6 +159,7 @@ pub fn setup_of(seed: Size, fails_in_host: Bool = false) -> Setup {
     overlaps_flushes: seed % 7 < 3,
     is_cut_short: seed % 5 == 0,
     fails_in_host,
+    forces_flushes,
   }
 }
 

@@ -204,8 +204,8 @@ test "each request is rebuilt or flagged in many traces where the host fails som
 test "each request is rebuilt or flagged in many traces where some flush requests are forced" {
   set_time_limit(120s)
   for seed in 0..10_000 {
-    setup = machine.setup_of(seed, fails_in_host: seed % 11 < 5)
-    _ = checked_analysis(machine.run(Setup { ..setup, forces_flushes: true }))
+    setup = machine.setup_of(seed, fails_in_host: seed % 11 < 5, forces_flushes: true)
+    _ = checked_analysis(machine.run(setup))
   }
 }
 

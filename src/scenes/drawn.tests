@@ -82,7 +82,7 @@ test "the report is a plain model's on many traces with forced flush requests" w
   set_time_limit(120s)
   with_tool(() => {
     for seed in 0..400 {
-      setup = Setup { ..machine.setup_of(seed, seed % 11 < 5), forces_flushes: true }
+      setup = machine.setup_of(seed, fails_in_host: seed % 11 < 5, forces_flushes: true)
       options = plain_report.Options { slow_ms: 1, stalls: 20, rows: 20, depth: 1 + seed / 4 % 3 }
       expect_plain_report(setup, options)
     }
