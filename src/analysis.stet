@@ -3,9 +3,9 @@
 import ./drive { Drive }
 import ./flushes { Flushes }
 import ./journey { Timing }
-import ./nanos { Nanos, Phase, is_slow, phase_at }
+import ./nanos { Nanos, Phase, is_slow }
 import ./outcome { Finished, Tally, Unfinished }
-import ./slots { Depth }
+import ./settings { Settings }
 import ./trace { DeviceId, Event }
 import ./tracker { Tracker }
 
@@ -29,23 +29,30 @@ pub fn Totals.add(edit self, timing: Timing) {
 // The warm-up is followed like the rest, since its work shares sends, flushes and slots with the
 // measured requests. Only those are recorded when they finish.
 pub data Device {
-  from: Duration = 0s,  // When the warm-up ends.
+  settings: Settings,
   tracker: Tracker = Tracker.new(),
   flushes: Flushes = Flushes.new(),
   finished: Totals = Totals {},
   ambiguous: Tally = Tally {},  // Of the finished requests.
   slow: List<Finished> = [],
   unmatched_in_warm_up: Tally = Tally {},
-  drive: Drive? = none,  // It's followed only if the depth is known.
+  drive: Drive?,  // It's followed only if the depth is known.
 }
+
+pub fn Device.new(settings: Settings) -> Device { Device { settings, drive: Drive.of(settings) } }
+
+fn Device.phase_at(self, time: Nanos) -> Phase { nanos.phase_at(time, @settings.warm_up_end()) }
+
+// The first nanosecond that's measured.
+spec fn Device.start(self) -> Int { (@settings.from else 0s).micros() * 1000 }
 
 spec fn Device.has_only_measured(self) -> Bool {
-  every request in @slow { request.timing.queued >= @from.micros() * 1000 }
+  every request in @slow { request.timing.queued >= @start() }
 }
 
-fn Device.apply(edit self, line: Int, take event: Event, threshold: Duration) {
+fn Device.apply(edit self, line: Int, take event: Event) {
   // However a warm-up request finishes, it never reaches the stalls.
-  claim @from == old @from
+  claim @settings == old @settings
   claim if (old self).has_only_measured() { @has_only_measured() }
 
   if @drive is some(drive) { event.full = drive.slots.full_by(event.time) }
@@ -53,14 +60,14 @@ fn Device.apply(edit self, line: Int, take event: Event, threshold: Duration) {
   var progress = @tracker.apply(line, event)
   @flushes.follow_up(line, event, progress)
   for completed in replace(edit progress.finished, []) {
-    if @flushes.hold_back(completed) is some(request) { @record(request, threshold) }
+    if @flushes.hold_back(completed) is some(request) { @record(request) }
   }
 
   flush_progress = @flushes.apply(line, event)
-  for request in flush_progress.finished { @record(request, threshold) }
+  for request in flush_progress.finished { @record(request) }
   if not @tracker.may_need_flush() { @flushes.recount() }
   if edit @drive is some(drive) { drive.apply(line, event, progress, flush_progress) }
-  if phase_at(event.time, @from) is :warm_up { @set_unmatched_aside() }
+  if @phase_at(event.time) is :warm_up { @set_unmatched_aside() }
 }
 
 fn Device.set_unmatched_aside(edit self) {
@@ -69,10 +76,10 @@ fn Device.set_unmatched_aside(edit self) {
   }
 }
 
-fn Device.record(edit self, request: Finished, threshold: Duration) {
+fn Device.record(edit self, request: Finished) {
   // A request is kept for the stalls just when it's measured and slow.
-  spec is_measured = request.timing.queued >= (old @from).micros() * 1000
-  claim if is_measured and request.timing.total() >= threshold.micros() * 1000 {
+  spec is_measured = request.timing.queued >= (old self).start()
+  claim if is_measured and request.timing.total() >= @settings.slow.micros() * 1000 {
     @slow == old @slow + [request]
   } else {
     @slow == old @slow
@@ -85,17 +92,17 @@ fn Device.record(edit self, request: Finished, threshold: Duration) {
     identical(self, old self)
   }
 
-  if phase_at(request.timing.queued, @from) is :warm_up { return }
+  if @phase_at(request.timing.queued) is :warm_up { return }
 
   @finished.add(request.timing)
   if request.facts.ambiguity is not none { @ambiguous.add(request.facts.line) }
-  if is_slow(request.timing.total(), threshold) { @slow.push(request) }
+  if is_slow(request.timing.total(), @settings.slow) { @slow.push(request) }
 }
 
 // The oldest comes first.
 pub fn Device.unfinished(self, phase: Phase = :measured) -> List<Unfinished> {
   var requests = @flushes.ends.unfinished(@tracker.unfinished()) + @flushes.unfinished()
-  requests.retain(request => phase_at(request.queued, @from) == phase)
+  requests.retain(request => @phase_at(request.queued) == phase)
   requests.sorted_by(request => request.facts.line)
 }
 
@@ -106,17 +113,14 @@ pub fn Device.unmatched(self) -> Tally { @tracker.unmatched.plus(@flushes.unmatc
 pub fn Device.outstanding(self, phase: Phase = :measured) -> Tally {
   var lines = Tally {}
   for send in @flushes.outstanding() {
-    if phase_at(send.time, @from) == phase { lines.add(send.line) }
+    if @phase_at(send.time) == phase { lines.add(send.line) }
   }
 
   lines
 }
 
 pub type Analysis {
-  pub readonly threshold: Duration,
-  depth: Depth?,
-  rows: Size,  // How many of a stall's pauses will be listed.
-  pub readonly from: Duration?,
+  pub readonly settings: Settings,
   pub readonly devices: Map<DeviceId, Device> = Map(),
   pub readonly end: Nanos = 0,  // The time of the latest event.
   pub readonly unreadable: Tally = Tally {},
@@ -125,14 +129,7 @@ pub type Analysis {
 
 pub data OutOfOrder { line: Int }
 
-pub fn Analysis.new(
-  threshold: Duration,
-  depth: Depth? = none,
-  rows: Size = Size.largest(),
-  from: Duration? = none,
-) -> Analysis {
-  Analysis { threshold, depth, rows, from }
-}
+pub fn Analysis.new(settings: Settings) -> Analysis { Analysis { settings } }
 
 pub fn Analysis.add_line(edit self, text: [u8]) {
   @line += 1
@@ -140,12 +137,8 @@ pub fn Analysis.add_line(edit self, text: [u8]) {
     :event(event) => {
       if event.time < @end { fail OutOfOrder { line: @line } }
       @end = event.time
-      edit device = @devices.get_or_insert_by(event.device, () => {
-        from = @from else 0s
-        Device { from, drive: @depth.map(depth => Drive.new(depth, @threshold, @rows, from)) }
-      })
-
-      device.apply(@line, event, @threshold)
+      edit device = @devices.get_or_insert_by(event.device, () => Device.new(@settings))
+      device.apply(@line, event)
     }
     :unreadable => @unreadable.add(@line)
     :remark => {}

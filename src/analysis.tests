@@ -1,8 +1,7 @@
 import random
 import ./report
+import ./slots { Depth }
 import ./traces { analysis_of }
-
-const limits = report.Limits { stalls: 1000, rows: 1000 }
 
 // Any event at all on a few blocks, whether or not it makes sense after the others.
 fn any_event(edit rng: random.Rng) -> Text {
@@ -30,7 +29,7 @@ test "however little sense a trace makes, each request is reported once" (seed: 
     if event.starts_with("Q") { queued.push(line) }
   }
 
-  found = analysis_of(lines, 0s)
+  found = analysis_of(lines)
   var reported = List<Int>()
   for _, device in found.devices {
     reported.append(device.slow.map(request => request.facts.line))
@@ -53,7 +52,7 @@ test "however little sense a trace makes, each request is reported once" (seed: 
   }
 
   expect reported.sorted() == queued and found.unreadable.count == 0
-  _ = report.render(found, limits)
+  _ = report.render(found)
 }
 
 // Its times are whole microseconds, and it ends at about `size` of them.
@@ -68,8 +67,8 @@ fn any_trace(edit rng: random.Rng, size: Size) -> List<Text> {
 test "a depth changes no other time, flag or count, in any trace" (seed: u32, size: u8) {
   var rng = random.new(seed)
   lines = any_trace(edit rng, size)
-  found = analysis_of(lines, 1us, depth: 1 + rng.below(20))
-  for id, plain in analysis_of(lines, 1us).devices {
+  found = analysis_of(lines, Settings { slow: 1us, depth: 1 + rng.below(20) })
+  for id, plain in analysis_of(lines, Settings { slow: 1us }).devices {
     device = found.devices[id]
     expect plain.slow == device.slow.map(request => Finished {
       ..request,
@@ -82,7 +81,7 @@ test "a depth changes no other time, flag or count, in any trace" (seed: u32, si
     expect plain.flushes.returned == device.flushes.returned
   }
 
-  _ = report.render(found, limits)
+  _ = report.render(found)
 }
 
 test "a warm-up changes no measured request, and loses nothing that went wrong" (
@@ -92,8 +91,8 @@ test "a warm-up changes no measured request, and loses nothing that went wrong" 
   var rng = random.new(seed)
   lines = any_trace(edit rng, size)
   (depth, from) = (1 + rng.below(20), rng.below(lines.size + 1))
-  found = analysis_of(lines, 1us, depth, from: 1us * from)
-  for id, whole in analysis_of(lines, 1us, depth).devices {
+  found = analysis_of(lines, Settings { slow: 1us, depth, from: 1us * from })
+  for id, whole in analysis_of(lines, Settings { slow: 1us, depth }).devices {
     device = found.devices[id]
     expect device.slow == whole.slow.filter(request => request.timing.queued >= from * 1000)
     expect device.unfinished() == whole.unfinished().filter(each => each.queued >= from * 1000)
@@ -102,16 +101,16 @@ test "a warm-up changes no measured request, and loses nothing that went wrong" 
     expect device.outstanding(:warm_up).plus(device.outstanding()) == whole.outstanding()
   }
 
-  _ = report.render(found, limits)
+  _ = report.render(found)
 }
 
 test "a warm-up that ends at 0s changes only how the summary begins" (seed: u32, size: u8) {
   var rng = random.new(seed)
   lines = any_trace(edit rng, size)
   depth: Depth? = if rng.below(2) == 0 { 1 + rng.below(20) } else { none }
-  whole = report.render(analysis_of(lines, 1us, depth), limits)
-  found = analysis_of(lines, 1us, depth, from: 0s)
-  expect report.render(found, limits) == whole.replace("8,0:", "8,0 from 0.000000000 s:")
+  whole = report.render(analysis_of(lines, Settings { slow: 1us, depth }))
+  found = analysis_of(lines, Settings { slow: 1us, depth, from: 0s })
+  expect report.render(found) == whole.replace("8,0:", "8,0 from 0.000000000 s:")
   expect found.devices.all((id, device) => report.warm_up_warnings(id, device) is none)
 }
 
@@ -119,7 +118,7 @@ test "with no requests, every event that moves something is unmatched" (seed: u3
   var rng = random.new(seed)
   events =
     List.filled_by(size, _ => any_event(edit rng)).filter(event => not event.starts_with("Q"))
-  found = analysis_of(events.map(event => "8,0 0 0 0.0 1 {event}"), 0s)
+  found = analysis_of(events.map(event => "8,0 0 0 0.0 1 {event}"))
   expect found.devices.values().sum(device => device.unmatched().count)
     == events.count(event => not event.starts_with("G"))
 }
@@ -133,13 +132,14 @@ test "the largest times and blocks don't overflow" {
     "9223372036.854775807 1 C W 0 + 9223372036854775807 [0]",
     "9223372036.854775807 1 C R 9223372036854775806 + 1 [0]",
   ]
-  found = analysis_of(events.map(event => "8,0 0 0 {event}"), 10ms, depth: each(none, 1))
-  expect report.render(found, limits).contains("9223372036854.775 ms in the drive")
+  settings = Settings { slow: 10ms, depth: each(none, 1) }
+  found = analysis_of(events.map(event => "8,0 0 0 {event}"), settings)
+  expect report.render(found).contains("9223372036854.775 ms in the drive")
 }
 
 test "a process's name can't take over the terminal" {
-  found = analysis_of(["8,0 0 0 0.0 1 Q W 0 + 8 [\u{1b}[2J]"], 10ms)
-  expect not report.render(found, limits).contains("\u{1b}")
+  found = analysis_of(["8,0 0 0 0.0 1 Q W 0 + 8 [\u{1b}[2J]"], Settings { slow: 10ms })
+  expect not report.render(found).contains("\u{1b}")
 }
 
 test "a damaged line never panics" (position: u16, new_byte: u8?) {
@@ -155,16 +155,16 @@ test "a damaged line never panics" (position: u16, new_byte: u8?) {
   index = Int(position) % input.size
   if new_byte is some(byte) { input[index] = byte } else { input.truncate(index) }
 
-  var found = Analysis.new(0s)
+  var found = Analysis.new(Settings {})
   for line in input.split('\n') {
     found.add_line(line) catch OutOfOrder(_) { return }
   }
 
-  _ = report.render(found, limits)
+  _ = report.render(found)
 }
 
 test "an unfinished write shows that one of its pieces ended in an error" {
   events = ["Q WF 64 + 16 [a]", "D W 64 + 8 [a]", "C W 64 + 8 [0]", "C W 64 [-5]"]
-  found = analysis_of(events.map(event => "8,0 0 0 0.0 1 {event}"), 10ms)
+  found = analysis_of(events.map(event => "8,0 0 0 0.0 1 {event}"), Settings { slow: 10ms })
   expect found.devices.values()[0].unfinished().map(request => request.facts.error?.code) == [-5]
 }

@@ -1,14 +1,19 @@
 // What's followed of a drive itself, once its depth is known.
 import ./nanos { is_slow }
 import ./outcome { Progress }
+import ./settings { Settings }
 import ./silences { Silences }
-import ./slots { Depth, Slots }
+import ./slots { Slots }
 import ./trace { Event }
 
 pub data Drive { slots: Slots, silences: Silences }
 
-pub fn Drive.new(depth: Depth, threshold: Duration, rows: Size, from: Duration) -> Drive {
-  Drive { slots: Slots.new(depth, from), silences: Silences.new(threshold, rows) }
+// Returns none if the depth isn't known.
+pub fn Drive.of(settings: Settings) -> Drive? {
+  Drive {
+    slots: Slots.new(try settings.depth, settings.warm_up_end()),
+    silences: Silences.new(settings.slow, settings.rows),
+  }
 }
 
 // Takes an event, with what it did to blocks and to flushes.

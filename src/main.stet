@@ -6,6 +6,7 @@ import io
 import system
 import ./analysis { Analysis, OutOfOrder }
 import ./report
+import ./settings { Settings }
 import ./slots { Depth }
 
 type Time = Duration where it >= 0s, "can't be negative"
@@ -27,7 +28,8 @@ const read_failed: u8 = 2
 const write_failed: u8 = 3
 
 fn analyze(options: Options) -> Analysis {
-  var result = Analysis.new(options.slow, options.depth, options.rows, options.from)
+  Options { slow, from, depth, stalls, rows, file: _ } = options
+  var result = Analysis.new(Settings { slow, from, depth, stalls, rows })
   input = io.reader_or_stdin(options.file?.path())
   input.each_line(line => result.add_line(line))
   result
@@ -54,7 +56,7 @@ fn main() -> u8 {
     return complain(bad_trace, "no events; expected the text that blkparse prints")
   }
 
-  text = report.render(found, report.Limits { stalls: options.stalls, rows: options.rows })
+  text = report.render(found)
   io.with_stdout(add => add(text)) catch e {
     return complain(write_failed, "the report is incomplete: {e}")
   }

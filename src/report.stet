@@ -6,21 +6,19 @@ import ./flushes { Flush }
 import ./holds { FlushLog }
 import ./nanos { Nanos, as_millis, as_seconds }
 import ./outcome { Facts, Finished, Tally, Unfinished }
+import ./settings { Settings }
 import ./slots { Slots }
 import ./stalls { Cause, Stall, Verdict }
 import ./trace { DeviceId }
 
-// How much of a long list is shown.
-pub data Limits { stalls: Size, rows: Size }
-
-pub fn render(trace_analysis: Analysis, limits: Limits) -> Text {
+pub fn render(trace_analysis: Analysis) -> Text {
   var sections = List<Text>()
   for id, device in trace_analysis.devices {
     unfinished = device.unfinished()
-    sections.push(summary(id, device, unfinished.size, trace_analysis))
-    sections.append(stall_sections(device, limits))
+    sections.push(summary(id, device, unfinished.size, trace_analysis.end))
+    sections.append(stall_sections(device))
     if not unfinished.is_empty() {
-      sections.push(unfinished_section(unfinished, trace_analysis.end, limits))
+      sections.push(unfinished_section(unfinished, trace_analysis.end, trace_analysis.settings))
     }
   }
 
@@ -44,18 +42,18 @@ pub fn warm_up_warnings(id: DeviceId, device: Device) -> Text? {
 
 fn requests(count: Int) -> Text { count.with_noun("request", "requests") }
 
-fn summary(id: DeviceId, device: Device, unfinished: Int, trace_analysis: Analysis) -> Text {
-  threshold = trace_analysis.threshold
+fn summary(id: DeviceId, device: Device, unfinished: Int, end: Nanos) -> Text {
+  Settings { slow, from, .. } = device.settings
   var text = "Device {id.label()}"
-  if trace_analysis.from is some(from) { text += " from {as_seconds(nanos.of_duration(from))} s" }
+  if from is some(start) { text += " from {as_seconds(nanos.of_duration(start))} s" }
   text += ": {requests(device.finished.count)} finished, "
-  text += "{device.slow.size.with_commas()} slow ({threshold} or more), {unfinished.with_commas()} unfinished\n"
+  text += "{device.slow.size.with_commas()} slow ({slow} or more), {unfinished.with_commas()} unfinished\n"
   if device.finished.count > 0 {
     text += "  Mean: {means(device.finished)}\n"
     text += "  Slowest: {as_millis(device.finished.longest)} ms\n"
   }
 
-  if device.drive is some(drive) { text += queue_line(drive.slots, trace_analysis.end) }
+  if device.drive is some(drive) { text += queue_line(drive.slots, end) }
   text += warning(device.ambiguous, "Finished requests whose match is ambiguous")
   text += warning(device.unmatched(), unmatched_events)
   text += warning(device.outstanding(), outstanding_flushes)
@@ -87,21 +85,22 @@ fn warning(tally: Tally, subject: Str) -> Text {
 }
 
 // The stall with the slowest request comes first.
-fn stall_sections(device: Device, limits: Limits) -> List<Text> {
+fn stall_sections(device: Device) -> List<Text> {
   var all = stalls.group(device.slow)
   all.sort_by_int(stall => -totals_of(stall).longest)
   if all.is_empty() { return [] }
 
   flushes = FlushLog.of(device.flushes.returned)
+  shown = device.settings.stalls
   var sections = List<Text>()
-  for index, stall in all.first_items(limits.stalls) {
-    text = stall_text(stall, device, flushes, limits)
+  for index, stall in all.first_items(shown) {
+    text = stall_text(stall, device, flushes)
     sections.push("Stall {index + 1} of {all.size.with_commas()}: {text}")
   }
 
-  if all.size > limits.stalls {
+  if all.size > shown {
     sections.push(
-      "and {(all.size - limits.stalls).with_noun("more stall", "more stalls")} (see --stalls)\n"
+      "and {(all.size - shown).with_noun("more stall", "more stalls")} (see --stalls)\n"
     )
   }
 
@@ -114,19 +113,19 @@ fn totals_of(stall: Stall) -> Totals {
   totals
 }
 
-fn stall_text(stall: Stall, device: Device, flushes: FlushLog, limits: Limits) -> Text {
+fn stall_text(stall: Stall, device: Device, flushes: FlushLog) -> Text {
   verdict = stall.verdict(flushes)
   length = as_millis(stall.span.length())
   "{length} ms from {as_seconds(stall.span.start)} s, {requests(stall.requests.size)}\n"
     + verdict_text(verdict)
     + depth_doubt(verdict, device)
     + "  Mean: {means(totals_of(stall))}\n"
-    + pause_lines(stall, device, limits)
-    + flush_lines(verdict.held, limits)
-    + request_table(stall.requests, device, flushes, limits)
+    + pause_lines(stall, device)
+    + flush_lines(verdict.held, device.settings)
+    + request_table(stall.requests, device, flushes)
 }
 
-fn pause_lines(stall: Stall, device: Device, limits: Limits) -> Text {
+fn pause_lines(stall: Stall, device: Device) -> Text {
   drive = device.drive else return ""
   pauses = drive.silences.pauses(stall.requests.map(request => request.timing))
   var text = ""
@@ -135,26 +134,26 @@ fn pause_lines(stall: Stall, device: Device, limits: Limits) -> Text {
     text += "with no completion\n"
   }
 
-  text + left_out(pauses.count(), limits)
+  text + left_out(pauses.count(), device.settings)
 }
 
 // The longest flush comes first.
-fn flush_lines(held: Map<Flush, Int>, limits: Limits) -> Text {
+fn flush_lines(held: Map<Flush, Int>, settings: Settings) -> Text {
   var text = ""
-  for flush in held.keys().sorted_by(each => -each.span.length()).first_items(limits.rows) {
+  for flush in held.keys().sorted_by(each => -each.span.length()).first_items(settings.rows) {
     place = if flush.is_requeued { "until it was requeued" } else { "in the drive" }
     text += "  Flush on line {flush.line}: {as_millis(flush.span.length())} ms {place}, "
     text += "held {requests(held[flush])}"
     text += if flush.is_ambiguous { " (AMBIGUOUS: overlaps another flush)\n" } else { "\n" }
   }
 
-  text + left_out(held.size, limits)
+  text + left_out(held.size, settings)
 }
 
-fn left_out(count: Size, limits: Limits) -> Text {
-  if count <= limits.rows { return "" }
+fn left_out(count: Size, settings: Settings) -> Text {
+  if count <= settings.rows { return "" }
 
-  "  and {(count - limits.rows).with_commas()} more (see --rows)\n"
+  "  and {(count - settings.rows).with_commas()} more (see --rows)\n"
 }
 
 table cause_name(cause: Cause) -> Str {
@@ -186,11 +185,11 @@ fn depth_doubt(verdict: Verdict, device: Device) -> Str {
   "  UNCERTAIN: more sends were in the drive than --depth allows\n"
 }
 
-fn request_table(slow: [Finished], device: Device, flushes: FlushLog, limits: Limits) -> Text {
+fn request_table(slow: [Finished], device: Device, flushes: FlushLog) -> Text {
   var figures: List<Text> = ["total ms", "host", "requeued", "drive", "held by flush"]
   if device.drive is not none { figures.push("queue full") }
 
-  slowest_first = sorted.smallest(slow, limits.rows, (a, b) => {
+  slowest_first = sorted.smallest(slow, device.settings.rows, (a, b) => {
     (-a.timing.total(), a.facts.line) < (-b.timing.total(), b.facts.line)
   })
 
@@ -203,11 +202,11 @@ fn request_table(slow: [Finished], device: Device, flushes: FlushLog, limits: Li
     identity(request.facts) + times.map(time => as_millis(time)) + [remarks.join("; ")]
   })
 
-  request_rows(figures, rows) + left_out(slow.size, limits)
+  request_rows(figures, rows) + left_out(slow.size, device.settings)
 }
 
-fn unfinished_section(oldest_first: [Unfinished], end: Nanos, limits: Limits) -> Text {
-  rows = oldest_first.first_items(limits.rows).map(request => {
+fn unfinished_section(oldest_first: [Unfinished], end: Nanos, settings: Settings) -> Text {
+  rows = oldest_first.first_items(settings.rows).map(request => {
     figures = [as_millis(end - request.queued), "{request.in_host}", "{request.in_drive}"]
     remarks = wait_notes(request) + notes(request.facts)
     identity(request.facts) + figures + [remarks.join("; ")]
@@ -215,7 +214,7 @@ fn unfinished_section(oldest_first: [Unfinished], end: Nanos, limits: Limits) ->
 
   "Unfinished when the trace ended at {as_seconds(end)} s\n"
     + request_rows(["age ms", "blocks in host", "in drive"], rows)
-    + left_out(oldest_first.size, limits)
+    + left_out(oldest_first.size, settings)
 }
 
 // Lays out rows that have an identity, then `figures`, and then notes.

@@ -1,5 +1,6 @@
 import random
 import ./analysis { Analysis }
+import ./settings { Settings }
 import ./stalls
 import ./traces { analysis_of, device_after, timed_lines }
 
@@ -45,7 +46,7 @@ test "a requeue, a write's end or another command makes no cut" {
 // Follows events whose times are in microseconds.
 fn follow_micros(events: [(Int, Text)], slow: Int, rows: Size, from: Int = 0) -> Analysis {
   lines = timed_lines(events.map(((time, event)) => (time * 1000, event)))
-  analysis_of(lines, 1us * slow, depth: 1, rows: rows, from: 1us * from)
+  analysis_of(lines, Settings { slow: 1us * slow, from: 1us * from, depth: 1, rows })
 }
 
 fn silences_of(found: Analysis) -> Silences {

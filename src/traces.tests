@@ -1,6 +1,7 @@
 // Turns short events, such as "D FN", into a trace's lines, and has the analysis follow them.
 import ./analysis { Analysis, Device }
 import ./nanos
+import ./settings { Settings }
 import ./slots { Depth }
 
 // An event that doesn't end in a note gets "[0]", which also serves as a process's name.
@@ -20,14 +21,8 @@ pub fn timed_lines(events: [(Int, Text)]) -> List<Text> {
 }
 
 // By default it keeps every request, however quick.
-pub fn analysis_of(
-  lines: [Text],
-  threshold: Duration = 0s,
-  depth: Depth? = none,
-  rows: Size = Size.largest(),
-  from: Duration? = none,
-) -> Analysis {
-  var found = Analysis.new(threshold, depth, rows, from)
+pub fn analysis_of(lines: [Text], settings: Settings = Settings {}) -> Analysis {
+  var found = Analysis.new(settings)
   for line in lines { found.add_line(line) }
   expect found.unreadable.count == 0
   found
@@ -35,5 +30,5 @@ pub fn analysis_of(
 
 // Returns the one device that the events are for.
 pub fn device_after(events: [Str], depth: Depth? = none) -> Device {
-  analysis_of(lines_of(events), depth: depth).devices.values()[0]
+  analysis_of(lines_of(events), Settings { depth }).devices.values()[0]
 }

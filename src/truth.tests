@@ -4,6 +4,7 @@ import ./blocks { Blocks }
 import ./flushes { Flushes }
 import ./machine { Cell, Load, Machine, Setup, Truth, drive_ids }
 import ./outcome { Facts, Finished, Unfinished }
+import ./settings { Settings }
 import ./trace { DeviceId }
 import ./traces { analysis_of }
 
@@ -110,7 +111,7 @@ fn check_flushes(found: Flushes, world: Machine, drive: Size) {
 pub fn checked_analysis(world: Machine) -> Analysis {
   found = analysis_of(world.lines)
   for drive, id in drive_ids {
-    check_device(found.devices.get(id) else Device {}, world, drive)
+    check_device(found.devices.get(id) else Device.new(found.settings), world, drive)
   }
 
   found
@@ -119,7 +120,7 @@ pub fn checked_analysis(world: Machine) -> Analysis {
 // Returns each change in the slots that the command counts as taken, which is the truth unless the
 // trace leaves it to guess.
 pub fn checked_loads(world: Machine, id: DeviceId) -> List<Load> {
-  var found = Analysis.new(0s, depth: 1), loads = List<Load>()
+  var found = Analysis.new(Settings { depth: 1 }), loads = List<Load>()
   for index, line in world.lines {
     found.add_line(line)
     sends = found.devices.get(id)?.drive?.slots.taken() else 0
@@ -133,7 +134,7 @@ pub fn checked_loads(world: Machine, id: DeviceId) -> List<Load> {
 
 // Likewise for the times at which it takes the drive to have completed something.
 pub fn checked_completions(world: Machine, id: DeviceId) -> Set<Int> {
-  var found = Analysis.new(0s, depth: 1), times = Set<Int>()
+  var found = Analysis.new(Settings { depth: 1 }), times = Set<Int>()
   for line in world.lines {
     found.add_line(line)
     if found.devices.get(id)?.drive?.silences.latest is some(time) and time > 0 { times.add(time) }
@@ -158,7 +159,7 @@ pub fn checked_flushed(world: Machine, device: Device) -> List<Int> {
 }
 
 pub fn line_times(world: Machine) -> List<Int> {
-  var found = Analysis.new(0s), times = List<Int>()
+  var found = Analysis.new(Settings {}), times = List<Int>()
   for line in world.lines {
     found.add_line(line)
     times.push(found.end)
@@ -169,7 +170,7 @@ pub fn line_times(world: Machine) -> List<Int> {
 
 // Returns the lines that the command counts as unmatched when there's no warm-up.
 pub fn unmatched_lines(world: Machine, id: DeviceId) -> List<Int> {
-  var found = Analysis.new(0s), lines = List<Int>()
+  var found = Analysis.new(Settings {}), lines = List<Int>()
   for index, line in world.lines {
     found.add_line(line)
     lines.grow_to(found.devices.get(id)?.unmatched().count else 0, index + 1)
