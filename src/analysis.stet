@@ -35,7 +35,7 @@ pub data Device {
   finished: Totals = Totals {},
   ambiguous: Tally = Tally {},  // Of the finished requests.
   slow: List<Finished> = [],
-  unmatched_in_warm_up: Tally = Tally {},
+  unmatched_by_phase: Map<Phase, Tally> = Map(),
   drive: Drive?,  // It's followed only if the depth is known.
 }
 
@@ -67,12 +67,8 @@ fn Device.apply(edit self, line: Int, take event: Event) {
   for request in flush_progress.finished { @record(request) }
   if not @tracker.may_need_flush() { @flushes.recount() }
   if edit @drive is some(drive) { drive.apply(line, event, progress, flush_progress) }
-  if @phase_at(event.time) is :warm_up { @set_unmatched_aside() }
-}
-
-fn Device.set_unmatched_aside(edit self) {
-  for tally in [@tracker.take_unmatched(), @flushes.take_unmatched()] {
-    if tally.count > 0 { @unmatched_in_warm_up = @unmatched_in_warm_up.plus(tally) }
+  if progress.is_unmatched or flush_progress.is_unmatched {
+    @unmatched_by_phase.get_or_insert(@phase_at(event.time), Tally {}).add(line)
   }
 }
 
@@ -106,8 +102,10 @@ pub fn Device.unfinished(self, phase: Phase = :measured) -> List<Unfinished> {
   requests.sorted_by(request => request.facts.line)
 }
 
-// Leaves out the warm-up's.
-pub fn Device.unmatched(self) -> Tally { @tracker.unmatched.plus(@flushes.unmatched) }
+// The events that match no request.
+pub fn Device.unmatched(self, phase: Phase = :measured) -> Tally {
+  @unmatched_by_phase.get(phase) else Tally {}
+}
 
 // The flushes that were sent and haven't completed.
 pub fn Device.outstanding(self, phase: Phase = :measured) -> Tally {

@@ -97,7 +97,7 @@ test "a warm-up changes no measured request, and loses nothing that went wrong" 
     expect device.slow == whole.slow.filter(request => request.timing.queued >= from * 1000)
     expect device.unfinished() == whole.unfinished().filter(each => each.queued >= from * 1000)
     expect device.unfinished(:warm_up) + device.unfinished() == whole.unfinished()
-    expect device.unmatched_in_warm_up.plus(device.unmatched()) == whole.unmatched()
+    expect device.unmatched(:warm_up).plus(device.unmatched()) == whole.unmatched()
     expect device.outstanding(:warm_up).plus(device.outstanding()) == whole.outstanding()
   }
 

@@ -7,7 +7,7 @@ import ./blocks { Block }
 import ./ends { Ends, SendId, flush_request_start }
 import ./journey { Journey, Step, Timing }
 import ./nanos { Nanos, Stamp }
-import ./outcome { Facts, FailedPart, Failure, Finished, Progress, Return, Tally, Unfinished }
+import ./outcome { Facts, FailedPart, Failure, Finished, Progress, Return, Unfinished }
 import ./slots { flush_size }
 import ./spans { Span }
 import ./trace { Event, Kind }
@@ -53,7 +53,6 @@ pub type Flushes {
   in_drive: Deque<Command> = Deque(),
   requeued: Deque<Command> = Deque(),
   pub readonly returned: List<Flush> = [],  // In the order of their ends.
-  pub readonly unmatched: Tally = Tally {},
 }
 
 pub fn Flushes.new() -> Flushes { Flushes {} }
@@ -68,12 +67,10 @@ pub fn Flushes.apply(edit self, line: Int, event: Event) -> Progress {
     :queue_flush(process) => {
       @queue(Facts { line, work: :flush, process, is_forced: event.is_forced }, event.stamp())
     }
-    :send_flush => @send(line, event.stamp())
-    :requeue_flush => return @requeue(line, event.stamp())
+    :send_flush => return @send(line, event.stamp())
+    :requeue_flush => return @requeue(event.stamp())
     :complete_flush(error) => return @complete(line, error, event.stamp())
-    :end_write(start, error) => return Progress {
-      finished: @end(line, start, error, event.stamp()),
-    }
+    :end_write(start, error) => return @end(line, start, error, event.stamp())
     :send(_) | :requeue(_) | :complete(_, _) | :set_up | :merge | :other => {}
   }
 
@@ -86,11 +83,12 @@ fn Flushes.queue(edit self, take facts: Facts, now: Stamp) {
   @askers.expect_end()
 }
 
-fn Flushes.send(edit self, line: Int, now: Stamp) {
+fn Flushes.send(edit self, line: Int, now: Stamp) -> Progress {
   var command = @take_from_host(line, now)
   command.advance(:send, now)
-  if not command.is_asked_for { @unmatched.add(line) }
+  progress = Progress { is_unmatched: not command.is_asked_for }
   @in_drive.push_back(command)
+  progress
 }
 
 // Returns the flush that a line sends, or fails in the host, and flags whatever that leaves in
@@ -131,14 +129,9 @@ fn flag_all(edit waiters: List<Waiter>, edit askers: Askers) {
   }
 }
 
-fn Flushes.requeue(edit self, line: Int, now: Stamp) -> Progress {
+fn Flushes.requeue(edit self, now: Stamp) -> Progress {
   // With none in the drive, a busy driver has handed it back before it was sent.
-  var command = @in_drive.pop_back() else {
-    if @askers.at_most == 0 { @unmatched.add(line) }
-    return Progress {}
-  }
-
-  if not command.is_asked_for { @unmatched.add(line) }
+  var command = @in_drive.pop_back() else return Progress { is_unmatched: @askers.at_most == 0 }
 
   // It may have done that anyway, if there's another flush to send.
   if @askers.at_most > (if command.is_asked_for { 1 } else { 0 }) or @requeued.size > 0 {
@@ -149,7 +142,7 @@ fn Flushes.requeue(edit self, line: Int, now: Stamp) -> Progress {
   command.advance(:requeue, now)
   @returned.push(Flush { ..command.until(now), is_requeued: true })
   for edit waiter in command.waiters { waiter.facts.requeues += 1 }
-  progress = Progress { returns: [command.whole()] }
+  progress = Progress { returns: [command.whole()], is_unmatched: not command.is_asked_for }
   @requeued.push_back(command)
   progress
 }
@@ -158,15 +151,19 @@ fn Flushes.complete(edit self, line: Int, error: Int, now: Stamp) -> Progress {
   var command = @in_drive.pop_front() else {
     if error != 0 { return @fail_in_host(line, error, now) }
 
-    @unmatched.add(line)
     @ends.note_unknown_flush()
-    return Progress { is_from_drive: true }
+    return Progress { is_from_drive: true, is_unmatched: true }
   }
 
   command.advance(:complete, now)
   @returned.push(command.until(now))
   if error != 0 { command.note_error(Failure { code: error, line }) }
-  Progress { returns: [command.whole()], finished: @finish(command, line), is_from_drive: true }
+  Progress {
+    returns: [command.whole()],
+    is_unmatched: not command.is_asked_for,
+    finished: @finish(command, line),
+    is_from_drive: true,
+  }
 }
 
 // The flush isn't among those that have returned, since this was no send.
@@ -176,12 +173,16 @@ fn Flushes.fail_in_host(edit self, line: Int, error: Int, now: Stamp) -> Progres
   command.advance(:fail_in_host, now)
   command.note_error(Failure { code: error, line, is_in_host: true })
   if not command.is_asked_for { @ends.note_unknown_flush() }
-  Progress { finished: @finish(command, line), is_from_drive: not has_work }
+  Progress {
+    is_unmatched: not command.is_asked_for,
+    finished: @finish(command, line),
+    is_from_drive: not has_work,
+  }
 }
 
 // Returns the requests that finish with a flush that `line` has completed.
 fn Flushes.finish(edit self, take command: Command, line: Int) -> List<Finished> {
-  if command.is_asked_for { @askers.serve_one() } else { @unmatched.add(line) }
+  if command.is_asked_for { @askers.serve_one() }
   @abandoned = min(@abandoned, @out_count())
   may_serve_others = @waiters.first()?.facts.ambiguity is not none
   if command.is_ambiguous or may_serve_others { @ends.note_unknown_flush() }
@@ -202,21 +203,20 @@ fn Flushes.expect_end(edit self, request: Facts, send: Int, line: Int) {
   }
 }
 
-fn Flushes.end(edit self, line: Int, start: Block, error: Int, now: Stamp) -> List<Finished> {
+fn Flushes.end(edit self, line: Int, start: Block, error: Int, now: Stamp) -> Progress {
   failure: Failure? = if error == 0 { none } else { Failure { code: error, line } }
   match @ends.end(start, failure, now) {
     :of_send(finished) => {
       if finished.any(request => request.facts.work is :flush) { _ = @askers.take_end() }
-      return finished
+      Progress { finished }
     }
-    :of_failed_write => @unmatched.add(line)
-    :of_other_work => if start == flush_request_start { _ = @askers.take_end() }
-    :of_nothing => if start != flush_request_start or not @askers.take_end() {
-      @unmatched.add(line)
+    :of_failed_write => Progress { is_unmatched: true }
+    :of_other_work => {
+      if start == flush_request_start { _ = @askers.take_end() }
+      Progress {}
     }
+    :of_nothing => Progress { is_unmatched: start != flush_request_start or not @askers.take_end() }
   }
-
-  []
 }
 
 // Notes what's still to come after an event for writes that involve a flush.
@@ -301,5 +301,3 @@ fn Waiter.unfinished(self, is_ambiguous: Bool) -> Unfinished {
 pub fn Flushes.outstanding(self) -> List<Send> {
   @in_drive.map(command => command.latest_send()) + @requeued.map(command => command.latest_send())
 }
-
-pub fn Flushes.take_unmatched(edit self) -> Tally { replace(edit @unmatched, Tally {}) }

@@ -1,12 +1,13 @@
-import ./outcome { Ambiguity }
+import ./outcome { Ambiguity, Tally }
 import ./traces { device_after }
 
-data Run { flushes: Flushes, finished: List<Finished> }
+data Run { flushes: Flushes, finished: List<Finished>, unmatched: Tally }
 
 // Keeps just the flush requests, of those that finish.
 fn follow(events: [Str]) -> Run {
   device = device_after(events)
-  Run { flushes: device.flushes, finished: device.slow.filter(each => each.facts.work is :flush) }
+  finished = device.slow.filter(each => each.facts.work is :flush)
+  Run { flushes: device.flushes, finished, unmatched: device.unmatched() }
 }
 
 // Returns the lines on which each finished request was queued, sent and completed, and its flag.
@@ -48,7 +49,7 @@ test "two flushes in the drive can't be told apart" {
 test "a flush from before the trace is unmatched, and one that outlasts it is outstanding" {
   run = follow(["Q FWS", "C FN 0", "D FN"])
   expect run.finished == [] and run.flushes.unfinished().size == 1
-  expect run.flushes.unmatched.first_line == 2
+  expect run.unmatched.first_line == 2
   expect run.flushes.outstanding().map(send => send.line) == [3]
 }
 
@@ -105,14 +106,14 @@ test "each piece of a split write asks for its own flush" {
 }
 
 test "a flush that nothing asked for is counted as unmatched, and so is an end" {
-  expect follow(["D FN", "R FN 0", "D FN", "C FN 0"]).flushes.unmatched.count == 4
-  expect follow([each("C W 64", "C WS 0", "R FN 0")]).flushes.unmatched.count == 1
+  expect follow(["D FN", "R FN 0", "D FN", "C FN 0"]).unmatched.count == 4
+  expect follow([each("C W 64", "C WS 0", "R FN 0")]).unmatched.count == 1
 }
 
 test "a flush that fails in the host fails all that wait, which is a guess" {
   run = follow(["Q FWS", "Q FWS", "C FN 0 [-5]"])
   expect run.results() == [(1, 3, 3, :which_flush), (2, 3, 3, :which_flush)]
-  expect run.flushes.returned == [] and run.flushes.unmatched.count == 0
+  expect run.flushes.returned == [] and run.unmatched.count == 0
 }
 
 test "a requeued flush fails in the host ahead of one that was never sent" {
@@ -128,8 +129,8 @@ test "a flush's error is for the one in the drive, if there is one" {
 }
 
 test "a flush that fails in the host is unmatched only if nothing asked for it" {
-  expect follow(["C FN 0 [-5]"]).flushes.unmatched.count == 1
-  expect follow(["Q FW 8 + 8", "C FN 0 [-5]"]).flushes.unmatched.count == 0
+  expect follow(["C FN 0 [-5]"]).unmatched.count == 1
+  expect follow(["Q FW 8 + 8", "C FN 0 [-5]"]).unmatched.count == 0
 }
 
 // Returns the line on which each flush request finished, and its flag.
@@ -146,7 +147,7 @@ test "a forced flush request waits for its end after an error from the drive, bu
   expect follow(["Q FWFS", "D FN", "C FN 0 [-5]", "C WS 0 [-5]"]).finishes() == [(4, none)]
 
   run = follow(["Q FWFS", "C FN 0 [-5]", "C WS 0 [-5]"])
-  expect run.finishes() == [(2, none)] and run.flushes.unmatched.count == 0
+  expect run.finishes() == [(2, none)] and run.unmatched.count == 0
 }
 
 test "forced requests that share a flush each have an end" {

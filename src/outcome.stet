@@ -71,7 +71,7 @@ pub data FailedPart { request: Int, start: Block, flushes_first: Bool, is_forced
 // How many of a send's blocks have left the drive. The send is named by its line.
 pub data Return { send: Int, blocks: Int }
 
-// What one event has completed or requeued.
+// What one event has done.
 pub data Progress {
   finished: List<Finished> = [],
   returns: List<Return> = [],
@@ -79,6 +79,7 @@ pub data Progress {
   failed: List<FailedPart> = [],  // Likewise.
   is_guess: Bool = false,         // Some of its blocks were matched with a flagged request.
   is_from_drive: Bool = false,    // It's a completion, and doesn't just fail work in the host.
+  is_unmatched: Bool = false,     // Some of what it names belongs to no request.
 }
 
 // The counts are of its blocks that haven't completed.

@@ -33,7 +33,7 @@ pub fn warm_up_warnings(id: DeviceId, device: Device) -> Text? {
   var unfinished = Tally {}
   for request in device.unfinished(:warm_up) { unfinished.add(request.facts.line) }
   warnings = warning(unfinished, "Unfinished requests")
-    + warning(device.unmatched_in_warm_up, unmatched_events)
+    + warning(device.unmatched(:warm_up), unmatched_events)
     + warning(device.outstanding(:warm_up), outstanding_flushes)
   if warnings.is_empty() { return none }
 

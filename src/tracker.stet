@@ -5,24 +5,18 @@ import ./blocks { Block, Blocks }
 import ./journey { Step }
 import ./ledger { Instant, Ledger, Move }
 import ./nanos { Stamp }
-import ./outcome { Facts, FailedPart, Failure, Finished, Part, Progress, Return, Tally, Unfinished }
+import ./outcome { Facts, FailedPart, Failure, Finished, Part, Progress, Return, Unfinished }
 import ./pool { PieceId }
 import ./pools { PoolId, Pools }
 import ./repeats { Remainder, Repeats }
 import ./requests { Requests }
 import ./trace { Event, Kind }
 
-pub type Tracker {
-  ledger: Ledger,
-  repeats: Repeats,
-  pub readonly unmatched: Tally,  // Events with blocks that belong to no request.
-}
+pub type Tracker { ledger: Ledger, repeats: Repeats }
   // A request is reported as soon as its last block has completed.
   claim every line: Int { not @ledger.requests.has_completed(line) }
 
-pub fn Tracker.new() -> Tracker {
-  Tracker { ledger: Ledger.new(), repeats: Repeats.new(), unmatched: Tally {} }
-}
+pub fn Tracker.new() -> Tracker { Tracker { ledger: Ledger.new(), repeats: Repeats.new() } }
 
 // Events have to come in the order of their times.
 pub fn Tracker.apply(edit self, line: Int, event: Event) -> Progress {
@@ -113,8 +107,8 @@ fn Tracker.follow(edit self, line: Int, event: Event) -> Progress {
   now = Instant { line, stamp: event.stamp() }
   match event.action {
     :queue(range, process) => @queue(event, range, process, now)
-    :split(front) => @split(event.kind, front, event.pid, now)
-    :send(range) => @send(event.kind, range, now)
+    :split(front) => return @split(event.kind, front, event.pid)
+    :send(range) => return @send(event.kind, range, now)
     :requeue(range) => return @requeue(event.kind, range, now)
     :complete(range, error) => return @complete(event, range, error, now)
     :queue_flush(_) | :send_flush | :requeue_flush | :complete_flush(_) | :end_write(_, _) => {}
@@ -128,8 +122,6 @@ fn Tracker.follow(edit self, line: Int, event: Event) -> Progress {
 pub fn Tracker.may_need_flush(self) -> Bool {
   @ledger.requests.with_flushes > 0 or @repeats.undecided is not none
 }
-
-pub fn Tracker.take_unmatched(edit self) -> Tally { replace(edit @unmatched, Tally {}) }
 
 pub fn Tracker.unfinished(self) -> List<Unfinished> {
   if @repeats.undecided is some(last) {
@@ -154,8 +146,9 @@ fn Tracker.queue(edit self, event: Event, range: Blocks, process: Str, now: Inst
   @ledger.queue(facts, now.stamp)
 }
 
-fn Tracker.split(edit self, kind: Kind, front: Blocks, pid: u32, now: Instant) {
+fn Tracker.split(edit self, kind: Kind, front: Blocks, pid: u32) -> Progress {
   claim @ledger.is_unmoved((old self).ledger)
+  claim result.finished.is_empty()
 
   host = PoolId { kind, stage: :waiting }
   is_guess = @has_flagged_request(host, front)
@@ -163,13 +156,13 @@ fn Tracker.split(edit self, kind: Kind, front: Blocks, pid: u32, now: Instant) {
     @repeats.note_split(pid, Remainder { kind, start: front.end, end: none })
   }
 
-  entry = @ledger.pools.entry_to_split(host, front) else return @unmatched.add(now.line)
-  if entry.owner is none { @unmatched.add(now.line) }
+  entry = @ledger.pools.entry_to_split(host, front) else return Progress { is_unmatched: true }
   if not is_guess {
     @repeats.note_split(pid, Remainder { kind, start: front.end, end: entry.blocks.end })
   }
 
   _ = @ledger.isolate(host, entry, front)
+  Progress { is_unmatched: entry.owner is none }
 }
 
 // Whether a flagged request has any of these blocks in that place.
@@ -183,15 +176,18 @@ fn Tracker.has_flagged_request(self, place: PoolId, range: Blocks) -> Bool {
       .any(entry => is_flagged(@ledger.requests, entry.owner))
 }
 
-fn Tracker.send(edit self, kind: Kind, range: Blocks, now: Instant) {
+fn Tracker.send(edit self, kind: Kind, range: Blocks, now: Instant) -> Progress {
   claim @ledger.requests.keeps((old self).ledger.requests)
   claim @ledger.has_advanced((old self).ledger, kind, range, :send, now.stamp)
+  claim result.finished.is_empty()
 
-  moves = @ledger.advance(kind, range, :send, now)
-  lines = requests_of(edit @unmatched, moves.map(move => move.owner), now)
+  owners = @ledger.advance(kind, range, :send, now).map(move => move.owner)
+  lines = requests_of(owners)
   if lines.size > 1 {
     for line in lines { @ledger.note(line, :merged) }
   }
+
+  Progress { is_unmatched: has_stray(owners) }
 }
 
 fn Tracker.requeue(edit self, kind: Kind, range: Blocks, now: Instant) -> Progress {
@@ -220,10 +216,11 @@ fn Tracker.requeue(edit self, kind: Kind, range: Blocks, now: Instant) -> Progre
     }
   }
 
-  for line in requests_of(edit @unmatched, requeued, now) { @ledger.note(line, :requeued) }
+  for line in requests_of(requeued) { @ledger.note(line, :requeued) }
 
   Progress {
     returns: returns_of(moves),
+    is_unmatched: has_stray(requeued),
 
     // The rest of a send that was partly done starts where the event does.
     flushed: moves.first_items(1).filter_map(move => flushed_part(@ledger.requests, move)),
@@ -260,7 +257,7 @@ fn Tracker.complete(edit self, event: Event, range: Blocks, error: Int, now: Ins
   claim if completes_in_drive(event, (old self).open()) { result.is_from_drive }
 
   (owners, progress) = complete_blocks(edit @ledger, event, range, error, now)
-  lines = requests_of(edit @unmatched, owners, now)
+  lines = requests_of(owners)
   prove every line: Int {
     lines.has(line) or @ledger.requests.is_as_before((old self).ledger.requests, line)
   }
@@ -332,6 +329,7 @@ fn complete_blocks(
   }
 
   if owners.any(owner => is_flagged(book.requests, owner)) { progress.is_guess = true }
+  progress.is_unmatched = has_stray(owners)
   (owners, progress)
 }
 
@@ -413,13 +411,14 @@ fn doubt_waiting(edit book: Ledger, kind: Kind, range: Blocks, now: Instant) -> 
   shares.any(share => share.entry is not none)
 }
 
-// Returns the requests that an event's pieces belong to, and counts the event if any has none.
-fn requests_of(edit unmatched: Tally, owners: [PieceId?], now: Instant) -> List<Int> {
+// Whether any of an event's pieces belongs to no request.
+fn has_stray(owners: [PieceId?]) -> Bool { owners.any(owner => owner is none) }
+
+// Returns the requests that an event's pieces belong to.
+fn requests_of(owners: [PieceId?]) -> List<Int> {
   claim every owner in owners {
     if owner is some(id) { result.has(id.request) }
   }
-
-  if owners.any(owner => owner is none) { unmatched.add(now.line) }
 
   var lines = owners.filter_map(owner => owner?.request)
   lines.sort()

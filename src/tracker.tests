@@ -5,13 +5,15 @@ data Run { finished: List<Finished>, unfinished: List<Unfinished>, unmatched: In
 
 // Gives the events to a tracker alone.
 fn follow(events: [Str]) -> Run {
-  var tracker = Tracker.new(), finished = List<Finished>()
+  var tracker = Tracker.new(), finished = List<Finished>(), unmatched = 0
   for index, text in lines_of(events) {
     :event(event) = trace.parse_line(text) else panic("the test's line is readable")
-    finished.append(tracker.apply(index + 1, event).finished)
+    progress = tracker.apply(index + 1, event)
+    finished.append(progress.finished)
+    if progress.is_unmatched { unmatched += 1 }
   }
 
-  Run { finished, unfinished: tracker.unfinished(), unmatched: tracker.unmatched.count }
+  Run { finished, unfinished: tracker.unfinished(), unmatched }
 }
 
 // Returns the lines on which each finished request was queued, sent and completed.

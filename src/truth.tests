@@ -79,11 +79,14 @@ fn check_device(device: Device, world: Machine, drive: Size) {
     if request.facts.ambiguity is none { check_unfinished(request, world) }
   }
 
-  if not truths.any(truth => truth.has_had_rival) { expect device.tracker.unmatched.count == 0 }
-  check_flushes(device.flushes, world, drive)
+  unmatched = unmatched_lines(world, drive_ids[drive]).map(line => world.lines[line - 1])
+  with_blocks = unmatched.count(text => text.contains(" + ") or text.contains(" / "))
+  if not truths.any(truth => truth.has_had_rival) { expect with_blocks == 0 }
+  check_flushes(device.flushes, unmatched.size - with_blocks, world, drive)
 }
 
-fn check_flushes(found: Flushes, world: Machine, drive: Size) {
+// `unmatched` counts the flushes' events and the ends that match no request.
+fn check_flushes(found: Flushes, unmatched: Int, world: Machine, drive: Size) {
   truths = world.flushes.filter(flush => flush.drive == drive)
   expect found.returned.map(flush => flush.span.end).is_sorted()
   for flush in found.returned.filter(each => not each.is_ambiguous) {
@@ -97,7 +100,7 @@ fn check_flushes(found: Flushes, world: Machine, drive: Size) {
 
   // The ends of writes that failed in the host are unmatched. Another is left over only if a forced
   // write was wrongly given another's.
-  expect found.unmatched.count == world.unmatched_ends[drive]
+  expect unmatched == world.unmatched_ends[drive]
     or world.truths.any(
       (line, truth) => truth.drive == drive and truth.facts.is_forced and world.may_be_flagged(line)
     )
@@ -176,7 +179,7 @@ pub fn unmatched_lines(world: Machine, id: DeviceId) -> List<Int> {
     lines.grow_to(found.devices.get(id)?.unmatched().count else 0, index + 1)
   }
 
-  expect lines.min() == found.devices[id].unmatched().first_line
+  expect lines.min() == found.devices.get(id)?.unmatched().first_line
   lines
 }
 
