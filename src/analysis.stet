@@ -6,6 +6,7 @@ import ./journey { Timing }
 import ./nanos { Nanos, Phase, is_slow }
 import ./outcome { Finished, Tally, Unfinished }
 import ./settings { Settings }
+import ./stamped { Stamped }
 import ./trace { DeviceId, Event }
 import ./tracker { Tracker }
 
@@ -55,20 +56,20 @@ fn Device.apply(edit self, line: Int, take event: Event) {
   claim @settings == old @settings
   claim if (old self).has_only_measured() { @has_only_measured() }
 
-  if @drive is some(drive) { event.full = drive.slots.full_by(event.time) }
-
-  var progress = @tracker.apply(line, event)
-  @flushes.follow_up(line, event, progress)
+  full = @drive?.slots.full_by(event.time) else 0
+  current = Stamped { line, event, full }
+  var progress = @tracker.apply(current)
+  @flushes.follow_up(line, current.event, progress)
   for completed in replace(edit progress.finished, []) {
     if @flushes.hold_back(completed) is some(request) { @record(request) }
   }
 
-  flush_progress = @flushes.apply(line, event)
+  flush_progress = @flushes.apply(current)
   for request in flush_progress.finished { @record(request) }
   if not @tracker.may_need_flush() { @flushes.recount() }
-  if edit @drive is some(drive) { drive.apply(line, event, progress, flush_progress) }
+  if edit @drive is some(drive) { drive.apply(line, current.event, progress, flush_progress) }
   if progress.is_unmatched or flush_progress.is_unmatched {
-    @unmatched_by_phase.get_or_insert(@phase_at(event.time), Tally {}).add(line)
+    @unmatched_by_phase.get_or_insert(@phase_at(current.event.time), Tally {}).add(line)
   }
 }
 

@@ -10,6 +10,7 @@ import ./nanos { Nanos, Stamp }
 import ./outcome { Facts, FailedPart, Failure, Finished, Progress, Return, Unfinished }
 import ./slots { flush_size }
 import ./spans { Span }
+import ./stamped { Stamped }
 import ./trace { Event, Kind }
 
 // One send of a flush, with its line and the time until it completed or was requeued.
@@ -58,19 +59,20 @@ pub type Flushes {
 pub fn Flushes.new() -> Flushes { Flushes {} }
 
 // Events have to come in the order of their times.
-pub fn Flushes.apply(edit self, line: Int, event: Event) -> Progress {
+pub fn Flushes.apply(edit self, current: Stamped) -> Progress {
+  Stamped { line, event, .. } = current
   match event.action {
     :queue(_, _) | :split(_) => {
       if event.flushes_first { @askers.add() }
       if event.flushes_first or event.is_forced { @has_flushed_writes = true }
     }
     :queue_flush(process) => {
-      @queue(Facts { line, work: :flush, process, is_forced: event.is_forced }, event.stamp())
+      @queue(Facts { line, work: :flush, process, is_forced: event.is_forced }, current.stamp())
     }
-    :send_flush => return @send(line, event.stamp())
-    :requeue_flush => return @requeue(event.stamp())
-    :complete_flush(error) => return @complete(line, error, event.stamp())
-    :end_write(start, error) => return @end(line, start, error, event.stamp())
+    :send_flush => return @send(line, current.stamp())
+    :requeue_flush => return @requeue(current.stamp())
+    :complete_flush(error) => return @complete(line, error, current.stamp())
+    :end_write(start, error) => return @end(line, start, error, current.stamp())
     :send(_) | :requeue(_) | :complete(_, _) | :set_up | :merge | :other => {}
   }
 

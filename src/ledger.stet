@@ -11,10 +11,13 @@ import ./pool { Entry, PieceId }
 import ./pools { PoolId, Pools }
 import ./requests { Note, Requests }
 import ./sends { Sends }
+import ./stamped { Stamped }
 import ./trace { Kind }
 
 // An event's place in the trace.
 pub data Instant { line: Int, stamp: Stamp }
+
+pub fn Instant.of(event: Stamped) -> Instant { Instant { line: event.line, stamp: event.stamp() } }
 
 pub type Ledger { pub readonly requests: Requests, pub readonly pools: Pools, sends: Sends }
   // The pools invent no piece, hold none twice and lose none.

@@ -4,6 +4,7 @@ import random
 import ./blocks { Blocks }
 import ./journey { Timing }
 import ./outcome { Finished }
+import ./stamped { Stamped }
 import ./trace { Action, DeviceId, Event }
 import ./tracker { Tracker }
 
@@ -38,7 +39,7 @@ fn range_of(cells: [Cell]) -> Blocks {
 fn World.emit(edit self, take action: Action) {
   @line += 1
   event = Event { device: DeviceId { major: 8, minor: 0 }, time: @now, pid: 1, kind: :read, action }
-  for finished in @tracker.apply(@line, event).finished { @check(finished) }
+  for finished in @tracker.apply(Stamped { line: @line, event }).finished { @check(finished) }
 }
 
 fn World.check(edit self, finished: Finished) {

@@ -4,9 +4,8 @@
 // else. Some kernels first queue the remainder again, and that's no new request. But in a trace
 // without G lines a new request for those blocks looks just the same, so there it's taken as new.
 import ./blocks { Block }
+import ./stamped { Stamped }
 import ./trace { Event, Kind }
-
-pub data Numbered { line: Int, event: Event }
 
 // Its end isn't known if the split may have been of more than one request.
 pub data Remainder { kind: Kind, start: Block, end: Block? }
@@ -14,7 +13,7 @@ pub data Remainder { kind: Kind, start: Block, end: Block? }
 pub type Repeats {
   remainders: Map<u32, Remainder> = Map(),  // For a process whose latest step was a split.
   has_setups: Bool = false,
-  pub readonly undecided: Numbered? = none,  // A repeat, if the device's first G line comes next.
+  pub readonly undecided: Stamped? = none,  // A repeat, if the device's first G line comes next.
 }
   claim if @undecided is some(earlier) { earlier.event.action is :queue(_, _) }
 
@@ -41,7 +40,7 @@ pub fn Repeats.forget_split(edit self, pid: u32) {
 }
 
 // Returns the earlier event that this one shows to be a new request after all, if there is one.
-pub fn Repeats.settle(edit self, next: Event) -> Numbered? {
+pub fn Repeats.settle(edit self, next: Event) -> Stamped? {
   claim result is none or result == old @undecided
   claim identical(@remainders, old @remainders)
 
@@ -53,8 +52,10 @@ pub fn Repeats.settle(edit self, next: Event) -> Numbered? {
 }
 
 // Returns true if the event is a repeat, or can't be told from one until the next.
-pub fn Repeats.swallows(edit self, line: Int, event: Event) -> Bool {
-  claim if result { (old self).may_repeat(event) }
+pub fn Repeats.swallows(edit self, current: Stamped) -> Bool {
+  claim if result { (old self).may_repeat(current.event) }
+
+  event = current.event
 
   // Any other may come from an interrupt, and bear the id of whichever process was running.
   if event.action is not :queue(_, _) | :queue_flush(_) | :split(_) | :set_up | :merge {
@@ -66,7 +67,7 @@ pub fn Repeats.swallows(edit self, line: Int, event: Event) -> Bool {
   if event.kind != remainder.kind or range.start != remainder.start { return false }
   if remainder.end is some(end) and range.end != end { return false }
 
-  if not @has_setups { @undecided = Numbered { line, event } }
+  if not @has_setups { @undecided = current }
 
   true
 }

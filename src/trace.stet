@@ -4,7 +4,7 @@
 //
 // Those are the device, CPU, sequence number, time, process id, action, flags and details.
 import ./blocks { Block, Blocks }
-import ./nanos { Nanos, Stamp }
+import ./nanos { Nanos }
 
 pub data DeviceId { major: u32, minor: u32 }
 
@@ -37,10 +37,7 @@ pub data Event {
   flushes_first: Bool = false,  // The drive's cache has to be flushed before this is written.
   is_forced: Bool = false,      // It has to reach the medium, and not just the cache (FUA).
   action: Action,
-  full: Nanos = 0,  // How long the queue had been full by then, which the analysis fills in.
 }
-
-pub fn Event.stamp(self) -> Stamp { Stamp { time: @time, full: @full } }
 
 pub type Line = event(Event) | remark | unreadable
 

@@ -10,6 +10,7 @@ import ./pool { PieceId }
 import ./pools { PoolId, Pools }
 import ./repeats { Remainder, Repeats }
 import ./requests { Requests }
+import ./stamped { Stamped }
 import ./trace { Event, Kind }
 
 pub type Tracker { ledger: Ledger, repeats: Repeats }
@@ -19,45 +20,47 @@ pub type Tracker { ledger: Ledger, repeats: Repeats }
 pub fn Tracker.new() -> Tracker { Tracker { ledger: Ledger.new(), repeats: Repeats.new() } }
 
 // Events have to come in the order of their times.
-pub fn Tracker.apply(edit self, line: Int, event: Event) -> Progress {
+pub fn Tracker.apply(edit self, current: Stamped) -> Progress {
   // A request finishes only when every one of its blocks has completed, and only once.
   claim every request in result.finished {
-    may_finish(request, (old self).open(), event)
-      or fails_at_once(request, (old self).repeats.undecided, event)
+    may_finish(request, (old self).open(), current)
+      or fails_at_once(request, (old self).repeats.undecided, current)
   }
 
   claim are_gone(result.finished, @open())
 
   // A completion of a request's block in the drive is never taken for a failure in the host.
-  claim if completes_in_drive(event, (old self).open()) { result.is_from_drive }
+  claim if completes_in_drive(current.event, (old self).open()) { result.is_from_drive }
 
   // Any other is kept, with all of its blocks.
   claim every other: Int {
     if (old self).open().work(other) is not none and not has_line(result.finished, other) {
-      has_followed(@open(), (old self).open(), event, other)
+      has_followed(@open(), (old self).open(), current, other)
     }
   }
 
   // A Q line makes a request unless it may repeat a split's remainder, and no other line does.
-  claim if event.action is :queue(range, _) and not (old self).repeats.may_repeat(event) {
-    @open().is_just_queued(line, :blocks(event.kind, range), event.stamp())
+  claim if current.event.action is :queue(range, _)
+      and not (old self).repeats.may_repeat(current.event) {
+    @open().is_just_queued(current.line, :blocks(current.event.kind, range), current.stamp())
   }
 
   // Whatever is remembered of splits, work that isn't in the host already is never dropped.
-  claim if event.action is :queue(range, _)
-      and is_new_block((old self).ledger.pools, event)
+  claim if current.event.action is :queue(range, _)
+      and is_new_block((old self).ledger.pools, current.event)
       and (old self).repeats.undecided is none {
-    @open().is_just_queued(line, :blocks(event.kind, range), event.stamp())
+    @open().is_just_queued(current.line, :blocks(current.event.kind, range), current.stamp())
   }
 
   claim every other: Int {
     if (old self).open().work(other) is none and @open().work(other) is not none {
-      (other == line and event.action is :queue(_, _))
+      (other == current.line and current.event.action is :queue(_, _))
         or (old self).repeats.undecided?.line == other
     }
   }
 
-  if @repeats.settle(event) is some(earlier) { _ = @follow(earlier.line, earlier.event) }
+  event = current.event
+  if @repeats.settle(event) is some(earlier) { _ = @follow(earlier) }
   spec settled = @open()
   prove every other: Int {
     settled.is_as_before((old self).open(), other)
@@ -65,18 +68,18 @@ pub fn Tracker.apply(edit self, line: Int, event: Event) -> Progress {
         and (old self).repeats.undecided is some(queue)
         and queue.line == other
         and queue.event.action is :queue(range, _)
-        and settled.is_just_queued(other, :blocks(queue.event.kind, range), queue.event.stamp()))
+        and settled.is_just_queued(other, :blocks(queue.event.kind, range), queue.stamp()))
   }
 
   if @repeats.has_split(event.pid) and @queues_new_block(event) { @repeats.forget_split(event.pid) }
-  if @repeats.swallows(line, event) { return Progress {} }
+  if @repeats.swallows(current) { return Progress {} }
 
-  progress = @follow(line, event)
+  progress = @follow(current)
   prove every request in progress.finished {
     if settled.is_as_before((old self).open(), request.facts.line) {
-      may_finish(request, (old self).open(), event)
+      may_finish(request, (old self).open(), current)
     } else {
-      fails_at_once(request, (old self).repeats.undecided, event)
+      fails_at_once(request, (old self).repeats.undecided, current)
     }
   }
 
@@ -92,25 +95,27 @@ fn Tracker.queues_new_block(self, event: Event) -> Bool {
   @ledger.pools.rivals(PoolId { kind: event.kind, stage: :waiting }, first).is_empty()
 }
 
-fn Tracker.follow(edit self, line: Int, event: Event) -> Progress {
-  claim @has_applied(old self, event, result)
-  claim if completes_in_drive(event, (old self).open()) { result.is_from_drive }
-  claim event.action is :split(_) or identical(@repeats, old @repeats)
-  claim if event.action is :queue(range, _) {
-    @open().is_just_queued(line, :blocks(event.kind, range), event.stamp()) and every other: Int {
-      other == line or @open().is_as_before((old self).open(), other)
-    }
+fn Tracker.follow(edit self, current: Stamped) -> Progress {
+  claim @has_applied(old self, current, result)
+  claim if completes_in_drive(current.event, (old self).open()) { result.is_from_drive }
+  claim current.event.action is :split(_) or identical(@repeats, old @repeats)
+  claim if current.event.action is :queue(range, _) {
+    @open().is_just_queued(current.line, :blocks(current.event.kind, range), current.stamp())
+      and every other: Int {
+        other == current.line or @open().is_as_before((old self).open(), other)
+      }
   } else {
     @has_none_added(old self)
   }
 
-  now = Instant { line, stamp: event.stamp() }
+  event = current.event
+  now = Instant.of(current)
   match event.action {
     :queue(range, process) => @queue(event, range, process, now)
     :split(front) => return @split(event.kind, front, event.pid)
     :send(range) => return @send(event.kind, range, now)
     :requeue(range) => return @requeue(event.kind, range, now)
-    :complete(range, error) => return @complete(event, range, error, now)
+    :complete(range, error) => return @complete(current, range, error)
     :queue_flush(_) | :send_flush | :requeue_flush | :complete_flush(_) | :end_write(_, _) => {}
     :set_up | :merge | :other => {}
   }
@@ -127,7 +132,7 @@ pub fn Tracker.unfinished(self) -> List<Unfinished> {
   if @repeats.undecided is some(last) {
     // No line has come to show that it's a repeat, so it's a request.
     var settled = Tracker { ..self, repeats: Repeats.new() }
-    _ = settled.follow(last.line, last.event)
+    _ = settled.follow(last)
     return settled.unfinished()
   }
 
@@ -251,12 +256,12 @@ fn is_flagged(open: Requests, piece: PieceId?) -> Bool {
   piece is some(id) and open.facts(id.request).ambiguity is not none
 }
 
-fn Tracker.complete(edit self, event: Event, range: Blocks, error: Int, now: Instant) -> Progress {
-  proved require event.action == :complete(range, error) and event.stamp() == now.stamp
-  claim @has_applied(old self, event, result) and @has_none_added(old self)
-  claim if completes_in_drive(event, (old self).open()) { result.is_from_drive }
+fn Tracker.complete(edit self, current: Stamped, range: Blocks, error: Int) -> Progress {
+  proved require current.event.action == :complete(range, error)
+  claim @has_applied(old self, current, result) and @has_none_added(old self)
+  claim if completes_in_drive(current.event, (old self).open()) { result.is_from_drive }
 
-  (owners, progress) = complete_blocks(edit @ledger, event, range, error, now)
+  (owners, progress) = complete_blocks(edit @ledger, current, range, error)
   lines = requests_of(owners)
   prove every line: Int {
     lines.has(line) or @ledger.requests.is_as_before((old self).ledger.requests, line)
@@ -265,12 +270,12 @@ fn Tracker.complete(edit self, event: Event, range: Blocks, error: Int, now: Ins
   prove every line: Int {
     every block: Block {
       if @ledger.requests.journey(line, block) is some(own) and own.stage is :completed {
-        completed_at(event, (old self).ledger.requests, line, block) == own.latest
+        completed_at(current.event, (old self).ledger.requests, line, block) == own.latest
           and (old self).ledger.requests.journey(line, block) is some(was)
           and was.queued == own.queued
-          and sent_at(event, (old self).ledger.requests, line, block) == own.sent
+          and sent_at(current.event, (old self).ledger.requests, line, block) == own.sent
           and was.requeued == own.requeued
-          and was.queue_full_by(now.stamp) == own.queue_full
+          and was.queue_full_by(current.stamp()) == own.queue_full
       }
     }
   }
@@ -281,24 +286,26 @@ fn Tracker.complete(edit self, event: Event, range: Blocks, error: Int, now: Ins
 // Returns whose pieces a completion was for, and all of its progress but the requests that finish.
 fn complete_blocks(
   edit book: Ledger,
-  event: Event,
+  current: Stamped,
   range: Blocks,
   error: Int,
-  now: Instant,
 ) -> (List<PieceId?>, Progress) {
-  proved require event.action == :complete(range, error) and event.stamp() == now.stamp
+  proved require current.event.action == :complete(range, error)
   claim book.requests.keeps((old book).requests)
   claim every line: Int {
-    has_followed(book.requests, (old book).requests, event, line)
+    has_followed(book.requests, (old book).requests, current, line)
   }
 
   claim has_moved_only(book.requests, (old book).requests, result.0)
-  claim if completes_in_drive(event, (old book).requests) { result.1.is_from_drive }
+  claim if completes_in_drive(current.event, (old book).requests) { result.1.is_from_drive }
 
   // An error for a block that's both in the drive and in the host flags both requests.
-  claim if error != 0 { has_flagged_both(book.requests, old book, event.kind, range) }
+  claim if error != 0 {
+    has_flagged_both(book.requests, old book, current.event.kind, range)
+  }
 
-  kind = event.kind
+  kind = current.event.kind
+  now = Instant.of(current)
   moves = book.advance(kind, range, :complete, now)
   spec advanced = book
   var progress = Progress {

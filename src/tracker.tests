@@ -8,7 +8,7 @@ fn follow(events: [Str]) -> Run {
   var tracker = Tracker.new(), finished = List<Finished>(), unmatched = 0
   for index, text in lines_of(events) {
     :event(event) = trace.parse_line(text) else panic("the test's line is readable")
-    progress = tracker.apply(index + 1, event)
+    progress = tracker.apply(Stamped { line: index + 1, event })
     finished.append(progress.finished)
     if progress.is_unmatched { unmatched += 1 }
   }

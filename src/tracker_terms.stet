@@ -23,13 +23,13 @@ spec fn completes_in_drive(event: Event, open: Requests) -> Bool {
 }
 
 // A block moves only if the event names it, and then it does move unless its request is flagged.
-spec fn has_followed(open: Requests, earlier: Requests, event: Event, line: Int) -> Bool {
+spec fn has_followed(open: Requests, earlier: Requests, current: Stamped, line: Int) -> Bool {
   open.work(line) == earlier.work(line)
     and (open.is_flagged(line) or not earlier.is_flagged(line))
     and every block: Block {
       has_stayed = open.journey(line, block) == earlier.journey(line, block)
-      if step_for(event, earlier, line, block) is some(step) {
-        open.has_stepped(earlier, line, block, step, event.stamp())
+      if step_for(current.event, earlier, line, block) is some(step) {
+        open.has_stepped(earlier, line, block, step, current.stamp())
           or (has_stayed and open.is_flagged(line))
       } else {
         has_stayed
@@ -39,7 +39,8 @@ spec fn has_followed(open: Requests, earlier: Requests, event: Event, line: Int)
 
 // Each of a finished request's blocks had completed already, or is completed by the event. It keeps
 // its flag, and its times are those of one of its own blocks.
-spec fn may_finish(finished: Finished, earlier: Requests, event: Event) -> Bool {
+spec fn may_finish(finished: Finished, earlier: Requests, current: Stamped) -> Bool {
+  event = current.event
   Facts { line, work, ambiguity, .. } = finished.facts
   timing = finished.timing
   :blocks(_, range) = work else return false
@@ -56,7 +57,7 @@ spec fn may_finish(finished: Finished, earlier: Requests, event: Event) -> Bool 
         and own.queued == timing.queued
         and sent_at(event, earlier, line, block) == timing.sent
         and own.requeued == timing.requeued
-        and own.queue_full_by(event.stamp()) == timing.queue_full
+        and own.queue_full_by(current.stamp()) == timing.queue_full
         and completed_at(event, earlier, line, block) == timing.completed
     }
 }
@@ -76,7 +77,8 @@ spec fn sent_at(event: Event, earlier: Requests, line: Int, block: Block) -> Int
 }
 
 // Whether a request is that of a Q line which was held back, and the event fails all of its blocks.
-spec fn fails_at_once(finished: Finished, undecided: repeats.Numbered?, event: Event) -> Bool {
+spec fn fails_at_once(finished: Finished, undecided: Stamped?, current: Stamped) -> Bool {
+  event = current.event
   timing = finished.timing
   undecided is some(queue)
     and queue.event.action is :queue(range, _)
@@ -90,7 +92,7 @@ spec fn fails_at_once(finished: Finished, undecided: repeats.Numbered?, event: E
     and timing.sent == event.time
     and timing.finished == event.time
     and timing.requeued == 0
-    and timing.queue_full == event.full - queue.event.full
+    and timing.queue_full == current.full - queue.full
 }
 
 // Whether the event queues work whose first block nothing of its kind has in the host.
@@ -115,12 +117,12 @@ spec fn are_gone(finished: [Finished], open: Requests) -> Bool {
 
 // The rest are for the helpers' claims.
 
-spec fn Tracker.has_applied(self, earlier: Tracker, event: Event, progress: Progress) -> Bool {
-  (every request in progress.finished { may_finish(request, earlier.open(), event) })
+spec fn Tracker.has_applied(self, earlier: Tracker, current: Stamped, progress: Progress) -> Bool {
+  (every request in progress.finished { may_finish(request, earlier.open(), current) })
     and are_gone(progress.finished, @open())
     and every line: Int {
       if earlier.open().work(line) is not none and not has_line(progress.finished, line) {
-        has_followed(@open(), earlier.open(), event, line)
+        has_followed(@open(), earlier.open(), current, line)
       }
     }
 }
