@@ -7,7 +7,7 @@ import ./blocks { Block }
 import ./ends { Ends, SendId, flush_request_start }
 import ./journey { Journey, Step, Timing }
 import ./nanos { Nanos, Stamp }
-import ./outcome { Facts, FailedPart, Failure, Finished, Progress, Return, Unfinished }
+import ./outcome { Facts, Failure, Finished, Part, Progress, Return, Unfinished }
 import ./slots { flush_size }
 import ./spans { Span }
 import ./stamped { Stamped }
@@ -224,21 +224,26 @@ fn Flushes.end(edit self, line: Int, start: Block, error: Int, now: Stamp) -> Pr
 // Notes what's still to come after an event for writes that involve a flush.
 pub fn Flushes.follow_up(edit self, line: Int, event: Event, progress: Progress) {
   if event.action is :requeue(rest) {
-    for part in progress.flushed { @ends.note_requeue(rest.start, SendId { line: part.send }) }
+    for part in progress.parts_from_drive {
+      @ends.note_requeue(rest.start, SendId { line: part.entry_line })
+    }
   }
 
   :complete(range, _) = event.action else return
-  if not progress.failed.is_empty() { @note_failures(event.kind, progress.failed) }
+  if not progress.parts_failed_in_host.is_empty() {
+    @note_failures(event.kind, progress.parts_failed_in_host)
+  }
+
   if progress.is_guess and event.kind is :write and @has_flushed_writes {
     @askers.add()
     @ends.doubt(range.start)
   }
 
   var needs_flush = false, has_other_work = false
-  for part in progress.flushed {
+  for part in progress.parts_from_drive {
     if part.is_forced and not event.is_forced {
       needs_flush = true
-      @ends.expect_after_flush(range.start, SendId { line: part.send }, part.request)
+      @ends.expect_after_flush(range.start, SendId { line: part.entry_line }, part.request)
     } else if part.flushes_first {
       has_other_work = true
     }
@@ -252,7 +257,7 @@ pub fn Flushes.follow_up(edit self, line: Int, event: Event, progress: Progress)
 }
 
 // `parts` are those that one event has failed in the host, in the order of their blocks.
-fn Flushes.note_failures(edit self, kind: Kind, parts: [FailedPart]) {
+fn Flushes.note_failures(edit self, kind: Kind, parts: [Part]) {
   var requests = Set<Int>()
   for part in parts {
     if part.is_forced { @ends.note_failure(part.start) }

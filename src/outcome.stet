@@ -62,11 +62,14 @@ pub data Pieces {
   slowest_in_drive: Nanos,
 }
 
-// Some blocks that have left the drive, by the lines that queued and sent them.
-pub data Part { request: Int, send: Int, flushes_first: Bool, is_forced: Bool }
-
-// Some blocks that have failed in the host.
-pub data FailedPart { request: Int, start: Block, flushes_first: Bool, is_forced: Bool }
+// Some blocks that an event has moved, of a request that's forced or has a flush before it.
+pub data Part {
+  request: Int,
+  start: Block,
+  entry_line: Int,  // Their line in the pool that they've left. In the drive, that's their send's.
+  flushes_first: Bool,
+  is_forced: Bool,
+}
 
 // How many of a send's blocks have left the drive. The send is named by its line.
 pub data Return { send: Int, blocks: Int }
@@ -75,11 +78,11 @@ pub data Return { send: Int, blocks: Int }
 pub data Progress {
   finished: List<Finished> = [],
   returns: List<Return> = [],
-  flushed: List<Part> = [],       // Of the requests that need a flush before them, or are forced.
-  failed: List<FailedPart> = [],  // Likewise.
-  is_guess: Bool = false,         // Some of its blocks were matched with a flagged request.
-  is_from_drive: Bool = false,    // It's a completion, and doesn't just fail work in the host.
-  is_unmatched: Bool = false,     // Some of what it names belongs to no request.
+  parts_from_drive: List<Part> = [],
+  parts_failed_in_host: List<Part> = [],
+  is_guess: Bool = false,       // Some of its blocks were matched with a flagged request.
+  is_from_drive: Bool = false,  // It's a completion, and doesn't just fail work in the host.
+  is_unmatched: Bool = false,   // Some of what it names belongs to no request.
 }
 
 // The counts are of its blocks that haven't completed.

@@ -5,7 +5,7 @@ import ./blocks { Block, Blocks }
 import ./journey { Step }
 import ./ledger { Instant, Ledger, Move }
 import ./nanos { Stamp }
-import ./outcome { Facts, FailedPart, Failure, Finished, Part, Progress, Return, Unfinished }
+import ./outcome { Facts, Failure, Finished, Part, Progress, Return, Unfinished }
 import ./pool { PieceId }
 import ./pools { PoolId, Pools }
 import ./repeats { Remainder, Repeats }
@@ -228,7 +228,7 @@ fn Tracker.requeue(edit self, kind: Kind, range: Blocks, now: Instant) -> Progre
     is_unmatched: has_stray(requeued),
 
     // The rest of a send that was partly done starts where the event does.
-    flushed: moves.first_items(1).filter_map(move => flushed_part(@ledger.requests, move)),
+    parts_from_drive: moves.first_items(1).filter_map(move => part_of(@ledger.requests, move)),
   }
 }
 
@@ -236,20 +236,14 @@ fn returns_of(from_drive: [Move]) -> List<Return> {
   from_drive.filter_map(move => Return { send: try move.entry_line, blocks: move.blocks.count() })
 }
 
-fn flushed_part(open: Requests, move: Move) -> Part? {
+// Returns none unless the move is of a request that involves a flush.
+fn part_of(open: Requests, move: Move) -> Part? {
   request = try move.owner?.request
   Facts { flushes_first, is_forced, .. } = open.facts(request)
   if not flushes_first and not is_forced { return none }
 
-  Part { request, send: try move.entry_line, flushes_first, is_forced }
-}
-
-fn failed_part(open: Requests, move: Move) -> FailedPart? {
-  request = try move.owner?.request
-  Facts { flushes_first, is_forced, .. } = open.facts(request)
-  if not flushes_first and not is_forced { return none }
-
-  FailedPart { request, start: move.blocks.start, flushes_first, is_forced }
+  entry_line = try move.entry_line
+  Part { request, start: move.blocks.start, entry_line, flushes_first, is_forced }
 }
 
 fn is_flagged(open: Requests, piece: PieceId?) -> Bool {
@@ -311,7 +305,7 @@ fn complete_blocks(
   var progress = Progress {
     returns: returns_of(moves),
     is_from_drive: true,
-    flushed: moves.filter_map(move => flushed_part(book.requests, move)),
+    parts_from_drive: moves.filter_map(move => part_of(book.requests, move)),
   }
 
   var owners = moves.map(move => move.owner)
@@ -329,7 +323,7 @@ fn complete_blocks(
     prove has_flagged_both(book.requests, old book, kind, range)
     note_error(edit book, in_drive, Failure { code: error, line: now.line })
     note_error(edit book, in_host, Failure { code: error, line: now.line, is_in_host: true })
-    progress.failed = in_host.filter_map(move => failed_part(book.requests, move))
+    progress.parts_failed_in_host = in_host.filter_map(move => part_of(book.requests, move))
     progress.is_from_drive = not in_drive.is_empty() or in_host.any(move => move.entry_line is none)
     owners = in_drive.map(move => move.owner) + in_host.map(move => move.owner)
     prove every move in moves { move.owner is none or owners.has(move.owner) }
