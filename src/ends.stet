@@ -1,9 +1,10 @@
-// Keeps a forced write open until each of its sends has ended.
+// Keeps a forced request open until each of its sends has ended.
 //
 // Where a drive can't force a write to the medium, the host sends a plain write and then a flush.
 // So a send isn't over when its blocks complete, but at a later event, its end. That names only one
-// block: where the send starts, or if it completed in parts, where any of those does. A forced
-// flush request counts as a write here, and its first flush as its send.
+// block: where the send starts, or if it completed in parts, where any of those does.
+//
+// A forced flush request is the same, except that its one send is its first flush.
 import sorted { SortedMap }
 import ./blocks { Block }
 import ./journey { Timing }
@@ -13,24 +14,26 @@ import ./outcome { Facts, Failure, Finished, Unfinished }
 // A request for nothing but a flush has no blocks, and this is what its end names.
 pub const flush_request_start = 0
 
-// The forced flush requests that one flush serves each have an end, so those are told apart.
-pub data SendId { line: Int, flush_request: Int = 0 }
+// A send of blocks has one end, however many writes share it. But a flush counts as a send of each
+// request that it serves, and those take their ends in turn.
+pub data SendId { line: Int, turn: Size = 0 }
 
 SendId is Ordered
 
-// A write is listed once for each of its parts.
-data Send { starts: List<Block> = [], writes: List<Int> = [], is_guessed: Bool = false }
+// A send whose end is still to come. A request is listed once for each of its parts.
+data OpenSend { starts: List<Block> = [], requests: List<Int> = [], is_guessed: Bool = false }
 
-data Write {
+// What the ends have shown so far of a forced write or a forced flush request.
+data Forced {
   open_parts: Size = 0,
   ended: Stamp = Stamp { time: 0 },  // The time of its latest end.
   error: Failure? = none,
   is_guessed: Bool = false,
-  held: Finished? = none,  // None until all of its blocks have completed.
+  held: Finished? = none,  // None until its blocks, or its first flush, have completed.
 }
 
-// Adds what a write's ends have shown to what its blocks did.
-fn Write.finish(self, take request: Finished) -> Finished {
+// Adds what a request's ends have shown to what its sends did.
+fn Forced.finish(self, take request: Finished) -> Finished {
   // The wait for an end is never the drive's time.
   claim result.timing.drive() == (old request).timing.drive()
 
@@ -59,7 +62,7 @@ fn Write.finish(self, take request: Finished) -> Finished {
   request
 }
 
-fn Write.amend(self, edit facts: Facts) {
+fn Forced.amend(self, edit facts: Facts) {
   claim if (old facts).ambiguity is not none or @is_guessed { facts.ambiguity is not none }
 
   // An end's error replaces that of any blocks, unless they failed in the host after it.
@@ -72,37 +75,39 @@ fn Write.amend(self, edit facts: Facts) {
   if @is_guessed or (facts.is_merged and @open_parts > 0) { facts.flag(:which_flush) }
 }
 
-// Ends that will follow the completion on `line` with no flush between, and are no forced write's.
+// Ends of work that isn't forced, which will follow the completion on `line` with no flush between.
 data Due { count: Size, line: Int }
 
-// Writes are named by their lines.
+// Requests are named by their lines.
 pub type Ends {
-  sends: Map<SendId, Send> = Map(),
+  sends: Map<SendId, OpenSend> = Map(),
   by_start: SortedMap<(Int, SendId), ()> = SortedMap.new(),  // Each start of each send.
   requeued: Map<Block, SendId> = Map(),  // Those partly done, by where the rest starts.
-  writes: Map<Int, Write> = Map(),
+  forced: Map<Int, Forced> = Map(),
   due: Map<Block, Due> = Map(),
   failed: Map<Block, Int> = Map(),  // How many writes failed in the host there, and haven't ended.
-  has_guessed: Bool = false,  // About a write that involves a flush, which may then not be over.
-  last_flush: Int = 0,  // The line that sent the latest flush to complete.
-  doubted: Set<Block> = Set(),  // Where an end may come that nothing is waiting for.
+  has_guessed: Bool = false,        // About work that involves a flush, which may then not be over.
+  last_flush: Int = 0,              // The line that sent the latest flush to complete.
+  doubted: Set<Block> = Set(),      // Where an end may come that nothing is waiting for.
 }
 
 pub fn Ends.new() -> Ends { Ends {} }
 
-// Notes that a part of a send, which begins at `start`, has completed some of a forced write.
-pub fn Ends.expect_after_flush(edit self, start: Block, send: SendId, write: Int) {
+// Notes that a part of a send, which begins at `start`, has completed some of a forced request.
+pub fn Ends.expect_after_flush(edit self, start: Block, send: SendId, request: Int) {
   if @requeued.swap_remove(start) is some(earlier) { @resume(earlier, send) }
 
-  is_new_start = @sends.get_or_insert(send, Send {}).starts.last() != start
+  is_new_start = @sends.get_or_insert(send, OpenSend {}).starts.last() != start
   if is_new_start {
-    if @guess_at(start) or @doubted.has(start) { @sends[send].is_guessed = true }
+    rival = @oldest_at(start)
+    @mark_guessed(rival)
+    if rival is not none or @doubted.has(start) { @mark_guessed(send) }
     @sends[send].starts.push(start)
     _ = @by_start.put((start, send), ())
   }
 
-  @sends[send].writes.push(write)
-  @writes.get_or_insert(write, Write {}).open_parts += 1
+  @sends[send].requests.push(request)
+  @forced.get_or_insert(request, Forced {}).open_parts += 1
 }
 
 pub fn Ends.note_requeue(edit self, start: Block, send: SendId) {
@@ -122,7 +127,7 @@ fn Ends.resume(edit self, earlier: SendId, later: SendId) {
   @sends[later] = send
 }
 
-fn Ends.take_send(edit self, id: SendId) -> Send {
+fn Ends.take_send(edit self, id: SendId) -> OpenSend {
   send = @sends.swap_remove(id) else panic("only a send that's open is taken")
   for start in send.starts { _ = @by_start.remove((start, id)) }
   send
@@ -138,7 +143,7 @@ pub fn Ends.expect_error(edit self, start: Block) { @failed.increment(start) }
 
 // Notes that if a guess was wrong, an end that nothing is waiting for may name `start`.
 pub fn Ends.doubt(edit self, start: Block) {
-  _ = @guess_at(start)
+  @mark_guessed(@oldest_at(start))
   @doubted.add(start)
 }
 
@@ -147,71 +152,73 @@ pub fn Ends.note_unknown_flush(edit self) { @doubt(flush_request_start) }
 
 pub fn Ends.note_flush(edit self, sent_on_line: Int) { @last_flush = sent_on_line }
 
-// Takes a request whose blocks have all completed, and returns it unless it has to wait for an end.
+// Takes a request whose blocks or flush have completed, and returns it unless it waits for an end.
 pub fn Ends.hold_back(edit self, take request: Finished) -> Finished? {
   if request.facts.involves_flush() and request.facts.ambiguity is not none { @has_guessed = true }
 
   line = request.facts.line
-  edit write = @writes.get(line) else return request
-  write.held = request
+  edit forced = @forced.get(line) else return request
+  forced.held = request
   @release_if_over(line)
 }
 
-// Whether a write whose blocks have completed may be waiting for a flush.
+// Whether work that has been through the drive may be waiting for a flush.
 pub fn Ends.may_need_flush(self) -> Bool { @sends.size > 0 or @has_guessed }
 
-// Whose an end was. A send's comes with the writes that it finishes.
+// Whose an end was. A send's comes with the requests that it finishes.
 pub type Ending = of_send(List<Finished>) | of_other_work | of_failed_write | of_nothing
 
 pub fn Ends.end(edit self, start: Block, error: Failure?, now: Stamp) -> Ending {
+  oldest = @oldest_at(start)
   if error is not none and @failed.get(start) is some(count) {
     if count == 1 { @failed.swap_remove(start) } else { @failed[start] -= 1 }
-    _ = @guess_at(start)
+    @mark_guessed(oldest)
     return :of_failed_write
   }
 
   if @due.get(start) is some(due) {
+    @mark_guessed(oldest)
+
     // One that was due a whole flush ago may not be traced, so a send's turn comes first.
-    has_rival = @guess_at(start)
-    if not has_rival or due.line > @last_flush {
+    if oldest is none or due.line > @last_flush {
       if due.count == 1 { @due.swap_remove(start) } else { @due[start].count -= 1 }
       return :of_other_work
     }
   }
 
-  oldest = @oldest_at(start) else return :of_nothing
-  send = @take_send(oldest)
+  id = oldest else return :of_nothing
+  send = @take_send(id)
   if send.is_guessed { @has_guessed = true }
   for other in send.starts {
     if send.is_guessed and other != start { @doubt(other) }
   }
 
   var released = List<Finished>()
-  for write_line in send.writes {
-    edit write = @writes[write_line]
-    write.open_parts -= 1
-    write.ended = now
-    if error is not none { write.error = error }
-    if send.is_guessed { write.is_guessed = true }
-    if @release_if_over(write_line) is some(request) { released.push(request) }
+  for line in send.requests {
+    edit forced = @forced[line]
+    forced.open_parts -= 1
+    forced.ended = now
+    if error is not none { forced.error = error }
+    if send.is_guessed { forced.is_guessed = true }
+    if @release_if_over(line) is some(request) { released.push(request) }
   }
 
   :of_send(released)
 }
 
-// Returns the requests whose blocks haven't all completed, which are `in_flight`, and the writes
-// that lack an end, each with what its ends so far have shown.
+// Returns the requests whose blocks haven't all completed, which are `in_flight`, and the forced
+// ones that lack an end, each with what its ends so far have shown.
 pub fn Ends.unfinished(self, take in_flight: List<Unfinished>) -> List<Unfinished> {
-  var writes = @writes
+  var by_line = @forced
   for _, send in @sends {
-    for line in send.writes {
-      if send.is_guessed { writes[line].is_guessed = true }
+    for line in send.requests {
+      if send.is_guessed { by_line[line].is_guessed = true }
     }
   }
 
   var all = in_flight
-  for _, write in writes {
-    Finished { facts, timing, .. } = write.held else continue
+  for _, forced in by_line {
+    Finished { facts, timing, .. } = forced.held else continue
     all.push(Unfinished {
       facts,
       queued: timing.queued,
@@ -222,19 +229,19 @@ pub fn Ends.unfinished(self, take in_flight: List<Unfinished>) -> List<Unfinishe
   }
 
   for edit request in all {
-    if writes.get(request.facts.line) is some(write) { write.amend(edit request.facts) }
+    if by_line.get(request.facts.line) is some(forced) { forced.amend(edit request.facts) }
   }
 
   all
 }
 
 fn Ends.release_if_over(edit self, line: Int) -> Finished? {
-  edit write = @writes[line]
-  if write.open_parts > 0 { return none }
+  edit forced = @forced[line]
+  if forced.open_parts > 0 { return none }
 
-  held = try write.held.take()
-  request = write.finish(held)
-  @writes.swap_remove(line)
+  held = try forced.held.take()
+  request = forced.finish(held)
+  @forced.swap_remove(line)
   request
 }
 
@@ -243,10 +250,8 @@ fn Ends.oldest_at(self, start: Block) -> SendId? {
   if first_start == start { send } else { none }
 }
 
-// Notes that the sends that wait at `start` have a rival, and returns false if there are none. If
-// there are several, they were marked when they met.
-fn Ends.guess_at(edit self, start: Block) -> Bool {
-  send = @oldest_at(start) else return false
-  @sends[send].is_guessed = true
-  true
+// Notes that a send, if there is one, has a rival for its end. Marking the oldest at a block is
+// enough, since any others there were marked when they met it.
+fn Ends.mark_guessed(edit self, send: SendId?) {
+  if send is some(id) { @sends[id].is_guessed = true }
 }

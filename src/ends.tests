@@ -280,9 +280,9 @@ test "nothing is kept of a write that has ended" {
     "Q WF 64 + 8", "D W 64 + 8", "C W 64 + 4", "R W 68 + 4", "D W 68 + 4", "C W 68 + 4",
     "D FN", "C FN 0", "C W 68",
   ])
-  Ends { sends, by_start, requeued, writes, due, failed, has_guessed: _, last_flush: _, doubted } =
+  Ends { sends, by_start, requeued, forced, due, failed, has_guessed: _, last_flush: _, doubted } =
     device.flushes.ends
   expect device.finished.count == 1
-  expect sends.size + by_start.size + requeued.size + writes.size + due.size == 0
+  expect sends.size + by_start.size + requeued.size + forced.size + due.size == 0
   expect failed.size + doubted.size == 0
 }

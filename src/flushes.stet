@@ -190,15 +190,17 @@ fn Flushes.finish(edit self, take command: Command, line: Int) -> List<Finished>
   if command.is_ambiguous or may_serve_others { @ends.note_unknown_flush() }
   @ends.note_flush(command.line)
   if command.is_ambiguous { flag_all(edit command.waiters, edit @askers) }
-  for waiter in command.waiters { @expect_end(waiter.facts, command.line, line) }
+  for turn, waiter in command.waiters {
+    @expect_end(waiter.facts, SendId { line: command.line, turn }, line)
+  }
+
   command.waiters.filter_map(waiter => @ends.hold_back(Finished.of(waiter.facts, waiter.journey)))
 }
 
-// Notes what's still to come for a request whose flush, sent on `send`, has completed on `line`.
-fn Flushes.expect_end(edit self, request: Facts, send: Int, line: Int) {
+// Notes what's still to come for a request whose flush has completed on `line`.
+fn Flushes.expect_end(edit self, request: Facts, send: SendId, line: Int) {
   if request.is_forced and request.error?.is_in_host != true {
-    id = SendId { line: send, flush_request: request.line }
-    @ends.expect_after_flush(flush_request_start, id, request.line)
+    @ends.expect_after_flush(flush_request_start, send, request.line)
     if request.ambiguity is none { @askers.add() }  // Otherwise it was counted when it was flagged.
   } else {
     @ends.expect_at_once(flush_request_start, line)

@@ -7,7 +7,7 @@ pub data Timing {
   queued: Nanos,
   sent: Nanos,  // The last send, or else when it failed in the host.
   completed: Nanos,
-  finished: Nanos,        // Later than `completed` only for a write that then waited for a flush.
+  finished: Nanos,        // Later only if a forced write or flush request then waited for its end.
   requeued: Nanos,        // The time from each earlier send to its requeue.
   queue_full: Nanos = 0,  // The part of its host time in which the drive's queue was full.
 }
