@@ -1,7 +1,7 @@
 // Takes a trace a line at a time. Of the requests that have finished it keeps only the slow ones,
 // so a trace can be far larger than memory.
 import ./drive { Drive }
-import ./flushes { Flushes }
+import ./durability { Durability }
 import ./journey { Timing }
 import ./nanos { Nanos, Phase, is_slow }
 import ./outcome { Finished, Tally, Unfinished }
@@ -32,7 +32,7 @@ pub fn Totals.add(edit self, timing: Timing) {
 pub data Device {
   settings: Settings,
   tracker: Tracker = Tracker.new(),
-  flushes: Flushes = Flushes.new(),
+  durability: Durability = Durability.new(),
   finished: Totals = Totals {},
   ambiguous: Tally = Tally {},  // Of the finished requests.
   slow: List<Finished> = [],
@@ -58,19 +58,16 @@ fn Device.apply(edit self, line: Int, take event: Event) {
 
   full = @drive?.slots.full_by(event.time) else 0
   current = Stamped { line, event, full }
-  var progress = @tracker.apply(current)
-  @flushes.follow_up(line, current.event, progress)
-  for completed in replace(edit progress.finished, []) {
-    if @flushes.hold_back(completed) is some(request) { @record(request) }
-  }
 
-  flush_progress = @flushes.apply(current)
-  for request in flush_progress.finished { @record(request) }
-  if not @tracker.may_need_flush() { @flushes.recount() }
-  if edit @drive is some(drive) { drive.apply(line, current.event, progress, flush_progress) }
-  if progress.is_unmatched or flush_progress.is_unmatched {
+  // The tracker follows the blocks. Flushes and ends then decide which requests have finished.
+  var progress = @tracker.apply(current)
+  @durability.apply(current, edit progress, @tracker.may_need_flush())
+  if edit @drive is some(drive) { drive.apply(line, current.event, progress) }
+  if progress.is_unmatched {
     @unmatched_by_phase.get_or_insert(@phase_at(current.event.time), Tally {}).add(line)
   }
+
+  for request in progress.finished { @record(request) }
 }
 
 fn Device.record(edit self, request: Finished) {
@@ -98,7 +95,7 @@ fn Device.record(edit self, request: Finished) {
 
 // The oldest comes first.
 pub fn Device.unfinished(self, phase: Phase = :measured) -> List<Unfinished> {
-  var requests = @flushes.ends.unfinished(@tracker.unfinished()) + @flushes.unfinished()
+  var requests = @durability.unfinished(@tracker.unfinished())
   requests.retain(request => @phase_at(request.queued) == phase)
   requests.sorted_by(request => request.facts.line)
 }
@@ -111,7 +108,7 @@ pub fn Device.unmatched(self, phase: Phase = :measured) -> Tally {
 // The flushes that were sent and haven't completed.
 pub fn Device.outstanding(self, phase: Phase = :measured) -> Tally {
   var lines = Tally {}
-  for send in @flushes.outstanding() {
+  for send in @durability.flushes.outstanding() {
     if @phase_at(send.time) == phase { lines.add(send.line) }
   }
 

@@ -78,7 +78,7 @@ test "a depth changes no other time, flag or count, in any trace" (seed: u32, si
 
     expect (plain.finished, plain.ambiguous) == (device.finished, device.ambiguous)
     expect (plain.unfinished(), plain.unmatched()) == (device.unfinished(), device.unmatched())
-    expect plain.flushes.returned == device.flushes.returned
+    expect plain.durability.flushes.returned == device.durability.flushes.returned
   }
 
   _ = report.render(found)

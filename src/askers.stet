@@ -7,16 +7,18 @@ pub type Askers {
   pub readonly at_most: Size = 0,
   ends_to_come: Size = 0,    // Those of flush requests, and any that look the same.
   has_unseen: Bool = false,  // One may ask with nothing in the trace to show when.
+  abandoned: Size = 0,       // Flushes that are out for writes that may have failed since.
 }
 
 pub fn Askers.new() -> Askers { Askers {} }
 
 pub fn Askers.add(edit self) { @at_most += 1 }
 
-// Adds one that may ask at any time, so that the ends can no longer show how many are waiting.
-pub fn Askers.add_unseen(edit self) {
-  @at_most += 1
-  @has_unseen = true
+// Adds forced flush requests that are being flagged. Any flush may be such a request's first, so it
+// may ask for its second at any time, and the ends can no longer show how many are waiting.
+pub fn Askers.add_unseen(edit self, count: Size) {
+  @at_most += count
+  if count > 0 { @has_unseen = true }
 }
 
 // The flush may be for work from before the trace.
@@ -32,10 +34,19 @@ pub fn Askers.take_end(edit self) -> Bool {
   true
 }
 
-// Call this when no write can be waiting for a flush. It never counts fewer than `known`. An
-// `abandoned` flush is for a write that has failed, and so will serve nobody.
-pub fn Askers.recount(edit self, known: Size, abandoned: Size) {
+// A write has failed in the host, and any of `candidates` flushes may have been sent for it.
+pub fn Askers.abandon_one(edit self, candidates: Size) {
+  if @abandoned < candidates { @abandoned += 1 }
+}
+
+// A flush has completed, which leaves `still_out` of them.
+pub fn Askers.limit_abandoned(edit self, still_out: Size) {
+  @abandoned = min(@abandoned, still_out)
+}
+
+// Call this when no write can be waiting for a flush. It never counts fewer than `known`.
+pub fn Askers.recount(edit self, known: Size) {
   if not @has_unseen {
-    @at_most = min(@at_most, max(@ends_to_come + abandoned, known))
+    @at_most = min(@at_most, max(@ends_to_come + @abandoned, known))
   }
 }

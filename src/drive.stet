@@ -16,22 +16,19 @@ pub fn Drive.of(settings: Settings) -> Drive? {
   }
 }
 
-// Takes an event, with what it did to blocks and to flushes.
-pub fn Drive.apply(edit self, line: Int, event: Event, blocks: Progress, flushes: Progress) {
-  claim if blocks.is_from_drive or flushes.is_from_drive {
-    @silences.cuts == (old @silences).cuts + [event.time]
-  }
+// Takes an event, with what it did to blocks or to a flush.
+pub fn Drive.apply(edit self, line: Int, event: Event, progress: Progress) {
+  claim if progress.is_from_drive { @silences.cuts == (old @silences).cuts + [event.time] }
 
   now = event.time
   threshold = @silences.threshold
-  if blocks.is_from_drive or flushes.is_from_drive {
+  if progress.is_from_drive {
     @silences.cut(now, () => @slots.last_send_where(sent => is_slow(now - sent, threshold)))
   }
 
-  returns = blocks.returns + flushes.returns
-  if returns.any(part => is_slow(now - @slots.sent_at(part.send), threshold)) {
+  if progress.returns.any(part => is_slow(now - @slots.sent_at(part.send), threshold)) {
     @silences.close_run()
   }
 
-  @slots.apply(line, event, returns)
+  @slots.apply(line, event, progress.returns)
 }

@@ -97,17 +97,16 @@ pub fn Ends.new() -> Ends { Ends {} }
 pub fn Ends.expect_after_flush(edit self, start: Block, send: SendId, request: Int) {
   if @requeued.swap_remove(start) is some(earlier) { @resume(earlier, send) }
 
-  is_new_start = @sends.get_or_insert(send, OpenSend {}).starts.last() != start
-  if is_new_start {
-    rival = @oldest_at(start)
-    @mark_guessed(rival)
-    if rival is not none or @doubted.has(start) { @mark_guessed(send) }
-    @sends[send].starts.push(start)
-    _ = @by_start.put((start, send), ())
-  }
-
-  @sends[send].requests.push(request)
   @forced.get_or_insert(request, Forced {}).open_parts += 1
+  edit open = @sends.get_or_insert(send, OpenSend {})
+  open.requests.push(request)
+  if open.starts.last() == start { return }
+
+  open.starts.push(start)
+  rival = @oldest_at(start)
+  @mark_guessed(rival)
+  if rival is not none or @doubted.has(start) { @mark_guessed(send) }
+  _ = @by_start.put((start, send), ())
 }
 
 pub fn Ends.note_requeue(edit self, start: Block, send: SendId) {
@@ -152,10 +151,21 @@ pub fn Ends.note_unknown_flush(edit self) { @doubt(flush_request_start) }
 
 pub fn Ends.note_flush(edit self, sent_on_line: Int) { @last_flush = sent_on_line }
 
-// Takes a request whose blocks or flush have completed, and returns it unless it waits for an end.
-pub fn Ends.hold_back(edit self, take request: Finished) -> Finished? {
-  if request.facts.involves_flush() and request.facts.ambiguity is not none { @has_guessed = true }
+// Takes out those that wait for an end, of the requests whose blocks or flush an event has
+// completed. So the ends that follow from that event have to be expected first.
+pub fn Ends.hold_back(edit self, edit completed: List<Finished>) {
+  if completed.any(each => each.facts.involves_flush() and each.facts.ambiguity is not none) {
+    @has_guessed = true
+  }
 
+  if @forced.is_empty() { return }
+
+  for request in replace(edit completed, []) {
+    if @release_or_hold(request) is some(finished) { completed.push(finished) }
+  }
+}
+
+fn Ends.release_or_hold(edit self, take request: Finished) -> Finished? {
   line = request.facts.line
   edit forced = @forced.get(line) else return request
   forced.held = request

@@ -1,3 +1,4 @@
+import ./durability { ends_of }
 import ./outcome { Ambiguity }
 import ./traces { device_after }
 
@@ -281,7 +282,7 @@ test "nothing is kept of a write that has ended" {
     "D FN", "C FN 0", "C W 68",
   ])
   Ends { sends, by_start, requeued, forced, due, failed, has_guessed: _, last_flush: _, doubted } =
-    device.flushes.ends
+    ends_of(device.durability)
   expect device.finished.count == 1
   expect sends.size + by_start.size + requeued.size + forced.size + due.size == 0
   expect failed.size + doubted.size == 0

@@ -7,7 +7,7 @@ data Run { flushes: Flushes, finished: List<Finished>, unmatched: Tally }
 fn follow(events: [Str]) -> Run {
   device = device_after(events)
   finished = device.slow.filter(each => each.facts.work is :flush)
-  Run { flushes: device.flushes, finished, unmatched: device.unmatched() }
+  Run { flushes: device.durability.flushes, finished, unmatched: device.unmatched() }
 }
 
 // Returns the lines on which each finished request was queued, sent and completed, and its flag.

@@ -90,7 +90,7 @@ fn stall_sections(device: Device) -> List<Text> {
   all.sort_by_int(stall => -totals_of(stall).longest)
   if all.is_empty() { return [] }
 
-  flushes = FlushLog.of(device.flushes.returned)
+  flushes = FlushLog.of(device.durability.flushes.returned)
   shown = device.settings.stalls
   var sections = List<Text>()
   for index, stall in all.first_items(shown) {

@@ -82,7 +82,7 @@ fn check_device(device: Device, world: Machine, drive: Size) {
   unmatched = unmatched_lines(world, drive_ids[drive]).map(line => world.lines[line - 1])
   with_blocks = unmatched.count(text => text.contains(" + ") or text.contains(" / "))
   if not truths.any(truth => truth.has_had_rival) { expect with_blocks == 0 }
-  check_flushes(device.flushes, unmatched.size - with_blocks, world, drive)
+  check_flushes(device.durability.flushes, unmatched.size - with_blocks, world, drive)
 }
 
 // `unmatched` counts the flushes' events and the ends that match no request.
@@ -150,7 +150,7 @@ pub fn checked_completions(world: Machine, id: DeviceId) -> Set<Int> {
 
 // Likewise for the unfinished flush requests that it takes to have had their first flush.
 pub fn checked_flushed(world: Machine, device: Device) -> List<Int> {
-  waiting = device.flushes.unfinished().map(request => request.facts.line)
+  waiting = device.durability.flushes.unfinished().map(request => request.facts.line)
   var lines = List<Int>()
   for request in device.unfinished().filter(each => each.facts.work is :flush) {
     Facts { line, ambiguity, .. } = request.facts

@@ -16,9 +16,9 @@ fn expect_plain_report(setup: Setup, options: plain_report.Options) {
       finished: device.slow,
       unfinished: device.unfinished(),
       flushed: truth.checked_flushed(world, device),
-      flushes: device.flushes.returned,
+      flushes: device.durability.flushes.returned,
       unmatched: truth.unmatched_lines(world, id),
-      outstanding: device.flushes.outstanding().map(send => send.line),
+      outstanding: device.durability.flushes.outstanding().map(send => send.line),
       times: truth.line_times(world),
       loads: truth.checked_loads(world, id),
       completions: truth.checked_completions(world, id),
