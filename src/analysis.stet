@@ -108,8 +108,8 @@ pub fn Device.unmatched(self, phase: Phase = :measured) -> Tally {
 // The flushes that were sent and haven't completed.
 pub fn Device.outstanding(self, phase: Phase = :measured) -> Tally {
   var lines = Tally {}
-  for send in @durability.flushes.outstanding() {
-    if @phase_at(send.time) == phase { lines.add(send.line) }
+  for flush in @durability.flushes.outstanding() {
+    if @phase_at(flush.sent) == phase { lines.add(flush.line) }
   }
 
   lines

@@ -12,7 +12,8 @@ import ./spans { Span }
 // One send of a flush, with its line and the time until it completed or was requeued.
 pub data Flush { line: Int, span: Span, is_ambiguous: Bool, is_requeued: Bool = false }
 
-pub data Send { line: Int, time: Nanos }
+// The latest send of a flush that hasn't completed.
+pub data Outstanding { line: Int, sent: Nanos }
 
 data Waiter { facts: Facts, journey: Journey }
 
@@ -36,7 +37,7 @@ fn Command.until(self, now: Stamp) -> Flush {
   Flush { line: @line, span: Span { start: @sent, end: now.time }, is_ambiguous: @is_ambiguous }
 }
 
-fn Command.latest_send(self) -> Send { Send { line: @line, time: @sent } }
+fn Command.outstanding(self) -> Outstanding { Outstanding { line: @line, sent: @sent } }
 
 fn Command.whole(self) -> Return { Return { send: @line, blocks: flush_size } }
 
@@ -227,7 +228,6 @@ fn Waiter.unfinished(self, is_ambiguous: Bool) -> Unfinished {
   Unfinished { facts, queued: @journey.queued, in_host: 0, in_drive: 0 }
 }
 
-// The latest send of each flush that hasn't completed.
-pub fn Flushes.outstanding(self) -> List<Send> {
-  @in_drive.map(command => command.latest_send()) + @requeued.map(command => command.latest_send())
+pub fn Flushes.outstanding(self) -> List<Outstanding> {
+  @in_drive.map(command => command.outstanding()) + @requeued.map(command => command.outstanding())
 }

@@ -1,17 +1,17 @@
 import ./outcome { Ambiguity, Tally }
 import ./traces { device_after }
 
-data Run { flushes: Flushes, finished: List<Finished>, unmatched: Tally }
+data FollowedFlushes { flushes: Flushes, finished: List<Finished>, unmatched: Tally }
 
 // Keeps just the flush requests, of those that finish.
-fn follow(events: [Str]) -> Run {
+fn follow(events: [Str]) -> FollowedFlushes {
   device = device_after(events)
   finished = device.slow.filter(each => each.facts.work is :flush)
-  Run { flushes: device.durability.flushes, finished, unmatched: device.unmatched() }
+  FollowedFlushes { flushes: device.durability.flushes, finished, unmatched: device.unmatched() }
 }
 
 // Returns the lines on which each finished request was queued, sent and completed, and its flag.
-fn Run.results(self) -> List<(Int, Int, Int, Ambiguity?)> {
+fn FollowedFlushes.results(self) -> List<(Int, Int, Int, Ambiguity?)> {
   @finished.map(
     each => (
       each.facts.line,
@@ -134,7 +134,7 @@ test "a flush that fails in the host is unmatched only if nothing asked for it" 
 }
 
 // Returns the line on which each flush request finished, and its flag.
-fn Run.finishes(self) -> List<(Int, Ambiguity?)> {
+fn FollowedFlushes.finishes(self) -> List<(Int, Ambiguity?)> {
   @finished.map(each => (Int(each.timing.finished), each.facts.ambiguity))
 }
 

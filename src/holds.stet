@@ -29,14 +29,14 @@ pub fn FlushLog.of(take flushes: List<Flush>) -> FlushLog {
 }
 
 // The flushes in a log from `start` up to, but not including, `end`.
-pub data Run { start: Size, end: Size }
+pub data FlushRun { start: Size, end: Size }
 
 // The times are parts of the request's own, and aren't added to them.
-pub data Hold { flushes: List<Run>, in_drive: Nanos, outside_drive: Nanos }
+pub data Hold { flushes: List<FlushRun>, in_drive: Nanos, outside_drive: Nanos }
 
 pub fn Hold.total(self) -> Nanos { @in_drive + @outside_drive }
 
-spec fn has_index(runs: [Run], index: Int) -> Bool {
+spec fn has_index(runs: [FlushRun], index: Int) -> Bool {
   any run in runs { run.start <= index < run.end }
 }
 
@@ -89,11 +89,14 @@ pub fn FlushLog.hold_on(self, timing: Timing) -> Hold {
       == (0 <= index < @flushes.size and did_hold(@flushes[index].span, timing))
   }
 
-  before = Run { start: @times.ended_by(timing.queued), end: @times.ended_by(timing.sent) }
-  after = Run { start: @times.ended_by(timing.completed), end: @times.ended_by(timing.finished) }
+  before = FlushRun { start: @times.ended_by(timing.queued), end: @times.ended_by(timing.sent) }
+  after = FlushRun {
+    start: @times.ended_by(timing.completed),
+    end: @times.ended_by(timing.finished),
+  }
 
   // Of those that came back in between, only the ones that were sent ahead of it held it.
-  var runs: List<Run> = [before], next = before.end, held_until = timing.sent
+  var runs: List<FlushRun> = [before], next = before.end, held_until = timing.sent
   while @times.first_started_by(timing.sent, next, after.start) is some(ahead) {
     invariant before.end <= next <= after.start and timing.sent <= held_until <= timing.completed
     invariant every index: Int {
@@ -109,7 +112,7 @@ pub fn FlushLog.hold_on(self, timing: Timing) -> Hold {
     }
 
     next = ahead + 1
-    runs.push(Run { start: ahead, end: next })
+    runs.push(FlushRun { start: ahead, end: next })
     held_until = @flushes[ahead].span.end
   }
 

@@ -70,7 +70,8 @@ spec fn has_every_piece(places: Pools, open: Requests) -> Bool {
   }
 }
 
-pub spec fn is_flagged(open: Requests, owner: PieceId?) -> Bool {
+// Work that has no request can have no flag, and so needs none.
+pub spec fn is_flagged_or_stray(open: Requests, owner: PieceId?) -> Bool {
   if owner is some(id) { open.is_flagged(id.request) } else { true }
 }
 
@@ -82,7 +83,7 @@ spec fn has_rivals_flagged(places: Pools, open: Requests) -> Bool {
             and places.has(place, b)
             and a != b
             and a.blocks.overlaps(b.blocks) {
-          is_flagged(open, a.owner)
+          is_flagged_or_stray(open, a.owner)
         }
       }
     }
@@ -164,7 +165,7 @@ pub fn Ledger.note(edit self, line: Int, note: Note) {
 
 // Flags a waiting entry that `line` has completed, and has it take its turn last.
 pub fn Ledger.doubt(edit self, host: PoolId, entry: Entry, line: Int) {
-  claim is_flagged(@requests, entry.owner)
+  claim is_flagged_or_stray(@requests, entry.owner)
   claim @is_unmoved(old self)
 
   @pools.remove(host, entry)
@@ -180,7 +181,7 @@ pub fn Ledger.flag_rivals(edit self, place: PoolId, move: Move) {
       if move.blocks.has(block)
           and (old self).is_at(line, block, place)
           and place.stage is not :completed {
-        @requests.is_flagged(line) and is_flagged(@requests, move.owner)
+        @requests.is_flagged(line) and is_flagged_or_stray(@requests, move.owner)
       }
     }
   } by {
@@ -409,7 +410,9 @@ fn enter(edit open: Requests, edit places: Pools, into: PoolId, entry: Entry) {
 
 fn flag_together(edit open: Requests, owner: PieceId?, rivals: [Entry]) {
   claim open.keeps(old open) and every line: Int { open.get(line) == (old open).get(line) }
-  claim every rival in rivals { is_flagged(open, rival.owner) and is_flagged(open, owner) }
+  claim every rival in rivals {
+    is_flagged_or_stray(open, rival.owner) and is_flagged_or_stray(open, owner)
+  }
 
   for rival in rivals {
     flag(edit open, owner, :same_blocks(rival.owner?.request))

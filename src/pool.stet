@@ -1,5 +1,6 @@
 // The pieces that are in one place, the host or the drive, looked up by their blocks.
 import ./blocks { Block, Blocks }
+import ./sends { NamedSend }
 import ./shelf { Search, Shelf }
 
 // A request is named by the line of the trace that queued it.
@@ -12,9 +13,8 @@ pub data Entry {
   is_doubted: Bool = false,  // The trace has hinted that it's gone, so it takes its turn last.
 }
 
-// Entries of a similar size are kept together. A search has to look back by the size of the longest
-// entry, and this way one huge entry doesn't make it look through all the small ones. Doubted
-// entries may pile up for good, so they're kept apart from the rest.
+// Entries of a similar size share a shelf, which keeps its searches short. Doubted entries may pile
+// up for good, so they're kept apart from the rest.
 data ShelfId { size_class: Int, is_doubted: Bool }
 
 fn shelf_for(blocks: Blocks, is_doubted: Bool) -> ShelfId {
@@ -52,7 +52,7 @@ pub fn Pool.remove(edit self, entry: Entry) {
 }
 
 // Returns the entry that has just these blocks and this line, unless it's doubted.
-pub fn Pool.get(self, blocks: Blocks, line: Int) -> Entry? {
+fn Pool.get(self, blocks: Blocks, line: Int) -> Entry? {
   claim if result is some(entry) { @has(entry) }
 
   (try @shelves.get(shelf_for(blocks, false))).get(blocks, line)
@@ -158,16 +158,23 @@ pub fn Pool.rivals(self, range: Blocks) -> List<Entry> {
 // A part of an event's range, and the entry that it's taken to mean, if any has those blocks.
 pub data Share { blocks: Blocks, entry: Entry? }
 
-// Divides an event's range among the entries that have its blocks.
-pub fn Pool.guess(self, range: Blocks) -> List<Share> {
+// Gives all of an event's range to a send that has exactly those blocks left.
+pub fn Pool.shares_of_send(self, range: Blocks, send: NamedSend) -> List<Share> {
+  shares = divide_among(range, send.pieces.filter_map(piece => @get(piece, send.line)))
+  if shares.any(share => share.entry is none) { panic("what a send has left is in the drive") }
+  shares
+}
+
+// Divides an event's range among the entries that have its blocks, if it names no send whole.
+pub fn Pool.guess_shares(self, range: Blocks) -> List<Share> {
   if @exact_fit(range) is some(entry) { return [Share { blocks: range, entry }] }
 
   // Doubted entries take their turn last, so they only matter where there's no other.
   search = Search.overlapping(range)
-  shares = share_out(range, @find(search, with_doubted: false))
+  shares = divide_among(range, @find(search, with_doubted: false))
   if shares.all(share => share.entry is not none) { return shares }
 
-  share_out(range, @find(search, with_doubted: true))
+  divide_among(range, @find(search, with_doubted: true))
 }
 
 // Returns the oldest entry that has just these blocks and isn't doubted.
@@ -191,7 +198,7 @@ pub fn Pool.entry_to_split(self, front: Blocks) -> Entry? {
 }
 
 // Divides an event's range among `candidates`, which are in the order of their starts.
-pub fn share_out(range: Blocks, candidates: [Entry]) -> List<Share> {
+pub fn divide_among(range: Blocks, candidates: [Entry]) -> List<Share> {
   // The shares are the range's blocks, each of them once.
   claim result.size > 0 and result[0].blocks.start == range.start
   claim result[result.size - 1].blocks.end == range.end

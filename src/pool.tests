@@ -13,7 +13,7 @@ fn pool_of(entries: [Entry]) -> Pool {
 // Returns each share's start and end, and its entry's line.
 fn shares_of(start: Block, end: Block, entries: [Entry]) -> List<(Int, Int, Int?)> {
   pool_of(entries)
-    .guess(Blocks { start, end })
+    .guess_shares(Blocks { start, end })
     .map(share => (Int(share.blocks.start), Int(share.blocks.end), share.entry?.line))
 }
 
@@ -52,7 +52,7 @@ test "a search finds what a look at every entry finds" (
   found = pool_of(entries).find(Search.overlapping(range), with_doubted: true)
   expect found.sorted_by(entry => entry.line) == expected
 
-  for share in share_out(range, found) {
+  for share in divide_among(range, found) {
     expect (share.entry is none) == not entries.any(entry => entry.blocks.overlaps(share.blocks))
   }
 }
@@ -74,7 +74,7 @@ test "however deep a pile is, the answers are those of a look at every entry" {
     range = Blocks { start, end: start + 1 + rng.below(20) }
     pile = pool_of(entries)
     all = entries.filter(entry => entry.blocks.overlaps(range)).sorted_by(each => each.blocks.start)
-    expect pile.guess(range) == share_out(range, all)
+    expect pile.guess_shares(range) == divide_among(range, all)
     expect pile.entry_to_split(range)
       == all
         .filter(entry => entry.blocks.start <= start and range.end < entry.blocks.end)

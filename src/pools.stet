@@ -2,7 +2,7 @@
 import ./blocks { Block, Blocks }
 import ./journey { Stage }
 import ./pool { Entry, Pool, Share }
-import ./sends { Send }
+import ./sends { NamedSend }
 import ./shelf { Search }
 import ./trace { Kind }
 
@@ -74,8 +74,14 @@ pub fn Pools.entry_to_split(self, place: PoolId, front: Blocks) -> Entry? {
   (try @by_id.get(place)).entry_to_split(front)
 }
 
-// If the range is all that a send has left, pass that as `named`, and it gets every share.
-pub fn Pools.share_out(self, place: PoolId, range: Blocks, named: Send? = none) -> List<Share> {
+// Says whose each block of an event's range is. If the range is all that a send has left, pass that
+// as `named`, and it gets every share. Otherwise the shares are a guess wherever entries overlap.
+pub fn Pools.share_out(
+  self,
+  place: PoolId,
+  range: Blocks,
+  named: NamedSend? = none,
+) -> List<Share> {
   // Each of the range's blocks is in exactly one share.
   claim every share in result { range.contains(share.blocks) }
   claim every block: Block {
@@ -99,9 +105,10 @@ pub fn Pools.share_out(self, place: PoolId, range: Blocks, named: Send? = none) 
     }
   }
 
-  entries = @by_id.get(place) else return pool.share_out(range, [])
-  send = named else return entries.guess(range)
-  shares = pool.share_out(range, send.pieces.filter_map(piece => entries.get(piece, send.line)))
-  if shares.any(share => share.entry is none) { panic("what a send has left is in the drive") }
-  shares
+  entries = @by_id.get(place) else return pool.divide_among(range, [])
+  if named is some(send) {
+    entries.shares_of_send(range, send)
+  } else {
+    entries.guess_shares(range)
+  }
 }

@@ -4,8 +4,8 @@ import sorted { SortedMap, SortedSet }
 import ./blocks { Block, Blocks }
 import ./trace { Kind }
 
-// The pieces are in the order of their blocks.
-pub data Send { line: Int, pieces: List<Blocks> }
+// A send that an event names whole, with the pieces that it has left in the order of their blocks.
+pub data NamedSend { line: Int, pieces: List<Blocks> }
 
 // What a send has left. Of sends that have the same blocks, one that has them in a single piece
 // comes first, and then the oldest.
@@ -42,17 +42,17 @@ pub fn Sends.add(edit self, line: Int, kind: Kind, take pieces: List<Blocks>) {
 }
 
 // Takes out a send that has exactly `range` left, if any has.
-pub fn Sends.take_named(edit self, kind: Kind, range: Blocks) -> Send? {
+pub fn Sends.take_named(edit self, kind: Kind, range: Blocks) -> NamedSend? {
   wanted = rest_of(0, kind, [range])
   found = try @rests.iter().at_least(wanted).first()
   if Rest { ..found, is_in_pieces: false, line: 0 } != wanted { return none }
 
   _ = @rests.remove(found)
   line = found.line
-  if @whole.swap_remove(line) is some(pieces) { return Send { line, pieces } }
+  if @whole.swap_remove(line) is some(pieces) { return NamedSend { line, pieces } }
 
   send = @partial.swap_remove(line) else panic("a send is whole or partial")
-  Send { line, pieces: send.by_start.values() }
+  NamedSend { line, pieces: send.by_start.values() }
 }
 
 // Takes some blocks, which are all in one piece, out of the send on `line`.

@@ -93,7 +93,9 @@ pub fn Shelf.collect(self, search: Search, edit found: List<Entry>) {
   }
 }
 
-// The place ahead of all that's wanted.
+// The place ahead of all that's wanted. Entries are in the order of their starts, and one that ends
+// after `block` can't start more than `longest - 1` blocks before it. So a search looks back by
+// that much, and one huge entry on a shelf of small ones would make it look through them all.
 fn Shelf.opening(self, search: Search) -> Place {
   past(max(search.first_start, search.block - @longest + 1), search.block)
 }

@@ -25,13 +25,13 @@ fn Pauses.trim(edit self, rows: Size) {
 }
 
 // The span is from the start of its first silence to the end of its last.
-data Run { span: Span, silences: Pauses }
+data SilenceRun { span: Span, silences: Pauses }
 
 pub type Silences {
   pub readonly threshold: Duration,
   rows: Size,
   pub readonly latest: Nanos = 0,  // The time of the latest completion.
-  runs: List<Run> = [],
+  runs: List<SilenceRun> = [],
   is_run_open: Bool = false,  // No slow send has come back since the last run began.
   pub readonly cuts: ProofOnly<List<Nanos>> = proof_only([]),  // The time of every completion.
 }
@@ -69,7 +69,7 @@ pub fn Silences.cut(edit self, now: Nanos, last_slow_send: fn() -> Nanos?) {
     // Letting the list grow to twice what's needed keeps sorts rare.
     if run.silences.listed.size / 2 > @rows { run.silences.trim(@rows) }
   } else {
-    @runs.push(Run { span: silence, silences: Pauses { listed: [silence] } })
+    @runs.push(SilenceRun { span: silence, silences: Pauses { listed: [silence] } })
     @is_run_open = true
   }
 }

@@ -10,12 +10,13 @@ pub type Depth = Int where it >= 1, "has to be 1 or more"
 // A flush has no blocks, and comes back all at once.
 pub const flush_size = 1
 
-data Send { time: Nanos, blocks_left: Int }
+// What is kept of the send that has a slot.
+data Slot { sent: Nanos, blocks_left: Int }
 
 pub type Slots {
   pub readonly depth: Depth,
   from: Duration,                                 // When the warm-up ends.
-  sends: SortedMap<Int, Send> = SortedMap.new(),  // Those in the drive, by their lines.
+  sends: SortedMap<Int, Slot> = SortedMap.new(),  // Those in the drive, by their lines.
   most_taken: Size = 0,                           // Since the warm-up.
   pub readonly beyond_depth: Tally = Tally {},
   latest: Nanos = 0,                              // The time of the latest event,
@@ -49,13 +50,13 @@ pub fn Slots.new(depth: Depth, from: Duration) -> Slots { Slots { depth, from } 
 pub fn Slots.taken(self) -> Size { @sends.size }
 
 pub fn Slots.sent_at(self, line: Int) -> Nanos {
-  @sends.get(line)?.time else panic("only a send that's in the drive comes back")
+  @sends.get(line)?.sent else panic("only a send that's in the drive comes back")
 }
 
 // Returns the time of the latest send in the drive whose time is wanted.
 pub fn Slots.last_send_where(self, is_wanted: fn(Nanos) -> Bool) -> Nanos? {
   for entry in @sends.iter().descending() {
-    if is_wanted(entry.value.time) { return entry.value.time }
+    if is_wanted(entry.value.sent) { return entry.value.sent }
   }
 
   none
@@ -119,7 +120,7 @@ fn Slots.occupy(edit self, line: Int, blocks: Int) {
     other == line or @blocks_left(other) == (old self).blocks_left(other)
   }
 
-  _ = @sends.put(line, Send { time: @latest, blocks_left: blocks })
+  _ = @sends.put(line, Slot { sent: @latest, blocks_left: blocks })
   if phase_at(@latest, @from) is :measured { @most_taken = max(@most_taken, @sends.size) }
   @most_ever = proof_only(max(@most_ever, @sends.size))
   if @sends.size > @depth { @beyond_depth.add(line) }
@@ -138,7 +139,7 @@ fn Slots.release(edit self, part: Return) {
     other == part.send or @blocks_left(other) == (old self).blocks_left(other)
   }
 
-  edit send = @sends.get(part.send) else panic("only a send that's in the drive comes back")
-  send.blocks_left -= part.blocks
-  if send.blocks_left == 0 { _ = @sends.remove(part.send) }
+  edit slot = @sends.get(part.send) else panic("only a send that's in the drive comes back")
+  slot.blocks_left -= part.blocks
+  if slot.blocks_left == 0 { _ = @sends.remove(part.send) }
 }

@@ -173,12 +173,12 @@ fn Tracker.split(edit self, kind: Kind, front: Blocks, pid: u32) -> Progress {
 // Whether a flagged request has any of these blocks in that place.
 fn Tracker.has_flagged_request(self, place: PoolId, range: Blocks) -> Bool {
   rivals = @ledger.pools.rivals(place, range)
-  if rivals.any(entry => is_flagged(@ledger.requests, entry.owner)) { return true }
+  if rivals.any(entry => has_flagged_owner(@ledger.requests, entry.owner)) { return true }
 
   // Work that has no request has no flag either, and may hide some that has.
   rivals.any(entry => entry.owner is none)
     and @ledger.pools.overlapping(place, range)
-      .any(entry => is_flagged(@ledger.requests, entry.owner))
+      .any(entry => has_flagged_owner(@ledger.requests, entry.owner))
 }
 
 fn Tracker.send(edit self, kind: Kind, range: Blocks, now: Instant) -> Progress {
@@ -246,7 +246,8 @@ fn part_of(open: Requests, move: Move) -> Part? {
   Part { request, start: move.blocks.start, entry_line, flushes_first, is_forced }
 }
 
-fn is_flagged(open: Requests, piece: PieceId?) -> Bool {
+// It's false for work that has no request.
+fn has_flagged_owner(open: Requests, piece: PieceId?) -> Bool {
   piece is some(id) and open.facts(id.request).ambiguity is not none
 }
 
@@ -329,7 +330,7 @@ fn complete_blocks(
     prove every move in moves { move.owner is none or owners.has(move.owner) }
   }
 
-  if owners.any(owner => is_flagged(book.requests, owner)) { progress.is_guess = true }
+  if owners.any(owner => has_flagged_owner(book.requests, owner)) { progress.is_guess = true }
   progress.is_unmatched = has_stray(owners)
   (owners, progress)
 }

@@ -1,10 +1,10 @@
 import ./journey { Timing }
 import ./traces { lines_of }
 
-data Run { finished: List<Finished>, unfinished: List<Unfinished>, unmatched: Int }
+data FollowedBlocks { finished: List<Finished>, unfinished: List<Unfinished>, unmatched: Int }
 
 // Gives the events to a tracker alone.
-fn follow(events: [Str]) -> Run {
+fn follow(events: [Str]) -> FollowedBlocks {
   var tracker = Tracker.new(), finished = List<Finished>(), unmatched = 0
   for index, text in lines_of(events) {
     :event(event) = trace.parse_line(text) else panic("the test's line is readable")
@@ -13,15 +13,17 @@ fn follow(events: [Str]) -> Run {
     if progress.is_unmatched { unmatched += 1 }
   }
 
-  Run { finished, unfinished: tracker.unfinished(), unmatched }
+  FollowedBlocks { finished, unfinished: tracker.unfinished(), unmatched }
 }
 
 // Returns the lines on which each finished request was queued, sent and completed.
-fn Run.times(self) -> List<(Int, Int, Int)> {
+fn FollowedBlocks.times(self) -> List<(Int, Int, Int)> {
   @finished.map(each => (each.facts.line, Int(each.timing.sent), Int(each.timing.completed)))
 }
 
-fn Run.flags(self) -> List<outcome.Ambiguity?> { @finished.map(each => each.facts.ambiguity) }
+fn FollowedBlocks.flags(self) -> List<outcome.Ambiguity?> {
+  @finished.map(each => each.facts.ambiguity)
+}
 
 test "a request whose half merges with another keeps its own times, and both are noted as merged" {
   run = follow([

@@ -176,7 +176,7 @@ spec fn has_flagged_rivals(open: Requests, earlier: Ledger, kind: Kind, move: Mo
   move.entry_line is none or every line: Int {
     every block: Block {
       if move.blocks.has(block) and earlier.is_at(line, block, PoolId { kind, stage: :waiting }) {
-        open.is_flagged(line) and ledger.is_flagged(open, move.owner)
+        open.is_flagged(line) and ledger.is_flagged_or_stray(open, move.owner)
       }
     }
   }
