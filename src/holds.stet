@@ -69,6 +69,11 @@ spec fn is_behind(flushes: [Flush], timing: Timing, moment: Int) -> Bool {
   }
 }
 
+// The flushes that came back after the span's start, and no later than its end.
+fn FlushLog.returned_in(self, span: Span) -> FlushRun {
+  FlushRun { start: @times.ended_by(span.start), end: @times.ended_by(span.end) }
+}
+
 pub fn FlushLog.hold_on(self, timing: Timing) -> Hold {
   // A request is never held for longer than it took, in the drive or outside it.
   claim result.in_drive <= timing.drive()
@@ -89,11 +94,7 @@ pub fn FlushLog.hold_on(self, timing: Timing) -> Hold {
       == (0 <= index < @flushes.size and did_hold(@flushes[index].span, timing))
   }
 
-  before = FlushRun { start: @times.ended_by(timing.queued), end: @times.ended_by(timing.sent) }
-  after = FlushRun {
-    start: @times.ended_by(timing.completed),
-    end: @times.ended_by(timing.finished),
-  }
+  (before, after) = (@returned_in(timing.wait_before()), @returned_in(timing.wait_after()))
 
   // Of those that came back in between, only the ones that were sent ahead of it held it.
   var runs: List<FlushRun> = [before], next = before.end, held_until = timing.sent
@@ -130,8 +131,8 @@ pub fn FlushLog.hold_on(self, timing: Timing) -> Hold {
     is_under(@flushes, timing, moment) == is_covered(@times.spans, after.end, moment)
   }
 
-  outside_drive = @times.within(Span { start: timing.queued, end: timing.sent }, after.end)
-    + @times.within(Span { start: timing.completed, end: timing.finished }, after.end)
+  outside_drive = @times.within_first(timing.wait_before(), after.end)
+    + @times.within_first(timing.wait_after(), after.end)
   Hold { flushes: runs, in_drive: held_until - timing.sent, outside_drive }
 }
 
@@ -153,7 +154,7 @@ pub type HeldCounts {
 
 // The requests' lives have to be within `span`.
 pub fn HeldCounts.new(log: FlushLog, span: Span) -> HeldCounts {
-  (start, end) = (log.times.ended_by(span.start), log.times.ended_by(span.end))
+  FlushRun { start, end } = log.returned_in(span)
   var unseen = SortedSet<Size>.new()
   for index in start..end { _ = unseen.add(index) }
   HeldCounts { start, changes: List.filled(end - start + 1, 0), unseen }

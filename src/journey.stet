@@ -15,6 +15,15 @@ pub data Timing {
     requeued <= sent - queued,
     queue_full <= (sent - queued - requeued) + (finished - completed)
 
+// A request's life is these three stretches. The wait before includes any sends that were requeued.
+pub fn Timing.wait_before(self) -> Span { Span { start: @queued, end: @sent } }
+
+pub fn Timing.in_drive(self) -> Span { Span { start: @sent, end: @completed } }
+
+pub fn Timing.wait_after(self) -> Span { Span { start: @completed, end: @finished } }
+
+pub fn Timing.life(self) -> Span { Span { start: @queued, end: @finished } }
+
 pub fn Timing.total(self) -> Nanos { @finished - @queued }
 
 pub fn Timing.drive(self) -> Nanos { @completed - @sent }

@@ -97,7 +97,7 @@ pub fn Silences.pauses(self, timings: [Timing]) -> Pauses {
     }
   }
 
-  sends = timings.map(timing => Span { start: timing.sent, end: timing.completed })
+  sends = timings.map(timing => timing.in_drive())
 
   // The short ones have no pause, and each would cost a look through a run.
   in_drive = Cover.of(sends.filter(send => @is_long(send)))

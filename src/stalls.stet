@@ -3,7 +3,7 @@ import ./flushes { Flush }
 import ./holds { FlushLog, HeldCounts, Hold }
 import ./journey { Timing }
 import ./outcome { Finished }
-import ./spans { Cover, Span }
+import ./spans { Span }
 import ./timeline { Timeline }
 
 // Slow requests whose lives overlap, directly or through others, in the order they were queued.
@@ -44,10 +44,7 @@ pub fn group(slow: [Finished]) -> List<Stall> {
       stall.requests.push(request)
       stalls.push(stall)
     } else {
-      stalls.push(Stall {
-        span: Span { start: timing.queued, end: timing.finished },
-        requests: [request],
-      })
+      stalls.push(Stall { span: timing.life(), requests: [request] })
     }
   }
 
@@ -115,7 +112,7 @@ pub fn Stall.verdict(self, flushes: FlushLog) -> Verdict {
     causes.push(cause)
     held.add(hold)
     match cause {
-      :drive => slow_sends.push(Span { start: request.timing.sent, end: request.timing.completed })
+      :drive => slow_sends.push(request.timing.in_drive())
       :requeue => slow_sends.extend(request.requeued_sends)
       :flush | :full_queue | :host => {}
     }
@@ -125,7 +122,7 @@ pub fn Stall.verdict(self, flushes: FlushLog) -> Verdict {
   }
 
   verdict.held = held.by_flush(flushes)
-  stuck = Timeline.of(Cover.of(slow_sends).apart)
+  stuck = Timeline.covering(slow_sends)
   for index, request in @requests {
     if causes[index] is :host | :full_queue and was_backed_up(request.timing, stuck) {
       verdict.backed_up += 1
@@ -139,8 +136,6 @@ pub fn Stall.verdict(self, flushes: FlushLog) -> Verdict {
 
 // A request is outside the drive until its last send, and again if it then waits for a flush.
 fn was_backed_up(timing: Timing, stuck: Timeline) -> Bool {
-  before = Span { start: timing.queued, end: timing.sent }
-  after = Span { start: timing.completed, end: timing.finished }
-  all = stuck.spans.size
-  stuck.within(before, all) + stuck.within(after, all) > (before.length() + after.length()) / 2
+  (before, after) = (timing.wait_before(), timing.wait_after())
+  stuck.within(before) + stuck.within(after) > (before.length() + after.length()) / 2
 }

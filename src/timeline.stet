@@ -1,7 +1,7 @@
 // Spans in the order of their ends, which may overlap. It says how much of a window they cover
 // without looking at each span in the window.
 import ./nanos { Nanos }
-import ./spans { Span }
+import ./spans { Cover, Span }
 
 pub type Timeline {
   pub readonly spans: List<Span>,
@@ -57,6 +57,10 @@ pub fn Timeline.of(take spans: List<Span>) -> Timeline {
   Timeline { spans, next_earlier, covered_ahead }
 }
 
+// Takes spans in any order, for when only the time that they cover matters. Joining those that meet
+// puts them in the order of their ends, and leaves a search fewer to look through.
+pub fn Timeline.covering(spans: [Span]) -> Timeline { Timeline.of(Cover.of(spans).apart) }
+
 fn links_of(spans: [Span]) -> List<Size> {
   claim are_links(result, spans, 0)
 
@@ -101,8 +105,15 @@ pub fn Timeline.first_started_by(self, time: Nanos, from: Size, to: Size) -> Siz
   none
 }
 
-// Returns how much of `window` the first `count` spans cover.
-pub fn Timeline.within(self, window: Span, count: Size) -> Nanos {
+// Returns how much of `window` the spans cover.
+pub fn Timeline.within(self, window: Span) -> Nanos {
+  claim result == moments(@spans, @spans.size, window.start, window.end)
+
+  @within_first(window, @spans.size)
+}
+
+// Likewise for just the first `count` spans.
+pub fn Timeline.within_first(self, window: Span, count: Size) -> Nanos {
   require count <= @spans.size
   claim result == moments(@spans, count, window.start, window.end)
 

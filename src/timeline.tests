@@ -1,5 +1,3 @@
-import ./spans { Cover }
-
 type Small = Int where 0 <= it <= 30
 
 test "a timeline agrees with counting moments" (
@@ -8,14 +6,14 @@ test "a timeline agrees with counting moments" (
   length: Small,
 ) {
   drawn = pairs.map(((from, size)) => Span { start: from, end: from + size / 3 })
-  in_order = each(drawn.sorted_by(span => span.end), Cover.of(drawn).apart)
-  times = Timeline.of(in_order)
+  times = each(Timeline.of(drawn.sorted_by(span => span.end)), Timeline.covering(drawn))
+  in_order = times.spans
   for count in 0..=in_order.size {
     var expected = 0
     for moment in start..start + length {
       if in_order[..count].any(span => span.start <= moment < span.end) { expected += 1 }
     }
 
-    expect times.within(Span { start, end: start + length }, count) == expected
+    expect times.within_first(Span { start, end: start + length }, count) == expected
   }
 }
