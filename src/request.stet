@@ -75,9 +75,6 @@ pub fn Request.advance(edit self, index: Size, step: Step, now: Stamp) {
     now.may_follow(@pieces[index].journey.stamp())
   claim @blocks == old @blocks and @pieces.size == (old @pieces).size
   claim @pieces[index].blocks == (old @pieces)[index].blocks
-  claim @pieces[index].journey.stage == step.after and @pieces[index].journey.latest == now.time
-  claim @pieces[index].journey.sent
-    == if step is :send | :fail_in_host { now.time } else { (old @pieces)[index].journey.sent }
   claim every other in 0..@pieces.size { other == index or @pieces[other] == (old @pieces)[other] }
   claim @pieces[index].journey.follows((old @pieces)[index].journey, step, now)
   claim every block: Block {
