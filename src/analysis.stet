@@ -73,7 +73,7 @@ fn Device.apply(edit self, line: Int, take event: Event) {
 fn Device.record(edit self, request: Finished) {
   // A request is kept for the stalls just when it's measured and slow.
   spec is_measured = request.timing.queued >= (old self).start()
-  claim if is_measured and request.timing.total() >= @settings.slow.micros() * 1000 {
+  claim if is_measured and request.timing.total() >= (old @settings).slow.micros() * 1000 {
     @slow == old @slow + [request]
   } else {
     @slow == old @slow
