@@ -84,6 +84,11 @@ test "a depth changes no other time, flag or count, in any trace" (seed: u32, si
   _ = report.render(found)
 }
 
+fn both(warm_up: Tally, measured: Tally) -> Tally {
+  firsts = [warm_up.first_line, measured.first_line].filter_map(line => line)
+  Tally { count: warm_up.count + measured.count, first_line: firsts.min() }
+}
+
 test "a warm-up changes no measured request, and loses nothing that went wrong" (
   seed: u32,
   size: u8,
@@ -97,8 +102,8 @@ test "a warm-up changes no measured request, and loses nothing that went wrong" 
     expect device.slow == whole.slow.filter(request => request.timing.queued >= from * 1000)
     expect device.unfinished() == whole.unfinished().filter(each => each.queued >= from * 1000)
     expect device.unfinished(:warm_up) + device.unfinished() == whole.unfinished()
-    expect device.unmatched(:warm_up).plus(device.unmatched()) == whole.unmatched()
-    expect device.outstanding(:warm_up).plus(device.outstanding()) == whole.outstanding()
+    expect both(device.unmatched(:warm_up), device.unmatched()) == whole.unmatched()
+    expect both(device.outstanding(:warm_up), device.outstanding()) == whole.outstanding()
   }
 
   _ = report.render(found)

@@ -75,7 +75,7 @@ fn Forced.amend(self, edit facts: Facts) {
   if @is_guessed or (facts.is_merged and @open_parts > 0) { facts.flag(:which_flush) }
 }
 
-// Ends of work that isn't forced, which will follow the completion on `line` with no flush between.
+// Ends that no request waits for, which will follow the completion on `line` with no flush between.
 data Due { count: Size, line: Int }
 
 // Requests are named by their lines.

@@ -97,11 +97,6 @@ pub data Unfinished {
 // The lines that something is true of.
 pub data Tally { count: Int = 0, first_line: Int? = none }
 
-pub fn Tally.plus(self, other: Tally) -> Tally {
-  firsts = [@first_line, other.first_line].filter_map(line => line)
-  Tally { count: @count + other.count, first_line: firsts.min() }
-}
-
 pub fn Tally.add(edit self, line: Int) {
   @count += 1
   @first_line = min(@first_line else line, line)
